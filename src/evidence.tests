@@ -1,0 +1,41 @@
+fn cited(kinds: [SourceKind]) -> List<Source> {
+  kinds.map(kind => Source { id: kind.name, kind, citation: "The {kind.words}" })
+}
+
+test "one primary source proves the event that it records, and no other" {
+  expect is_adequate(:sale, cited([:bill_of_sale]), none, false)
+  expect is_adequate(:loan, cited([:loan_agreement]), none, true)
+  expect is_adequate(:crossing, cited([:testimony, :export_licence]), none, false)
+  expect not is_adequate(:gift, cited([:bill_of_sale]), 1, false)
+  expect not is_adequate(:crossing, cited([:bill_of_sale]), 1, false)
+}
+
+test "no source, or testimony alone, proves nothing" {
+  event = each(EventKind.all)
+  expect not is_adequate(event, [], 1, false)
+  expect not is_adequate(event, cited([:testimony]), 1, false)
+}
+
+test "secondary sources count only if the policy allows, and each counts once" {
+  two = cited([:letter, :catalogue_raisonne])
+  expect is_adequate(:sale, two, 2, false)
+  expect not is_adequate(:sale, two, 3, false)
+  expect not is_adequate(:sale, two, none, false)
+  expect not is_adequate(:sale, cited([:letter, :letter]), 2, false)
+}
+
+test "records of possession don't prove ownership, however many there are" {
+  sources = cited([:stock_book, :label, :exhibition_catalogue, :photograph, :receipt])
+  expect not is_adequate(each(:sale, :gift, :inheritance, :owned), sources, 1, each(false, true))
+}
+
+test "a dealer or a borrower owns a work only by a record of its transfer" {
+  expect is_adequate(:sale, cited([:bill_of_sale]), none, true)
+  expect not is_adequate(:sale, cited([:letter, :catalogue_raisonne]), 2, true)
+  expect is_adequate(:owned, cited([:collection_inventory]), none, false)
+  expect not is_adequate(:owned, cited([:collection_inventory, :probate_record]), 1, true)
+}
+
+test "no document makes a seizure a good transfer" {
+  expect not is_adequate(:seizure, cited(SourceKind.all), 1, false)
+}
