@@ -1,0 +1,55 @@
+import ./policy { Concern }
+import ./samples { crossing, date, held, museum_policy, painting, sale, stay }
+
+fn refusal(dossier: Dossier, policy: Policy = museum_policy()) -> Text {
+  dossier.check(policy) catch e { return "{e}" }
+  "accepted"
+}
+
+fn refusal_of(account: Account) -> Text { refusal(painting("ann", [account])) }
+
+test "each form of account is accepted" {
+  account = each(
+    sale("artist", "ann", "1910"),
+    held("dealer", "1910"),
+    crossing("France", "Canada", "1910"),
+    stay("France", "1910", "1920"),
+    Account { event: "a sale of which nothing is known", kind: :sale },
+  )
+  expect refusal_of(account) == "accepted"
+}
+
+test "a name that wasn't declared is refused" {
+  expect refusal_of(sale("artist", "anne", "1910")) == `accounts[0].to: "anne" isn't in parties`
+  expect refusal_of(Account { ..held("ann", "1910"), sources: ["diary"] })
+    == `accounts[0].sources: "diary" isn't in sources`
+  expect refusal_of(stay("Deutschland", "1930", "1950"))
+    == `accounts[0].country: "Deutschland" isn't in the policy's countries`
+  expect refusal(painting("anne", [])) == `offer.seller: "anne" isn't in parties`
+}
+
+test "a concern can't name a country that no dossier could" {
+  concerns = [Concern { name: "War", period: date("1940"), countries: ["Germny"] }]
+  expect refusal(painting("ann", []), Policy { ..museum_policy(), concerns })
+    == `the policy's concerns[0].countries: "Germny" isn't in the policy's countries`
+}
+
+test "an id is used once, and a source has a citation" {
+  var dossier = painting("ann", [])
+  dossier.sources[1].citation = " "
+  expect refusal(dossier) == "sources[1].citation: can't be blank"
+  dossier.parties[1].id = "ann"
+  expect refusal(dossier) == `parties[1].id: "ann" is used twice`
+}
+
+test "a field that doesn't fit its account is refused, and not ignored" {
+  expect refusal_of(Account { ..held("ann", "1910"), to: "bo" })
+    == "accounts[0].to: isn't used when kind is held"
+  expect refusal_of(Account { ..stay("France", "1910", "1920"), until: none })
+    == "accounts[0].until: is required when kind is stay"
+  expect refusal_of(sale("ann", "ann", "1910")) == "accounts[0].to: is the same as from"
+  expect refusal_of(crossing("France", "France", "1910"))
+    == "accounts[0].destination: is the same as country"
+  expect refusal_of(Account { event: "end", kind: :offered })
+    == "accounts[0].kind: enter this under artwork or offer"
+}

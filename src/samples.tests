@@ -1,0 +1,71 @@
+// Short ways for tests to write a policy and a dossier.
+import time { Date }
+import ./dates { Approximate }
+import ./dossier { Account, Artwork, Dossier, Offer, Party }
+import ./evidence { EventKind, Source, SourceKind }
+import ./policy { Concern, Name, Policy }
+
+pub fn date(text: Str) -> Approximate { Approximate.read(text) else panic("that's a date") }
+
+pub fn museum_policy() -> Policy {
+  Policy {
+    countries: ["France", "Germany", "Canada"],
+    concerns: [
+      Concern { name: "War", period: date("1933..1945"), countries: ["France", "Germany"] },
+    ],
+    secondary_sources: 2,
+  }
+}
+
+// A work that `artist` made in France in 1900, and that `seller` offers there in 2020. It has one
+// source of each kind, whose id is the kind's name.
+pub fn painting(seller: Name, accounts: List<Account>) -> Dossier {
+  collectors = ["ann", "bo", "cy", "di"].map(id => Party { id, name: id, role: :collector })
+  Dossier {
+    artwork: Artwork { title: "Harbour", artist: "artist", made: date("1900"), country: "France" },
+    offer: Offer { seller, date: Date { year: 2020, month: 6, day: 1 }, country: "France" },
+    parties: collectors + [
+      Party { id: "artist", name: "artist", role: :artist },
+      Party { id: "dealer", name: "dealer", role: :dealer },
+      Party { id: "museum", name: "museum", role: :institution },
+    ],
+    sources: SourceKind.all.map(kind => Source {
+      id: kind.name,
+      kind,
+      citation: "The {kind.words}",
+    }),
+    accounts,
+  }
+}
+
+// This and the functions below make an account with a primary source, if its kind can have one.
+fn documented(kind: EventKind, event: Name, when: Str) -> Account {
+  sources: List<Name> = evidence.primary_sources(kind).first_items(1).map(source => source.name)
+  Account { event, kind, date: date(when), sources }
+}
+
+pub fn passed(kind: EventKind, from: Name, to: Name, when: Str) -> Account {
+  Account { ..documented(kind, "{kind.name} {from} {to} {when}", when), from, to }
+}
+
+pub fn sale(from: Name, to: Name, when: Str) -> Account { passed(:sale, from, to, when) }
+
+pub fn owned(party: Name, when: Str) -> Account {
+  Account { ..documented(:owned, "owned {party} {when}", when), party }
+}
+
+pub fn held(party: Name, when: Str) -> Account {
+  Account { ..documented(:held, "held {party} {when}", when), party }
+}
+
+pub fn crossing(country: Name, destination: Name, when: Str) -> Account {
+  Account { ..documented(:crossing, "crossing {destination} {when}", when), country, destination }
+}
+
+pub fn stay(country: Name, when: Str, until: Str) -> Account {
+  Account { ..documented(:stay, "stay {country} {when}", when), country, until: date(until) }
+}
+
+pub fn citing(account: Account, kinds: [SourceKind]) -> Account {
+  Account { ..account, sources: kinds.map(kind => kind.name) }
+}
