@@ -88,6 +88,11 @@ pub fn unknown() -> Approximate {
   }
 }
 
+pub fn exactly(date: Date) -> Approximate {
+  bound = Bound { day: date.day_number() }
+  Approximate { written: "{date}", earliest: bound, latest: bound }
+}
+
 // Returns every day that this date could mean, if "c." allows `circa_years` either way.
 pub fn Approximate.span(self, circa_years: Years) -> Span {
   first = @earliest.moved(-circa_years) else first_day

@@ -1,0 +1,208 @@
+// A dossier's accounts with their dates, parties and sources worked out, and how far each can be
+// relied on.
+import json { Json }
+import time { Date }
+import ./dates { Approximate, Span, Years }
+import ./dossier { Account, Dossier, Invalid }
+import ./evidence { Source }
+import ./policy { Policy, Presence, Whereabouts }
+
+pub table Standing | is_relied_on: Bool {
+  given            | true  // The making or the offer.
+  documented       | true
+  unproved         | false
+}
+
+pub data Record {
+  account: Account,
+  summary: Text,
+  span: Span,    // When it could have happened, or a stay could have begun.
+  until: Span?,  // When a stay could have ended.
+  sources: List<Source>,
+  standing: Standing,
+}
+
+pub Record is Json
+
+// The records are the making, then the accounts as they were entered, and then the offer.
+pub data History { records: List<Record>, names: Map<Text, Text> }
+
+// Returns all the days that the record could be about.
+pub fn Record.extent(self) -> Span {
+  until = @until else return @span
+  Span { first: @span.first, last: until.last }
+}
+
+// Returns the days that a stay covers however its dates are read.
+pub fn Record.throughout(self) -> Span? {
+  until = try @until
+  if @span.last <= until.first { Span { first: @span.last, last: until.first } } else { none }
+}
+
+pub fn Record.countries(self) -> List<Text> {
+  var countries = List<Text>()
+  if @account.country is some(country) { countries.push(country) }
+  if @account.destination is some(country) { countries.push(country) }
+  countries
+}
+
+pub fn History.new(dossier: Dossier, policy: Policy) -> History fails Invalid {
+  dossier.check(policy)
+  names = Map.of(dossier.parties, party => (Text(party.id), Text(party.name)))
+  offered = dossier.offer.date.day_number()
+  made = span_within(
+    Span { first: dates.first_day, last: offered },
+    dossier.artwork.made,
+    policy.circa_years,
+    "artwork.made",
+  )
+
+  life = Span { first: made.first, last: offered }
+  custodians = custodians_in(dossier)
+  var records = List<Record>()
+  for at, account in dossier.accounts {
+    (span, until) = account_dates(account, life, policy.circa_years, "accounts[{at}]")
+    sources = dossier.sources.filter(source => account.sources.has(source.id))
+    is_of_custodian = (account.to else account.party) is some(party) and custodians.has(party)
+    is_adequate =
+      evidence.is_adequate(account.kind, sources, policy.secondary_sources, is_of_custodian)
+    standing: Standing = if is_adequate { :documented } else { :unproved }
+    records.push(Record {
+      account,
+      summary: summarize(account, names),
+      span,
+      until,
+      sources,
+      standing,
+    })
+  }
+
+  making = given(making_account(dossier), made, names)
+  offer = given(offer_account(dossier), Span { first: offered, last: offered }, names)
+  History { records: [making] + records + [offer], names }
+}
+
+pub fn History.whereabouts(self) -> Whereabouts {
+  var whereabouts = Whereabouts { stays: [], sightings: [] }
+  for record in @records {
+    for country in record.countries() {
+      whereabouts.sightings.push(Presence { country, span: record.extent() })
+      if record.standing == :documented and record.throughout() is some(span) {
+        whereabouts.stays.push(Presence { country, span })
+      }
+    }
+  }
+
+  whereabouts
+}
+
+// Returns the parties who may have had the work without owning it.
+fn custodians_in(dossier: Dossier) -> Set<Text> {
+  var custodians = Set<Text>()
+  for party in dossier.parties {
+    if party.role == :dealer { custodians.add(party.id) }
+  }
+
+  for account in dossier.accounts {
+    if custodian_in(account) is some(party) { custodians.add(party) }
+  }
+
+  custodians
+}
+
+fn custodian_in(account: Account) -> Text? {
+  match account.kind {
+    :loan | :consignment | :deposit | :seizure => account.to
+    :returned => account.from
+    else => account.via
+  }
+}
+
+fn account_dates(account: Account, life: Span, circa_years: Years, path: Str) -> (Span, Span?) {
+  span = span_within(life, account.date, circa_years, "{path}.date")
+  end = account.until else return (span, none)
+  until = span_within(life, end, circa_years, "{path}.until")
+  if until.is_before(span) {
+    fail Invalid { field: "{path}.until", problem: "is before the date" }
+  }
+
+  (span, until)
+}
+
+// A date before the work was made is kept whole, since it's a conflict to report.
+fn span_within(life: Span, date: Approximate, circa_years: Years, field: Str) -> Span {
+  span = date.span(circa_years)
+  if life.is_before(span) {
+    fail Invalid { field, problem: "is after the offer, on {Date.from_day_number(life.last)}" }
+  }
+
+  span.overlap(life) else span
+}
+
+fn making_account(dossier: Dossier) -> Account {
+  artwork = dossier.artwork
+  Account {
+    event: "making",
+    kind: :made,
+    party: artwork.artist,
+    date: artwork.made,
+    country: artwork.country,
+  }
+}
+
+fn offer_account(dossier: Dossier) -> Account {
+  offer = dossier.offer
+  Account {
+    event: "offer",
+    kind: :offered,
+    party: offer.seller,
+    via: offer.via,
+    date: dates.exactly(offer.date),
+    country: offer.country,
+  }
+}
+
+fn given(account: Account, span: Span, names: Map<Text, Text>) -> Record {
+  Record {
+    account,
+    summary: summarize(account, names),
+    span,
+    until: none,
+    sources: [],
+    standing: :given,
+  }
+}
+
+pub fn name_of(id: Str?, names: Map<Text, Text>) -> Text {
+  known = id else return "an unknown party"
+  names.get(known) else panic("a checked dossier declares every party")
+}
+
+fn summarize(account: Account, names: Map<Text, Text>) -> Text {
+  from = name_of(account.from, names)
+  to = name_of(account.to, names)
+  party = name_of(account.party, names)
+  country = account.country else "an unknown country"
+  var summary: Text = match account.kind {
+    :made => "made by {party}"
+    :offered => "offered by {party}"
+    :owned => "owned by {party}"
+    :held => "held by {party}"
+    :sale => "sold by {from} to {to}"
+    :gift => "given by {from} to {to}"
+    :inheritance => "inherited from {from} by {to}"
+    :restitution => "restituted by {from} to {to}"
+    :seizure => "seized from {from} by {to}"
+    :loan => "lent by {from} to {to}"
+    :consignment => "consigned by {from} to {to}"
+    :deposit => "deposited by {from} with {to}"
+    :returned => "returned by {from} to {to}"
+    :crossing =>
+      return "moved from {country} to {account.destination else panic("a crossing has one")}"
+    :stay => return "stayed in {country} until {account.until else panic("a stay has an end")}"
+  }
+
+  if account.via is some(via) { summary += ", through {name_of(via, names)}" }
+  if account.country is not none { summary += ", in {country}" }
+  summary
+}

@@ -1,0 +1,67 @@
+import ./samples { citing, crossing, museum_policy, owned, painting, passed, sale, stay }
+
+fn history_of(accounts: List<Account>) -> History {
+  History.new(painting("ann", accounts), museum_policy())
+}
+
+// Leaves out the making and the offer.
+fn records_of(accounts: List<Account>) -> List<Record> {
+  copy history_of(accounts).records[1..accounts.size + 1]
+}
+
+fn standings(accounts: List<Account>) -> List<Standing> {
+  records_of(accounts).map(record => record.standing)
+}
+
+test "a record has its account's words, sources and standing" {
+  account = Account { ..sale("artist", "ann", "1910"), via: "dealer", country: "France" }
+  record = records_of([citing(account, [:bill_of_sale, :letter])])[0]
+  expect record.summary == "sold by artist to ann, through dealer, in France"
+  expect record.sources.map(source => source.citation) == ["The bill of sale", "The letter"]
+  expect record.standing == :documented
+  expect standings([citing(account, [:letter, :letter])]) == [:unproved]
+}
+
+test "a vague date is cut to the time between the making and the offer" {
+  records = records_of(["unknown", "c. 1902", "1890"].map(when => owned("ann", when)))
+  expect records.map(record => "{record.span}")
+    == ["1900-01-01 to 2020-06-01", "1900-01-01 to 1907-12-31", "1890-01-01 to 1890-12-31"]
+}
+
+test "a date after the offer, or a stay that ends before it begins, is refused" {
+  expect history_of([owned("ann", "9999")]) fails Invalid {
+    field: "accounts[0].date",
+    problem: "is after the offer, on 2020-06-01",
+  }
+
+  expect history_of([stay("France", "1950", "1940")]) fails Invalid {
+    field: "accounts[0].until",
+    problem: "is before the date",
+  }
+}
+
+test "an inventory doesn't prove that a dealer, a borrower or a looter was the owner" {
+  expect standings([owned("bo", "1930")]) == [:documented]
+  expect standings([owned("dealer", "1930")]) == [:unproved]
+  handover = each(
+    passed(:loan, "ann", "bo", "1920"),
+    passed(:deposit, "ann", "bo", "1920"),
+    passed(:consignment, "ann", "bo", "1920"),
+    passed(:seizure, "ann", "bo", "1920"),
+    passed(:returned, "bo", "ann", "1940"),
+    Account { ..sale("ann", "cy", "1940"), via: "bo" },
+  )
+  expect standings([owned("bo", "1930"), handover])[0] == :unproved
+}
+
+test "only a documented stay places the work, and only on the days that it surely covers" {
+  whereabouts = history_of([
+    stay("Canada", "c. 1925", "1950"),
+    citing(stay("Canada", "1951", "1960"), [:testimony]),
+    stay("Canada", "1961", "unknown"),
+    crossing("Canada", "Germany", "1970"),
+  ]).whereabouts()
+  expect whereabouts.stays.map(each => "{each.span}") == ["1930-12-31 to 1950-01-01"]
+  expect whereabouts.sightings.map(each => each.country)
+    == ["France", "Canada", "Canada", "Canada", "Canada", "Germany", "France"]
+}
