@@ -1,0 +1,184 @@
+// Puts steps in order, and finds where they fail to join up. The same code follows a work from
+// owner to owner, from holder to holder and from country to country. Each of those is a "stop".
+import ./dates { Span }
+
+pub data Step {
+  record: Size,      // Its position in the history's records.
+  from: List<Text>,  // The stops that it can start from, or none if that's unknown.
+  to: Text?,
+  span: Span,
+  is_proved: Bool,
+}
+
+// A step that stays at a stop shows only that the work was there.
+pub fn Step.stays_at(self, stop: Text?) -> Bool {
+  stop is some(here) and @to == stop and @from.size == 1 and @from[0] == here
+}
+
+pub fn Step.starts_from(self, stop: Text?) -> Bool { stop is some(here) and @from.has(here) }
+
+fn Step.moves(self) -> Bool { not @stays_at(@to) }
+
+// A stretch of a trail that the evidence doesn't carry the work across. `after` and `before` are
+// the positions of the steps at its ends.
+pub data Break { after: Size, before: Size, span: Span }
+
+// Orders all the steps but the first and the last, which stay where they are. No step is put before
+// one that's certainly earlier, and within that limit each follows on from the last if it can.
+pub fn arrange(steps: [Step]) -> List<Step> {
+  require steps.size >= 2
+
+  var trail: List<Step> = [steps[0]], remaining = copy steps[1..steps.size - 1]
+  while not remaining.is_empty() {
+    trail.push(remaining.remove(choose_next(remaining, trail[trail.size - 1].to)))
+  }
+
+  trail.push(steps[steps.size - 1])
+  trail
+}
+
+// How well a step follows on from the current stop, with the best first.
+type Fit = stays_here | goes_and_returns | leaves_here | starts_afresh | follows_another
+
+fn choose_next(remaining: [Step], here: Text?) -> Size {
+  require not remaining.is_empty()
+  claim result < remaining.size
+
+  var deadline = dates.last_day
+  for step in remaining { deadline = min(deadline, step.span.last) }
+
+  // What the steps that could come next say about each stop.
+  var reached = Set<Str>(), visited = Set<Str>(), leads_here = Set<Str>()
+  for step in remaining {
+    if step.span.first > deadline { continue }
+    to = step.to else continue
+    visited.add(to)
+    if step.moves() { reached.add(to) }
+    if step.moves() and step.to == here {
+      for from in step.from { leads_here.add(from) }
+    }
+  }
+
+  best = remaining.find_min_by(step => {
+    if step.span.first > deadline { return (true, 0, 0, 0) }
+    fit: Fit = if step.stays_at(here) {
+      :stays_here
+    } else if step.starts_from(here) {
+      if step.to is some(to) and leads_here.has(to) { :goes_and_returns } else { :leaves_here }
+    } else if awaits_another(step, reached, visited) {
+      :follows_another
+    } else {
+      :starts_afresh
+    }
+
+    (false, Int(fit), Int(step.span.last), Int(step.span.first))
+  })
+
+  best else panic("there's a step left")
+}
+
+// Says whether some other step brings the work to where this one starts, or shows it there first.
+fn awaits_another(step: Step, reached: Set<Str>, visited: Set<Str>) -> Bool {
+  if step.moves() {
+    return step.from.any(from => step.to != from and visited.has(from))
+  }
+
+  reached.has(step.from[0])
+}
+
+// Returns the breaks in an arranged trail.
+pub fn breaks(trail: [Step]) -> List<Break> {
+  require trail.size >= 2
+
+  spans = narrowed_spans(trail)
+  var found = List<Break>(), after: Size = 0
+  for at in 1..trail.size {
+    if not is_anchor(trail, at) { continue }
+    stretch = trail[after..at + 1]
+    if not is_unbroken(stretch) {
+      between = Span { first: spans[after].first, last: spans[at].last }
+      found.push(Break { after, before: at, span: widened(between, stretch) })
+    }
+
+    after = at
+  }
+
+  found
+}
+
+// Says whether a step can be the end of a break.
+fn is_anchor(trail: [Step], at: Size) -> Bool {
+  require at < trail.size
+
+  at == 0
+    or at == trail.size - 1
+    or (trail[at].is_proved and not fits_later(trail[at], trail[at + 1..]))
+}
+
+// Says whether a step that stays at a stop could as well belong to a later visit to that stop. If
+// so, it doesn't show how long this visit lasted.
+fn fits_later(step: Step, onward: [Step]) -> Bool {
+  if step.moves() { return false }
+  var has_left = false
+  for other in onward {
+    if has_left and other.starts_from(step.to) { return true }
+    if step.span.is_before(other.span) { return false }
+    if not other.stays_at(step.to) { has_left = true }
+  }
+
+  false
+}
+
+// The steps between two anchors do no harm if they only repeat where the work is known to have
+// been.
+fn is_unbroken(stretch: [Step]) -> Bool {
+  require stretch.size >= 2
+
+  here = stretch[0].to
+  stretch[stretch.size - 1].starts_from(here)
+    and stretch[1..stretch.size - 1].all(step => step.stays_at(here))
+}
+
+// Returns when each step could have happened. Of two anchors with no break between them, the second
+// can't be before the first, which narrows a vague date.
+fn narrowed_spans(trail: [Step]) -> List<Span> {
+  require trail.size >= 2
+
+  var joined = List<(Size, Size)>(), after: Size = 0
+  for at in 1..trail.size {
+    if not is_anchor(trail, at) { continue }
+    if is_unbroken(trail[after..at + 1]) { joined.push((after, at)) }
+    after = at
+  }
+
+  // The first step is kept first even if another is dated before it.
+  var spans = trail.map(step => step.span)
+  for step in trail { spans[0].first = min(spans[0].first, step.span.first) }
+  for (earlier, later) in joined {
+    spans[later].first = max(spans[later].first, spans[earlier].first)
+  }
+
+  for (earlier, later) in reverse joined {
+    spans[earlier].last = min(spans[earlier].last, spans[later].last)
+  }
+
+  spans
+}
+
+// An unproved step's date never narrows a break, but it can widen one. Unless the steps lead all
+// the way from one end to a different one, nothing ties them to this stretch of the trail, so the
+// break takes in all the days on which they could have happened.
+fn widened(between: Span, stretch: [Step]) -> Span {
+  start = stretch[0]
+  end = stretch[stretch.size - 1]
+  is_linked = (every at in 1..stretch.size { stretch[at].starts_from(stretch[at - 1].to) })
+  if is_linked and not end.starts_from(start.to) { return between }
+
+  var span = between
+  for step in stretch[1..stretch.size - 1] {
+    repeats_an_end = step.stays_at(start.to) or (not step.moves() and end.starts_from(step.to))
+    if not repeats_an_end { span = span.joined(step.span) }
+  }
+
+  span
+}
