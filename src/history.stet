@@ -25,7 +25,7 @@ pub data Record {
 pub Record is Json
 
 // The records are the making, then the accounts as they were entered, and then the offer.
-pub data History { records: List<Record>, names: Map<Text, Text> }
+pub data History { records: List<Record>, names: Map<Text, Text>, custodians: Set<Text> }
 
 // Returns all the days that the record could be about.
 pub fn Record.extent(self) -> Span {
@@ -79,7 +79,7 @@ pub fn History.new(dossier: Dossier, policy: Policy) -> History fails Invalid {
 
   making = given(making_account(dossier), made, names)
   offer = given(offer_account(dossier), Span { first: offered, last: offered }, names)
-  History { records: [making] + records + [offer], names }
+  History { records: [making] + records + [offer], names, custodians }
 }
 
 pub fn History.whereabouts(self) -> Whereabouts {
@@ -173,7 +173,9 @@ fn given(account: Account, span: Span, names: Map<Text, Text>) -> Record {
   }
 }
 
-pub fn name_of(id: Str?, names: Map<Text, Text>) -> Text {
+pub fn History.name_of(self, id: Str?) -> Text { name_of(id, @names) }
+
+fn name_of(id: Str?, names: Map<Text, Text>) -> Text {
   known = id else return "an unknown party"
   names.get(known) else panic("a checked dossier declares every party")
 }

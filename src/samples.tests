@@ -1,6 +1,6 @@
 // Short ways for tests to write a policy and a dossier.
 import time { Date }
-import ./dates { Approximate }
+import ./dates { Approximate, Span }
 import ./dossier { Account, Artwork, Dossier, Offer, Party }
 import ./evidence { EventKind, Source, SourceKind }
 import ./policy { Concern, Name, Policy }
@@ -68,4 +68,8 @@ pub fn stay(country: Name, when: Str, until: Str) -> Account {
 
 pub fn citing(account: Account, kinds: [SourceKind]) -> Account {
   Account { ..account, sources: kinds.map(kind => kind.name) }
+}
+
+pub fn years(span: Span) -> Text {
+  "{Date.from_day_number(span.first).year}-{Date.from_day_number(span.last).year}"
 }

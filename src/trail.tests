@@ -1,5 +1,4 @@
-import time { Date }
-import ./samples { date }
+import ./samples { date, years }
 
 // Reads a step such as "a>b 1910". "?" is an unknown stop, and a leading "~" marks it as unproved.
 fn read_step(record: Size, text: Str) -> Step {
@@ -24,9 +23,7 @@ fn trail_of(last: Str, steps: [Str]) -> List<Step> {
 }
 
 fn broken_years(last: Str, steps: [Str]) -> List<Text> {
-  breaks(trail_of(last, steps)).map(each => {
-    "{Date.from_day_number(each.span.first).year}-{Date.from_day_number(each.span.last).year}"
-  })
+  breaks(trail_of(last, steps)).map(each => years(each.span))
 }
 
 test "steps are ordered by their stops where the dates leave it open" {

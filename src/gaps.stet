@@ -1,0 +1,149 @@
+// Finds the handovers and border crossings that lack evidence, and says what might supply it.
+import json { Json }
+import ./dates { Span }
+import ./evidence { EventKind, Subject }
+import ./history { History, Record }
+import ./trail { Break, Step }
+
+// Among gaps that call for the same action, these are ranked in this order.
+pub table GapKind | title: Str {
+  seizure         | "Seizure"
+  ownership       | "Gap in ownership"
+  border          | "Undocumented border crossing"
+  custody         | "Undocumented change of custody"
+}
+
+pub type Documents = List<Text> where not it.is_empty()
+
+pub data Gap {
+  kind: GapKind,
+  span: Span,
+  problem: Text,
+  records: List<Record>,  // The accounts in it and at its ends.
+  documents: Documents,   // What might close it.
+}
+
+pub Gap is Json
+
+// Returns the gaps in a subject's trail, which comes from `tracks.follow`.
+pub fn in_trail(history: History, subject: Subject, steps: [Step]) -> List<Gap> {
+  var found = List<Gap>()
+  for each in trail.breaks(steps) {
+    stretch = steps[each.after..each.before + 1]
+    var records = stretch.map(step => history.records[step.record])
+
+    // With no custody record in it, this would only repeat a gap in ownership.
+    if subject == :custody and records.all(record => record.account.kind.subject == :ownership) {
+      continue
+    }
+
+    records.dedup()  // A stay has two steps.
+    found.push(Gap {
+      kind: kind_of(subject),
+      span: each.span,
+      problem: describe(history, subject, stretch),
+      records,
+      documents: wanted_documents(history, subject, stretch),
+    })
+  }
+
+  found
+}
+
+pub fn seizures(history: History) -> List<Gap> {
+  history.records.filter(record => record.account.kind == :seizure).map(record => Gap {
+    kind: :seizure,
+    span: record.span,
+    problem: "The work is said to have been {record.summary}. A seizure passes no title.",
+    records: [record],
+    documents: [
+      "A restitution order, or a settlement with {history.name_of(record.account.from)} or their heirs",
+      "Entries for the work in registers of looted and stolen art",
+    ],
+  })
+}
+
+table kind_of(subject: Subject) -> GapKind {
+  :ownership   => :ownership
+  :custody     => :custody
+  :whereabouts => :border
+}
+
+fn describe(history: History, subject: Subject, stretch: [Step]) -> Text {
+  start = stretch[0]
+  end = stretch[stretch.size - 1]
+  from = stop_name(history, subject, start.to)
+  route = if end.starts_from(start.to) {
+    "from {from} and back"
+  } else {
+    "from {from} to {stop_name(history, subject, end.from.first())}"
+  }
+
+  match subject {
+    :ownership =>
+      "No adequate evidence shows how ownership passed {route}.{mere_possession(history, stretch)}"
+    :custody => "No adequate evidence shows how the work was handed over {route}."
+    :whereabouts => "No adequate evidence shows how the work moved {route}."
+  }
+}
+
+// Returns a sentence for each custodian whom a stretch treats as an owner without proof.
+fn mere_possession(history: History, stretch: [Step]) -> Text {
+  var parties = Set<Text>()
+  for step in stretch[1..] {
+    parties.extend(step.from)
+    if not step.is_proved and step.to is some(to) { parties.add(to) }
+  }
+
+  parties
+    .filter(party => history.custodians.has(party) and stretch[0].to != party)
+    .map(party => " Possession by {history.name_of(party)} doesn't prove ownership.")
+    .join("")
+}
+
+// Every break has a step that doesn't follow on from the last, or that moves without proof.
+fn wanted_documents(history: History, subject: Subject, stretch: [Step]) -> Documents {
+  var documents = List<Text>()
+  for at in 1..stretch.size {
+    step = stretch[at]
+    here = stretch[at - 1].to
+    if not step.starts_from(here) {
+      from = stop_name(history, subject, here)
+      to = stop_name(history, subject, step.from.first())
+      documents.push_unique("From {from} to {to}: {sources_for(links_in(subject))}")
+    }
+
+    if not step.is_proved and not step.stays_at(step.to) {
+      record = history.records[step.record]
+      kind: EventKind = if record.account.kind == :seizure {
+        :restitution
+      } else {
+        record.account.kind
+      }
+
+      documents.push_unique("For \"{record.account.event}\": {sources_for([kind])}")
+    }
+  }
+
+  documents
+}
+
+// Returns the events that could be a missing link in a subject's trail.
+fn links_in(subject: Subject) -> List<EventKind> {
+  match subject {
+    :ownership => [:sale, :gift, :inheritance]
+    :custody => [:loan, :consignment, :deposit, :returned]
+    :whereabouts => [:crossing]
+  }
+}
+
+// Lists the primary sources for any of these events, as in "will or probate record".
+pub fn sources_for(events: [EventKind]) -> Text {
+  var words = Set.of(events.flat_map(evidence.primary_sources)).map(source => Text(source.words))
+  last = words.pop() else panic("each of these events has a primary source")
+  if words.is_empty() { last } else { "{words.join(", ")} or {last}" }
+}
+
+fn stop_name(history: History, subject: Subject, stop: Str?) -> Text {
+  if subject == :whereabouts { stop else "an unknown country" } else { history.name_of(stop) }
+}

@@ -1,0 +1,108 @@
+import ./dossier { Account, Dossier }
+import ./samples {
+  citing, crossing, held, museum_policy, owned, painting, passed, sale, stay, years,
+}
+import ./tracks
+
+fn gaps_in(dossier: Dossier) -> List<Gap> {
+  history = History.new(dossier, museum_policy())
+  seizures(history)
+    + Subject.all.flat_map(subject => in_trail(history, subject, tracks.follow(history, subject)))
+}
+
+// The artist sold the work to ann in 1910.
+fn after_ann(seller: Str, accounts: List<Account>) -> Dossier {
+  painting(seller, [sale("artist", "ann", "1910")] + accounts)
+}
+
+fn outline(seller: Str, accounts: List<Account>) -> List<Text> {
+  gaps_in(after_ann(seller, accounts)).map(gap => "{gap.kind.name} {years(gap.span)}")
+}
+
+test "a documented history has no gaps" {
+  expect outline("cy", [
+    passed(:loan, "ann", "museum", "1920"),
+    held("museum", "1921"),
+    owned("ann", "1922"),
+    passed(:returned, "museum", "ann", "1923"),
+    passed(:inheritance, "ann", "bo", "1950"),
+    passed(:consignment, "bo", "dealer", "1960"),
+    Account { ..sale("bo", "cy", "1960"), via: "dealer" },
+  ]).is_empty()
+}
+
+test "a missing handover is named, with the documents that could close it" {
+  [gap] = gaps_in(after_ann("cy", [sale("bo", "cy", "1960")])) else panic("one gap")
+  expect gap.problem == "No adequate evidence shows how ownership passed from ann to bo."
+  expect gap.records.map(record => record.summary) == ["sold by artist to ann", "sold by bo to cy"]
+  expect gap.documents == [
+    "From ann to bo: bill of sale, auction record naming the buyer, deed of gift, will or probate record",
+  ]
+}
+
+test "a handover with weak sources is a gap" {
+  gift = citing(passed(:gift, "ann", "bo", "1915"), [:letter])
+  [gap] = gaps_in(after_ann("cy", [gift, sale("bo", "cy", "1960")])) else panic("one gap")
+  expect years(gap.span) == "1910-1960"
+  expect gap.documents == [`For "gift ann bo 1915": deed of gift`]
+}
+
+test "a consignee or a borrower who sells the work as their own leaves a gap" {
+  (kind, party) = each((EventKind.consignment, "dealer"), (EventKind.loan, "museum"))
+  accounts = [passed(kind, "ann", party, "1920"), held(party, "1925"), sale(party, "bo", "1950")]
+  [gap] = gaps_in(after_ann("bo", accounts)) else panic("one gap")
+  expect gap.kind == :ownership and years(gap.span) == "1910-1950"
+  expect gap.problem.ends_with(" Possession by {party} doesn't prove ownership.")
+}
+
+test "a dealer who bought the work can sell it" {
+  expect outline("bo", [sale("ann", "dealer", "1920"), sale("dealer", "bo", "1950")]).is_empty()
+}
+
+test "the seller has to be the last owner, and the artist the first" {
+  expect outline("dealer", [passed(:consignment, "ann", "dealer", "2019")])
+    == ["ownership 1910-2020"]
+  var dossier = painting("ann", [owned("ann", "1925")])
+  dossier.artwork.artist = none
+  expect gaps_in(dossier).map(gap => gap.problem)
+    == ["No adequate evidence shows how ownership passed from an unknown party to ann."]
+}
+
+test "a loan has to be documented, and to end" {
+  loan = passed(:loan, "ann", "museum", "1920")
+  back = passed(:returned, "museum", "ann", "1921")
+  later = sale("ann", "bo", "1950")
+  expect outline("bo", [citing(loan, []), back, later]) == ["custody 1910-1921"]
+  expect outline("bo", [loan, later]) == ["custody 1920-1950"]
+  expect outline("museum", [loan, sale("ann", "museum", "1950")]).is_empty()
+}
+
+test "a work that's still on consignment can be offered through the dealer" {
+  var dossier = after_ann("ann", [passed(:consignment, "ann", "dealer", "2019")])
+  expect gaps_in(dossier).map(gap => gap.kind) == [:custody]
+  dossier.offer.via = "dealer"
+  expect gaps_in(dossier).is_empty()
+}
+
+test "a holder whom nobody gave the work to is a gap in custody" {
+  expect outline("ann", [held("dealer", "1930")]) == ["custody 1910-1930", "custody 1930-2020"]
+}
+
+test "each change of country needs a documented crossing" {
+  out = crossing("France", "Canada", "1920")
+  back = crossing("Canada", "France", "1960")
+  expect outline("ann", [out, back]).is_empty()
+  expect outline("ann", [out]) == ["border 1920-2020"]
+  expect outline("ann", [citing(out, [:shipping_record]), back]) == ["border 1900-1960"]
+  expect outline("ann", [stay("Canada", "1925", "1950")])
+    == ["border 1900-1925", "border 1950-2020"]
+  expect outline("bo", [Account { ..sale("ann", "bo", "1950"), country: "Canada" }, back])
+    == ["border 1900-1950"]
+}
+
+test "a seizure is reported even after a restitution" {
+  expect outline("ann", [
+    passed(:seizure, "ann", "bo", "1941"),
+    passed(:restitution, "bo", "ann", "1947"),
+  ]) == ["seizure 1941-1941", "ownership 1910-1947"]
+}

@@ -1,0 +1,65 @@
+// Follows a history along three trails: who owned the work, who held it, and where it was.
+import ./dates { Span }
+import ./evidence { Subject }
+import ./history { History, Record }
+import ./trail { Step }
+
+// Returns the steps of one subject's trail, in order from the making to the offer.
+pub fn follow(history: History, subject: Subject) -> List<Step> {
+  var steps = List<Step>()
+  for at, record in history.records {
+    steps.append(match subject {
+      :ownership => ownership_steps(at, record)
+      :custody => custody_steps(at, record)
+      :whereabouts => country_steps(at, record)
+    })
+  }
+
+  trail.arrange(steps)
+}
+
+// Loans, consignments and sightings aren't steps here, so they can neither close nor narrow a gap
+// in ownership.
+fn ownership_steps(at: Size, record: Record) -> List<Step> {
+  account = record.account
+  if account.kind.subject != :ownership { return [] }
+  [step(at, record, [account.from else account.party], account.to else account.party)]
+}
+
+// A new owner is taken to get the work from the old owner or their agent, unless they already have
+// it. An owner needn't hold it otherwise.
+fn custody_steps(at: Size, record: Record) -> List<Step> {
+  account = record.account
+  to = account.to else account.party
+  match account.kind {
+    :owned | :crossing | :stay => []
+    :loan | :consignment | :deposit | :returned => [step(at, record, [account.from], to)]
+    :made | :held => [step(at, record, [to], to)]
+    :sale | :gift | :inheritance | :restitution | :seizure | :offered => [
+      step(at, record, [account.from, account.via, to], to),
+    ]
+  }
+}
+
+fn country_steps(at: Size, record: Record) -> List<Step> {
+  account = record.account
+  if account.country is none and account.kind is not :made | :crossing { return [] }
+  whole = step(at, record, [account.country], account.destination else account.country)
+  throughout = record.throughout() else return [whole]
+
+  // A stay shows where the work was at each of its ends.
+  [
+    Step { ..whole, span: Span { first: whole.span.first, last: throughout.first } },
+    Step { ..whole, span: Span { first: throughout.last, last: whole.span.last } },
+  ]
+}
+
+fn step(at: Size, record: Record, from: [Text?], to: Text?) -> Step {
+  Step {
+    record: at,
+    from: from.filter_map(stop => stop),
+    to,
+    span: record.extent(),
+    is_proved: record.standing.is_relied_on,
+  }
+}
