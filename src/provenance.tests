@@ -1,0 +1,102 @@
+import ./dossier { Account }
+import ./samples {
+  citing, crossing, date, held, museum_policy, owned, painting, passed, sale, stay, years,
+}
+
+// The artist sold the work to ann in 1910.
+fn report_of(seller: Str, accounts: List<Account>, policy: Policy = museum_policy()) -> Report {
+  review(painting(seller, [sale("artist", "ann", "1910")] + accounts), policy)
+}
+
+fn ranking(report: Report) -> List<Text> {
+  report.findings.map(each => "{each.action.name} {each.gap.kind.name} {years(each.gap.span)}")
+}
+
+test "a documented history proceeds, and is put in order" {
+  report = report_of("cy", [
+    sale("bo", "cy", "c. 1955"),
+    passed(:returned, "museum", "ann", "1920"),
+    passed(:loan, "ann", "museum", "1920"),
+    sale("ann", "bo", "1958"),
+  ])
+  expect report.recommendation == :proceed and report.findings.is_empty()
+  expect report.ownership.map(record => record.summary) == [
+    "made by artist, in France",
+    "sold by artist to ann",
+    "sold by ann to bo",
+    "sold by bo to cy",
+    "offered by cy, in France",
+  ]
+  expect report.custody.map(record => record.account.kind) == [:loan, :returned]
+}
+
+test "a dossier with no accounts is one long gap" {
+  expect ranking(review(painting("ann", []), museum_policy())) == ["escalate ownership 1900-2020"]
+}
+
+test "a gap is escalated if it could overlap a concern, and otherwise researched" {
+  later = sale("bo", "cy", "1960")
+  expect report_of("cy", [later]).findings.map(finding => finding.concerns) == [["War"]]
+  expect report_of("cy", [owned("ann", "1945-12-31"), later]).recommendation == :escalate
+  expect report_of("cy", [owned("ann", "c. 1950"), later]).recommendation == :escalate
+  expect report_of("cy", [owned("ann", "1946-01-01"), later]).recommendation == :research
+}
+
+test "possession doesn't move a gap out of a period of concern" {
+  sighting =
+    each(held("ann", "1950"), held("dealer", "1950"), citing(owned("ann", "1950"), [:label]))
+  expect ranking(report_of("cy", [sighting, sale("bo", "cy", "1960")]))[0]
+    == "escalate ownership 1910-1960"
+}
+
+test "a gap abroad is escalated until a documented stay covers the period" {
+  abroad = [
+    crossing("France", "Canada", "1920"),
+    sale("bo", "cy", "1950"),
+    crossing("Canada", "France", "1960"),
+  ]
+  throughout = stay("Canada", "1925", "1948")
+  expect ranking(report_of("cy", abroad)) == ["escalate ownership 1910-1950"]
+  expect ranking(report_of("cy", abroad + [throughout])) == ["research ownership 1910-1950"]
+  expect report_of("cy", abroad + [citing(throughout, [:letter])]).recommendation == :escalate
+  expect report_of("cy", abroad + [stay("Canada", "1925", "1945")]).recommendation == :escalate
+}
+
+test "a gap before the policy's date is only noted, unless it could overlap a concern" {
+  policy = Policy { ..museum_policy(), documented_since: date("1970") }
+  early = report_of("cy", [sale("bo", "cy", "1920")], policy)
+  expect early.recommendation == :proceed and ranking(early) == ["proceed ownership 1910-1920"]
+  expect report_of("cy", [sale("bo", "cy", "1960")], policy).recommendation == :escalate
+}
+
+test "a seizure is escalated at any date" {
+  policy = Policy { ..museum_policy(), documented_since: date("1970") }
+  report = report_of(
+    "ann",
+    [passed(:seizure, "ann", "bo", "1914"), passed(:restitution, "bo", "ann", "1919")],
+    policy,
+  )
+  expect ranking(report) == ["escalate seizure 1914-1914", "proceed ownership 1910-1919"]
+}
+
+test "gaps are ranked by action, kind and length" {
+  report = report_of("di", [
+    owned("bo", "1912"),
+    crossing("France", "Canada", "1930"),
+    Account { ..owned("bo", "1950"), country: "France" },
+    owned("cy", "1970"),
+    sale("cy", "di", "1980"),
+  ])
+  expect report.recommendation == :escalate
+  expect ranking(report)
+    == ["escalate border 1930-1950", "research ownership 1950-1970", "research ownership 1910-1912"]
+}
+
+test "a documented sale in a period and place of concern is pointed out" {
+  report = report_of("bo", [sale("ann", "bo", "1938")])
+  expect report.recommendation == :proceed
+  expect report.cautions.map(each => (each.record.summary, each.concerns))
+    == [("sold by ann to bo", ["War"])]
+  expect report_of("bo", [Account { ..sale("ann", "bo", "1938"), country: "Canada" }]).cautions
+    .is_empty()
+}
