@@ -40,6 +40,10 @@ pub data Account {
   sources: List<Name> = [],
 }
 
+// The names of the events at the two ends of every history.
+pub const making_event = "making"
+pub const offer_event = "offer"
+
 pub Dossier is Json
 pub Account is Json
 
@@ -147,6 +151,10 @@ fn Account.check_form(self, path: Str) {
   form = form_of(@kind)
   if form == :end_of_history {
     fail Invalid { field: "{path}.kind", problem: "enter this under artwork or offer" }
+  }
+
+  if @event == making_event or @event == offer_event {
+    fail Invalid { field: "{path}.event", problem: "\"{@event}\" is reserved" }
   }
 
   for field in Field.all {

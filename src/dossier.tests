@@ -50,6 +50,8 @@ test "a field that doesn't fit its account is refused, and not ignored" {
   expect refusal_of(sale("ann", "ann", "1910")) == "accounts[0].to: is the same as from"
   expect refusal_of(crossing("France", "France", "1910"))
     == "accounts[0].destination: is the same as country"
+  expect refusal_of(Account { event: "offer", kind: :sale })
+    == `accounts[0].event: "offer" is reserved`
   expect refusal_of(Account { event: "end", kind: :offered })
     == "accounts[0].kind: enter this under artwork or offer"
 }

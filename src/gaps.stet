@@ -9,6 +9,7 @@ import ./trail { Break, Step }
 pub table GapKind | title: Str {
   seizure         | "Seizure"
   ownership       | "Gap in ownership"
+  conflict        | "Conflicting accounts"
   border          | "Undocumented border crossing"
   custody         | "Undocumented change of custody"
 }

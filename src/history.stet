@@ -2,8 +2,9 @@
 // relied on.
 import json { Json }
 import time { Date }
+import ./conflicts
 import ./dates { Approximate, Span, Years }
-import ./dossier { Account, Dossier, Invalid }
+import ./dossier { Account, Dossier, Invalid, making_event, offer_event }
 import ./evidence { Source }
 import ./policy { Policy, Presence, Whereabouts }
 
@@ -11,6 +12,8 @@ pub table Standing | is_relied_on: Bool {
   given            | true  // The making or the offer.
   documented       | true
   unproved         | false
+  disputed         | false  // Accounts conflict, however good this one's sources are.
+  supporting       | false  // It agrees with a documented account, which stands for their event.
 }
 
 pub data Record {
@@ -79,7 +82,7 @@ pub fn History.new(dossier: Dossier, policy: Policy) -> History fails Invalid {
 
   making = given(making_account(dossier), made, names)
   offer = given(offer_account(dossier), Span { first: offered, last: offered }, names)
-  History { records: [making] + records + [offer], names, custodians }
+  History { records: conflicts.settle([making] + records + [offer]), names, custodians }
 }
 
 pub fn History.whereabouts(self) -> Whereabouts {
@@ -142,7 +145,7 @@ fn span_within(life: Span, date: Approximate, circa_years: Years, field: Str) ->
 fn making_account(dossier: Dossier) -> Account {
   artwork = dossier.artwork
   Account {
-    event: "making",
+    event: making_event,
     kind: :made,
     party: artwork.artist,
     date: artwork.made,
@@ -153,7 +156,7 @@ fn making_account(dossier: Dossier) -> Account {
 fn offer_account(dossier: Dossier) -> Account {
   offer = dossier.offer
   Account {
-    event: "offer",
+    event: offer_event,
     kind: :offered,
     party: offer.seller,
     via: offer.via,

@@ -1,5 +1,6 @@
 // The library's entry point: reviews an artwork's history against a museum's policy.
 import json { Json }
+import ./conflicts
 import ./dossier { Dossier, Invalid, form_of }
 import ./evidence { Subject }
 import ./gaps { Gap }
@@ -47,6 +48,10 @@ fn report_on(title: Str, history: History, policy: Policy) -> Report {
     + gaps.in_trail(history, :ownership, owners)
     + gaps.in_trail(history, :custody, holders)
     + gaps.in_trail(history, :whereabouts, countries)
+    + conflicts.between_accounts(history.records)
+    + conflicts.between_owners(history, owners)
+    + conflicts.with_stays(history.records)
+    + conflicts.with_the_making(history)
 
   findings = rank(found, policy, history.whereabouts())
   ownership = chain(history, :ownership, owners)
@@ -101,6 +106,12 @@ fn caution(record: Record, policy: Policy) -> Caution? {
 // Returns the records about a subject, in the order of its trail.
 fn chain(history: History, subject: Subject, steps: [Step]) -> List<Record> {
   history.records.filter(record => record.account.kind.subject == subject).sorted_by(record => {
-    steps.find_where(step => history.records[step.record] == record) else panic("it's in its trail")
+    position = steps.find_where(step => history.records[step.record] == record)
+      else steps.find_where(
+        step => history.records[step.record].account.event == record.account.event
+      )
+      else panic("a record is in its trail, or supports one that is")
+
+    (position, record.standing == :supporting)
   })
 }

@@ -8,6 +8,9 @@ import ./trail { Step }
 pub fn follow(history: History, subject: Subject) -> List<Step> {
   var steps = List<Step>()
   for at, record in history.records {
+    // Its event is already a step, though it may be the only account to give the country.
+    is_repeat = record.standing == :supporting
+    if is_repeat and (subject != :whereabouts or record.account.kind == :crossing) { continue }
     steps.append(match subject {
       :ownership => ownership_steps(at, record)
       :custody => custody_steps(at, record)

@@ -1,0 +1,162 @@
+// Finds accounts that can't both be right. It never chooses between them.
+import ./dates { Span }
+import ./evidence
+import ./gaps { Gap }
+import ./history { History, Record }
+import ./trail { Step }
+
+table Point | words: Str {
+  kind      | "what happened"
+  parties   | "who took part"
+  date      | "when it was"
+  country   | "where it was"
+}
+
+// A fact that one account leaves out doesn't differ from the other's.
+fn differ_on(point: Point, a: Record, b: Record) -> Bool {
+  (x, y) = (a.account, b.account)
+  match point {
+    :kind => x.kind != y.kind
+    :parties => differ(x.from, y.from)
+      or differ(x.to, y.to)
+      or differ(x.via, y.via)
+      or differ(x.party, y.party)
+    :date => not a.span.overlaps(b.span)
+      or (a.until is some(one) and b.until is some(other) and not one.overlaps(other))
+    :country => differ(x.country, y.country) or differ(x.destination, y.destination)
+  }
+}
+
+fn differ(a: Str?, b: Str?) -> Bool { a is some(one) and b is some(other) and one != other }
+
+pub fn disagree(a: Record, b: Record) -> Bool {
+  a.account.event == b.account.event
+    and (differ_on(:kind, a, b)
+      or differ_on(:parties, a, b)
+      or differ_on(:date, a, b)
+      or differ_on(:country, a, b))
+}
+
+fn disputed_events(records: [Record]) -> Set<Text> {
+  var events = Set<Text>()
+  for record in records {
+    if records.any(other => disagree(record, other)) { events.add(record.account.event) }
+  }
+
+  events
+}
+
+// Says whether `other` surely puts the work in another country during a stay. The stay's first and
+// last days don't count, as the work may have travelled on them.
+pub fn interrupts(stay: Record, other: Record) -> Bool {
+  throughout = stay.throughout() else return false
+  if other.countries().all(country => stay.account.country == country) { return false }
+  if other.throughout() is some(days) {
+    return days.first < throughout.last and throughout.first < days.last
+  }
+
+  throughout.first < other.extent().first and other.extent().last < throughout.last
+}
+
+// Stops relying on records that conflict, and lets one documented record stand for each event on
+// which the accounts agree.
+pub fn settle(records: [Record]) -> List<Record> {
+  disputed = disputed_events(records)
+  weighed = records.map(record => {
+    is_disputed =
+      disputed.has(record.account.event) or records.any(other => interrupts(record, other))
+    if is_disputed { Record { ..record, standing: :disputed } } else { record }
+  })
+
+  var leads = Map<Text, Int>()
+  for at, record in weighed {
+    if record.standing != :documented { continue }
+    edit lead = leads.get_or_insert(record.account.event, at)
+    if vagueness(record) < vagueness(weighed[lead]) { lead = at }
+  }
+
+  var settled = List<Record>()
+  for at, record in weighed {
+    is_supporting =
+      record.standing != :disputed and leads.get(record.account.event) is some(lead) and lead != at
+    settled.push(if is_supporting { Record { ..record, standing: :supporting } } else { record })
+  }
+
+  settled
+}
+
+fn vagueness(record: Record) -> (Int, Int) {
+  account = record.account
+  (
+    [account.from, account.to, account.via, account.country].count(fact => fact is none),
+    record.span.days(),
+  )
+}
+
+pub fn between_accounts(records: [Record]) -> List<Gap> {
+  disputed_events(records).keys().map(event => {
+    accounts = records.filter(record => record.account.event == event)
+    points = Point.all.filter(point => accounts.any(a => accounts.any(b => differ_on(point, a, b))))
+    conflict(
+      "Accounts of \"{event}\" differ on {points.map(point => point.words).join(" and ")}.",
+      accounts,
+    )
+  })
+}
+
+pub fn with_stays(records: [Record]) -> List<Gap> {
+  records.filter_map(stay => {
+    others = records.filter(other => interrupts(stay, other))
+    if others.is_empty() { return none }
+    problem = "The work is put in another country during \"{stay.account.event}\"."
+    Gap { ..conflict(problem, [stay] + others), span: extent_of(others) }
+  })
+}
+
+pub fn with_the_making(history: History) -> List<Gap> {
+  making = history.records[0]
+  history.records.filter(record => record.span.is_before(making.span)).map(record => {
+    conflict("\"{record.account.event}\" is dated before the work was made.", [making, record])
+  })
+}
+
+// Finds parties who own or dispose of the work after it has gone to someone else, with no account
+// of its coming back. `owners` is the trail of ownership.
+pub fn between_owners(history: History, owners: [Step]) -> List<Gap> {
+  var found = List<Gap>(), owner: Text? = none, lost_at = Map<Text, Size>()
+  for step in owners {
+    record = history.records[step.record]
+    if record.standing == :disputed { continue }
+    if step.from.first() is some(party) and lost_at.get(party) is some(at) {
+      earlier = history.records[at]
+      if earlier.account.event != record.account.event {
+        problem = "{history.name_of(party)} is the owner in \"{record.account.event}\", but had ceased to be by \"{earlier.account.event}\"."
+        found.push(conflict(problem, [earlier, record]))
+      }
+    }
+
+    if owner is some(party) { lost_at[party] = step.record }
+    if step.from.first() is some(party) { lost_at[party] = step.record }
+    if step.to is some(party) { _ = lost_at.swap_remove(party) }
+    owner = step.to
+  }
+
+  found
+}
+
+fn conflict(problem: Str, take records: List<Record>) -> Gap {
+  var documents: List<Text> = [
+    "The originals of the sources cited, to check each account against them",
+  ]
+  kinds = records
+    .map(record => record.account.kind)
+    .filter(kind => not evidence.primary_sources(kind).is_empty())
+  if not kinds.is_empty() { documents.push("An independent {gaps.sources_for(kinds)}") }
+  Gap { kind: :conflict, span: extent_of(records), problem, records, documents }
+}
+
+fn extent_of(records: [Record]) -> Span {
+  var span = records[0].extent()
+  for record in records { span = span.joined(record.extent()) }
+  span
+}

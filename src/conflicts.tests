@@ -1,0 +1,97 @@
+import ./dossier { Account }
+import ./provenance { Report }
+import ./samples { citing, crossing, date, museum_policy, owned, painting, sale, stay, years }
+
+// The artist sold the work to ann in 1910.
+fn report_of(seller: Str, accounts: List<Account>) -> Report {
+  provenance.review(painting(seller, [sale("artist", "ann", "1910")] + accounts), museum_policy())
+}
+
+fn conflicts_in(report: Report) -> List<Gap> {
+  report.findings.map(finding => finding.gap).filter(gap => gap.kind == :conflict)
+}
+
+fn citations(gap: Gap) -> List<Text> {
+  gap.records.flat_map(record => record.sources.map(source => source.citation))
+}
+
+test "both accounts of a disputed event are reported, each with its citation" {
+  first = Account { ..sale("ann", "bo", "1960"), country: "France" }
+  (second, point) = each(
+    (Account { ..first, kind: :loan }, "what happened"),
+    (Account { ..first, to: "cy" }, "who took part"),
+    (Account { ..first, date: date("1962") }, "when it was"),
+    (Account { ..first, date: date("1962"), country: "Canada" }, "when it was and where it was"),
+  )
+  report = report_of("bo", [owned("ann", "1950"), first, citing(second, [:testimony])])
+  [gap] = conflicts_in(report) else panic("one conflict")
+  expect gap.problem == "Accounts of \"sale ann bo 1960\" differ on {point}."
+  expect citations(gap) == ["The bill of sale", "The testimony"]
+  expect gap.records.map(record => record.standing) == [:disputed, :disputed]
+  expect report.findings.any(finding => finding.gap.kind == :ownership)
+}
+
+test "a conflict is escalated if either account's date could be of concern" {
+  first = sale("ann", "bo", "1960")
+  report = report_of("bo", [first, Account { ..first, date: date("1945") }])
+  expect report.findings.any(
+    finding => finding.gap.kind == :conflict and finding.action == :escalate
+  )
+}
+
+test "an account that agrees supports the documented one, and stays in the report" {
+  first = sale("ann", "bo", "1960")
+  vaguer = Account { ..first, from: none, date: date("c. 1962") }
+  report = report_of("bo", [each(vaguer, citing(vaguer, [:letter])), first])
+  expect report.recommendation == :proceed
+  expect report.ownership.map(record => record.standing)
+    == [:given, :documented, :documented, :supporting, :given]
+  expect report.ownership[2].account == first
+}
+
+test "weak accounts that agree don't conflict, and don't add up to proof" {
+  first = citing(sale("ann", "bo", "1960"), [:letter])
+  report = report_of("bo", [first, citing(first, [:publication])])
+  expect report.findings.map(finding => finding.gap.kind) == [:ownership]
+}
+
+test "an owner who parts with the work twice is a conflict" {
+  report = report_of("cy", [
+    sale("ann", "bo", "1950"),
+    citing(sale("ann", "cy", "1960"), [:auction_record]),
+  ])
+  [gap] = conflicts_in(report) else panic("one conflict")
+  expect gap.problem
+    == `ann is the owner in "sale ann cy 1960", but had ceased to be by "sale ann bo 1950".`
+  expect citations(gap) == ["The bill of sale", "The auction record naming the buyer"]
+}
+
+test "a rival owner is a conflict, and buying the work back isn't" {
+  expect conflicts_in(report_of("ann", [owned("bo", "1950")])).map(gap => years(gap.span))
+    == ["1950-2020"]
+  expect report_of("ann", [sale("ann", "bo", "1950"), sale("bo", "ann", "1960")]).findings
+    .is_empty()
+}
+
+test "a stay that another account interrupts is disputed, and rules nothing out" {
+  abroad = [
+    crossing("France", "Canada", "1920-01-01"),
+    stay("Canada", "1920-01-01", "1960-01-01"),
+    crossing("Canada", "France", "1960-01-01"),
+    sale("bo", "cy", "1947"),
+  ]
+  expect report_of("cy", abroad).recommendation == :research
+
+  other = each(Account { ..owned("cy", "1955"), country: "France" }, stay("France", "1955", "1970"))
+  report = report_of("cy", abroad + [other])
+  expect conflicts_in(report)
+    .any(gap => gap.records.map(record => record.account) == [abroad[1], other])
+  expect report.findings[0].gap.kind == :ownership and report.findings[0].action == :escalate
+}
+
+test "an account from before the work was made is a conflict" {
+  report = provenance.review(painting("ann", [sale("artist", "ann", "1890")]), museum_policy())
+  expect report.recommendation == :research
+  expect conflicts_in(report).map(gap => gap.problem)
+    == [`"sale artist ann 1890" is dated before the work was made.`]
+}
