@@ -108,14 +108,20 @@ fn wanted_documents(history: History, subject: Subject, stretch: [Step]) -> Docu
   for at in 1..stretch.size {
     step = stretch[at]
     here = stretch[at - 1].to
-    if not step.starts_from(here) {
+    record = history.records[step.record]
+    is_unproved_move = not step.is_proved and not step.stays_at(step.to)
+
+    // No link is missing between two tellings of one event.
+    is_retold = is_unproved_move
+      and history.records[stretch[at - 1].record].account.event == record.account.event
+
+    if not step.starts_from(here) and not is_retold {
       from = stop_name(history, subject, here)
       to = stop_name(history, subject, step.from.first())
       documents.push_unique("From {from} to {to}: {sources_for(links_in(subject))}")
     }
 
-    if not step.is_proved and not step.stays_at(step.to) {
-      record = history.records[step.record]
+    if is_unproved_move {
       kind: EventKind = if record.account.kind == :seizure {
         :restitution
       } else {

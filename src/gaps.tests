@@ -106,3 +106,9 @@ test "a seizure is reported even after a restitution" {
     passed(:restitution, "bo", "ann", "1947"),
   ]) == ["seizure 1941-1941", "ownership 1910-1947"]
 }
+
+test "two accounts of one handover don't call for a handover back" {
+  first = sale("ann", "bo", "1960")
+  [gap] = gaps_in(after_ann("bo", [first, Account { ..first, kind: :gift }])) else panic("one gap")
+  expect gap.documents.all(document => document.starts_with(`For "sale ann bo 1960"`))
+}

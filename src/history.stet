@@ -65,7 +65,7 @@ pub fn History.new(dossier: Dossier, policy: Policy) -> History fails Invalid {
   var records = List<Record>()
   for at, account in dossier.accounts {
     (span, until) = account_dates(account, life, policy.circa_years, "accounts[{at}]")
-    sources = dossier.sources.filter(source => account.sources.has(source.id))
+    sources = dossier.sources.filter(source => account.sources.any(id => id == source.id))
     is_of_custodian = (account.to else account.party) is some(party) and custodians.has(party)
     is_adequate =
       evidence.is_adequate(account.kind, sources, policy.secondary_sources, is_of_custodian)

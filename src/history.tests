@@ -65,3 +65,9 @@ test "only a documented stay places the work, and only on the days that it surel
   expect whereabouts.sightings.map(each => each.country)
     == ["France", "Canada", "Canada", "Canada", "Canada", "Germany", "France"]
 }
+
+test "a source with a blank id is never cited" {
+  var dossier = painting("ann", [sale("artist", "ann", "1910")])
+  dossier.sources.push(Source { id: "", kind: :letter, citation: "A letter" })
+  expect History.new(dossier, museum_policy()).records[1].sources.size == 1
+}
