@@ -1,0 +1,69 @@
+// Writes a report for people to read.
+import printf
+import ./history { Record, Standing }
+import ./provenance { Action, Finding, Report }
+
+table advice(action: Action) -> Str {
+  :proceed  => "PROCEED. The history meets the policy."
+  :research => "RESEARCH. There are gaps, but none could overlap a period and place of concern."
+  :escalate => "ESCALATE. A gap could overlap a period and place of concern, or the work was seized."
+}
+
+table urgency(action: Action) -> Str {
+  :proceed  => "tolerated by the policy"
+  :research => "research"
+  :escalate => "escalate"
+}
+
+table remark(standing: Standing) -> Str {
+  :given      => "taken as given"
+  :documented => "documented"
+  :unproved   => "not proved"
+  :disputed   => "disputed"
+  :supporting => "supporting account"
+}
+
+pub fn text(report: Report) -> Text {
+  var lines: List<Text> = [
+    "Provenance review: {report.title}",
+    "Recommendation: {advice(report.recommendation)}",
+  ]
+  if not report.findings.is_empty() { lines += ["", "GAPS, MOST SERIOUS FIRST"] }
+  for at, finding in report.findings { lines += [""] + finding_lines(at + 1, finding) }
+
+  if not report.cautions.is_empty() { lines += ["", "DOCUMENTED TRANSFERS TO CHECK FOR DURESS"] }
+  for caution in report.cautions {
+    lines.push("- {headline(caution.record)} ({caution.concerns.join("; ")})")
+  }
+
+  lines += section("OWNERSHIP", report.ownership)
+  lines += section("CUSTODY, WHICH ISN'T OWNERSHIP", report.custody)
+  lines += section("CROSSINGS AND STAYS", report.whereabouts)
+
+  // A line break in a name or a citation mustn't be able to pass for a line of the report.
+  lines.map(line => printf.replace_control_chars(line) + "\n").join("")
+}
+
+fn finding_lines(rank: Int, finding: Finding) -> List<Text> {
+  gap = finding.gap
+  var body: List<Text> = [gap.problem]
+  if not finding.concerns.is_empty() { body.push("Could overlap: {finding.concerns.join("; ")}") }
+  body += ["Accounts:"] + gap.records.flat_map(record_lines)
+  body += ["Documents that might close it:"] + gap.documents.map(document => "- {document}")
+  ["{rank}. {gap.kind.title}, {gap.span} ({urgency(finding.action)})"]
+    + body.map(line => "   {line}")
+}
+
+fn section(title: Text, records: [Record]) -> List<Text> {
+  if records.is_empty() { [] } else { ["", title] + records.flat_map(record_lines) }
+}
+
+fn record_lines(record: Record) -> List<Text> {
+  ["- {headline(record)} [{record.account.event}: {remark(record.standing)}]"]
+    + record.sources.map(source => "    {source.citation} ({source.kind.words})")
+}
+
+fn headline(record: Record) -> Text {
+  date = "{record.account.date}"
+  "{if date == "unknown" { "undated" } else { date }}: {record.summary}"
+}
