@@ -91,13 +91,14 @@ pub fn breaks(trail: [Step]) -> List<Break> {
   require trail.size >= 2
 
   spans = narrowed_spans(trail)
+  has_loop = comes_back(trail)
   var found = List<Break>(), after: Size = 0
   for at in 1..trail.size {
     if not is_anchor(trail, at) { continue }
     stretch = trail[after..at + 1]
     if not is_unbroken(stretch) {
       between = Span { first: spans[after].first, last: spans[at].last }
-      found.push(Break { after, before: at, span: widened(between, stretch) })
+      found.push(Break { after, before: at, span: widened(between, stretch, has_loop) })
     }
 
     after = at
@@ -166,13 +167,13 @@ fn narrowed_spans(trail: [Step]) -> List<Span> {
 }
 
 // An unproved step's date never narrows a break, but it can widen one. Unless the steps lead all
-// the way from one end to a different one, nothing ties them to this stretch of the trail, so the
-// break takes in all the days on which they could have happened.
-fn widened(between: Span, stretch: [Step]) -> Span {
+// the way from one end to the other, on a trail that has just one place for them, nothing ties them
+// to this stretch. The break then takes in all the days on which they could have happened.
+fn widened(between: Span, stretch: [Step], has_loop: Bool) -> Span {
   start = stretch[0]
   end = stretch[stretch.size - 1]
-  is_linked = (every at in 1..stretch.size { stretch[at].starts_from(stretch[at - 1].to) })
-  if is_linked and not end.starts_from(start.to) { return between }
+  is_linked = every at in 1..stretch.size { stretch[at].starts_from(stretch[at - 1].to) }
+  if is_linked and not has_loop { return between }
 
   var span = between
   for step in stretch[1..stretch.size - 1] {
@@ -181,4 +182,19 @@ fn widened(between: Span, stretch: [Step]) -> Span {
   }
 
   span
+}
+
+// Says whether the work comes back to a stop that it has left.
+fn comes_back(trail: [Step]) -> Bool {
+  var visited = Set<Str>(), here: Text? = none
+  for step in trail {
+    if step.to is some(to) and step.to != here {
+      if visited.has(to) { return true }
+      visited.add(to)
+    }
+
+    here = step.to
+  }
+
+  false
 }

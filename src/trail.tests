@@ -72,3 +72,9 @@ test "a step that could belong to a later visit doesn't shorten a break" {
   expect broken_years("b", ["a>b 1920", "b>b 1946..1960", "c>c 1950", "c>b 1955"]) == ["1920-1950"]
   expect broken_years("b", ["a>b 1920", "b>b 1946..1949", "c>c 1950", "c>b 1955"]) == ["1946-1950"]
 }
+
+test "a vague unproved step isn't tied to one visit of several" {
+  expect broken_years("b", [
+    "~a>m after 1913", "~m>a after 1913", "a>n 1950", "n>a 1950", "~a>b 1960",
+  ]) == ["1913-2000"]
+}

@@ -1,0 +1,141 @@
+// Invents what really happened to a work, writes it down badly, and checks the review against the
+// truth. Nothing here copies the review's own reasoning.
+import random
+import time { Date }
+import ./dossier { Account, Dossier, Party }
+import ./gaps { GapKind }
+import ./policy { Concern, Policy }
+import ./provenance { Report }
+import ./samples { citing, crossing, date, held, owned, painting, passed, sale }
+
+type Happening = sale | loan | crossing | inventory | sighting
+type Paperwork = complete | hearsay | lost
+type Dating = year | circa | range | before | after | undated
+type Wait = Int where 0 <= it <= 9
+data Turn { happening: Happening, years_later: Wait, dating: Dating, paperwork: Paperwork }
+
+// A handover or a crossing that the dossier doesn't document.
+data Hole { kind: GapKind, year: Int }
+data Story { dossier: Dossier, policy: Policy, holes: List<Hole> }
+
+fn written(year: Int, dating: Dating) -> Text {
+  match dating {
+    :year => "{year}"
+    :circa => "c. {year + 3}"
+    :range => "{year - 12}..{year + 4}"
+    :before => "before {year + 2}"
+    :after => "after {year - 2}"
+    :undated => "unknown"
+  }
+}
+
+// Each sale is to a new owner and each crossing to a new country, unless `goes_round`. Then there
+// are three of each, which take turns.
+fn tell(turns: [Turn], seed: u64, goes_round: Bool) -> Story {
+  var accounts = List<Account>(), holes = List<Hole>(), year = 1915, sales = 0, crossings = 0
+  stops = if goes_round { 3 } else { turns.size + 1 }
+  for at, turn in turns {
+    year += turn.years_later
+    when = written(year, turn.dating)
+    owner = "owner {sales % stops}"
+    country = "country {crossings % stops}"
+    var told = List<Account>(), hole: GapKind? = none
+    match turn.happening {
+      :sale => {
+        sales += 1
+        told = [sale(owner, "owner {sales % stops}", when)]
+        hole = :ownership
+      }
+      :crossing => {
+        crossings += 1
+        told = [crossing(country, "country {crossings % stops}", when)]
+        hole = :border
+      }
+      :loan => {
+        told = [
+          passed(:loan, owner, "borrower {at}", when),
+          passed(:returned, "borrower {at}", owner, when),
+        ]
+
+        // A loan that left no trace at all can't be found.
+        if turn.paperwork == :hearsay { hole = :custody }
+      }
+      :inventory => told = [Account { ..owned(owner, when), country }]
+      :sighting => told = [Account { ..held(owner, when), country }]
+    }
+
+    if turn.paperwork != :complete and hole is some(kind) { holes.push(Hole { kind, year }) }
+    if turn.paperwork == :lost { continue }
+    for account in told {
+      named = Account { ..account, event: "{account.kind.name} {at}" }
+      accounts.push(if turn.paperwork == :hearsay { citing(named, [:testimony]) } else { named })
+    }
+  }
+
+  var rng = random.new(seed), dossier = painting("owner {sales % stops}", accounts)
+  rng.shuffle(edit dossier.accounts)
+  dossier.artwork.artist = "owner 0"
+  dossier.artwork.country = "country 0"
+  dossier.offer.country = "country {crossings % stops}"
+  dossier.offer.date = Date.of(year + 20, 1, 1) else panic("a story is short")
+
+  var policy = Policy {
+    countries: ["nowhere"],
+    concerns: [Concern { name: "War", period: date("1933..1945") }],
+  }
+
+  for number in 0..=turns.size + 2 {
+    policy.countries.push("country {number}")
+    for id in ["owner {number}", "borrower {number}"] {
+      dossier.parties.push(Party { id, name: id, role: :collector })
+    }
+  }
+
+  Story { dossier, policy, holes }
+}
+
+fn expect_every_hole_found(story: Story) -> Report {
+  report = provenance.review(story.dossier, story.policy)
+  for hole in story.holes {
+    midsummer = (Date.of(hole.year, 6, 24) else panic("a story is short")).day_number()
+    expect report.findings.any(each => each.gap.kind == hole.kind and each.gap.span.has(midsummer))
+    expect report.recommendation != :proceed
+    if 1933 <= hole.year <= 1945 { expect report.recommendation == :escalate }
+  }
+
+  listed = (report.ownership + report.custody + report.whereabouts).map(record => record.account)
+  expect listed.size == story.dossier.accounts.size + 2
+  expect story.dossier.accounts.all(account => listed.has(account))
+  report
+}
+
+test "what's undocumented falls inside a gap, however vaguely the rest is dated" (
+  turns: List<Turn>,
+  seed: u64,
+) {
+  _ = expect_every_hole_found(tell(turns, seed, false))
+}
+
+// If a work comes back to where it was, lost records may leave no trace, so none is lost here.
+test "hearsay falls inside a gap even if the work goes round the same stops" (
+  turns: List<Turn>,
+  seed: u64,
+) {
+  kept = turns.map(turn => if turn.paperwork == :lost {
+    Turn { ..turn, paperwork: :hearsay }
+  } else {
+    turn
+  })
+
+  _ = expect_every_hole_found(tell(kept, seed, true))
+}
+
+test "a fully documented history proceeds, however vaguely it's dated" (
+  turns: List<Turn>,
+  seed: u64,
+) {
+  report = expect_every_hole_found(
+    tell(turns.map(turn => Turn { ..turn, paperwork: :complete }), seed, false)
+  )
+  expect report.findings.is_empty() and report.recommendation == :proceed
+}
