@@ -86,6 +86,17 @@ pub fn History.new(dossier: Dossier, policy: Policy) -> History fails Invalid {
 }
 
 pub fn History.whereabouts(self) -> Whereabouts {
+  // Only a documented stay can show that the work was elsewhere, and only between its dates.
+  claim every stay in result.stays {
+    any record in @records {
+      record.standing == :documented
+        and record.until is some(until)
+        and record.span.last <= stay.span.first
+        and stay.span.last <= until.first
+        and record.countries().has(stay.country)
+    }
+  }
+
   var whereabouts = Whereabouts { stays: [], sightings: [] }
   for record in @records {
     for country in record.countries() {

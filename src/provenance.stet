@@ -5,7 +5,7 @@ import ./dossier { Dossier, Invalid, form_of }
 import ./evidence { Subject }
 import ./gaps { Gap }
 import ./history { History, Record }
-import ./policy { Policy, Whereabouts }
+import ./policy { Policy, Whereabouts, could_be_there }
 import ./tracks
 import ./trail { Step }
 
@@ -41,6 +41,23 @@ pub fn review(dossier: Dossier, policy: Policy) -> Report fails Invalid {
 }
 
 fn report_on(title: Str, history: History, policy: Policy) -> Report {
+  // A gap that could overlap a period and place of concern is escalated, and so is the whole work.
+  claim every finding in result.findings {
+    if is_of_concern(finding.gap, policy, history.whereabouts()) {
+      finding.action == :escalate and result.recommendation == :escalate
+    }
+  }
+
+  // Proceeding means that every gap ended before the date from which the policy needs documents.
+  claim if result.recommendation == :proceed {
+    every finding in result.findings {
+      policy.documented_since is some(since)
+        and finding.gap.span.last < since.span(policy.circa_years).first
+    }
+  }
+
+  claim is_most_serious_first(result.findings)
+
   owners = tracks.follow(history, :ownership)
   holders = tracks.follow(history, :custody)
   countries = tracks.follow(history, :whereabouts)
@@ -66,7 +83,26 @@ fn report_on(title: Str, history: History, policy: Policy) -> Report {
   }
 }
 
+spec fn is_of_concern(gap: Gap, policy: Policy, whereabouts: Whereabouts) -> Bool {
+  any concern in policy.concerns {
+    any day: Int {
+      gap.span.has(day)
+        and concern.period.span(policy.circa_years).has(day)
+        and could_be_there(whereabouts, concern, day)
+    }
+  }
+}
+
+spec fn is_most_serious_first(findings: [Finding]) -> Bool {
+  every at in 1..findings.size { Int(findings[at - 1].action) >= Int(findings[at].action) }
+}
+
 fn judge(gap: Gap, policy: Policy, whereabouts: Whereabouts) -> Finding {
+  claim result.gap == gap
+  claim (result.action == :escalate)
+    == (gap.kind == :seizure or is_of_concern(gap, policy, whereabouts))
+  claim if result.action == :proceed { not policy.requires_documents(gap.span) }
+
   concerns = policy.concerns.filter(concern => policy.could_overlap(concern, gap.span, whereabouts))
   action: Action = if not concerns.is_empty() or gap.kind == :seizure {
     :escalate
@@ -81,6 +117,13 @@ fn judge(gap: Gap, policy: Policy, whereabouts: Whereabouts) -> Finding {
 
 // Ranks by action, then by kind of gap, and then puts the longest and the earliest first.
 fn rank(found: [Gap], policy: Policy, whereabouts: Whereabouts) -> List<Finding> {
+  claim every gap in found {
+    any finding in result { finding.gap == gap }
+  }
+
+  claim every finding in result { finding == judge(finding.gap, policy, whereabouts) }
+  claim is_most_serious_first(result)
+
   found.map(gap => judge(gap, policy, whereabouts)).sorted_by(finding => {
     gap = finding.gap
     (-Int(finding.action), Int(gap.kind), -gap.span.days(), gap.span.first)
