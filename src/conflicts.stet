@@ -29,7 +29,26 @@ fn differ_on(point: Point, a: Record, b: Record) -> Bool {
 
 fn differ(a: Str?, b: Str?) -> Bool { a is some(one) and b is some(other) and one != other }
 
-pub fn disagree(a: Record, b: Record) -> Bool {
+// Two accounts of one event give it different kinds, parties or countries, or dates with no day in
+// common.
+pub spec fn tell_it_differently(a: Record, b: Record) -> Bool {
+  (x, y) = (a.account, b.account)
+  x.event == y.event
+    and (x.kind != y.kind
+      or (x.from is not none and y.from is not none and x.from != y.from)
+      or (x.to is not none and y.to is not none and x.to != y.to)
+      or (x.party is not none and y.party is not none and x.party != y.party)
+      or (x.country is not none and y.country is not none and x.country != y.country)
+      or (x.destination is not none
+        and y.destination is not none
+        and x.destination != y.destination)
+      or a.span.last < b.span.first
+      or b.span.last < a.span.first)
+}
+
+fn disagree(a: Record, b: Record) -> Bool {
+  claim if tell_it_differently(a, b) { result }
+
   a.account.event == b.account.event
     and (differ_on(:kind, a, b)
       or differ_on(:parties, a, b)
@@ -38,6 +57,12 @@ pub fn disagree(a: Record, b: Record) -> Bool {
 }
 
 fn disputed_events(records: [Record]) -> Set<Text> {
+  claim every a in records {
+    every b in records {
+      if tell_it_differently(a, b) { result.has(a.account.event) }
+    }
+  }
+
   var events = Set<Text>()
   for record in records {
     if records.any(other => disagree(record, other)) { events.add(record.account.event) }
@@ -48,7 +73,7 @@ fn disputed_events(records: [Record]) -> Set<Text> {
 
 // Says whether `other` surely puts the work in another country during a stay. The stay's first and
 // last days don't count, as the work may have travelled on them.
-pub fn interrupts(stay: Record, other: Record) -> Bool {
+fn interrupts(stay: Record, other: Record) -> Bool {
   throughout = stay.throughout() else return false
   if other.countries().all(country => stay.account.country == country) { return false }
   if other.throughout() is some(days) {
@@ -61,6 +86,12 @@ pub fn interrupts(stay: Record, other: Record) -> Bool {
 // Stops relying on records that conflict, and lets one documented record stand for each event on
 // which the accounts agree.
 pub fn settle(records: [Record]) -> List<Record> {
+  claim result.size == records.size
+  claim every at, record in records {
+    result[at] == Record { ..record, standing: result[at].standing }
+      and (result[at].standing == record.standing or not result[at].standing.is_relied_on)
+  }
+
   disputed = disputed_events(records)
   weighed = records.map(record => {
     is_disputed =
@@ -93,7 +124,19 @@ fn vagueness(record: Record) -> (Int, Int) {
   )
 }
 
+pub spec fn sets_side_by_side(gap: Gap, a: Record, b: Record) -> Bool {
+  gap.kind == :conflict and gap.records.has(a) and gap.records.has(b)
+}
+
 pub fn between_accounts(records: [Record]) -> List<Gap> {
+  claim every a in records {
+    every b in records {
+      if tell_it_differently(a, b) {
+        any gap in result { sets_side_by_side(gap, a, b) }
+      }
+    }
+  }
+
   disputed_events(records).keys().map(event => {
     accounts = records.filter(record => record.account.event == event)
     points = Point.all.filter(point => accounts.any(a => accounts.any(b => differ_on(point, a, b))))

@@ -49,7 +49,53 @@ pub fn Record.countries(self) -> List<Text> {
   countries
 }
 
+// A record has its account as it was entered, with all the sources that it cites and no others.
+spec fn is_faithful(record: Record, account: Account, dossier: Dossier) -> Bool {
+  record.account == account
+    and (every source in record.sources { dossier.sources.has(source) and cites(account, source) })
+    and every source in dossier.sources {
+      if cites(account, source) { record.sources.has(source) }
+    }
+}
+
+spec fn cites(account: Account, source: Source) -> Bool {
+  any id in account.sources { id == source.id }
+}
+
+// Ownership needs a source that shows more than possession. A dealer's or a borrower's needs the
+// record of a transfer.
+spec fn is_more_than_possession(account: Account, sources: [Source], dossier: Dossier) -> Bool {
+  if account.kind.subject != :ownership { return true }
+  if (account.to else account.party) is some(owner) and deals_or_borrows(owner, dossier) {
+    return account.kind != :owned
+      and any source in sources { evidence.is_title_document(source.kind) }
+  }
+
+  any source in sources { not evidence.shows_only_possession(source.kind) }
+}
+
+spec fn is_soundly_judged(record: Record, dossier: Dossier) -> Bool {
+  record.standing != :documented or is_more_than_possession(record.account, record.sources, dossier)
+}
+
+spec fn deals_or_borrows(id: Str, dossier: Dossier) -> Bool {
+  (any party in dossier.parties { party.id == id and party.role == :dealer })
+    or any account in dossier.accounts {
+      account.kind is :loan | :consignment | :deposit and account.to == id
+    }
+}
+
 pub fn History.new(dossier: Dossier, policy: Policy) -> History fails Invalid {
+  claim if succeeds {
+    result.records.size == dossier.accounts.size + 2 and every at, account in dossier.accounts {
+      is_faithful(result.records[at + 1], account, dossier)
+    }
+  }
+
+  claim if succeeds {
+    every record in result.records { is_soundly_judged(record, dossier) }
+  }
+
   dossier.check(policy)
   names = Map.of(dossier.parties, party => (Text(party.id), Text(party.name)))
   offered = dossier.offer.date.day_number()
@@ -64,12 +110,14 @@ pub fn History.new(dossier: Dossier, policy: Policy) -> History fails Invalid {
   custodians = custodians_in(dossier)
   var records = List<Record>()
   for at, account in dossier.accounts {
+    invariant records.size == at
+    invariant every done in 0..at { is_faithful(records[done], dossier.accounts[done], dossier) }
+    invariant every record in records { is_soundly_judged(record, dossier) }
+
     (span, until) = account_dates(account, life, policy.circa_years, "accounts[{at}]")
     sources = dossier.sources.filter(source => account.sources.any(id => id == source.id))
-    is_of_custodian = (account.to else account.party) is some(party) and custodians.has(party)
-    is_adequate =
-      evidence.is_adequate(account.kind, sources, policy.secondary_sources, is_of_custodian)
-    standing: Standing = if is_adequate { :documented } else { :unproved }
+    standing = standing_of(account, sources, custodians, policy)
+    prove standing != :documented or is_more_than_possession(account, sources, dossier)
     records.push(Record {
       account,
       summary: summarize(account, names),
@@ -83,6 +131,18 @@ pub fn History.new(dossier: Dossier, policy: Policy) -> History fails Invalid {
   making = given(making_account(dossier), made, names)
   offer = given(offer_account(dossier), Span { first: offered, last: offered }, names)
   History { records: conflicts.settle([making] + records + [offer]), names, custodians }
+}
+
+fn standing_of(
+  account: Account,
+  sources: [Source],
+  custodians: Set<Text>,
+  policy: Policy,
+) -> Standing {
+  is_of_custodian = (account.to else account.party) is some(party) and custodians.has(party)
+  is_adequate =
+    evidence.is_adequate(account.kind, sources, policy.secondary_sources, is_of_custodian)
+  if is_adequate { :documented } else { :unproved }
 }
 
 pub fn History.whereabouts(self) -> Whereabouts {
@@ -112,6 +172,10 @@ pub fn History.whereabouts(self) -> Whereabouts {
 
 // Returns the parties who may have had the work without owning it.
 fn custodians_in(dossier: Dossier) -> Set<Text> {
+  claim every id: Text {
+    if deals_or_borrows(id, dossier) { result.has(id) }
+  }
+
   var custodians = Set<Text>()
   for party in dossier.parties {
     if party.role == :dealer { custodians.add(party.id) }

@@ -58,6 +58,19 @@ fn report_on(title: Str, history: History, policy: Policy) -> Report {
 
   claim is_most_serious_first(result.findings)
 
+  // Both sides of a conflict are reported, and no record is left out of the chains.
+  claim every a in history.records {
+    every b in history.records {
+      if conflicts.tell_it_differently(a, b) {
+        any finding in result.findings { conflicts.sets_side_by_side(finding.gap, a, b) }
+      }
+    }
+  }
+
+  claim every record in history.records {
+    result.ownership.has(record) or result.custody.has(record) or result.whereabouts.has(record)
+  }
+
   owners = tracks.follow(history, :ownership)
   holders = tracks.follow(history, :custody)
   countries = tracks.follow(history, :whereabouts)
@@ -71,6 +84,7 @@ fn report_on(title: Str, history: History, policy: Policy) -> Report {
     + conflicts.with_the_making(history)
 
   findings = rank(found, policy, history.whereabouts())
+  prove every gap in conflicts.between_accounts(history.records) { found.has(gap) }
   ownership = chain(history, :ownership, owners)
   Report {
     title,
