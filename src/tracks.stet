@@ -6,6 +6,12 @@ import ./trail { Step }
 
 // Returns the steps of one subject's trail, in order from the making to the offer.
 pub fn follow(history: History, subject: Subject) -> List<Step> {
+  // Ownership is traced without loans, consignments and sightings, so they can neither close nor
+  // narrow a gap in it.
+  claim if subject == :ownership {
+    every step in result { is_about_ownership(step, history) }
+  }
+
   var steps = List<Step>()
   for at, record in history.records {
     // Its event is already a step, though it may be the only account to give the country.
@@ -21,12 +27,17 @@ pub fn follow(history: History, subject: Subject) -> List<Step> {
   trail.arrange(steps)
 }
 
-// Loans, consignments and sightings aren't steps here, so they can neither close nor narrow a gap
-// in ownership.
+spec fn is_about_ownership(step: Step, history: History) -> Bool {
+  history.records.get(step.record) is some(record)
+    and record.account.kind is not :loan | :consignment | :deposit | :returned | :held | :crossing
+      | :stay
+    and step.is_proved == (record.standing is :documented | :given)
+}
+
 fn ownership_steps(at: Size, record: Record) -> List<Step> {
   account = record.account
   if account.kind.subject != :ownership { return [] }
-  [step(at, record, [account.from else account.party], account.to else account.party)]
+  [step_for(at, record, [account.from else account.party], account.to else account.party)]
 }
 
 // A new owner is taken to get the work from the old owner or their agent, unless they already have
@@ -36,10 +47,10 @@ fn custody_steps(at: Size, record: Record) -> List<Step> {
   to = account.to else account.party
   match account.kind {
     :owned | :crossing | :stay => []
-    :loan | :consignment | :deposit | :returned => [step(at, record, [account.from], to)]
-    :made | :held => [step(at, record, [to], to)]
+    :loan | :consignment | :deposit | :returned => [step_for(at, record, [account.from], to)]
+    :made | :held => [step_for(at, record, [to], to)]
     :sale | :gift | :inheritance | :restitution | :seizure | :offered => [
-      step(at, record, [account.from, account.via, to], to),
+      step_for(at, record, [account.from, account.via, to], to),
     ]
   }
 }
@@ -47,7 +58,7 @@ fn custody_steps(at: Size, record: Record) -> List<Step> {
 fn country_steps(at: Size, record: Record) -> List<Step> {
   account = record.account
   if account.country is none and account.kind is not :made | :crossing { return [] }
-  whole = step(at, record, [account.country], account.destination else account.country)
+  whole = step_for(at, record, [account.country], account.destination else account.country)
   throughout = record.throughout() else return [whole]
 
   // A stay shows where the work was at each of its ends.
@@ -57,7 +68,7 @@ fn country_steps(at: Size, record: Record) -> List<Step> {
   ]
 }
 
-fn step(at: Size, record: Record, from: [Text?], to: Text?) -> Step {
+fn step_for(at: Size, record: Record, from: [Text?], to: Text?) -> Step {
   Step {
     record: at,
     from: from.filter_map(stop => stop),

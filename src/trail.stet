@@ -27,9 +27,18 @@ pub data Break { after: Size, before: Size, span: Span }
 // one that's certainly earlier, and within that limit each follows on from the last if it can.
 pub fn arrange(steps: [Step]) -> List<Step> {
   require steps.size >= 2
+  claim result.size == steps.size
+  claim result[0] == steps[0] and result[result.size - 1] == steps[steps.size - 1]
+  claim every step in steps { result.has(step) }
+  claim every step in result { steps.has(step) }
 
   var trail: List<Step> = [steps[0]], remaining = copy steps[1..steps.size - 1]
   while not remaining.is_empty() {
+    invariant trail.size >= 1
+      and trail[0] == steps[0]
+      and trail.size + remaining.size == steps.size - 1
+    invariant every at in 0..steps.size - 1 { trail.has(steps[at]) or remaining.has(steps[at]) }
+
     trail.push(remaining.remove(choose_next(remaining, trail[trail.size - 1].to)))
   }
 
@@ -86,14 +95,30 @@ fn awaits_another(step: Step, reached: Set<Str>, visited: Set<Str>) -> Bool {
   reached.has(step.from[0])
 }
 
+// A step starts where the one before it ended, and is proved if it moves the work. The last step
+// is the offer, which needs no proof.
+spec fn is_carried(trail: [Step], at: Int) -> Bool {
+  1 <= at < trail.size
+    and trail[at].starts_from(trail[at - 1].to)
+    and (trail[at].is_proved or trail[at].stays_at(trail[at].to) or at == trail.size - 1)
+}
+
 // Returns the breaks in an arranged trail.
 pub fn breaks(trail: [Step]) -> List<Break> {
   require trail.size >= 2
+  claim every at in 1..trail.size {
+    is_carried(trail, at) or any each in result { each.after < at <= each.before }
+  }
 
   spans = narrowed_spans(trail)
   has_loop = comes_back(trail)
   var found = List<Break>(), after: Size = 0
   for at in 1..trail.size {
+    invariant after < at and (at < trail.size or after == at - 1)
+    invariant every done in 1..after + 1 {
+      is_carried(trail, done) or any each in found { each.after < done <= each.before }
+    }
+
     if not is_anchor(trail, at) { continue }
     stretch = trail[after..at + 1]
     if not is_unbroken(stretch) {
