@@ -13,3 +13,18 @@
 4. We're never told to proceed while a handover or a border crossing that the policy covers lacks adequate evidence.
 5. No account that a curator entered is silently dropped, and a mistake in the input is refused and not guessed at.
 6. The most serious gap is listed first, and every gap names documents that might close it.
+
+## Other rules that a user would notice
+- The making and the offer are taken as given. The artist is the first owner, and an unknown artist or country of making leaves a gap from the start.
+- A gap runs from the documented account before it to the one after. An unproved account's date can widen it, but never narrows it.
+- "before 1938" and "after 1938" both include 1938. "1900s" is refused, as it may be a decade or a century.
+- An account dated after the offer is refused. One dated before the making is a conflict.
+- Where the dates allow several orders, the review picks one that joins up if it readily can, and entry order breaks ties. If a vaguely dated work returns to an owner or a country, it may report a gap that another order wouldn't have. Closer dates remove it.
+- Accounts also conflict if a party owns or disposes of the work after it has gone to someone else, or if the work is put in another country during a stay.
+- Accounts that differ about one event are all disputed, however good their sources, so the event is a gap too. An interrupted stay is disputed as well.
+- Each account stands on its own sources, and sources with the same citation count once. If accounts of an event agree, the most exact documented one stands for it.
+- Anyone who borrowed, stored, was consigned, seized or handled the sale of the work has to meet the same standard as a dealer to count as its owner.
+- A loan has to end in a return, a handover onward or a transfer `via` the borrower or to them. If it goes on under a new owner, enter it again.
+- Gaps with the same action are ranked as seizure, ownership, conflict, border, custody, and then longest and earliest first.
+- The event names "making" and "offer" are reserved.
+- The text report replaces control characters and direction marks. The JSON has each citation exactly.
