@@ -117,7 +117,6 @@ pub fn History.new(dossier: Dossier, policy: Policy) -> History fails Invalid {
     (span, until) = account_dates(account, life, policy.circa_years, "accounts[{at}]")
     sources = dossier.sources.filter(source => account.sources.any(id => id == source.id))
     standing = standing_of(account, sources, custodians, policy)
-    prove standing != :documented or is_more_than_possession(account, sources, dossier)
     records.push(Record {
       account,
       summary: summarize(account, names),

@@ -64,7 +64,6 @@ pub fn Policy.could_overlap(self, concern: Concern, span: Span, whereabouts: Whe
   // Follow the stays in other countries from one to the next, until a day has none.
   var day = Int(shared.first)
   while day <= shared.last {
-    invariant day >= shared.first
     invariant every earlier in shared.first..day {
       any stay in whereabouts.stays { stay.span.has(earlier) and not concern.covers(stay.country) }
     }

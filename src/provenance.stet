@@ -74,15 +74,15 @@ fn report_on(title: Str, history: History, policy: Policy) -> Report {
   owners = tracks.follow(history, :ownership)
   holders = tracks.follow(history, :custody)
   countries = tracks.follow(history, :whereabouts)
-  found = gaps.seizures(history)
+  others = gaps.seizures(history)
     + gaps.in_trail(history, :ownership, owners)
     + gaps.in_trail(history, :custody, holders)
     + gaps.in_trail(history, :whereabouts, countries)
-    + conflicts.between_accounts(history.records)
     + conflicts.between_owners(history, owners)
     + conflicts.with_stays(history.records)
     + conflicts.with_the_making(history)
 
+  found = conflicts.between_accounts(history.records) + others
   findings = rank(found, policy, history.whereabouts())
   prove every gap in conflicts.between_accounts(history.records) { found.has(gap) }
   ownership = chain(history, :ownership, owners)
