@@ -1,10 +1,7 @@
 # Notes
 
 ## Open questions about the spec
-- **Where could a gap have been?** The spec escalates a gap that *could* overlap a period and place of concern. A painting seen in New York in 1930 and again in 1950 could have been anywhere between, so we take every gap to reach every country. Only documented stays in other countries, for every day of the overlap, rule a concern out. That escalates more than going by the places at the gap's ends would.
-- **Should a fully documented sale in a period and place of concern be escalated?** It may have been made under duress, but it isn't a gap, so it isn't escalated. The report marks it in the chain.
-- **Does a restitution settle a seizure?** We leave that to people: a seizure is escalated whatever came after it.
-- **What is adequate evidence?** The spec doesn't say. The table in README.md is our choice, and the policy says only whether secondary sources can stand in for a primary one.
+None.
 
 ## Rules that must always hold
 1. Possession by a dealer or a borrower never proves ownership.
@@ -15,6 +12,10 @@
 6. The most serious gap is listed first, and every gap names documents that might close it.
 
 ## Other rules that a user would notice
+- A gap reaches every country. Only documented stays in other countries, for every day of the overlap, rule a concern out.
+- A documented sale in a period and place of concern is pointed out in the report, and isn't escalated.
+- A seizure is escalated whatever followed it, even a restitution.
+- The table in README.md says what evidence is adequate. The policy says only whether secondary sources can stand in for a primary one.
 - The making and the offer are taken as given. The artist is the first owner, and an unknown artist or country of making leaves a gap from the start.
 - A gap runs from the documented account before it to the one after. An unproved account's date can widen it, but never narrows it.
 - "before 1938" and "after 1938" both include 1938. "1900s" is refused, as it may be a decade or a century.
