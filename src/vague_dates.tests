@@ -1,0 +1,60 @@
+// Reviews of histories whose dates leave the order of events open, under the example policy.
+import json
+import time { Date }
+import ./dossier { Account }
+import ./policy { Policy }
+import ./provenance { Report }
+import ./samples { citing, crossing, date, held, owned, painting, passed, sale }
+
+const example_policy: Str = embed "../examples/policy.json"
+
+// The work was made in Germany in 1905, sold to ann in 1912, and is offered there on 2026-11-02.
+fn report_of(seller: Str, accounts: List<Account>) -> Report {
+  var dossier = painting(seller, [sale("artist", "ann", "1912")] + accounts)
+  dossier.artwork.made = date("1905")
+  dossier.artwork.country = "Germany"
+  dossier.offer.date = Date { year: 2026, month: 11, day: 2 }
+  dossier.offer.country = "Germany"
+  provenance.review(dossier, json.decode_strict<Policy>(example_policy))
+}
+
+fn outline(report: Report) -> List<Text> {
+  report.findings.map(each => "{each.action.name} {each.gap.kind.name} {each.gap.span}")
+}
+
+fn loan_and_return(borrower: Str, lent: Str, returned: Str) -> List<Account> {
+  [passed(:loan, "ann", borrower, lent), passed(:returned, borrower, "ann", returned)]
+}
+
+test "a later loan doesn't move an unreturned one out of the war" {
+  unreturned = passed(:loan, "ann", "museum", "1940s")
+  expect report_of("ann", [unreturned]).recommendation == :escalate
+
+  report = report_of("ann", [unreturned] + loan_and_return("di", "1947", "1948"))
+  expect report.recommendation == :escalate
+  expect outline(report) == ["escalate custody 1940-01-01 to 2026-11-02"]
+  expect report.findings[0].concerns.has("Nazi Germany")
+}
+
+test "a later trip doesn't move a crossing with no way back out of the war" {
+  report = report_of("ann", [
+    crossing("Germany", "France", "1935..1955"),
+    crossing("Germany", "Switzerland", "1950"),
+    crossing("Switzerland", "Germany", "1951"),
+  ])
+  expect report.recommendation == :escalate
+  expect outline(report) == ["escalate border 1935-01-01 to 2026-11-02"]
+}
+
+test "a return with no loan could have come before another loan" {
+  unlent = passed(:returned, "museum", "ann", "1935..1955")
+  report = report_of("ann", [unlent] + loan_and_return(each("di", "museum"), "1947", "1948"))
+  expect report.recommendation == :escalate
+  expect outline(report) == ["escalate custody 1912-01-01 to 1955-12-31"]
+}
+
+test "a buyer had nothing to lend before the sale" {
+  report = report_of("bo", [sale("ann", "bo", "1950"), passed(:loan, "bo", "museum", "1940..1960")])
+  expect report.recommendation == :research
+  expect outline(report) == ["research custody 1950-01-01 to 2026-11-02"]
+}
