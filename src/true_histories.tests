@@ -8,8 +8,10 @@ import ./policy { Concern, Policy }
 import ./provenance { Report }
 import ./samples { citing, crossing, date, held, owned, painting, passed, sale }
 
-type Happening = sale | loan | crossing | inventory | sighting
-type Paperwork = complete | hearsay | lost
+type Happening = sale | loan | crossing | trip | inventory | sighting
+
+// A loan or a trip can lose the papers for just one of its ends. Anything else loses them all.
+type Paperwork = complete | hearsay | lost | start_lost | end_lost
 type Dating = year | circa | range | before | after | undated
 type Wait = Int where 0 <= it <= 9
 data Turn { happening: Happening, years_later: Wait, dating: Dating, paperwork: Paperwork }
@@ -57,8 +59,12 @@ fn tell(turns: [Turn], seed: u64, goes_round: Bool) -> Story {
           passed(:returned, "borrower {at}", owner, when),
         ]
 
-        // A loan that left no trace at all can't be found.
-        if turn.paperwork == :hearsay { hole = :custody }
+        // A loan or a trip that left no trace at all can't be found.
+        if turn.paperwork != :lost { hole = :custody }
+      }
+      :trip => {
+        told = [crossing(country, "abroad {at}", when), crossing("abroad {at}", country, when)]
+        if turn.paperwork != :lost { hole = :border }
       }
       :inventory => told = [Account { ..owned(owner, when), country }]
       :sighting => told = [Account { ..held(owner, when), country }]
@@ -66,8 +72,10 @@ fn tell(turns: [Turn], seed: u64, goes_round: Bool) -> Story {
 
     if turn.paperwork != :complete and hole is some(kind) { holes.push(Hole { kind, year }) }
     if turn.paperwork == :lost { continue }
+    if turn.paperwork == :start_lost { told.remove(0) }
+    if turn.paperwork == :end_lost { told.remove(told.size - 1) }
     for account in told {
-      named = Account { ..account, event: "{account.kind.name} {at}" }
+      named = Account { ..account, event: "{account.kind.name} {accounts.size}" }
       accounts.push(if turn.paperwork == :hearsay { citing(named, [:testimony]) } else { named })
     }
   }
@@ -86,6 +94,7 @@ fn tell(turns: [Turn], seed: u64, goes_round: Bool) -> Story {
 
   for number in 0..=turns.size + 2 {
     policy.countries.push("country {number}")
+    policy.countries.push("abroad {number}")
     for id in ["owner {number}", "borrower {number}"] {
       dossier.parties.push(Party { id, name: id, role: :collector })
     }
@@ -121,7 +130,7 @@ test "hearsay falls inside a gap even if the work goes round the same stops" (
   turns: List<Turn>,
   seed: u64,
 ) {
-  kept = turns.map(turn => if turn.paperwork == :lost {
+  kept = turns.map(turn => if turn.paperwork != :complete {
     Turn { ..turn, paperwork: :hearsay }
   } else {
     turn
