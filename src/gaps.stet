@@ -4,6 +4,7 @@ import ./dates { Span }
 import ./evidence { EventKind, Subject }
 import ./history { History, Record }
 import ./trail { Break, Step }
+import ./widening
 
 // Among gaps that call for the same action, these are ranked in this order.
 pub table GapKind | title: Str {
@@ -28,16 +29,17 @@ pub Gap is Json
 
 // Returns the gaps in a subject's trail, which comes from `tracks.follow`.
 pub fn in_trail(history: History, subject: Subject, steps: [Step]) -> List<Gap> {
+  // With no custody record in it, a gap in custody would only repeat one in ownership.
+  breaks = trail.breaks(steps).filter(each => {
+    subject != :custody or steps[each.after..each.before + 1].any(step => {
+      history.records[step.record].account.kind.subject != :ownership
+    })
+  })
+
   var found = List<Gap>()
-  for each in trail.breaks(steps) {
+  for each in widening.widen(breaks, steps) {
     stretch = steps[each.after..each.before + 1]
     var records = stretch.map(step => history.records[step.record])
-
-    // With no custody record in it, this would only repeat a gap in ownership.
-    if subject == :custody and records.all(record => record.account.kind.subject == :ownership) {
-      continue
-    }
-
     records.dedup()  // A stay has two steps.
     found.push(Gap {
       kind: kind_of(subject),

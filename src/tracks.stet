@@ -1,5 +1,6 @@
 // Follows a history along three trails: who owned the work, who held it, and where it was.
 import ./dates { Span }
+import ./dossier { form_of }
 import ./evidence { Subject }
 import ./history { History, Record }
 import ./trail { Step }
@@ -75,5 +76,6 @@ fn step_for(at: Size, record: Record, from: [Text?], to: Text?) -> Step {
     to,
     span: record.extent(),
     is_proved: record.standing.is_relied_on,
+    is_transfer: form_of(record.account.kind) == :transfer,
   }
 }

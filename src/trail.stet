@@ -8,6 +8,7 @@ pub data Step {
   to: Text?,
   span: Span,
   is_proved: Bool,
+  is_transfer: Bool = false,  // It changes who owns the work.
 }
 
 // A step that stays at a stop shows only that the work was there.
@@ -17,7 +18,16 @@ pub fn Step.stays_at(self, stop: Text?) -> Bool {
 
 pub fn Step.starts_from(self, stop: Text?) -> Bool { stop is some(here) and @from.has(here) }
 
-fn Step.moves(self) -> Bool { not @stays_at(@to) }
+pub fn Step.moves(self) -> Bool { not @stays_at(@to) }
+
+// Returns all the days on which any of the steps could have happened.
+pub fn extent(steps: [Step]) -> Span {
+  require not steps.is_empty()
+
+  var span = steps[0].span
+  for step in steps { span = span.joined(step.span) }
+  span
+}
 
 // A stretch of a trail that the evidence doesn't carry the work across. `after` and `before` are
 // the positions of the steps at its ends.

@@ -58,3 +58,40 @@ test "a buyer had nothing to lend before the sale" {
   expect report.recommendation == :research
   expect outline(report) == ["research custody 1950-01-01 to 2026-11-02"]
 }
+
+test "an owner had nothing to lend while the work was out on another loan" {
+  accounts = [passed(:loan, "ann", "museum", "1950s")] + loan_and_return("di", "1930", "1950")
+  expect outline(report_of("ann", accounts)) == ["research custody 1950-01-01 to 2026-11-02"]
+  expect report_of("ann", accounts + [passed(:loan, "ann", "cy", "1955")]).recommendation
+    == :research
+}
+
+test "an unreturned loan isn't held in place by another gap, or by hearsay" {
+  other =
+    each(held("dealer", "1960"), citing(passed(:returned, "museum", "ann", "1949"), [:testimony]))
+  accounts =
+    [passed(:loan, "ann", "museum", "1940s"), other] + loan_and_return("di", "1947", "1948")
+  expect outline(report_of("ann", accounts))[0].starts_with("escalate custody 1940-01-01 to ")
+}
+
+test "a holder or an owner who joins up with nobody could be on either side of a sale" {
+  (stray, kind) =
+    each((held("dealer", "1940..1960"), "custody"), (owned("cy", "1940..1960"), "ownership"))
+  expect outline(report_of("bo", [sale("ann", "bo", "1950"), stray]))
+    .has("escalate {kind} 1912-01-01 to 1960-12-31")
+}
+
+test "a return with no loan could have come during another loan" {
+  unlent = passed(:returned, "museum", "ann", "1935..1955")
+  expect outline(report_of("ann", [unlent] + loan_and_return("di", "1930", "1948")))
+    == ["escalate custody 1930-01-01 to 1955-12-31"]
+}
+
+test "vague accounts that join up don't widen a later gap" {
+  when = each("1940s", "unknown")
+  accounts = [passed(:loan, "ann", "museum", "1947")] + loan_and_return("di", when, when)
+  expect outline(report_of("ann", accounts)) == ["research custody 1947-01-01 to 2026-11-02"]
+
+  sales = [owned("ann", "1947"), sale("ann", "bo", when), sale("cy", "di", "1960")]
+  expect outline(report_of("di", sales)) == ["research ownership 1947-01-01 to 1960-12-31"]
+}

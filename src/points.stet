@@ -1,0 +1,156 @@
+// Tries the steps that don't join up at the other points of a trail that their dates allow, to see
+// when the missing step would then have been.
+import time { DayNumber }
+import ./dates { Span }
+import ./trail { Step }
+
+// The points of an arranged trail. Point `at` is just before `steps[at]`.
+pub type Points {
+  steps: List<Step>,
+  pub readonly days: List<Span>,    // When each could have been, going by the proved steps.
+  pub readonly missing: List<Int>,  // Those at which a step doesn't follow on from the last.
+}
+
+// The steps in `start..end`, which follow on from each other. They can't have begun after
+// `begun_by`, or ended before `ended_from`.
+data Run { start: Int, end: Int, begun_by: DayNumber, ended_from: DayNumber }
+
+pub fn Points.new(steps: [Step]) -> Points {
+  require steps.size >= 2
+
+  life = trail.extent(steps)
+  var days = List.filled(steps.size, life)
+  var missing = List<Int>()
+  var first = life.first
+  var last = life.last
+  for at in 1..steps.size {
+    days[at].first = first
+    if steps[at].is_proved { first = max(first, steps[at].span.first) }
+    if not steps[at].starts_from(steps[at - 1].to) { missing.push(at) }
+  }
+
+  for at in reverse 1..steps.size {
+    if steps[at].is_proved { last = min(last, steps[at].span.last) }
+    days[at].last = last
+  }
+
+  Points { steps, days, missing }
+}
+
+// Returns when the step that's missing at a point could have been, if it ended a loan or a trip
+// just before that point, or began one just after. A transfer isn't expected to be undone, so the
+// steps that it joins hold it in place.
+pub fn Points.for_loose_ends(self, at: Int) -> Span {
+  var span = @days[at], run = empty_run(at)
+  for start in reverse @piece_start(at)..at {
+    if @steps[start].is_transfer { break }
+    run = @grown(run, start)
+    if not @steps[start].moves() { continue }
+
+    // It could have set out on any of the work's visits to its first stop.
+    for point in @open_to(run) {
+      if @joins_start(run, point) { span = span.joined(@days_after(run, point)) }
+    }
+  }
+
+  has_no_way_in = not @steps.any(step => step.moves() and @steps[at].starts_from(step.to))
+  run = empty_run(at)
+  for last in at..@piece_end(at) {
+    if @steps[last].is_transfer { break }
+    run = @grown(run, last)
+    if not @steps[last].moves() { continue }
+
+    // It could have come back on any visit to its last stop. If the trail joins up without it and
+    // nothing leads to it, then nothing had to come first, so any earlier point will do as well.
+    is_free = has_no_way_in and @steps[run.end].starts_from(@steps[at - 1].to)
+    for point in @open_to(run) {
+      fits = @joins_end(run, point) or (is_free and point < at)
+      if fits and not @joins_start(run, point) { span = span.joined(@days_before(run, point)) }
+    }
+  }
+
+  span
+}
+
+// Returns the same for the steps on either side of the point, if they join up at neither end.
+pub fn Points.for_strays(self, at: Int) -> Span {
+  var span = @days[at]
+  if @missing.last_where(other => other < at) is some(start) {
+    run = @run_of(start, at)
+    for point in @places_for(run) {
+      if not @joins_end(run, point) { span = span.joined(@days_after(run, point)) }
+    }
+  }
+
+  if @missing.first_where(other => other > at) is some(end) {
+    run = @run_of(at, end)
+    for point in @places_for(run) {
+      if not @joins_start(run, point) { span = span.joined(@days_before(run, point)) }
+    }
+  }
+
+  span
+}
+
+// A stray run belongs where one of its ends would join. Failing that, it could be anywhere.
+fn Points.places_for(self, run: Run) -> List<Int> {
+  open = @open_to(run)
+  joining = open.filter(point => @joins_start(run, point) or @joins_end(run, point))
+  if joining.is_empty() { open } else { joining }
+}
+
+// Returns the other points at which the dates allow a run.
+fn Points.open_to(self, run: Run) -> List<Int> {
+  var open = List<Int>()
+  for point in 1..@steps.size {
+    if run.start <= point <= run.end { continue }
+    if @days[point].first <= run.begun_by and run.ended_from <= @days[point].last {
+      open.push(point)
+    }
+  }
+
+  open
+}
+
+fn Points.joins_start(self, run: Run, point: Int) -> Bool {
+  @steps[run.start].starts_from(@steps[point - 1].to)
+}
+
+fn Points.joins_end(self, run: Run, point: Int) -> Bool {
+  @steps[point].starts_from(@steps[run.end - 1].to)
+}
+
+fn Points.days_before(self, run: Run, point: Int) -> Span {
+  Span { first: @days[point].first, last: min(@days[point].last, run.begun_by) }
+}
+
+fn Points.days_after(self, run: Run, point: Int) -> Span {
+  Span { first: max(@days[point].first, run.ended_from), last: @days[point].last }
+}
+
+// These say how far the steps on each side of a point follow on, short of the making and the offer.
+fn Points.piece_start(self, at: Int) -> Int { @missing.last_where(other => other < at) else 1 }
+
+fn Points.piece_end(self, at: Int) -> Int {
+  @missing.first_where(other => other > at) else (@steps.size - 1)
+}
+
+fn Points.run_of(self, start: Int, end: Int) -> Run {
+  var run = empty_run(start)
+  for at in start..end { run = @grown(run, at) }
+  run
+}
+
+fn empty_run(at: Int) -> Run {
+  Run { start: at, end: at, begun_by: dates.last_day, ended_from: dates.first_day }
+}
+
+// Returns a run with the step at `at`, which is next to it.
+fn Points.grown(self, run: Run, at: Int) -> Run {
+  Run {
+    start: min(run.start, at),
+    end: max(run.end, at + 1),
+    begun_by: min(run.begun_by, @steps[at].span.last),
+    ended_from: max(run.ended_from, @steps[at].span.first),
+  }
+}
