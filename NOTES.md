@@ -5,7 +5,7 @@ None.
 
 ## Rules that must always hold
 1. Possession by a dealer or a borrower never proves ownership.
-2. A gap that could overlap a period and place of concern is always escalated.
+2. A gap that could overlap a period and place of concern is always escalated, in whichever order the vaguely dated accounts really happened.
 3. Conflicting sources both stay in the report, each with its original citation.
 4. We're never told to proceed while a handover or a border crossing that the policy covers lacks adequate evidence.
 5. No account that a curator entered is silently dropped, and a mistake in the input is refused and not guessed at.
@@ -21,6 +21,8 @@ None.
 - "before 1938" and "after 1938" both include 1938. "1900s" is refused, as it may be a decade or a century.
 - An account dated after the offer is refused. One dated before the making is a conflict.
 - Where the dates allow several orders, the review picks one that joins up if it readily can, and entry order breaks ties. If a vaguely dated work returns to an owner or a country, it may report a gap that another order wouldn't have. Closer dates remove it.
+- If the dates let an account that doesn't join up fall at several points in the history, the gaps of that kind cover its missing step at each. Where it's hard to tell whether another account had to come first, the gap is the wider one. Widening never adds a gap.
+- A widened gap still lists the accounts at its ends in the one order that the report shows.
 - Accounts also conflict if a party owns or disposes of the work after it has gone to someone else, or if the work is put in another country during a stay.
 - Accounts that differ about one event are all disputed, however good their sources, so the event is a gap too. An interrupted stay is disputed as well.
 - Each account stands on its own sources, and sources with the same citation count once. If accounts of an event agree, the most exact documented one stands for it.

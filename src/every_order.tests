@@ -5,7 +5,7 @@ import time { Date }
 import ./gaps { GapKind }
 import ./provenance
 import ./dossier { Account }
-import ./samples { crossing, held, museum_policy, painting, passed }
+import ./samples { crossing, held, museum_policy, numbered, painting, passed }
 
 const countries: List<Text> = ["France", "Germany", "Canada", "Spain", "Peru"]
 const holders: List<Text> = ["artist", "ann", "bo", "cy", "di"]
@@ -84,8 +84,7 @@ test "gaps cover the missing steps of every order that has the fewest" (seed: u6
   for country in countries { policy.countries.push_unique(country) }
   for kind in [GapKind.border, :custody] {
     moves = draw_moves(edit rng)
-    var accounts = moves.map(move => account_of(move, kind))
-    for at, edit account in accounts { account.event = "event {at}" }
+    accounts = numbered(moves.map(move => account_of(move, kind)))
     report = provenance.review(painting("artist", accounts), policy)
 
     orders = every_order(moves, 0, made)

@@ -29,15 +29,18 @@ pub Gap is Json
 
 // Returns the gaps in a subject's trail, which comes from `tracks.follow`.
 pub fn in_trail(history: History, subject: Subject, steps: [Step]) -> List<Gap> {
-  // With no custody record in it, a gap in custody would only repeat one in ownership.
-  breaks = trail.breaks(steps).filter(each => {
-    subject != :custody or steps[each.after..each.before + 1].any(step => {
-      history.records[step.record].account.kind.subject != :ownership
+  var reported = List<Break>(), repeats = List<Break>()
+  for each in trail.breaks(steps) {
+    // With no custody record in it, this would only repeat a gap in ownership.
+    is_repeat = subject == :custody and steps[each.after..each.before + 1].all(step => {
+      history.records[step.record].account.kind.subject == :ownership
     })
-  })
+
+    if is_repeat { repeats.push(each) } else { reported.push(each) }
+  }
 
   var found = List<Gap>()
-  for each in widening.widen(breaks, steps) {
+  for each in widening.widen(reported, repeats, steps) {
     stretch = steps[each.after..each.before + 1]
     var records = stretch.map(step => history.records[step.record])
     records.dedup()  // A stay has two steps.

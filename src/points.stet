@@ -6,7 +6,7 @@ import ./trail { Step }
 
 // The points of an arranged trail. Point `at` is just before `steps[at]`.
 pub type Points {
-  steps: List<Step>,
+  pub readonly steps: List<Step>,
   pub readonly days: List<Span>,    // When each could have been, going by the proved steps.
   pub readonly missing: List<Int>,  // Those at which a step doesn't follow on from the last.
 }

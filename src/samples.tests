@@ -70,6 +70,11 @@ pub fn citing(account: Account, kinds: [SourceKind]) -> Account {
   Account { ..account, sources: kinds.map(kind => kind.name) }
 }
 
+// Makes each account a separate event, however alike they are.
+pub fn numbered(accounts: [Account]) -> List<Account> {
+  List.filled_by(accounts.size, at => Account { ..accounts[at], event: "event {at}" })
+}
+
 pub fn years(span: Span) -> Text {
   "{Date.from_day_number(span.first).year}-{Date.from_day_number(span.last).year}"
 }

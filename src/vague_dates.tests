@@ -4,7 +4,7 @@ import time { Date }
 import ./dossier { Account }
 import ./policy { Policy }
 import ./provenance { Report }
-import ./samples { citing, crossing, date, held, owned, painting, passed, sale }
+import ./samples { citing, crossing, date, held, numbered, owned, painting, passed, sale }
 
 const example_policy: Str = embed "../examples/policy.json"
 
@@ -94,4 +94,35 @@ test "vague accounts that join up don't widen a later gap" {
 
   sales = [owned("ann", "1947"), sale("ann", "bo", when), sale("cy", "di", "1960")]
   expect outline(report_of("di", sales)) == ["research ownership 1947-01-01 to 1960-12-31"]
+}
+
+test "either of two crossings could be the one with no way back" {
+  report = report_of("ann", [
+    crossing("Germany", "France", "1935..1947"),
+    crossing("France", "Germany", "1948"),
+    crossing("Germany", "France", "1946..1950"),
+  ])
+  expect outline(report) == ["escalate border 1935-01-01 to 2026-11-02"]
+}
+
+test "many undated trips and sightings that join up don't widen a later gap" {
+  var accounts: List<Account> = [crossing("Germany", "France", "1990")]
+  for country in ["Austria", "Switzerland", "United Kingdom", "United States"] {
+    accounts += [crossing("Germany", country, "unknown"), crossing(country, "Germany", "unknown")]
+  }
+
+  accounts.grow_by(40, Account { ..held("ann", "unknown"), country: "Germany" })
+  expect outline(report_of("ann", numbered(accounts)))
+    == ["research border 1990-01-01 to 2026-11-02"]
+}
+
+test "a history with too many orders to try gets the widest gap, unless it joins up" {
+  var trips = List<Account>()
+  for _ in 0..30 {
+    trips += [crossing("Germany", "France", "1950s"), crossing("France", "Germany", "1950s")]
+  }
+
+  expect report_of("ann", numbered(trips)).findings.is_empty()
+  expect outline(report_of("ann", numbered(trips[1..])))
+    == ["escalate border 1905-01-01 to 2026-11-02"]
 }

@@ -1,32 +1,43 @@
 // A trail shows just one of the orders that its dates allow. This widens its breaks to take in the
 // days on which their missing steps would fall in the others.
 import ./dates { Span }
+import ./orders
 import ./points { Points }
 import ./trail { Break, Step }
 
-// Returns `breaks`, which are some of those in `steps`, each with the span to report.
-pub fn widen(breaks: [Break], steps: [Step]) -> List<Break> {
+// Returns `breaks`, each with the span to report. The trail's other breaks are `unreported`.
+pub fn widen(breaks: [Break], unreported: [Break], steps: [Step]) -> List<Break> {
   if breaks.is_empty() { return [] }
 
-  var spans = List<Span>()
-  told = Points.new(steps)
-  for at in reported(told, breaks) {
-    spans.push(told.for_loose_ends(at).joined(told.for_strays(at)))
-  }
-
-  // An unproved step's date can't hold the others in place, so they're tried without it too.
-  if steps.any(step => not step.is_proved) {
-    proved = Points.new(steps.filter(step => step.is_proved))
-    for at in reported(proved, breaks) { spans.push(proved.for_loose_ends(at)) }
-  }
-
   var widened = copy breaks
-  for span in spans { cover(edit widened, span) }
+  for span in doubtful_days(breaks, unreported, steps) { cover(edit widened, span) }
   widened
 }
 
+fn doubtful_days(breaks: [Break], unreported: [Break], steps: [Step]) -> List<Span> {
+  told = Points.new(steps)
+  var spans = missing_in(breaks, told).map(at => told.for_strays(at))
+  var readings: List<Points> = [told]
+
+  // An unproved step's date can't hold the others in place, so they're tried without it too.
+  if steps.any(step => not step.is_proved) {
+    readings.push(Points.new(steps.filter(step => step.is_proved)))
+  }
+
+  all = breaks + unreported
+  for points in readings {
+    missing = missing_in(breaks, points)
+    if missing.is_empty() { continue }
+    spans += missing.map(at => points.for_loose_ends(at))
+    spans += orders.days_of_missing_steps(points.steps, points.missing.size)
+      .filter(span => not covers(all, span))
+  }
+
+  spans
+}
+
 // Returns the points inside `breaks` at which a step is missing.
-fn reported(points: Points, breaks: [Break]) -> List<Int> {
+fn missing_in(breaks: [Break], points: Points) -> List<Int> {
   points.missing.filter(at => covers(breaks, points.days[at]))
 }
 
@@ -36,7 +47,8 @@ fn cover(edit breaks: List<Break>, span: Span) {
 
   if covers(breaks, span) { return }
   nearest = breaks.find_min_by(each => {
-    (each.span.first - span.first).abs() + (each.span.last - span.last).abs()
+    distance = (each.span.first - span.first).abs() + (each.span.last - span.last).abs()
+    (not each.span.overlaps(span), distance)
   }) else panic("there's a break")
 
   breaks[nearest].span = breaks[nearest].span.joined(span)
