@@ -2,6 +2,7 @@
 import json
 import time { Date }
 import ./dossier { Account }
+import ./evidence { EventKind }
 import ./policy { Policy }
 import ./provenance { Report }
 import ./samples { citing, crossing, date, held, numbered, owned, painting, passed, sale }
@@ -125,4 +126,50 @@ test "a history with too many orders to try gets the widest gap, unless it joins
   expect report_of("ann", numbered(trips)).findings.is_empty()
   expect outline(report_of("ann", numbered(trips[1..])))
     == ["escalate border 1905-01-01 to 2026-11-02"]
+}
+
+fn auction(seller: Str, buyer: Str, when: Str) -> Account {
+  Account { ..sale(seller, buyer, when), via: "dealer" }
+}
+
+// Tries the accounts in every order of entry.
+fn expect_no_gaps(seller: Str, take accounts: List<Account>) {
+  var entered = List<Account>()
+  while not accounts.is_empty() { entered.push(accounts.remove(each(0..accounts.size))) }
+  report = report_of(seller, numbered(entered))
+  expect outline(report) == []
+  expect report.recommendation == :proceed
+}
+
+test "a consignment comes before its auction, however vaguely it's dated" {
+  when = each("1928", "1928-06", "1928-06-12", "c. 1927", "unknown")
+  expect_no_gaps("bo", [
+    passed(:consignment, "ann", "dealer", when),
+    auction("ann", "bo", "1928-06-12"),
+  ])
+}
+
+test "a loan or a deposit comes before a gift to its holder" {
+  expect_no_gaps("museum", [
+    passed(each(EventKind.loan, EventKind.deposit), "ann", "museum", "c. 1925"),
+    passed(:gift, "ann", "museum", "1929-02-01"),
+  ])
+}
+
+test "a handover onward comes before the auction too" {
+  expect_no_gaps("bo", [
+    passed(:consignment, "ann", "di", "1928"),
+    passed(:consignment, "di", "dealer", "1928"),
+    auction("ann", "bo", "1928-06-12"),
+  ])
+}
+
+test "a consignment that's dated after its auction leaves two gaps" {
+  report = report_of("bo", [
+    passed(:consignment, "ann", "dealer", "1928-06-13"),
+    auction("ann", "bo", "1928-06-12"),
+  ])
+  expect report.recommendation == :escalate
+  expect outline(report)
+    == ["escalate custody 1928-06-13 to 2026-11-02", "research custody 1928-06-12 to 1928-06-13"]
 }
