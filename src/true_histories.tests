@@ -12,9 +12,19 @@ type Happening = sale | loan | crossing | trip | inventory | sighting
 
 // A loan or a trip can lose the papers for just one of its ends. Anything else loses them all.
 type Paperwork = complete | hearsay | lost | start_lost | end_lost
-type Dating = year | circa | range | before | after | undated
+type Dating = year | day | circa | range | before | after | undated
 type Wait = Int where 0 <= it <= 9
-data Turn { happening: Happening, years_later: Wait, dating: Dating, paperwork: Paperwork }
+
+// How the work gets from a seller to a buyer. Every auction is at the same house.
+type Route = direct | auction(Dating) | dealer_then_auction(Dating, Dating) | on_approval(Dating)
+
+data Turn {
+  happening: Happening,
+  years_later: Wait,
+  dating: Dating,
+  paperwork: Paperwork,
+  route: Route,
+}
 
 // A handover or a crossing that the dossier doesn't document.
 data Hole { kind: GapKind, year: Int }
@@ -23,11 +33,27 @@ data Story { dossier: Dossier, policy: Policy, holes: List<Hole> }
 fn written(year: Int, dating: Dating) -> Text {
   match dating {
     :year => "{year}"
+    :day => "{year}-06-24"
     :circa => "c. {year + 3}"
     :range => "{year - 12}..{year + 4}"
     :before => "before {year + 2}"
     :after => "after {year - 2}"
     :undated => "unknown"
+  }
+}
+
+fn with_handovers(sold: Account, route: Route, year: Int) -> List<Account> {
+  (some(seller), some(buyer)) = (sold.from, sold.to) else panic("a story names both")
+  auctioned = Account { ..sold, via: "house" }
+  match route {
+    :direct => [sold]
+    :auction(dating) => [passed(:consignment, seller, "house", written(year, dating)), auctioned]
+    :dealer_then_auction(first, second) => [
+      passed(:consignment, seller, "dealer", written(year, first)),
+      passed(:consignment, "dealer", "house", written(year, second)),
+      auctioned,
+    ]
+    :on_approval(dating) => [passed(:loan, seller, buyer, written(year, dating)), sold]
   }
 }
 
@@ -45,7 +71,9 @@ fn tell(turns: [Turn], seed: u64, goes_round: Bool) -> Story {
     match turn.happening {
       :sale => {
         sales += 1
-        told = [sale(owner, "owner {sales % stops}", when)]
+        sold = sale(owner, "owner {sales % stops}", when)
+        has_papers = turn.paperwork is :complete | :hearsay
+        told = if has_papers { with_handovers(sold, turn.route, year) } else { [sold] }
         hole = :ownership
       }
       :crossing => {
@@ -92,6 +120,7 @@ fn tell(turns: [Turn], seed: u64, goes_round: Bool) -> Story {
     concerns: [Concern { name: "War", period: date("1933..1945") }],
   }
 
+  dossier.parties.push(Party { id: "house", name: "house", role: :dealer })
   for number in 0..=turns.size + 2 {
     policy.countries.push("country {number}")
     policy.countries.push("abroad {number}")
