@@ -10,6 +10,7 @@ None.
 4. We're never told to proceed while a handover or a border crossing that the policy covers lacks adequate evidence.
 5. No account that a curator entered is silently dropped, and a mistake in the input is refused and not guessed at.
 6. The most serious gap is listed first, and every gap names documents that might close it.
+7. A documented consignment or loan, ended by a documented transfer that its dates allow, leaves no gap.
 
 ## Other rules that a user would notice
 - A gap reaches every country. Only documented stays in other countries, for every day of the overlap, rule a concern out.
@@ -20,7 +21,8 @@ None.
 - A gap runs from the documented account before it to the one after. An unproved account's date can widen it, but never narrows it.
 - "before 1938" and "after 1938" both include 1938. "1900s" is refused, as it may be a decade or a century.
 - An account dated after the offer is refused. One dated before the making is a conflict.
-- Where the dates allow several orders, the review picks one that joins up if it readily can, and entry order breaks ties. If a vaguely dated work returns to an owner or a country, it may report a gap that another order wouldn't have. Closer dates remove it.
+- Where the dates allow several orders, the review shows one that joins up if it readily can, and entry order breaks ties.
+- Where the dates allow it, a loan, consignment or deposit, and any handover onward, comes before the transfer that ends it, whatever the order of entry. So does that custodian's return to the seller.
 - If the dates let an account that doesn't join up fall at several points in the history, the gaps of that kind cover its missing step at each. Where it's hard to tell whether another account had to come first, the gap is the wider one. Widening never adds a gap.
 - A widened gap still lists the accounts at its ends in the one order that the report shows.
 - Accounts also conflict if a party owns or disposes of the work after it has gone to someone else, or if the work is put in another country during a stay.

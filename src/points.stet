@@ -43,7 +43,7 @@ pub fn Points.new(steps: [Step]) -> Points {
 pub fn Points.for_loose_ends(self, at: Int) -> Span {
   var span = @days[at], run = empty_run(at)
   for start in reverse @piece_start(at)..at {
-    if @steps[start].is_transfer { break }
+    if @steps[start].is_transfer() { break }
     run = @grown(run, start)
     if not @steps[start].moves() { continue }
 
@@ -56,7 +56,7 @@ pub fn Points.for_loose_ends(self, at: Int) -> Span {
   has_no_way_in = not @steps.any(step => step.moves() and @steps[at].starts_from(step.to))
   run = empty_run(at)
   for last in at..@piece_end(at) {
-    if @steps[last].is_transfer { break }
+    if @steps[last].is_transfer() { break }
     run = @grown(run, last)
     if not @steps[last].moves() { continue }
 

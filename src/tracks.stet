@@ -1,9 +1,9 @@
 // Follows a history along three trails: who owned the work, who held it, and where it was.
 import ./dates { Span }
-import ./dossier { form_of }
+import ./dossier { Account, form_of }
 import ./evidence { Subject }
 import ./history { History, Record }
-import ./trail { Step }
+import ./trail { Effect, Step }
 
 // Returns the steps of one subject's trail, in order from the making to the offer.
 pub fn follow(history: History, subject: Subject) -> List<Step> {
@@ -59,7 +59,10 @@ fn custody_steps(at: Size, record: Record) -> List<Step> {
 fn country_steps(at: Size, record: Record) -> List<Step> {
   account = record.account
   if account.country is none and account.kind is not :made | :crossing { return [] }
-  whole = step_for(at, record, [account.country], account.destination else account.country)
+
+  // A sale or a loan only shows where the work was.
+  to = account.destination else account.country
+  whole = Step { ..step_for(at, record, [account.country], to), effect: :other }
   throughout = record.throughout() else return [whole]
 
   // A stay shows where the work was at each of its ends.
@@ -76,6 +79,11 @@ fn step_for(at: Size, record: Record, from: [Text?], to: Text?) -> Step {
     to,
     span: record.extent(),
     is_proved: record.standing.is_relied_on,
-    is_transfer: form_of(record.account.kind) == :transfer,
+    effect: effect_of(record.account),
   }
+}
+
+fn effect_of(account: Account) -> Effect {
+  if form_of(account.kind) == :transfer { return :transfers(account.from) }
+  if account.kind is :loan | :consignment | :deposit { :entrusts } else { :other }
 }

@@ -1,6 +1,7 @@
 // Puts steps in order, and finds where they fail to join up. The same code follows a work from
 // owner to owner, from holder to holder and from country to country. Each of those is a "stop".
 import ./dates { Span }
+import ./handovers
 
 pub data Step {
   record: Size,      // Its position in the history's records.
@@ -8,8 +9,15 @@ pub data Step {
   to: Text?,
   span: Span,
   is_proved: Bool,
-  is_transfer: Bool = false,  // It changes who owns the work.
+  effect: Effect = :other,
 }
+
+pub type Effect =
+  | transfers(Text?)  // Ownership passes from this party. Its other stops are custodians.
+  | entrusts          // A loan, a consignment or a deposit.
+  | other
+
+pub fn Step.is_transfer(self) -> Bool { @effect is :transfers(_) }
 
 // A step that stays at a stop shows only that the work was there.
 pub fn Step.stays_at(self, stop: Text?) -> Bool {
@@ -49,7 +57,8 @@ pub fn arrange(steps: [Step]) -> List<Step> {
       and trail.size + remaining.size == steps.size - 1
     invariant every at in 0..steps.size - 1 { trail.has(steps[at]) or remaining.has(steps[at]) }
 
-    trail.push(remaining.remove(choose_next(remaining, trail[trail.size - 1].to)))
+    owner = (trail.last_where(step => step.is_transfer()) else trail[0]).to
+    trail.push(remaining.remove(choose_next(remaining, trail[trail.size - 1].to, owner)))
   }
 
   trail.push(steps[steps.size - 1])
@@ -57,19 +66,40 @@ pub fn arrange(steps: [Step]) -> List<Step> {
 }
 
 // How well a step follows on from the current stop, with the best first.
-type Fit = stays_here | goes_and_returns | leaves_here | starts_afresh | follows_another
+type Fit =
+  | stays_here
+  | goes_and_returns
+  | leaves_here
+  | out_of_turn
+  | starts_afresh
+  | follows_another
 
-fn choose_next(remaining: [Step], here: Text?) -> Size {
+fn choose_next(remaining: [Step], here: Text?, owner: Text?) -> Size {
   require not remaining.is_empty()
   claim result < remaining.size
 
   var deadline = dates.last_day
   for step in remaining { deadline = min(deadline, step.span.last) }
 
+  best = best_fit(remaining, here, owner, step => step.span.first <= deadline)
+  next = handovers.due_before(best, remaining, here, deadline) else best
+  if remaining[next].span.first <= deadline { return next }
+
+  // That handover has to wait for some other step, so transfers wait too if they can.
+  other = best_fit(remaining, here, owner, step => {
+    if step.is_transfer() { step.span.last == deadline } else { step.span.first <= deadline }
+  })
+
+  handovers.due_before(other, remaining, here, deadline) else other
+}
+
+fn best_fit(remaining: [Step], here: Text?, owner: Text?, could_be_next: fn(Step) -> Bool) -> Size {
+  claim result < remaining.size
+
   // What the steps that could come next say about each stop.
   var reached = Set<Str>(), visited = Set<Str>(), leads_here = Set<Str>()
   for step in remaining {
-    if step.span.first > deadline { continue }
+    if not could_be_next(step) { continue }
     to = step.to else continue
     visited.add(to)
     if step.moves() { reached.add(to) }
@@ -78,12 +108,20 @@ fn choose_next(remaining: [Step], here: Text?) -> Size {
     }
   }
 
-  best = remaining.find_min_by(step => {
-    if step.span.first > deadline { return (true, 0, 0, 0) }
+  has_choice = remaining.count(step => could_be_next(step) and step.starts_from(here)) > 1
+  later_owners = if has_choice { owners_after(owner, remaining) } else { Set<Str>() }
+  remaining.find_min_by(step => {
+    if not could_be_next(step) { return (true, 0, 0, 0) }
     fit: Fit = if step.stays_at(here) {
       :stays_here
     } else if step.starts_from(here) {
-      if step.to is some(to) and leads_here.has(to) { :goes_and_returns } else { :leaves_here }
+      if is_out_of_turn(step, here, later_owners) {
+        :out_of_turn
+      } else if step.to is some(to) and leads_here.has(to) {
+        :goes_and_returns
+      } else {
+        :leaves_here
+      }
     } else if awaits_another(step, reached, visited) {
       :follows_another
     } else {
@@ -91,9 +129,26 @@ fn choose_next(remaining: [Step], here: Text?) -> Size {
     }
 
     (false, Int(fit), Int(step.span.last), Int(step.span.first))
-  })
+  }) else panic("there's a step left")
+}
 
-  best else panic("there's a step left")
+fn owners_after(owner: Text?, remaining: [Step]) -> Set<Str> {
+  var owners = Set<Str>()
+  for step in remaining {
+    if step.is_transfer() and step.to != owner and step.to is some(to) { owners.add(to) }
+  }
+
+  owners
+}
+
+// One custodian may serve several owners. Says whether it's selling or returning the work for a
+// later one.
+fn is_out_of_turn(step: Step, here: Text?, later_owners: Set<Str>) -> Bool {
+  match step.effect {
+    :transfers(seller) => seller != here and seller is some(party) and later_owners.has(party)
+    :entrusts => false
+    :other => step.to is some(party) and later_owners.has(party)
+  }
 }
 
 // Says whether some other step brings the work to where this one starts, or shows it there first.

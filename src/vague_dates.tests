@@ -173,3 +173,58 @@ test "a consignment that's dated after its auction leaves two gaps" {
   expect outline(report)
     == ["escalate custody 1928-06-13 to 2026-11-02", "research custody 1928-06-12 to 1928-06-13"]
 }
+
+test "two auctions at one house come in the order of their owners" {
+  expect_no_gaps("cy", [
+    passed(:consignment, "ann", "dealer", "1928"),
+    auction("ann", "bo", "1928"),
+    passed(:consignment, "bo", "dealer", "1928"),
+    auction("bo", "cy", "1928-11-05"),
+  ])
+}
+
+test "a loan that was returned comes before a gift to the borrower, and so does a second one" {
+  accounts =
+    loan_and_return("museum", "c. 1925", "c. 1926") + [passed(:gift, "ann", "museum", "1929-02-01")]
+  expect_no_gaps("museum", accounts + each([], [passed(:loan, "ann", "museum", "c. 1927")]))
+}
+
+test "a loan back to the giver stays after the gift" {
+  expect_no_gaps("museum", [
+    passed(:loan, "ann", "museum", "c. 1925"),
+    passed(:gift, "ann", "museum", "1929-02-01"),
+    passed(:loan, "museum", "ann", "c. 1930"),
+    passed(:returned, "ann", "museum", "1950"),
+  ])
+}
+
+test "a gap on the way to an auction ends with it" {
+  sold = auction("ann", "bo", "1928-06-12")
+  expect outline(report_of("bo", [sold, passed(:consignment, "di", "dealer", "1928")]))
+    == ["research custody 1912-01-01 to 1928-06-12"]
+
+  astray = [passed(:consignment, "ann", "dealer", "1928"), passed(:deposit, "dealer", "di", "1928")]
+  expect outline(report_of("bo", [sold] + astray)) == ["research custody 1928-01-01 to 1928-06-12"]
+}
+
+test "a vague auction waits for a consignment that follows a loan" {
+  expect_no_gaps(
+    "bo",
+    loan_and_return("museum", "unknown", "1925") + [
+      held("museum", "1924"),
+      passed(:consignment, "ann", "dealer", "1928"),
+      auction("ann", "bo", "c. 1927"),
+    ],
+  )
+}
+
+test "a borrower returns the work to each owner in turn" {
+  expect_no_gaps(
+    "bo",
+    loan_and_return("museum", "1918", "unknown") + [
+      sale("ann", "bo", "1920"),
+      passed(:loan, "bo", "museum", "1920"),
+      passed(:returned, "museum", "bo", "1920"),
+    ],
+  )
+}
