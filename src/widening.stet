@@ -7,13 +7,31 @@ import ./trail { Break, Step }
 
 // Returns `breaks`, each with the span to report. The trail's other breaks are `unreported`.
 pub fn widen(breaks: [Break], unreported: [Break], steps: [Step]) -> List<Break> {
+  // Widening never adds a gap, drops one or takes a day from one.
+  claim are_widened(result, breaks)
+
   if breaks.is_empty() { return [] }
 
   var widened = copy breaks
-  for span in doubtful_days(breaks, unreported, steps) { cover(edit widened, span) }
+  for span in doubtful_days(breaks, unreported, steps) {
+    invariant are_widened(widened, breaks)
+
+    cover(edit widened, span)
+  }
+
   widened
 }
 
+spec fn are_widened(wide: [Break], breaks: [Break]) -> Bool {
+  wide.size == breaks.size and every at, each in breaks {
+    wide[at].after == each.after
+      and wide[at].before == each.before
+      and wide[at].span.first <= each.span.first
+      and each.span.last <= wide[at].span.last
+  }
+}
+
+// Returns spans in which the steps that `breaks` lack could have been.
 fn doubtful_days(breaks: [Break], unreported: [Break], steps: [Step]) -> List<Span> {
   told = Points.new(steps)
   var spans = missing_in(breaks, told).map(at => told.for_strays(at))
