@@ -6,18 +6,22 @@ cat > policy.json <<'END'
 {"countries": ["France"], "concerns": [{"name": "War", "period": "1933..1945"}]}
 END
 
-# Writes a dossier of 2,000 undated sales in reverse order, leaving out the one numbered $1.
+# Writes a dossier of 2,000 undated sales in reverse order, leaving out the one numbered $1. If $2 is
+# "lent", each buyer borrows the work first.
 dossier() {
-  awk -v missing="$1" 'BEGIN {
+  awk -v missing="$1" -v route="${2:-}" 'BEGIN {
     n = 2000
     print "{\"artwork\": {\"title\": \"T\", \"artist\": \"p0\", \"made\": \"1500\", \"country\": \"France\"},"
     printf "\"offer\": {\"seller\": \"p%d\", \"date\": \"2020-01-01\", \"country\": \"France\"},\n", n
-    print "\"sources\": [{\"id\": \"s\", \"kind\": \"bill_of_sale\", \"citation\": \"Ledger\"}], \"parties\": ["
+    print "\"sources\": [{\"id\": \"s\", \"kind\": \"bill_of_sale\", \"citation\": \"Ledger\"},"
+    print "{\"id\": \"r\", \"kind\": \"custody_register\", \"citation\": \"Register\"}], \"parties\": ["
     for (i = 0; i <= n; i++)
       printf "%s{\"id\": \"p%d\", \"name\": \"Owner %d\", \"role\": \"collector\"}\n", i ? "," : "", i, i
     print "], \"accounts\": ["
     for (i = n; i >= 1; i--) if (i != missing)
       printf "%s{\"event\": \"e%d\", \"kind\": \"sale\", \"from\": \"p%d\", \"to\": \"p%d\", \"sources\": [\"s\"]}\n", i < n ? "," : "", i, i - 1, i
+    if (route == "lent") for (i = 1; i <= n; i++)
+      printf ",{\"event\": \"l%d\", \"kind\": \"loan\", \"from\": \"p%d\", \"to\": \"p%d\", \"sources\": [\"r\"]}\n", i, i - 1, i
     print "]}"
   }'
 }
@@ -34,3 +38,11 @@ dossier 700 > broken.json
 "$PROGRAM" policy.json broken.json > out
 expect_line 'Recommendation: ESCALATE'
 expect_line 'how ownership passed from Owner 699 to Owner 700.'
+
+dossier 0 lent > whole.json
+"$PROGRAM" policy.json whole.json > out
+expect_line 'Recommendation: PROCEED'
+
+dossier 700 lent > broken.json
+"$PROGRAM" policy.json broken.json > out
+expect_line 'Gap in ownership, 1500-01-01 to 2020-01-01 (escalate)'
