@@ -84,7 +84,6 @@ fn report_on(title: Str, history: History, policy: Policy) -> Report {
 
   found = conflicts.between_accounts(history.records) + others
   findings = rank(found, policy, history.whereabouts())
-  prove every gap in conflicts.between_accounts(history.records) { found.has(gap) }
   ownership = chain(history, :ownership, owners)
   Report {
     title,

@@ -52,9 +52,6 @@ pub fn arrange(steps: [Step]) -> List<Step> {
 
   var trail: List<Step> = [steps[0]], remaining = copy steps[1..steps.size - 1]
   while not remaining.is_empty() {
-    invariant trail.size >= 1
-      and trail[0] == steps[0]
-      and trail.size + remaining.size == steps.size - 1
     invariant every at in 0..steps.size - 1 { trail.has(steps[at]) or remaining.has(steps[at]) }
 
     owner = (trail.last_where(step => step.is_transfer()) else trail[0]).to

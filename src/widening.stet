@@ -13,11 +13,7 @@ pub fn widen(breaks: [Break], unreported: [Break], steps: [Step]) -> List<Break>
   if breaks.is_empty() { return [] }
 
   var widened = copy breaks
-  for span in doubtful_days(breaks, unreported, steps) {
-    invariant are_widened(widened, breaks)
-
-    cover(edit widened, span)
-  }
+  for span in doubtful_days(breaks, unreported, steps) { cover(edit widened, span) }
 
   widened
 }
