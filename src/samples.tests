@@ -1,9 +1,13 @@
 // Short ways for tests to write a policy and a dossier.
+import json
 import time { Date }
 import ./dates { Approximate, Span }
 import ./dossier { Account, Artwork, Dossier, Offer, Party }
 import ./evidence { EventKind, Source, SourceKind }
 import ./policy { Concern, Name, Policy }
+import ./provenance { Report }
+
+const example_policy: Str = embed "../examples/policy.json"
 
 pub fn date(text: Str) -> Approximate { Approximate.read(text) else panic("that's a date") }
 
@@ -77,4 +81,27 @@ pub fn numbered(accounts: [Account]) -> List<Account> {
 
 pub fn years(span: Span) -> Text {
   "{Date.from_day_number(span.first).year}-{Date.from_day_number(span.last).year}"
+}
+
+// Reviews a work that was made in Germany and is offered there on 2026-11-02, under the example
+// policy.
+pub fn german_review(made: Str, seller: Name, accounts: List<Account>) -> Report {
+  var dossier = painting(seller, accounts)
+  dossier.artwork.made = date(made)
+  dossier.artwork.country = "Germany"
+  dossier.offer.date = Date { year: 2026, month: 11, day: 2 }
+  dossier.offer.country = "Germany"
+  provenance.review(dossier, json.decode_strict<Policy>(example_policy))
+}
+
+pub fn outline(report: Report) -> List<Text> {
+  report.findings.map(each => "{each.action.name} {each.gap.kind.name} {each.gap.span}")
+}
+
+pub fn lent(owner: Name, borrower: Name, from: Str, until: Str) -> List<Account> {
+  [passed(:loan, owner, borrower, from), passed(:returned, borrower, owner, until)]
+}
+
+pub fn auction(seller: Name, buyer: Name, when: Str) -> Account {
+  Account { ..sale(seller, buyer, when), via: "dealer" }
 }

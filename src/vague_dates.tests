@@ -1,37 +1,21 @@
 // Reviews of histories whose dates leave the order of events open, under the example policy.
-import json
-import time { Date }
 import ./dossier { Account }
 import ./evidence { EventKind }
-import ./policy { Policy }
 import ./provenance { Report }
-import ./samples { citing, crossing, date, held, numbered, owned, painting, passed, sale }
+import ./samples {
+  auction, citing, crossing, german_review, held, lent, numbered, outline, owned, passed, sale,
+}
 
-const example_policy: Str = embed "../examples/policy.json"
-
-// The work was made in Germany in 1905, sold to ann in 1912, and is offered there on 2026-11-02.
+// The work was made in 1905, and sold to ann in 1912.
 fn report_of(seller: Str, accounts: List<Account>) -> Report {
-  var dossier = painting(seller, [sale("artist", "ann", "1912")] + accounts)
-  dossier.artwork.made = date("1905")
-  dossier.artwork.country = "Germany"
-  dossier.offer.date = Date { year: 2026, month: 11, day: 2 }
-  dossier.offer.country = "Germany"
-  provenance.review(dossier, json.decode_strict<Policy>(example_policy))
-}
-
-fn outline(report: Report) -> List<Text> {
-  report.findings.map(each => "{each.action.name} {each.gap.kind.name} {each.gap.span}")
-}
-
-fn loan_and_return(borrower: Str, lent: Str, returned: Str) -> List<Account> {
-  [passed(:loan, "ann", borrower, lent), passed(:returned, borrower, "ann", returned)]
+  german_review("1905", seller, [sale("artist", "ann", "1912")] + accounts)
 }
 
 test "a later loan doesn't move an unreturned one out of the war" {
   unreturned = passed(:loan, "ann", "museum", "1940s")
   expect report_of("ann", [unreturned]).recommendation == :escalate
 
-  report = report_of("ann", [unreturned] + loan_and_return("di", "1947", "1948"))
+  report = report_of("ann", [unreturned] + lent("ann", "di", "1947", "1948"))
   expect report.recommendation == :escalate
   expect outline(report) == ["escalate custody 1940-01-01 to 2026-11-02"]
   expect report.findings[0].concerns.has("Nazi Germany")
@@ -49,7 +33,7 @@ test "a later trip doesn't move a crossing with no way back out of the war" {
 
 test "a return with no loan could have come before another loan" {
   unlent = passed(:returned, "museum", "ann", "1935..1955")
-  report = report_of("ann", [unlent] + loan_and_return(each("di", "museum"), "1947", "1948"))
+  report = report_of("ann", [unlent] + lent("ann", each("di", "museum"), "1947", "1948"))
   expect report.recommendation == :escalate
   expect outline(report) == ["escalate custody 1912-01-01 to 1955-12-31"]
 }
@@ -61,7 +45,7 @@ test "a buyer had nothing to lend before the sale" {
 }
 
 test "an owner had nothing to lend while the work was out on another loan" {
-  accounts = [passed(:loan, "ann", "museum", "1950s")] + loan_and_return("di", "1930", "1950")
+  accounts = [passed(:loan, "ann", "museum", "1950s")] + lent("ann", "di", "1930", "1950")
   expect outline(report_of("ann", accounts)) == ["research custody 1950-01-01 to 2026-11-02"]
   expect report_of("ann", accounts + [passed(:loan, "ann", "cy", "1955")]).recommendation
     == :research
@@ -70,8 +54,7 @@ test "an owner had nothing to lend while the work was out on another loan" {
 test "an unreturned loan isn't held in place by another gap, or by hearsay" {
   other =
     each(held("dealer", "1960"), citing(passed(:returned, "museum", "ann", "1949"), [:testimony]))
-  accounts =
-    [passed(:loan, "ann", "museum", "1940s"), other] + loan_and_return("di", "1947", "1948")
+  accounts = [passed(:loan, "ann", "museum", "1940s"), other] + lent("ann", "di", "1947", "1948")
   expect outline(report_of("ann", accounts))[0].starts_with("escalate custody 1940-01-01 to ")
 }
 
@@ -84,13 +67,13 @@ test "a holder or an owner who joins up with nobody could be on either side of a
 
 test "a return with no loan could have come during another loan" {
   unlent = passed(:returned, "museum", "ann", "1935..1955")
-  expect outline(report_of("ann", [unlent] + loan_and_return("di", "1930", "1948")))
+  expect outline(report_of("ann", [unlent] + lent("ann", "di", "1930", "1948")))
     == ["escalate custody 1930-01-01 to 1955-12-31"]
 }
 
 test "vague accounts that join up don't widen a later gap" {
   when = each("1940s", "unknown")
-  accounts = [passed(:loan, "ann", "museum", "1947")] + loan_and_return("di", when, when)
+  accounts = [passed(:loan, "ann", "museum", "1947")] + lent("ann", "di", when, when)
   expect outline(report_of("ann", accounts)) == ["research custody 1947-01-01 to 2026-11-02"]
 
   sales = [owned("ann", "1947"), sale("ann", "bo", when), sale("cy", "di", "1960")]
@@ -126,10 +109,6 @@ test "a history with too many orders to try gets the widest gap, unless it joins
   expect report_of("ann", numbered(trips)).findings.is_empty()
   expect outline(report_of("ann", numbered(trips[1..])))
     == ["escalate border 1905-01-01 to 2026-11-02"]
-}
-
-fn auction(seller: Str, buyer: Str, when: Str) -> Account {
-  Account { ..sale(seller, buyer, when), via: "dealer" }
 }
 
 // Tries the accounts in every order of entry.
@@ -185,7 +164,7 @@ test "two auctions at one house come in the order of their owners" {
 
 test "a loan that was returned comes before a gift to the borrower, and so does a second one" {
   accounts =
-    loan_and_return("museum", "c. 1925", "c. 1926") + [passed(:gift, "ann", "museum", "1929-02-01")]
+    lent("ann", "museum", "c. 1925", "c. 1926") + [passed(:gift, "ann", "museum", "1929-02-01")]
   expect_no_gaps("museum", accounts + each([], [passed(:loan, "ann", "museum", "c. 1927")]))
 }
 
@@ -210,7 +189,7 @@ test "a gap on the way to an auction ends with it" {
 test "a vague auction waits for a consignment that follows a loan" {
   expect_no_gaps(
     "bo",
-    loan_and_return("museum", "unknown", "1925") + [
+    lent("ann", "museum", "unknown", "1925") + [
       held("museum", "1924"),
       passed(:consignment, "ann", "dealer", "1928"),
       auction("ann", "bo", "c. 1927"),
@@ -221,7 +200,7 @@ test "a vague auction waits for a consignment that follows a loan" {
 test "a borrower returns the work to each owner in turn" {
   expect_no_gaps(
     "bo",
-    loan_and_return("museum", "1918", "unknown") + [
+    lent("ann", "museum", "1918", "unknown") + [
       sale("ann", "bo", "1920"),
       passed(:loan, "bo", "museum", "1920"),
       passed(:returned, "museum", "bo", "1920"),
