@@ -1,5 +1,6 @@
 // Reviews of a work that was made in 1650, and comes into the record long afterwards.
 import ./dossier { Account }
+import ./evidence { EventKind }
 import ./provenance { Report }
 import ./samples { auction, citing, german_review, held, lent, outline, owned, passed, sale }
 
@@ -36,4 +37,49 @@ test "an inventory doesn't end an earlier owner's loan" {
 test "an unproved inventory doesn't show who had the work" {
   accounts = [citing(owned("ann", "1890"), [:testimony])] + lent("ann", "di", "1990", "1990")
   expect outline(report_of("ann", accounts)).has("escalate custody 1650-01-01 to 1990-12-31")
+}
+
+// How an owner comes into the record, with no account of how the last one parted with the work.
+type Arrival = inventory | purchase | purchase_from_nobody_known
+type Handover = loan | consignment
+
+fn arrival_of(owner: Str, arrival: Arrival, when: Str) -> Account {
+  match arrival {
+    :inventory => owned(owner, when)
+    :purchase => sale("di", owner, when)
+    :purchase_from_nobody_known => Account { ..sale("di", owner, when), from: none }
+  }
+}
+
+test "whatever an owner does later, it doesn't lengthen the gap that they ended" {
+  earlier = each(
+    List<Account>(),
+    [owned("cy", "1800")],
+    [owned("cy", "1800"), held("cy", "1810")] + lent("cy", "museum", "1820", "1830"),
+    [citing(sale("artist", "ann", "1880"), [:testimony])],
+  )
+  arrival = arrival_of("ann", each(Arrival.all), each("1890", "c. 1890", "1880..1899"))
+  when = each("1990", "1890", "1890..1990", "after 1890")
+  (seller, later): (Str, List<Account>) = match each(Handover.all) {
+    :loan => ("ann", lent("ann", "museum", when, when))
+    :consignment =>
+      ("bo", [passed(:consignment, "ann", "dealer", when), auction("ann", "bo", "1990")])
+  }
+
+  report = report_of(seller, later + [arrival] + earlier)
+  ends = report.findings.filter(each => each.gap.kind == :ownership).map(each => each.gap.span.last)
+  expect report.findings.all(each => ends.any(end => each.gap.span.last <= end))
+  expect report.recommendation == :proceed
+}
+
+test "whoever is said to own the work, a custodian keeps it until it's handed on" {
+  entrusted = passed(
+    each(EventKind.loan, EventKind.consignment, EventKind.deposit),
+    "cy",
+    "museum",
+    each("1880", "1880..1895"),
+  )
+  owners = each(List<Account>(), [owned("di", "1885")]) + [owned("ann", "1890")]
+  accounts = [sale("bo", "cy", "1870"), entrusted] + owners + lent("ann", "dealer", "1990", "1990")
+  expect outline(report_of("ann", accounts))[0] == "escalate custody 1880-01-01 to 1990-12-31"
 }
