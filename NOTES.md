@@ -11,6 +11,8 @@ None.
 5. No account that a curator entered is silently dropped, and a mistake in the input is refused and not guessed at.
 6. The most serious gap is listed first, and every gap names documents that might close it.
 7. A documented consignment or loan, ended by a documented transfer that its dates allow, leaves no gap.
+8. A gap in ownership never comes back as a longer gap in custody just because the owner who ends it later lends or consigns the work.
+9. An account of who owned the work never ends a loan, a consignment or a deposit.
 
 ## Other rules that a user would notice
 - A gap reaches every country. Only documented stays in other countries, for every day of the overlap, rule a concern out.
@@ -30,6 +32,7 @@ None.
 - Each account stands on its own sources, and sources with the same citation count once. If accounts of an event agree, the most exact documented one stands for it.
 - Anyone who borrowed, stored, was consigned, seized or handled the sale of the work has to meet the same standard as a dealer to count as its owner.
 - A loan has to end in a return, a handover onward or a transfer `via` the borrower or to them. If it goes on under a new owner, enter it again.
+- Where a documented account of who owned the work ends a gap in ownership, that owner is taken to have had the work by then, as a buyer is. That doesn't apply if the accounts leave it with a custodian at that point. Hearsay can leave it with one, but can't take it back, and someone who's only seen holding it counts as one.
 - Gaps with the same action are ranked as seizure, ownership, conflict, border, custody, and then longest and earliest first.
 - The event names "making" and "offer" are reserved.
 - The text report replaces control characters and direction marks. The JSON has each citation exactly.

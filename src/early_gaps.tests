@@ -57,6 +57,8 @@ test "whatever an owner does later, it doesn't lengthen the gap that they ended"
     [owned("cy", "1800")],
     [owned("cy", "1800"), held("cy", "1810")] + lent("cy", "museum", "1820", "1830"),
     [citing(sale("artist", "ann", "1880"), [:testimony])],
+    [citing(owned("cy", "1800"), [:testimony])] + lent("cy", "museum", "1820", "1830"),
+    [citing(held("ann", "1880"), [:testimony])],
   )
   arrival = arrival_of("ann", each(Arrival.all), each("1890", "c. 1890", "1880..1899"))
   when = each("1990", "1890", "1890..1990", "after 1890")

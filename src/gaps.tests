@@ -6,8 +6,9 @@ import ./tracks
 
 fn gaps_in(dossier: Dossier) -> List<Gap> {
   history = History.new(dossier, museum_policy())
+  trails = tracks.follow(history)
   seizures(history)
-    + Subject.all.flat_map(subject => in_trail(history, subject, tracks.follow(history, subject)))
+    + Subject.all.flat_map(subject => in_trail(history, subject, trails.of(subject)))
 }
 
 // The artist sold the work to ann in 1910.

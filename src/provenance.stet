@@ -71,28 +71,24 @@ fn report_on(title: Str, history: History, policy: Policy) -> Report {
     result.ownership.has(record) or result.custody.has(record) or result.whereabouts.has(record)
   }
 
-  owners = tracks.follow(history, :ownership)
-  holders = tracks.follow(history, :custody)
-  countries = tracks.follow(history, :whereabouts)
+  trails = tracks.follow(history)
   others = gaps.seizures(history)
-    + gaps.in_trail(history, :ownership, owners)
-    + gaps.in_trail(history, :custody, holders)
-    + gaps.in_trail(history, :whereabouts, countries)
-    + conflicts.between_owners(history, owners)
+    + Subject.all.flat_map(subject => gaps.in_trail(history, subject, trails.of(subject)))
+    + conflicts.between_owners(history, trails.owners)
     + conflicts.with_stays(history.records)
     + conflicts.with_the_making(history)
 
   found = conflicts.between_accounts(history.records) + others
   findings = rank(found, policy, history.whereabouts())
-  ownership = chain(history, :ownership, owners)
+  ownership = chain(history, :ownership, trails.owners)
   Report {
     title,
     recommendation: recommend(findings),
     findings,
     cautions: ownership.filter_map(record => caution(record, policy)),
     ownership,
-    custody: chain(history, :custody, holders),
-    whereabouts: chain(history, :whereabouts, countries),
+    custody: chain(history, :custody, trails.holders),
+    whereabouts: chain(history, :whereabouts, trails.countries),
   }
 }
 

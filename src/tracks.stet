@@ -5,10 +5,28 @@ import ./evidence { Subject }
 import ./history { History, Record }
 import ./trail { Effect, Step }
 
-// Returns the steps of one subject's trail, in order from the making to the offer.
-pub fn follow(history: History, subject: Subject) -> List<Step> {
+// Each trail's steps are in order from the making to the offer.
+pub data Trails { owners: List<Step>, holders: List<Step>, countries: List<Step> }
+
+pub fn Trails.of(self, subject: Subject) -> [Step] {
+  match subject {
+    :ownership => @owners
+    :custody => @holders
+    :whereabouts => @countries
+  }
+}
+
+pub fn follow(history: History) -> Trails {
   // Ownership is traced without loans, consignments and sightings, so they can neither close nor
   // narrow a gap in it.
+  claim every step in result.owners { is_about_ownership(step, history) }
+
+  owners = trail.arrange(steps_of(history, :ownership))
+  holders = follow_holders(history, owners)
+  Trails { owners, holders, countries: trail.arrange(steps_of(history, :whereabouts)) }
+}
+
+fn steps_of(history: History, subject: Subject) -> List<Step> {
   claim if subject == :ownership {
     every step in result { is_about_ownership(step, history) }
   }
@@ -25,7 +43,53 @@ pub fn follow(history: History, subject: Subject) -> List<Step> {
     })
   }
 
-  trail.arrange(steps)
+  steps
+}
+
+// Where an account of who owned the work ends a gap in ownership, that owner is taken to have had
+// it by then, as a buyer is. But such an account never takes it from a custodian.
+fn follow_holders(history: History, owners: [Step]) -> List<Step> {
+  var steps = steps_of(history, :custody)
+  for gap in trail.breaks(owners) {
+    end = owners[gap.before]
+    if history.records[end.record].account.kind != :owned { continue }
+    span = Span { first: end.span.first, last: min(end.span.last, gap.span.last) }
+    steps.insert(steps.size - 1, Step { ..end, span, effect: :transfers(none) })
+  }
+
+  loop {
+    holders = trail.arrange(steps)
+    premature = owned_while_entrusted(history, holders)
+    if premature.is_empty() { return holders }
+    steps.retain(step => not premature.has(step.record))
+  }
+}
+
+// Returns the accounts of who owned the work that come while the trail has it with a custodian.
+fn owned_while_entrusted(history: History, holders: [Step]) -> Set<Size> {
+  var found = Set<Size>(), owner: Text? = none
+
+  // The step that left it there, going by all the accounts and by just the proved ones.
+  var said: Int? = none, proved: Int? = none
+  for at, step in holders {
+    kind = history.records[step.record].account.kind
+    is_elsewhere =
+      [said, proved].any(left => left is some(earlier) and holders[earlier].to != step.to)
+    if kind == :owned and is_elsewhere {
+      found.add(step.record)
+      continue
+    }
+
+    could_own = step.to is some(party) and not history.custodians.has(party)
+    is_given_title = kind.subject == :ownership and (step.is_proved or could_own)
+    if is_given_title or (kind == :returned and could_own) { owner = step.to }
+
+    is_with_owner = kind.subject == :ownership or (owner is not none and step.to == owner)
+    said = if is_with_owner { none } else { at }
+    if step.is_proved { proved = said }
+  }
+
+  found
 }
 
 spec fn is_about_ownership(step: Step, history: History) -> Bool {

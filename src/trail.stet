@@ -154,7 +154,7 @@ fn awaits_another(step: Step, reached: Set<Str>, visited: Set<Str>) -> Bool {
     return step.from.any(from => step.to != from and visited.has(from))
   }
 
-  reached.has(step.from[0])
+  not step.is_transfer() and reached.has(step.from[0])
 }
 
 // A step starts where the one before it ended, and is proved if it moves the work. The last step
@@ -204,9 +204,10 @@ fn is_anchor(trail: [Step], at: Size) -> Bool {
 }
 
 // Says whether a step that stays at a stop could as well belong to a later visit to that stop. If
-// so, it doesn't show how long this visit lasted.
+// so, it doesn't show how long this visit lasted. A transfer begins a visit, even if it doesn't say
+// where from.
 fn fits_later(step: Step, onward: [Step]) -> Bool {
-  if step.moves() { return false }
+  if step.moves() or step.is_transfer() { return false }
   var has_left = false
   for other in onward {
     if has_left and other.starts_from(step.to) { return true }
