@@ -26,6 +26,7 @@ None.
 - Where the dates allow several orders, the review shows one that joins up if it readily can, and entry order breaks ties.
 - Where the dates allow it, a loan, consignment or deposit, and any handover onward, comes before the transfer that ends it, whatever the order of entry. So does that custodian's return to the seller.
 - If the dates let an account that doesn't join up fall at several points in the history, the gaps of that kind cover its missing step at each. Where it's hard to tell whether another account had to come first, the gap is the wider one. Widening never adds a gap.
+- A vaguely dated sale stays in order with the accounts that it joins.
 - A widened gap still lists the accounts at its ends in the one order that the report shows.
 - Accounts also conflict if a party owns or disposes of the work after it has gone to someone else, or if the work is put in another country during a stay.
 - Accounts that differ about one event are all disputed, however good their sources, so the event is a gap too. An interrupted stay is disputed as well.

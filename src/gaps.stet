@@ -27,6 +27,8 @@ pub data Gap {
 
 pub Gap is Json
 
+pub const too_many_orders = "There were too many orders of the accounts to try, so the gap runs from the making to the offer. Closer dates would narrow it."
+
 // Returns the gaps in a subject's trail, which comes from `tracks.follow`.
 pub fn in_trail(history: History, subject: Subject, steps: [Step]) -> List<Gap> {
   var reported = List<Break>(), repeats = List<Break>()
@@ -44,10 +46,12 @@ pub fn in_trail(history: History, subject: Subject, steps: [Step]) -> List<Gap> 
     stretch = steps[each.after..each.before + 1]
     var records = stretch.map(step => history.records[step.record])
     records.dedup()  // A stay has two steps.
+    var problem = describe(history, subject, stretch)
+    if each.has_too_many_orders { problem += " {too_many_orders}" }
     found.push(Gap {
       kind: kind_of(subject),
       span: each.span,
-      problem: describe(history, subject, stretch),
+      problem,
       records,
       documents: wanted_documents(history, subject, stretch),
     })

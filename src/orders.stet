@@ -5,7 +5,7 @@ import ./dates { Span }
 import ./trail { Step }
 
 // The orders can double with each vague date, so the search stops when it has handled about this
-// many steps, and takes the widest answer.
+// many steps.
 const effort_limit = 2_000_000
 
 type Search {
@@ -27,8 +27,8 @@ data Progress {
 type Frontier = Map<Progress, List<Span>>
 
 // Returns the days of each missing step, in all the orders that have the fewest. `most` is how many
-// the arranged trail has.
-pub fn days_of_missing_steps(steps: [Step], most: Size) -> List<Span> {
+// the arranged trail has. Returns none if there are too many orders to try.
+pub fn days_of_missing_steps(steps: [Step], most: Size) -> List<Span>? {
   require steps.size >= 2
 
   life = trail.extent(steps)
@@ -47,7 +47,7 @@ pub fn days_of_missing_steps(steps: [Step], most: Size) -> List<Span> {
 
         // Following a single order costs nothing, however long it is.
         if not next.is_empty() { effort += progress.ready.size + missing.size }
-        if effort > effort_limit { return [life] }
+        if effort > effort_limit { return none }
         var so_far = copy missing
         if not joins { so_far.push(days) }
         edit kept = next.get_or_insert(search.after(progress, at), copy so_far)
@@ -65,7 +65,7 @@ pub fn days_of_missing_steps(steps: [Step], most: Size) -> List<Span> {
     fewest = merged(fewest else all, all)
   }
 
-  fewest else panic("the arranged trail is one of the orders")
+  some(fewest else panic("the arranged trail is one of the orders"))
 }
 
 // Returns the shorter list of missing steps, or if they're as long, one that takes in both.

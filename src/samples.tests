@@ -24,7 +24,7 @@ pub fn museum_policy() -> Policy {
 // A work that `artist` made in France in 1900, and that `seller` offers there in 2020. It has one
 // source of each kind, whose id is the kind's name.
 pub fn painting(seller: Name, accounts: List<Account>) -> Dossier {
-  collectors = ["ann", "bo", "cy", "di"].map(id => Party { id, name: id, role: :collector })
+  collectors = ["ann", "bo", "cy", "di", "ed"].map(id => Party { id, name: id, role: :collector })
   Dossier {
     artwork: Artwork { title: "Harbour", artist: "artist", made: date("1900"), country: "France" },
     offer: Offer { seller, date: Date { year: 2020, month: 6, day: 1 }, country: "France" },

@@ -39,7 +39,12 @@ pub fn extent(steps: [Step]) -> Span {
 
 // A stretch of a trail that the evidence doesn't carry the work across. `after` and `before` are
 // the positions of the steps at its ends.
-pub data Break { after: Size, before: Size, span: Span }
+pub data Break {
+  after: Size,
+  before: Size,
+  span: Span,
+  has_too_many_orders: Bool = false,  // They couldn't all be tried, so it spans the whole trail.
+}
 
 // Orders all the steps but the first and the last, which stay where they are. No step is put before
 // one that's certainly earlier, and within that limit each follows on from the last if it can.

@@ -207,3 +207,25 @@ test "a borrower returns the work to each owner in turn" {
     ],
   )
 }
+
+test "a gap that's as wide as it is for too many orders says so" {
+  var loans = List<Account>()
+  for museum in ["museum", "dealer", "bo", "di", "ed"] {
+    for _ in 0..2 { loans += lent("ann", museum, "unknown", "unknown") }
+  }
+
+  bought = [sale("artist", "cy", "1912"), sale("cy", "ann", "1950")]
+  report = german_review("1905", "ann", numbered(bought + loans[..19]))
+  expect outline(report) == ["escalate custody 1905-01-01 to 2026-11-02"]
+  expect report.findings[0].gap.problem.ends_with(
+    " There were too many orders of the accounts to try, so the gap runs from the making to the offer. Closer dates would narrow it."
+  )
+
+  // These are as wide for another reason, or narrower.
+  for plain in [
+    german_review("1905", "ann", []),
+    german_review("1905", "ann", bought + loans[..1]),
+  ] {
+    expect plain.findings.size == 1 and not plain.findings[0].gap.problem.contains("too many")
+  }
+}

@@ -13,7 +13,12 @@ pub fn widen(breaks: [Break], unreported: [Break], steps: [Step]) -> List<Break>
   if breaks.is_empty() { return [] }
 
   var widened = copy breaks
-  for span in doubtful_days(breaks, unreported, steps) { cover(edit widened, span) }
+  doubt = doubtful_days(breaks, unreported, steps)
+  for span in doubt.spans { cover(edit widened, span) }
+
+  if doubt.untried is some(life) {
+    for edit each in widened { each.has_too_many_orders = covers([each], life) }
+  }
 
   widened
 }
@@ -27,8 +32,11 @@ spec fn are_widened(wide: [Break], breaks: [Break]) -> Bool {
   }
 }
 
-// Returns spans in which the steps that `breaks` lack could have been.
-fn doubtful_days(breaks: [Break], unreported: [Break], steps: [Step]) -> List<Span> {
+// Spans in which a missing step could have been. If there were too many orders to try, then it
+// could have been on any day of the trail, and `untried` has those.
+data Doubt { spans: List<Span>, untried: Span? }
+
+fn doubtful_days(breaks: [Break], unreported: [Break], steps: [Step]) -> Doubt {
   told = Points.new(steps)
   var spans = missing_in(breaks, told).map(at => told.for_strays(at))
   var readings: List<Points> = [told]
@@ -39,15 +47,18 @@ fn doubtful_days(breaks: [Break], unreported: [Break], steps: [Step]) -> List<Sp
   }
 
   all = breaks + unreported
+  var untried: Span? = none
   for points in readings {
     missing = missing_in(breaks, points)
     if missing.is_empty() { continue }
     spans += missing.map(at => points.for_loose_ends(at))
-    spans += orders.days_of_missing_steps(points.steps, points.missing.size)
-      .filter(span => not covers(all, span))
+    life = trail.extent(points.steps)
+    days = orders.days_of_missing_steps(points.steps, points.missing.size)
+    if days is none { untried = life }
+    spans += (days else [life]).filter(span => not covers(all, span))
   }
 
-  spans
+  Doubt { spans, untried }
 }
 
 // Returns the points inside `breaks` at which a step is missing.
