@@ -83,14 +83,18 @@ pub fn years(span: Span) -> Text {
   "{Date.from_day_number(span.first).year}-{Date.from_day_number(span.last).year}"
 }
 
-// Reviews a work that was made in Germany and is offered there on 2026-11-02, under the example
-// policy.
-pub fn german_review(made: Str, seller: Name, accounts: List<Account>) -> Report {
+// Reviews a work that was made in Germany and is offered on 2026-11-02, under the example policy.
+pub fn german_review(
+  made: Str,
+  seller: Name,
+  accounts: List<Account>,
+  offered_in: Name = "Germany",
+) -> Report {
   var dossier = painting(seller, accounts)
   dossier.artwork.made = date(made)
   dossier.artwork.country = "Germany"
   dossier.offer.date = Date { year: 2026, month: 11, day: 2 }
-  dossier.offer.country = "Germany"
+  dossier.offer.country = offered_in
   provenance.review(dossier, json.decode_strict<Policy>(example_policy))
 }
 
