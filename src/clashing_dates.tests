@@ -2,7 +2,7 @@
 import ./dossier { Account }
 import ./gaps { Gap }
 import ./provenance { Report }
-import ./samples { crossing, german_review, lent, outline, owned, sale }
+import ./samples { crossing, german_review, lent, numbered, outline, owned, passed, sale }
 
 // The work was made in 1905, and sold to ann in 1912.
 fn report_of(seller: Str, accounts: List<Account>, country: Str = "Germany") -> Report {
@@ -83,4 +83,16 @@ test "a vague sale that fits between a loan and an inventory is no conflict" {
     [sale("ann", "bo", "1930s"), owned("bo", inventory)] + lent("ann", "museum", loan, loan)
   report = report_of("bo", accounts)
   expect report.findings.is_empty() and report.recommendation == :proceed
+}
+
+test "two deposits can't both be ended by one sale and one buy-back" {
+  var accounts: List<Account> = [
+    passed(:deposit, "ann", "dealer", "1925"),
+    passed(:deposit, "ann", "dealer", "1938"),
+    sale("ann", "dealer", "unknown"),
+    sale("dealer", "ann", "unknown"),
+  ]
+  var entered = List<Account>()
+  while not accounts.is_empty() { entered.push(accounts.remove(each(0..accounts.size))) }
+  expect report_of("ann", numbered(entered)).recommendation == :escalate
 }
