@@ -13,6 +13,7 @@ None.
 7. A documented consignment or loan, ended by a documented transfer that its dates allow, leaves no gap.
 8. A gap in ownership never comes back as a longer gap in custody just because the owner who ends it later lends or consigns the work.
 9. An account of who owned the work never ends a loan, a consignment or a deposit.
+10. If no one order of the documented accounts, within their dates, joins up for owners, holders and countries at once, the report has a finding.
 
 ## Other rules that a user would notice
 - A gap reaches every country. Only documented stays in other countries, for every day of the overlap, rule a concern out.
@@ -29,8 +30,10 @@ None.
 - A vaguely dated sale stays in order with the accounts that it joins.
 - A widened gap still lists the accounts at its ends in the one order that the report shows.
 - Accounts also conflict if a party owns or disposes of the work after it has gone to someone else, or if the work is put in another country during a stay.
+- Each event happened once. If one of owners, holders and countries joins up only when a vaguely dated account is early, and another only when it's late, that's a conflict, even if the history has other gaps. The vague account is disputed, and the conflict lists it, the accounts that pull it each way and any that link them.
+- Such a conflict's dates take in those of the accounts that pull, and each day that the other accounts leave for the vague one.
 - Accounts that differ about one event are all disputed, however good their sources, so the event is a gap too. An interrupted stay is disputed as well.
-- Each account stands on its own sources, and sources with the same citation count once. If accounts of an event agree, the most exact documented one stands for it.
+- Each account stands on its own sources, and sources with the same citation count once. If accounts of an event agree, the most exact documented one stands for it, but it has to fit the date and the country of each documented one.
 - Anyone who borrowed, stored, was consigned, seized or handled the sale of the work has to meet the same standard as a dealer to count as its owner.
 - A loan has to end in a return, a handover onward or a transfer `via` the borrower or to them. If it goes on under a new owner, enter it again.
 - Where a documented account of who owned the work ends a gap in ownership, that owner is taken to have had the work by then, as a buyer is. That doesn't apply if the accounts leave it with a custodian at that point. Hearsay can leave it with one, but can't take it back, and someone who's only seen holding it counts as one.

@@ -2,7 +2,9 @@
 import ./dossier { Account }
 import ./gaps { Gap }
 import ./provenance { Report }
-import ./samples { crossing, german_review, lent, numbered, outline, owned, passed, sale }
+import ./samples {
+  citing, crossing, german_review, lent, numbered, outline, owned, passed, sale, years,
+}
 
 // The work was made in 1905, and sold to ann in 1912.
 fn report_of(seller: Str, accounts: List<Account>, country: Str = "Germany") -> Report {
@@ -83,6 +85,74 @@ test "a vague sale that fits between a loan and an inventory is no conflict" {
     [sale("ann", "bo", "1930s"), owned("bo", inventory)] + lent("ann", "museum", loan, loan)
   report = report_of("bo", accounts)
   expect report.findings.is_empty() and report.recommendation == :proceed
+}
+
+test "a clash is found whatever other gaps the history has" {
+  sold = sale("ann", "bo", each("1930s", "unknown"))
+  pulling = [owned("bo", "1931")] + lent("ann", "museum", "1938", "1938")
+  (seller, other) = each(
+    ("di", sale("cy", "di", "1960")),
+    ("cy", citing(sale("bo", "cy", "1960"), [:testimony])),
+    ("bo", passed(:loan, "ann", "di", "1920")),
+    ("bo", passed(:loan, "bo", "di", "1950")),
+    ("bo", citing(passed(:loan, "ann", "di", "unknown"), [:testimony])),
+    ("bo", crossing("Germany", "France", "unknown")),
+  )
+  _ = expect_clash(report_of(seller, [sold, other] + pulling), [sold], pulling)
+}
+
+test "a loan pulls even if one of its ends is lost" {
+  sold = sale("ann", "bo", "1930s")
+  pulling = [owned("bo", "1931"), lent("ann", "museum", "1938", "1938")[each(0, 1)]]
+  _ = expect_clash(report_of("bo", [sold] + pulling), [sold], pulling)
+}
+
+test "accounts can clash with no dates to pull them" {
+  vague = [
+    placed(sale("ann", "bo", "unknown"), "Germany"),
+    placed(owned("ann", "unknown"), "France"),
+  ]
+  left = crossing("Germany", "France", each("1935-06-01", "unknown"))
+  gap = expect_clash(report_of("bo", vague + [left], "France"), vague, [left])
+  expect gap.problem
+    == `For the owners and countries to join up, "owned ann unknown" and "sale ann bo unknown" would have to be both early and late.`
+}
+
+test "a conflict takes in the days that are left for its vague account" {
+  seen = placed(owned("ann", "1940..1960"), "France")
+  pulling = [sale("ann", "bo", "1947"), crossing("Germany", "France", "1950")]
+  report = report_of("bo", [seen] + pulling, "France")
+  _ = expect_clash(report, [seen], pulling)
+  expect outline(report) == ["escalate conflict 1940-01-01 to 1960-12-31"]
+
+  early = [sale("ann", "bo", "unknown"), owned("bo", "1921"), sale("bo", "cy", "1930")]
+  expect outline(report_of("cy", early + lent("ann", "museum", "1928", "1928")))
+    .has("research conflict 1912-01-01 to 1930-12-31")
+}
+
+test "each clash is a conflict of its own" {
+  first = [sale("ann", "bo", "1920s"), owned("bo", "1921")] + lent("ann", "museum", "1928", "1928")
+  second = [sale("bo", "cy", "1960s"), owned("cy", "1961")] + lent("bo", "di", "1968", "1968")
+  expect conflicts_in(report_of("cy", first + second)).map(gap => years(gap.span)).sorted()
+    == ["1920-1929", "1960-1969"]
+}
+
+test "a second account of a sale can place it, if it's documented" {
+  sold = Account { ..sale("ann", "bo", "1930s"), via: "dealer" }
+  second = Account { ..sold, via: none, country: "Germany" }
+  others = [crossing("Germany", "France", "1932"), owned("ann", "1938")]
+  [gap] =
+    conflicts_in(report_of("bo", [sold, second] + others, "France")) else panic("one conflict")
+  expect gap.records.size == 4
+  expect report_of("bo", [sold, citing(second, [:testimony])] + others, "France").findings
+    .is_empty()
+}
+
+test "a trail that contradicts itself has a gap, and no vague account is blamed" {
+  accounts = [sale("ann", "bo", "1950"), sale("bo", "cy", "unknown"), owned("cy", "1940")]
+  report = report_of("cy", accounts)
+  expect report.recommendation == :escalate
+  expect report.ownership.all(record => record.standing != :disputed)
 }
 
 test "two deposits can't both be ended by one sale and one buy-back" {

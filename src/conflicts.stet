@@ -1,6 +1,7 @@
 // Finds accounts that can't both be right. It never chooses between them.
+import ./clashes { Clash }
 import ./dates { Span }
-import ./evidence
+import ./evidence { Subject }
 import ./gaps { Gap }
 import ./history { History, Record }
 import ./trail { Step }
@@ -185,6 +186,26 @@ pub fn between_owners(history: History, owners: [Step]) -> List<Gap> {
   }
 
   found
+}
+
+table stops_of(subject: Subject) -> Str {
+  :ownership   => "owners"
+  :custody     => "holders"
+  :whereabouts => "countries"
+}
+
+pub fn between_trails(history: History, clash: Clash) -> Gap {
+  names = clash.vague.map(event => "\"{event}\"").join(" and ")
+  stops = clash.subjects.map(subject => stops_of(subject)).join(" and ")
+  problem = "For the {stops} to join up, {names} would have to be both early and late."
+  listed = Set.of(clash.events)
+  records = history.records.filter(record => listed.has(record.account.event))
+  var gap = conflict(problem, records.sorted_by(record => record.span.last))
+  dating = records.filter(record => record.standing == :disputed).map(record => {
+    "To date \"{record.account.event}\": a dated {gaps.sources_for([record.account.kind])}"
+  })
+
+  Gap { ..gap, span: clash.span, documents: dating + gap.documents }
 }
 
 fn conflict(problem: Str, take records: List<Record>) -> Gap {

@@ -28,7 +28,12 @@ pub data Record {
 pub Record is Json
 
 // The records are the making, then the accounts as they were entered, and then the offer.
-pub data History { records: List<Record>, names: Map<Text, Text>, custodians: Set<Text> }
+pub data History {
+  records: List<Record>,
+  names: Map<Text, Text>,
+  custodians: Set<Text>,
+  corroborating: Set<Size>,  // The positions of the supporting records that have adequate sources.
+}
 
 // Returns all the days that the record could be about.
 pub fn Record.extent(self) -> Span {
@@ -129,7 +134,40 @@ pub fn History.new(dossier: Dossier, policy: Policy) -> History fails Invalid {
 
   making = given(making_account(dossier), made, names)
   offer = given(offer_account(dossier), Span { first: offered, last: offered }, names)
-  History { records: conflicts.settle([making] + records + [offer]), names, custodians }
+  judged = [making] + records + [offer]
+  settled = conflicts.settle(judged)
+  var corroborating = Set<Size>()
+  for at, record in settled {
+    if record.standing == :supporting and judged[at].standing == :documented {
+      corroborating.add(at)
+    }
+  }
+
+  History { records: settled, names, custodians, corroborating }
+}
+
+// Says whether the record at this position is undisputed, and has adequate sources of its own.
+pub fn History.is_documented(self, at: Size) -> Bool {
+  @records[at].standing == :documented or @corroborating.has(at)
+}
+
+// The records are as they were, except that some may now be disputed.
+pub spec fn only_loses_standing(records: [Record], before: [Record]) -> Bool {
+  records.size == before.size and every at, record in before {
+    records[at] == record or records[at] == Record { ..record, standing: :disputed }
+  }
+}
+
+// Stops relying on the accounts of these events.
+pub fn History.dispute(edit self, events: Set<Text>) {
+  claim only_loses_standing(@records, old @records)
+
+  @corroborating.retain(at => not events.has(@records[at].account.event))
+  for edit record in @records {
+    if record.standing == :documented and events.has(record.account.event) {
+      record.standing = :disputed
+    }
+  }
 }
 
 fn standing_of(

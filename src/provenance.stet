@@ -6,7 +6,7 @@ import ./evidence { Subject }
 import ./gaps { Gap }
 import ./history { History, Record }
 import ./policy { Policy, Whereabouts, could_be_there }
-import ./tracks
+import ./timeline { Timeline }
 import ./trail { Step }
 
 // These are in order of seriousness.
@@ -37,13 +37,13 @@ pub data Report {
 pub Report is Json
 
 pub fn review(dossier: Dossier, policy: Policy) -> Report fails Invalid {
-  report_on(dossier.artwork.title, History.new(dossier, policy), policy)
+  report_on(dossier.artwork.title, Timeline.new(History.new(dossier, policy)), policy)
 }
 
-fn report_on(title: Str, history: History, policy: Policy) -> Report {
+fn report_on(title: Str, timeline: Timeline, policy: Policy) -> Report {
   // A gap that could overlap a period and place of concern is escalated, and so is the whole work.
   claim every finding in result.findings {
-    if is_of_concern(finding.gap, policy, history.whereabouts()) {
+    if is_of_concern(finding.gap, policy, timeline.history.whereabouts()) {
       finding.action == :escalate and result.recommendation == :escalate
     }
   }
@@ -59,21 +59,22 @@ fn report_on(title: Str, history: History, policy: Policy) -> Report {
   claim is_most_serious_first(result.findings)
 
   // Both sides of a conflict are reported, and no record is left out of the chains.
-  claim every a in history.records {
-    every b in history.records {
+  claim every a in timeline.history.records {
+    every b in timeline.history.records {
       if conflicts.tell_it_differently(a, b) {
         any finding in result.findings { conflicts.sets_side_by_side(finding.gap, a, b) }
       }
     }
   }
 
-  claim every record in history.records {
+  claim every record in timeline.history.records {
     result.ownership.has(record) or result.custody.has(record) or result.whereabouts.has(record)
   }
 
-  trails = tracks.follow(history)
+  history = timeline.history
+  trails = timeline.trails
   others = gaps.seizures(history)
-    + Subject.all.flat_map(subject => gaps.in_trail(history, subject, trails.of(subject)))
+    + timeline.gaps
     + conflicts.between_owners(history, trails.owners)
     + conflicts.with_stays(history.records)
     + conflicts.with_the_making(history)

@@ -1,0 +1,42 @@
+// The documented events of a history. Each happened once, though it may be a step in several
+// trails.
+import ./dates { Span }
+import ./evidence { Subject }
+import ./history { History }
+import ./tracks { Trails }
+import ./trail { Step }
+
+// A stay is two of these, one for each of its ends.
+pub data Event { name: Text, span: Span, parts: List<Part> }
+
+// One of an event's steps, and its position in that subject's trail.
+pub data Part { subject: Subject, position: Size, step: Step }
+
+// Leaves out the making and the offer.
+pub fn in_trails(history: History, trails: Trails) -> List<Event> {
+  // If several accounts document an event, it was within the dates of each.
+  var agreed = Map<Text, Span>()
+  for at, record in history.records {
+    if not history.is_documented(at) { continue }
+    edit span = agreed.get_or_insert(record.account.event, record.span)
+    span = span.overlap(record.span) else panic("accounts with no date in common are disputed")
+  }
+
+  var events = Map<(Text, Span), Event>()
+  for subject in Subject.all {
+    for position, step in trails.of(subject) {
+      if not history.is_documented(step.record) { continue }
+      account = history.records[step.record].account
+
+      // An owner had the work by this date, but may have had it long before.
+      if subject == :custody and account.kind == :owned { continue }
+
+      name: Text = account.event
+      span = if account.kind == :stay { step.span } else { agreed[name] }
+      edit event = events.get_or_insert((name, span), Event { name, span, parts: [] })
+      event.parts.push(Part { subject, position, step })
+    }
+  }
+
+  events.values()
+}

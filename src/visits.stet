@@ -1,0 +1,130 @@
+// Finds the steps that have to come before others for a trail to join up, whatever their dates. If
+// the work has one way into a stop, that comes before all else there, and one way out comes after.
+import graph
+import ./trail { Step }
+
+// How the step at a position moves the work. A transfer, the making and the offer are final, which
+// means that they aren't expected to be undone.
+data Way { position: Size, from: Text?, to: Text?, is_final: Bool }
+
+// The ways into and out of some stops, and the positions of all the steps that involve them.
+data Visit { ins: List<Way> = [], outs: List<Way> = [], positions: List<Size> = [] }
+
+// Returns pairs of positions in an arranged trail, with the step that has to be earlier first.
+pub fn ordered_pairs(steps: [Step]) -> List<(Size, Size)> {
+  direct = direct_ways(steps)
+  ways = direct + ways_from_custodians(steps)
+  stops = Set.of(steps.flat_map(step => step.from) + steps.filter_map(step => step.to)).keys()
+  var pairs = List<(Size, Size)>()
+
+  // The work can go round the stops of a circuit in any order, but it can't come back to them.
+  moves = direct.filter_map(way => (try way.from, try way.to))
+  circuits = graph.strongly_connected_components(stops, moves)
+  reached = Set.of(ways.filter_map(way => way.to))
+  left = Set.of(ways.filter_map(way => way.from))
+  for visit in visits(circuits, ways, steps) {
+    // A crossing or a loan that leads nowhere has probably just lost the papers for its other half.
+    ins = preferring(visit.ins, way => {
+      way.is_final or (way.from is some(stop) and reached.has(stop))
+    })
+
+    outs = preferring(preferring(visit.outs, way => way.is_final), way => {
+      way.is_final or (way.to is some(stop) and left.has(stop))
+    })
+
+    pairs += pairs_in(Visit { ..visit, ins, outs }, steps)
+  }
+
+  // Inside a circuit, a stop that the work passes just once is in order too.
+  inner = circuits.filter(circuit => circuit.size > 1).flat_map(circuit => circuit)
+  for visit in visits(inner.map(stop => List.filled(1, stop)), ways, steps) {
+    if visit.ins.size == 1 and visit.outs.size == 1 { pairs += pairs_in(visit, steps) }
+  }
+
+  pairs
+}
+
+// A transfer is from its seller, whoever had the work.
+fn direct_ways(steps: [Step]) -> List<Way> {
+  var ways: List<Way> = [Way { position: 0, from: none, to: steps[0].to, is_final: true }]
+  for position in 1..steps.size {
+    step = steps[position]
+    if step.effect is :transfers(seller) {
+      ways.push(Way { position, from: seller, to: step.to, is_final: true })
+    } else if position == steps.size - 1 {
+      ways.push(Way { position, from: step.to, to: none, is_final: true })
+    } else if step.moves() {
+      ways.push(Way { position, from: step.from.first(), to: step.to, is_final: false })
+    }
+  }
+
+  ways
+}
+
+// A transfer is also the way out for the custodian from whom it takes the work.
+fn ways_from_custodians(steps: [Step]) -> List<Way> {
+  var ways = List<Way>()
+  for position in 1..steps.size {
+    (step, from) = (steps[position], steps[position - 1].to)
+    if step.effect is :transfers(seller)
+        and step.starts_from(from)
+        and from != seller
+        and from != step.to {
+      ways.push(Way { position, from, to: step.to, is_final: true })
+    }
+  }
+
+  ways
+}
+
+// Returns a visit for each group of stops.
+fn visits(groups: [List<Text>], ways: [Way], steps: [Step]) -> List<Visit> {
+  var group_of = Map<Text?, Size>()
+  for at, group in groups {
+    for stop in group { group_of[stop] = at }
+  }
+
+  var found = List.filled(groups.size, Visit {})
+  for position, step in steps {
+    if group_of.get(step.to) is some(at) { found[at].positions.push(position) }
+  }
+
+  for way in ways {
+    (from, to) = (group_of.get(way.from), group_of.get(way.to))
+    if from == to { continue }
+    if from is some(at) {
+      found[at].positions.push(way.position)
+      add_once(edit found[at].outs, way)
+    }
+
+    if to is some(at) { add_once(edit found[at].ins, way) }
+  }
+
+  found
+}
+
+fn add_once(edit ways: List<Way>, way: Way) {
+  if ways.all(other => other.position != way.position) { ways.push(way) }
+}
+
+// If a documented step's date puts it outside the visit, then there was another visit, and any of
+// the steps could belong to that one.
+fn pairs_in(visit: Visit, steps: [Step]) -> List<(Size, Size)> {
+  var pairs = List<(Size, Size)>()
+  dated = visit.positions.filter(at => steps[at].is_proved).map(at => steps[at].span)
+  if visit.ins is [entry] and not dated.any(span => span.is_before(steps[entry.position].span)) {
+    pairs += visit.positions.filter(at => at != entry.position).map(at => (entry.position, at))
+  }
+
+  if visit.outs is [exit] and not dated.any(span => steps[exit.position].span.is_before(span)) {
+    pairs += visit.positions.filter(at => at != exit.position).map(at => (at, exit.position))
+  }
+
+  pairs
+}
+
+// Returns the items that pass the test, or all of them if none does.
+pub fn preferring<T: Copy + Owned>(items: [T], is_preferred: fn(T) -> Bool) -> List<T> {
+  preferred = items.filter(is_preferred)
+  if preferred.is_empty() { copy items } else { preferred }
+}
