@@ -32,6 +32,7 @@ None.
 - Accounts also conflict if a party owns or disposes of the work after it has gone to someone else, or if the work is put in another country during a stay.
 - Each event happened once. If one of owners, holders and countries joins up only when a vaguely dated account is early, and another only when it's late, that's a conflict, even if the history has other gaps. The vague account is disputed, and the conflict lists it, the accounts that pull it each way and any that link them.
 - Such a conflict's dates take in those of the accounts that pull, and each day that the other accounts leave for the vague one.
+- If there's no one order and the review can't tell which accounts clash, or there are too many orders to try, the conflict lists every documented account and runs from the making to the offer.
 - Accounts that differ about one event are all disputed, however good their sources, so the event is a gap too. An interrupted stay is disputed as well.
 - Each account stands on its own sources, and sources with the same citation count once. If accounts of an event agree, the most exact documented one stands for it, but it has to fit the date and the country of each documented one.
 - Anyone who borrowed, stored, was consigned, seized or handled the sale of the work has to meet the same standard as a dealer to count as its owner.

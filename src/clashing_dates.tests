@@ -166,3 +166,38 @@ test "two deposits can't both be ended by one sale and one buy-back" {
   while not accounts.is_empty() { entered.push(accounts.remove(each(0..accounts.size))) }
   expect report_of("ann", numbered(entered)).recommendation == :escalate
 }
+
+test "a sale at home can't be during a trip abroad" {
+  sold = placed(sale("ann", "bo", "1930s"), "Germany")
+  pulling = [owned("bo", "1932"), crossing("France", "Germany", "1935")]
+  bought = each(sale("artist", "ann", "1912"), owned("ann", "1890"))
+  report =
+    german_review("1650", "bo", [bought, crossing("Germany", "France", "1929"), sold] + pulling)
+  expect report.recommendation == :escalate
+  _ = expect_clash(report, [sold], pulling)
+}
+
+test "a clash can run through a gap" {
+  sold = sale("ann", "bo", "1930s")
+  pulling = [owned("cy", "1931")] + lent("ann", "museum", "1938", "1938")
+  onward = each(List<Account>(), [citing(sale("bo", "cy", "unknown"), [:testimony])])
+  _ = expect_clash(report_of("cy", [sold] + onward + pulling), [sold], pulling)
+}
+
+test "a history with too many orders to find one that joins up is a conflict that says so" {
+  var accounts: List<Account> = [
+    crossing("Germany", "France", "1960"),
+    crossing("France", "Germany", "1970"),
+    placed(sale("ann", "bo", "1961..1975"), "Germany"),
+    owned("bo", "1965"),
+  ]
+  for museum in ["museum", "dealer", "cy", "di", "ed"] {
+    for _ in 0..6 { accounts += lent("ann", museum, "1950s", "1950s") }
+    accounts += lent("bo", museum, "1990", "1990")
+  }
+
+  report = report_of("bo", numbered(accounts))
+  expect outline(report) == ["escalate conflict 1905-01-01 to 2026-11-02"]
+  expect report.findings[0].gap.problem.contains("too many orders")
+  expect report.findings[0].gap.problem.ends_with("Closer dates would narrow it.")
+}

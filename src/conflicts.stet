@@ -208,6 +208,21 @@ pub fn between_trails(history: History, clash: Clash) -> Gap {
   Gap { ..gap, span: clash.span, documents: dating + gap.documents }
 }
 
+// For a history that's too tangled to say which accounts clash, or if not `is_certain`, whether any
+// do.
+pub fn without_one_order(history: History, is_certain: Bool) -> Gap {
+  what = "order of the documented accounts that joins up for owners, holders and countries at once"
+  problem = if is_certain {
+    "There's no {what}, apart from any gaps that are listed."
+  } else {
+    "The review found no {what}. {gaps.too_many_orders}"
+  }
+
+  var gap = conflict(problem, history.records.filter(record => record.standing.is_relied_on))
+  gap.documents = ["Any that date these accounts more closely"] + gap.documents
+  gap
+}
+
 fn conflict(problem: Str, take records: List<Record>) -> Gap {
   var documents: List<Text> = [
     "The originals of the sources cited, to check each account against them",

@@ -1,10 +1,11 @@
 // Holds the three trails to one timeline, since each event happened once for all of them.
 import ./clashes { Clash }
 import ./conflicts
-import ./events
+import ./events { Event }
 import ./evidence { Subject }
 import ./gaps { Gap }
 import ./history { History, only_loses_standing }
+import ./one_order { Opening }
 import ./precedence
 import ./tracks { Trails }
 
@@ -18,16 +19,59 @@ pub fn Timeline.new(entered: History) -> Timeline {
   var history = copy entered, found = List<Clash>()
   loop {
     trails = tracks.follow(history)
-    documented = events.in_trails(history, trails)
-    more = clashes.find(documented, precedence.links(documented, trails))
-    if more.is_empty() {
-      in_trails =
-        Subject.all.flat_map(subject => gaps.in_trail(history, subject, trails.of(subject)))
-      between = found.map(clash => conflicts.between_trails(history, clash))
-      return Timeline { history, trails, gaps: in_trails + between }
+    match compare(history, trails) {
+      :clash(more) => {
+        history.dispute(Set.of(more.flat_map(clash => clash.vague)))
+        found += more
+      }
+      :settled(reported) => {
+        between = found.map(clash => conflicts.between_trails(history, clash))
+        return Timeline { history, trails, gaps: reported + between }
+      }
+    }
+  }
+}
+
+type Comparison = clash(List<Clash>) | settled(List<Gap>)
+
+// Links show most clashes at once, even inside a gap. It takes a search to rule out the rest.
+fn compare(history: History, trails: Trails) -> Comparison {
+  documented = events.in_trails(history, trails)
+  links = precedence.links(documented, trails)
+  plain = clashes.find(documented, links)
+  if not plain.is_empty() { return :clash(plain) }
+
+  var reported =
+    Subject.all.flat_map(subject => gaps.in_trail(history, subject, trails.of(subject)))
+  match one_order.search(documented, links, trails, openings(reported, documented)) {
+    :found(_) => {}
+    :stuck(obstacles) => {
+      hidden = clashes.find(documented, links + obstacles)
+      if not hidden.is_empty() { return :clash(hidden) }
+      reported.push(conflicts.without_one_order(history, is_certain: true))
+    }
+    :too_many_orders => reported.push(conflicts.without_one_order(history, is_certain: false))
+  }
+
+  :settled(reported)
+}
+
+// Returns where the reported gaps allow for missing steps. A missing sale is a missing handover
+// too.
+fn openings(reported: [Gap], documented: [Event]) -> List<Opening> {
+  reported.flat_map(gap => {
+    // A gap that has been widened past its last account may have its missing step after that.
+    end = gap.records[gap.records.size - 1]
+    ended_by = documented.find_last_where(
+      event => event.name == end.account.event and gap.span.last <= event.span.last
+    )
+    subjects: List<Subject> = match gap.kind {
+      :ownership => [:ownership, :custody]
+      :custody => [:custody]
+      :border => [:whereabouts]
+      :seizure | :conflict => []
     }
 
-    history.dispute(Set.of(more.flat_map(clash => clash.vague)))
-    found += more
-  }
+    subjects.map(subject => Opening { subject, span: gap.span, ended_by })
+  })
 }

@@ -1,0 +1,234 @@
+// Looks for one order of the documented events that joins up for owners, holders and countries at
+// once, apart from steps that are missing inside the gaps that it's given.
+import ./dates { Span }
+import ./events { Event, Part }
+import ./evidence { Subject }
+import ./precedence { Link }
+import ./tracks { Trails }
+
+// The orders can double with each vague date, so the search stops when backing out of dead ends has
+// had it handle about this many events.
+const effort_limit = 2_000_000
+
+// A subject's trail may miss steps on these days, until the event that ends the gap, if there's
+// one.
+pub data Opening { subject: Subject, span: Span, ended_by: Size? }
+
+pub type Outcome =
+  | found(List<Size>)
+  | stuck(List<Link>)  // There's no such order. These links held up the one that got furthest.
+  | too_many_orders
+
+// Where a trail has the work. If it has passed a gap since, its next step can start from anywhere.
+data Place { stop: Text?, is_loose: Bool }
+
+// A point in an order, before the next event is chosen.
+data Point {
+  places: List<Place>,  // There's one for each subject.
+  since: Int,           // The earliest that it can be by now.
+  deadline: Int,        // The latest, given the events that are left.
+  openings_left: Size,
+  tried: List<Size> = [],
+}
+
+type Search {
+  events: [Event],
+  trails: read Trails,
+  openings: [Opening],
+  followers: List<List<Int>>,  // For each event, those that are linked after it.
+  waiting: List<Int>,          // And how many that are linked before it are still to come.
+  is_taken: List<Bool>,
+  steps_taken: [Int; 3] = [0; 3],  // In each subject's trail.
+  order: List<Size> = [],
+  path: List<Point> = [],  // The point before each event in the order, and the one after the last.
+}
+
+pub fn search(events: [Event], links: [Link], trails: Trails, openings: [Opening]) -> Outcome {
+  var search = Search.new(events, links, trails, openings)
+  var dead_ends = Set<(List<Bool>, List<Place>)>(), effort = 0
+  var furthest = -1, obstacles = List<Link>()
+  while not search.path.is_empty() {
+    if search.is_finished() { return :found(search.order) }
+
+    is_known = not dead_ends.is_empty() and dead_ends.has(search.progress())
+    if not is_known and search.next_choice() is some(at) {
+      search.advance(at)
+      continue
+    }
+
+    if search.order.size > furthest {
+      furthest = search.order.size
+      obstacles = Subject.all.flat_map(subject => search.obstacles(subject))
+    }
+
+    effort += events.size
+    if effort > effort_limit { return :too_many_orders }
+
+    dead_ends.add(search.progress())
+    for _ in 0..=search.detour_size() { search.retreat() }
+  }
+
+  :stuck(obstacles)
+}
+
+fn Search.new(events: [Event], links: [Link], trails: Trails, openings: [Opening]) -> Search {
+  var waiting = List.filled(events.size, 0)
+  for link in links { waiting[link.later] += 1 }
+
+  var search = Search {
+    events,
+    trails,
+    openings,
+    followers: precedence.graph_of(events, links).to_lists(),
+    waiting,
+    is_taken: List.filled(events.size, false),
+  }
+
+  places = Subject.all.map(subject => Place { stop: trails.of(subject)[0].to, is_loose: false })
+  search.arrive(places, dates.first_day)
+  search
+}
+
+fn Search.here(self) -> read Point { @path[@path.size - 1] }
+
+// Orders with the same progress can go on in the same ways.
+fn Search.progress(self) -> (List<Bool>, List<Place>) { (copy @is_taken, copy @here().places) }
+
+fn Search.is_finished(self) -> Bool {
+  @order.size == @events.size and Subject.all.all(subject => {
+    steps = @trails.of(subject)
+    place = @here().places[Int(subject)]
+    place.is_loose or steps[steps.size - 1].starts_from(place.stop)
+  })
+}
+
+fn Search.is_ready(self, at: Size) -> Bool {
+  not @is_taken[at] and @waiting[at] == 0 and @events[at].span.first <= @here().deadline
+}
+
+fn Point.joins(self, part: Part) -> Bool { part.step.starts_from(@places[Int(part.subject)].stop) }
+
+fn Point.allows(self, part: Part) -> Bool { @places[Int(part.subject)].is_loose or @joins(part) }
+
+// Prefers an event that joins up, then a sighting, and then the one that's least ahead of its turn
+// in the trails as they're arranged. So if those agree, nothing has to be tried twice.
+fn Search.next_choice(self) -> Size? {
+  here = @here()
+  var choices = List<Size>()
+  for at, event in @events {
+    if not @is_ready(at) or here.tried.has(at) { continue }
+    if event.parts.all(part => here.allows(part)) { choices.push(at) }
+  }
+
+  choices.min_by(at => {
+    parts = @events[at].parts
+    var ahead = 0
+    for part in parts {
+      ahead = max(ahead, part.position - @steps_taken[Int(part.subject)])
+    }
+
+    (parts.any(part => not here.joins(part)), parts.any(part => part.step.moves()), ahead)
+  })
+}
+
+fn Search.advance(edit self, at: Size) {
+  var places = copy @here().places
+  for part in @events[at].parts {
+    places[Int(part.subject)] = Place { stop: part.step.to, is_loose: false }
+    @steps_taken[Int(part.subject)] += 1
+  }
+
+  @path[@path.size - 1].tried.push(at)
+  @order.push(at)
+  @is_taken[at] = true
+  for later in @followers[at] { @waiting[later] -= 1 }
+  @arrive(places, max(@here().since, @events[at].span.first))
+}
+
+fn Search.arrive(edit self, take places: List<Place>, since: Int) {
+  var deadline = dates.last_day
+  for at, event in @events {
+    if not @is_taken[at] { deadline = min(deadline, event.span.last) }
+  }
+
+  var openings_left = 0
+  for opening in @openings {
+    if opening.span.last < since or (opening.ended_by is some(at) and @is_taken[at]) { continue }
+    openings_left += 1
+    if opening.span.first <= deadline { places[Int(opening.subject)].is_loose = true }
+  }
+
+  @path.push(Point { places, since, deadline, openings_left })
+}
+
+fn Search.retreat(edit self) {
+  _ = @path.pop()
+  at = @order.pop() else return
+  @is_taken[at] = false
+  for part in @events[at].parts { @steps_taken[Int(part.subject)] -= 1 }
+  for later in @followers[at] { @waiting[later] += 1 }
+}
+
+// Returns how many of the last events are sightings and round trips to stops that nothing else
+// needs. It can't have hurt to take those, so if this is a dead end, so is the point before them.
+fn Search.detour_size(self) -> Size {
+  var needed = Set<(Subject, Text?)>()
+  for at, event in @events {
+    if @is_taken[at] { continue }
+    for part in event.parts {
+      needed.add((part.subject, part.step.to))
+      for from in part.step.from { needed.add((part.subject, from)) }
+    }
+  }
+
+  for subject in Subject.all {
+    steps = @trails.of(subject)
+    for from in steps[steps.size - 1].from { needed.add((subject, from)) }
+  }
+
+  here = @here()
+  var size: Size = 0
+  for start, at in reverse @order {
+    before = @path[start]
+    is_harmless = @events[at].parts.all(part => {
+      is_home = part.step.to == here.places[Int(part.subject)].stop
+      before.joins(part)
+        and not part.step.is_transfer()
+        and (is_home or not needed.has((part.subject, part.step.to)))
+    })
+
+    if not is_harmless or before.openings_left != here.openings_left { break }
+    if before.places == here.places { size = @order.size - start }
+  }
+
+  size
+}
+
+// Says why the events that are due can't come next in a subject's trail. Each either had to come
+// before the step that brought the work here, or has to wait for the one that takes it on.
+fn Search.obstacles(self, subject: Subject) -> List<Link> {
+  here = @here()
+  var steps = List<(Size, Part)>()
+  for at, event in @events {
+    for part in event.parts.filter(each => each.subject == subject) { steps.push((at, part)) }
+  }
+
+  steps.sort_by(((_, part)) => part.position)
+  last = @order.last_where(at => @events[at].parts.any(part => part.subject == subject))
+  inward = steps.find_where(((at, _)) => last == at)
+  onward = steps.find_where(((at, part)) => {
+    not @is_taken[at] and part.step.moves() and here.joins(part)
+  })
+
+  var links = List<Link>()
+  for turn, (at, part) in steps {
+    if not @is_ready(at) or here.allows(part) { continue }
+    if inward is some(other) and turn < other {
+      links.push(Link { earlier: at, later: steps[other].0, subject })
+    } else if onward is some(other) {
+      links.push(Link { earlier: steps[other].0, later: at, subject })
+    }
+  }
+
+  links
+}
