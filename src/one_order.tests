@@ -142,3 +142,11 @@ test "papers that can't all be right never proceed, and those that can aren't di
     }
   }
 }
+
+test "a complete history has no findings if no owner, borrower or destination comes up twice" (
+  seed: u64,
+) {
+  var rng = random.new(seed)
+  story = draw_story(edit rng, 5 + rng.below(60), none)
+  expect review(edit rng, story, false).findings.is_empty()
+}

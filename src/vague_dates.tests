@@ -229,3 +229,12 @@ test "a gap that's as wide as it is for too many orders says so" {
     expect plain.findings.size == 1 and not plain.findings[0].gap.problem.contains("too many")
   }
 }
+
+test "an undated loan waits for one that's dated" {
+  expect_no_gaps(
+    "ann",
+    lent("ann", "museum", "1922", "1926")
+      + lent("ann", "di", "unknown", "unknown")
+      + [held("di", "1930")],
+  )
+}
