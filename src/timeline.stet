@@ -1,12 +1,13 @@
 // Holds the three trails to one timeline, since each event happened once for all of them.
 import ./clashes { Clash }
 import ./conflicts
+import ./dates { Span }
 import ./events { Event }
 import ./evidence { Subject }
 import ./gaps { Gap }
 import ./history { History, only_loses_standing }
 import ./one_order { Opening }
-import ./precedence
+import ./precedence { Link }
 import ./tracks { Trails }
 
 // `gaps` has those in the trails, and the conflicts between them.
@@ -18,21 +19,20 @@ pub fn Timeline.new(entered: History) -> Timeline {
 
   var history = copy entered, found = List<Clash>()
   loop {
-    trails = tracks.follow(history)
-    match compare(history, trails) {
+    match compare(history, tracks.follow(history)) {
       :clash(more) => {
         history.dispute(Set.of(more.flat_map(clash => clash.vague)))
         found += more
       }
-      :settled(reported) => {
+      :settled(shown, reported) => {
         between = found.map(clash => conflicts.between_trails(history, clash))
-        return Timeline { history, trails, gaps: reported + between }
+        return Timeline { history, trails: shown, gaps: reported + between }
       }
     }
   }
 }
 
-type Comparison = clash(List<Clash>) | settled(List<Gap>)
+type Comparison = clash(List<Clash>) | settled(Trails, List<Gap>)
 
 // Links show most clashes at once, even inside a gap. It takes a search to rule out the rest.
 fn compare(history: History, trails: Trails) -> Comparison {
@@ -41,8 +41,11 @@ fn compare(history: History, trails: Trails) -> Comparison {
   plain = clashes.find(documented, links)
   if not plain.is_empty() { return :clash(plain) }
 
-  var reported =
-    Subject.all.flat_map(subject => gaps.in_trail(history, subject, trails.of(subject)))
+  var reported = gaps_in(history, trails)
+  if not reported.is_empty() and rearranged(trails, documented, links) is some(joined) {
+    return :settled(joined, gaps_in(history, joined))
+  }
+
   match one_order.search(documented, links, trails, openings(reported, documented)) {
     :found(_) => {}
     :stuck(obstacles) => {
@@ -53,7 +56,29 @@ fn compare(history: History, trails: Trails) -> Comparison {
     :too_many_orders => reported.push(conflicts.without_one_order(history, is_certain: false))
   }
 
-  :settled(reported)
+  :settled(trails, reported)
+}
+
+fn gaps_in(history: History, trails: Trails) -> List<Gap> {
+  Subject.all.flat_map(subject => gaps.in_trail(history, subject, trails.of(subject)))
+}
+
+// Arranging a trail one step at a time can leave gaps in a complete history. This returns the
+// trails in an order that has none, if every step is documented and the search finds one.
+fn rearranged(trails: Trails, documented: [Event], links: [Link]) -> Trails? {
+  between_ends = Subject.all.sum(subject => trails.of(subject).size - 2)
+  if documented.sum(event => event.parts.size) < between_ends { return none }
+  :found(order) = one_order.search(documented, links, trails, []) else return none
+
+  // The making comes before all of these, and the offer after.
+  var turns = Map<(Size, Span), Int>()
+  for turn, at in order {
+    for part in documented[at].parts { turns[(part.step.record, part.step.span)] = turn }
+  }
+
+  trails.sorted_by(
+    step => turns.get((step.record, step.span)) else if step.record == 0 { -1 } else { order.size }
+  )
 }
 
 // Returns where the reported gaps allow for missing steps. A missing sale is a missing handover

@@ -16,6 +16,16 @@ pub fn Trails.of(self, subject: Subject) -> [Step] {
   }
 }
 
+pub fn Trails.sorted_by(self, turn: pure fn(Step) -> Int) -> Trails {
+  claim every subject: Subject { is_permutation(result.of(subject), @of(subject)) }
+
+  Trails {
+    owners: @owners.sorted_by(turn),
+    holders: @holders.sorted_by(turn),
+    countries: @countries.sorted_by(turn),
+  }
+}
+
 pub fn follow(history: History) -> Trails {
   // Ownership is traced without loans, consignments and sightings, so they can neither close nor
   // narrow a gap in it.
