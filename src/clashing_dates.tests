@@ -3,7 +3,8 @@ import ./dossier { Account }
 import ./gaps { Gap }
 import ./provenance { Report }
 import ./samples {
-  citing, crossing, german_review, lent, numbered, outline, owned, passed, sale, years,
+  auction, citing, crossing, german_review, held, lent, numbered, outline, owned, passed, sale,
+  years,
 }
 
 // The work was made in 1905, and sold to ann in 1912.
@@ -200,4 +201,54 @@ test "a history with too many orders to find one that joins up is a conflict tha
   expect outline(report) == ["escalate conflict 1905-01-01 to 2026-11-02"]
   expect report.findings[0].gap.problem.contains("too many orders")
   expect report.findings[0].gap.problem.ends_with("Closer dates would narrow it.")
+}
+
+test "a loan at home can't be between two accounts of one trip abroad" {
+  vague: List<Account> = [
+    placed(sale("ann", "bo", "unknown"), "France"),
+    placed(passed(:loan, "bo", "museum", "unknown"), "Germany"),
+    placed(passed(:returned, "museum", "bo", "unknown"), "France"),
+  ]
+  trip = [crossing("Germany", "France", "1950"), crossing("France", "Germany", "1960")]
+  [gap] = conflicts_in(report_of("bo", vague + trip + [placed(owned("bo", "1955"), "France")]))
+    else panic("one conflict")
+  expect gap.records.any(record => record.account == vague[1] and record.standing == :disputed)
+}
+
+test "what a disputed sale leaves missing in its conflict isn't a second conflict" {
+  sold = sale("ann", "bo", "unknown")
+  pulling = [passed(:consignment, "bo", "dealer", "1926"), owned("ann", "1927")]
+  later = [owned("bo", "1923..1934"), auction("bo", "cy", "1932")]
+  _ = expect_clash(report_of("cy", [sold] + pulling + later), [sold], pulling)
+}
+
+test "a sighting at home can't be between a loan abroad and the sale that ends it" {
+  seen = placed(held("bo", "unknown"), "Germany")
+  report = report_of("cy", [
+    crossing("Germany", "France", "1950"),
+    placed(sale("ann", "bo", "1951"), "France"),
+    seen,
+    placed(passed(:consignment, "bo", "dealer", "unknown"), "France"),
+    crossing("France", "Germany", "1960"),
+    auction("bo", "cy", "1970"),
+  ])
+  [gap] = conflicts_in(report) else panic("one conflict")
+  expect gap.records.any(record => record.account == seen and record.standing == :disputed)
+}
+
+test "an early gap in ownership doesn't excuse a clash between loans" {
+  report = german_review(
+    "1650",
+    "bo",
+    [
+      owned("ann", "1890"),
+      passed(:loan, "ann", "museum", "unknown"),
+      placed(passed(:returned, "museum", "ann", "unknown"), "France"),
+      placed(passed(:consignment, "ann", "dealer", "unknown"), "Germany"),
+      crossing("Germany", "France", "unknown"),
+      auction("ann", "bo", "1990"),
+    ],
+    "France",
+  )
+  expect conflicts_in(report).size == 1 and report.recommendation == :escalate
 }

@@ -73,7 +73,7 @@ pub fn seizures(history: History) -> List<Gap> {
   })
 }
 
-table kind_of(subject: Subject) -> GapKind {
+pub table kind_of(subject: Subject) -> GapKind {
   :ownership   => :ownership
   :custody     => :custody
   :whereabouts => :border

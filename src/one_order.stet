@@ -151,11 +151,18 @@ fn Search.arrive(edit self, take places: List<Place>, since: Int) {
     if not @is_taken[at] { deadline = min(deadline, event.span.last) }
   }
 
+  is_with_owner = places[Int(Subject.custody)].stop == places[Int(Subject.ownership)].stop
   var openings_left = 0
   for opening in @openings {
     if opening.span.last < since or (opening.ended_by is some(at) and @is_taken[at]) { continue }
     openings_left += 1
-    if opening.span.first <= deadline { places[Int(opening.subject)].is_loose = true }
+    if deadline < opening.span.first { continue }
+    places[Int(opening.subject)].is_loose = true
+
+    // A missing sale is a missing handover too, but it doesn't take the work from a custodian.
+    if opening.subject == :ownership and is_with_owner {
+      places[Int(Subject.custody)].is_loose = true
+    }
   }
 
   @path.push(Point { places, since, deadline, openings_left })
@@ -204,31 +211,25 @@ fn Search.detour_size(self) -> Size {
   size
 }
 
-// Says why the events that are due can't come next in a subject's trail. Each either had to come
-// before the step that brought the work here, or has to wait for the one that takes it on.
+// Says why the events that are due can't come next in a subject's trail. If the work is still to
+// come to where one needs it, that one waits for it to leave here. If not, it had to be earlier.
 fn Search.obstacles(self, subject: Subject) -> List<Link> {
-  here = @here()
-  var steps = List<(Size, Part)>()
+  var left = List<(Size, Part)>()
   for at, event in @events {
-    for part in event.parts.filter(each => each.subject == subject) { steps.push((at, part)) }
+    if @is_taken[at] { continue }
+    for part in event.parts.filter(each => each.subject == subject) { left.push((at, part)) }
   }
 
-  steps.sort_by(((_, part)) => part.position)
-  last = @order.last_where(at => @events[at].parts.any(part => part.subject == subject))
-  inward = steps.find_where(((at, _)) => last == at)
-  onward = steps.find_where(((at, part)) => {
-    not @is_taken[at] and part.step.moves() and here.joins(part)
-  })
-
-  var links = List<Link>()
-  for turn, (at, part) in steps {
-    if not @is_ready(at) or here.allows(part) { continue }
-    if inward is some(other) and turn < other {
-      links.push(Link { earlier: at, later: steps[other].0, subject })
-    } else if onward is some(other) {
-      links.push(Link { earlier: steps[other].0, later: at, subject })
+  left.sort_by(((_, part)) => part.position)
+  moves = left.filter(((_, part)) => part.step.moves())
+  onward = moves.first_where(((_, part)) => @here().joins(part))
+  left.filter_map(((at, part)) => {
+    if not @is_ready(at) or @here().allows(part) { return none }
+    if moves.any(((other, move)) => other != at and part.step.starts_from(move.step.to)) {
+      return Link { earlier: (try onward).0, later: at, subject }
     }
-  }
 
-  links
+    last_chance = try @path.find_last_where(point => point.joins(part))
+    Link { earlier: at, later: @order[last_chance], subject }
+  })
 }

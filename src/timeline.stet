@@ -19,7 +19,7 @@ pub fn Timeline.new(entered: History) -> Timeline {
 
   var history = copy entered, found = List<Clash>()
   loop {
-    match compare(history, tracks.follow(history)) {
+    match compare(history, tracks.follow(history), found) {
       :clash(more) => {
         history.dispute(Set.of(more.flat_map(clash => clash.vague)))
         found += more
@@ -35,9 +35,9 @@ pub fn Timeline.new(entered: History) -> Timeline {
 type Comparison = clash(List<Clash>) | settled(Trails, List<Gap>)
 
 // Links show most clashes at once, even inside a gap. It takes a search to rule out the rest.
-fn compare(history: History, trails: Trails) -> Comparison {
+fn compare(history: History, trails: Trails, known: [Clash]) -> Comparison {
   documented = events.in_trails(history, trails)
-  links = precedence.links(documented, trails)
+  var links = precedence.links(documented, trails)
   plain = clashes.find(documented, links)
   if not plain.is_empty() { return :clash(plain) }
 
@@ -46,14 +46,24 @@ fn compare(history: History, trails: Trails) -> Comparison {
     return :settled(joined, gaps_in(history, joined))
   }
 
-  match one_order.search(documented, links, trails, openings(reported, documented)) {
-    :found(_) => {}
-    :stuck(obstacles) => {
-      hidden = clashes.find(documented, links + obstacles)
-      if not hidden.is_empty() { return :clash(hidden) }
-      reported.push(conflicts.without_one_order(history, is_certain: true))
+  // What holds up the search may be only half of a clash, so it's tried again with those links too.
+  openings = openings_in(reported, known, documented)
+  loop {
+    match one_order.search(documented, links, trails, openings) {
+      :found(_) => break
+      :stuck(obstacles) if not obstacles.is_empty() => links += obstacles
+      :stuck(_) => {
+        reported.push(conflicts.without_one_order(history, is_certain: true))
+        break
+      }
+      :too_many_orders => {
+        reported.push(conflicts.without_one_order(history, is_certain: false))
+        break
+      }
     }
-    :too_many_orders => reported.push(conflicts.without_one_order(history, is_certain: false))
+
+    hidden = clashes.find(documented, links)
+    if not hidden.is_empty() { return :clash(hidden) }
   }
 
   :settled(trails, reported)
@@ -81,22 +91,22 @@ fn rearranged(trails: Trails, documented: [Event], links: [Link]) -> Trails? {
   )
 }
 
-// Returns where the reported gaps allow for missing steps. A missing sale is a missing handover
-// too.
-fn openings(reported: [Gap], documented: [Event]) -> List<Opening> {
-  reported.flat_map(gap => {
-    // A gap that has been widened past its last account may have its missing step after that.
-    end = gap.records[gap.records.size - 1]
-    ended_by = documented.find_last_where(
-      event => event.name == end.account.event and gap.span.last <= event.span.last
-    )
-    subjects: List<Subject> = match gap.kind {
-      :ownership => [:ownership, :custody]
-      :custody => [:custody]
-      :border => [:whereabouts]
-      :seizure | :conflict => []
+// Returns where the report already allows for missing steps.
+fn openings_in(reported: [Gap], known: [Clash], documented: [Event]) -> List<Opening> {
+  var openings = List<Opening>()
+  for subject in Subject.all {
+    for gap in reported.filter(each => each.kind == gaps.kind_of(subject)) {
+      // A gap that has been widened past its last account may have its missing step after that.
+      end = gap.records[gap.records.size - 1].account.event
+      ended_by =
+        documented.find_last_where(event => event.name == end and gap.span.last <= event.span.last)
+      openings.push(Opening { subject, span: gap.span, ended_by })
     }
 
-    subjects.map(subject => Opening { subject, span: gap.span, ended_by })
-  })
+    for clash in known.filter(each => each.subjects.has(subject)) {
+      openings.push(Opening { subject, span: clash.span, ended_by: none })
+    }
+  }
+
+  openings
 }
