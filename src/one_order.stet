@@ -94,12 +94,13 @@ fn Search.here(self) -> read Point { @path[@path.size - 1] }
 // Orders with the same progress can go on in the same ways.
 fn Search.progress(self) -> (List<Bool>, List<Place>) { (copy @is_taken, copy @here().places) }
 
+fn Search.offer(self, subject: Subject) -> Part {
+  steps = @trails.of(subject)
+  Part { subject, position: steps.size - 1, step: steps[steps.size - 1] }
+}
+
 fn Search.is_finished(self) -> Bool {
-  @order.size == @events.size and Subject.all.all(subject => {
-    steps = @trails.of(subject)
-    place = @here().places[Int(subject)]
-    place.is_loose or steps[steps.size - 1].starts_from(place.stop)
-  })
+  @order.size == @events.size and Subject.all.all(subject => @here().allows(@offer(subject)))
 }
 
 fn Search.is_ready(self, at: Size) -> Bool {
@@ -189,8 +190,7 @@ fn Search.detour_size(self) -> Size {
   }
 
   for subject in Subject.all {
-    steps = @trails.of(subject)
-    for from in steps[steps.size - 1].from { needed.add((subject, from)) }
+    for from in @offer(subject).step.from { needed.add((subject, from)) }
   }
 
   here = @here()
@@ -214,6 +214,10 @@ fn Search.detour_size(self) -> Size {
 // Says why the events that are due can't come next in a subject's trail. If the work is still to
 // come to where one needs it, that one waits for it to leave here. If not, it had to be earlier.
 fn Search.obstacles(self, subject: Subject) -> List<Link> {
+  if @order.size == @events.size {
+    return if @obstacle_to_offer(subject) is some(link) { [link] } else { [] }
+  }
+
   var left = List<(Size, Part)>()
   for at, event in @events {
     if @is_taken[at] { continue }
@@ -232,4 +236,14 @@ fn Search.obstacles(self, subject: Subject) -> List<Link> {
     last_chance = try @path.find_last_where(point => point.joins(part))
     Link { earlier: at, later: @order[last_chance], subject }
   })
+}
+
+// The step that took the work from where it's offered had to come before the one that had it there.
+fn Search.obstacle_to_offer(self, subject: Subject) -> Link? {
+  offer = @offer(subject)
+  if @here().allows(offer) { return none }
+  left_at = try @path.find_last_where(point => point.joins(offer))
+  previous =
+    try @order[..left_at].last_where(at => @events[at].parts.any(part => part.subject == subject))
+  Link { earlier: @order[left_at], later: previous, subject }
 }

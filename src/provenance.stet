@@ -37,7 +37,7 @@ pub data Report {
 pub Report is Json
 
 pub fn review(dossier: Dossier, policy: Policy) -> Report fails Invalid {
-  report_on(dossier.artwork.title, Timeline.new(History.new(dossier, policy)), policy)
+  report_on(dossier.artwork.title, Timeline.new(History.new(dossier, policy), policy), policy)
 }
 
 fn report_on(title: Str, timeline: Timeline, policy: Policy) -> Report {

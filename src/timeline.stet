@@ -7,6 +7,7 @@ import ./evidence { Subject }
 import ./gaps { Gap }
 import ./history { History, only_loses_standing }
 import ./one_order { Opening }
+import ./policy { Policy }
 import ./precedence { Link }
 import ./tracks { Trails }
 
@@ -14,12 +15,12 @@ import ./tracks { Trails }
 pub data Timeline { history: History, trails: Trails, gaps: List<Gap> }
 
 // Disputes each account that the trails need at different times, and follows them without it.
-pub fn Timeline.new(entered: History) -> Timeline {
+pub fn Timeline.new(entered: History, policy: Policy) -> Timeline {
   claim only_loses_standing(result.history.records, entered.records)
 
   var history = copy entered, found = List<Clash>()
   loop {
-    match compare(history, tracks.follow(history), found) {
+    match compare(history, tracks.follow(history), found, policy) {
       :clash(more) => {
         history.dispute(Set.of(more.flat_map(clash => clash.vague)))
         found += more
@@ -35,7 +36,7 @@ pub fn Timeline.new(entered: History) -> Timeline {
 type Comparison = clash(List<Clash>) | settled(Trails, List<Gap>)
 
 // Links show most clashes at once, even inside a gap. It takes a search to rule out the rest.
-fn compare(history: History, trails: Trails, known: [Clash]) -> Comparison {
+fn compare(history: History, trails: Trails, known: [Clash], policy: Policy) -> Comparison {
   documented = events.in_trails(history, trails)
   var links = precedence.links(documented, trails)
   plain = clashes.find(documented, links)
@@ -47,7 +48,7 @@ fn compare(history: History, trails: Trails, known: [Clash]) -> Comparison {
   }
 
   // What holds up the search may be only half of a clash, so it's tried again with those links too.
-  openings = openings_in(reported, known, documented)
+  openings = openings_in(reported, known, documented, policy)
   loop {
     match one_order.search(documented, links, trails, openings) {
       :found(_) => break
@@ -92,14 +93,24 @@ fn rearranged(trails: Trails, documented: [Event], links: [Link]) -> Trails? {
 }
 
 // Returns where the report already allows for missing steps.
-fn openings_in(reported: [Gap], known: [Clash], documented: [Event]) -> List<Opening> {
+fn openings_in(
+  reported: [Gap],
+  known: [Clash],
+  documented: [Event],
+  policy: Policy,
+) -> List<Opening> {
   var openings = List<Opening>()
   for subject in Subject.all {
     for gap in reported.filter(each => each.kind == gaps.kind_of(subject)) {
-      // A gap that has been widened past its last account may have its missing step after that.
+      // Undated accounts could all fall in the last days of a gap. If it's one that the policy may
+      // tolerate, that would hide their clash, so it's closed by the account that ends it.
       end = gap.records[gap.records.size - 1].account.event
-      ended_by =
+      ended_by = if policy.requires_documents(gap.span) {
+        none
+      } else {
         documented.find_last_where(event => event.name == end and gap.span.last <= event.span.last)
+      }
+
       openings.push(Opening { subject, span: gap.span, ended_by })
     }
 
