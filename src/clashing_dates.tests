@@ -4,7 +4,7 @@ import ./gaps { Gap }
 import ./provenance { Report }
 import ./samples {
   auction, citing, crossing, german_review, held, lent, numbered, outline, owned, passed, sale,
-  years,
+  stay, years,
 }
 
 // The work was made in 1905, and sold to ann in 1912.
@@ -251,4 +251,32 @@ test "an early gap in ownership doesn't excuse a clash between loans" {
     "France",
   )
   expect conflicts_in(report).size == 1 and report.recommendation == :escalate
+}
+
+test "a sale abroad can't be during a stay" {
+  sold = placed(sale("ann", "bo", "unknown"), "France")
+  trip: List<Account> = [
+    crossing("Germany", "France", "unknown"),
+    sold,
+    crossing("France", "Germany", "unknown"),
+  ]
+  known = trip + [stay("Germany", "1930", "1950"), owned("ann", "1935")]
+  expect report_of("bo", known + [owned("bo", each("1950", "1960"))]).findings.is_empty()
+
+  report = report_of("bo", known + [owned("bo", "1945")])
+  [gap] = conflicts_in(report) else panic("one conflict")
+  expect gap.records.any(record => record.account == sold and record.standing == :disputed)
+  expect gap.records.any(record => record.account.kind == :stay)
+  expect report.recommendation == :escalate
+}
+
+test "a trip can come before a stay that a vague sighting could fall in" {
+  report = report_of("ann", [
+    stay("Germany", "1920..1930", "1950"),
+    placed(held("ann", "1931..1940"), "Germany"),
+    crossing("Germany", "France", "unknown"),
+    placed(owned("ann", "1925..1945"), "France"),
+    crossing("France", "Germany", "unknown"),
+  ])
+  expect report.findings.is_empty()
 }

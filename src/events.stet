@@ -7,7 +7,12 @@ import ./tracks { Trails }
 import ./trail { Step }
 
 // A stay is two of these, one for each of its ends.
-pub data Event { name: Text, span: Span, parts: List<Part> }
+pub data Event {
+  name: Text,
+  span: Span,
+  parts: List<Part> = [],
+  throughout: Span?,  // If it ends a stay, the days that the stay surely covers.
+}
 
 // One of an event's steps, and its position in that subject's trail.
 pub data Part { subject: Subject, position: Size, step: Step }
@@ -26,14 +31,21 @@ pub fn in_trails(history: History, trails: Trails) -> List<Event> {
   for subject in Subject.all {
     for position, step in trails.of(subject) {
       if not history.is_documented(step.record) { continue }
-      account = history.records[step.record].account
+      record = history.records[step.record]
+      account = record.account
 
       // An owner had the work by this date, but may have had it long before.
       if subject == :custody and account.kind == :owned { continue }
 
       name: Text = account.event
       span = if account.kind == :stay { step.span } else { agreed[name] }
-      edit event = events.get_or_insert((name, span), Event { name, span, parts: [] })
+      throughout = if record.throughout() is some(days) and days.last == span.first {
+        days
+      } else {
+        none
+      }
+
+      edit event = events.get_or_insert((name, span), Event { name, span, throughout })
       event.parts.push(Part { subject, position, step })
     }
   }

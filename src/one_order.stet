@@ -28,6 +28,7 @@ data Point {
   since: Int,           // The earliest that it can be by now.
   deadline: Int,        // The latest, given the events that are left.
   openings_left: Size,
+  stay: Size?,  // The event that ends a stay, if the deadline falls during one.
   tried: List<Size> = [],
 }
 
@@ -107,6 +108,16 @@ fn Search.is_ready(self, at: Size) -> Bool {
   not @is_taken[at] and @waiting[at] == 0 and @events[at].span.first <= @here().deadline
 }
 
+// Says whether taking this event next would put the work in another country during a stay.
+fn Search.interrupts_stay(self, at: Size) -> Bool {
+  end = @events[@here().stay else return false]
+  end.throughout is some(days)
+    and days.first < max(@here().since, @events[at].span.first)
+    and @events[at].parts.any(
+      part => part.subject == :whereabouts and not part.step.stays_at(end.parts[0].step.to)
+    )
+}
+
 fn Point.joins(self, part: Part) -> Bool { part.step.starts_from(@places[Int(part.subject)].stop) }
 
 fn Point.allows(self, part: Part) -> Bool { @places[Int(part.subject)].is_loose or @joins(part) }
@@ -117,7 +128,7 @@ fn Search.next_choice(self) -> Size? {
   here = @here()
   var choices = List<Size>()
   for at, event in @events {
-    if not @is_ready(at) or here.tried.has(at) { continue }
+    if not @is_ready(at) or here.tried.has(at) or @interrupts_stay(at) { continue }
     if event.parts.all(part => here.allows(part)) { choices.push(at) }
   }
 
@@ -166,7 +177,10 @@ fn Search.arrive(edit self, take places: List<Place>, since: Int) {
     }
   }
 
-  @path.push(Point { places, since, deadline, openings_left })
+  stay = @events.find_where(
+    event => event.throughout is some(days) and days.first < deadline < days.last
+  )
+  @path.push(Point { places, since, deadline, openings_left, stay })
 }
 
 fn Search.retreat(edit self) {
@@ -194,6 +208,7 @@ fn Search.detour_size(self) -> Size {
   }
 
   here = @here()
+  stay_starts = @events.filter_map(event => event.throughout?.first)
   var size: Size = 0
   for start, at in reverse @order {
     before = @path[start]
@@ -204,7 +219,10 @@ fn Search.detour_size(self) -> Size {
         and (is_home or not needed.has((part.subject, part.step.to)))
     })
 
-    if not is_harmless or before.openings_left != here.openings_left { break }
+    // Moving the date on does hurt if it passes the end of a gap, or the start of a stay.
+    has_passed = before.openings_left != here.openings_left
+      or stay_starts.any(day => before.since <= day < here.since)
+    if not is_harmless or has_passed { break }
     if before.places == here.places { size = @order.size - start }
   }
 
@@ -228,7 +246,12 @@ fn Search.obstacles(self, subject: Subject) -> List<Link> {
   moves = left.filter(((_, part)) => part.step.moves())
   onward = moves.first_where(((_, part)) => @here().joins(part))
   left.filter_map(((at, part)) => {
-    if not @is_ready(at) or @here().allows(part) { return none }
+    if not @is_ready(at) { return none }
+    if subject == :whereabouts and @interrupts_stay(at) {
+      return Link { earlier: try @here().stay, later: at, subject }
+    }
+
+    if @here().allows(part) { return none }
     if moves.any(((other, move)) => other != at and part.step.starts_from(move.step.to)) {
       return Link { earlier: (try onward).0, later: at, subject }
     }
