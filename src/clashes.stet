@@ -6,9 +6,10 @@ import ./precedence { Link }
 import ./visits { preferring }
 
 pub data Clash {
-  events: List<Text>,       // The names of all that it runs through, with those that pull.
+  events: List<Text>,       // The names of all that it runs through.
   vague: List<Text>,        // The names of those that are pulled both ways.
-  subjects: List<Subject>,  // The trails that pull.
+  pulling: List<Text>,      // The names of those whose dates pull.
+  subjects: List<Subject>,  // The trails that they pull through.
   span: Span,
 }
 
@@ -51,6 +52,7 @@ pub fn find(events: [Event], links: [Link]) -> List<Clash> {
     Clash {
       events: Set.of(group.map(at => events[at].name)).keys(),
       vague: Set.of(vague.map(at => events[at].name)).keys(),
+      pulling: pulling.map(at => events[at].name),
       subjects: Subject.all.filter(subject => group.any(at => pulled_by[at].has(subject))),
       span,
     }

@@ -266,7 +266,7 @@ test "a sale abroad can't be during a stay" {
   report = report_of("bo", known + [owned("bo", "1945")])
   [gap] = conflicts_in(report) else panic("one conflict")
   expect gap.records.any(record => record.account == sold and record.standing == :disputed)
-  expect gap.records.any(record => record.account.kind == :stay)
+  expect gap.records.any(record => record.account.kind == :stay) and years(gap.span) == "1930-2026"
   expect report.recommendation == :escalate
 }
 

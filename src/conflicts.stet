@@ -205,7 +205,9 @@ pub fn between_trails(history: History, clash: Clash) -> Gap {
     "To date \"{record.account.event}\": a dated {gaps.sources_for([record.account.kind])}"
   })
 
-  Gap { ..gap, span: clash.span, documents: dating + gap.documents }
+  // A stay pulls with just one of its ends, but the conflict has all its days.
+  pulling = records.filter(record => clash.pulling.has(record.account.event))
+  Gap { ..gap, span: clash.span.joined(extent_of(pulling)), documents: dating + gap.documents }
 }
 
 // For a history that's too tangled to say which accounts clash, or if not `is_certain`, whether any
