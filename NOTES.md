@@ -14,6 +14,7 @@ None.
 8. A gap in ownership never comes back as a longer gap in custody just because the owner who ends it later lends or consigns the work.
 9. An account of who owned the work never ends a loan, a consignment or a deposit.
 10. If no one order of the documented accounts, within their dates, joins up for owners, holders and countries at once, the report has a finding.
+11. A complete history in which no owner, borrower or destination comes up twice has no findings.
 
 ## Other rules that a user would notice
 - A gap reaches every country. Only documented stays in other countries, for every day of the overlap, rule a concern out.
@@ -32,6 +33,7 @@ None.
 - Accounts also conflict if a party owns or disposes of the work after it has gone to someone else, or if the work is put in another country during a stay.
 - Each event happened once. If one of owners, holders and countries joins up only when a vaguely dated account is early, and another only when it's late, that's a conflict, even if the history has other gaps. The vague account is disputed, and the conflict lists it, the accounts that pull it each way and any that link them.
 - Such a conflict's dates take in those of the accounts that pull, and each day that the other accounts leave for the vague one.
+- Where accounts contradict each other whatever their dates, the most closely dated count as pulling. A stay keeps the work in its country on the days that it surely covers.
 - If there's no one order and the review can't tell which accounts clash, or there are too many orders to try, the conflict lists every documented account and runs from the making to the offer.
 - Accounts that differ about one event are all disputed, however good their sources, so the event is a gap too. An interrupted stay is disputed as well.
 - Each account stands on its own sources, and sources with the same citation count once. If accounts of an event agree, the most exact documented one stands for it, but it has to fit the date and the country of each documented one.
