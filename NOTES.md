@@ -1,7 +1,7 @@
 # Notes
 
 ## Open questions about the spec
-None.
+- Should an inventory that doesn't end a gap show who had the work too? Say that Y bought it in 1912 and has an inventory of 1950, and A is first known from consigning and selling it in 1990. The gap in ownership starts in 1950, but the one in custody starts in 1912 and is escalated. For now that stands, as an owner needn't hold the work.
 
 ## Rules that must always hold
 1. Possession by a dealer or a borrower never proves ownership.
