@@ -9,7 +9,7 @@ import ./history { History, only_loses_standing }
 import ./one_order { Opening }
 import ./policy { Policy }
 import ./precedence { Link }
-import ./tracks { Trails }
+import ./tracks { Trails, is_about_ownership }
 
 // `gaps` has those in the trails, and the conflicts between them.
 pub data Timeline { history: History, trails: Trails, gaps: List<Gap> }
@@ -17,6 +17,7 @@ pub data Timeline { history: History, trails: Trails, gaps: List<Gap> }
 // Disputes each account that the trails need at different times, and follows them without it.
 pub fn Timeline.new(entered: History, policy: Policy) -> Timeline {
   claim only_loses_standing(result.history.records, entered.records)
+  claim every step in result.trails.owners { is_about_ownership(step, result.history) }
 
   var history = copy entered, found = List<Clash>()
   loop {
@@ -37,6 +38,10 @@ type Comparison = clash(List<Clash>) | settled(Trails, List<Gap>)
 
 // Links show most clashes at once, even inside a gap. It takes a search to rule out the rest.
 fn compare(history: History, trails: Trails, known: [Clash], policy: Policy) -> Comparison {
+  claim if result is :settled(shown, _) {
+    every subject: Subject { is_permutation(shown.of(subject), trails.of(subject)) }
+  }
+
   documented = events.in_trails(history, trails)
   var links = precedence.links(documented, trails)
   plain = clashes.find(documented, links)

@@ -102,7 +102,7 @@ fn owned_while_entrusted(history: History, holders: [Step]) -> Set<Size> {
   found
 }
 
-spec fn is_about_ownership(step: Step, history: History) -> Bool {
+pub spec fn is_about_ownership(step: Step, history: History) -> Bool {
   history.records.get(step.record) is some(record)
     and record.account.kind is not :loan | :consignment | :deposit | :returned | :held | :crossing
       | :stay
