@@ -85,3 +85,10 @@ test "whoever is said to own the work, a custodian keeps it until it's handed on
   accounts = [sale("bo", "cy", "1870"), entrusted] + owners + lent("ann", "dealer", "1990", "1990")
   expect outline(report_of("ann", accounts))[0] == "escalate custody 1880-01-01 to 1990-12-31"
 }
+
+test "an owner could have lent the work before their inventory, but not before their gap" {
+  accounts = [sale("artist", "cy", "1660"), owned("cy", "1942"), owned("ann", "1950")]
+  (when, start) = each(("after 1944", "1944"), ("unknown", "1942"), ("1960", "1960"))
+  gaps = outline(report_of("ann", accounts[..] + [passed(:loan, "ann", "museum", when)]))
+  expect gaps.count(gap => gap.ends_with(" custody {start}-01-01 to 2026-11-02")) == 1
+}

@@ -1,4 +1,5 @@
 // Follows a history along three trails: who owned the work, who held it, and where it was.
+import time { DayNumber }
 import ./dates { Span }
 import ./dossier { Account, form_of }
 import ./evidence { Subject }
@@ -59,20 +60,35 @@ fn steps_of(history: History, subject: Subject) -> List<Step> {
 // Where an account of who owned the work ends a gap in ownership, that owner is taken to have had
 // it by then, as a buyer is. But such an account never takes it from a custodian.
 fn follow_holders(history: History, owners: [Step]) -> List<Step> {
-  var steps = steps_of(history, :custody)
+  var steps = steps_of(history, :custody), gap_starts = Map<Size, DayNumber>()
   for gap in trail.breaks(owners) {
     end = owners[gap.before]
     if history.records[end.record].account.kind != :owned { continue }
     span = Span { first: end.span.first, last: min(end.span.last, gap.span.last) }
     steps.insert(steps.size - 1, Step { ..end, span, effect: :transfers(none) })
+    gap_starts[end.record] = gap.span.first
   }
 
   loop {
     holders = trail.arrange(steps)
     premature = owned_while_entrusted(history, holders)
-    if premature.is_empty() { return holders }
+    if premature.is_empty() { return backdated(holders, gap_starts) }
     steps.retain(step => not premature.has(step.record))
   }
+}
+
+// Unlike a buyer, such an owner may have had the work since their gap began. So their account
+// doesn't narrow the date of a step that's put after it.
+fn backdated(take holders: List<Step>, gap_starts: Map<Size, DayNumber>) -> List<Step> {
+  var earliest = dates.last_day
+  for edit step in reverse holders {
+    earliest = min(earliest, step.span.first)
+    if gap_starts.get(step.record) is some(start) {
+      step.span.first = min(step.span.first, max(earliest, start))
+    }
+  }
+
+  holders
 }
 
 // Returns the accounts of who owned the work that come while the trail has it with a custodian.
