@@ -1,4 +1,4 @@
-// The documented events of a history. Each happened once, though it may be a step in several
+// The events of a history. Each happened once, though it may be a step in several
 // trails.
 import ./dates { Span }
 import ./evidence { Subject }
@@ -17,12 +17,12 @@ pub data Event {
 // One of an event's steps, and its position in that subject's trail.
 pub data Part { subject: Subject, position: Size, step: Step }
 
-// Leaves out the making and the offer.
-pub fn in_trails(history: History, trails: Trails) -> List<Event> {
-  // If several accounts document an event, it was within the dates of each.
+// Returns the events of the records that count, none of which may be disputed.
+pub fn in_trails(history: History, trails: Trails, counts: fn(Size) -> Bool) -> List<Event> {
+  // If several accounts tell of an event, it was within the dates of each.
   var agreed = Map<Text, Span>()
   for at, record in history.records {
-    if not history.is_documented(at) { continue }
+    if not counts(at) { continue }
     edit span = agreed.get_or_insert(record.account.event, record.span)
     span = span.overlap(record.span) else panic("accounts with no date in common are disputed")
   }
@@ -30,7 +30,7 @@ pub fn in_trails(history: History, trails: Trails) -> List<Event> {
   var events = Map<(Text, Span), Event>()
   for subject in Subject.all {
     for position, step in trails.of(subject) {
-      if not history.is_documented(step.record) { continue }
+      if not counts(step.record) { continue }
       record = history.records[step.record]
       account = record.account
 

@@ -42,13 +42,13 @@ fn compare(history: History, trails: Trails, known: [Clash], policy: Policy) -> 
     every subject: Subject { is_permutation(shown.of(subject), trails.of(subject)) }
   }
 
-  documented = events.in_trails(history, trails)
+  documented = events.in_trails(history, trails, at => history.is_documented(at))
   var links = precedence.links(documented, trails)
   plain = clashes.find(documented, links)
   if not plain.is_empty() { return :clash(plain) }
 
   var reported = gaps_in(history, trails)
-  if not reported.is_empty() and rearranged(trails, documented, links) is some(joined) {
+  if not reported.is_empty() and rearranged(history, trails) is some(joined) {
     return :settled(joined, gaps_in(history, joined))
   }
 
@@ -80,16 +80,27 @@ fn gaps_in(history: History, trails: Trails) -> List<Gap> {
 }
 
 // Arranging a trail one step at a time can leave gaps in a complete history. This returns the
-// trails in an order that has none, if every step is documented and the search finds one.
-fn rearranged(trails: Trails, documented: [Event], links: [Link]) -> Trails? {
+// trails in an order that has none, if every move is documented and the search finds one.
+fn rearranged(history: History, trails: Trails) -> Trails? {
+  if Subject.all.any(
+    subject => trails.of(subject).any(step => step.moves() and not step.is_proved)
+  ) {
+    return none
+  }
+
+  all = events.in_trails(
+    history,
+    trails,
+    at => history.records[at].standing is not :given | :disputed,
+  )
   between_ends = Subject.all.sum(subject => trails.of(subject).size - 2)
-  if documented.sum(event => event.parts.size) < between_ends { return none }
-  :found(order) = one_order.search(documented, links, trails, []) else return none
+  if all.sum(event => event.parts.size) < between_ends { return none }
+  :found(order) = one_order.search(all, precedence.links(all, trails), trails, []) else return none
 
   // The making comes before all of these, and the offer after.
   var turns = Map<(Size, Span), Int>()
   for turn, at in order {
-    for part in documented[at].parts { turns[(part.step.record, part.step.span)] = turn }
+    for part in all[at].parts { turns[(part.step.record, part.step.span)] = turn }
   }
 
   trails.sorted_by(

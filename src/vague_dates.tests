@@ -231,10 +231,9 @@ test "a gap that's as wide as it is for too many orders says so" {
 }
 
 test "an undated loan waits for one that's dated" {
+  seen = each(held("di", "1930"), citing(held("di", "1930"), [:testimony]))
   expect_no_gaps(
     "ann",
-    lent("ann", "museum", "1922", "1926")
-      + lent("ann", "di", "unknown", "unknown")
-      + [held("di", "1930")],
+    lent("ann", "museum", "1922", "1926") + lent("ann", "di", "unknown", "unknown") + [seen],
   )
 }
