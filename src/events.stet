@@ -52,3 +52,14 @@ pub fn in_trails(history: History, trails: Trails, counts: fn(Size) -> Bool) -> 
 
   events.values()
 }
+
+// Says whether this is the way back from a loan or a trip that `other` begins.
+pub fn Event.undoes(self, other: Event) -> Bool {
+  @parts.any(back => other.parts.any(out => {
+    back.subject == out.subject
+      and back.step.moves()
+      and not back.step.is_transfer()
+      and back.step.starts_from(out.step.to)
+      and out.step.starts_from(back.step.to)
+  }))
+}

@@ -38,6 +38,8 @@ type Search {
   openings: [Opening],
   followers: List<List<Int>>,  // For each event, those that are linked after it.
   waiting: List<Int>,          // And how many that are linked before it are still to come.
+  ways_back: List<Size?>,      // And the one linked after it that brings the work back, if any.
+  is_way_back: List<Bool>,
   is_taken: List<Bool>,
   steps_taken: [Int; 3] = [0; 3],  // In each subject's trail.
   order: List<Size> = [],
@@ -74,7 +76,15 @@ pub fn search(events: [Event], links: [Link], trails: Trails, openings: [Opening
 
 fn Search.new(events: [Event], links: [Link], trails: Trails, openings: [Opening]) -> Search {
   var waiting = List.filled(events.size, 0)
-  for link in links { waiting[link.later] += 1 }
+  var ways_back = List<Size?>.filled(events.size, none)
+  var is_way_back = List.filled(events.size, false)
+  for link in links {
+    waiting[link.later] += 1
+    if events[link.later].undoes(events[link.earlier]) {
+      ways_back[link.earlier] = link.later
+      is_way_back[link.later] = true
+    }
+  }
 
   var search = Search {
     events,
@@ -82,6 +92,8 @@ fn Search.new(events: [Event], links: [Link], trails: Trails, openings: [Opening
     openings,
     followers: precedence.graph_of(events, links).to_lists(),
     waiting,
+    ways_back,
+    is_way_back,
     is_taken: List.filled(events.size, false),
   }
 
@@ -122,8 +134,9 @@ fn Point.joins(self, part: Part) -> Bool { part.step.starts_from(@places[Int(par
 
 fn Point.allows(self, part: Part) -> Bool { @places[Int(part.subject)].is_loose or @joins(part) }
 
-// Prefers an event that joins up, then a sighting, and then the one that's least ahead of its turn
-// in the trails as they're arranged. So if those agree, nothing has to be tried twice.
+// Prefers an event that joins up, then a sighting, and then a round trip that can be got out of the
+// way, since `detour_size` needn't try those again. After them comes the event that's least ahead
+// of its turn in the trails as they're arranged.
 fn Search.next_choice(self) -> Size? {
   here = @here()
   var choices = List<Size>()
@@ -139,8 +152,20 @@ fn Search.next_choice(self) -> Size? {
       ahead = max(ahead, part.position - @steps_taken[Int(part.subject)])
     }
 
-    (parts.any(part => not here.joins(part)), parts.any(part => part.step.moves()), ahead)
+    (
+      parts.any(part => not here.joins(part)),
+      parts.any(part => part.step.moves()),
+      not @is_way_back[at],
+      not @could_come_straight_back(at),
+      ahead,
+    )
   })
+}
+
+fn Search.could_come_straight_back(self, at: Size) -> Bool {
+  back = @ways_back[at] else return false
+  @events[back].span.first <= @here().deadline
+    and @waiting[back] == @followers[at].count(later => later == back)
 }
 
 fn Search.advance(edit self, at: Size) {

@@ -177,3 +177,76 @@ test "a fully documented history proceeds, however vaguely it's dated" (
   )
   expect report.findings.is_empty() and report.recommendation == :proceed
 }
+
+fn complete(
+  happening: Happening,
+  dating: Dating,
+  route: Route = :direct,
+  years_later: Wait = 0,
+) -> Turn {
+  Turn { happening, years_later, dating, paperwork: :complete, route }
+}
+
+// This was drawn by the test above.
+test "many undated trips don't use up the search for one order" {
+  turns = [
+    complete(:trip, :undated),
+    complete(:inventory, :year),
+    complete(:sale, :year),
+    complete(:sale, :year),
+    complete(:trip, :undated),
+    complete(:trip, :undated),
+    complete(:sale, :range, :on_approval(:range)),
+    complete(:inventory, :year),
+    complete(:inventory, :range),
+    complete(:sale, :undated, :on_approval(:day)),
+    complete(:trip, :undated),
+    complete(:trip, :undated),
+    complete(:loan, :range),
+    complete(:loan, :year),
+    complete(:inventory, :day),
+    complete(:sale, :day, :on_approval(:year)),
+    complete(:sale, :range, :on_approval(:undated)),
+    complete(:trip, :range),
+    complete(:trip, :undated),
+    complete(:inventory, :undated),
+    complete(:trip, :day),
+    complete(:inventory, :range),
+    complete(:loan, :range),
+    complete(:inventory, :range),
+    complete(:sale, :day, :dealer_then_auction(:undated, :day)),
+    complete(:inventory, :year),
+    complete(:sale, :year),
+    complete(:sale, :year),
+    complete(:sale, :year),
+    complete(:sale, :year),
+    complete(:trip, :undated),
+    complete(:loan, :range),
+    complete(:inventory, :day),
+    complete(:loan, :year),
+    complete(:trip, :undated),
+    complete(:loan, :year),
+    complete(:sale, :year),
+    complete(:sale, :year),
+    complete(:inventory, :day),
+    complete(:trip, :year),
+    complete(:inventory, :range, years_later: 3),
+    complete(:trip, :range, years_later: 8),
+    complete(:sale, :undated, :dealer_then_auction(:undated, :range), years_later: 2),
+    complete(:inventory, :undated),
+    complete(:sale, :year),
+    complete(:sale, :year),
+    complete(:sale, :year),
+    complete(:sale, :year),
+    complete(:inventory, :year, years_later: 2),
+    complete(:sale, :range, :dealer_then_auction(:year, :undated), years_later: 3),
+    complete(:sale, :year),
+    complete(:sale, :year),
+    complete(:sale, :year),
+    complete(:sale, :year),
+    complete(:loan, :undated),
+    complete(:inventory, :year),
+    complete(:sale, :year),
+  ]
+  expect expect_every_hole_found(tell(turns, 0, false)).findings.is_empty()
+}
