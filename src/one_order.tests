@@ -125,9 +125,7 @@ fn muddle(edit rng: random.Rng, edit story: Story) {
   }
 }
 
-test "papers that can't all be right never proceed, and those that can aren't disputed" (
-  seed: u64,
-) {
+fn expect_agreement_with_model(seed: u64) {
   var rng = random.new(seed)
   for round in 0..24 {
     var story = draw_story(edit rng, 5 + rng.below(3), if round % 2 == 0 { 3 } else { none })
@@ -142,6 +140,15 @@ test "papers that can't all be right never proceed, and those that can aren't di
     }
   }
 }
+
+test "papers that can't all be right never proceed, and those that can aren't disputed" (
+  seed: u64,
+) {
+  expect_agreement_with_model(seed)
+}
+
+// This seed draws a buy-back and a resale through one borrower, after an early gap.
+test "two sales through one borrower don't clash" { expect_agreement_with_model(17179869195) }
 
 test "a complete history has no findings if no owner, borrower or destination comes up twice" (
   seed: u64,

@@ -250,3 +250,14 @@ test "many undated trips don't use up the search for one order" {
   ]
   expect expect_every_hole_found(tell(turns, 0, false)).findings.is_empty()
 }
+
+// So was this. Each letter is a sale on approval, an inventory, a crossing or a trip.
+test "a buyer on approval doesn't hand the work on before the sale" {
+  var turns: List<Turn> = [complete(:sale, :year)]
+  for letter in "siciscsstscstccstsscscstccssssccscssssssscttsctsctstcssttcscscccctts".bytes {
+    happening = Happening.all.first_where(each => each.name[0] == letter) else panic("it's one")
+    turns.push(complete(happening, :after, :on_approval(:after)))
+  }
+
+  expect expect_every_hole_found(tell(turns, 0, false)).findings.is_empty()
+}

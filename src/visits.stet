@@ -33,6 +33,13 @@ pub fn ordered_pairs(steps: [Step]) -> List<(Size, Size)> {
     })
 
     pairs += pairs_in(Visit { ..visit, ins, outs }, steps)
+
+    // If the work was entrusted to the buyer or an agent for the transfer, that's when it left.
+    [transfer] = outs else continue
+    handovers =
+      visit.outs.filter(way => not way.is_final and steps[transfer.position].starts_from(way.to))
+    positions = visit.positions.filter(at => at != transfer.position)
+    pairs += pairs_in(Visit { outs: handovers, positions }, steps)
   }
 
   // Inside a circuit, a stop that the work passes just once is in order too.
@@ -61,20 +68,22 @@ fn direct_ways(steps: [Step]) -> List<Way> {
   ways
 }
 
-// A transfer is also the way out for the custodian from whom it takes the work.
+// A transfer is also the way out for the custodian from whom it takes the work. If they act in
+// several, the trail may not have the work with them for the right ones, so those don't count.
 fn ways_from_custodians(steps: [Step]) -> List<Way> {
-  var ways = List<Way>()
+  var ways = List<Way>(), times_acting = Map<Text?, Int>()
   for position in 1..steps.size {
-    (step, from) = (steps[position], steps[position - 1].to)
-    if step.effect is :transfers(seller)
-        and step.starts_from(from)
-        and from != seller
-        and from != step.to {
-      ways.push(Way { position, from, to: step.to, is_final: true })
+    step = steps[position]
+    if not step.is_transfer() and position < steps.size - 1 { continue }
+    for via in step.from.filter(stop => step.to != stop and step.effect != :transfers(stop)) {
+      times_acting.increment(via)
+      if steps[position - 1].to == via and step.is_transfer() {
+        ways.push(Way { position, from: via, to: step.to, is_final: true })
+      }
     }
   }
 
-  ways
+  ways.filter(way => times_acting.get(way.from) == 1)
 }
 
 // Returns a visit for each group of stops.
