@@ -68,15 +68,25 @@ fn after(now: State, account: Account) -> State? {
   }
 }
 
-fn has_an_order(accounts: [Dated], now: State, end: State) -> Bool {
-  if accounts.is_empty() { return now == end }
-  for at, dated in accounts {
-    if accounts.any(other => other.last < dated.first) { continue }
-    next = after(now, dated.account) else continue
-    if has_an_order(accounts[..at] + accounts[at + 1..], next, end) { return true }
+// Keeps each way of going on: the positions of the accounts that are left, and the state so far.
+fn has_an_order(story: Story) -> Bool {
+  var ways = Set<(List<Int>, State)>()
+  ways.add((List.filled_by(story.accounts.size, at => at), story.states[0]))
+  for _ in story.accounts {
+    var further = Set<(List<Int>, State)>()
+    for (left, now) in ways {
+      for at in left {
+        dated = story.accounts[at]
+        if left.any(other => story.accounts[other].last < dated.first) { continue }
+        next = after(now, dated.account) else continue
+        further.add((left.filter(other => other != at), next))
+      }
+    }
+
+    ways = further
   }
 
-  false
+  ways.any(((_, now)) => now == story.states[story.states.size - 1])
 }
 
 // An old work has a gap in ownership up to 1890, which the policy tolerates.
@@ -131,7 +141,7 @@ fn expect_agreement_with_model(seed: u64) {
     var story = draw_story(edit rng, 5 + rng.below(3), if round % 2 == 0 { 3 } else { none })
     muddle(edit rng, edit story)
     report = review(edit rng, story, round % 3 == 0)
-    if has_an_order(story.accounts, story.states[0], story.states[story.states.size - 1]) {
+    if has_an_order(story) {
       expect (report.ownership + report.custody + report.whereabouts).all(
         record => record.standing != :disputed
       )
