@@ -34,6 +34,19 @@ test "an inventory doesn't end an earlier owner's loan" {
   expect report.recommendation == :escalate
 }
 
+test "hearsay can leave the work with a custodian, whom an inventory doesn't take it from" {
+  left = each(
+    passed(:loan, "cy", "museum", "1880"),
+    passed(:consignment, "cy", "dealer", "1880"),
+    passed(:deposit, "cy", "museum", "1880"),
+    held("museum", "1880"),
+  )
+  accounts = [sale("bo", "cy", "1870"), citing(left, [:testimony]), owned("ann", "1890")]
+  report = report_of("ann", accounts)
+  expect outline(report)[0] == "escalate custody 1870-01-01 to 2026-11-02"
+  expect report.recommendation == :escalate
+}
+
 test "an unproved inventory doesn't show who had the work" {
   accounts = [citing(owned("ann", "1890"), [:testimony])] + lent("ann", "di", "1990", "1990")
   expect outline(report_of("ann", accounts)).has("escalate custody 1650-01-01 to 1990-12-31")
