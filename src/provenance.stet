@@ -3,7 +3,7 @@ import json { Json }
 import ./conflicts
 import ./dossier { Dossier, Invalid, form_of }
 import ./evidence { Subject }
-import ./gaps { Gap }
+import ./gaps { Gap, GapKind }
 import ./history { History, Record }
 import ./policy { Policy, Whereabouts, could_be_there }
 import ./timeline { Timeline }
@@ -104,7 +104,26 @@ spec fn is_of_concern(gap: Gap, policy: Policy, whereabouts: Whereabouts) -> Boo
 }
 
 spec fn is_most_serious_first(findings: [Finding]) -> Bool {
-  every at in 1..findings.size { Int(findings[at - 1].action) >= Int(findings[at].action) }
+  every at in 1..findings.size { not outranks(findings[at], findings[at - 1]) }
+}
+
+spec fn outranks(a: Finding, b: Finding) -> Bool {
+  if a.action != b.action { return a.action == :escalate or b.action == :proceed }
+  if a.gap.kind != b.gap.kind { return gravity(a.gap.kind) > gravity(b.gap.kind) }
+
+  (x, y) = (a.gap.span, b.gap.span)
+  longer_by = (x.last - x.first) - (y.last - y.first)
+  longer_by > 0 or (longer_by == 0 and x.first < y.first)
+}
+
+spec fn gravity(kind: GapKind) -> Int {
+  match kind {
+    :seizure => 5
+    :ownership => 4
+    :conflict => 3
+    :border => 2
+    :custody => 1
+  }
 }
 
 fn judge(gap: Gap, policy: Policy, whereabouts: Whereabouts) -> Finding {

@@ -92,6 +92,16 @@ test "gaps are ranked by action, kind and length" {
     == ["escalate border 1930-1950", "research ownership 1950-1970", "research ownership 1910-1912"]
 }
 
+test "of two gaps that are as long, the earlier is first" {
+  report = report_of("cy", [
+    owned("ann", "1950-03-01"),
+    owned("bo", "1950-09-01"),
+    owned("bo", "1970-03-01"),
+    owned("cy", "1970-09-01"),
+  ])
+  expect ranking(report) == ["research ownership 1950-1950", "research ownership 1970-1970"]
+}
+
 test "a documented sale in a period and place of concern is pointed out" {
   report = report_of("bo", [sale("ann", "bo", "1938")])
   expect report.recommendation == :proceed
