@@ -3,14 +3,17 @@
 import random
 import time { Date }
 import ./dossier { Account, Dossier, Party }
+import ./evidence { EventKind }
 import ./gaps { GapKind }
 import ./policy { Concern, Policy }
 import ./provenance { Report }
-import ./samples { citing, crossing, date, held, owned, painting, passed, sale }
+import ./samples { citing, crossing, date, held, owned, painting, passed }
 
-type Happening = sale | loan | crossing | trip | inventory | sighting
+type Happening = sale | loan | crossing | trip | inventory | sighting | seizure
+type Transfer = EventKind where it is :sale | :gift | :inheritance | :restitution
 
-// A loan or a trip can lose the papers for just one of its ends. Anything else loses them all.
+// A loan, a trip or a seizure can lose the papers for just one of its ends. Anything else loses
+// them all.
 type Paperwork = complete | hearsay | lost | start_lost | end_lost
 type Dating = year | day | circa | range | before | after | undated
 type Wait = Int where 0 <= it <= 9
@@ -24,6 +27,7 @@ data Turn {
   dating: Dating,
   paperwork: Paperwork,
   route: Route,
+  transfer: Transfer = :sale,  // What stands in for a sale.
 }
 
 // A handover or a crossing that the dossier doesn't document.
@@ -71,7 +75,7 @@ fn tell(turns: [Turn], seed: u64, goes_round: Bool) -> Story {
     match turn.happening {
       :sale => {
         sales += 1
-        sold = sale(owner, "owner {sales % stops}", when)
+        sold = passed(turn.transfer, owner, "owner {sales % stops}", when)
         has_papers = turn.paperwork is :complete | :hearsay
         told = if has_papers { with_handovers(sold, turn.route, year) } else { [sold] }
         hole = :ownership
@@ -93,6 +97,16 @@ fn tell(turns: [Turn], seed: u64, goes_round: Bool) -> Story {
       :trip => {
         told = [crossing(country, "abroad {at}", when), crossing("abroad {at}", country, when)]
         if turn.paperwork != :lost { hole = :border }
+      }
+      :seizure => {
+        told = [
+          passed(:seizure, owner, "looter {at}", when),
+          passed(:restitution, "looter {at}", owner, when),
+        ]
+
+        // It passes no title, however good its papers are.
+        if turn.paperwork != :lost { holes.push(Hole { kind: :ownership, year }) }
+        if turn.paperwork is not :lost | :start_lost { holes.push(Hole { kind: :seizure, year }) }
       }
       :inventory => told = [Account { ..owned(owner, when), country }]
       :sighting => told = [Account { ..held(owner, when), country }]
@@ -124,7 +138,7 @@ fn tell(turns: [Turn], seed: u64, goes_round: Bool) -> Story {
   for number in 0..=turns.size + 2 {
     policy.countries.push("country {number}")
     policy.countries.push("abroad {number}")
-    for id in ["owner {number}", "borrower {number}"] {
+    for id in ["owner {number}", "borrower {number}", "looter {number}"] {
       dossier.parties.push(Party { id, name: id, role: :collector })
     }
   }
@@ -138,7 +152,9 @@ fn expect_every_hole_found(story: Story) -> Report {
     midsummer = (Date.of(hole.year, 6, 24) else panic("a story is short")).day_number()
     expect report.findings.any(each => each.gap.kind == hole.kind and each.gap.span.has(midsummer))
     expect report.recommendation != :proceed
-    if 1933 <= hole.year <= 1945 { expect report.recommendation == :escalate }
+    if 1933 <= hole.year <= 1945 or hole.kind == :seizure {
+      expect report.recommendation == :escalate
+    }
   }
 
   listed = (report.ownership + report.custody + report.whereabouts).map(record => record.account)
@@ -168,13 +184,16 @@ test "hearsay falls inside a gap even if the work goes round the same stops" (
   _ = expect_every_hole_found(tell(kept, seed, true))
 }
 
+fn blameless(turn: Turn) -> Turn {
+  happening: Happening = if turn.happening == :seizure { :sale } else { turn.happening }
+  Turn { ..turn, happening, paperwork: :complete }
+}
+
 test "a fully documented history proceeds, however vaguely it's dated" (
   turns: List<Turn>,
   seed: u64,
 ) {
-  report = expect_every_hole_found(
-    tell(turns.map(turn => Turn { ..turn, paperwork: :complete }), seed, false)
-  )
+  report = expect_every_hole_found(tell(turns.map(blameless), seed, false))
   expect report.findings.is_empty() and report.recommendation == :proceed
 }
 
