@@ -49,7 +49,7 @@ pub fn Points.for_loose_ends(self, at: Int) -> Span {
 
     // It could have set out on any of the work's visits to its first stop.
     for point in @open_to(run) {
-      if @joins_start(run, point) { span = span.joined(@days_after(run, point)) }
+      if @could_set_out(run, point) { span = span.joined(@days_after(run, point)) }
     }
   }
 
@@ -114,6 +114,16 @@ fn Points.open_to(self, run: Run) -> List<Int> {
 
 fn Points.joins_start(self, run: Run, point: Int) -> Bool {
   @steps[run.start].starts_from(@steps[point - 1].to)
+}
+
+// A visit to a stop can begin with a missing step, and be known only from the step after it.
+fn Points.could_set_out(self, run: Run, point: Int) -> Bool {
+  if @joins_start(run, point) { return true }
+  next = @steps[point]
+  if next.starts_from(@steps[point - 1].to) { return false }
+
+  giver = if next.effect is :transfers(seller) { seller } else { next.from.first() }
+  @steps[run.start].starts_from(giver)
 }
 
 fn Points.joins_end(self, run: Run, point: Int) -> Bool {

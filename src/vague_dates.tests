@@ -58,6 +58,15 @@ test "an unreturned loan isn't held in place by another gap, or by hearsay" {
   expect outline(report_of("ann", accounts))[0].starts_with("escalate custody 1940-01-01 to ")
 }
 
+test "an owner who's first known from losing the work could have lent it before that" {
+  report = report_of("bo", [
+    passed(:loan, "bo", "museum", "after 1929"),
+    passed(each(EventKind.seizure, EventKind.sale), "bo", "cy", "1951"),
+    sale("cy", "bo", "1951"),
+  ])
+  expect outline(report).has("escalate custody 1929-01-01 to 2026-11-02")
+}
+
 test "a holder or an owner who joins up with nobody could be on either side of a sale" {
   (stray, kind) =
     each((held("dealer", "1940..1960"), "custody"), (owned("cy", "1940..1960"), "ownership"))
