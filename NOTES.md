@@ -28,7 +28,7 @@
 - Where the dates allow several orders, the review shows one that joins up if it readily can, and entry order breaks ties. If every move is documented, nothing is disputed and no inventory ends a gap, it searches for one.
 - Where the dates allow it, a loan, consignment or deposit, and any handover onward, comes before the transfer that ends it, whatever the order of entry. So does that custodian's return to the seller.
 - If the dates let an account that doesn't join up fall at several points in the history, the gaps of that kind cover its missing step at each. Where it's hard to tell whether another account had to come first, the gap is the wider one. Widening never adds a gap.
-- A vaguely dated sale stays in order with the accounts that it joins.
+- A vaguely dated sale stays in order with the accounts that it joins. A restitution doesn't, as its receiver had the work before: if the loss isn't entered, their inventories and loans may be earlier than it, and the gaps allow for that.
 - A widened gap still lists the accounts at its ends in the one order that the report shows.
 - Accounts also conflict if a party owns or disposes of the work after it has gone to someone else, or if the work is put in another country during a stay.
 - Each event happened once. If one of owners, holders and countries joins up only when a vaguely dated account is early, and another only when it's late, that's a conflict, even if the history has other gaps. The vague account is disputed, and the conflict lists it, the accounts that pull it each way and any that link them.

@@ -105,3 +105,22 @@ test "an owner could have lent the work before their inventory, but not before t
   gaps = outline(report_of("ann", accounts[..] + [passed(:loan, "ann", "museum", when)]))
   expect gaps.count(gap => gap.ends_with(" custody {start}-01-01 to 2026-11-02")) == 1
 }
+
+test "a vague restitution doesn't pass for how an early owner first got the work" {
+  (when, end) = each(("unknown", "2026-11-02"), ("before 1950", "1950-12-31"))
+  report = report_of("ann", [owned("ann", "1890"), passed(:restitution, "bo", "ann", when)])
+  expect outline(report) == ["escalate ownership 1650-01-01 to {end}"]
+}
+
+test "a restitution that's dated before the inventory ends an early gap" {
+  report = report_of("ann", [owned("ann", "1890"), passed(:restitution, "bo", "ann", "1815")])
+  expect outline(report) == ["proceed ownership 1650-01-01 to 1815-12-31"]
+}
+
+test "an owner who's first known from a restitution could have lent the work before it" {
+  accounts = [
+    passed(:loan, "ann", "museum", "after 1929"),
+    passed(:restitution, "bo", "ann", "1951"),
+  ]
+  expect outline(report_of("ann", accounts)).has("escalate custody 1929-01-01 to 2026-11-02")
+}

@@ -39,7 +39,7 @@ pub fn Points.new(steps: [Step]) -> Points {
 
 // Returns when the step that's missing at a point could have been, if it ended a loan or a trip
 // just before that point, or began one just after. A transfer isn't expected to be undone, so the
-// steps that it joins hold it in place.
+// steps that it joins hold it in place. But a restitution undoes a loss, as a return does a loan.
 pub fn Points.for_loose_ends(self, at: Int) -> Span {
   var span = @days[at], run = empty_run(at)
   for start in reverse @piece_start(at)..at {
@@ -56,7 +56,7 @@ pub fn Points.for_loose_ends(self, at: Int) -> Span {
   has_no_way_in = not @steps.any(step => step.moves() and @steps[at].starts_from(step.to))
   run = empty_run(at)
   for last in at..@piece_end(at) {
-    if @steps[last].is_transfer() { break }
+    if @steps[last].is_transfer() and not @steps[last].restores { break }
     run = @grown(run, last)
     if not @steps[last].moves() { continue }
 
@@ -123,7 +123,7 @@ fn Points.could_set_out(self, run: Run, point: Int) -> Bool {
   if next.starts_from(@steps[point - 1].to) { return false }
 
   giver = if next.effect is :transfers(seller) { seller } else { next.from.first() }
-  @steps[run.start].starts_from(giver)
+  @steps[run.start].starts_from(giver) or (next.restores and @steps[run.start].starts_from(next.to))
 }
 
 fn Points.joins_end(self, run: Run, point: Int) -> Bool {

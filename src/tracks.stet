@@ -152,7 +152,7 @@ fn country_steps(at: Size, record: Record) -> List<Step> {
 
   // A sale or a loan only shows where the work was.
   to = account.destination else account.country
-  whole = Step { ..step_for(at, record, [account.country], to), effect: :other }
+  whole = Step { ..step_for(at, record, [account.country], to), effect: :other, restores: false }
   throughout = record.throughout() else return [whole]
 
   // A stay shows where the work was at each of its ends.
@@ -170,6 +170,7 @@ fn step_for(at: Size, record: Record, from: [Text?], to: Text?) -> Step {
     span: record.extent(),
     is_proved: record.standing.is_relied_on,
     effect: effect_of(record.account),
+    restores: record.account.kind == :restitution,
   }
 }
 

@@ -10,6 +10,7 @@ pub data Step {
   span: Span,
   is_proved: Bool,
   effect: Effect = :other,
+  restores: Bool = false,  // It's a restitution, so the work had been at `to` before.
 }
 
 pub type Effect =
