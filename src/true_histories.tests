@@ -2,9 +2,9 @@
 // truth. Nothing here copies the review's own reasoning.
 import random
 import time { Date }
-import ./dossier { Account, Dossier, Party }
+import ./dossier { Account, Dossier, Party, form_of }
 import ./evidence { EventKind }
-import ./gaps { GapKind }
+import ./gaps { Gap, GapKind }
 import ./policy { Concern, Policy }
 import ./provenance { Report }
 import ./samples { citing, crossing, date, held, owned, painting, passed }
@@ -21,6 +21,10 @@ type Wait = Int where 0 <= it <= 9
 // How the work gets from a seller to a buyer. Every auction is at the same house.
 type Route = direct | auction(Dating) | dealer_then_auction(Dating, Dating) | on_approval(Dating)
 
+// A second account of one of a turn's events. A sketchy one doesn't say who had the work, or where.
+type Retelling = agreeing | sketchy | other_kind | other_party | other_date | other_country
+data Second { retelling: Retelling, dating: Dating, is_hearsay: Bool, is_of_last_event: Bool }
+
 data Turn {
   happening: Happening,
   years_later: Wait,
@@ -28,11 +32,12 @@ data Turn {
   paperwork: Paperwork,
   route: Route,
   transfer: Transfer = :sale,  // What stands in for a sale.
+  second: Second? = none,
 }
 
 // A handover or a crossing that the dossier doesn't document.
 data Hole { kind: GapKind, year: Int }
-data Story { dossier: Dossier, policy: Policy, holes: List<Hole> }
+data Story { dossier: Dossier, policy: Policy, holes: List<Hole>, rivals: List<(Account, Account)> }
 
 fn written(year: Int, dating: Dating) -> Text {
   match dating {
@@ -61,10 +66,45 @@ fn with_handovers(sold: Account, route: Route, year: Int) -> List<Account> {
   }
 }
 
+fn Second.agrees(self) -> Bool { @retelling is :agreeing | :sketchy }
+
+// Returns none if `first` says too little to be contradicted in that way.
+fn retold(first: Account, second: Second, year: Int) -> Account? {
+  var account = Account { ..first, date: date(written(year, second.dating)) }
+  match second.retelling {
+    :agreeing => {}
+    :sketchy => account = Account { ..account, from: none, via: none, country: none }
+    :other_kind => {
+      account.kind = try EventKind.all.first_where(kind => {
+        kind != first.kind and form_of(kind) == form_of(first.kind)
+      })
+
+      account = citing(account, evidence.primary_sources(account.kind))
+    }
+    :other_party if first.to is not none => account.to = "ed"
+    :other_party if first.party is not none => account.party = "ed"
+    :other_date if first.date.span(5).is_before(date("{year + 15}").span(0)) =>
+      account.date = date("{year + 15}")
+    :other_country if first.country is not none => account.country = "nowhere"
+    else => return none
+  }
+
+  if second.is_hearsay { citing(account, [:letter]) } else { account }
+}
+
+// Returns the kind of gap that an event leaves if its account can't be relied on.
+table gap_left_by(kind: EventKind) -> GapKind? {
+  :sale or :gift or :inheritance or :restitution or :seizure => :ownership
+  :loan or :consignment or :deposit or :returned => :custody
+  :crossing => :border
+  else      => none
+}
+
 // Each sale is to a new owner and each crossing to a new country, unless `goes_round`. Then there
 // are three of each, which take turns.
 fn tell(turns: [Turn], seed: u64, goes_round: Bool) -> Story {
   var accounts = List<Account>(), holes = List<Hole>(), year = 1915, sales = 0, crossings = 0
+  var rivals = List<(Account, Account)>()
   stops = if goes_round { 3 } else { turns.size + 1 }
   for at, turn in turns {
     year += turn.years_later
@@ -120,6 +160,16 @@ fn tell(turns: [Turn], seed: u64, goes_round: Bool) -> Story {
       named = Account { ..account, event: "{account.kind.name} {accounts.size}" }
       accounts.push(if turn.paperwork == :hearsay { citing(named, [:testimony]) } else { named })
     }
+
+    if told.is_empty() { continue }
+    var second = turn.second else continue
+    if turn.paperwork == :hearsay { second.is_hearsay = true }
+    first = accounts[accounts.size - if second.is_of_last_event { 1 } else { told.size }]
+    other = retold(first, second, year) else continue
+    accounts.push(other)
+    if second.agrees() { continue }
+    rivals.push((first, other))
+    if gap_left_by(first.kind) is some(kind) { holes.push(Hole { kind, year }) }
   }
 
   var rng = random.new(seed), dossier = painting("owner {sales % stops}", accounts)
@@ -143,7 +193,13 @@ fn tell(turns: [Turn], seed: u64, goes_round: Bool) -> Story {
     }
   }
 
-  Story { dossier, policy, holes }
+  Story { dossier, policy, holes, rivals }
+}
+
+fn cites(gap: Gap, account: Account) -> Bool {
+  gap.records.any(record => {
+    record.account == account and record.sources.map(source => source.id) == account.sources
+  })
 }
 
 fn expect_every_hole_found(story: Story) -> Report {
@@ -155,6 +211,12 @@ fn expect_every_hole_found(story: Story) -> Report {
     if 1933 <= hole.year <= 1945 or hole.kind == :seizure {
       expect report.recommendation == :escalate
     }
+  }
+
+  for (first, second) in story.rivals {
+    expect report.findings.any(each => {
+      each.gap.kind == :conflict and cites(each.gap, first) and cites(each.gap, second)
+    })
   }
 
   listed = (report.ownership + report.custody + report.whereabouts).map(record => record.account)
@@ -186,7 +248,8 @@ test "hearsay falls inside a gap even if the work goes round the same stops" (
 
 fn blameless(turn: Turn) -> Turn {
   happening: Happening = if turn.happening == :seizure { :sale } else { turn.happening }
-  Turn { ..turn, happening, paperwork: :complete }
+  second = if turn.second is some(other) and other.agrees() { other } else { none }
+  Turn { ..turn, happening, paperwork: :complete, second }
 }
 
 test "a fully documented history proceeds, however vaguely it's dated" (
@@ -195,6 +258,47 @@ test "a fully documented history proceeds, however vaguely it's dated" (
 ) {
   report = expect_every_hole_found(tell(turns.map(blameless), seed, false))
   expect report.findings.is_empty() and report.recommendation == :proceed
+}
+
+fn one_of<T: Copy + Owned>(edit rng: random.Rng, choices: [T]) -> T {
+  choices[rng.below(choices.size)]
+}
+
+fn draw_turn(edit rng: random.Rng) -> Turn {
+  (start, end) = (one_of(edit rng, Dating.all), one_of(edit rng, Dating.all))
+  second = Second {
+    retelling: one_of(edit rng, Retelling.all),
+    dating: one_of(edit rng, Dating.all),
+    is_hearsay: rng.below(2) == 0,
+    is_of_last_event: rng.below(2) == 0,
+  }
+
+  routes: List<Route> = [
+    :direct,
+    :auction(start),
+    :dealer_then_auction(start, end),
+    :on_approval(start),
+  ]
+  transfers: List<Transfer> = [:sale, :gift, :inheritance, :restitution]
+  Turn {
+    happening: one_of(edit rng, Happening.all),
+    years_later: rng.below(10),
+    dating: one_of(edit rng, Dating.all),
+    paperwork: if rng.below(2) == 0 { :complete } else { one_of(edit rng, Paperwork.all) },
+    route: one_of(edit rng, routes),
+    transfer: one_of(edit rng, transfers),
+    second: if rng.below(3) == 0 { second } else { none },
+  }
+}
+
+// In a long history, one wide gap can cover for another that's too narrow.
+test "the same holds of many short histories" (seed: u64) {
+  var rng = random.new(seed)
+  for _ in 0..10 {
+    turns = List.filled_by(1 + rng.below(6), _ => draw_turn(edit rng))
+    _ = expect_every_hole_found(tell(turns, seed, false))
+    expect expect_every_hole_found(tell(turns.map(blameless), seed, false)).findings.is_empty()
+  }
 }
 
 fn complete(
