@@ -63,3 +63,13 @@ pub fn Event.undoes(self, other: Event) -> Bool {
       and out.step.starts_from(back.step.to)
   }))
 }
+
+// Says whether the two take the work between the same stops in every trail.
+pub fn Event.is_like(self, other: Event) -> Bool {
+  @parts.size == other.parts.size and every at, part in @parts {
+    twin = other.parts[at]
+    part.subject == twin.subject
+      and part.step.from == twin.step.from
+      and part.step.to == twin.step.to
+  }
+}

@@ -130,6 +130,21 @@ fn Search.interrupts_stay(self, at: Size) -> Bool {
     )
 }
 
+// Of two events that differ only in their dates, such as two handovers from a dealer to an auction
+// house, it can't help to take the one that's due later first, unless a gap or a stay needs that.
+fn Search.is_as_good_as_tried(self, at: Size) -> Bool {
+  here = @here()
+  if here.tried.is_empty() { return false }
+  if here.tried.has(at) { return true }
+  here.openings_left == 0
+    and @followers[at].is_empty()
+    and here.tried.any(
+      other => @events[other].span.last <= @events[at].span.last
+        and @events[other].is_like(@events[at])
+    )
+    and @events.all(event => event.throughout is none)
+}
+
 fn Point.joins(self, part: Part) -> Bool { part.step.starts_from(@places[Int(part.subject)].stop) }
 
 fn Point.allows(self, part: Part) -> Bool { @places[Int(part.subject)].is_loose or @joins(part) }
@@ -141,7 +156,7 @@ fn Search.next_choice(self) -> Size? {
   here = @here()
   var choices = List<Size>()
   for at, event in @events {
-    if not @is_ready(at) or here.tried.has(at) or @interrupts_stay(at) { continue }
+    if not @is_ready(at) or @is_as_good_as_tried(at) or @interrupts_stay(at) { continue }
     if event.parts.all(part => here.allows(part)) { choices.push(at) }
   }
 

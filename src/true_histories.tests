@@ -310,7 +310,7 @@ fn complete(
   Turn { happening, years_later, dating, paperwork: :complete, route }
 }
 
-// This was drawn by the test above.
+// This was drawn by a test above.
 test "many undated trips don't use up the search for one order" {
   turns = [
     complete(:trip, :undated),
@@ -382,5 +382,42 @@ test "a buyer on approval doesn't hand the work on before the sale" {
     turns.push(complete(happening, :after, :on_approval(:after)))
   }
 
+  expect expect_every_hole_found(tell(turns, 0, false)).findings.is_empty()
+}
+
+// So was this. A trip is tried too soon, and that only shows after all the sales.
+test "many handovers between one dealer and one house don't use up the search for one order" {
+  resold = Route.dealer_then_auction(:before, :before)
+  dated = Route.dealer_then_auction(:range, :before)
+  second = Second {
+    retelling: :agreeing,
+    dating: :range,
+    is_hearsay: false,
+    is_of_last_event: true,
+  }
+
+  turns = [
+    complete(:sale, :before, resold, 0),
+    complete(:trip, :range, :direct, 1),
+    complete(:sale, :before, resold, 5),
+    complete(:sale, :before, resold, 5),
+    complete(:sale, :before, resold, 1),
+    complete(:trip, :range, :direct, 1),
+    complete(:trip, :range, :direct, 1),
+    complete(:sale, :before, dated, 0),
+    complete(:trip, :range, :direct, 1),
+    complete(:sale, :before, resold, 1),
+    complete(:sale, :before, :direct, 7),
+    complete(:sale, :before, :on_approval(:before), 3),
+    complete(:sale, :before, resold, 1),
+    complete(:sale, :before, resold, 2),
+    complete(:sale, :before, dated, 1),
+    complete(:sale, :range, dated, 1),
+    Turn { ..complete(:trip, :before, :direct, 1), second },
+    complete(:sale, :before, resold, 0),
+    complete(:trip, :before, :direct, 1),
+    complete(:sale, :range, resold, 0),
+    complete(:trip, :before, :direct, 0),
+  ]
   expect expect_every_hole_found(tell(turns, 0, false)).findings.is_empty()
 }
