@@ -7,9 +7,9 @@ import ./evidence { EventKind }
 import ./gaps { Gap, GapKind }
 import ./policy { Concern, Policy }
 import ./provenance { Report }
-import ./samples { citing, crossing, date, held, owned, painting, passed }
+import ./samples { citing, crossing, date, held, owned, painting, passed, stay }
 
-type Happening = sale | loan | crossing | trip | inventory | sighting | seizure
+type Happening = sale | loan | crossing | trip | inventory | sighting | seizure | stay
 type Transfer = EventKind where it is :sale | :gift | :inheritance | :restitution
 
 // A loan, a trip or a seizure can lose the papers for just one of its ends. Anything else loses
@@ -21,7 +21,7 @@ type Wait = Int where 0 <= it <= 9
 // How the work gets from a seller to a buyer. Every auction is at the same house.
 type Route = direct | auction(Dating) | dealer_then_auction(Dating, Dating) | on_approval(Dating)
 
-// A second account of one of a turn's events. A sketchy one doesn't say who had the work, or where.
+// A second account of one of a turn's events. A sketchy one leaves some facts out.
 type Retelling = agreeing | sketchy | other_kind | other_party | other_date | other_country
 data Second { retelling: Retelling, dating: Dating, is_hearsay: Bool, is_of_last_event: Bool }
 
@@ -37,7 +37,21 @@ data Turn {
 
 // A handover or a crossing that the dossier doesn't document.
 data Hole { kind: GapKind, year: Int }
-data Story { dossier: Dossier, policy: Policy, holes: List<Hole>, rivals: List<(Account, Account)> }
+
+data Story {
+  dossier: Dossier,
+  policy: Policy,
+  holes: List<Hole>,
+  rivals: List<(Account, Account)>,
+  places: List<(Int, Text)>,  // Each year, with each country that the work was in at midsummer.
+}
+
+const stay_years = 17
+
+// Everything in a story happens on this day of its year.
+fn midsummer(year: Int) -> Int {
+  (Date.of(year, 6, 24) else panic("a story is short")).day_number()
+}
 
 fn written(year: Int, dating: Dating) -> Text {
   match dating {
@@ -73,6 +87,7 @@ fn retold(first: Account, second: Second, year: Int) -> Account? {
   var account = Account { ..first, date: date(written(year, second.dating)) }
   match second.retelling {
     :agreeing => {}
+    :sketchy if first.kind == :stay => account.until = date("unknown")
     :sketchy => account = Account { ..account, from: none, via: none, country: none }
     :other_kind => {
       account.kind = try EventKind.all.first_where(kind => {
@@ -104,13 +119,17 @@ table gap_left_by(kind: EventKind) -> GapKind? {
 // are three of each, which take turns.
 fn tell(turns: [Turn], seed: u64, goes_round: Bool) -> Story {
   var accounts = List<Account>(), holes = List<Hole>(), year = 1915, sales = 0, crossings = 0
-  var rivals = List<(Account, Account)>()
+  var rivals = List<(Account, Account)>(), places = List<(Int, Text)>(), free_from = year
   stops = if goes_round { 3 } else { turns.size + 1 }
   for at, turn in turns {
-    year += turn.years_later
-    when = written(year, turn.dating)
     owner = "owner {sales % stops}"
     country = "country {crossings % stops}"
+    year = free_from + turn.years_later
+    end = if turn.happening == :stay { year + stay_years } else { year }
+    for each in free_from..=end { places.push((each, country)) }
+    free_from = end
+
+    when = written(year, turn.dating)
     var told = List<Account>(), hole: GapKind? = none
     match turn.happening {
       :sale => {
@@ -135,6 +154,7 @@ fn tell(turns: [Turn], seed: u64, goes_round: Bool) -> Story {
         if turn.paperwork != :lost { hole = :custody }
       }
       :trip => {
+        places.push((year, "abroad {at}"))
         told = [crossing(country, "abroad {at}", when), crossing("abroad {at}", country, when)]
         if turn.paperwork != :lost { hole = :border }
       }
@@ -148,6 +168,7 @@ fn tell(turns: [Turn], seed: u64, goes_round: Bool) -> Story {
         if turn.paperwork != :lost { holes.push(Hole { kind: :ownership, year }) }
         if turn.paperwork is not :lost | :start_lost { holes.push(Hole { kind: :seizure, year }) }
       }
+      :stay => told = [stay(country, when, written(end, turn.dating))]
       :inventory => told = [Account { ..owned(owner, when), country }]
       :sighting => told = [Account { ..held(owner, when), country }]
     }
@@ -177,7 +198,7 @@ fn tell(turns: [Turn], seed: u64, goes_round: Bool) -> Story {
   dossier.artwork.artist = "owner 0"
   dossier.artwork.country = "country 0"
   dossier.offer.country = "country {crossings % stops}"
-  dossier.offer.date = Date.of(year + 20, 1, 1) else panic("a story is short")
+  dossier.offer.date = Date.of(free_from + 20, 1, 1) else panic("a story is short")
 
   var policy = Policy {
     countries: ["nowhere"],
@@ -193,7 +214,7 @@ fn tell(turns: [Turn], seed: u64, goes_round: Bool) -> Story {
     }
   }
 
-  Story { dossier, policy, holes, rivals }
+  Story { dossier, policy, holes, rivals, places }
 }
 
 fn cites(gap: Gap, account: Account) -> Bool {
@@ -205,8 +226,8 @@ fn cites(gap: Gap, account: Account) -> Bool {
 fn expect_every_hole_found(story: Story) -> Report {
   report = provenance.review(story.dossier, story.policy)
   for hole in story.holes {
-    midsummer = (Date.of(hole.year, 6, 24) else panic("a story is short")).day_number()
-    expect report.findings.any(each => each.gap.kind == hole.kind and each.gap.span.has(midsummer))
+    day = midsummer(hole.year)
+    expect report.findings.any(each => each.gap.kind == hole.kind and each.gap.span.has(day))
     expect report.recommendation != :proceed
     if 1933 <= hole.year <= 1945 or hole.kind == :seizure {
       expect report.recommendation == :escalate
@@ -298,6 +319,26 @@ test "the same holds of many short histories" (seed: u64) {
     turns = List.filled_by(1 + rng.below(6), _ => draw_turn(edit rng))
     _ = expect_every_hole_found(tell(turns, seed, false))
     expect expect_every_hole_found(tell(turns.map(blameless), seed, false)).findings.is_empty()
+  }
+}
+
+test "a stay never rules out a country that the work was in during a gap" (seed: u64) {
+  var rng = random.new(seed)
+  var turns = List.filled_by(2 + rng.below(6), _ => draw_turn(edit rng))
+  for _ in 0..2 { turns[rng.below(turns.size)].happening = :stay }
+
+  var story = tell(turns, seed, goes_round: rng.below(2) == 0)
+  story.policy.concerns = story.places.map(((year, country)) => Concern {
+    name: "{country} {year}",
+    period: date("{year}-06-24"),
+    countries: [country],
+  })
+
+  for finding in provenance.review(story.dossier, story.policy).findings {
+    for (year, country) in story.places {
+      if not finding.gap.span.has(midsummer(year)) { continue }
+      expect finding.action == :escalate and finding.concerns.has("{country} {year}")
+    }
   }
 }
 
