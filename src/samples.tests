@@ -1,5 +1,6 @@
 // Short ways for tests to write a policy and a dossier.
 import json
+import random
 import time { Date }
 import ./dates { Approximate, Span }
 import ./dossier { Account, Artwork, Dossier, Offer, Party }
@@ -108,4 +109,8 @@ pub fn lent(owner: Name, borrower: Name, from: Str, until: Str) -> List<Account>
 
 pub fn auction(seller: Name, buyer: Name, when: Str) -> Account {
   Account { ..sale(seller, buyer, when), via: "dealer" }
+}
+
+pub fn one_of<T: Copy + Owned>(edit rng: random.Rng, choices: [T]) -> T {
+  choices[rng.below(choices.size)]
 }

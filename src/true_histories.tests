@@ -7,7 +7,7 @@ import ./evidence { EventKind }
 import ./gaps { Gap, GapKind }
 import ./policy { Concern, Policy }
 import ./provenance { Report }
-import ./samples { citing, crossing, date, held, owned, painting, passed, stay }
+import ./samples { citing, crossing, date, held, one_of, owned, painting, passed, stay }
 
 type Happening = sale | loan | crossing | trip | inventory | sighting | seizure | stay
 type Transfer = EventKind where it is :sale | :gift | :inheritance | :restitution
@@ -279,10 +279,6 @@ test "a fully documented history proceeds, however vaguely it's dated" (
 ) {
   report = expect_every_hole_found(tell(turns.map(blameless), seed, false))
   expect report.findings.is_empty() and report.recommendation == :proceed
-}
-
-fn one_of<T: Copy + Owned>(edit rng: random.Rng, choices: [T]) -> T {
-  choices[rng.below(choices.size)]
 }
 
 fn draw_turn(edit rng: random.Rng) -> Turn {

@@ -1,0 +1,223 @@
+// Draws accounts of every kind with no story behind them, so that they often contradict each other,
+// and checks the report against what was entered. They're all in one month, so their dates often
+// meet, or miss by a day.
+import random
+import time { Date }
+import ./dates { Approximate }
+import ./dossier { Account, Dossier, form_of }
+import ./evidence { EventKind, SourceKind }
+import ./history { Record }
+import ./policy { Concern, Name, Policy }
+import ./provenance { Report }
+import ./samples { citing, crossing, date, held, one_of, painting, passed, stay }
+
+const countries: List<Name> = ["France", "Germany", "Canada"]
+const parties: List<Name> = ["artist", "ann", "bo", "dealer"]
+const made = 3
+const offered = 30
+
+data Case { dossier: Dossier, policy: Policy, report: Report }
+
+fn march(day: Int) -> Date { Date.of(1940, 3, day) else panic("that's a date") }
+
+fn draw_date(edit rng: random.Rng, first: Int) -> Approximate {
+  last = min(first + rng.below(one_of(edit rng, [1, 1, 4, 30])), offered)
+  date("{march(first)}..{march(last)}")
+}
+
+fn draw_account(edit rng: random.Rng, kind: EventKind) -> Account {
+  var who = copy parties, places = copy countries
+  rng.shuffle(edit who)
+  rng.shuffle(edit places)
+  var account = match form_of(kind) {
+    :presence => Account { ..held(who[0], "unknown"), kind }
+    :crossing => crossing(places[0], places[1], "unknown")
+    :stay => stay(places[0], "unknown", "unknown")
+    else => passed(kind, who[0], who[1], "unknown")
+  }
+
+  first = 1 + rng.below(one_of(edit rng, [8, offered]))
+  account.date = draw_date(edit rng, first)
+  if kind == :stay {
+    start = max(first, made)
+    account.until = draw_date(edit rng, start + rng.below(offered - start + 1))
+  }
+
+  match rng.below(12) {
+    0 => account.from = none
+    1 => account.to = none
+    2..=4 if form_of(kind) == :transfer => account.via = who[2]
+    5..=7 => account.country = places[0]
+    8 if kind == :crossing => account.country = none
+    else => {}
+  }
+
+  if rng.below(4) == 0 { return citing(account, [one_of(edit rng, SourceKind.all)]) }
+  citing(account, evidence.primary_sources(kind).first_items(1))
+}
+
+// Returns another account of the same event, which may differ in one way.
+fn retell(edit rng: random.Rng, first: Account) -> Account {
+  other = draw_account(edit rng, first.kind)
+  match rng.below(6) {
+    0 => Account { ..first, date: other.date, until: other.until }
+    1 => Account { ..first, from: other.from, to: other.to, party: other.party }
+    2 => Account { ..first, via: other.via }
+    3 => Account { ..first, country: other.country, destination: other.destination }
+    4 => Account { ..first, sources: other.sources }
+    else => Account { ..draw_account(edit rng, :gift), event: first.event }
+  }
+}
+
+// Each dossier has just a few kinds of account, so that they bear on each other.
+fn draw_case(edit rng: random.Rng) -> Case {
+  entered = EventKind.all.filter(kind => form_of(kind) != :end_of_history)
+  var kinds = List.filled_by(3, _ => one_of(edit rng, entered))
+  kinds.push(one_of(edit rng, [EventKind.stay, :sale]))
+  var accounts = List<Account>()
+  for at in 0..1 + rng.below(7) {
+    kind = one_of(edit rng, kinds)
+    account = Account { ..draw_account(edit rng, kind), event: "event {at}" }
+    accounts.push(account)
+    while rng.below(5) == 0 { accounts.push(retell(edit rng, account)) }
+  }
+
+  rng.shuffle(edit accounts)
+  var dossier = painting(one_of(edit rng, parties), accounts)
+  dossier.artwork.made = dates.exactly(march(made))
+  dossier.offer.date = march(offered)
+  policy = Policy {
+    countries: copy countries,
+    concerns: [
+      Concern { name: "Long", period: date("1940-03-12..1940-03-20"), countries: ["Germany"] },
+      Concern { name: "Short", period: date("1940-03-22"), countries: ["France", "Germany"] },
+    ],
+    secondary_sources: if rng.below(2) == 0 { 1 } else { none },
+    documented_since: if rng.below(2) == 0 { date("1940-03-10") } else { none },
+  }
+
+  Case { dossier, policy, report: provenance.review(dossier, policy) }
+}
+
+fn draw_cases(seed: u64) -> List<Case> {
+  var rng = random.new(seed)
+  List.filled_by(20, _ => draw_case(edit rng))
+}
+
+fn Case.records(self) -> List<Record> { @report.ownership + @report.custody + @report.whereabouts }
+
+fn Case.has_conflict_between(self, a: Account, b: Account) -> Bool {
+  @report.findings.any(each => {
+    listed = each.gap.records.map(record => record.account)
+    each.gap.kind == :conflict and listed.has(a) and listed.has(b)
+  })
+}
+
+// The rest of these helpers are a model that counts days of the month.
+fn days_of(when: Approximate) -> List<Int> {
+  days =
+    List.filled_by(offered, at => at + 1).filter(day => when.span(0).has(march(day).day_number()))
+  if days.has(made) { days.filter(day => day >= made) } else { days }
+}
+
+fn earliest(when: Approximate) -> Int { days_of(when).min() else panic("it's in the month") }
+
+fn latest(when: Approximate) -> Int { days_of(when).max() else panic("it's in the month") }
+
+fn puts_in(account: Account, country: Name) -> Bool {
+  account.country == country or account.destination == country
+}
+
+fn could_be_on(account: Account, day: Int) -> Bool {
+  earliest(account.date) <= day <= latest(account.until else account.date)
+}
+
+fn surely_covers(account: Account, day: Int) -> Bool {
+  account.until is some(until) and latest(account.date) <= day <= earliest(until)
+}
+
+// However their dates are read, `other` neither ends by the day that the stay begins, nor begins
+// from the day that it ends.
+fn contradicts(other: Account, stayed: Account) -> Bool {
+  until = stayed.until else return false
+  (start, end) = (latest(stayed.date), earliest(until))
+  is_elsewhere = countries.any(country => stayed.country != country and puts_in(other, country))
+  if start > end or not is_elsewhere { return false }
+
+  last = other.until else other.date
+  if surely_covers(other, earliest(last)) {
+    return start < earliest(last) and latest(other.date) < end
+  }
+
+  start < earliest(other.date) and latest(last) < end
+}
+
+test "a stay that any account contradicts is disputed, and the conflict lists them all" (
+  seed: u64,
+) {
+  for drawn in draw_cases(seed) {
+    for record in drawn.report.whereabouts {
+      for other in drawn.records().filter(each => contradicts(each.account, record.account)) {
+        expect record.standing == :disputed
+        expect drawn.has_conflict_between(record.account, other.account)
+      }
+    }
+
+    for finding in drawn.report.findings {
+      if not finding.gap.problem.starts_with("The work is put in another country") { continue }
+      listed = finding.gap.records
+      expect listed[1..].all(other => contradicts(other.account, listed[0].account))
+    }
+  }
+}
+
+fn Case.could_be_in(self, places: [Name], day: Int) -> Bool {
+  records = @records()
+  is_elsewhere =
+    records.any(each => each.standing == :documented and surely_covers(each.account, day))
+  not is_elsewhere or records.any(each => {
+    places.any(country => puts_in(each.account, country)) and could_be_on(each.account, day)
+  })
+}
+
+test "a gap names a concern unless stays, and no other account, have the work elsewhere" (
+  seed: u64,
+) {
+  for drawn in draw_cases(seed) {
+    for concern in drawn.policy.concerns {
+      places = concern.countries else panic("each of these has countries")
+      open = days_of(concern.period).filter(day => drawn.could_be_in(places, day))
+      for finding in drawn.report.findings {
+        could_overlap = open.any(day => finding.gap.span.has(march(day).day_number()))
+        expect finding.concerns.has(concern.name) == could_overlap
+      }
+    }
+  }
+}
+
+fn are_at_odds(a: Account, b: Account) -> Bool {
+  facts = [
+    (a.from, b.from),
+    (a.to, b.to),
+    (a.via, b.via),
+    (a.party, b.party),
+    (a.country, b.country),
+    (a.destination, b.destination),
+  ]
+  times = [(a.date, b.date), (a.until else a.date, b.until else b.date)]
+  a.kind != b.kind
+    or facts.any(((x, y)) => x is not none and y is not none and x != y)
+    or times.any(((x, y)) => latest(x) < earliest(y) or latest(y) < earliest(x))
+}
+
+test "the accounts of an event are said to differ just if two of them do" (seed: u64) {
+  for drawn in draw_cases(seed) {
+    for event, told in drawn.records().group_by(record => Text(record.account.event)) {
+      differ = told.any(a => told.any(b => are_at_odds(a.account, b.account)))
+      expect differ == drawn.report.findings.any(
+        each => each.gap.problem.starts_with("Accounts of \"{event}\" differ")
+      )
+      if differ { expect told.all(record => record.standing == :disputed) }
+    }
+  }
+}
