@@ -6,10 +6,13 @@ import time { Date }
 import ./dates { Approximate }
 import ./dossier { Account, Dossier, form_of }
 import ./evidence { EventKind, SourceKind }
-import ./history { Record }
+import ./history { History, Record }
 import ./policy { Concern, Name, Policy }
 import ./provenance { Report }
 import ./samples { citing, crossing, date, held, one_of, painting, passed, stay }
+import ./timeline { Timeline }
+import ./trail { Step }
+import ./wording
 
 const countries: List<Name> = ["France", "Germany", "Canada"]
 const parties: List<Name> = ["artist", "ann", "bo", "dealer"]
@@ -220,4 +223,63 @@ test "the accounts of an event are said to differ just if two of them do" (seed:
       if differ { expect told.all(record => record.standing == :disputed) }
     }
   }
+}
+
+test "each part of the report is in an order that its dates allow" (seed: u64) {
+  for drawn in draw_cases(seed) {
+    for part in [drawn.report.ownership, drawn.report.custody, drawn.report.whereabouts] {
+      events =
+        part.filter(record => record.standing != :supporting and record.account.kind != :made)
+      for at, record in events {
+        expect events[..at].all(earlier => not record.extent().is_before(earlier.span))
+      }
+    }
+  }
+}
+
+fn transfers_in(steps: [Step]) -> List<Size> {
+  steps.filter(step => step.is_transfer()).map(step => step.record)
+}
+
+test "a break in custody is a gap, unless a gap in ownership is at the same time" (seed: u64) {
+  for drawn in draw_cases(seed) {
+    trails = Timeline.new(History.new(drawn.dossier, drawn.policy), drawn.policy).trails
+
+    // Transfers that join up in the owners' order leave no gap by failing to in another.
+    if transfers_in(trails.holders) != transfers_in(trails.owners) { continue }
+    for broken in trail.breaks(trails.holders) {
+      found = drawn.report.findings.filter(each => each.gap.span.overlaps(broken.span))
+      expect found.any(each => each.gap.kind is :custody | :ownership)
+    }
+  }
+}
+
+test "the text has each finding in turn, with its citations and documents, and every account" (
+  seed: u64,
+) {
+  for drawn in draw_cases(seed) {
+    report = drawn.report
+    var wanted: List<Text> = ["Recommendation: {report.recommendation.name.upper_ascii()}."]
+    for at, finding in report.findings {
+      gap = finding.gap
+      action = if finding.action == :proceed { "tolerated" } else { finding.action.name }
+      wanted += ["\n{at + 1}. {gap.kind.title}, {gap.span} ({action}", gap.problem]
+      wanted += finding.concerns + gap.records.flat_map(words_of) + gap.documents
+    }
+
+    wanted += report.cautions.flat_map(caution => [caution.record.summary] + caution.concerns)
+    wanted += drawn.records().flat_map(words_of)
+    text = wording.text(report)
+    var rest: Str = text
+    for words in wanted {
+      expect rest.contains(words)
+      rest = rest.cut_text(words).1 else panic("it's there")
+    }
+  }
+}
+
+fn words_of(record: Record) -> List<Text> {
+  standing = if record.standing == :unproved { "not proved" } else { record.standing.name }
+  heading: List<Text> = [record.summary, record.account.event, standing]
+  heading + record.sources.map(source => source.citation)
 }

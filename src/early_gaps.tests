@@ -124,3 +124,9 @@ test "an owner who's first known from a restitution could have lent the work bef
   ]
   expect outline(report_of("ann", accounts)).has("escalate custody 1929-01-01 to 2026-11-02")
 }
+
+// The holders' trail puts the undated sale first, as its buyer already has the work.
+test "a buy-back that joins up for the owners leaves no gap in custody" {
+  accounts = [owned("bo", "1660"), sale("bo", "ann", "1670"), sale("ann", "artist", "unknown")]
+  expect outline(report_of("artist", accounts)) == ["proceed ownership 1650-01-01 to 1660-12-31"]
+}
