@@ -6,7 +6,11 @@ import ./trail { Step }
 // at `here`. If there's a choice, it's one that could be as early as `deadline`.
 pub fn due_before(chosen: Size, remaining: [Step], here: Text?, deadline: Int) -> Size? {
   require chosen < remaining.size
-  claim if result is some(at) { at < remaining.size }
+  claim if result is some(at) {
+    at < remaining.size
+      and remaining[chosen].is_transfer()
+      and not remaining[chosen].span.is_before(remaining[at].span)
+  }
 
   transfer = remaining[chosen]
   :transfers(seller) = transfer.effect else return none

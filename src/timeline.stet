@@ -10,6 +10,7 @@ import ./one_order { Opening }
 import ./policy { Policy }
 import ./precedence { Link }
 import ./tracks { Trails, is_about_ownership }
+import ./trail { is_reordering, keeps_to_dates }
 
 // `gaps` has those in the trails, and the conflicts between them.
 pub data Timeline { history: History, trails: Trails, gaps: List<Gap> }
@@ -18,6 +19,7 @@ pub data Timeline { history: History, trails: Trails, gaps: List<Gap> }
 pub fn Timeline.new(entered: History, policy: Policy) -> Timeline {
   claim only_loses_standing(result.history.records, entered.records)
   claim every step in result.trails.owners { is_about_ownership(step, result.history) }
+  claim every subject: Subject { keeps_to_dates(result.trails.of(subject)) }
 
   var history = copy entered, found = List<Clash>()
   loop {
@@ -41,6 +43,8 @@ fn compare(history: History, trails: Trails, known: [Clash], policy: Policy) -> 
   claim if result is :settled(shown, _) {
     every subject: Subject { is_permutation(shown.of(subject), trails.of(subject)) }
   }
+
+  claim if result is :settled(shown, _) { shown == trails or is_rearrangement(shown, trails) }
 
   documented = events.in_trails(history, trails, at => history.is_documented(at))
   var links = precedence.links(documented, trails)
@@ -79,9 +83,17 @@ fn gaps_in(history: History, trails: Trails) -> List<Gap> {
   Subject.all.flat_map(subject => gaps.in_trail(history, subject, trails.of(subject)))
 }
 
+spec fn is_rearrangement(shown: Trails, trails: Trails) -> Bool {
+  every subject: Subject {
+    is_reordering(shown.of(subject), trails.of(subject)) and keeps_to_dates(shown.of(subject))
+  }
+}
+
 // Arranging a trail one step at a time can leave gaps in a complete history. This returns the
 // trails in an order that has none, if every move is documented and the search finds one.
 fn rearranged(history: History, trails: Trails) -> Trails? {
+  claim if result is some(joined) { is_rearrangement(joined, trails) }
+
   if Subject.all.any(
     subject => trails.of(subject).any(step => step.moves() and not step.is_proved)
   ) {
@@ -97,15 +109,14 @@ fn rearranged(history: History, trails: Trails) -> Trails? {
   if all.sum(event => event.parts.size) < between_ends { return none }
   :found(order) = one_order.search(all, precedence.links(all, trails), trails, []) else return none
 
-  // The making comes before all of these, and the offer after.
   var turns = Map<(Size, Span), Int>()
   for turn, at in order {
     for part in all[at].parts { turns[(part.step.record, part.step.span)] = turn }
   }
 
-  trails.sorted_by(
-    step => turns.get((step.record, step.span)) else if step.record == 0 { -1 } else { order.size }
-  )
+  // The search isn't proved, so its order is only shown if the dates are seen to allow it.
+  joined = trails.sorted_by(step => turns[(step.record, step.span)])
+  if Subject.all.all(subject => trail.is_in_date_order(joined.of(subject))) { joined } else { none }
 }
 
 // Returns where the report already allows for missing steps.

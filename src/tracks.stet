@@ -4,7 +4,7 @@ import ./dates { Span }
 import ./dossier { Account, form_of }
 import ./evidence { Subject }
 import ./history { History, Record }
-import ./trail { Effect, Step }
+import ./trail { Effect, Step, is_reordering, keeps_to_dates }
 
 // Each trail's steps are in order from the making to the offer.
 pub data Trails { owners: List<Step>, holders: List<Step>, countries: List<Step> }
@@ -17,20 +17,32 @@ pub fn Trails.of(self, subject: Subject) -> [Step] {
   }
 }
 
+// Leaves the making and the offer where they are.
 pub fn Trails.sorted_by(self, turn: pure fn(Step) -> Int) -> Trails {
+  claim every subject: Subject { is_reordering(result.of(subject), @of(subject)) }
   claim every subject: Subject { is_permutation(result.of(subject), @of(subject)) }
 
   Trails {
-    owners: @owners.sorted_by(turn),
-    holders: @holders.sorted_by(turn),
-    countries: @countries.sorted_by(turn),
+    owners: sorted_between_ends(@owners, turn),
+    holders: sorted_between_ends(@holders, turn),
+    countries: sorted_between_ends(@countries, turn),
   }
+}
+
+fn sorted_between_ends(steps: [Step], turn: pure fn(Step) -> Int) -> List<Step> {
+  require steps.size >= 2
+  claim is_reordering(result, steps)
+  claim is_permutation(result, steps)
+
+  end = steps.size - 1
+  [steps[0]] + steps[1..end].sorted_by(turn) + [steps[end]]
 }
 
 pub fn follow(history: History) -> Trails {
   // Ownership is traced without loans, consignments and sightings, so they can neither close nor
   // narrow a gap in it.
   claim every step in result.owners { is_about_ownership(step, history) }
+  claim every subject: Subject { keeps_to_dates(result.of(subject)) }
 
   owners = trail.arrange(steps_of(history, :ownership))
   holders = follow_holders(history, owners)
@@ -60,6 +72,8 @@ fn steps_of(history: History, subject: Subject) -> List<Step> {
 // Where an account of who owned the work ends a gap in ownership, that owner is taken to have had
 // it by then, as a buyer is. But such an account never takes it from a custodian.
 fn follow_holders(history: History, owners: [Step]) -> List<Step> {
+  claim keeps_to_dates(result)
+
   var steps = steps_of(history, :custody), gap_starts = Map<Size, DayNumber>()
   for gap in trail.breaks(owners) {
     end = owners[gap.before]
@@ -80,6 +94,9 @@ fn follow_holders(history: History, owners: [Step]) -> List<Step> {
 // Unlike a buyer, such an owner may have had the work since their gap began. So their account
 // doesn't narrow the date of a step that's put after it.
 fn backdated(take holders: List<Step>, gap_starts: Map<Size, DayNumber>) -> List<Step> {
+  claim result.size == old holders.size
+  claim every at, step in old holders { is_backdated(result[at], step) }
+
   var earliest = dates.last_day
   for edit step in reverse holders {
     earliest = min(earliest, step.span.first)
@@ -89,6 +106,12 @@ fn backdated(take holders: List<Step>, gap_starts: Map<Size, DayNumber>) -> List
   }
 
   holders
+}
+
+spec fn is_backdated(step: Step, was: Step) -> Bool {
+  step == Step { ..was, span: step.span }
+    and step.span.first <= was.span.first
+    and step.span.last == was.span.last
 }
 
 // Returns the accounts of who owned the work that come while the trail has it with a custodian.

@@ -47,18 +47,59 @@ pub data Break {
   has_too_many_orders: Bool = false,  // They couldn't all be tried, so it spans the whole trail.
 }
 
+// Between the making and the offer, no step comes before one that's certainly earlier.
+pub spec fn keeps_to_dates(trail: [Step]) -> Bool {
+  every later in 1..trail.size - 1 {
+    every earlier in 1..later { trail[earlier].span.first <= trail[later].span.last }
+  }
+}
+
+pub fn is_in_date_order(trail: [Step]) -> Bool {
+  claim result == keeps_to_dates(trail)
+
+  var since = dates.first_day
+  for at in 1..trail.size - 1 {
+    invariant every earlier in 1..at { trail[earlier].span.first <= since }
+    invariant since == dates.first_day
+      or any earlier in 1..at { trail[earlier].span.first == since }
+    invariant every later in 1..at {
+      every earlier in 1..later { trail[earlier].span.first <= trail[later].span.last }
+    }
+
+    if trail[at].span.last < since { return false }
+    since = max(since, trail[at].span.first)
+  }
+
+  true
+}
+
+// The two have the same steps, and begin and end with the same ones.
+pub spec fn is_reordering(trail: [Step], steps: [Step]) -> Bool {
+  trail.size == steps.size
+    and trail.size >= 2
+    and trail[0] == steps[0]
+    and trail[trail.size - 1] == steps[steps.size - 1]
+    and (every step in steps { trail.has(step) })
+    and every step in trail { steps.has(step) }
+}
+
 // Orders all the steps but the first and the last, which stay where they are. No step is put before
 // one that's certainly earlier, and within that limit each follows on from the last if it can.
 pub fn arrange(steps: [Step]) -> List<Step> {
   require steps.size >= 2
-  claim result.size == steps.size
-  claim result[0] == steps[0] and result[result.size - 1] == steps[steps.size - 1]
-  claim every step in steps { result.has(step) }
-  claim every step in result { steps.has(step) }
+  claim is_reordering(result, steps)
+  claim keeps_to_dates(result)
 
   var trail: List<Step> = [steps[0]], remaining = copy steps[1..steps.size - 1]
   while not remaining.is_empty() {
     invariant every at in 0..steps.size - 1 { trail.has(steps[at]) or remaining.has(steps[at]) }
+    invariant every later in 1..trail.size {
+      every earlier in 1..later { trail[earlier].span.first <= trail[later].span.last }
+    }
+
+    invariant every step in remaining {
+      every at in 1..trail.size { trail[at].span.first <= step.span.last }
+    }
 
     owner = (trail.last_where(step => step.is_transfer()) else trail[0]).to
     trail.push(remaining.remove(choose_next(remaining, trail[trail.size - 1].to, owner)))
@@ -80,9 +121,19 @@ type Fit =
 fn choose_next(remaining: [Step], here: Text?, owner: Text?) -> Size {
   require not remaining.is_empty()
   claim result < remaining.size
+  claim every step in remaining { remaining[result].span.first <= step.span.last }
 
   var deadline = dates.last_day
-  for step in remaining { deadline = min(deadline, step.span.last) }
+  for at, step in remaining {
+    invariant every done in 0..at { deadline <= remaining[done].span.last }
+    invariant deadline == dates.last_day
+      or any done in 0..at { deadline == remaining[done].span.last }
+
+    deadline = min(deadline, step.span.last)
+  }
+
+  prove remaining[0].span.last <= dates.last_day
+  prove any step in remaining { step.span.last == deadline }
 
   best = best_fit(remaining, here, owner, step => step.span.first <= deadline)
   next = handovers.due_before(best, remaining, here, deadline) else best
@@ -96,8 +147,14 @@ fn choose_next(remaining: [Step], here: Text?, owner: Text?) -> Size {
   handovers.due_before(other, remaining, here, deadline) else other
 }
 
-fn best_fit(remaining: [Step], here: Text?, owner: Text?, could_be_next: fn(Step) -> Bool) -> Size {
+fn best_fit(
+  remaining: [Step],
+  here: Text?,
+  owner: Text?,
+  could_be_next: pure fn(Step) -> Bool,
+) -> Size {
   claim result < remaining.size
+  claim if remaining.any(could_be_next) { could_be_next(remaining[result]) }
 
   // What the steps that could come next say about each stop.
   var reached = Set<Str>(), visited = Set<Str>(), leads_here = Set<Str>()
