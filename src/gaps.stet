@@ -3,7 +3,7 @@ import json { Json }
 import ./dates { Span }
 import ./evidence { EventKind, Subject }
 import ./history { History, Record }
-import ./trail { Break, Step }
+import ./trail { Break, Step, is_carried, takes_in, takes_in_its_steps }
 import ./widening
 
 // Among gaps that call for the same action, these are ranked in this order.
@@ -29,35 +29,103 @@ pub Gap is Json
 
 pub const too_many_orders = "There were too many orders of the accounts to try, so the gap runs from the making to the offer. Closer dates would narrow it."
 
+pub spec fn lists(gap: Gap, step: Step, records: [Record]) -> Bool {
+  records.get(step.record) is some(record) and gap.records.has(record)
+}
+
+pub spec fn is_about(gap: Gap, subject: Subject) -> Bool {
+  (subject, gap.kind) is (:ownership, :ownership) | (:custody, :custody) | (:whereabouts, :border)
+}
+
+// The gap lists the accounts on both sides of a point in a trail, and has all of that point's days.
+pub spec fn reports(gap: Gap, subject: Subject, steps: [Step], at: Int, records: [Record]) -> Bool {
+  1 <= at < steps.size
+    and is_about(gap, subject)
+    and lists(gap, steps[at - 1], records)
+    and lists(gap, steps[at], records)
+    and takes_in(gap.span, steps, at)
+}
+
+// The work is with an owner before this point and after it, so it's for the owners' trail to judge.
+pub spec fn is_between_owners(steps: [Step], at: Int, records: [Record]) -> Bool {
+  1 <= at < steps.size
+    and is_of_ownership(steps[at - 1], records)
+    and is_of_ownership(steps[at], records)
+}
+
+spec fn is_of_ownership(step: Step, records: [Record]) -> Bool {
+  records.get(step.record) is some(record) and record.account.kind.subject == :ownership
+}
+
+// There's a gap for each step that doesn't follow on from the last, or moves the work without
+// proof.
+pub spec fn cover_every_break(
+  found: [Gap],
+  subject: Subject,
+  steps: [Step],
+  records: [Record],
+) -> Bool {
+  every at in 1..steps.size {
+    is_carried(steps, at)
+      or (subject == :custody and is_between_owners(steps, at, records))
+      or any gap in found { reports(gap, subject, steps, at, records) }
+  }
+}
+
 // Returns the gaps in a subject's trail, which comes from `tracks.follow`.
 pub fn in_trail(history: History, subject: Subject, steps: [Step]) -> List<Gap> {
-  var reported = List<Break>(), repeats = List<Break>()
-  for each in trail.breaks(steps) {
-    // With no custody record in it, this would only repeat a gap in ownership.
-    is_repeat = subject == :custody and steps[each.after..each.before + 1].all(step => {
-      history.records[step.record].account.kind.subject == :ownership
-    })
+  claim cover_every_break(result, subject, steps, history.records)
 
-    if is_repeat { repeats.push(each) } else { reported.push(each) }
+  all = trail.breaks(steps)
+  repeats = all.filter(each => is_repeat(history, subject, steps, each))
+  reported = all.filter(each => not is_repeat(history, subject, steps, each))
+  widened = widening.widen(reported, repeats, steps)
+  prove every each in reported { takes_in_its_steps(each, steps) }
+  prove every at in 0..widened.size { takes_in_its_steps(widened[at], steps) } by {
+    prove takes_in_its_steps(reported[at], steps)
   }
 
-  var found = List<Gap>()
-  for each in widening.widen(reported, repeats, steps) {
-    stretch = steps[each.after..each.before + 1]
-    var records = stretch.map(step => history.records[step.record])
-    records.dedup()  // A stay has two steps.
-    var problem = describe(history, subject, stretch)
-    if each.has_too_many_orders { problem += " {too_many_orders}" }
-    found.push(Gap {
-      kind: kind_of(subject),
-      span: each.span,
-      problem,
-      records,
-      documents: wanted_documents(history, subject, stretch),
-    })
+  prove every at in 1..steps.size {
+    is_carried(steps, at)
+      or (subject == :custody and is_between_owners(steps, at, history.records))
+      or any each in widened { each.after < at <= each.before }
   }
 
-  found
+  widened.map(each => gap_for(history, subject, steps, each))
+}
+
+// With no custody record in it, a break in custody would only repeat a gap in ownership.
+fn is_repeat(history: History, subject: Subject, steps: [Step], each: Break) -> Bool {
+  claim if result {
+    subject == :custody and every at in each.after + 1..each.before + 1 {
+      is_between_owners(steps, at, history.records)
+    }
+  }
+
+  subject == :custody and steps[each.after..each.before + 1].all(step => {
+    history.records[step.record].account.kind.subject == :ownership
+  })
+}
+
+fn gap_for(history: History, subject: Subject, steps: [Step], each: Break) -> Gap {
+  claim if takes_in_its_steps(each, steps) {
+    every at in each.after + 1..each.before + 1 {
+      reports(result, subject, steps, at, history.records)
+    }
+  }
+
+  stretch = steps[each.after..each.before + 1]
+  var records = stretch.map(step => history.records[step.record])
+  records.dedup()  // A stay has two steps.
+  var problem = describe(history, subject, stretch)
+  if each.has_too_many_orders { problem += " {too_many_orders}" }
+  Gap {
+    kind: kind_of(subject),
+    span: each.span,
+    problem,
+    records,
+    documents: wanted_documents(history, subject, stretch),
+  }
 }
 
 pub fn seizures(history: History) -> List<Gap> {

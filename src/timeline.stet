@@ -4,7 +4,7 @@ import ./conflicts
 import ./dates { Span }
 import ./events { Event }
 import ./evidence { Subject }
-import ./gaps { Gap }
+import ./gaps { Gap, cover_every_break }
 import ./history { History, only_loses_standing }
 import ./one_order { Opening }
 import ./policy { Policy }
@@ -15,11 +15,18 @@ import ./trail { is_reordering, keeps_to_dates }
 // `gaps` has those in the trails, and the conflicts between them.
 pub data Timeline { history: History, trails: Trails, gaps: List<Gap> }
 
+pub spec fn cover_every_trail(found: [Gap], trails: Trails, history: History) -> Bool {
+  every subject: Subject {
+    cover_every_break(found, subject, trails.of(subject), history.records)
+  }
+}
+
 // Disputes each account that the trails need at different times, and follows them without it.
 pub fn Timeline.new(entered: History, policy: Policy) -> Timeline {
   claim only_loses_standing(result.history.records, entered.records)
   claim every step in result.trails.owners { is_about_ownership(step, result.history) }
   claim every subject: Subject { keeps_to_dates(result.trails.of(subject)) }
+  claim cover_every_trail(result.gaps, result.trails, result.history)
 
   var history = copy entered, found = List<Clash>()
   loop {
@@ -45,6 +52,7 @@ fn compare(history: History, trails: Trails, known: [Clash], policy: Policy) -> 
   }
 
   claim if result is :settled(shown, _) { shown == trails or is_rearrangement(shown, trails) }
+  claim if result is :settled(shown, found) { cover_every_trail(found, shown, history) }
 
   documented = events.in_trails(history, trails, at => history.is_documented(at))
   var links = precedence.links(documented, trails)
@@ -80,6 +88,8 @@ fn compare(history: History, trails: Trails, known: [Clash], policy: Policy) -> 
 }
 
 fn gaps_in(history: History, trails: Trails) -> List<Gap> {
+  claim cover_every_trail(result, trails, history)
+
   Subject.all.flat_map(subject => gaps.in_trail(history, subject, trails.of(subject)))
 }
 

@@ -222,10 +222,44 @@ fn awaits_another(step: Step, reached: Set<Str>, visited: Set<Str>) -> Bool {
 
 // A step starts where the one before it ended, and is proved if it moves the work. The last step
 // is the offer, which needs no proof.
-spec fn is_carried(trail: [Step], at: Int) -> Bool {
+pub spec fn is_carried(trail: [Step], at: Int) -> Bool {
   1 <= at < trail.size
     and trail[at].starts_from(trail[at - 1].to)
     and (trail[at].is_proved or trail[at].stays_at(trail[at].to) or at == trail.size - 1)
+}
+
+// The making and the offer are taken as given, and any other step's date counts if it's proved.
+spec fn has_a_sure_date(trail: [Step], at: Int) -> Bool {
+  0 <= at < trail.size and (at == 0 or at == trail.size - 1 or trail[at].is_proved)
+}
+
+// The steps before `at` could all have happened by that day.
+spec fn could_be_over(trail: [Step], at: Int, day: Int) -> Bool {
+  every earlier in 0..at {
+    not has_a_sure_date(trail, earlier) or trail[earlier].span.first <= day
+  }
+}
+
+// The steps from `at` on could all have happened on or after that day.
+spec fn could_be_to_come(trail: [Step], at: Int, day: Int) -> Bool {
+  every later in at..trail.size {
+    not has_a_sure_date(trail, later) or day <= trail[later].span.last
+  }
+}
+
+// `span` has each day on which the step at `at`, or one that's missing just before it, could have
+// happened.
+pub spec fn takes_in(span: Span, trail: [Step], at: Int) -> Bool {
+  every day: Int {
+    if could_be_over(trail, at, day) and could_be_to_come(trail, at, day) {
+      span.first <= day <= span.last
+    }
+  }
+}
+
+pub spec fn takes_in_its_steps(each: Break, trail: [Step]) -> Bool {
+  each.after < each.before < trail.size
+    and every at in each.after + 1..each.before + 1 { takes_in(each.span, trail, at) }
 }
 
 // Returns the breaks in an arranged trail.
@@ -235,11 +269,15 @@ pub fn breaks(trail: [Step]) -> List<Break> {
     is_carried(trail, at) or any each in result { each.after < at <= each.before }
   }
 
+  claim every each in result { takes_in_its_steps(each, trail) }
+
   spans = narrowed_spans(trail)
   has_loop = comes_back(trail)
   var found = List<Break>(), after: Size = 0
   for at in 1..trail.size {
     invariant after < at and (at < trail.size or after == at - 1)
+    invariant has_a_sure_date(trail, after)
+    invariant every each in found { takes_in_its_steps(each, trail) }
     invariant every done in 1..after + 1 {
       is_carried(trail, done) or any each in found { each.after < done <= each.before }
     }
@@ -295,9 +333,15 @@ fn is_unbroken(stretch: [Step]) -> Bool {
 // can't be before the first, which narrows a vague date.
 fn narrowed_spans(trail: [Step]) -> List<Span> {
   require trail.size >= 2
+  claim lose_no_possible_day(result, trail)
 
   var joined = List<(Size, Size)>(), after: Size = 0
   for at in 1..trail.size {
+    invariant after < at and has_a_sure_date(trail, after)
+    invariant every pair in joined {
+      pair.0 < pair.1 and has_a_sure_date(trail, pair.0) and has_a_sure_date(trail, pair.1)
+    }
+
     if not is_anchor(trail, at) { continue }
     if is_unbroken(trail[after..at + 1]) { joined.push((after, at)) }
     after = at
@@ -307,20 +351,39 @@ fn narrowed_spans(trail: [Step]) -> List<Span> {
   var spans = trail.map(step => step.span)
   for step in trail { spans[0].first = min(spans[0].first, step.span.first) }
   for (earlier, later) in joined {
+    invariant lose_no_possible_day(spans, trail)
+
     spans[later].first = max(spans[later].first, spans[earlier].first)
   }
 
   for (earlier, later) in reverse joined {
+    invariant lose_no_possible_day(spans, trail)
+
     spans[earlier].last = min(spans[earlier].last, spans[later].last)
   }
 
   spans
 }
 
+spec fn lose_no_possible_day(spans: [Span], trail: [Step]) -> Bool {
+  spans.size == trail.size and every at in 0..trail.size {
+    if has_a_sure_date(trail, at) {
+      (any earlier in 0..at + 1 {
+        has_a_sure_date(trail, earlier) and spans[at].first <= trail[earlier].span.first
+      })
+        and any later in at..trail.size {
+          has_a_sure_date(trail, later) and trail[later].span.last <= spans[at].last
+        }
+    }
+  }
+}
+
 // An unproved step's date never narrows a break, but it can widen one. Unless the steps lead all
 // the way from one end to the other, on a trail that has just one place for them, nothing ties them
 // to this stretch. The break then takes in all the days on which they could have happened.
 fn widened(between: Span, stretch: [Step], has_loop: Bool) -> Span {
+  claim result.first <= between.first and between.last <= result.last
+
   start = stretch[0]
   end = stretch[stretch.size - 1]
   is_linked = every at in 1..stretch.size { stretch[at].starts_from(stretch[at - 1].to) }
