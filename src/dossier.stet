@@ -91,12 +91,83 @@ fn Account.has(self, field: Field) -> Bool {
   }
 }
 
+// Every name is declared once, every source has a citation, and each account fits its kind.
+pub spec fn is_well_formed(dossier: Dossier, policy: Policy) -> Bool {
+  (every concern in policy.concerns {
+    if concern.countries is some(named) {
+      every country in named { is_country(country, policy) }
+    }
+  })
+    and has_no_repeats(dossier.parties.map(party => party.id))
+    and has_no_repeats(dossier.sources.map(source => source.id))
+    and (every source in dossier.sources { not source.citation.is_blank() })
+    and is_party(dossier.artwork.artist, dossier)
+    and is_party(dossier.offer.seller, dossier)
+    and is_party(dossier.offer.via, dossier)
+    and is_country(dossier.artwork.country, policy)
+    and is_country(dossier.offer.country, policy)
+    and every account in dossier.accounts {
+      fits_its_kind(account) and uses_declared_names(account, dossier, policy)
+    }
+}
+
+spec fn has_no_repeats(ids: [Text]) -> Bool {
+  every later in 0..ids.size {
+    every earlier in 0..later { ids[earlier] != ids[later] }
+  }
+}
+
+spec fn is_party(id: Text?, dossier: Dossier) -> Bool {
+  id is none or any party in dossier.parties { id == party.id }
+}
+
+spec fn is_country(name: Text?, policy: Policy) -> Bool {
+  name is none or any country in policy.countries { name == country }
+}
+
+spec fn uses_declared_names(account: Account, dossier: Dossier, policy: Policy) -> Bool {
+  is_party(account.from, dossier)
+    and is_party(account.to, dossier)
+    and is_party(account.via, dossier)
+    and is_party(account.party, dossier)
+    and is_country(account.country, policy)
+    and is_country(account.destination, policy)
+    and every id in account.sources {
+      any source in dossier.sources { source.id == id }
+    }
+}
+
+pub spec fn fits_its_kind(account: Account) -> Bool {
+  kind = account.kind
+  is_transfer = kind is :sale | :gift | :inheritance | :restitution | :seizure
+  is_handover = kind is :loan | :consignment | :deposit | :returned
+  kind is not :made | :offered
+    and account.event != making_event
+    and account.event != offer_event
+    and (is_transfer or is_handover or (account.from is none and account.to is none))
+    and (is_transfer or account.via is none)
+    and (account.party is not none) == (kind is :owned | :held)
+    and (account.destination is not none) == (kind == :crossing)
+    and (account.until is not none) == (kind == :stay)
+    and (account.country is not none or kind != :stay)
+    and (account.to is none or account.to != account.from)
+    and (account.destination is none or account.destination != account.country)
+}
+
 // Names that have been declared, and what to call their list in a message.
 type Declared { names: Set<Text>, list: Text }
 
 fn Declared.unique(ids: [Text], list: Str) -> Declared {
+  claim succeeds == has_no_repeats(ids)
+  claim if succeeds {
+    every id: Text { result.names.has(id) == ids.has(id) }
+  }
+
   var names = Set<Text>()
   for at, id in ids {
+    invariant has_no_repeats(ids[..at])
+    invariant every name: Text { names.has(name) == ids[..at].has(name) }
+
     if names.has(id) {
       fail Invalid { field: "{list}[{at}].id", problem: "\"{id}\" is used twice" }
     }
@@ -115,6 +186,8 @@ fn Declared.check(self, field: Str, name: Str?) {
 
 // Fails on the first name that wasn't declared, or field that doesn't fit its account.
 pub fn Dossier.check(self, policy: Policy) fails Invalid {
+  claim succeeds == is_well_formed(self, policy)
+
   countries = Declared { names: Set.of(policy.countries), list: "the policy's countries" }
   for at, concern in policy.concerns {
     named = concern.countries else continue
@@ -135,6 +208,10 @@ pub fn Dossier.check(self, policy: Policy) fails Invalid {
   parties.check("offer.via", @offer.via)
   countries.check("offer.country", @offer.country)
   for at, account in @accounts {
+    invariant every done in @accounts[..at] {
+      fits_its_kind(done) and uses_declared_names(done, self, policy)
+    }
+
     path = "accounts[{at}]"
     account.check_form(path)
     parties.check("{path}.from", account.from)
@@ -148,6 +225,8 @@ pub fn Dossier.check(self, policy: Policy) fails Invalid {
 }
 
 fn Account.check_form(self, path: Str) {
+  claim succeeds == fits_its_kind(self)
+
   form = form_of(@kind)
   if form == :end_of_history {
     fail Invalid { field: "{path}.kind", problem: "enter this under artwork or offer" }
