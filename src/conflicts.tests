@@ -95,3 +95,9 @@ test "an account from before the work was made is a conflict" {
   expect conflicts_in(report).map(gap => gap.problem)
     == [`"sale artist ann 1890" is dated before the work was made.`]
 }
+
+test "so is a stay that ended before then, however vague its start is" {
+  report = report_of("ann", [stay("France", each("1880", "1880..1910", "unknown"), "1890")])
+  [gap] = conflicts_in(report) else panic("one conflict")
+  expect gap.problem.ends_with("is dated before the work was made.")
+}

@@ -237,11 +237,14 @@ fn account_dates(account: Account, life: Span, circa_years: Years, path: Str) ->
   span = span_within(life, account.date, circa_years, "{path}.date")
   end = account.until else return (span, none)
   until = span_within(life, end, circa_years, "{path}.until")
-  if until.is_before(span) {
-    fail Invalid { field: "{path}.until", problem: "is before the date" }
-  }
+  if not until.is_before(span) { return (span, until) }
 
-  (span, until)
+  // It may have ended before the work was made, which is a conflict to report.
+  by_then = Span { first: dates.first_day, last: until.last }
+  start = account.date.span(circa_years).overlap(by_then)
+    else fail Invalid { field: "{path}.until", problem: "is before the date" }
+
+  (start, until)
 }
 
 // A date before the work was made is kept whole, since it's a conflict to report.
