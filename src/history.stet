@@ -4,7 +4,7 @@ import json { Json }
 import time { Date }
 import ./conflicts
 import ./dates { Approximate, Span, Years }
-import ./dossier { Account, Dossier, Invalid, making_event, offer_event }
+import ./dossier { Account, Dossier, Invalid, is_well_formed, making_event, offer_event }
 import ./evidence { Source }
 import ./policy { Policy, Presence, Whereabouts }
 
@@ -67,6 +67,38 @@ spec fn cites(account: Account, source: Source) -> Bool {
   any id in account.sources { id == source.id }
 }
 
+// Nothing is certainly after the offer, and no stay certainly ends before it begins.
+pub spec fn has_possible_dates(dossier: Dossier, policy: Policy) -> Bool {
+  offered = dossier.offer.date.day_number()
+  dossier.artwork.made.span(policy.circa_years).first <= offered
+    and every account in dossier.accounts { could_be_by(offered, account, policy.circa_years) }
+}
+
+spec fn could_be_by(day: Int, account: Account, circa_years: Years) -> Bool {
+  start = account.date.span(circa_years).first
+  end = account.until else return start <= day
+  start <= day and end.span(circa_years).first <= day and start <= end.span(circa_years).last
+}
+
+// A record has all the days that its account's dates could mean, from the making to the offer or
+// the end of its stay, and no day that they couldn't.
+pub spec fn is_dated_as_entered(record: Record, dossier: Dossier, policy: Policy) -> Bool {
+  made = dossier.artwork.made.span(policy.circa_years).first
+  offered = dossier.offer.date.day_number()
+  start = record.account.date.span(policy.circa_years)
+  end = record.account.until
+    else return record.until is none and is_cut_from(record.span, start, made, offered)
+
+  record.until is some(until)
+    and is_cut_from(until, end.span(policy.circa_years), made, offered)
+    and is_cut_from(record.span, start, made, until.last)
+}
+
+spec fn is_cut_from(span: Span, written: Span, first: Int, last: Int) -> Bool {
+  written.first <= span.first <= max(written.first, first)
+    and min(written.last, last) <= span.last <= written.last
+}
+
 // Ownership needs a source that shows more than possession. A dealer's or a borrower's needs the
 // record of a transfer.
 spec fn is_more_than_possession(account: Account, sources: [Source], dossier: Dossier) -> Bool {
@@ -91,9 +123,11 @@ spec fn deals_or_borrows(id: Str, dossier: Dossier) -> Bool {
 }
 
 pub fn History.new(dossier: Dossier, policy: Policy) -> History fails Invalid {
+  claim succeeds == (is_well_formed(dossier, policy) and has_possible_dates(dossier, policy))
   claim if succeeds {
     result.records.size == dossier.accounts.size + 2 and every at, account in dossier.accounts {
       is_faithful(result.records[at + 1], account, dossier)
+        and is_dated_as_entered(result.records[at + 1], dossier, policy)
     }
   }
 
@@ -116,6 +150,11 @@ pub fn History.new(dossier: Dossier, policy: Policy) -> History fails Invalid {
   var records = List<Record>()
   for at, account in dossier.accounts {
     invariant records.size == at
+    invariant every done in 0..at {
+      could_be_by(offered, dossier.accounts[done], policy.circa_years)
+    }
+
+    invariant every record in records { is_dated_as_entered(record, dossier, policy) }
     invariant every done in 0..at { is_faithful(records[done], dossier.accounts[done], dossier) }
     invariant every record in records { is_soundly_judged(record, dossier) }
 
