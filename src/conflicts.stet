@@ -38,13 +38,17 @@ pub spec fn tell_it_differently(a: Record, b: Record) -> Bool {
     and (x.kind != y.kind
       or (x.from is not none and y.from is not none and x.from != y.from)
       or (x.to is not none and y.to is not none and x.to != y.to)
+      or (x.via is not none and y.via is not none and x.via != y.via)
       or (x.party is not none and y.party is not none and x.party != y.party)
       or (x.country is not none and y.country is not none and x.country != y.country)
       or (x.destination is not none
         and y.destination is not none
         and x.destination != y.destination)
       or a.span.last < b.span.first
-      or b.span.last < a.span.first)
+      or b.span.last < a.span.first
+      or (a.until is some(one)
+        and b.until is some(other)
+        and (one.last < other.first or other.last < one.first)))
 }
 
 fn disagree(a: Record, b: Record) -> Bool {
@@ -72,9 +76,32 @@ fn disputed_events(records: [Record]) -> Set<Text> {
   events
 }
 
+// `other` names another country, and however their dates are read, that's after the day on which
+// the stay begins and before the day on which it ends.
+pub spec fn contradicts_stay(other: Record, stay: Record) -> Bool {
+  until = stay.until else return false
+  (begun_by, ended_from) = (stay.span.last, until.first)
+  (country, destination) = (other.account.country, other.account.destination)
+  is_elsewhere = (country is not none and country != stay.account.country)
+    or (destination is not none and destination != stay.account.country)
+  if begun_by > ended_from or not is_elsewhere { return false }
+
+  end = other.until else return begun_by < other.span.first and other.span.last < ended_from
+  if other.span.last <= end.first { return begun_by < end.first and other.span.last < ended_from }
+  begun_by < other.span.first and end.last < ended_from
+}
+
+pub spec fn is_contested(record: Record, records: [Record]) -> Bool {
+  any other in records {
+    tell_it_differently(record, other) or contradicts_stay(other, record)
+  }
+}
+
 // Says whether `other` surely puts the work in another country during a stay. The stay's first and
 // last days don't count, as the work may have travelled on them.
 fn interrupts(stay: Record, other: Record) -> Bool {
+  claim result == contradicts_stay(other, stay)
+
   throughout = stay.throughout() else return false
   if other.countries().all(country => stay.account.country == country) { return false }
   if other.throughout() is some(days) {
@@ -93,6 +120,18 @@ pub fn settle(records: [Record]) -> List<Record> {
       and (result[at].standing == record.standing or not result[at].standing.is_relied_on)
   }
 
+  claim every at, record in records {
+    if is_contested(record, records) { result[at].standing == :disputed }
+  }
+
+  claim every at, record in records {
+    if result[at].standing == :supporting and record.standing != :supporting {
+      any lead in records {
+        lead.standing == :documented and lead.account.event == record.account.event
+      }
+    }
+  }
+
   disputed = disputed_events(records)
   weighed = records.map(record => {
     is_disputed =
@@ -102,19 +141,23 @@ pub fn settle(records: [Record]) -> List<Record> {
 
   var leads = Map<Text, Int>()
   for at, record in weighed {
+    invariant every event, position in leads {
+      0 <= position < at
+        and records[position].standing == :documented
+        and records[position].account.event == event
+    }
+
     if record.standing != :documented { continue }
     edit lead = leads.get_or_insert(record.account.event, at)
     if vagueness(record) < vagueness(weighed[lead]) { lead = at }
   }
 
-  var settled = List<Record>()
-  for at, record in weighed {
+  List.filled_by(weighed.size, at => {
+    record = weighed[at]
     is_supporting =
       record.standing != :disputed and leads.get(record.account.event) is some(lead) and lead != at
-    settled.push(if is_supporting { Record { ..record, standing: :supporting } } else { record })
-  }
-
-  settled
+    if is_supporting { Record { ..record, standing: :supporting } } else { record }
+  })
 }
 
 fn vagueness(record: Record) -> (Int, Int) {
@@ -125,8 +168,13 @@ fn vagueness(record: Record) -> (Int, Int) {
   )
 }
 
+// The gap is a conflict that lists both, and has all the days of `b`, which contradicts `a`.
 pub spec fn sets_side_by_side(gap: Gap, a: Record, b: Record) -> Bool {
-  gap.kind == :conflict and gap.records.has(a) and gap.records.has(b)
+  gap.kind == :conflict and gap.records.has(a) and gap.records.has(b) and has_days_of(gap.span, b)
+}
+
+spec fn has_days_of(span: Span, record: Record) -> Bool {
+  span.first <= record.span.first and (record.until else record.span).last <= span.last
 }
 
 pub fn between_accounts(records: [Record]) -> List<Gap> {
@@ -149,12 +197,26 @@ pub fn between_accounts(records: [Record]) -> List<Gap> {
 }
 
 pub fn with_stays(records: [Record]) -> List<Gap> {
-  records.filter_map(stay => {
-    others = records.filter(other => interrupts(stay, other))
-    if others.is_empty() { return none }
-    problem = "The work is put in another country during \"{stay.account.event}\"."
-    Gap { ..conflict(problem, [stay] + others), span: extent_of(others) }
-  })
+  claim every stay in records {
+    every other in records {
+      if contradicts_stay(other, stay) {
+        any gap in result { sets_side_by_side(gap, stay, other) }
+      }
+    }
+  }
+
+  interrupted = records.filter(stay => records.any(other => interrupts(stay, other)))
+  interrupted.map(stay => with_stay(stay, records))
+}
+
+fn with_stay(stay: Record, records: [Record]) -> Gap {
+  claim every other in records {
+    if contradicts_stay(other, stay) { sets_side_by_side(result, stay, other) }
+  }
+
+  others = records.filter(other => interrupts(stay, other))
+  problem = "The work is put in another country during \"{stay.account.event}\"."
+  Gap { ..conflict(problem, [stay] + others), span: extent_of(others) }
 }
 
 pub fn with_the_making(history: History) -> List<Gap> {
@@ -226,6 +288,9 @@ pub fn without_one_order(history: History, is_certain: Bool) -> Gap {
 }
 
 fn conflict(problem: Str, take records: List<Record>) -> Gap {
+  claim result.kind == :conflict and result.records == old records
+  claim every record in result.records { has_days_of(result.span, record) }
+
   var documents: List<Text> = [
     "The originals of the sources cited, to check each account against them",
   ]
@@ -237,6 +302,8 @@ fn conflict(problem: Str, take records: List<Record>) -> Gap {
 }
 
 fn extent_of(records: [Record]) -> Span {
+  claim every record in records { has_days_of(result, record) }
+
   var span = records[0].extent()
   for record in records { span = span.joined(record.extent()) }
   span

@@ -6,7 +6,7 @@ import ./conflicts
 import ./dates { Approximate, Span, Years }
 import ./dossier { Account, Dossier, Invalid, is_well_formed, making_event, offer_event }
 import ./evidence { Source }
-import ./policy { Policy, Presence, Whereabouts }
+import ./policy { Concern, Policy, Presence, Whereabouts, could_be_there }
 
 pub table Standing | is_relied_on: Bool {
   given            | true  // The making or the offer.
@@ -48,6 +48,10 @@ pub fn Record.throughout(self) -> Span? {
 }
 
 pub fn Record.countries(self) -> List<Text> {
+  claim every name: Text {
+    result.has(name) == (@account.country == name or @account.destination == name)
+  }
+
   var countries = List<Text>()
   if @account.country is some(country) { countries.push(country) }
   if @account.destination is some(country) { countries.push(country) }
@@ -122,6 +126,12 @@ spec fn deals_or_borrows(id: Str, dossier: Dossier) -> Bool {
     }
 }
 
+pub spec fn contested_are_disputed(records: [Record]) -> Bool {
+  every record in records {
+    record.standing == :disputed or not conflicts.is_contested(record, records)
+  }
+}
+
 pub fn History.new(dossier: Dossier, policy: Policy) -> History fails Invalid {
   claim succeeds == (is_well_formed(dossier, policy) and has_possible_dates(dossier, policy))
   claim if succeeds {
@@ -134,6 +144,8 @@ pub fn History.new(dossier: Dossier, policy: Policy) -> History fails Invalid {
   claim if succeeds {
     every record in result.records { is_soundly_judged(record, dossier) }
   }
+
+  claim if succeeds { contested_are_disputed(result.records) }
 
   dossier.check(policy)
   names = Map.of(dossier.parties, party => (Text(party.id), Text(party.name)))
@@ -221,6 +233,30 @@ fn standing_of(
   if is_adequate { :documented } else { :unproved }
 }
 
+// A documented stay has the work outside the concern's countries on that day, and no account at all
+// could put it inside them.
+pub spec fn rule_out(records: [Record], concern: Concern, day: Int) -> Bool {
+  (any record in records {
+    surely_covers(record, day) and record.standing == :documented
+  }) and every record in records { not could_put_there(record, concern, day) }
+}
+
+spec fn surely_covers(record: Record, day: Int) -> Bool {
+  record.until is some(until) and record.span.last <= day <= until.first
+}
+
+spec fn could_put_there(record: Record, concern: Concern, day: Int) -> Bool {
+  account = record.account
+  record.span.first <= day <= (record.until else record.span).last
+    and ((account.country is some(country) and is_among(country, concern))
+      or (account.destination is some(destination) and is_among(destination, concern)))
+}
+
+spec fn is_among(country: Text, concern: Concern) -> Bool {
+  named = concern.countries else return true
+  any each in named { each == country }
+}
+
 pub fn History.whereabouts(self) -> Whereabouts {
   // Only a documented stay can show that the work was elsewhere, and only between its dates.
   claim every stay in result.stays {
@@ -233,17 +269,38 @@ pub fn History.whereabouts(self) -> Whereabouts {
     }
   }
 
-  var whereabouts = Whereabouts { stays: [], sightings: [] }
-  for record in @records {
-    for country in record.countries() {
-      whereabouts.sightings.push(Presence { country, span: record.extent() })
-      if record.standing == :documented and record.throughout() is some(span) {
-        whereabouts.stays.push(Presence { country, span })
-      }
+  claim every concern: Concern {
+    every day: Int {
+      could_be_there(result, concern, day) or rule_out(@records, concern, day)
     }
   }
 
+  var whereabouts = Whereabouts { stays: [], sightings: [] }
+  for at, record in @records {
+    invariant every done in @records[..at] { is_sighted(done, whereabouts.sightings) }
+
+    countries = record.countries()
+    whereabouts.sightings += countries.map(country => Presence { country, span: record.extent() })
+    if record.standing == :documented and record.throughout() is some(span) {
+      whereabouts.stays += countries.map(country => Presence { country, span })
+    }
+  }
+
+  prove every record in @records { is_sighted(record, whereabouts.sightings) }
   whereabouts
+}
+
+spec fn is_sighted(record: Record, sightings: [Presence]) -> Bool {
+  is_sighted_in(record.account.country, record, sightings)
+    and is_sighted_in(record.account.destination, record, sightings)
+}
+
+spec fn is_sighted_in(country: Text?, record: Record, sightings: [Presence]) -> Bool {
+  country is none or any seen in sightings {
+    country == seen.country
+      and seen.span.first == record.span.first
+      and seen.span.last == (record.until else record.span).last
+  }
 }
 
 // Returns the parties who may have had the work without owning it.
