@@ -132,6 +132,16 @@ pub spec fn contested_are_disputed(records: [Record]) -> Bool {
   }
 }
 
+// The making is first and the offer last, and neither gives way to another account.
+pub spec fn have_both_ends(records: [Record]) -> Bool {
+  [making, .., offer] = records else return false
+  making.account.kind == :made
+    and offer.account.kind == :offered
+    and offer.account.country is not none
+    and making.standing != :supporting
+    and offer.standing != :supporting
+}
+
 pub fn History.new(dossier: Dossier, policy: Policy) -> History fails Invalid {
   claim succeeds == (is_well_formed(dossier, policy) and has_possible_dates(dossier, policy))
   claim if succeeds {
@@ -146,6 +156,7 @@ pub fn History.new(dossier: Dossier, policy: Policy) -> History fails Invalid {
   }
 
   claim if succeeds { contested_are_disputed(result.records) }
+  claim if succeeds { have_both_ends(result.records) }
 
   dossier.check(policy)
   names = Map.of(dossier.parties, party => (Text(party.id), Text(party.name)))

@@ -5,11 +5,11 @@ import ./dates { Span }
 import ./events { Event }
 import ./evidence { Subject }
 import ./gaps { Gap, cover_every_break }
-import ./history { History, only_loses_standing }
+import ./history { History, have_both_ends, only_loses_standing }
 import ./one_order { Opening }
 import ./policy { Policy }
 import ./precedence { Link }
-import ./tracks { Trails, is_about_ownership }
+import ./tracks { Trails, is_about_ownership, trace_records }
 import ./trail { is_reordering, keeps_to_dates }
 
 // `gaps` has those in the trails, and the conflicts between them.
@@ -27,6 +27,11 @@ pub fn Timeline.new(entered: History, policy: Policy) -> Timeline {
   claim every step in result.trails.owners { is_about_ownership(step, result.history) }
   claim every subject: Subject { keeps_to_dates(result.trails.of(subject)) }
   claim cover_every_trail(result.gaps, result.trails, result.history)
+  claim if have_both_ends(entered.records) {
+    every subject: Subject {
+      trace_records(result.trails.of(subject), subject, result.history.records)
+    }
+  }
 
   var history = copy entered, found = List<Clash>()
   loop {

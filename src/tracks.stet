@@ -3,7 +3,7 @@ import time { DayNumber }
 import ./dates { Span }
 import ./dossier { Account, form_of }
 import ./evidence { Subject }
-import ./history { History, Record }
+import ./history { History, Record, have_both_ends }
 import ./trail { Effect, Step, is_reordering, keeps_to_dates }
 
 // Each trail's steps are in order from the making to the offer.
@@ -38,11 +38,69 @@ fn sorted_between_ends(steps: [Step], turn: pure fn(Step) -> Int) -> List<Step> 
   [steps[0]] + steps[1..end].sorted_by(turn) + [steps[end]]
 }
 
+// The steps go from the making to the offer. Each record that bears on the subject has one, and
+// each says what its record does.
+pub spec fn trace_records(steps: [Step], subject: Subject, records: [Record]) -> Bool {
+  steps.size >= 2
+    and steps[0].record == 0
+    and steps[steps.size - 1].record == records.size - 1
+    and (every step in steps { is_true_to_record(step, subject, records) })
+    and every at, record in records { not bears_on(record, subject) or has_step_for(at, steps) }
+}
+
+spec fn has_step_for(record: Int, steps: [Step]) -> Bool {
+  any step in steps { step.record == record }
+}
+
+spec fn bears_on(record: Record, subject: Subject) -> Bool {
+  kind = record.account.kind
+  record.standing != :supporting and match subject {
+    :ownership =>
+      kind is not :loan | :consignment | :deposit | :returned | :held | :crossing | :stay
+    :custody => kind is not :owned | :crossing | :stay
+    :whereabouts => kind is :made | :crossing or record.account.country is not none
+  }
+}
+
+spec fn is_true_to_record(step: Step, subject: Subject, records: [Record]) -> Bool {
+  records.get(step.record) is some(record)
+    and step.is_proved == (record.standing is :documented | :given)
+    and has_stops_of(step, subject, record.account)
+    // An owner may have had the work long before the date of their inventory.
+    and (has_dates_of(step, record) or (subject == :custody and record.account.kind == :owned))
+}
+
+spec fn has_stops_of(step: Step, subject: Subject, account: Account) -> Bool {
+  if subject == :whereabouts {
+    return step.to == (account.destination else account.country)
+      and every stop in step.from { account.country == stop }
+  }
+
+  // A new owner may get the work from an agent, or have it already.
+  has_other_ways =
+    subject == :custody and account.kind is not :loan | :consignment | :deposit | :returned
+  step.to == (account.to else account.party) and every stop in step.from {
+    (account.from else account.party) == stop
+      or (has_other_ways and (account.via == stop or step.to == stop))
+  }
+}
+
+// A stay's step is its start, its end or the whole of it.
+spec fn has_dates_of(step: Step, record: Record) -> Bool {
+  until = record.until else return step.span == record.span
+  step.span == record.span
+    or step.span == until
+    or (step.span.first == record.span.first and step.span.last == until.last)
+}
+
 pub fn follow(history: History) -> Trails {
   // Ownership is traced without loans, consignments and sightings, so they can neither close nor
   // narrow a gap in it.
   claim every step in result.owners { is_about_ownership(step, history) }
   claim every subject: Subject { keeps_to_dates(result.of(subject)) }
+  claim if have_both_ends(history.records) {
+    every subject: Subject { trace_records(result.of(subject), subject, history.records) }
+  }
 
   owners = trail.arrange(steps_of(history, :ownership))
   holders = follow_holders(history, owners)
@@ -54,28 +112,64 @@ fn steps_of(history: History, subject: Subject) -> List<Step> {
     every step in result { is_about_ownership(step, history) }
   }
 
+  claim if have_both_ends(history.records) { trace_records(result, subject, history.records) }
+
   var steps = List<Step>()
   for at, record in history.records {
-    // Its event is already a step, though it may be the only account to give the country.
-    is_repeat = record.standing == :supporting
-    if is_repeat and (subject != :whereabouts or record.account.kind == :crossing) { continue }
-    steps.append(match subject {
-      :ownership => ownership_steps(at, record)
-      :custody => custody_steps(at, record)
-      :whereabouts => country_steps(at, record)
-    })
+    invariant every step in steps { is_true_to_record(step, subject, history.records) }
+    invariant every done in 0..at {
+      not bears_on(history.records[done], subject) or has_step_for(done, steps)
+    }
+
+    invariant if at == 0 { steps.is_empty() }
+    invariant if at > 0 and bears_on(history.records[0], subject) {
+      steps.size > 0 and steps[0].record == 0
+    }
+
+    invariant if at > 0 and bears_on(history.records[at - 1], subject) {
+      steps.size > 0 and steps[steps.size - 1].record == at - 1
+    }
+
+    steps.append(steps_for(at, record, subject))
   }
 
   steps
 }
 
+fn steps_for(at: Size, record: Record, subject: Subject) -> List<Step> {
+  claim if bears_on(record, subject) { not result.is_empty() }
+  claim every step in result {
+    step.record == at
+      and step.is_proved == (record.standing is :documented | :given)
+      and has_stops_of(step, subject, record.account)
+      and has_dates_of(step, record)
+      and (subject != :ownership or bears_on(record, subject))
+  }
+
+  // Its event is already a step, though it may be the only account to give the country.
+  is_repeat = record.standing == :supporting
+  if is_repeat and (subject != :whereabouts or record.account.kind == :crossing) { return [] }
+  match subject {
+    :ownership => ownership_steps(at, record)
+    :custody => custody_steps(at, record)
+    :whereabouts => country_steps(at, record)
+  }
+}
+
 // Where an account of who owned the work ends a gap in ownership, that owner is taken to have had
 // it by then, as a buyer is. But such an account never takes it from a custodian.
 fn follow_holders(history: History, owners: [Step]) -> List<Step> {
+  spec is_sound =
+    have_both_ends(history.records) and trace_records(owners, :ownership, history.records)
+
   claim keeps_to_dates(result)
+  claim if is_sound { trace_records(result, :custody, history.records) }
 
   var steps = steps_of(history, :custody), gap_starts = Map<Size, DayNumber>()
   for gap in trail.breaks(owners) {
+    invariant every at, _ in gap_starts { says_who_owned(at, history.records) }
+    invariant if is_sound { trace_records(steps, :custody, history.records) }
+
     end = owners[gap.before]
     if history.records[end.record].account.kind != :owned { continue }
     span = Span { first: end.span.first, last: min(end.span.last, gap.span.last) }
@@ -84,6 +178,8 @@ fn follow_holders(history: History, owners: [Step]) -> List<Step> {
   }
 
   loop {
+    invariant if is_sound { trace_records(steps, :custody, history.records) }
+
     holders = trail.arrange(steps)
     premature = owned_while_entrusted(history, holders)
     if premature.is_empty() { return backdated(holders, gap_starts) }
@@ -95,7 +191,9 @@ fn follow_holders(history: History, owners: [Step]) -> List<Step> {
 // doesn't narrow the date of a step that's put after it.
 fn backdated(take holders: List<Step>, gap_starts: Map<Size, DayNumber>) -> List<Step> {
   claim result.size == old holders.size
-  claim every at, step in old holders { is_backdated(result[at], step) }
+  claim every at, step in old holders {
+    result[at] == step or (gap_starts.has(step.record) and is_backdated(result[at], step))
+  }
 
   var earliest = dates.last_day
   for edit step in reverse holders {
@@ -108,6 +206,10 @@ fn backdated(take holders: List<Step>, gap_starts: Map<Size, DayNumber>) -> List
   holders
 }
 
+spec fn says_who_owned(at: Int, records: [Record]) -> Bool {
+  records.get(at) is some(record) and record.account.kind == :owned
+}
+
 spec fn is_backdated(step: Step, was: Step) -> Bool {
   step == Step { ..was, span: step.span }
     and step.span.first <= was.span.first
@@ -116,6 +218,8 @@ spec fn is_backdated(step: Step, was: Step) -> Bool {
 
 // Returns the accounts of who owned the work that come while the trail has it with a custodian.
 fn owned_while_entrusted(history: History, holders: [Step]) -> Set<Size> {
+  claim every at in result { says_who_owned(at, history.records) }
+
   var found = Set<Size>(), owner: Text? = none
 
   // The step that left it there, going by all the accounts and by just the proved ones.
@@ -186,6 +290,10 @@ fn country_steps(at: Size, record: Record) -> List<Step> {
 }
 
 fn step_for(at: Size, record: Record, from: [Text?], to: Text?) -> Step {
+  claim every stop in result.from {
+    any each in from { each == stop }
+  }
+
   Step {
     record: at,
     from: from.filter_map(stop => stop),
