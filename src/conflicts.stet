@@ -1,6 +1,7 @@
 // Finds accounts that can't both be right. It never chooses between them.
 import ./clashes { Clash }
 import ./dates { Span }
+import ./dossier { Account }
 import ./evidence { Subject }
 import ./gaps { Gap }
 import ./history { History, Record }
@@ -33,22 +34,23 @@ fn differ(a: Str?, b: Str?) -> Bool { a is some(one) and b is some(other) and on
 // Two accounts of one event give it different kinds, parties or countries, or dates with no day in
 // common.
 pub spec fn tell_it_differently(a: Record, b: Record) -> Bool {
-  (x, y) = (a.account, b.account)
-  x.event == y.event
-    and (x.kind != y.kind
-      or (x.from is not none and y.from is not none and x.from != y.from)
-      or (x.to is not none and y.to is not none and x.to != y.to)
-      or (x.via is not none and y.via is not none and x.via != y.via)
-      or (x.party is not none and y.party is not none and x.party != y.party)
-      or (x.country is not none and y.country is not none and x.country != y.country)
-      or (x.destination is not none
-        and y.destination is not none
-        and x.destination != y.destination)
+  a.account.event == b.account.event
+    and (differ_on_a_fact(a.account, b.account)
       or a.span.last < b.span.first
       or b.span.last < a.span.first
       or (a.until is some(one)
         and b.until is some(other)
         and (one.last < other.first or other.last < one.first)))
+}
+
+pub spec fn differ_on_a_fact(x: Account, y: Account) -> Bool {
+  x.kind != y.kind
+    or (x.from is not none and y.from is not none and x.from != y.from)
+    or (x.to is not none and y.to is not none and x.to != y.to)
+    or (x.via is not none and y.via is not none and x.via != y.via)
+    or (x.party is not none and y.party is not none and x.party != y.party)
+    or (x.country is not none and y.country is not none and x.country != y.country)
+    or (x.destination is not none and y.destination is not none and x.destination != y.destination)
 }
 
 fn disagree(a: Record, b: Record) -> Bool {

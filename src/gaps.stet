@@ -129,6 +129,12 @@ fn gap_for(history: History, subject: Subject, steps: [Step], each: Break) -> Ga
 }
 
 pub fn seizures(history: History) -> List<Gap> {
+  claim every record in history.records {
+    if record.account.kind == :seizure {
+      any gap in result { gap.kind == :seizure }
+    }
+  }
+
   history.records.filter(record => record.account.kind == :seizure).map(record => Gap {
     kind: :seizure,
     span: record.span,

@@ -59,7 +59,7 @@ pub fn Record.countries(self) -> List<Text> {
 }
 
 // A record has its account as it was entered, with all the sources that it cites and no others.
-spec fn is_faithful(record: Record, account: Account, dossier: Dossier) -> Bool {
+pub spec fn is_faithful(record: Record, account: Account, dossier: Dossier) -> Bool {
   record.account == account
     and (every source in record.sources { dossier.sources.has(source) and cites(account, source) })
     and every source in dossier.sources {
@@ -115,7 +115,7 @@ spec fn is_more_than_possession(account: Account, sources: [Source], dossier: Do
   any source in sources { not evidence.shows_only_possession(source.kind) }
 }
 
-spec fn is_soundly_judged(record: Record, dossier: Dossier) -> Bool {
+pub spec fn is_soundly_judged(record: Record, dossier: Dossier) -> Bool {
   record.standing != :documented or is_more_than_possession(record.account, record.sources, dossier)
 }
 
@@ -142,15 +142,51 @@ pub spec fn have_both_ends(records: [Record]) -> Bool {
     and offer.standing != :supporting
 }
 
+spec fn is_the_making(record: Record, dossier: Dossier, policy: Policy) -> Bool {
+  (account, artwork) = (record.account, dossier.artwork)
+  account.kind == :made
+    and (account.party, account.country, account.date)
+      == (artwork.artist, artwork.country, artwork.made)
+    and moves_nothing(record)
+    and is_dated_as_entered(record, dossier, policy)
+}
+
+spec fn is_the_offer(record: Record, dossier: Dossier) -> Bool {
+  (account, offer) = (record.account, dossier.offer)
+  account.kind == :offered
+    and account.party == offer.seller
+    and account.via == offer.via
+    and account.country == offer.country
+    and moves_nothing(record)
+    and record.span.first == offer.date.day_number()
+    and record.span.last == offer.date.day_number()
+}
+
+spec fn moves_nothing(record: Record) -> Bool {
+  record.account is Account { from: none, to: none, destination: none, .. } and record.until is none
+}
+
+pub spec fn comes_from(record: Record, dossier: Dossier, policy: Policy) -> Bool {
+  is_the_making(record, dossier, policy)
+    or is_the_offer(record, dossier)
+    or (dossier.accounts.has(record.account)
+      and is_faithful(record, record.account, dossier)
+      and is_dated_as_entered(record, dossier, policy))
+}
+
+pub spec fn are_as_entered(records: [Record], dossier: Dossier, policy: Policy) -> Bool {
+  records.size == dossier.accounts.size + 2
+    and is_the_making(records[0], dossier, policy)
+    and is_the_offer(records[records.size - 1], dossier)
+    and every at, account in dossier.accounts {
+      is_faithful(records[at + 1], account, dossier)
+        and is_dated_as_entered(records[at + 1], dossier, policy)
+    }
+}
+
 pub fn History.new(dossier: Dossier, policy: Policy) -> History fails Invalid {
   claim succeeds == (is_well_formed(dossier, policy) and has_possible_dates(dossier, policy))
-  claim if succeeds {
-    result.records.size == dossier.accounts.size + 2 and every at, account in dossier.accounts {
-      is_faithful(result.records[at + 1], account, dossier)
-        and is_dated_as_entered(result.records[at + 1], dossier, policy)
-    }
-  }
-
+  claim if succeeds { are_as_entered(result.records, dossier, policy) }
   claim if succeeds {
     every record in result.records { is_soundly_judged(record, dossier) }
   }
@@ -217,6 +253,25 @@ pub fn History.is_documented(self, at: Size) -> Bool {
 pub spec fn only_loses_standing(records: [Record], before: [Record]) -> Bool {
   records.size == before.size and every at, record in before {
     records[at] == record or records[at] == Record { ..record, standing: :disputed }
+  }
+}
+
+pub proof fn disputing_keeps_the_rules(
+  records: [Record],
+  before: [Record],
+  dossier: Dossier,
+  policy: Policy,
+) {
+  require only_loses_standing(records, before)
+  require are_as_entered(before, dossier, policy)
+  claim are_as_entered(records, dossier, policy)
+  claim every record in records { comes_from(record, dossier, policy) }
+  claim if contested_are_disputed(before) { contested_are_disputed(records) }
+
+  prove are_as_entered(records, dossier, policy)
+  prove every at in 1..records.size - 1 {
+    is_faithful(records[at], dossier.accounts[at - 1], dossier)
+      and comes_from(records[at], dossier, policy)
   }
 }
 

@@ -1,11 +1,16 @@
 // The library's entry point: reviews an artwork's history against a museum's policy.
+part proofs/provenance
+
 import json { Json }
 import ./conflicts
-import ./dossier { Dossier, Invalid, form_of }
+import ./dossier { Dossier, Invalid, form_of, is_well_formed }
 import ./evidence { Subject }
 import ./gaps { Gap, GapKind }
-import ./history { History, Record }
+import ./history {
+  History, Record, disputing_keeps_the_rules, has_possible_dates, is_soundly_judged,
+}
 import ./policy { Policy, Whereabouts, could_be_there }
+import ./promises { records_in }
 import ./timeline { Timeline }
 import ./trail { Step }
 
@@ -37,50 +42,59 @@ pub data Report {
 pub Report is Json
 
 pub fn review(dossier: Dossier, policy: Policy) -> Report fails Invalid {
-  report_on(dossier.artwork.title, Timeline.new(History.new(dossier, policy), policy), policy)
+  claim succeeds == (is_well_formed(dossier, policy) and has_possible_dates(dossier, policy))
+  claim if succeeds { promises.has_just_what_was_entered(result, dossier, policy) }
+
+  // Possession never proves ownership.
+  claim if succeeds {
+    every record in records_in(result) { is_soundly_judged(record, dossier) }
+  }
+
+  claim if succeeds { promises.escalates_every_concern(result, policy) }
+  claim if succeeds { promises.escalates_every_seizure(result, dossier) }
+  claim if succeeds { promises.reports_rival_accounts(result, dossier, policy) }
+  claim if succeeds { promises.relies_on_nothing_contested(result) }
+  claim if succeeds and result.recommendation == :proceed {
+    promises.has_only_early_gaps(result, policy)
+  }
+
+  claim if succeeds { is_most_serious_first(result.findings) }
+
+  entered = History.new(dossier, policy)
+  timeline = Timeline.new(entered, policy)
+  proof disputing_keeps_the_rules(timeline.history.records, entered.records, dossier, policy)
+  report = report_on(dossier.artwork.title, timeline, policy)
+  proof concerns_are_escalated(report, timeline.history.records, policy)
+  proof rivals_are_reported(report, timeline.history.records, dossier, policy)
+  report
+}
+
+spec fn has_just(report: Report, records: [Record]) -> Bool {
+  (every record in records { records_in(report).has(record) })
+    and every record in records_in(report) { records.has(record) }
 }
 
 fn report_on(title: Str, timeline: Timeline, policy: Policy) -> Report {
+  spec records = timeline.history.records
+
   // A gap that could overlap a period and place of concern is escalated, and so is the whole work.
   claim every finding in result.findings {
-    if is_of_concern(finding.gap, policy, timeline.history.whereabouts()) {
-      finding.action == :escalate and result.recommendation == :escalate
-    }
+    promises.is_escalated_if_of_concern(finding, records, policy)
+      and (finding.action != :escalate or result.recommendation == :escalate)
   }
 
-  // Proceeding means that every gap ended before the date from which the policy needs documents.
-  claim if result.recommendation == :proceed {
-    every finding in result.findings {
-      policy.documented_since is some(since)
-        and finding.gap.span.last < since.span(policy.circa_years).first
-    }
+  claim every record in records {
+    if record.account.kind == :seizure { result.recommendation == :escalate }
   }
 
+  claim if result.recommendation == :proceed { promises.has_only_early_gaps(result, policy) }
   claim is_most_serious_first(result.findings)
-
-  // Both sides of a conflict are reported, and no record is left out of the chains.
-  claim every a in timeline.history.records {
-    every b in timeline.history.records {
-      if conflicts.tell_it_differently(a, b) {
-        any finding in result.findings { conflicts.sets_side_by_side(finding.gap, a, b) }
-      }
-    }
-  }
-
-  claim every record in timeline.history.records {
-    result.ownership.has(record) or result.custody.has(record) or result.whereabouts.has(record)
-  }
+  claim promises.has_every_conflict(result, records)
+  claim has_just(result, records)
 
   history = timeline.history
   trails = timeline.trails
-  others = gaps.seizures(history)
-    + timeline.gaps
-    + conflicts.between_owners(history, trails.owners)
-    + conflicts.with_stays(history.records)
-    + conflicts.with_the_making(history)
-
-  found = conflicts.between_accounts(history.records) + others
-  findings = rank(found, policy, history.whereabouts())
+  findings = rank(all_gaps(timeline), policy, history.whereabouts())
   ownership = chain(history, :ownership, trails.owners)
   Report {
     title,
@@ -91,6 +105,33 @@ fn report_on(title: Str, timeline: Timeline, policy: Policy) -> Report {
     custody: chain(history, :custody, trails.holders),
     whereabouts: chain(history, :whereabouts, trails.countries),
   }
+}
+
+fn all_gaps(timeline: Timeline) -> List<Gap> {
+  spec records = timeline.history.records
+
+  claim every gap in timeline.gaps { result.has(gap) }
+  claim every record in records {
+    if record.account.kind == :seizure {
+      any gap in result { gap.kind == :seizure }
+    }
+  }
+
+  claim every a in records {
+    every b in records {
+      if conflicts.tell_it_differently(a, b) or conflicts.contradicts_stay(b, a) {
+        any gap in result { conflicts.sets_side_by_side(gap, a, b) }
+      }
+    }
+  }
+
+  history = timeline.history
+  conflicts.between_accounts(history.records)
+    + gaps.seizures(history)
+    + timeline.gaps
+    + conflicts.between_owners(history, timeline.trails.owners)
+    + conflicts.with_stays(history.records)
+    + conflicts.with_the_making(history)
 }
 
 spec fn is_of_concern(gap: Gap, policy: Policy, whereabouts: Whereabouts) -> Bool {
@@ -177,6 +218,11 @@ fn caution(record: Record, policy: Policy) -> Caution? {
 
 // Returns the records about a subject, in the order of its trail.
 fn chain(history: History, subject: Subject, steps: [Step]) -> List<Record> {
+  claim every record in result { history.records.has(record) }
+  claim every record in history.records {
+    record.account.kind.subject != subject or result.has(record)
+  }
+
   history.records.filter(record => record.account.kind.subject == subject).sorted_by(record => {
     position = steps.find_where(step => history.records[step.record] == record)
       else steps.find_where(

@@ -1,0 +1,92 @@
+// What a report promises of the dossier and the policy that it came from. `review` claims each.
+import ./conflicts { contradicts_stay, sets_side_by_side }
+import ./dossier { Account, Dossier }
+import ./gaps { Gap }
+import ./history { Record, comes_from, contested_are_disputed, is_faithful, rule_out }
+import ./policy { Policy }
+import ./provenance { Finding, Report }
+
+pub spec fn records_in(report: Report) -> [Record] {
+  report.ownership + report.custody + report.whereabouts
+}
+
+// The account is there as it was entered, with exactly the sources that it cites.
+spec fn include(records: [Record], account: Account, dossier: Dossier) -> Bool {
+  any record in records { is_faithful(record, account, dossier) }
+}
+
+pub spec fn has_just_what_was_entered(report: Report, dossier: Dossier, policy: Policy) -> Bool {
+  (every account in dossier.accounts { include(records_in(report), account, dossier) })
+    and every record in records_in(report) { comes_from(record, dossier, policy) }
+}
+
+pub spec fn escalates_every_concern(report: Report, policy: Policy) -> Bool {
+  every finding in report.findings {
+    is_escalated_if_of_concern(finding, records_in(report), policy)
+      and (finding.action != :escalate or report.recommendation == :escalate)
+  }
+}
+
+pub spec fn is_escalated_if_of_concern(
+  finding: Finding,
+  records: [Record],
+  policy: Policy,
+) -> Bool {
+  finding.action == :escalate or every concern in policy.concerns {
+    every day: Int {
+      if finding.gap.span.has(day) and concern.period.span(policy.circa_years).has(day) {
+        rule_out(records, concern, day)
+      }
+    }
+  }
+}
+
+pub spec fn escalates_every_seizure(report: Report, dossier: Dossier) -> Bool {
+  report.recommendation == :escalate
+    or every account in dossier.accounts { account.kind != :seizure }
+}
+
+pub spec fn reports_rival_accounts(report: Report, dossier: Dossier, policy: Policy) -> Bool {
+  every a in dossier.accounts {
+    every b in dossier.accounts {
+      if are_rivals(a, b, policy) {
+        any finding in report.findings { is_conflict_between(finding.gap, a, b, dossier) }
+      }
+    }
+  }
+}
+
+pub spec fn are_rivals(a: Account, b: Account, policy: Policy) -> Bool {
+  a.event == b.event
+    and (conflicts.differ_on_a_fact(a, b)
+      or a.date.span(policy.circa_years).last < b.date.span(policy.circa_years).first
+      or (a.until is some(one)
+        and b.until is some(other)
+        and one.span(policy.circa_years).last < other.span(policy.circa_years).first))
+}
+
+pub spec fn is_conflict_between(gap: Gap, a: Account, b: Account, dossier: Dossier) -> Bool {
+  gap.kind == :conflict and include(gap.records, a, dossier) and include(gap.records, b, dossier)
+}
+
+pub spec fn relies_on_nothing_contested(report: Report) -> Bool {
+  contested_are_disputed(records_in(report)) and has_every_conflict(report, records_in(report))
+}
+
+pub spec fn has_every_conflict(report: Report, records: [Record]) -> Bool {
+  every a in records {
+    every b in records {
+      if conflicts.tell_it_differently(a, b) or contradicts_stay(b, a) {
+        any finding in report.findings { sets_side_by_side(finding.gap, a, b) }
+      }
+    }
+  }
+}
+
+// Every gap ended before the date from which the policy needs documents.
+pub spec fn has_only_early_gaps(report: Report, policy: Policy) -> Bool {
+  every finding in report.findings {
+    policy.documented_since is some(since)
+      and finding.gap.span.last < since.span(policy.circa_years).first
+  }
+}
