@@ -96,6 +96,17 @@ pub spec fn shows_only_possession(source: SourceKind) -> Bool {
 
 pub type SourceCount = Int where it >= 1
 
+// There's a primary source for the event, or as many secondary ones as can stand in for one.
+pub spec fn are_enough(
+  sources: [Source],
+  event: EventKind,
+  secondary_needed: SourceCount?,
+) -> Bool {
+  (any source in sources { weight(event, source.kind) == :primary })
+    or (secondary_needed is some(needed)
+      and sources.count(source => weight(event, source.kind) == :secondary) >= needed)
+}
+
 // Says whether `sources` prove an event. `secondary_needed` is how many secondary sources can stand
 // in for a primary one, if any can. `is_of_custodian` says that the event gives the work to a
 // dealer, a borrower or someone else who is known to hold other people's works.
@@ -105,6 +116,7 @@ pub fn is_adequate(
   secondary_needed: SourceCount?,
   is_of_custodian: Bool,
 ) -> Bool {
+  claim if result { are_enough(sources, event, secondary_needed) }
   claim if result and event.subject == :ownership {
     any source in sources { not shows_only_possession(source.kind) }
   }

@@ -119,6 +119,29 @@ pub spec fn is_soundly_judged(record: Record, dossier: Dossier) -> Bool {
   record.standing != :documented or is_more_than_possession(record.account, record.sources, dossier)
 }
 
+spec fn has_enough_sources(record: Record, policy: Policy) -> Bool {
+  evidence.are_enough(record.sources, record.account.kind, policy.secondary_sources)
+}
+
+pub spec fn have_evidence_of(records: [Record], event: Text, policy: Policy) -> Bool {
+  any record in records {
+    record.account.event == event and has_enough_sources(record, policy)
+  }
+}
+
+// Only the making and the offer are taken as given, and an account only gives way to another of
+// its event that has enough sources.
+pub spec fn stand_on_evidence(records: [Record], policy: Policy) -> Bool {
+  every record in records {
+    match record.standing {
+      :given => record.account.kind is :made | :offered
+      :documented => has_enough_sources(record, policy)
+      :supporting => have_evidence_of(records, record.account.event, policy)
+      :unproved | :disputed => true
+    }
+  }
+}
+
 spec fn deals_or_borrows(id: Str, dossier: Dossier) -> Bool {
   (any party in dossier.parties { party.id == id and party.role == :dealer })
     or any account in dossier.accounts {
@@ -191,6 +214,7 @@ pub fn History.new(dossier: Dossier, policy: Policy) -> History fails Invalid {
     every record in result.records { is_soundly_judged(record, dossier) }
   }
 
+  claim if succeeds { stand_on_evidence(result.records, policy) }
   claim if succeeds { contested_are_disputed(result.records) }
   claim if succeeds { have_both_ends(result.records) }
 
@@ -209,6 +233,11 @@ pub fn History.new(dossier: Dossier, policy: Policy) -> History fails Invalid {
   var records = List<Record>()
   for at, account in dossier.accounts {
     invariant records.size == at
+    invariant every record in records {
+      record.standing == :unproved
+        or (record.standing == :documented and has_enough_sources(record, policy))
+    }
+
     invariant every done in 0..at {
       could_be_by(offered, dossier.accounts[done], policy.circa_years)
     }
@@ -266,6 +295,7 @@ pub proof fn disputing_keeps_the_rules(
   require are_as_entered(before, dossier, policy)
   claim are_as_entered(records, dossier, policy)
   claim every record in records { comes_from(record, dossier, policy) }
+  claim if stand_on_evidence(before, policy) { stand_on_evidence(records, policy) }
   claim if contested_are_disputed(before) { contested_are_disputed(records) }
 
   prove are_as_entered(records, dossier, policy)

@@ -1,13 +1,26 @@
 // What a report promises of the dossier and the policy that it came from. `review` claims each.
 import ./conflicts { contradicts_stay, sets_side_by_side }
 import ./dossier { Account, Dossier }
-import ./gaps { Gap }
-import ./history { Record, comes_from, contested_are_disputed, is_faithful, rule_out }
+import ./evidence { Subject }
+import ./gaps { Gap, cover_every_break }
+import ./history {
+  Record, comes_from, contested_are_disputed, have_evidence_of, is_faithful, rule_out,
+}
 import ./policy { Policy }
 import ./provenance { Finding, Report }
+import ./timeline { Timeline }
+import ./tracks { trace_records }
+import ./trail { keeps_to_dates }
 
 pub spec fn records_in(report: Report) -> [Record] {
   report.ownership + report.custody + report.whereabouts
+}
+
+pub spec fn gaps_in(report: Report) -> [Gap] { report.findings.map(finding => finding.gap) }
+
+pub spec fn has_just(report: Report, records: [Record]) -> Bool {
+  (every record in records { records_in(report).has(record) })
+    and every record in records_in(report) { records.has(record) }
 }
 
 // The account is there as it was entered, with exactly the sources that it cites.
@@ -81,6 +94,29 @@ pub spec fn has_every_conflict(report: Report, records: [Record]) -> Bool {
       }
     }
   }
+}
+
+// For each of owners, holders and countries, the accounts have an order within their dates that's
+// documented from the making to the offer, except where the report has a gap.
+pub spec fn has_a_gap_for_every_break(report: Report, dossier: Dossier, policy: Policy) -> Bool {
+  any timeline: Timeline { is_behind(timeline, report, dossier, policy) }
+}
+
+pub spec fn is_behind(
+  timeline: Timeline,
+  report: Report,
+  dossier: Dossier,
+  policy: Policy,
+) -> Bool {
+  records = timeline.history.records
+  history.are_as_entered(records, dossier, policy)
+    and has_just(report, records)
+    and every subject: Subject {
+      steps = timeline.trails.of(subject)
+      trace_records(steps, subject, records)
+        and keeps_to_dates(steps)
+        and cover_every_break(gaps_in(report), subject, steps, records)
+    }
 }
 
 // Every gap ended before the date from which the policy needs documents.

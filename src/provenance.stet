@@ -10,9 +10,10 @@ import ./history {
   History, Record, disputing_keeps_the_rules, has_possible_dates, is_soundly_judged,
 }
 import ./policy { Policy, Whereabouts, could_be_there }
-import ./promises { records_in }
+import ./promises { gaps_in, has_just, records_in }
 import ./timeline { Timeline }
-import ./trail { Step }
+import ./tracks { trace_records }
+import ./trail { Step, keeps_to_dates }
 
 // These are in order of seriousness.
 pub type Action = proceed | research | escalate
@@ -50,6 +51,8 @@ pub fn review(dossier: Dossier, policy: Policy) -> Report fails Invalid {
     every record in records_in(result) { is_soundly_judged(record, dossier) }
   }
 
+  claim if succeeds { history.stand_on_evidence(records_in(result), policy) }
+  claim if succeeds { promises.has_a_gap_for_every_break(result, dossier, policy) }
   claim if succeeds { promises.escalates_every_concern(result, policy) }
   claim if succeeds { promises.escalates_every_seizure(result, dossier) }
   claim if succeeds { promises.reports_rival_accounts(result, dossier, policy) }
@@ -66,12 +69,8 @@ pub fn review(dossier: Dossier, policy: Policy) -> Report fails Invalid {
   report = report_on(dossier.artwork.title, timeline, policy)
   proof concerns_are_escalated(report, timeline.history.records, policy)
   proof rivals_are_reported(report, timeline.history.records, dossier, policy)
+  proof breaks_are_reported(report, timeline, dossier, policy)
   report
-}
-
-spec fn has_just(report: Report, records: [Record]) -> Bool {
-  (every record in records { records_in(report).has(record) })
-    and every record in records_in(report) { records.has(record) }
 }
 
 fn report_on(title: Str, timeline: Timeline, policy: Policy) -> Report {
@@ -91,6 +90,7 @@ fn report_on(title: Str, timeline: Timeline, policy: Policy) -> Report {
   claim is_most_serious_first(result.findings)
   claim promises.has_every_conflict(result, records)
   claim has_just(result, records)
+  claim every gap in timeline.gaps { gaps_in(result).has(gap) }
 
   history = timeline.history
   trails = timeline.trails

@@ -39,7 +39,7 @@ fn sorted_between_ends(steps: [Step], turn: pure fn(Step) -> Int) -> List<Step> 
 }
 
 // The steps go from the making to the offer. Each record that bears on the subject has one, and
-// each says what its record does.
+// each says what its record does. The owners' trail has no others.
 pub spec fn trace_records(steps: [Step], subject: Subject, records: [Record]) -> Bool {
   steps.size >= 2
     and steps[0].record == 0
@@ -65,6 +65,7 @@ spec fn bears_on(record: Record, subject: Subject) -> Bool {
 spec fn is_true_to_record(step: Step, subject: Subject, records: [Record]) -> Bool {
   records.get(step.record) is some(record)
     and step.is_proved == (record.standing is :documented | :given)
+    and (subject != :ownership or bears_on(record, subject))
     and has_stops_of(step, subject, record.account)
     // An owner may have had the work long before the date of their inventory.
     and (has_dates_of(step, record) or (subject == :custody and record.account.kind == :owned))

@@ -25,3 +25,19 @@ proof fn rivals_are_reported(report: Report, records: [Record], dossier: Dossier
     }
   }
 }
+
+proof fn breaks_are_reported(report: Report, timeline: Timeline, dossier: Dossier, policy: Policy) {
+  spec records = timeline.history.records
+
+  require history.are_as_entered(records, dossier, policy) and has_just(report, records)
+  require every gap in timeline.gaps { gaps_in(report).has(gap) }
+  require every subject: Subject {
+    steps = timeline.trails.of(subject)
+    trace_records(steps, subject, records)
+      and keeps_to_dates(steps)
+      and gaps.cover_every_break(timeline.gaps, subject, steps, records)
+  }
+
+  claim promises.is_behind(timeline, report, dossier, policy)
+  claim promises.has_a_gap_for_every_break(report, dossier, policy)
+}
