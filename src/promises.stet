@@ -119,6 +119,31 @@ pub spec fn is_behind(
     }
 }
 
+// The next two say what mustn't happen to the museum, with no mention of orders or steps. First, no
+// transfer, handover or crossing that was entered gets by without evidence.
+pub spec fn lists_every_unproved_move(report: Report, dossier: Dossier, policy: Policy) -> Bool {
+  every account in dossier.accounts {
+    account.kind is :owned | :held | :stay
+      or have_evidence_of(records_in(report), account.event, policy)
+      or any gap in gaps_in(report) {
+        gaps.is_about(gap, account.kind.subject) and include(gap.records, account, dossier)
+      }
+  }
+}
+
+// Second, it isn't offered the work by someone who merely has it, and told of no gap in ownership.
+pub spec fn questions_a_seller_without_title(report: Report, dossier: Dossier) -> Bool {
+  dossier.artwork.artist == dossier.offer.seller
+    or (any record in records_in(report) { gives_title(record, dossier.offer.seller) })
+    or any gap in gaps_in(report) { gap.kind == :ownership }
+}
+
+pub spec fn gives_title(record: Record, party: Text?) -> Bool {
+  record.account.kind is :sale | :gift | :inheritance | :restitution
+    and record.account.to == party
+    and record.standing == :documented
+}
+
 // Every gap ended before the date from which the policy needs documents.
 pub spec fn has_only_early_gaps(report: Report, policy: Policy) -> Bool {
   every finding in report.findings {

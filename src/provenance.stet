@@ -3,7 +3,7 @@ part proofs/provenance
 
 import json { Json }
 import ./conflicts
-import ./dossier { Dossier, Invalid, form_of, is_well_formed }
+import ./dossier { Dossier, Invalid, fits_its_kind, form_of, is_well_formed }
 import ./evidence { Subject }
 import ./gaps { Gap, GapKind }
 import ./history {
@@ -53,6 +53,8 @@ pub fn review(dossier: Dossier, policy: Policy) -> Report fails Invalid {
 
   claim if succeeds { history.stand_on_evidence(records_in(result), policy) }
   claim if succeeds { promises.has_a_gap_for_every_break(result, dossier, policy) }
+  claim if succeeds { promises.lists_every_unproved_move(result, dossier, policy) }
+  claim if succeeds { promises.questions_a_seller_without_title(result, dossier) }
   claim if succeeds { promises.escalates_every_concern(result, policy) }
   claim if succeeds { promises.escalates_every_seizure(result, dossier) }
   claim if succeeds { promises.reports_rival_accounts(result, dossier, policy) }
@@ -70,6 +72,8 @@ pub fn review(dossier: Dossier, policy: Policy) -> Report fails Invalid {
   proof concerns_are_escalated(report, timeline.history.records, policy)
   proof rivals_are_reported(report, timeline.history.records, dossier, policy)
   proof breaks_are_reported(report, timeline, dossier, policy)
+  proof unproved_moves_are_listed(report, timeline, dossier, policy)
+  proof seller_is_traced(report, timeline, dossier, policy)
   report
 }
 

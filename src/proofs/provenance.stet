@@ -41,3 +41,81 @@ proof fn breaks_are_reported(report: Report, timeline: Timeline, dossier: Dossie
   claim promises.is_behind(timeline, report, dossier, policy)
   claim promises.has_a_gap_for_every_break(report, dossier, policy)
 }
+
+proof fn unproved_moves_are_listed(
+  report: Report,
+  timeline: Timeline,
+  dossier: Dossier,
+  policy: Policy,
+) {
+  spec records = timeline.history.records
+
+  require promises.is_behind(timeline, report, dossier, policy)
+  require every account in dossier.accounts { fits_its_kind(account) }
+  require history.stand_on_evidence(records, policy)
+
+  claim promises.lists_every_unproved_move(report, dossier, policy)
+
+  prove every at, account in dossier.accounts {
+    if account.kind is not :owned | :held | :stay
+        and records[at + 1].standing is :unproved | :disputed {
+      any gap in gaps_in(report) {
+        gaps.is_about(gap, account.kind.subject) and gap.records.has(records[at + 1])
+      }
+    }
+  } by {
+    unproved_move_is_in_a_gap(
+      gaps_in(report),
+      timeline.trails.of(account.kind.subject),
+      records,
+      at + 1,
+    )
+  }
+}
+
+proof fn unproved_move_is_in_a_gap(found: [Gap], steps: [Step], records: [Record], at: Int) {
+  require 0 < at < records.size - 1
+
+  spec account = records[at].account
+  spec subject = account.kind.subject
+
+  require fits_its_kind(account) and account.kind is not :owned | :held | :stay
+  require records[at].standing is :unproved | :disputed
+  require trace_records(steps, subject, records)
+    and gaps.cover_every_break(found, subject, steps, records)
+
+  claim any gap in found { gaps.is_about(gap, subject) and gap.records.has(records[at]) }
+
+  prove any step in steps { step.record == at }
+  if steps.find_where(step => step.record == at) is some(position) {
+    prove 0 < position < steps.size - 1
+    prove not trail.is_carried(steps, position)
+    prove any gap in found { gaps.reports(gap, subject, steps, position, records) }
+  }
+}
+
+proof fn seller_is_traced(report: Report, timeline: Timeline, dossier: Dossier, policy: Policy) {
+  spec records = timeline.history.records
+  spec owners = timeline.trails.of(:ownership)
+
+  require promises.is_behind(timeline, report, dossier, policy)
+  require every account in dossier.accounts { fits_its_kind(account) }
+  require history.stand_on_evidence(records, policy)
+
+  claim promises.questions_a_seller_without_title(report, dossier)
+
+  // The first step that has the work with the seller is the making, a gap's or a good transfer.
+  prove owners[owners.size - 1].to == dossier.offer.seller
+  if owners.find_where(step => step.to == dossier.offer.seller) is some(first) {
+    prove if first == 0 { dossier.artwork.artist == dossier.offer.seller }
+    if first > 0 and trail.is_carried(owners, first) {
+      at = owners[first].record
+      prove owners[first - 1].to != dossier.offer.seller
+      prove at < records.size
+      prove records[at].account.from != records[at].account.to
+      prove 0 < at < records.size - 1
+      prove records[at].account == dossier.accounts[at - 1]
+      prove promises.gives_title(records[at], dossier.offer.seller)
+    }
+  }
+}
