@@ -39,3 +39,38 @@ test "a dealer or a borrower owns a work only by a record of its transfer" {
 test "no document makes a seizure a good transfer" {
   expect not is_adequate(:seizure, cited(SourceKind.all), 1, false)
 }
+
+// This is written out from README.md. The claims take `weight` on trust.
+table documents_for(event: EventKind) -> Str {
+  :sale                         => "bill_of_sale auction_record"
+  :gift                         => "deed_of_gift"
+  :inheritance                  => "will probate_record"
+  :restitution                  => "restitution_order"
+  :owned                        => "collection_inventory probate_record"
+  :loan                         => "loan_agreement custody_register"
+  :consignment                  => "consignment_note stock_book"
+  :deposit                      => "custody_register receipt"
+  :returned                     => "custody_register receipt stock_book"
+  :held                         => "custody_register stock_book collection_inventory exhibition_catalogue label photograph"
+  :crossing                     => "export_licence customs_record"
+  :stay                         => "custody_register"
+  :seizure or :made or :offered => ""
+}
+
+test "every kind of source counts for every kind of event as the museum was told" {
+  for event in EventKind.all {
+    for source in SourceKind.all {
+      is_primary = documents_for(event).words().has(source.name)
+      is_secondary = match source {
+        :catalogue_raisonne | :publication | :letter | :official_record =>
+          not documents_for(event).is_empty()
+        :shipping_record => event is :crossing | :loan | :consignment | :deposit | :returned
+        :exhibition_catalogue | :label => event == :loan
+        else => false
+      }
+
+      expect is_adequate(event, cited([source]), none, false) == is_primary
+      expect is_adequate(event, cited([source]), 1, false) == (is_primary or is_secondary)
+    }
+  }
+}
