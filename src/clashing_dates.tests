@@ -253,6 +253,28 @@ test "an early gap in ownership doesn't excuse a clash between loans" {
   expect conflicts_in(report).size == 1 and report.recommendation == :escalate
 }
 
+// The holders join up only if the gift ends the loan, which is before its giver bought the work.
+test "nor does it excuse a loan that no one order ends" {
+  report = german_review("1650", "bo", [
+    passed(:loan, "artist", "bo", "1700"),
+    Account { ..sale("cy", "ann", "1710"), from: none },
+    passed(:gift, "ann", "bo", "before 1800"),
+  ])
+  [gap] = conflicts_in(report) else panic("expected one conflict in {outline(report)}")
+  expect gap.problem.starts_with("There's no order of the documented accounts")
+  expect years(gap.span) == "1650-2026" and report.recommendation == :escalate
+}
+
+test "a gap of one day leaves room for its missing step" {
+  report = report_of("bo", [owned("ann", "1920-06-01"), owned("bo", "before 1920-06-01")])
+  expect outline(report) == ["research ownership 1920-06-01"]
+}
+
+test "a tolerated gap stays open until the account that ends it" {
+  report = german_review("1650", "bo", [owned("artist", "before 1700"), owned("bo", "1700")])
+  expect outline(report) == ["proceed ownership 1650-01-01 to 1700-12-31"]
+}
+
 test "a sale abroad can't be during a stay" {
   sold = placed(sale("ann", "bo", "unknown"), "France")
   trip: List<Account> = [

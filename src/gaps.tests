@@ -56,6 +56,14 @@ test "a consignee or a borrower who sells the work as their own leaves a gap" {
   expect gap.problem.ends_with(" Possession by {party} doesn't prove ownership.")
 }
 
+test "a dealer is said to have mere possession only if their purchase isn't proved" {
+  bought = sale("bo", "dealer", "1920")
+  for account in [bought, citing(bought, [:stock_book])] {
+    found = gaps_in(after_ann("cy", [account]))
+    expect found.any(gap => gap.problem.contains("Possession by dealer")) == (account != bought)
+  }
+}
+
 test "a dealer who bought the work can sell it" {
   expect outline("bo", [sale("ann", "dealer", "1920"), sale("dealer", "bo", "1950")]).is_empty()
 }

@@ -110,3 +110,8 @@ test "a documented sale in a period and place of concern is pointed out" {
   expect report_of("bo", [Account { ..sale("ann", "bo", "1938"), country: "Canada" }]).cautions
     .is_empty()
 }
+
+test "an inventory, or a sale that's a gap already, isn't pointed out as a documented transfer" {
+  report = report_of("bo", [owned("ann", "1936"), citing(sale("ann", "bo", "1938"), [:testimony])])
+  expect report.cautions.is_empty()
+}

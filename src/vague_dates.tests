@@ -74,6 +74,27 @@ test "a holder or an owner who joins up with nobody could be on either side of a
     .has("escalate {kind} 1912-01-01 to 1960-12-31")
 }
 
+test "so could a rumoured owner, on either side of an inventory" {
+  (seller, inventory, when) =
+    each(("cy", owned("ann", "1950"), "1940..1960"), ("bo", owned("bo", "1915..1925"), "1920"))
+  report = report_of(seller, [inventory, citing(owned("di", when), [:testimony])])
+  expect outline(report) == ["escalate ownership 1912-01-01 to 2026-11-02"]
+}
+
+test "hearsay that joins up at just one end widens its gap to all its days" {
+  rumour = citing(passed(:gift, "cy", "bo", "1940..1965"), [:testimony])
+  expect outline(report_of("bo", [sale("ann", "bo", "1960"), rumour]))
+    == ["escalate ownership 1940-01-01 to 2026-11-02"]
+}
+
+test "two crossings on one day could have been in either order" {
+  report = report_of("ann", [
+    crossing("Switzerland", "Germany", "1950-06-01"),
+    crossing("Germany", "France", "1950-06-01"),
+  ])
+  expect outline(report) == ["escalate border 1905-01-01 to 2026-11-02"]
+}
+
 test "a return with no loan could have come during another loan" {
   unlent = passed(:returned, "museum", "ann", "1935..1955")
   expect outline(report_of("ann", [unlent] + lent("ann", "di", "1930", "1948")))
