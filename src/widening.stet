@@ -69,6 +69,9 @@ fn missing_in(breaks: [Break], points: Points) -> List<Int> {
 // Stretches the nearest break over `span`, unless the breaks have all its days already.
 fn cover(edit breaks: List<Break>, span: Span) {
   require not breaks.is_empty()
+  claim every day: Int {
+    if span.has(day) or have_day(old breaks, day) { have_day(breaks, day) }
+  }
 
   if covers(breaks, span) { return }
   nearest = breaks.find_min_by(each => {
@@ -79,9 +82,19 @@ fn cover(edit breaks: List<Break>, span: Span) {
   breaks[nearest].span = breaks[nearest].span.joined(span)
 }
 
+spec fn have_day(breaks: [Break], day: Int) -> Bool {
+  any each in breaks { each.span.first <= day <= each.span.last }
+}
+
 fn covers(breaks: [Break], span: Span) -> Bool {
+  claim if result {
+    every day in span.first..span.last + 1 { have_day(breaks, day) }
+  }
+
   var day = Int(span.first)
   for each in breaks.sorted_by(one => one.span.first) {
+    invariant every earlier in span.first..day { have_day(breaks, earlier) }
+
     if each.span.has(day) { day = each.span.last + 1 }
   }
 
