@@ -2,6 +2,7 @@
 
 ## Open questions about the spec
 - Should an inventory that doesn't end a gap show who had the work too? Say that Y bought it in 1912 and has an inventory of 1950, and A is first known from consigning and selling it in 1990. The gap in ownership starts in 1950, but the one in custody starts in 1912 and is escalated. For now that stands, as an owner needn't hold the work.
+- Should a restitution be escalated by itself, as a seizure is? It shows that the work was once lost. For now it isn't: if the loss isn't entered, that's a gap like any other, and a restitution from a documented owner leaves none.
 
 ## Rules that must always hold
 1. Possession by a dealer or a borrower never proves ownership.
@@ -17,7 +18,7 @@
 11. A complete history in which no owner, borrower or destination comes up twice has no findings.
 
 ## Other rules that a user would notice
-- A gap reaches every country. Only documented stays in other countries, for every day of the overlap, rule a concern out.
+- A gap reaches every country. Only documented stays in other countries, for every day of the overlap, rule a concern out, and not if any account, however weak or vague, could put the work in its countries then.
 - A documented sale in a period and place of concern is pointed out in the report, and isn't escalated.
 - A seizure is escalated whatever followed it, even a restitution.
 - The table in README.md says what evidence is adequate. The policy says only whether secondary sources can stand in for a primary one.
@@ -29,6 +30,7 @@
 - Where the dates allow it, a loan, consignment or deposit, and any handover onward, comes before the transfer that ends it, whatever the order of entry. So does that custodian's return to the seller.
 - If the dates let an account that doesn't join up fall at several points in the history, the gaps of that kind cover its missing step at each. Where it's hard to tell whether another account had to come first, the gap is the wider one. Widening never adds a gap.
 - A vaguely dated sale stays in order with the accounts that it joins. A restitution doesn't, as its receiver had the work before: if the loss isn't entered, their inventories and loans may be earlier than it, and the gaps allow for that.
+- A break in custody that has only accounts of ownership in it and at its ends isn't a gap of its own. Those accounts are judged by whether the owners join up.
 - A widened gap still lists the accounts at its ends in the one order that the report shows.
 - Accounts also conflict if a party owns or disposes of the work after it has gone to someone else, or if the work is put in another country during a stay.
 - Each event happened once. If one of owners, holders and countries joins up only when a vaguely dated account is early, and another only when it's late, that's a conflict, even if the history has other gaps. The vague account is disputed, and the conflict lists it, the accounts that pull it each way and any that link them.
