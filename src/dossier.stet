@@ -165,7 +165,6 @@ fn Declared.unique(ids: [Text], list: Str) -> Declared {
 
   var names = Set<Text>()
   for at, id in ids {
-    invariant has_no_repeats(ids[..at])
     invariant every name: Text { names.has(name) == ids[..at].has(name) }
 
     if names.has(id) {

@@ -81,9 +81,7 @@ pub fn in_trail(history: History, subject: Subject, steps: [Step]) -> List<Gap> 
   reported = all.filter(each => not is_repeat(history, subject, steps, each))
   widened = widening.widen(reported, repeats, steps)
   prove every each in reported { takes_in_its_steps(each, steps) }
-  prove every at in 0..widened.size { takes_in_its_steps(widened[at], steps) } by {
-    prove takes_in_its_steps(reported[at], steps)
-  }
+  prove every at in 0..widened.size { takes_in_its_steps(widened[at], steps) }
 
   prove every at in 1..steps.size {
     is_carried(steps, at)

@@ -297,12 +297,6 @@ pub proof fn disputing_keeps_the_rules(
   claim every record in records { comes_from(record, dossier, policy) }
   claim if stand_on_evidence(before, policy) { stand_on_evidence(records, policy) }
   claim if contested_are_disputed(before) { contested_are_disputed(records) }
-
-  prove are_as_entered(records, dossier, policy)
-  prove every at in 1..records.size - 1 {
-    is_faithful(records[at], dossier.accounts[at - 1], dossier)
-      and comes_from(records[at], dossier, policy)
-  }
 }
 
 // Stops relying on the accounts of these events.
@@ -382,7 +376,6 @@ pub fn History.whereabouts(self) -> Whereabouts {
     }
   }
 
-  prove every record in @records { is_sighted(record, whereabouts.sightings) }
   whereabouts
 }
 

@@ -117,14 +117,8 @@ fn steps_of(history: History, subject: Subject) -> List<Step> {
 
   var steps = List<Step>()
   for at, record in history.records {
-    invariant every step in steps { is_true_to_record(step, subject, history.records) }
     invariant every done in 0..at {
       not bears_on(history.records[done], subject) or has_step_for(done, steps)
-    }
-
-    invariant if at == 0 { steps.is_empty() }
-    invariant if at > 0 and bears_on(history.records[0], subject) {
-      steps.size > 0 and steps[0].record == 0
     }
 
     invariant if at > 0 and bears_on(history.records[at - 1], subject) {

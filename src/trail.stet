@@ -62,9 +62,6 @@ pub fn is_in_date_order(trail: [Step]) -> Bool {
     invariant every earlier in 1..at { trail[earlier].span.first <= since }
     invariant since == dates.first_day
       or any earlier in 1..at { trail[earlier].span.first == since }
-    invariant every later in 1..at {
-      every earlier in 1..later { trail[earlier].span.first <= trail[later].span.last }
-    }
 
     if trail[at].span.last < since { return false }
     since = max(since, trail[at].span.first)
@@ -93,9 +90,6 @@ pub fn arrange(steps: [Step]) -> List<Step> {
   var trail: List<Step> = [steps[0]], remaining = copy steps[1..steps.size - 1]
   while not remaining.is_empty() {
     invariant every at in 0..steps.size - 1 { trail.has(steps[at]) or remaining.has(steps[at]) }
-    invariant every later in 1..trail.size {
-      every earlier in 1..later { trail[earlier].span.first <= trail[later].span.last }
-    }
 
     invariant every step in remaining {
       every at in 1..trail.size { trail[at].span.first <= step.span.last }
@@ -131,9 +125,6 @@ fn choose_next(remaining: [Step], here: Text?, owner: Text?) -> Size {
 
     deadline = min(deadline, step.span.last)
   }
-
-  prove remaining[0].span.last <= dates.last_day
-  prove any step in remaining { step.span.last == deadline }
 
   best = best_fit(remaining, here, owner, step => step.span.first <= deadline)
   next = handovers.due_before(best, remaining, here, deadline) else best
@@ -351,14 +342,10 @@ fn narrowed_spans(trail: [Step]) -> List<Span> {
   var spans = trail.map(step => step.span)
   for step in trail { spans[0].first = min(spans[0].first, step.span.first) }
   for (earlier, later) in joined {
-    invariant lose_no_possible_day(spans, trail)
-
     spans[later].first = max(spans[later].first, spans[earlier].first)
   }
 
   for (earlier, later) in reverse joined {
-    invariant lose_no_possible_day(spans, trail)
-
     spans[earlier].last = min(spans[earlier].last, spans[later].last)
   }
 

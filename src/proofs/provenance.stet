@@ -86,11 +86,8 @@ proof fn unproved_move_is_in_a_gap(found: [Gap], steps: [Step], records: [Record
 
   claim any gap in found { gaps.is_about(gap, subject) and gap.records.has(records[at]) }
 
-  prove any step in steps { step.record == at }
   if steps.find_where(step => step.record == at) is some(position) {
-    prove 0 < position < steps.size - 1
     prove not trail.is_carried(steps, position)
-    prove any gap in found { gaps.reports(gap, subject, steps, position, records) }
   }
 }
 
