@@ -183,6 +183,14 @@ fn Case.could_be_in(self, places: [Name], day: Int) -> Bool {
   })
 }
 
+fn Case.could_travel_on(self, day: Int) -> Bool {
+  not @report.whereabouts.any(each => {
+    each.standing == :documented
+      and surely_covers(each.account, day - 1)
+      and surely_covers(each.account, day + 1)
+  })
+}
+
 test "a gap names a concern unless stays, and no other account, have the work elsewhere" (
   seed: u64,
 ) {
@@ -190,8 +198,10 @@ test "a gap names a concern unless stays, and no other account, have the work el
     for concern in drawn.policy.concerns {
       places = concern.countries else panic("each of these has countries")
       open = days_of(concern.period).filter(day => drawn.could_be_in(places, day))
+      unsettled = days_of(concern.period).filter(day => drawn.could_travel_on(day))
       for finding in drawn.report.findings {
-        could_overlap = open.any(day => finding.gap.span.has(march(day).day_number()))
+        days = if finding.gap.kind == :border { open + unsettled } else { copy open }
+        could_overlap = days.any(day => finding.gap.span.has(march(day).day_number()))
         expect finding.concerns.has(concern.name) == could_overlap
       }
     }

@@ -38,6 +38,23 @@ pub data Whereabouts {
   sightings: List<Presence>,  // Some account, however weak, puts it there on some day of the span.
 }
 
+// Returns just the stays, without their first and last days, on which the work may have travelled.
+pub fn Whereabouts.at_rest(self) -> Whereabouts {
+  claim never panics
+  claim every rest in result.stays {
+    any stay in @stays {
+      stay.span.first < rest.span.first and rest.span.last < stay.span.last
+    }
+  }
+
+  stays = @stays.filter(stay => stay.span.days() > 2).map(stay => Presence {
+    country: stay.country,
+    span: Span { first: stay.span.first + 1, last: stay.span.last - 1 },
+  })
+
+  Whereabouts { stays, sightings: [] }
+}
+
 // Says whether the work could have been in one of a concern's countries on that day.
 pub spec fn could_be_there(whereabouts: Whereabouts, concern: Concern, day: Int) -> Bool {
   (any seen in whereabouts.sightings { concern.covers(seen.country) and seen.span.has(day) })

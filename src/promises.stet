@@ -49,8 +49,17 @@ pub spec fn is_escalated_if_of_concern(
     every day: Int {
       if finding.gap.span.has(day) and concern.period.span(policy.circa_years).has(day) {
         rule_out(records, concern, day)
+          and (finding.gap.kind != :border or is_inside_a_stay(day, records))
       }
     }
+  }
+}
+
+pub spec fn is_inside_a_stay(day: Int, records: [Record]) -> Bool {
+  any record in records {
+    record.standing == :documented
+      and record.until is some(until)
+      and record.span.last < day < until.first
   }
 }
 

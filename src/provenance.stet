@@ -98,7 +98,12 @@ fn report_on(title: Str, timeline: Timeline, policy: Policy) -> Report {
 
   history = timeline.history
   trails = timeline.trails
-  findings = rank(all_gaps(timeline), policy, history.whereabouts())
+  known = history.whereabouts()
+  prove every rest in known.at_rest().stays {
+    every day in rest.span.first..rest.span.last + 1 { promises.is_inside_a_stay(day, records) }
+  }
+
+  findings = rank(all_gaps(timeline), policy, known)
   ownership = chain(history, :ownership, trails.owners)
   Report {
     title,
@@ -174,10 +179,17 @@ spec fn gravity(kind: GapKind) -> Int {
 fn judge(gap: Gap, policy: Policy, whereabouts: Whereabouts) -> Finding {
   claim result.gap == gap
   claim (result.action == :escalate)
-    == (gap.kind == :seizure or is_of_concern(gap, policy, whereabouts))
+    == (gap.kind == :seizure
+      or is_of_concern(gap, policy, whereabouts)
+      or (gap.kind == :border and is_of_concern(gap, policy, whereabouts.at_rest())))
   claim if result.action == :proceed { not policy.requires_documents(gap.span) }
 
-  concerns = policy.concerns.filter(concern => policy.could_overlap(concern, gap.span, whereabouts))
+  // An undocumented crossing could have been on the day that a stay began or ended.
+  concerns = policy.concerns.filter(concern => {
+    policy.could_overlap(concern, gap.span, whereabouts)
+      or (gap.kind == :border and policy.could_overlap(concern, gap.span, whereabouts.at_rest()))
+  })
+
   action: Action = if not concerns.is_empty() or gap.kind == :seizure {
     :escalate
   } else if policy.requires_documents(gap.span) {

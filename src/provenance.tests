@@ -62,6 +62,15 @@ test "a gap abroad is escalated until a documented stay covers the period" {
   expect report_of("cy", abroad + [stay("Canada", "1925", "1945")]).recommendation == :escalate
 }
 
+test "an undocumented crossing could be on the first or last day of a stay" {
+  (from, until, action) = each(
+    ("1933-01-01", "1950", Action.escalate),
+    ("1930", "1945-12-31", Action.escalate),
+    ("1932-12-31", "1946-01-01", Action.research),
+  )
+  expect report_of("ann", [stay("Canada", from, until)]).recommendation == action
+}
+
 test "a gap before the policy's date is only noted, unless it could overlap a concern" {
   policy = Policy { ..museum_policy(), documented_since: date("1970") }
   early = report_of("cy", [sale("bo", "cy", "1920")], policy)

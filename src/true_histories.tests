@@ -330,9 +330,18 @@ test "a stay never rules out a country that the work was in during a gap" (seed:
     countries: [country],
   })
 
-  for finding in provenance.review(story.dossier, story.policy).findings {
+  report = provenance.review(story.dossier, story.policy)
+  stays = report.whereabouts.filter_map(record => record.throughout())
+  for finding in report.findings {
     for (year, country) in story.places {
-      if not finding.gap.span.has(midsummer(year)) { continue }
+      day = midsummer(year)
+      if not finding.gap.span.has(day) { continue }
+
+      // A stay covers the whole of its first and last days, for any gap but a crossing.
+      if finding.gap.kind != :border and stays.any(days => days.first == day or days.last == day) {
+        continue
+      }
+
       expect finding.action == :escalate and finding.concerns.has("{country} {year}")
     }
   }
