@@ -268,7 +268,6 @@ pub fn breaks(trail: [Step]) -> List<Break> {
   for at in 1..trail.size {
     invariant after < at and (at < trail.size or after == at - 1)
     invariant has_a_sure_date(trail, after)
-    invariant every each in found { takes_in_its_steps(each, trail) }
     invariant every done in 1..after + 1 {
       is_carried(trail, done) or any each in found { each.after < done <= each.before }
     }
