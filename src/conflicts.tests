@@ -1,6 +1,8 @@
 import ./dossier { Account }
 import ./provenance { Report }
-import ./samples { citing, crossing, date, museum_policy, owned, painting, sale, stay, years }
+import ./samples {
+  citing, crossing, date, german_review, museum_policy, outline, owned, painting, sale, stay, years,
+}
 
 // The artist sold the work to ann in 1910.
 fn report_of(seller: Str, accounts: List<Account>) -> Report {
@@ -100,4 +102,18 @@ test "so is a stay that ended before then, however vague its start is" {
   report = report_of("ann", [stay("France", each("1880", "1880..1910", "unknown"), "1890")])
   [gap] = conflicts_in(report) else panic("one conflict")
   expect gap.problem.ends_with("is dated before the work was made.")
+}
+
+test "a sale that's dated before the making doesn't end a gap" {
+  report = german_review("1890", "bo", [sale("ann", "bo", "1838")])
+  expect outline(report)
+    == ["escalate ownership 1838-01-01 to 2026-11-02", "proceed conflict 1838-01-01 to 1890-12-31"]
+}
+
+test "a stay that's dated from before the making rules nothing out" {
+  var dossier = painting("ann", [stay("Canada", "1850", "1950")])
+  dossier.artwork.country = "Canada"
+  dossier.offer.country = "Canada"
+  expect outline(provenance.review(dossier, museum_policy()))[0]
+    == "escalate ownership 1900-01-01 to 2020-06-01"
 }
