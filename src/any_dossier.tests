@@ -247,6 +247,15 @@ test "each part of the report is in an order that its dates allow" (seed: u64) {
   }
 }
 
+test "no undocumented move is put wholly before the work was made" (seed: u64) {
+  for drawn in draw_cases(seed) {
+    for finding in drawn.report.findings {
+      if finding.gap.kind is :conflict | :seizure { continue }
+      expect march(made).day_number() <= finding.gap.span.last
+    }
+  }
+}
+
 fn transfers_in(steps: [Step]) -> List<Size> {
   steps.filter(step => step.is_transfer()).map(step => step.record)
 }

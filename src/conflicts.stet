@@ -93,9 +93,15 @@ pub spec fn contradicts_stay(other: Record, stay: Record) -> Bool {
   begun_by < other.span.first and end.last < ended_from
 }
 
+spec fn contradicts_the_making(record: Record, making: Record) -> Bool {
+  making.account.kind == :made and record.span.last < making.span.first
+}
+
 pub spec fn is_contested(record: Record, records: [Record]) -> Bool {
   any other in records {
-    tell_it_differently(record, other) or contradicts_stay(other, record)
+    tell_it_differently(record, other)
+      or contradicts_stay(other, record)
+      or contradicts_the_making(record, other)
   }
 }
 
