@@ -26,7 +26,7 @@
 - The making and the offer are taken as given. The artist is the first owner, and an unknown artist or country of making leaves a gap from the start.
 - A gap runs from the documented account before it to the one after. An unproved account's date can widen it, but never narrows it.
 - "before 1938" and "after 1938" both include 1938. "1900s" is refused, as it may be a decade or a century.
-- An account dated after the offer is refused. One dated before the making is a conflict.
+- An account dated after the offer is refused. One dated before the making is a conflict and is disputed, so it neither ends a gap nor rules a place out.
 - Where the dates allow several orders, the review shows one that joins up if it readily can, and entry order breaks ties. If every move is documented, nothing is disputed and no inventory ends a gap, it searches for one.
 - Where the dates allow it, a loan, consignment or deposit, and any handover onward, comes before the transfer that ends it, whatever the order of entry. So does that custodian's return to the seller.
 - If the dates let an account that doesn't join up fall at several points in the history, the gaps of that kind cover its missing step at each. Where it's hard to tell whether another account had to come first, the gap is the wider one. Widening never adds a gap.

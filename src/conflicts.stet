@@ -142,8 +142,9 @@ pub fn settle(records: [Record]) -> List<Record> {
 
   disputed = disputed_events(records)
   weighed = records.map(record => {
-    is_disputed =
-      disputed.has(record.account.event) or records.any(other => interrupts(record, other))
+    is_disputed = disputed.has(record.account.event)
+      or records.any(other => interrupts(record, other))
+      or records.any(other => other.account.kind == :made and record.span.is_before(other.span))
     if is_disputed { Record { ..record, standing: :disputed } } else { record }
   })
 

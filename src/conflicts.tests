@@ -93,7 +93,8 @@ test "a stay that another account interrupts is disputed, and rules nothing out"
 
 test "an account from before the work was made is a conflict" {
   report = provenance.review(painting("ann", [sale("artist", "ann", "1890")]), museum_policy())
-  expect report.recommendation == :research
+  expect outline(report)
+    == ["escalate ownership 1890-01-01 to 2020-06-01", "research conflict 1890-01-01 to 1900-12-31"]
   expect conflicts_in(report).map(gap => gap.problem)
     == [`"sale artist ann 1890" is dated before the work was made.`]
 }
