@@ -118,3 +118,13 @@ test "a stay that's dated from before the making rules nothing out" {
   expect outline(provenance.review(dossier, museum_policy()))[0]
     == "escalate ownership 1900-01-01 to 2020-06-01"
 }
+
+test "one account's seller can't be the other's buyer" {
+  sold = Account { ..sale("bo", "cy", "1898"), to: none }
+  bought =
+    citing(Account { ..sold, from: none, to: "bo", date: date("1898-03") }, [:auction_record])
+  report = german_review("1890", "bo", [sale("artist", "bo", "1895"), sold, bought])
+  expect report.recommendation == :escalate
+  expect conflicts_in(report)
+    .any(gap => gap.records.map(record => record.account) == [sold, bought])
+}
