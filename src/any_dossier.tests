@@ -62,12 +62,13 @@ fn draw_account(edit rng: random.Rng, kind: EventKind) -> Account {
 // Returns another account of the same event, which may differ in one way.
 fn retell(edit rng: random.Rng, first: Account) -> Account {
   other = draw_account(edit rng, first.kind)
-  match rng.below(6) {
+  match rng.below(7) {
     0 => Account { ..first, date: other.date, until: other.until }
     1 => Account { ..first, from: other.from, to: other.to, party: other.party }
     2 => Account { ..first, via: other.via }
     3 => Account { ..first, country: other.country, destination: other.destination }
     4 => Account { ..first, sources: other.sources }
+    5 => Account { ..first, from: first.to, to: first.from }
     else => Account { ..draw_account(edit rng, :gift), event: first.event }
   }
 }
@@ -218,7 +219,11 @@ fn are_at_odds(a: Account, b: Account) -> Bool {
     (a.destination, b.destination),
   ]
   times = [(a.date, b.date), (a.until else a.date, b.until else b.date)]
+
+  // Put together, they'd have to make an account that could be entered.
+  (from, to) = (a.from else b.from, a.to else b.to)
   a.kind != b.kind
+    or (from is not none and from == to)
     or facts.any(((x, y)) => x is not none and y is not none and x != y)
     or times.any(((x, y)) => latest(x) < earliest(y) or latest(y) < earliest(x))
 }

@@ -47,6 +47,8 @@ pub spec fn differ_on_a_fact(x: Account, y: Account) -> Bool {
   x.kind != y.kind
     or (x.from is not none and y.from is not none and x.from != y.from)
     or (x.to is not none and y.to is not none and x.to != y.to)
+    or (x.from is not none and x.from == y.to)
+    or (x.to is not none and x.to == y.from)
     or (x.via is not none and y.via is not none and x.via != y.via)
     or (x.party is not none and y.party is not none and x.party != y.party)
     or (x.country is not none and y.country is not none and x.country != y.country)
