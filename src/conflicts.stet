@@ -23,6 +23,8 @@ fn differ_on(point: Point, a: Record, b: Record) -> Bool {
       or differ(x.to, y.to)
       or differ(x.via, y.via)
       or differ(x.party, y.party)
+      or are_same(x.from, y.to)
+      or are_same(x.to, y.from)
     :date => not a.span.overlaps(b.span)
       or (a.until is some(one) and b.until is some(other) and not one.overlaps(other))
     :country => differ(x.country, y.country) or differ(x.destination, y.destination)
@@ -30,6 +32,8 @@ fn differ_on(point: Point, a: Record, b: Record) -> Bool {
 }
 
 fn differ(a: Str?, b: Str?) -> Bool { a is some(one) and b is some(other) and one != other }
+
+fn are_same(a: Str?, b: Str?) -> Bool { a is not none and a == b }
 
 // Two accounts of one event give it different kinds, parties or countries, or dates with no day in
 // common.
