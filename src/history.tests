@@ -1,3 +1,4 @@
+import ./provenance
 import ./samples { citing, crossing, museum_policy, owned, painting, passed, sale, stay }
 
 fn history_of(accounts: List<Account>) -> History {
@@ -52,6 +53,14 @@ test "an inventory doesn't prove that a dealer, a borrower or a looter was the o
     Account { ..sale("ann", "cy", "1940"), via: "bo" },
   )
   expect standings([owned("bo", "1930"), handover])[0] == :unproved
+}
+
+test "nor does the literature prove that of the agent who's offering the work" {
+  said = citing(sale("artist", "bo", "1938"), [:letter, :publication])
+  var dossier = painting("ann", [said, sale("bo", "ann", "1960")])
+  expect provenance.review(dossier, museum_policy()).recommendation == :proceed
+  dossier.offer.via = "bo"
+  expect provenance.review(dossier, museum_policy()).recommendation == :escalate
 }
 
 test "only a documented stay places the work, and only on the days that it surely covers" {
