@@ -103,11 +103,11 @@ spec fn is_cut_from(span: Span, written: Span, first: Int, last: Int) -> Bool {
     and min(written.last, last) <= span.last <= written.last
 }
 
-// Ownership needs a source that shows more than possession. A dealer's or a borrower's needs the
-// record of a transfer.
+// Ownership needs a source that shows more than possession. A custodian's needs the record of a
+// transfer.
 spec fn is_more_than_possession(account: Account, sources: [Source], dossier: Dossier) -> Bool {
   if account.kind.subject != :ownership { return true }
-  if (account.to else account.party) is some(owner) and deals_or_borrows(owner, dossier) {
+  if (account.to else account.party) is some(owner) and is_custodian(owner, dossier) {
     return account.kind != :owned
       and any source in sources { evidence.is_title_document(source.kind) }
   }
@@ -142,10 +142,13 @@ pub spec fn stand_on_evidence(records: [Record], policy: Policy) -> Bool {
   }
 }
 
-spec fn deals_or_borrows(id: Str, dossier: Dossier) -> Bool {
+spec fn is_custodian(id: Str, dossier: Dossier) -> Bool {
   (any party in dossier.parties { party.id == id and party.role == :dealer })
+    or dossier.offer.via == id
     or any account in dossier.accounts {
-      account.kind is :loan | :consignment | :deposit and account.to == id
+      (account.kind is :loan | :consignment | :deposit | :seizure and account.to == id)
+        or (account.kind == :returned and account.from == id)
+        or account.via == id
     }
 }
 
@@ -395,7 +398,7 @@ spec fn is_sighted_in(country: Text?, record: Record, sightings: [Presence]) -> 
 // Returns the parties who may have had the work without owning it.
 fn custodians_in(dossier: Dossier) -> Set<Text> {
   claim every id: Text {
-    if deals_or_borrows(id, dossier) { result.has(id) }
+    if is_custodian(id, dossier) { result.has(id) }
   }
 
   var custodians = Set<Text>()

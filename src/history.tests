@@ -51,6 +51,7 @@ test "an inventory doesn't prove that a dealer, a borrower or a looter was the o
     passed(:seizure, "ann", "bo", "1920"),
     passed(:returned, "bo", "ann", "1940"),
     Account { ..sale("ann", "cy", "1940"), via: "bo" },
+    Account { ..passed(:seizure, "ann", "cy", "1940"), via: "bo" },
   )
   expect standings([owned("bo", "1930"), handover])[0] == :unproved
 }
