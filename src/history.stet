@@ -408,7 +408,10 @@ fn custodians_in(dossier: Dossier) -> Set<Text> {
 
   for account in dossier.accounts {
     if custodian_in(account) is some(party) { custodians.add(party) }
+    if account.via is some(party) { custodians.add(party) }
   }
+
+  if dossier.offer.via is some(party) { custodians.add(party) }
 
   custodians
 }
@@ -417,7 +420,7 @@ fn custodian_in(account: Account) -> Text? {
   match account.kind {
     :loan | :consignment | :deposit | :seizure => account.to
     :returned => account.from
-    else => account.via
+    else => none
   }
 }
 
