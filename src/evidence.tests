@@ -24,6 +24,12 @@ test "secondary sources count only if the policy allows, and each counts once" {
   expect not is_adequate(:sale, cited([:letter, :letter]), 2, false)
 }
 
+test "a citation that's typed again with other capitals or a stray space is the same source" {
+  first = Source { id: "a", kind: :publication, citation: "Müller 1990" }
+  again = Source { ..first, id: "b", citation: each("Müller 1990 ", "MÜLLER 1990") }
+  expect not is_adequate(:sale, [first, again], 2, false)
+}
+
 test "records of possession don't prove ownership, however many there are" {
   sources = cited([:stock_book, :label, :exhibition_catalogue, :photograph, :receipt])
   expect not is_adequate(each(:sale, :gift, :inheritance, :owned), sources, 1, each(false, true))
