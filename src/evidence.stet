@@ -1,5 +1,6 @@
 // What can happen to an artwork, and which documents are evidence of it.
 import json { Json }
+import unicode
 
 // What an account is about.
 pub type Subject = ownership | custody | whereabouts
@@ -137,7 +138,8 @@ pub fn is_adequate(
   secondary = sources.filter(source => weight(event, source.kind) == :secondary)
 
   // A source that's entered twice is still one source.
-  not secondary.is_empty() and Set.of(secondary.map(source => source.citation)).size >= needed
+  citations = Set.of(secondary.map(source => unicode.name_key(source.citation)))
+  not secondary.is_empty() and citations.size >= needed
 }
 
 // Returns the kinds of document that would prove an event by themselves.
