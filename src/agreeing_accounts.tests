@@ -1,0 +1,32 @@
+// Reviews in which each of two documented accounts of an event gives some of its facts.
+import ./dossier { Account }
+import ./samples { auction, crossing, date, german_review, outline, owned, passed, sale, stay }
+
+test "an undated account doesn't hide the date that another gives the sale" {
+  dated = sale("ann", "bo", "1938")
+  placed = Account { ..dated, date: date("unknown"), country: "Germany" }
+  expect outline(german_review("1890", "bo", [owned("bo", "1895"), dated, placed]))
+    == ["escalate ownership 1895-01-01 to 1938-12-31", "proceed ownership 1890-01-01 to 1895-12-31"]
+}
+
+test "a sale ends a consignment even if one account leaves the dealer out" {
+  sold = auction("artist", "bo", "1938")
+  placed = Account { ..sold, via: none, date: date("1938-03-01"), country: "Germany" }
+  consigned = passed(:consignment, "artist", "dealer", "1937")
+  expect german_review("1890", "bo", [consigned, sold, placed]).findings.is_empty()
+}
+
+test "an account that names both parties stands for a sale" {
+  sold = sale("artist", "bo", "1938")
+  catalogued = Account { ..sold, via: "dealer", country: "Germany" }
+  partial = each(Account { ..catalogued, from: none }, Account { ..catalogued, to: none })
+  expect german_review("1890", "bo", [partial, sold]).findings.is_empty()
+}
+
+test "each documented account of a stay rules a place out on its own days" {
+  whole = stay("Switzerland", "1930", "1950")
+  begun = Account { ..whole, date: date("1930-02-01"), until: date("after 1931") }
+  accounts = [crossing("Germany", "Switzerland", "1920"), whole, begun]
+  expect outline(german_review("1890", "bo", accounts, "Switzerland"))
+    == ["research ownership 1890-01-01 to 2026-11-02"]
+}
