@@ -240,6 +240,38 @@ test "the accounts of an event are said to differ just if two of them do" (seed:
   }
 }
 
+// Returns two accounts that say between them just what `whole` does.
+fn shared_out(edit rng: random.Rng, whole: Account) -> List<Account> {
+  var halves = List.filled(2, whole)
+  halves[rng.below(2)].via = none
+  halves[rng.below(2)].country = none
+  if rng.below(2) == 0 { halves[rng.below(2)].from = none } else { halves[rng.below(2)].to = none }
+
+  early = rng.below(2)
+  halves[early].date = date("before {march(latest(whole.date))}")
+  halves[1 - early].date = date("after {march(earliest(whole.date))}")
+  halves
+}
+
+fn gaps_in_handovers(report: Report) -> Set<Text> {
+  found = report.findings.filter(each => each.gap.kind is :ownership | :custody)
+  Set.of(found.map(each => "{each.gap.kind.name} {each.gap.span}"))
+}
+
+test "a documented event leaves the same gaps if two accounts share out its facts" (seed: u64) {
+  var rng = random.new(seed)
+  for drawn in draw_cases(seed) {
+    var dossier = copy drawn.dossier
+    whole = dossier.accounts.remove(0)
+    told = drawn.records().filter(record => record.account.event == whole.event)
+    if whole.kind == :stay or told.map(record => record.standing) != [:documented] { continue }
+
+    dossier.accounts = shared_out(edit rng, whole) + dossier.accounts
+    expect gaps_in_handovers(provenance.review(dossier, drawn.policy))
+      == gaps_in_handovers(drawn.report)
+  }
+}
+
 test "each part of the report is in an order that its dates allow" (seed: u64) {
   for drawn in draw_cases(seed) {
     for part in [drawn.report.ownership, drawn.report.custody, drawn.report.whereabouts] {
