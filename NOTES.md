@@ -39,7 +39,8 @@
 - Where accounts contradict each other whatever their dates, the most closely dated count as pulling. A stay keeps the work in its country on the days that it surely covers.
 - If there's no one order and the review can't tell which accounts clash, or there are too many orders to try, the conflict lists every documented account and runs from the making to the offer.
 - Accounts that differ about one event are all disputed, however good their sources, so the event is a gap too. They differ if one has a party giving the work and another has that party getting it. An interrupted stay is disputed as well.
-- Each account stands on its own sources, and sources with the same citation, apart from capitals and spaces at its ends, count once. If accounts of an event agree, the most exact documented one stands for it, but it has to fit the date and the country of each documented one.
+- Each account stands on its own sources, and sources with the same citation, apart from capitals and spaces at its ends, count once.
+- If accounts of an event agree, the documented one that names most of its parties stands for it. The event has the custodian and the country that any documented one gives, and just the days that they all allow. Two that each name one party still leave a gap. Each documented account of a stay counts for its own days.
 - Anyone who borrowed, stored, was consigned, seized or returned the work, or is named as `via` on a transfer or the offer, has to meet the same standard as a dealer to count as its owner.
 - A loan has to end in a return, a handover onward or a transfer `via` the borrower or to them. If it goes on under a new owner, enter it again.
 - Where a documented account of who owned the work ends a gap in ownership, that owner is taken to have had the work by then, as a buyer is. That doesn't apply if the accounts leave it with a custodian at that point. Hearsay can leave it with one, but can't take it back, and someone who's only seen holding it counts as one.

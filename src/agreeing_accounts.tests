@@ -1,6 +1,8 @@
 // Reviews in which each of two documented accounts of an event gives some of its facts.
 import ./dossier { Account }
-import ./samples { auction, crossing, date, german_review, outline, owned, passed, sale, stay }
+import ./samples {
+  auction, citing, crossing, date, german_review, lent, outline, owned, passed, sale, stay,
+}
 
 test "an undated account doesn't hide the date that another gives the sale" {
   dated = sale("ann", "bo", "1938")
@@ -29,4 +31,32 @@ test "each documented account of a stay rules a place out on its own days" {
   accounts = [crossing("Germany", "Switzerland", "1920"), whole, begun]
   expect outline(german_review("1890", "bo", accounts, "Switzerland"))
     == ["research ownership 1890-01-01 to 2026-11-02"]
+}
+
+test "only a documented account can put a sale outside a place of concern" {
+  sold = sale("artist", "bo", "1938")
+  placed = Account { ..sold, from: none, country: "Switzerland" }
+  (other, cautions) = each((placed, 0), (citing(placed, [:testimony]), 1))
+  accounts = [crossing("Germany", "Switzerland", "1920"), sold, other]
+  expect german_review("1890", "bo", accounts, "Switzerland").cautions.size == cautions
+}
+
+test "one account's date and another's country can interrupt a stay" {
+  stayed = stay("Switzerland", "1930", "1950")
+  dated = owned("artist", "1938")
+  placed = Account { ..dated, date: date("unknown"), country: "United States" }
+  accounts = [crossing("Germany", "Switzerland", "1920"), stayed, dated, placed]
+  report = german_review("1890", "artist", accounts, "Switzerland")
+  expect report.recommendation == :escalate
+  expect report.findings.any(each => {
+    each.gap.kind == :conflict and each.gap.records.map(record => record.account) == accounts[1..]
+  })
+}
+
+test "a sale is pulled both ways within the dates that its accounts agree on" {
+  sold = Account { ..sale("artist", "bo", "unknown"), country: "Germany" }
+  dated = Account { ..sold, date: date("1960s"), country: none }
+  pulls = [owned("bo", "1961")] + lent("artist", "museum", "1968", "1968")
+  expect outline(german_review("1890", "bo", [sold, dated] + pulls))
+    .has("research conflict 1960-01-01 to 1969-12-31")
 }

@@ -156,6 +156,13 @@ fn contradicts(other: Account, stayed: Account) -> Bool {
   start < earliest(other.date) and latest(last) < end
 }
 
+fn contradict_only_together(told: [Account], stayed: Account) -> Bool {
+  days = days_of(told[0].date).filter(day => told.all(other => could_be_on(other, day)))
+  not told.any(other => contradicts(other, stayed)) and days.all(day => {
+    told.any(other => contradicts(Account { ..other, date: dates.exactly(march(day)) }, stayed))
+  })
+}
+
 test "a stay that any account contradicts is disputed, and the conflict lists them all" (
   seed: u64,
 ) {
@@ -169,8 +176,11 @@ test "a stay that any account contradicts is disputed, and the conflict lists th
 
     for finding in drawn.report.findings {
       if not finding.gap.problem.starts_with("The work is put in another country") { continue }
-      listed = finding.gap.records
-      expect listed[1..].all(other => contradicts(other.account, listed[0].account))
+      listed = finding.gap.records.map(record => record.account)
+      for _, told in listed[1..].group_by(account => Text(account.event)) {
+        expect told.all(other => contradicts(other, listed[0]))
+          or contradict_only_together(told, listed[0])
+      }
     }
   }
 }

@@ -125,8 +125,27 @@ fn interrupts(stay: Record, other: Record) -> Bool {
   throughout.first < other.extent().first and other.extent().last < throughout.last
 }
 
+// Says whether agreeing accounts of one event interrupt a stay, though none does by itself.
+fn interrupt_only_together(stay: Record, told: [Record]) -> Bool {
+  if told.any(each => each.until is not none or interrupts(stay, each)) { return false }
+  var span = told[0].span
+  for each in told { span = span.overlap(each.span) else return false }
+  told.any(each => interrupts(stay, Record { ..each, span })) and disputed_events(told).is_empty()
+}
+
+fn interruptions_of(stay: Record, records: [Record]) -> List<Record> {
+  claim every other in records {
+    if contradicts_stay(other, stay) { result.has(other) }
+  }
+
+  if stay.until is none { return [] }
+  events = records.group_by(record => Text(record.account.event)).values()
+  records.filter(other => interrupts(stay, other))
+    + events.filter(told => interrupt_only_together(stay, told)).flat_map(told => told)
+}
+
 // Stops relying on records that conflict, and lets one documented record stand for each event on
-// which the accounts agree.
+// which the accounts agree. A stay moves nothing, so each documented account of one can stand.
 pub fn settle(records: [Record]) -> List<Record> {
   claim result.size == records.size
   claim every at, record in records {
@@ -149,7 +168,7 @@ pub fn settle(records: [Record]) -> List<Record> {
   disputed = disputed_events(records)
   weighed = records.map(record => {
     is_disputed = disputed.has(record.account.event)
-      or records.any(other => interrupts(record, other))
+      or not interruptions_of(record, records).is_empty()
       or records.any(other => other.account.kind == :made and record.span.is_before(other.span))
     if is_disputed { Record { ..record, standing: :disputed } } else { record }
   })
@@ -171,14 +190,21 @@ pub fn settle(records: [Record]) -> List<Record> {
     record = weighed[at]
     is_supporting =
       record.standing != :disputed and leads.get(record.account.event) is some(lead) and lead != at
-    if is_supporting { Record { ..record, standing: :supporting } } else { record }
+    stands_too = record.standing == :documented and record.account.kind == :stay
+    if is_supporting and not stands_too {
+      Record { ..record, standing: :supporting }
+    } else {
+      record
+    }
   })
 }
 
-fn vagueness(record: Record) -> (Int, Int) {
+// The parties count most, as `History.as_agreed` can fill in the rest.
+fn vagueness(record: Record) -> (Int, Int, Int) {
   account = record.account
   (
-    [account.from, account.to, account.via, account.country].count(fact => fact is none),
+    [account.from, account.to].count(fact => fact is none),
+    [account.via, account.country].count(fact => fact is none),
     record.span.days(),
   )
 }
@@ -220,7 +246,7 @@ pub fn with_stays(records: [Record]) -> List<Gap> {
     }
   }
 
-  interrupted = records.filter(stay => records.any(other => interrupts(stay, other)))
+  interrupted = records.filter(stay => not interruptions_of(stay, records).is_empty())
   interrupted.map(stay => with_stay(stay, records))
 }
 
@@ -229,7 +255,7 @@ fn with_stay(stay: Record, records: [Record]) -> Gap {
     if contradicts_stay(other, stay) { sets_side_by_side(result, stay, other) }
   }
 
-  others = records.filter(other => interrupts(stay, other))
+  others = interruptions_of(stay, records)
   problem = "The work is put in another country during \"{stay.account.event}\"."
   Gap { ..conflict(problem, [stay] + others), span: extent_of(others) }
 }

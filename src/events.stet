@@ -23,8 +23,9 @@ pub fn in_trails(history: History, trails: Trails, counts: fn(Size) -> Bool) -> 
   var agreed = Map<Text, Span>()
   for at, record in history.records {
     if not counts(at) { continue }
-    edit span = agreed.get_or_insert(record.account.event, record.span)
-    span = span.overlap(record.span) else panic("accounts with no date in common are disputed")
+    days = history.as_agreed(at).span
+    edit span = agreed.get_or_insert(record.account.event, days)
+    span = span.overlap(days) else panic("accounts with no date in common are disputed")
   }
 
   var events = Map<(Text, Span), Event>()

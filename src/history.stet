@@ -218,6 +218,7 @@ pub fn History.new(dossier: Dossier, policy: Policy) -> History fails Invalid {
   }
 
   claim if succeeds { stand_on_evidence(result.records, policy) }
+  claim if succeeds { is_corroborated_by_evidence(result, policy) }
   claim if succeeds { contested_are_disputed(result.records) }
   claim if succeeds { have_both_ends(result.records) }
 
@@ -276,9 +277,72 @@ pub fn History.new(dossier: Dossier, policy: Policy) -> History fails Invalid {
   History { records: settled, names, custodians, corroborating }
 }
 
-// Says whether the record at this position is undisputed, and has adequate sources of its own.
-pub fn History.is_documented(self, at: Size) -> Bool {
-  @records[at].standing == :documented or @corroborating.has(at)
+pub spec fn is_corroborated_by_evidence(history: History, policy: Policy) -> Bool {
+  every at, record in history.records {
+    if history.corroborating.has(at) { has_enough_sources(record, policy) }
+  }
+}
+
+// The record at `other` is the one at `at`, or corroborates it.
+pub spec fn speaks_for(other: Size, at: Size, history: History) -> Bool {
+  other == at
+    or (history.corroborating.has(other)
+      and history.records.get(at) is some(lead)
+      and lead.standing == :documented
+      and history.records.get(other) is some(record)
+      and record.account.event == lead.account.event)
+}
+
+// Returns a record with the custodian and the country that any corroborating account gives it, and
+// just the days that they all allow.
+pub fn History.as_agreed(self, at: Size) -> Record {
+  require at < @records.size
+  claim is_filled_in(result, at, self)
+
+  var agreed = copy @records[at]
+  if agreed.standing != :documented or agreed.until is not none { return agreed }
+  for position in @corroborating {
+    invariant is_filled_in(agreed, at, self)
+
+    other = @records[position]
+    if other.account.event != agreed.account.event { continue }
+    if agreed.account.via is none { agreed.account.via = other.account.via }
+    if agreed.account.country is none { agreed.account.country = other.account.country }
+    agreed.span =
+      agreed.span.overlap(other.span) else panic("accounts with no date in common are disputed")
+  }
+
+  agreed
+}
+
+spec fn is_filled_in(agreed: Record, at: Size, history: History) -> Bool {
+  records = history.records
+  record = records.get(at) else return false
+  (via, country, span) = (agreed.account.via, agreed.account.country, agreed.span)
+  agreed == Record { ..record, span, account: Account { ..record.account, via, country } }
+    and (record.account.country is none or country == record.account.country)
+    and (any position, other in records {
+      speaks_for(position, at, history) and other.account.via == via
+    })
+    and (any position, other in records {
+      speaks_for(position, at, history) and other.account.country == country
+    })
+    and is_agreed_on(span, at, history)
+}
+
+// Each end of `span` is given by an account that speaks for the record.
+pub spec fn is_agreed_on(span: Span, at: Size, history: History) -> Bool {
+  records = history.records
+  records.get(at) is some(record)
+    and record.span.first <= span.first
+    and span.last <= record.span.last
+    and (record.until is none or span == record.span)
+    and (any position, other in records {
+      speaks_for(position, at, history) and other.span.first == span.first
+    })
+    and any position, other in records {
+      speaks_for(position, at, history) and other.span.last == span.last
+    }
 }
 
 // The records are as they were, except that some may now be disputed.
@@ -305,6 +369,7 @@ pub proof fn disputing_keeps_the_rules(
 // Stops relying on the accounts of these events.
 pub fn History.dispute(edit self, events: Set<Text>) {
   claim only_loses_standing(@records, old @records)
+  claim every at in @corroborating { (old @corroborating).has(at) }
 
   @corroborating.retain(at => not events.has(@records[at].account.event))
   for edit record in @records {

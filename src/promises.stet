@@ -119,10 +119,11 @@ pub spec fn is_behind(
 ) -> Bool {
   records = timeline.history.records
   history.are_as_entered(records, dossier, policy)
+    and history.is_corroborated_by_evidence(timeline.history, policy)
     and has_just(report, records)
     and every subject: Subject {
       steps = timeline.trails.of(subject)
-      trace_records(steps, subject, records)
+      trace_records(steps, subject, timeline.history)
         and keeps_to_dates(steps)
         and cover_every_break(gaps_in(report), subject, steps, records)
     }

@@ -104,13 +104,12 @@ fn report_on(title: Str, timeline: Timeline, policy: Policy) -> Report {
   }
 
   findings = rank(all_gaps(timeline), policy, known)
-  ownership = chain(history, :ownership, trails.owners)
   Report {
     title,
     recommendation: recommend(findings),
     findings,
-    cautions: ownership.filter_map(record => caution(record, policy)),
-    ownership,
+    cautions: trails.owners.filter_map(step => caution(history, step.record, policy)),
+    ownership: chain(history, :ownership, trails.owners),
     custody: chain(history, :custody, trails.holders),
     whereabouts: chain(history, :whereabouts, trails.countries),
   }
@@ -221,7 +220,8 @@ fn recommend(findings: [Finding]) -> Action {
   if findings.any(finding => finding.action == :research) { :research } else { :proceed }
 }
 
-fn caution(record: Record, policy: Policy) -> Caution? {
+fn caution(history: History, at: Size, policy: Policy) -> Caution? {
+  record = history.as_agreed(at)
   if record.standing != :documented or form_of(record.account.kind) != :transfer { return none }
   concerns = policy.concerns.filter(concern => {
     concern.period.span(policy.circa_years).overlaps(record.span)
@@ -229,7 +229,7 @@ fn caution(record: Record, policy: Policy) -> Caution? {
   })
 
   if concerns.is_empty() { return none }
-  Caution { concerns: concerns.map(concern => concern.name), record }
+  Caution { concerns: concerns.map(concern => concern.name), record: history.records[at] }
 }
 
 // Returns the records about a subject, in the order of its trail.

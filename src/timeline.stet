@@ -24,12 +24,13 @@ pub spec fn cover_every_trail(found: [Gap], trails: Trails, history: History) ->
 // Disputes each account that the trails need at different times, and follows them without it.
 pub fn Timeline.new(entered: History, policy: Policy) -> Timeline {
   claim only_loses_standing(result.history.records, entered.records)
+  claim every at in result.history.corroborating { entered.corroborating.has(at) }
   claim every step in result.trails.owners { is_about_ownership(step, result.history) }
   claim every subject: Subject { keeps_to_dates(result.trails.of(subject)) }
   claim cover_every_trail(result.gaps, result.trails, result.history)
   claim if have_both_ends(entered.records) {
     every subject: Subject {
-      trace_records(result.trails.of(subject), subject, result.history.records)
+      trace_records(result.trails.of(subject), subject, result.history)
     }
   }
 
@@ -59,7 +60,7 @@ fn compare(history: History, trails: Trails, known: [Clash], policy: Policy) -> 
   claim if result is :settled(shown, _) { shown == trails or is_rearrangement(shown, trails) }
   claim if result is :settled(shown, found) { cover_every_trail(found, shown, history) }
 
-  documented = events.in_trails(history, trails, at => history.is_documented(at))
+  documented = events.in_trails(history, trails, at => history.records[at].standing == :documented)
   var links = precedence.links(documented, trails)
   plain = clashes.find(documented, links)
   if not plain.is_empty() { return :clash(plain) }

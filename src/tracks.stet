@@ -3,7 +3,7 @@ import time { DayNumber }
 import ./dates { Span }
 import ./dossier { Account, form_of }
 import ./evidence { Subject }
-import ./history { History, Record, have_both_ends }
+import ./history { History, Record, have_both_ends, is_agreed_on, speaks_for }
 import ./trail { Effect, Step, is_reordering, keeps_to_dates }
 
 // Each trail's steps are in order from the making to the offer.
@@ -39,12 +39,13 @@ fn sorted_between_ends(steps: [Step], turn: pure fn(Step) -> Int) -> List<Step> 
 }
 
 // The steps go from the making to the offer. Each record that bears on the subject has one, and
-// each says what its record does. The owners' trail has no others.
-pub spec fn trace_records(steps: [Step], subject: Subject, records: [Record]) -> Bool {
+// each says what its record does, with what corroborates it. The owners' trail has no others.
+pub spec fn trace_records(steps: [Step], subject: Subject, history: History) -> Bool {
+  records = history.records
   steps.size >= 2
     and steps[0].record == 0
     and steps[steps.size - 1].record == records.size - 1
-    and (every step in steps { is_true_to_record(step, subject, records) })
+    and (every step in steps { is_true_to_record(step, subject, history) })
     and every at, record in records { not bears_on(record, subject) or has_step_for(at, steps) }
 }
 
@@ -62,19 +63,25 @@ spec fn bears_on(record: Record, subject: Subject) -> Bool {
   }
 }
 
-spec fn is_true_to_record(step: Step, subject: Subject, records: [Record]) -> Bool {
-  records.get(step.record) is some(record)
+spec fn is_true_to_record(step: Step, subject: Subject, history: History) -> Bool {
+  history.records.get(step.record) is some(record)
     and step.is_proved == (record.standing is :documented | :given)
     and (subject != :ownership or bears_on(record, subject))
-    and has_stops_of(step, subject, record.account)
-    // An owner may have had the work long before the date of their inventory.
-    and (has_dates_of(step, record) or (subject == :custody and record.account.kind == :owned))
+    and (any position, other in history.records {
+      speaks_for(position, step.record, history)
+        and has_stops_of(step, subject, record.account, other.account)
+    })
+    and (has_dates_of(step, record)
+      or is_agreed_on(step.span, step.record, history)
+      // An owner may have had the work long before the date of their inventory.
+      or (subject == :custody and record.account.kind == :owned))
 }
 
-spec fn has_stops_of(step: Step, subject: Subject, account: Account) -> Bool {
+// The custodian and the country are as `detailed` gives them.
+spec fn has_stops_of(step: Step, subject: Subject, account: Account, detailed: Account) -> Bool {
   if subject == :whereabouts {
-    return step.to == (account.destination else account.country)
-      and every stop in step.from { account.country == stop }
+    return step.to == (account.destination else detailed.country)
+      and every stop in step.from { detailed.country == stop }
   }
 
   // A new owner may get the work from an agent, or have it already.
@@ -82,7 +89,7 @@ spec fn has_stops_of(step: Step, subject: Subject, account: Account) -> Bool {
     subject == :custody and account.kind is not :loan | :consignment | :deposit | :returned
   step.to == (account.to else account.party) and every stop in step.from {
     (account.from else account.party) == stop
-      or (has_other_ways and (account.via == stop or step.to == stop))
+      or (has_other_ways and (detailed.via == stop or step.to == stop))
   }
 }
 
@@ -100,7 +107,7 @@ pub fn follow(history: History) -> Trails {
   claim every step in result.owners { is_about_ownership(step, history) }
   claim every subject: Subject { keeps_to_dates(result.of(subject)) }
   claim if have_both_ends(history.records) {
-    every subject: Subject { trace_records(result.of(subject), subject, history.records) }
+    every subject: Subject { trace_records(result.of(subject), subject, history) }
   }
 
   owners = trail.arrange(steps_of(history, :ownership))
@@ -113,10 +120,11 @@ fn steps_of(history: History, subject: Subject) -> List<Step> {
     every step in result { is_about_ownership(step, history) }
   }
 
-  claim if have_both_ends(history.records) { trace_records(result, subject, history.records) }
+  claim if have_both_ends(history.records) { trace_records(result, subject, history) }
 
   var steps = List<Step>()
   for at, record in history.records {
+    invariant every step in steps { is_true_to_record(step, subject, history) }
     invariant every done in 0..at {
       not bears_on(history.records[done], subject) or has_step_for(done, steps)
     }
@@ -125,7 +133,10 @@ fn steps_of(history: History, subject: Subject) -> List<Step> {
       steps.size > 0 and steps[steps.size - 1].record == at - 1
     }
 
-    steps.append(steps_for(at, record, subject))
+    if record.standing == :supporting and history.corroborating.has(at) { continue }
+    added = steps_for(at, history.as_agreed(at), subject)
+    prove every step in added { is_true_to_record(step, subject, history) }
+    steps.append(added)
   }
 
   steps
@@ -136,7 +147,7 @@ fn steps_for(at: Size, record: Record, subject: Subject) -> List<Step> {
   claim every step in result {
     step.record == at
       and step.is_proved == (record.standing is :documented | :given)
-      and has_stops_of(step, subject, record.account)
+      and has_stops_of(step, subject, record.account, record.account)
       and has_dates_of(step, record)
       and (subject != :ownership or bears_on(record, subject))
   }
@@ -154,16 +165,15 @@ fn steps_for(at: Size, record: Record, subject: Subject) -> List<Step> {
 // Where an account of who owned the work ends a gap in ownership, that owner is taken to have had
 // it by then, as a buyer is. But such an account never takes it from a custodian.
 fn follow_holders(history: History, owners: [Step]) -> List<Step> {
-  spec is_sound =
-    have_both_ends(history.records) and trace_records(owners, :ownership, history.records)
+  spec is_sound = have_both_ends(history.records) and trace_records(owners, :ownership, history)
 
   claim keeps_to_dates(result)
-  claim if is_sound { trace_records(result, :custody, history.records) }
+  claim if is_sound { trace_records(result, :custody, history) }
 
   var steps = steps_of(history, :custody), gap_starts = Map<Size, DayNumber>()
   for gap in trail.breaks(owners) {
     invariant every at, _ in gap_starts { says_who_owned(at, history.records) }
-    invariant if is_sound { trace_records(steps, :custody, history.records) }
+    invariant if is_sound { trace_records(steps, :custody, history) }
 
     end = owners[gap.before]
     if history.records[end.record].account.kind != :owned { continue }
@@ -173,7 +183,7 @@ fn follow_holders(history: History, owners: [Step]) -> List<Step> {
   }
 
   loop {
-    invariant if is_sound { trace_records(steps, :custody, history.records) }
+    invariant if is_sound { trace_records(steps, :custody, history) }
 
     holders = trail.arrange(steps)
     premature = owned_while_entrusted(history, holders)

@@ -30,10 +30,11 @@ proof fn breaks_are_reported(report: Report, timeline: Timeline, dossier: Dossie
   spec records = timeline.history.records
 
   require history.are_as_entered(records, dossier, policy) and has_just(report, records)
+  require history.is_corroborated_by_evidence(timeline.history, policy)
   require every gap in timeline.gaps { gaps_in(report).has(gap) }
   require every subject: Subject {
     steps = timeline.trails.of(subject)
-    trace_records(steps, subject, records)
+    trace_records(steps, subject, timeline.history)
       and keeps_to_dates(steps)
       and gaps.cover_every_break(timeline.gaps, subject, steps, records)
   }
@@ -67,13 +68,15 @@ proof fn unproved_moves_are_listed(
     unproved_move_is_in_a_gap(
       gaps_in(report),
       timeline.trails.of(account.kind.subject),
-      records,
+      timeline.history,
       at + 1,
     )
   }
 }
 
-proof fn unproved_move_is_in_a_gap(found: [Gap], steps: [Step], records: [Record], at: Int) {
+proof fn unproved_move_is_in_a_gap(found: [Gap], steps: [Step], traced: History, at: Int) {
+  spec records = traced.records
+
   require 0 < at < records.size - 1
 
   spec account = records[at].account
@@ -81,7 +84,7 @@ proof fn unproved_move_is_in_a_gap(found: [Gap], steps: [Step], records: [Record
 
   require fits_its_kind(account) and account.kind is not :owned | :held | :stay
   require records[at].standing is :unproved | :disputed
-  require trace_records(steps, subject, records)
+  require trace_records(steps, subject, traced)
     and gaps.cover_every_break(found, subject, steps, records)
 
   claim any gap in found { gaps.is_about(gap, subject) and gap.records.has(records[at]) }
