@@ -267,3 +267,14 @@ test "an undated loan waits for one that's dated" {
     lent("ann", "museum", "1922", "1926") + lent("ann", "di", "unknown", "unknown") + [seen],
   )
 }
+
+test "a later owner's auction doesn't end an earlier owner's consignment" {
+  report = german_review("1940", "cy", [
+    passed(:consignment, "artist", "dealer", "before 1960"),
+    sale("artist", "ann", "unknown"),
+    sale("ann", "bo", "before 1974"),
+    passed(:consignment, "bo", "dealer", "1972"),
+    auction("bo", "cy", "before 1993"),
+  ])
+  expect outline(report) == ["escalate custody 1940-01-01 to 2026-11-02"]
+}
