@@ -356,6 +356,30 @@ fn complete(
   Turn { happening, years_later, dating, paperwork: :complete, route }
 }
 
+// Every owner sells through the same house, and one of them has no papers for having it back first.
+test "an unreturned consignment falls inside a gap, whoever else uses that house" (seed: u64) {
+  var rng = random.new(seed)
+  for _ in 0..20 {
+    turns = List.filled_by(2 + rng.below(3), _ => {
+      route: Route = if rng.below(2) == 0 {
+        :direct
+      } else {
+        :auction(one_of(edit rng, Dating.all))
+      }
+
+      complete(:sale, one_of(edit rng, Dating.all), route, years_later: 9)
+    })
+
+    owner = rng.below(turns.size)
+    year = 1919 + 9 * owner
+    when = written(year, one_of(edit rng, Dating.all))
+    var story = tell(turns, seed, false)
+    story.dossier.accounts.push(passed(:consignment, "owner {owner}", "house", when))
+    story.holes.push(Hole { kind: :custody, year })
+    _ = expect_every_hole_found(story)
+  }
+}
+
 // This was drawn by a test above.
 test "many undated trips don't use up the search for one order" {
   turns = [
