@@ -3,6 +3,7 @@ import json { Json }
 import ./dates { Span }
 import ./evidence { EventKind, Subject }
 import ./history { History, Record }
+import ./tracks { Trails }
 import ./trail { Break, Step, is_carried, takes_in, takes_in_its_steps }
 import ./widening
 
@@ -72,14 +73,15 @@ pub spec fn cover_every_break(
   }
 }
 
-// Returns the gaps in a subject's trail, which comes from `tracks.follow`.
-pub fn in_trail(history: History, subject: Subject, steps: [Step]) -> List<Gap> {
-  claim cover_every_break(result, subject, steps, history.records)
+// Returns the gaps in a subject's trail.
+pub fn in_trail(history: History, subject: Subject, trails: Trails) -> List<Gap> {
+  claim cover_every_break(result, subject, trails.of(subject), history.records)
 
+  steps = trails.of(subject)
   all = trail.breaks(steps)
   repeats = all.filter(each => is_repeat(history, subject, steps, each))
   reported = all.filter(each => not is_repeat(history, subject, steps, each))
-  widened = widening.widen(reported, repeats, steps)
+  widened = widening.widen(reported, shared_with_owners(repeats, trails), steps)
   prove every each in reported { takes_in_its_steps(each, steps) }
   prove every at in 0..widened.size { takes_in_its_steps(widened[at], steps) }
 
@@ -103,6 +105,20 @@ fn is_repeat(history: History, subject: Subject, steps: [Step], each: Break) -> 
   subject == :custody and steps[each.after..each.before + 1].all(step => {
     history.records[step.record].account.kind.subject == :ownership
   })
+}
+
+// Returns those breaks in custody that the owners' trail has too. The rest come from putting the
+// transfers in another order, so no gap in ownership stands in for them.
+fn shared_with_owners(repeats: [Break], trails: Trails) -> List<Break> {
+  if repeats.is_empty() { return [] }
+
+  broken = Set.of(trail.breaks(trails.owners).flat_map(each => led_to_by(each, trails.owners)))
+  repeats.filter(each => led_to_by(each, trails.holders).any(record => broken.has(record)))
+}
+
+// Returns the records inside a break and at its end.
+fn led_to_by(each: Break, steps: [Step]) -> List<Size> {
+  steps[each.after + 1..each.before + 1].map(step => step.record)
 }
 
 fn gap_for(history: History, subject: Subject, steps: [Step], each: Break) -> Gap {

@@ -7,8 +7,7 @@ import ./tracks
 fn gaps_in(dossier: Dossier) -> List<Gap> {
   history = History.new(dossier, museum_policy())
   trails = tracks.follow(history)
-  seizures(history)
-    + Subject.all.flat_map(subject => in_trail(history, subject, trails.of(subject)))
+  seizures(history) + Subject.all.flat_map(subject => in_trail(history, subject, trails))
 }
 
 // The artist sold the work to ann in 1910.

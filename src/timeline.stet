@@ -96,7 +96,7 @@ fn compare(history: History, trails: Trails, known: [Clash], policy: Policy) -> 
 fn gaps_in(history: History, trails: Trails) -> List<Gap> {
   claim cover_every_trail(result, trails, history)
 
-  Subject.all.flat_map(subject => gaps.in_trail(history, subject, trails.of(subject)))
+  Subject.all.flat_map(subject => gaps.in_trail(history, subject, trails))
 }
 
 spec fn is_rearrangement(shown: Trails, trails: Trails) -> Bool {

@@ -5,7 +5,7 @@ import ./orders
 import ./points { Points }
 import ./trail { Break, Step }
 
-// Returns `breaks`, each with the span to report. The trail's other breaks are `unreported`.
+// Returns `breaks`, each with the span to report. Gaps of another kind stand for `unreported`.
 pub fn widen(breaks: [Break], unreported: [Break], steps: [Step]) -> List<Break> {
   // Widening never adds a gap, drops one or takes a day from one.
   claim are_widened(result, breaks)
