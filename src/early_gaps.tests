@@ -47,6 +47,12 @@ test "hearsay can leave the work with a custodian, whom an inventory doesn't tak
   expect report.recommendation == :escalate
 }
 
+test "an inventory doesn't date the return of an earlier owner's loan" {
+  accounts = lent("artist", "museum", "1911", "1920..1950") + [owned("ann", "1926")]
+  expect outline(german_review("1905", "ann", accounts))
+    == ["escalate custody 1920-01-01 to 2026-11-02", "research ownership 1905-01-01 to 1926-12-31"]
+}
+
 test "an unproved inventory doesn't show who had the work" {
   accounts = [citing(owned("ann", "1890"), [:testimony])] + lent("ann", "di", "1990", "1990")
   expect outline(report_of("ann", accounts)).has("escalate custody 1650-01-01 to 1990-12-31")
