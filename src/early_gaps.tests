@@ -53,6 +53,37 @@ test "an inventory doesn't date the return of an earlier owner's loan" {
     == ["escalate custody 1920-01-01 to 2026-11-02", "research ownership 1905-01-01 to 1926-12-31"]
 }
 
+test "a vague return to an earlier owner is escalated just if one of its years would be" {
+  kind = each(EventKind.loan, EventKind.consignment, EventKind.deposit)
+  (when, latest) = each(
+    ("1881..1889", "1889"),
+    ("1881..1890", "1890"),
+    ("1881..1891", "1891"),
+    ("before 1950", "1950"),
+    ("unknown", "2026"),
+  )
+  others = each(
+    List<Account>(),
+    [held("cy", "1875")],
+    [held("museum", "1880")],
+    [citing(held("cy", "1885"), [:testimony])],
+    lent("cy", "di", "1875", "1876"),
+    lent("ann", "di", "1990", "1990"),
+  )
+  entrusted = passed(kind, "cy", "museum", each("1880", "before 1880"))
+  accounts = [sale("bo", "cy", "1870"), entrusted, owned("ann", "1890")] + others
+  vague = report_of("ann", accounts + [passed(:returned, "museum", "cy", when)])
+  exact = report_of("ann", accounts + [passed(:returned, "museum", "cy", latest)])
+  expect vague.recommendation == exact.recommendation
+}
+
+test "a lender's later papers show that an undated return was before the inventory" {
+  later = each(lent("cy", "di", "1885", "1886"), [held("cy", "1885")], [sale("cy", "di", "1885")])
+  accounts = [sale("bo", "cy", "1870"), owned("ann", "1890")] + later
+  expect report_of("ann", accounts + lent("cy", "museum", "1880", "unknown")).recommendation
+    == :proceed
+}
+
 test "an unproved inventory doesn't show who had the work" {
   accounts = [citing(owned("ann", "1890"), [:testimony])] + lent("ann", "di", "1990", "1990")
   expect outline(report_of("ann", accounts)).has("escalate custody 1650-01-01 to 1990-12-31")
