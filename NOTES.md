@@ -43,7 +43,7 @@
 - If accounts of an event agree, the documented one that names most of its parties stands for it. The event has the custodian and the country that any documented one gives, and just the days that they all allow. Two that each name one party still leave a gap. Each documented account of a stay counts for its own days.
 - Anyone who borrowed, stored, was consigned, seized or returned the work, or is named as `via` on a transfer or the offer, has to meet the same standard as a dealer to count as its owner.
 - A loan has to end in a return, a handover onward or a transfer `via` the borrower or to them. If it goes on under a new owner, enter it again.
-- Where a documented account of who owned the work ends a gap in ownership, that owner is taken to have had the work by then, as a buyer is. That doesn't apply if the accounts leave it with a custodian at that point. Hearsay can leave it with one, but can't take it back, and someone who's only seen holding it counts as one.
+- Where a documented account of who owned the work ends a gap in ownership, that owner is taken to have had the work by then, as a buyer is. That doesn't apply if the accounts leave it with a custodian at that point, or if its return to someone else could be later than that account's last day. Hearsay can leave it with one, but can't take it back, and someone who's only seen holding it counts as one.
 - Gaps with the same action are ranked as seizure, ownership, conflict, border, custody, and then longest and earliest first.
 - The event names "making" and "offer" are reserved.
 - The text report replaces control characters and direction marks. The JSON has each citation exactly.

@@ -55,12 +55,12 @@ test "an inventory doesn't date the return of an earlier owner's loan" {
 
 test "a vague return to an earlier owner is escalated just if one of its years would be" {
   kind = each(EventKind.loan, EventKind.consignment, EventKind.deposit)
-  (when, latest) = each(
+  (when, worst) = each(
     ("1881..1889", "1889"),
     ("1881..1890", "1890"),
     ("1881..1891", "1891"),
-    ("before 1950", "1950"),
-    ("unknown", "2026"),
+    ("before 1950", "1940"),
+    ("unknown", "1940"),
   )
   others = each(
     List<Account>(),
@@ -73,7 +73,7 @@ test "a vague return to an earlier owner is escalated just if one of its years w
   entrusted = passed(kind, "cy", "museum", each("1880", "before 1880"))
   accounts = [sale("bo", "cy", "1870"), entrusted, owned("ann", "1890")] + others
   vague = report_of("ann", accounts + [passed(:returned, "museum", "cy", when)])
-  exact = report_of("ann", accounts + [passed(:returned, "museum", "cy", latest)])
+  exact = report_of("ann", accounts + [passed(:returned, "museum", "cy", worst)])
   expect vague.recommendation == exact.recommendation
 }
 

@@ -221,7 +221,7 @@ spec fn is_backdated(step: Step, was: Step) -> Bool {
     and step.span.last == was.span.last
 }
 
-// Returns the accounts of who owned the work that come while the trail has it with a custodian.
+// Returns the accounts of who owned the work that could come while it's with a custodian.
 fn owned_while_entrusted(history: History, holders: [Step]) -> Set<Size> {
   claim every at in result { says_who_owned(at, history.records) }
 
@@ -233,7 +233,7 @@ fn owned_while_entrusted(history: History, holders: [Step]) -> Set<Size> {
     kind = history.records[step.record].account.kind
     is_elsewhere =
       [said, proved].any(left => left is some(earlier) and holders[earlier].to != step.to)
-    if kind == :owned and is_elsewhere {
+    if kind == :owned and (is_elsewhere or could_be_returned_after(history, holders[..at], step)) {
       found.add(step.record)
       continue
     }
@@ -248,6 +248,24 @@ fn owned_while_entrusted(history: History, holders: [Step]) -> Set<Size> {
   }
 
   found
+}
+
+// Says whether a return to someone else, among the `earlier` steps, could really be after `owned`.
+// It can't be if a transfer follows it, or a proved step that's after the loan and no later than
+// `owned`.
+fn could_be_returned_after(history: History, earlier: [Step], owned: Step) -> Bool {
+  var followed_from = dates.first_day
+  for at, step in reverse earlier {
+    if not step.is_proved { continue }
+    if step.is_transfer() { return false }
+    if step.span.last <= owned.span.last {
+      followed_from = max(followed_from, step.span.first)
+    } else if history.records[step.record].account.kind == :returned and step.to != owned.to {
+      if followed_from <= earlier[at - 1].span.last { return true }
+    }
+  }
+
+  false
 }
 
 pub spec fn is_about_ownership(step: Step, history: History) -> Bool {
