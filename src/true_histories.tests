@@ -491,3 +491,30 @@ test "many handovers between one dealer and one house don't use up the search fo
   ]
   expect expect_every_hole_found(tell(turns, 0, false)).findings.is_empty()
 }
+
+// So was this.
+test "nor do they in a history that has stays" {
+  second = Second { retelling: :sketchy, dating: :range, is_hearsay: false, is_of_last_event: true }
+  turns = [
+    complete(:sale, :undated, :dealer_then_auction(:before, :undated), 0),
+    complete(:sale, :before, :dealer_then_auction(:range, :range), 0),
+    complete(:sale, :range, :dealer_then_auction(:range, :undated), 0),
+    complete(:sale, :after, :dealer_then_auction(:range, :range), 0),
+    complete(:sale, :range, :dealer_then_auction(:undated, :range), 0),
+    complete(:inventory, :range, :direct, 0),
+    complete(:stay, :after, :direct, 0),
+    Turn { ..complete(:trip, :before, :direct, 0), second },
+    complete(:sale, :undated, :dealer_then_auction(:before, :undated), 0),
+    complete(:sale, :before, :dealer_then_auction(:range, :before), 0),
+    complete(:sale, :before, :dealer_then_auction(:range, :undated), 0),
+    complete(:sale, :undated, :dealer_then_auction(:range, :undated), 0),
+    complete(:sale, :undated, :dealer_then_auction(:after, :undated), 0),
+    complete(:sale, :undated, :dealer_then_auction(:range, :before), 7),
+    complete(:sale, :undated, :dealer_then_auction(:range, :undated), 6),
+    complete(:stay, :range, :direct, 2),
+    complete(:trip, :undated, :direct, 0),
+    complete(:sale, :after, :dealer_then_auction(:before, :undated), 0),
+    complete(:sale, :before, :dealer_then_auction(:before, :undated), 0),
+  ]
+  expect expect_every_hole_found(tell(turns, 0, false)).findings.is_empty()
+}
