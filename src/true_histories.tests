@@ -493,9 +493,9 @@ test "many handovers between one dealer and one house don't use up the search fo
 }
 
 // So was this.
-test "nor do they in a history that has stays" {
+fn resales_with_stays() -> List<Turn> {
   second = Second { retelling: :sketchy, dating: :range, is_hearsay: false, is_of_last_event: true }
-  turns = [
+  [
     complete(:sale, :undated, :dealer_then_auction(:before, :undated), 0),
     complete(:sale, :before, :dealer_then_auction(:range, :range), 0),
     complete(:sale, :range, :dealer_then_auction(:range, :undated), 0),
@@ -516,5 +516,14 @@ test "nor do they in a history that has stays" {
     complete(:sale, :after, :dealer_then_auction(:before, :undated), 0),
     complete(:sale, :before, :dealer_then_auction(:before, :undated), 0),
   ]
-  expect expect_every_hole_found(tell(turns, 0, false)).findings.is_empty()
+}
+
+test "nor do they in a history that has stays" {
+  expect expect_every_hole_found(tell(resales_with_stays(), 0, false)).findings.is_empty()
+}
+
+test "or in those like it, wherever a stay is and however it's dated" (seed: u64) {
+  var rng = random.new(seed), turns = resales_with_stays()
+  turns.insert(rng.below(turns.size + 1), complete(:stay, one_of(edit rng, Dating.all)))
+  expect expect_every_hole_found(tell(turns, seed, false)).findings.is_empty()
 }
