@@ -1,5 +1,6 @@
 // Looks for one order of the documented events that joins up for owners, holders and countries at
 // once, apart from steps that are missing inside the gaps that it's given.
+import time { DayNumber }
 import ./dates { Span }
 import ./events { Event, Part }
 import ./evidence { Subject }
@@ -36,6 +37,7 @@ type Search {
   events: [Event],
   trails: read Trails,
   openings: [Opening],
+  stay_starts: List<DayNumber>,
   followers: List<List<Int>>,  // For each event, those that are linked after it.
   waiting: List<Int>,          // And how many that are linked before it are still to come.
   ways_back: List<Size?>,      // And the one linked after it that brings the work back, if any.
@@ -90,6 +92,7 @@ fn Search.new(events: [Event], links: [Link], trails: Trails, openings: [Opening
     events,
     trails,
     openings,
+    stay_starts: events.filter_map(event => event.throughout?.first),
     followers: precedence.graph_of(events, links).to_lists(),
     waiting,
     ways_back,
@@ -131,7 +134,8 @@ fn Search.interrupts_stay(self, at: Size) -> Bool {
 }
 
 // Of two events that differ only in their dates, such as two handovers from a dealer to an auction
-// house, it can't help to take the one that's due later first, unless a gap or a stay needs that.
+// house, it can't help to take the one that's due later first, unless a gap needs that, or the
+// other would move the date past the start of a stay.
 fn Search.is_as_good_as_tried(self, at: Size) -> Bool {
   here = @here()
   if here.tried.is_empty() { return false }
@@ -141,8 +145,12 @@ fn Search.is_as_good_as_tried(self, at: Size) -> Bool {
     and here.tried.any(
       other => @events[other].span.last <= @events[at].span.last
         and @events[other].is_like(@events[at])
+        and not @passes_a_stay_start(here.since, @events[other].span.first)
     )
-    and @events.all(event => event.throughout is none)
+}
+
+fn Search.passes_a_stay_start(self, since: Int, until: Int) -> Bool {
+  @stay_starts.any(day => since <= day < until)
 }
 
 fn Point.joins(self, part: Part) -> Bool { part.step.starts_from(@places[Int(part.subject)].stop) }
@@ -248,7 +256,6 @@ fn Search.detour_size(self) -> Size {
   }
 
   here = @here()
-  stay_starts = @events.filter_map(event => event.throughout?.first)
   var size: Size = 0
   for start, at in reverse @order {
     before = @path[start]
@@ -260,8 +267,8 @@ fn Search.detour_size(self) -> Size {
     })
 
     // Moving the date on does hurt if it passes the end of a gap, or the start of a stay.
-    has_passed = before.openings_left != here.openings_left
-      or stay_starts.any(day => before.since <= day < here.since)
+    has_passed =
+      before.openings_left != here.openings_left or @passes_a_stay_start(before.since, here.since)
     if not is_harmless or has_passed { break }
     if before.places == here.places { size = @order.size - start }
   }
