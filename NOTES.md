@@ -1,9 +1,11 @@
 # Notes
 
 ## Open questions about the spec
+- Should a sale or an offer `via` a custodian be a gap if nothing shows how they got the work? For now it isn't: a documented sale via a dealer in 1938 proceeds with no consignment entered, though an unproved consignment is escalated. Asking for one would give each such auction a gap in custody from the last documented holding.
 - Should an inventory that doesn't end a gap show who had the work too? Say that Y bought it in 1912 and has an inventory of 1950, and A is first known from consigning and selling it in 1990. The gap in ownership starts in 1950, but the one in custody starts in 1912 and is escalated. For now that stands, as an owner needn't hold the work.
-- Should a restitution be escalated by itself, as a seizure is? It shows that the work was once lost. For now it isn't: if the loss isn't entered, that's a gap like any other, and a restitution from a documented owner leaves none.
+- Should a restitution be escalated by itself, as a seizure is? It shows that the work was once lost. For now it isn't: if the loss isn't entered, that's a gap like any other, and a restitution from a documented owner leaves none, even if its receiver appears nowhere earlier.
 - Does a stay rule a place out on its own first and last days? For now it doesn't for an undocumented crossing, which could have been on one of them, and does for any other gap, so that one stay can follow on from another.
+- Should an inventory end a gap in custody if it could have been made during an earlier owner's loan? For now it does, if the loan was returned by the inventory's last possible day. The alternative is a gap until the work is next seen.
 
 ## Rules that must always hold
 1. Possession by a dealer or a borrower never proves ownership.
