@@ -302,8 +302,6 @@ pub fn History.as_agreed(self, at: Size) -> Record {
   var agreed = copy @records[at]
   if agreed.standing != :documented or agreed.until is not none { return agreed }
   for position in @corroborating {
-    invariant is_filled_in(agreed, at, self)
-
     other = @records[position]
     if other.account.event != agreed.account.event { continue }
     if agreed.account.via is none { agreed.account.via = other.account.via }

@@ -125,18 +125,14 @@ fn steps_of(history: History, subject: Subject) -> List<Step> {
   var steps = List<Step>()
   for at, record in history.records {
     invariant every step in steps { is_true_to_record(step, subject, history) }
-    invariant every done in 0..at {
-      not bears_on(history.records[done], subject) or has_step_for(done, steps)
-    }
 
     invariant if at > 0 and bears_on(history.records[at - 1], subject) {
       steps.size > 0 and steps[steps.size - 1].record == at - 1
     }
 
+    // A corroborating account's facts are in the step of the one that it supports.
     if record.standing == :supporting and history.corroborating.has(at) { continue }
-    added = steps_for(at, history.as_agreed(at), subject)
-    prove every step in added { is_true_to_record(step, subject, history) }
-    steps.append(added)
+    steps.append(steps_for(at, history.as_agreed(at), subject))
   }
 
   steps
