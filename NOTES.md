@@ -3,9 +3,6 @@
 ## Open questions about the spec
 - Should a sale or an offer `via` a custodian be a gap if nothing shows how they got the work? For now it isn't: a documented sale via a dealer in 1938 proceeds with no consignment entered, though an unproved consignment is escalated. Asking for one would give each such auction a gap in custody from the last documented holding.
 - Should an inventory that doesn't end a gap show who had the work too? Say that Y bought it in 1912 and has an inventory of 1950, and A is first known from consigning and selling it in 1990. The gap in ownership starts in 1950, but the one in custody starts in 1912 and is escalated. For now that stands, as an owner needn't hold the work.
-- Should a restitution be escalated by itself, as a seizure is? It shows that the work was once lost. For now it isn't: if the loss isn't entered, that's a gap like any other, and a restitution from a documented owner leaves none, even if its receiver appears nowhere earlier.
-- Does a stay rule a place out on its own first and last days? For now it doesn't for an undocumented crossing, which could have been on one of them, and does for any other gap, so that one stay can follow on from another.
-- Should an inventory end a gap in custody if it could have been made during an earlier owner's loan? For now it does, if the loan was returned by the inventory's last possible day. The alternative is a gap until the work is next seen.
 
 ## Rules that must always hold
 1. Possession by a dealer or a borrower never proves ownership.
@@ -22,8 +19,10 @@
 
 ## Other rules that a user would notice
 - A gap reaches every country. Only documented stays in other countries, for every day of the overlap, rule a concern out, and not if any account, however weak or vague, could put the work in its countries then.
-- A documented sale in a period and place of concern is pointed out in the report, and isn't escalated.
+- A stay's first and last days rule a place out for every gap but an undocumented crossing, which could have been on one of them.
+- A documented transfer that could be in a period and place of concern is pointed out in the report, and isn't escalated.
 - A seizure is escalated whatever followed it, even a restitution.
+- A restitution isn't escalated by itself. If the loss isn't entered, that's a gap like any other, and a restitution from a documented owner leaves none, even if its receiver appears nowhere earlier.
 - The table in README.md says what evidence is adequate. The policy says only whether secondary sources can stand in for a primary one.
 - The making and the offer are taken as given. The artist is the first owner, and an unknown artist or country of making leaves a gap from the start.
 - A gap runs from the documented account before it to the one after. An unproved account's date can widen it, but never narrows it.
@@ -46,6 +45,7 @@
 - Anyone who borrowed, stored, was consigned, seized or returned the work, or is named as `via` on a transfer or the offer, has to meet the same standard as a dealer to count as its owner.
 - A loan has to end in a return, a handover onward or a transfer `via` the borrower or to them. If it goes on under a new owner, enter it again.
 - Where a documented account of who owned the work ends a gap in ownership, that owner is taken to have had the work by then, as a buyer is. That doesn't apply if the accounts leave it with a custodian at that point, or if its return to someone else could be later than that account's last day. Hearsay can leave it with one, but can't take it back, and someone who's only seen holding it counts as one.
+- An inventory may end a gap in custody if an earlier owner's loan was surely returned by the inventory's last possible day.
 - Gaps with the same action are ranked as seizure, ownership, conflict, border, custody, and then longest and earliest first.
 - The event names "making" and "offer" are reserved.
 - The text report replaces control characters and direction marks. The JSON has each citation exactly.

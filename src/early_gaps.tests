@@ -53,6 +53,13 @@ test "an inventory doesn't date the return of an earlier owner's loan" {
     == ["escalate custody 1920-01-01 to 2026-11-02", "research ownership 1905-01-01 to 1926-12-31"]
 }
 
+test "an inventory ends a gap in custody if a loan was surely back by its last possible day" {
+  (returned, action) = each(("1881..1890-12-31", "proceed"), ("1881..1891-01-01", "escalate"))
+  earlier = [sale("bo", "cy", "1870")] + lent("cy", "museum", "1880", returned)
+  later = [owned("ann", "1885..1890")] + lent("ann", "di", "1990", "1990")
+  expect report_of("ann", earlier + later).recommendation.name == action
+}
+
 test "a vague return to an earlier owner is escalated just if one of its years would be" {
   kind = each(EventKind.loan, EventKind.consignment, EventKind.deposit)
   (when, worst) = each(

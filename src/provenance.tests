@@ -124,3 +124,16 @@ test "an inventory, or a sale that's a gap already, isn't pointed out as a docum
   report = report_of("bo", [owned("ann", "1936"), citing(sale("ann", "bo", "1938"), [:testimony])])
   expect report.cautions.is_empty()
 }
+
+test "a restitution isn't escalated by itself" {
+  expect report_of("bo", [passed(:restitution, "ann", "bo", "1950")]).findings.is_empty()
+}
+
+test "a stay's first and last days rule a place out for a gap in ownership" {
+  abroad = [
+    crossing("France", "Canada", "1920"),
+    stay("Canada", "1933-01-01", "1945-12-31"),
+    crossing("Canada", "France", "1960"),
+  ]
+  expect ranking(report_of("bo", abroad)) == ["research ownership 1910-2020"]
+}
