@@ -70,7 +70,7 @@ pub table weight(event: EventKind, source: SourceKind) -> Weight {
   :restitution                  | :restitution_order                       => :primary
   :owned                        | :collection_inventory or :probate_record => :primary
   :loan                         | :loan_agreement or :custody_register     => :primary
-  :consignment                  | :consignment_note or :stock_book         => :primary
+  :consignment                  | :consignment_note or :stock_book or :auction_record => :primary
   :deposit                      | :custody_register or :receipt            => :primary
   :returned                     | :custody_register or :receipt or :stock_book => :primary
   :held                         | :custody_register or :stock_book or :collection_inventory => :primary

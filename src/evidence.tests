@@ -54,7 +54,7 @@ table documents_for(event: EventKind) -> Str {
   :restitution                  => "restitution_order"
   :owned                        => "collection_inventory probate_record"
   :loan                         => "loan_agreement custody_register"
-  :consignment                  => "consignment_note stock_book"
+  :consignment                  => "consignment_note stock_book auction_record"
   :deposit                      => "custody_register receipt"
   :returned                     => "custody_register receipt stock_book"
   :held                         => "custody_register stock_book collection_inventory exhibition_catalogue label photograph"
