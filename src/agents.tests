@@ -1,5 +1,7 @@
 // Reviews of a work that was made in 1905, and is sold or offered through a dealer.
+import ./dossier { Account }
 import ./evidence { SourceKind }
+import ./provenance { Report }
 import ./samples { auction, citing, german_review, outline, passed, sale }
 
 test "a documented sale needs no consignment, but one that's entered needs evidence" {
@@ -10,4 +12,34 @@ test "a documented sale needs no consignment, but one that's entered needs evide
     each((:auction_record, []), (:testimony, ["escalate custody 1912-01-01 to 1990-12-31"]))
   consigned = citing(passed(:consignment, "ann", "dealer", "1990"), [source])
   expect outline(german_review("1905", "bo", sales + [consigned])) == gaps
+}
+
+fn offered_by_dealer(accounts: List<Account>, made: Str = "1905") -> Report {
+  german_review(made, "ann", accounts, via: "dealer")
+}
+
+fn bought_in_1950() -> List<Account> { [sale("artist", "cy", "1912"), sale("cy", "ann", "1950")] }
+
+test "an offer through a dealer is a gap in custody until a consignment is documented" {
+  (accounts, gap): (List<Account>, Text) = each(
+    (bought_in_1950(), "research custody 1950-01-01 to 2026-11-02"),
+    (bought_in_1950() + consigned_and_returned(), "research custody 2011-01-01 to 2026-11-02"),
+    ([sale("artist", "ann", "1912")], "escalate custody 1912-01-01 to 2026-11-02"),
+  )
+  report = offered_by_dealer(accounts)
+  expect outline(report) == [gap] and gap.starts_with(report.recommendation.name)
+  expect report.findings[0].gap.problem
+    == "No adequate evidence shows how the work was handed over from ann to dealer."
+  expect report.findings[0].gap.documents.any(document => document.contains("consignment note"))
+
+  papered = offered_by_dealer(accounts + [passed(:consignment, "ann", "dealer", "2026")])
+  expect papered.findings.is_empty() and papered.recommendation == :proceed
+}
+
+fn consigned_and_returned() -> List<Account> {
+  [passed(:consignment, "ann", "dealer", "2010"), passed(:returned, "dealer", "ann", "2011")]
+}
+
+test "a seller who's named as their own agent needs no consignment" {
+  expect german_review("1905", "ann", bought_in_1950(), via: "ann").findings.is_empty()
 }

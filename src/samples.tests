@@ -90,12 +90,14 @@ pub fn german_review(
   seller: Name,
   accounts: List<Account>,
   offered_in: Name = "Germany",
+  via: Name? = none,
 ) -> Report {
   var dossier = painting(seller, accounts)
   dossier.artwork.made = date(made)
   dossier.artwork.country = "Germany"
   dossier.offer.date = Date { year: 2026, month: 11, day: 2 }
   dossier.offer.country = offered_in
+  dossier.offer.via = via
   provenance.review(dossier, json.decode_strict<Policy>(example_policy))
 }
 
