@@ -2,7 +2,7 @@
 import ./dossier { Account }
 import ./evidence { SourceKind }
 import ./provenance { Report }
-import ./samples { auction, citing, german_review, outline, passed, sale }
+import ./samples { auction, citing, german_review, held, outline, passed, sale }
 
 test "a documented sale needs no consignment, but one that's entered needs evidence" {
   sales = [sale("artist", "ann", "1912"), citing(auction("ann", "bo", "1990"), [:auction_record])]
@@ -42,4 +42,13 @@ fn consigned_and_returned() -> List<Account> {
 
 test "a seller who's named as their own agent needs no consignment" {
   expect german_review("1905", "ann", bought_in_1950(), via: "ann").findings.is_empty()
+}
+
+test "an early sighting with the dealer doesn't show how they got the work" {
+  accounts: List<Account> = [sale("artist", "ann", "1660"), held("dealer", "1890")]
+  expect outline(offered_by_dealer(accounts, made: "1650"))
+    == ["research custody 1660-01-01 to 1890-12-31"]
+
+  later = [held("ann", "1895"), passed(:consignment, "ann", "dealer", "2026")]
+  expect offered_by_dealer(accounts + later, made: "1650").recommendation == :proceed
 }

@@ -90,6 +90,7 @@ fn draw_case(edit rng: random.Rng) -> Case {
   var dossier = painting(one_of(edit rng, parties), accounts)
   dossier.artwork.made = dates.exactly(march(made))
   dossier.offer.date = march(offered)
+  if rng.below(3) == 0 { dossier.offer.via = one_of(edit rng, parties) }
   policy = Policy {
     countries: copy countries,
     concerns: [
@@ -317,6 +318,29 @@ test "a break in custody is a gap, unless a gap in ownership is at the same time
       found = drawn.report.findings.filter(each => each.gap.span.overlaps(broken.span))
       expect found.any(each => each.gap.kind is :custody | :ownership)
     }
+  }
+}
+
+test "an agent whom no documented account gives the work to is a gap that's never tolerated" (
+  seed: u64,
+) {
+  for drawn in draw_cases(seed) {
+    agent = drawn.dossier.offer.via else continue
+    documented = drawn.records().filter(record => record.standing == :documented)
+    if agent == drawn.dossier.offer.seller or agent == "artist" { continue }
+    if documented.any(record => record.account.to == agent) { continue }
+
+    policy = Policy { ..drawn.policy, documented_since: date("1950") }
+    found = provenance.review(drawn.dossier, policy).findings
+      .filter(each => each.gap.kind == :custody and each.action != :proceed)
+    expect not found.is_empty()
+    if documented.any(record => record.account.party == agent) { continue }
+
+    expect found.any(each => {
+      each.gap.span.last == march(offered).day_number()
+        and each.gap.problem.contains(" to {agent}.")
+        and each.gap.documents.any(document => document.contains("consignment note"))
+    })
   }
 }
 

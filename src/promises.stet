@@ -129,8 +129,8 @@ pub spec fn is_behind(
     }
 }
 
-// The next two say what mustn't happen to the museum, with no mention of orders or steps. First, no
-// transfer, handover or crossing that was entered gets by without evidence.
+// The next three say what mustn't happen to the museum, with no mention of orders or steps. First,
+// no transfer, handover or crossing that was entered gets by without evidence.
 pub spec fn lists_every_unproved_move(report: Report, dossier: Dossier, policy: Policy) -> Bool {
   every account in dossier.accounts {
     account.kind is :owned | :held | :stay
@@ -152,6 +152,17 @@ pub spec fn gives_title(record: Record, party: Text?) -> Bool {
   record.account.kind is :sale | :gift | :inheritance | :restitution
     and record.account.to == party
     and record.standing == :documented
+}
+
+// Third, it isn't told to proceed with an agent whom no documented account gives the work to.
+pub spec fn questions_an_agent_without_papers(report: Report, dossier: Dossier) -> Bool {
+  agent = dossier.offer.via else return true
+  report.recommendation != :proceed
+    or dossier.offer.seller == agent
+    or dossier.artwork.artist == agent
+    or any record in records_in(report) {
+      record.account.to == agent and record.standing == :documented
+    }
 }
 
 // Every gap ended before the date from which the policy needs documents.

@@ -55,6 +55,7 @@ pub fn review(dossier: Dossier, policy: Policy) -> Report fails Invalid {
   claim if succeeds { promises.has_a_gap_for_every_break(result, dossier, policy) }
   claim if succeeds { promises.lists_every_unproved_move(result, dossier, policy) }
   claim if succeeds { promises.questions_a_seller_without_title(result, dossier) }
+  claim if succeeds { promises.questions_an_agent_without_papers(result, dossier) }
   claim if succeeds { promises.escalates_every_concern(result, policy) }
   claim if succeeds { promises.escalates_every_seizure(result, dossier) }
   claim if succeeds { promises.reports_rival_accounts(result, dossier, policy) }

@@ -380,6 +380,27 @@ test "an unreturned consignment falls inside a gap, whoever else uses that house
   }
 }
 
+// Earlier owners may have sold through the same agent.
+test "an offer through an agent has a gap up to it, unless its own consignment is documented" (
+  seed: u64,
+) {
+  var rng = random.new(seed)
+  for _ in 0..10 {
+    var story = tell(List.filled_by(rng.below(6), _ => blameless(draw_turn(edit rng))), seed, false)
+    offer = story.dossier.offer
+    agent = one_of(edit rng, ["house", "dealer"])
+    story.dossier.offer.via = agent
+    year = offer.date.year - 10
+    consigned =
+      passed(:consignment, offer.seller, agent, written(year, one_of(edit rng, Dating.all)))
+    paperwork = one_of(edit rng, [Paperwork.complete, :hearsay, :lost])
+    if paperwork == :complete { story.dossier.accounts.push(consigned) }
+    if paperwork == :hearsay { story.dossier.accounts.push(citing(consigned, [:testimony])) }
+    if paperwork != :complete { story.holes.push(Hole { kind: :custody, year }) }
+    expect expect_every_hole_found(story).findings.is_empty() == (paperwork == :complete)
+  }
+}
+
 // This was drawn by a test above.
 test "many undated trips don't use up the search for one order" {
   turns = [
