@@ -1,7 +1,7 @@
 # Notes
 
 ## Open questions about the spec
-- Should a sale or an offer `via` a custodian be a gap if nothing shows how they got the work? For now it isn't: a documented sale via a dealer in 1938 proceeds with no consignment entered, though an unproved consignment is escalated. Asking for one would give each such auction a gap in custody from the last documented holding.
+- Should the gap in which the offer's agent got the work be tolerated if it ends before `documented_since`? That can happen if the agent was only seen with the work, say in 1890, or if that date is after the offer. Judged like any other gap it would be, but rule 12 says never to proceed. For now rule 12 wins, and the gap is at least researched.
 - Should an inventory that doesn't end a gap show who had the work too? Say that Y bought it in 1912 and has an inventory of 1950, and A is first known from consigning and selling it in 1990. The gap in ownership starts in 1950, but the one in custody starts in 1912 and is escalated. For now that stands, as an owner needn't hold the work.
 
 ## Rules that must always hold
@@ -16,6 +16,7 @@
 9. An account of who owned the work never ends a loan, a consignment or a deposit.
 10. If no one order of the documented accounts, within their dates, joins up for owners, holders and countries at once, the report has a finding.
 11. A complete history in which no owner, borrower or destination comes up twice has no findings.
+12. We're never told to proceed on an offer through an agent, unless documented accounts show how the agent got the work.
 
 ## Other rules that a user would notice
 - A gap reaches every country. Only documented stays in other countries, for every day of the overlap, rule a concern out, and not if any account, however weak or vague, could put the work in its countries then.
@@ -43,6 +44,8 @@
 - Each account stands on its own sources, and sources with the same citation, apart from capitals and spaces at its ends, count once.
 - If accounts of an event agree, the documented one that names most of its parties stands for it. The event has the custodian and the country that any documented one gives, and just the days that they all allow. Two that each name one party still leave a gap. Each documented account of a stay counts for its own days.
 - Anyone who borrowed, stored, was consigned, seized or returned the work, or is named as `via` on a transfer or the offer, has to meet the same standard as a dealer to count as its owner.
+- If the offer's `via` isn't its seller, documented accounts have to leave the work with them. Otherwise there's a gap in custody up to the offer, which names the agent and suggests a consignment note.
+- A documented transfer shows by itself that its `via` acted for the giver, so it needs no consignment. One that's entered still needs evidence.
 - A loan has to end in a return, a handover onward or a transfer `via` the borrower or to them. If it goes on under a new owner, enter it again.
 - Where a documented account of who owned the work ends a gap in ownership, that owner is taken to have had the work by then, as a buyer is. That doesn't apply if the accounts leave it with a custodian at that point, or if its return to someone else could be later than that account's last day. Hearsay can leave it with one, but can't take it back, and someone who's only seen holding it counts as one.
 - An inventory may end a gap in custody if an earlier owner's loan was surely returned by the inventory's last possible day.

@@ -40,6 +40,11 @@ pub data Account {
   sources: List<Name> = [],
 }
 
+// If this is the offer, returns whoever makes it for the seller.
+pub fn Account.agent(self) -> Text? {
+  if @kind == :offered and @via != @party { @via } else { none }
+}
+
 // The names of the events at the two ends of every history.
 pub const making_event = "making"
 pub const offer_event = "offer"

@@ -55,7 +55,9 @@ pub spec fn is_between_owners(steps: [Step], at: Int, records: [Record]) -> Bool
 }
 
 spec fn is_of_ownership(step: Step, records: [Record]) -> Bool {
-  records.get(step.record) is some(record) and record.account.kind.subject == :ownership
+  Record { account, .. } = records.get(step.record) else return false
+  account.kind.subject == :ownership
+    and (account.kind != :offered or account.via is none or account.via == account.party)
 }
 
 // There's a gap for each step that doesn't follow on from the last, or moves the work without
@@ -94,7 +96,7 @@ pub fn in_trail(history: History, subject: Subject, trails: Trails) -> List<Gap>
   widened.map(each => gap_for(history, subject, steps, each))
 }
 
-// With no custody record in it, a break in custody would only repeat a gap in ownership.
+// With no custody record or agent in it, a break in custody would only repeat a gap in ownership.
 fn is_repeat(history: History, subject: Subject, steps: [Step], each: Break) -> Bool {
   claim if result {
     subject == :custody and every at in each.after + 1..each.before + 1 {
@@ -103,7 +105,8 @@ fn is_repeat(history: History, subject: Subject, steps: [Step], each: Break) -> 
   }
 
   subject == :custody and steps[each.after..each.before + 1].all(step => {
-    history.records[step.record].account.kind.subject == :ownership
+    account = history.records[step.record].account
+    account.kind.subject == :ownership and account.agent() is none
   })
 }
 
@@ -140,6 +143,37 @@ fn gap_for(history: History, subject: Subject, steps: [Step], each: Break) -> Ga
     records,
     documents: wanted_documents(history, subject, stretch),
   }
+}
+
+// If the offer has an agent, they made the work or a proved step gives it to them.
+pub spec fn has_papers_for_agent(holders: [Step], records: [Record]) -> Bool {
+  agent = records.last()?.account.agent() else return true
+  any at, step in holders {
+    step.to == agent
+      and (at == 0 or (step.is_proved and records.get(step.record)?.account.party != agent))
+  }
+}
+
+// Returns the gap in which the offer's agent got the work, unless a documented account shows how.
+pub fn before_agent(history: History, holders: [Step], found: [Gap]) -> Gap? {
+  claim if result is some(gap) {
+    found.has(gap)
+  } else {
+    has_papers_for_agent(holders, history.records)
+  }
+
+  records = history.records
+  agent = try records[records.size - 1].account.agent()
+
+  // Seeing the work with them doesn't show that.
+  known = holders[..holders.size - 1].find_last_where(step => {
+    step.is_proved and records[step.record].account.party != agent
+  }) else 0
+
+  if holders[known].to == agent { return none }
+  sides = holders[known..known + 2].map(step => records[step.record])
+  found.last_where(gap => gap.kind == :custody and sides.all(side => gap.records.has(side)))
+    else panic("the work got to the agent in a break")
 }
 
 pub fn seizures(history: History) -> List<Gap> {
@@ -213,9 +247,7 @@ fn wanted_documents(history: History, subject: Subject, stretch: [Step]) -> Docu
       and history.records[stretch[at - 1].record].account.event == record.account.event
 
     if not step.starts_from(here) and not is_retold {
-      from = stop_name(history, subject, here)
-      to = stop_name(history, subject, step.from.first())
-      documents.push_unique("From {from} to {to}: {sources_for(links_in(subject))}")
+      documents.push_unique(missing_link(history, subject, here, step.from.first()))
     }
 
     if is_unproved_move {
@@ -229,7 +261,18 @@ fn wanted_documents(history: History, subject: Subject, stretch: [Step]) -> Docu
     }
   }
 
+  // Whatever else is said to have brought the work to an agent, a consignment would do.
+  agent = history.records[stretch[stretch.size - 1].record].account.agent()
+  if subject == :custody and agent is not none and agent != stretch[0].to {
+    documents.push_unique(missing_link(history, subject, stretch[0].to, agent))
+  }
+
   documents
+}
+
+fn missing_link(history: History, subject: Subject, from: Str?, to: Str?) -> Text {
+  route = "From {stop_name(history, subject, from)} to {stop_name(history, subject, to)}"
+  "{route}: {sources_for(links_in(subject))}"
 }
 
 // Returns the events that could be a missing link in a subject's trail.

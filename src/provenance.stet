@@ -75,6 +75,7 @@ pub fn review(dossier: Dossier, policy: Policy) -> Report fails Invalid {
   proof breaks_are_reported(report, timeline, dossier, policy)
   proof unproved_moves_are_listed(report, timeline, dossier, policy)
   proof seller_is_traced(report, timeline, dossier, policy)
+  proof agent_is_traced(report, timeline, dossier, policy)
   report
 }
 
@@ -92,6 +93,10 @@ fn report_on(title: Str, timeline: Timeline, policy: Policy) -> Report {
   }
 
   claim if result.recommendation == :proceed { promises.has_only_early_gaps(result, policy) }
+  claim if result.recommendation == :proceed {
+    gaps.has_papers_for_agent(timeline.trails.holders, records)
+  }
+
   claim is_most_serious_first(result.findings)
   claim promises.has_every_conflict(result, records)
   claim has_just(result, records)
@@ -104,7 +109,8 @@ fn report_on(title: Str, timeline: Timeline, policy: Policy) -> Report {
     every day in rest.span.first..rest.span.last + 1 { promises.is_inside_a_stay(day, records) }
   }
 
-  findings = rank(all_gaps(timeline), policy, known)
+  before_agent = gaps.before_agent(history, trails.holders, timeline.gaps)
+  findings = rank(all_gaps(timeline), policy, known, before_agent)
   Report {
     title,
     recommendation: recommend(findings),
@@ -176,13 +182,16 @@ spec fn gravity(kind: GapKind) -> Int {
   }
 }
 
-fn judge(gap: Gap, policy: Policy, whereabouts: Whereabouts) -> Finding {
+// `before_agent` is the gap in which the offer's agent got the work, which is never tolerated.
+fn judge(gap: Gap, policy: Policy, whereabouts: Whereabouts, before_agent: Gap?) -> Finding {
   claim result.gap == gap
   claim (result.action == :escalate)
     == (gap.kind == :seizure
       or is_of_concern(gap, policy, whereabouts)
       or (gap.kind == :border and is_of_concern(gap, policy, whereabouts.at_rest())))
-  claim if result.action == :proceed { not policy.requires_documents(gap.span) }
+  claim if result.action == :proceed {
+    not policy.requires_documents(gap.span) and before_agent != gap
+  }
 
   // An undocumented crossing could have been on the day that a stay began or ended.
   concerns = policy.concerns.filter(concern => {
@@ -192,7 +201,7 @@ fn judge(gap: Gap, policy: Policy, whereabouts: Whereabouts) -> Finding {
 
   action: Action = if not concerns.is_empty() or gap.kind == :seizure {
     :escalate
-  } else if policy.requires_documents(gap.span) {
+  } else if policy.requires_documents(gap.span) or before_agent == gap {
     :research
   } else {
     :proceed
@@ -202,15 +211,23 @@ fn judge(gap: Gap, policy: Policy, whereabouts: Whereabouts) -> Finding {
 }
 
 // Ranks by action, then by kind of gap, and then puts the longest and the earliest first.
-fn rank(found: [Gap], policy: Policy, whereabouts: Whereabouts) -> List<Finding> {
+fn rank(
+  found: [Gap],
+  policy: Policy,
+  whereabouts: Whereabouts,
+  before_agent: Gap?,
+) -> List<Finding> {
   claim every gap in found {
     any finding in result { finding.gap == gap }
   }
 
-  claim every finding in result { finding == judge(finding.gap, policy, whereabouts) }
+  claim every finding in result {
+    finding == judge(finding.gap, policy, whereabouts, before_agent)
+  }
+
   claim is_most_serious_first(result)
 
-  found.map(gap => judge(gap, policy, whereabouts)).sorted_by(finding => {
+  found.map(gap => judge(gap, policy, whereabouts, before_agent)).sorted_by(finding => {
     gap = finding.gap
     (-Int(finding.action), Int(gap.kind), -gap.span.days(), gap.span.first)
   })

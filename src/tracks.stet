@@ -84,6 +84,12 @@ spec fn has_stops_of(step: Step, subject: Subject, account: Account, detailed: A
       and every stop in step.from { detailed.country == stop }
   }
 
+  // An offer through an agent needs the work to be with them.
+  if subject == :custody and account.kind == :offered and detailed.via is not none {
+    return step.to == (account.to else account.party)
+      and every stop in step.from { detailed.via == stop }
+  }
+
   // A new owner may get the work from an agent, or have it already.
   has_other_ways =
     subject == :custody and account.kind is not :loan | :consignment | :deposit | :returned
@@ -278,7 +284,8 @@ fn ownership_steps(at: Size, record: Record) -> List<Step> {
 }
 
 // A new owner is taken to get the work from the old owner or their agent, unless they already have
-// it. An owner needn't hold it otherwise.
+// it. An owner needn't hold it otherwise. The offer has no papers to show that its agent acts for
+// the seller, so the work has to be with them.
 fn custody_steps(at: Size, record: Record) -> List<Step> {
   account = record.account
   to = account.to else account.party
@@ -286,7 +293,8 @@ fn custody_steps(at: Size, record: Record) -> List<Step> {
     :owned | :crossing | :stay => []
     :loan | :consignment | :deposit | :returned => [step_for(at, record, [account.from], to)]
     :made | :held => [step_for(at, record, [to], to)]
-    :sale | :gift | :inheritance | :restitution | :seizure | :offered => [
+    :offered => [step_for(at, record, [account.via else to], to)]
+    :sale | :gift | :inheritance | :restitution | :seizure => [
       step_for(at, record, [account.from, account.via, to], to),
     ]
   }

@@ -119,3 +119,23 @@ proof fn seller_is_traced(report: Report, timeline: Timeline, dossier: Dossier, 
     }
   }
 }
+
+proof fn agent_is_traced(report: Report, timeline: Timeline, dossier: Dossier, policy: Policy) {
+  spec records = timeline.history.records
+  spec holders = timeline.trails.holders
+
+  require history.are_as_entered(records, dossier, policy) and has_just(report, records)
+  require trace_records(holders, :custody, timeline.history)
+  require every account in dossier.accounts { fits_its_kind(account) }
+  require history.stand_on_evidence(records, policy)
+  require report.recommendation != :proceed or gaps.has_papers_for_agent(holders, records)
+
+  claim promises.questions_an_agent_without_papers(report, dossier)
+
+  prove holders[0].to == dossier.artwork.artist
+  prove every at, record in records {
+    if record.standing == :given { record.account.to is none }
+  } by {
+    prove if 0 < at < records.size - 1 { record.account == dossier.accounts[at - 1] }
+  }
+}
