@@ -52,3 +52,15 @@ test "an early sighting with the dealer doesn't show how they got the work" {
   later = [held("ann", "1895"), passed(:consignment, "ann", "dealer", "2026")]
   expect offered_by_dealer(accounts + later, made: "1650").recommendation == :proceed
 }
+
+test "the dealer who offers the work may have handed it on for an earlier owner" {
+  report = offered_by_dealer([
+    passed(:consignment, "artist", "dealer", "1921"),
+    passed(:consignment, "dealer", "di", "after 1919"),
+    Account { ..sale("artist", "cy", "1921"), via: "di" },
+    passed(:consignment, "cy", "di", "1935"),
+    Account { ..sale("cy", "ann", "after 1931"), via: "di" },
+    passed(:consignment, "ann", "dealer", "2026"),
+  ])
+  expect outline(report) == []
+}
