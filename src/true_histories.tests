@@ -19,7 +19,12 @@ type Dating = year | day | circa | range | before | after | undated
 type Wait = Int where 0 <= it <= 9
 
 // How the work gets from a seller to a buyer. Every auction is at the same house.
-type Route = direct | auction(Dating) | dealer_then_auction(Dating, Dating) | on_approval(Dating)
+type Route =
+  | direct
+  | auction(Dating)
+  | dealer(Dating)
+  | dealer_then_auction(Dating, Dating)
+  | on_approval(Dating)
 
 // A second account of one of a turn's events. A sketchy one leaves some facts out.
 type Retelling = agreeing | sketchy | other_kind | other_party | other_date | other_country
@@ -71,6 +76,10 @@ fn with_handovers(sold: Account, route: Route, year: Int) -> List<Account> {
   match route {
     :direct => [sold]
     :auction(dating) => [passed(:consignment, seller, "house", written(year, dating)), auctioned]
+    :dealer(dating) => [
+      passed(:consignment, seller, "dealer", written(year, dating)),
+      Account { ..sold, via: "dealer" },
+    ]
     :dealer_then_auction(first, second) => [
       passed(:consignment, seller, "dealer", written(year, first)),
       passed(:consignment, "dealer", "house", written(year, second)),
@@ -293,6 +302,7 @@ fn draw_turn(edit rng: random.Rng) -> Turn {
   routes: List<Route> = [
     :direct,
     :auction(start),
+    :dealer(start),
     :dealer_then_auction(start, end),
     :on_approval(start),
   ]
@@ -377,6 +387,17 @@ test "an unreturned consignment falls inside a gap, whoever else uses that house
     story.dossier.accounts.push(passed(:consignment, "owner {owner}", "house", when))
     story.holes.push(Hole { kind: :custody, year })
     _ = expect_every_hole_found(story)
+  }
+}
+
+test "a complete history of sales through one dealer and one house has no findings" (seed: u64) {
+  var rng = random.new(seed)
+  for _ in 0..20 {
+    turns = List.filled_by(3 + rng.below(4), _ => {
+      blameless(Turn { ..draw_turn(edit rng), happening: :sale })
+    })
+
+    expect expect_every_hole_found(tell(turns, seed, false)).findings.is_empty()
   }
 }
 
