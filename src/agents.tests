@@ -64,3 +64,15 @@ test "the dealer who offers the work may have handed it on for an earlier owner"
   ])
   expect outline(report) == []
 }
+
+test "a dealer may sell the work for one owner, and hand it on for a later one" {
+  report = german_review("1905", "cy", [
+    passed(:consignment, "artist", "dealer", "after 1917"),
+    auction("artist", "ann", "after 1917"),
+    sale("ann", "bo", "c. 1929"),
+    passed(:consignment, "bo", "dealer", "unknown"),
+    passed(:consignment, "dealer", "di", "unknown"),
+    Account { ..sale("bo", "cy", "1935"), via: "di" },
+  ])
+  expect outline(report) == []
+}

@@ -13,7 +13,8 @@ data Visit { ins: List<Way> = [], outs: List<Way> = [], positions: List<Size> = 
 // Returns pairs of positions in an arranged trail, with the step that has to be earlier first.
 pub fn ordered_pairs(steps: [Step]) -> List<(Size, Size)> {
   direct = direct_ways(steps)
-  ways = direct + ways_from_custodians(steps)
+  (by_transfer, unplaced) = ways_from_custodians(steps)
+  ways = direct + by_transfer
   stops = Set.of(steps.flat_map(step => step.from) + steps.filter_map(step => step.to)).keys()
   var pairs = List<(Size, Size)>()
 
@@ -21,16 +22,21 @@ pub fn ordered_pairs(steps: [Step]) -> List<(Size, Size)> {
   moves = direct.filter_map(way => (try way.from, try way.to))
   circuits = graph.strongly_connected_components(stops, moves)
   reached = Set.of(ways.filter_map(way => way.to))
-  left = Set.of(ways.filter_map(way => way.from))
+  left = Set.of(ways.filter_map(way => way.from)).union(unplaced)
   for visit in visits(circuits, ways, steps) {
     // A crossing or a loan that leads nowhere has probably just lost the papers for its other half.
     ins = preferring(visit.ins, way => {
       way.is_final or (way.from is some(stop) and reached.has(stop))
     })
 
-    outs = preferring(preferring(visit.outs, way => way.is_final), way => {
+    var outs = preferring(preferring(visit.outs, way => way.is_final), way => {
       way.is_final or (way.to is some(stop) and left.has(stop))
     })
+
+    // An agent who hands the work on may have it again, to sell for a later owner.
+    if outs is [exit] and not exit.is_final and exit.from is some(stop) and unplaced.has(stop) {
+      outs.clear()
+    }
 
     pairs += pairs_in(Visit { ..visit, ins, outs }, steps)
 
@@ -68,9 +74,11 @@ fn direct_ways(steps: [Step]) -> List<Way> {
   ways
 }
 
-// A transfer is also the way out for the custodian from whom it takes the work. If they act in
-// several, the trail may not have the work with them for the right ones, so those don't count.
-fn ways_from_custodians(steps: [Step]) -> List<Way> {
+// A transfer is also a way out for the custodian from whom it takes the work, though not a final
+// one, as a later owner may use them too. If they act in several, the trail may not have the work
+// with them for the right ones, so those don't count. Also returns the agents, in a transfer or
+// the offer, who are left with no such way.
+fn ways_from_custodians(steps: [Step]) -> (List<Way>, Set<Text>) {
   var ways = List<Way>(), times_acting = Map<Text?, Int>()
   for position in 1..steps.size {
     step = steps[position]
@@ -78,12 +86,15 @@ fn ways_from_custodians(steps: [Step]) -> List<Way> {
     for via in step.from.filter(stop => step.to != stop and step.effect != :transfers(stop)) {
       times_acting.increment(via)
       if steps[position - 1].to == via and step.is_transfer() {
-        ways.push(Way { position, from: via, to: step.to, is_final: true })
+        ways.push(Way { position, from: via, to: step.to, is_final: false })
       }
     }
   }
 
-  ways.filter(way => times_acting.get(way.from) == 1)
+  ways.retain(way => times_acting.get(way.from) == 1)
+  agents = Set.of(times_acting.keys().filter_map(via => via))
+  unplaced = agents.difference(Set.of(ways.filter_map(way => way.from)))
+  (ways, unplaced)
 }
 
 // Returns a visit for each group of stops.
