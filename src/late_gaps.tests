@@ -1,7 +1,8 @@
 // Reviews of a work that was made in 1905, and has a gap in ownership that begins after the war.
 import ./dossier { Account }
+import ./evidence { EventKind }
 import ./provenance { Report }
-import ./samples { auction, german_review, lent, outline, owned, passed, sale }
+import ./samples { auction, citing, german_review, held, lent, outline, owned, passed, sale }
 
 // cy bought it in 1912, and has an inventory of 1950.
 fn report_of(seller: Str, accounts: List<Account>) -> Report {
@@ -24,4 +25,87 @@ test "an inventory doesn't end its owner's loan, or date a vague consignment" {
     == "escalate custody 1930-01-01 to 1990-06-12"
   expect outline(report_of("bo", auctioned("1935..1990")))[0]
     == "escalate custody 1912-01-01 to 1990-06-12"
+}
+
+fn rumoured(account: Account) -> Account { citing(account, [:testimony]) }
+
+// Returns one way in which ann comes into the record in 1990, with who offers the work in the end.
+fn each_sequel() -> (Text, List<Account>) {
+  match each(0..6) {
+    0 => ("bo", auctioned())
+    1 => ("bo", [rumoured(auctioned()[0]), auctioned()[1]])
+    2 => ("di", auctioned() + [passed(:inheritance, "bo", "di", "unknown"), owned("di", "unknown")])
+    3 => ("ann", lent("ann", "museum", "1990", "1990"))
+    4 => ("ann", [passed(:deposit, "ann", "museum", "c. 1990")])
+    else => ("bo", [held("ann", "1989"), sale("ann", "bo", "1990")])
+  }
+}
+
+test "whatever the next owner does, no finding starts before the inventory that begins their gap" {
+  bought = sale("artist", "cy", "1912")
+  earlier: List<Account> = match each(0..9) {
+    0 => [bought]
+    1 => [sale("artist", "ed", "unknown"), sale("ed", "cy", "before 1960")]
+    2 => [passed(:consignment, "artist", "dealer", "1912"), auction("artist", "cy", "1912")]
+    3 => [bought] + lent("cy", "museum", "1930", "1930") + [rumoured(held("museum", "1930"))]
+    4 => [bought] + lent("cy", "museum", "1930s", "c. 1938")
+    5 => [bought, held("cy", "1920"), rumoured(held("cy", "1925"))]
+    6 => [bought, owned("cy", "1920"), owned("cy", "unknown")]
+    7 => [rumoured(sale("artist", "cy", "1660")), owned("cy", "1890")]
+    else => [sale("ed", "cy", "1890")]
+  }
+
+  (seller, later) = each_sequel()
+  inventory = owned("cy", each("1950", "1950-01-01", "1950s"))
+  report = german_review("1650", seller, later + [inventory] + earlier)
+  expect report.recommendation == :research
+  expect report.findings.all(each => each.action == :proceed or "{each.gap.span}" >= "1950")
+}
+
+test "an offer through an agent doesn't pull that gap back either" {
+  accounts: List<Account> = [sale("artist", "cy", "1912"), owned("cy", "1950")]
+  expect outline(german_review("1905", "ann", accounts, via: "dealer"))
+    == ["research ownership 1950-01-01 to 2026-11-02", "research custody 1950-01-01 to 2026-11-02"]
+}
+
+fn custody_gaps(report: Report) -> List<Text> {
+  outline(report).filter(gap => gap.contains(" custody "))
+}
+
+test "if the work could be with someone else, the inventory changes no gap in custody" {
+  out = passed(each(EventKind.loan, EventKind.consignment), "cy", "museum", "1930")
+  back = passed(:returned, "museum", "cy", "1935")
+  elsewhere: List<Account> = match each(0..13) {
+    0 => [out]
+    1 => [rumoured(out)]
+    2 => [out, rumoured(back)]
+    3 => [rumoured(out), rumoured(back)]
+    4 => [out, rumoured(held("cy", "1935"))]
+    5 => [out, passed(:returned, "museum", "cy", each("1935..1950", "after 1935", "1955"))]
+    6 => [out, passed(:loan, "cy", "museum", "1931..1940"), back]
+    7 => [out, back] + lent("cy", "di", "unknown", "unknown")
+    8 => [held("museum", each("1930", "1950", "1950..1960", "unknown"))]
+    9 => [rumoured(held("museum", each("1930", "1950-12-31..1960", "unknown")))]
+    10 => [passed(:returned, "museum", "cy", "1955")]
+    11 => [
+      rumoured(passed(:loan, "cy", "museum", "1952")),
+      passed(:returned, "museum", "cy", "1955"),
+    ]
+    else => [out, back, rumoured(held("museum", "1940"))]
+  }
+
+  (seller, later) = each_sequel()
+  without = german_review("1905", seller, [sale("artist", "cy", "1912")] + elsewhere + later)
+  expect custody_gaps(report_of(seller, elsewhere + later)) == custody_gaps(without)
+}
+
+test "nor does it if it's unproved, or someone else is said to own the work then" {
+  bought = sale("artist", "cy", "1912")
+  others: List<Account> = match each(0..2) {
+    0 => [rumoured(owned("cy", "1950"))]
+    else => [owned("cy", "1950"), rumoured(owned("di", "1950..1960"))]
+  }
+
+  expect outline(german_review("1905", "bo", [bought] + others + auctioned()))
+    .has("escalate custody 1912-01-01 to 1990-06-12")
 }
