@@ -2,7 +2,6 @@
 
 ## Open questions about the spec
 - Should the gap in which the offer's agent got the work be tolerated if it ends before `documented_since`? That can happen if the agent was only seen with the work, say in 1890, or if that date is after the offer. Judged like any other gap it would be, but rule 12 says never to proceed. For now rule 12 wins, and the gap is at least researched.
-- Should an inventory that doesn't end a gap show who had the work too? Say that Y bought it in 1912 and has an inventory of 1950, and A is first known from consigning and selling it in 1990. The gap in ownership starts in 1950, but the one in custody starts in 1912 and is escalated. For now that stands, as an owner needn't hold the work.
 
 ## Rules that must always hold
 1. Possession by a dealer or a borrower never proves ownership.
@@ -48,6 +47,8 @@
 - A documented transfer shows by itself that its `via` acted for the giver, so it needs no consignment. One that's entered still needs evidence.
 - A loan has to end in a return, a handover onward or a transfer `via` the borrower or to them. If it goes on under a new owner, enter it again.
 - Where a documented account of who owned the work ends a gap in ownership, that owner is taken to have had the work by then, as a buyer is. That doesn't apply if the accounts leave it with a custodian at that point, or if its return to someone else could be later than that account's last day. Hearsay can leave it with one, but can't take it back, and someone who's only seen holding it counts as one.
+- Where a gap in ownership begins at a documented account of who owned the work, that owner is taken to have had it until then, as a seller is. That doesn't apply if any account, however weak or vague, could have it with someone else on one of that account's days.
+- For that, a loan, a consignment or a sighting counts by its dates alone, and only a documented account brings the work back. A later return to that owner, with no documented handover before it, could end a loan of any length. A documented transfer, apart from a restitution, stays in order with those that it joins.
 - An inventory may end a gap in custody if an earlier owner's loan was surely returned by the inventory's last possible day.
 - Gaps with the same action are ranked as seizure, ownership, conflict, border, custody, and then longest and earliest first.
 - The event names "making" and "offer" are reserved.

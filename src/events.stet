@@ -35,8 +35,8 @@ pub fn in_trails(history: History, trails: Trails, counts: fn(Size) -> Bool) -> 
       record = history.records[step.record]
       account = record.account
 
-      // An owner had the work by this date, but may have had it long before.
-      if subject == :custody and account.kind == :owned { continue }
+      // An owner who ends a gap had the work by this date, but may have had it long before.
+      if subject == :custody and account.kind == :owned and step.is_transfer() { continue }
 
       name: Text = account.event
       span = if account.kind == :stay { step.span } else { agreed[name] }

@@ -43,7 +43,7 @@ fn each_sequel() -> (Text, List<Account>) {
 
 test "whatever the next owner does, no finding starts before the inventory that begins their gap" {
   bought = sale("artist", "cy", "1912")
-  earlier: List<Account> = match each(0..9) {
+  earlier: List<Account> = match each(0..10) {
     0 => [bought]
     1 => [sale("artist", "ed", "unknown"), sale("ed", "cy", "before 1960")]
     2 => [passed(:consignment, "artist", "dealer", "1912"), auction("artist", "cy", "1912")]
@@ -52,6 +52,7 @@ test "whatever the next owner does, no finding starts before the inventory that 
     5 => [bought, held("cy", "1920"), rumoured(held("cy", "1925"))]
     6 => [bought, owned("cy", "1920"), owned("cy", "unknown")]
     7 => [rumoured(sale("artist", "cy", "1660")), owned("cy", "1890")]
+    8 => [sale("artist", "cy", "1660"), passed(:returned, "museum", "cy", "before 1890")]
     else => [sale("ed", "cy", "1890")]
   }
 
@@ -108,4 +109,10 @@ test "nor does it if it's unproved, or someone else is said to own the work then
 
   expect outline(german_review("1905", "bo", [bought] + others + auctioned()))
     .has("escalate custody 1912-01-01 to 1990-06-12")
+}
+
+test "an inventory doesn't hide a clash over the sale before it" {
+  accounts = [sale("artist", "ed", "1912"), sale("ed", "cy", "1950s"), owned("cy", "1951")]
+  report = german_review("1905", "bo", accounts + lent("ed", "museum", "1958", "1958"))
+  expect outline(report).has("research conflict 1950-01-01 to 1959-12-31")
 }

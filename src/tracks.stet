@@ -4,6 +4,7 @@ import ./dates { Span }
 import ./dossier { Account, form_of }
 import ./evidence { Subject }
 import ./history { History, Record, have_both_ends, is_agreed_on, speaks_for }
+import ./inventories
 import ./trail { Effect, Step, is_reordering, keeps_to_dates }
 
 // Each trail's steps are in order from the making to the offer.
@@ -165,7 +166,8 @@ fn steps_for(at: Size, record: Record, subject: Subject) -> List<Step> {
 }
 
 // Where an account of who owned the work ends a gap in ownership, that owner is taken to have had
-// it by then, as a buyer is. But such an account never takes it from a custodian.
+// it by then, as a buyer is, and where one begins a gap, until then. But such an account never
+// takes it from a custodian.
 fn follow_holders(history: History, owners: [Step]) -> List<Step> {
   spec is_sound = have_both_ends(history.records) and trace_records(owners, :ownership, history)
 
@@ -189,7 +191,10 @@ fn follow_holders(history: History, owners: [Step]) -> List<Step> {
 
     holders = trail.arrange(steps)
     premature = owned_while_entrusted(history, holders)
-    if premature.is_empty() { return backdated(holders, gap_starts) }
+    if premature.is_empty() {
+      return backdated(inventories.added_to(holders, owners, history), gap_starts)
+    }
+
     steps.retain(step => not premature.has(step.record))
   }
 }

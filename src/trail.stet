@@ -321,7 +321,7 @@ fn is_unbroken(stretch: [Step]) -> Bool {
 
 // Returns when each step could have happened. Of two anchors with no break between them, the second
 // can't be before the first, which narrows a vague date.
-fn narrowed_spans(trail: [Step]) -> List<Span> {
+pub fn narrowed_spans(trail: [Step]) -> List<Span> {
   require trail.size >= 2
   claim lose_no_possible_day(result, trail)
 
