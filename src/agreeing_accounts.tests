@@ -60,3 +60,20 @@ test "a sale is pulled both ways within the dates that its accounts agree on" {
   expect outline(german_review("1890", "bo", [sold, dated] + pulls))
     .has("research conflict 1960-01-01 to 1969-12-31")
 }
+
+test "an undated account of a gift doesn't widen a conflict between owners" {
+  given = passed(:gift, "ann", "bo", "1968")
+  placed = Account { ..given, date: date("unknown"), country: "Germany" }
+  bought: List<Account> = [sale("artist", "cy", "1912"), sale("cy", "ann", "1950")]
+  report = german_review("1905", "ann", bought + each([given, placed], [placed, given]))
+  expect outline(report)
+    == ["research ownership 1968-01-01 to 2026-11-02", "research conflict 1968-01-01 to 2026-11-02"]
+  for records in [report.ownership, report.findings[1].gap.records] {
+    for account in [given, placed] {
+      expect records.any(record => {
+        record.account == account
+          and record.sources.map(source => source.citation) == ["The deed of gift"]
+      })
+    }
+  }
+}
