@@ -77,3 +77,20 @@ test "an undated account of a gift doesn't widen a conflict between owners" {
     }
   }
 }
+
+test "nor does one widen a clash that its event pulls on" {
+  listed = owned("bo", "1961")
+  undated = Account { ..listed, date: date("unknown") }
+  bought: List<Account> = [sale("artist", "cy", "1912"), sale("cy", "ann", "1950")]
+  clash = [sale("ann", "bo", "1960s"), listed] + lent("ann", "museum", "1968", "1968")
+  second = each(undated, citing(undated, [:testimony]))
+  expect outline(german_review("1905", "bo", bought + clash + [second]))
+    == outline(german_review("1905", "bo", bought + clash))
+}
+
+test "nor a conflict with a stay" {
+  dated = owned("artist", "1960")
+  placed = Account { ..dated, date: date("unknown"), country: "France" }
+  expect outline(german_review("1905", "artist", [stay("Germany", "1950", "1970"), dated, placed]))
+    .has("research conflict 1960-01-01 to 1960-12-31")
+}

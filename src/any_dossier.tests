@@ -264,12 +264,13 @@ fn shared_out(edit rng: random.Rng, whole: Account) -> List<Account> {
   halves
 }
 
-fn gaps_in_handovers(report: Report) -> Set<Text> {
-  found = report.findings.filter(each => each.gap.kind is :ownership | :custody)
-  Set.of(found.map(each => "{each.gap.kind.name} {each.gap.span}"))
+fn gaps_and_conflicts(report: Report) -> Set<Text> {
+  Set.of(report.findings.map(each => "{each.gap.kind.name} {each.gap.span}"))
 }
 
-test "a documented event leaves the same gaps if two accounts share out its facts" (seed: u64) {
+test "a documented event leaves the same gaps and conflicts if two accounts share out its facts" (
+  seed: u64,
+) {
   var rng = random.new(seed)
   for drawn in draw_cases(seed) {
     var dossier = copy drawn.dossier
@@ -278,8 +279,8 @@ test "a documented event leaves the same gaps if two accounts share out its fact
     if whole.kind == :stay or told.map(record => record.standing) != [:documented] { continue }
 
     dossier.accounts = shared_out(edit rng, whole) + dossier.accounts
-    expect gaps_in_handovers(provenance.review(dossier, drawn.policy))
-      == gaps_in_handovers(drawn.report)
+    expect gaps_and_conflicts(provenance.review(dossier, drawn.policy))
+      == gaps_and_conflicts(drawn.report)
   }
 }
 
