@@ -2,6 +2,7 @@
 
 ## Open questions about the spec
 - Should the gap in which the offer's agent got the work be tolerated if it ends before `documented_since`? That can happen if the agent was only seen with the work, say in 1890, or if that date is after the offer. Judged like any other gap it would be, but rule 12 says never to proceed. For now rule 12 wins, and the gap is at least researched.
+- Should a documented second account narrow a conflict with a stay, as it does one between owners? For now, an account that contradicts the stay by itself gives the conflict all its own days, even if another dates that event more closely.
 
 ## Rules that must always hold
 1. Possession by a dealer or a borrower never proves ownership.
@@ -35,6 +36,7 @@
 - A break in custody that has only accounts of ownership in it and at its ends isn't a gap of its own. Those accounts are judged by whether the owners join up.
 - A widened gap still lists the accounts at its ends in the one order that the report shows.
 - Accounts also conflict if a party owns or disposes of the work after it has gone to someone else, or if the work is put in another country during a stay.
+- In a conflict between owners, an event has just the days that its documented accounts all allow, and each of them is listed. Those are its days too if it pulls on a vague account, or if its accounts only contradict a stay together.
 - Each event happened once. If one of owners, holders and countries joins up only when a vaguely dated account is early, and another only when it's late, that's a conflict, even if the history has other gaps. The vague account is disputed, and the conflict lists it, the accounts that pull it each way and any that link them.
 - Such a conflict's dates take in those of the accounts that pull, and each day that the other accounts leave for the vague one.
 - Where accounts contradict each other whatever their dates, the most closely dated count as pulling. A stay keeps the work in its country on the days that it surely covers.

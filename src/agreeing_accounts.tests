@@ -94,3 +94,10 @@ test "nor a conflict with a stay" {
   expect outline(german_review("1905", "artist", [stay("Germany", "1950", "1970"), dated, placed]))
     .has("research conflict 1960-01-01 to 1960-12-31")
 }
+
+test "an account that contradicts a stay by itself gives the conflict all its own days" {
+  dated = owned("artist", "1960")
+  placed = Account { ..dated, date: date("1955..1965"), country: "France" }
+  expect outline(german_review("1905", "artist", [stay("Germany", "1950", "1970"), dated, placed]))
+    .has("research conflict 1955-01-01 to 1965-12-31")
+}

@@ -264,8 +264,15 @@ fn shared_out(edit rng: random.Rng, whole: Account) -> List<Account> {
   halves
 }
 
-fn gaps_and_conflicts(report: Report) -> Set<Text> {
-  Set.of(report.findings.map(each => "{each.gap.kind.name} {each.gap.span}"))
+// A conflict with a stay has all the days of an account that contradicts it alone, so its dates are
+// left out if one of `halves` does.
+fn gaps_and_conflicts(report: Report, halves: [Account]) -> Set<Text> {
+  Set.of(report.findings.map(each => {
+    gap = each.gap
+    has_own_days = gap.problem.starts_with("The work is put in another country")
+      and halves.any(half => contradicts(half, gap.records[0].account))
+    if has_own_days { gap.problem } else { "{gap.kind.name} {gap.span}" }
+  }))
 }
 
 test "a documented event leaves the same gaps and conflicts if two accounts share out its facts" (
@@ -278,9 +285,10 @@ test "a documented event leaves the same gaps and conflicts if two accounts shar
     told = drawn.records().filter(record => record.account.event == whole.event)
     if whole.kind == :stay or told.map(record => record.standing) != [:documented] { continue }
 
-    dossier.accounts = shared_out(edit rng, whole) + dossier.accounts
-    expect gaps_and_conflicts(provenance.review(dossier, drawn.policy))
-      == gaps_and_conflicts(drawn.report)
+    halves = shared_out(edit rng, whole)
+    dossier.accounts = halves + dossier.accounts
+    expect gaps_and_conflicts(provenance.review(dossier, drawn.policy), halves)
+      == gaps_and_conflicts(drawn.report, halves)
   }
 }
 

@@ -237,27 +237,30 @@ pub fn between_accounts(records: [Record]) -> List<Gap> {
   })
 }
 
-pub fn with_stays(records: [Record]) -> List<Gap> {
-  claim every stay in records {
-    every other in records {
+pub fn with_stays(history: History) -> List<Gap> {
+  claim every stay in history.records {
+    every other in history.records {
       if contradicts_stay(other, stay) {
         any gap in result { sets_side_by_side(gap, stay, other) }
       }
     }
   }
 
+  records = history.records
   interrupted = records.filter(stay => not interruptions_of(stay, records).is_empty())
-  interrupted.map(stay => with_stay(stay, records))
+  interrupted.map(stay => with_stay(stay, history))
 }
 
-fn with_stay(stay: Record, records: [Record]) -> Gap {
-  claim every other in records {
+fn with_stay(stay: Record, history: History) -> Gap {
+  claim every other in history.records {
     if contradicts_stay(other, stay) { sets_side_by_side(result, stay, other) }
   }
 
-  others = interruptions_of(stay, records)
+  others = interruptions_of(stay, history.records)
+  alone = others.filter(other => interrupts(stay, other))
+  together = as_agreed(history, record => others.has(record) and not interrupts(stay, record))
   problem = "The work is put in another country during \"{stay.account.event}\"."
-  Gap { ..conflict(problem, [stay] + others), span: extent_of(others) }
+  Gap { ..conflict(problem, [stay] + others), span: extent_of(alone + together) }
 }
 
 pub fn with_the_making(history: History) -> List<Gap> {
@@ -278,7 +281,9 @@ pub fn between_owners(history: History, owners: [Step]) -> List<Gap> {
       earlier = history.records[at]
       if earlier.account.event != record.account.event {
         problem = "{history.name_of(party)} is the owner in \"{record.account.event}\", but had ceased to be by \"{earlier.account.event}\"."
-        found.push(conflict(problem, [earlier, record]))
+        span = history.as_agreed(at).span.joined(step.span)
+        listed = corroborated(history, at) + corroborated(history, step.record)
+        found.push(Gap { ..conflict(problem, listed), span })
       }
     }
 
@@ -289,6 +294,26 @@ pub fn between_owners(history: History, owners: [Step]) -> List<Gap> {
   }
 
   found
+}
+
+// Returns a record and those that corroborate it, any of which may give its event's date.
+fn corroborated(history: History, at: Size) -> List<Record> {
+  record = history.records[at]
+  others = history.corroborating.filter(
+    other => history.records[other].account.event == record.account.event
+  )
+  [record] + others.map(other => history.records[other])
+}
+
+// Returns the chosen records that stand for their events, each with just the days that its
+// documented accounts all allow.
+fn as_agreed(history: History, is_chosen: fn(Record) -> Bool) -> List<Record> {
+  var agreed = List<Record>()
+  for at, record in history.records {
+    if record.standing != :supporting and is_chosen(record) { agreed.push(history.as_agreed(at)) }
+  }
+
+  agreed
 }
 
 table stops_of(subject: Subject) -> Str {
@@ -309,7 +334,7 @@ pub fn between_trails(history: History, clash: Clash) -> Gap {
   })
 
   // A stay pulls with just one of its ends, but the conflict has all its days.
-  pulling = records.filter(record => clash.pulling.has(record.account.event))
+  pulling = as_agreed(history, record => clash.pulling.has(record.account.event))
   Gap { ..gap, span: clash.span.joined(extent_of(pulling)), documents: dating + gap.documents }
 }
 

@@ -141,12 +141,14 @@ fn all_gaps(timeline: Timeline) -> List<Gap> {
   }
 
   history = timeline.history
-  conflicts.between_accounts(history.records)
-    + gaps.seizures(history)
-    + timeline.gaps
-    + conflicts.between_owners(history, timeline.trails.owners)
-    + conflicts.with_stays(history.records)
-    + conflicts.with_the_making(history)
+  [
+    conflicts.between_accounts(history.records),
+    gaps.seizures(history),
+    timeline.gaps,
+    conflicts.between_owners(history, timeline.trails.owners),
+    conflicts.with_stays(history),
+    conflicts.with_the_making(history),
+  ].flat_map(found => found)
 }
 
 spec fn is_of_concern(gap: Gap, policy: Policy, whereabouts: Whereabouts) -> Bool {
