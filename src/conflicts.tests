@@ -75,6 +75,25 @@ test "a rival owner is a conflict, and buying the work back isn't" {
     .is_empty()
 }
 
+test "a rival's claim is a conflict, however weak its sources are" {
+  told = each(owned("cy", "1938"), sale("ann", "cy", "1938"), sale("bo", "cy", "1938"))
+  (rival, cited): (Account, List<Text>) = each(
+    (citing(told, [:testimony]), ["The testimony"]),
+    (citing(told, [:letter]), ["The letter"]),
+    (citing(told, []), []),
+  )
+  report = german_review("1905", "ann", [sale("artist", "ann", "1912"), rival])
+  expect outline(report).has("escalate conflict 1938-01-01 to 2026-11-02")
+  [gap] = conflicts_in(report) else panic("one conflict")
+  expect gap.records[0].account == rival and citations(gap) == cited
+}
+
+test "so is a rumour that an earlier owner still had the work" {
+  rumour = citing(owned("ann", "1960"), [:testimony])
+  expect conflicts_in(report_of("bo", [sale("ann", "bo", "1950"), rumour]))
+    .any(gap => gap.records.map(record => record.account) == [sale("ann", "bo", "1950"), rumour])
+}
+
 test "a stay that another account interrupts is disputed, and rules nothing out" {
   abroad = [
     crossing("France", "Canada", "1920-01-01"),

@@ -84,6 +84,18 @@ test "a vague return to an earlier owner is escalated just if one of its years w
   expect vague.recommendation == exact.recommendation
 }
 
+test "hearsay doesn't show that a vague return was before an inventory" {
+  loan = [sale("bo", "cy", "1870")] + lent("cy", "museum", "1911", "1920..1950")
+  rumour = each(
+    sale("cy", "ann", "1925"),
+    passed(:gift, "cy", "di", "1925"),
+    held("cy", "1925"),
+    passed(:loan, "cy", "di", "1925"),
+  )
+  report = report_of("ann", loan + [citing(rumour, [:testimony]), owned("ann", "1926")])
+  expect outline(report)[0] == "escalate custody 1920-01-01 to 2026-11-02"
+}
+
 test "a lender's later papers show that an undated return was before the inventory" {
   later = each(lent("cy", "di", "1885", "1886"), [held("cy", "1885")], [sale("cy", "di", "1885")])
   accounts = [sale("bo", "cy", "1870"), owned("ann", "1890")] + later

@@ -1,6 +1,8 @@
 import ./dossier { Account }
+import ./evidence { EventKind }
 import ./samples {
-  citing, crossing, date, held, museum_policy, owned, painting, passed, sale, stay, years,
+  citing, crossing, date, german_review, held, museum_policy, owned, painting, passed, sale, stay,
+  years,
 }
 
 // The artist sold the work to ann in 1910.
@@ -118,6 +120,22 @@ test "a documented sale in a period and place of concern is pointed out" {
     == [("sold by ann to bo", ["War"])]
   expect report_of("bo", [Account { ..sale("ann", "bo", "1938"), country: "Canada" }]).cautions
     .is_empty()
+}
+
+test "so is any documented transfer that could be, on even one of its days" {
+  kind = each(EventKind.gift, EventKind.sale, EventKind.inheritance, EventKind.restitution)
+  (when, is_listed) = each(
+    ("1930..1950", true),
+    ("1920..1933-01-30", true),
+    ("1945-05-08..1950", true),
+    ("1920..1933-01-29", false),
+    ("1945-05-09..1950", false),
+  )
+  passing = Account { ..passed(kind, "ann", "bo", when), country: "Germany" }
+  report = german_review("1905", "bo", [sale("artist", "ann", "1912"), passing])
+  expect report.recommendation == :proceed
+  expect report.cautions.map(each => (each.record.account, each.concerns))
+    == if is_listed { [(passing, ["Nazi Germany"])] } else { [] }
 }
 
 test "an inventory, or a sale that's a gap already, isn't pointed out as a documented transfer" {
