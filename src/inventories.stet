@@ -78,9 +78,8 @@ fn point_for(at: Size, owners: [Step], spans: [Span], holders: [Step], history: 
 
   point = (try holders.find_last_where(step => timings[step.record] == :earlier)) + 1
   (before, after) = (holders[..point], holders[point..])
-  is_in_order = before.all(
-    step => timings[step.record] != :later and not owned.span.is_before(step.span)
-  ) and after.all(step => not step.span.is_before(owned.span))
+  is_in_order = before.all(step => not owned.span.is_before(step.span))
+    and after.all(step => not step.span.is_before(owned.span))
   if not is_in_order or after.is_empty() { return none }
 
   is_with_owner = surely_leave_it_with(owned.to, before)

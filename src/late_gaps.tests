@@ -31,19 +31,20 @@ fn rumoured(account: Account) -> Account { citing(account, [:testimony]) }
 
 // Returns one way in which ann comes into the record in 1990, with who offers the work in the end.
 fn each_sequel() -> (Text, List<Account>) {
-  match each(0..6) {
+  match each(0..7) {
     0 => ("bo", auctioned())
     1 => ("bo", [rumoured(auctioned()[0]), auctioned()[1]])
     2 => ("di", auctioned() + [passed(:inheritance, "bo", "di", "unknown"), owned("di", "unknown")])
     3 => ("ann", lent("ann", "museum", "1990", "1990"))
     4 => ("ann", [passed(:deposit, "ann", "museum", "c. 1990")])
+    5 => ("bo", auctioned() + [Account { ..passed(:returned, "di", "bo", "2000"), to: none }])
     else => ("bo", [held("ann", "1989"), sale("ann", "bo", "1990")])
   }
 }
 
 test "whatever the next owner does, no finding starts before the inventory that begins their gap" {
   bought = sale("artist", "cy", "1912")
-  earlier: List<Account> = match each(0..10) {
+  earlier: List<Account> = match each(0..11) {
     0 => [bought]
     1 => [sale("artist", "ed", "unknown"), sale("ed", "cy", "before 1960")]
     2 => [passed(:consignment, "artist", "dealer", "1912"), auction("artist", "cy", "1912")]
@@ -53,6 +54,7 @@ test "whatever the next owner does, no finding starts before the inventory that 
     6 => [bought, owned("cy", "1920"), owned("cy", "unknown")]
     7 => [rumoured(sale("artist", "cy", "1660")), owned("cy", "1890")]
     8 => [sale("artist", "cy", "1660"), passed(:returned, "museum", "cy", "before 1890")]
+    9 => [bought, rumoured(owned("cy", "1950-01-01"))]
     else => [sale("ed", "cy", "1890")]
   }
 
@@ -76,7 +78,7 @@ fn custody_gaps(report: Report) -> List<Text> {
 test "if the work could be with someone else, the inventory changes no gap in custody" {
   out = passed(each(EventKind.loan, EventKind.consignment), "cy", "museum", "1930")
   back = passed(:returned, "museum", "cy", "1935")
-  elsewhere: List<Account> = match each(0..13) {
+  elsewhere: List<Account> = match each(0..17) {
     0 => [out]
     1 => [rumoured(out)]
     2 => [out, rumoured(back)]
@@ -92,6 +94,10 @@ test "if the work could be with someone else, the inventory changes no gap in cu
       rumoured(passed(:loan, "cy", "museum", "1952")),
       passed(:returned, "museum", "cy", "1955"),
     ]
+    12 => [held("di", "1952"), passed(:restitution, "di", "cy", "1955")]
+    13 => [out, held("di", "1932..1938"), held("cy", "1935..1940")]
+    14 => [out, held("di", "1933"), passed(:loan, "cy", "museum", "1931..1940"), back]
+    15 => [held("museum", "1908"), held("di", "1911..1912-06")]
     else => [out, back, rumoured(held("museum", "1940"))]
   }
 
@@ -100,7 +106,18 @@ test "if the work could be with someone else, the inventory changes no gap in cu
   expect custody_gaps(report_of(seller, elsewhere + later)) == custody_gaps(without)
 }
 
-test "nor does it if it's unproved, or someone else is said to own the work then" {
+test "nor does it if the work could still have been with an earlier owner" {
+  earlier: List<Account> = match each(0..3) {
+    0 => [passed(:restitution, "artist", "cy", each("unknown", "1940..1950")), owned("cy", "1947")]
+    1 => [rumoured(sale("artist", "cy", "1940..1950")), owned("cy", "1947")]
+    else => [sale("artist", "ed", "unknown"), sale("di", "cy", "1912")]
+  }
+
+  expect custody_gaps(german_review("1905", "bo", earlier + [owned("cy", "1950")] + auctioned()))
+    == custody_gaps(german_review("1905", "bo", earlier + auctioned()))
+}
+
+test "nor if it's unproved, or someone else is said to own the work then" {
   bought = sale("artist", "cy", "1912")
   others: List<Account> = match each(0..2) {
     0 => [rumoured(owned("cy", "1950"))]
