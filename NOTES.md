@@ -33,7 +33,7 @@
 - Where the dates allow it, a loan, consignment or deposit, and any handover onward, comes before the transfer that ends it, whatever the order of entry. So does that custodian's return to the seller.
 - If the dates let an account that doesn't join up fall at several points in the history, the gaps of that kind cover its missing step at each. Where it's hard to tell whether another account had to come first, the gap is the wider one. Widening never adds a gap.
 - A vaguely dated sale stays in order with the accounts that it joins. A restitution doesn't, as its receiver had the work before: if the loss isn't entered, their inventories and loans may be earlier than it, and the gaps allow for that.
-- A break in custody that has only accounts of ownership in it and at its ends isn't a gap of its own. Those accounts are judged by whether the owners join up.
+- A break in custody that has only accounts of ownership in it and at its ends isn't a gap of its own, unless it ends at an offer through an agent. Those accounts are judged by whether the owners join up.
 - A widened gap still lists the accounts at its ends in the one order that the report shows.
 - Accounts also conflict if a party owns or disposes of the work after it has gone to someone else, or if the work is put in another country during a stay.
 - In a conflict between owners, an event has just the days that its documented accounts all allow, and each of them is listed. Those are its days too if it pulls on a vague account, or if its accounts only contradict a stay together.
@@ -50,7 +50,7 @@
 - A loan has to end in a return, a handover onward or a transfer `via` the borrower or to them. If it goes on under a new owner, enter it again.
 - Where a documented account of who owned the work ends a gap in ownership, that owner is taken to have had the work by then, as a buyer is. That doesn't apply if the accounts leave it with a custodian at that point, or if its return to someone else could be later than that account's last day. Hearsay can leave it with one, but can't take it back, and someone who's only seen holding it counts as one.
 - Where a gap in ownership begins at a documented account of who owned the work, that owner is taken to have had it until then, as a seller is. That doesn't apply if any account, however weak or vague, could have it with someone else on one of that account's days.
-- For that, a loan, a consignment or a sighting counts by its dates alone, and only a documented account brings the work back. A later return to that owner, with no documented handover before it, could end a loan of any length. A documented transfer, apart from a restitution, stays in order with those that it joins.
+- For that, a loan, a consignment or a sighting counts by its event's dates alone, and only a documented account brings the work back. A later return to that owner, with no documented handover before it, could end a loan of any length. A documented transfer, apart from a restitution, stays in order with those that it joins.
 - An inventory may end a gap in custody if an earlier owner's loan was surely returned by the inventory's last possible day.
 - Gaps with the same action are ranked as seizure, ownership, conflict, border, custody, and then longest and earliest first.
 - The event names "making" and "offer" are reserved.
