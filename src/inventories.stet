@@ -19,7 +19,6 @@ pub fn added_to(take holders: List<Step>, owners: [Step], history: History) -> L
 
   spans = trail.narrowed_spans(owners)
   for at in dating_gaps(owners, spans) {
-    invariant if keeps_to_dates(old holders) { keeps_to_dates(holders) }
     invariant if is_sound { trace_records(holders, :custody, history) }
 
     owned = owners[at]

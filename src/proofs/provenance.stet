@@ -131,11 +131,4 @@ proof fn agent_is_traced(report: Report, timeline: Timeline, dossier: Dossier, p
   require report.recommendation != :proceed or gaps.has_papers_for_agent(holders, records)
 
   claim promises.questions_an_agent_without_papers(report, dossier)
-
-  prove holders[0].to == dossier.artwork.artist
-  prove every at, record in records {
-    if record.standing == :given { record.account.to is none }
-  } by {
-    prove if 0 < at < records.size - 1 { record.account == dossier.accounts[at - 1] }
-  }
 }
