@@ -1,12 +1,12 @@
 # Notes
 
 ## Open questions about the spec
-- Should the gap in which the offer's agent got the work be tolerated if it ends before `documented_since`? That can happen if the agent was only seen with the work, say in 1890, or if that date is after the offer. Judged like any other gap it would be, but rule 12 says never to proceed. For now rule 12 wins, and the gap is at least researched.
-- Should a documented second account narrow a conflict with a stay, as it does one between owners? For now, an account that contradicts the stay by itself gives the conflict all its own days, even if another dates that event more closely.
+- What are "the event's own days" if it has several accounts? For now they're the days that its documented accounts all allow, so hearsay of "c. 1930" doesn't make a sale with an invoice of 1932 forced. If it's disputed or has no documented account, they run from the earliest day of any account to the latest, so a sale that's dated both 1930 and 1950 is presumed forced.
+- Should an undocumented seizure with several accounts be one finding, as a forced sale is? For now each of its accounts is still a finding. A documented seizure is one.
 
 ## Rules that must always hold
 1. Possession by a dealer or a borrower never proves ownership.
-2. A gap that could overlap a period and place of concern is always escalated, in whichever order the vaguely dated accounts really happened.
+2. A gap that could overlap a period and place of concern is always escalated, in whichever order the vaguely dated accounts really happened, and even after a settlement.
 3. Conflicting sources both stay in the report, each with its original citation.
 4. We're never told to proceed while a handover or a border crossing that the policy covers lacks adequate evidence.
 5. No account that a curator entered is silently dropped, and a mistake in the input is refused and not guessed at.
@@ -15,14 +15,24 @@
 8. A gap in ownership never comes back as a longer gap in custody just because the owner who ends it later lends or consigns the work.
 9. An account of who owned the work never ends a loan, a consignment or a deposit.
 10. If no one order of the documented accounts, within their dates, joins up for owners, holders and countries at once, the report has a finding.
-11. A complete history in which no owner, borrower or destination comes up twice has no findings.
+11. A complete history in which no owner, borrower or destination comes up twice has no findings but its open losses and any conflicts about their settlements.
 12. We're never told to proceed on an offer through an agent, unless documented accounts show how the agent got the work.
+13. While a seizure or a presumed forced sale is unresolved, the work is escalated.
+14. Resolving a loss clears that loss alone. It never removes, narrows or lowers any other finding.
 
 ## Other rules that a user would notice
 - A gap reaches every country. Only documented stays in other countries, for every day of the overlap, rule a concern out, and not if any account, however weak or vague, could put the work in its countries then.
 - A stay's first and last days rule a place out for every gap but an undocumented crossing, which could have been on one of them.
-- A documented transfer that could be in a period and place of concern is pointed out in the report, and isn't escalated.
-- A seizure is escalated whatever followed it, even a restitution.
+- No stay rules a persecuted party's concerns out for a gap in ownership that begins with them as owner, or lists hearsay that they were. Any account of the gap's first event can name them as its receiver, and any account between the gap's ends as giver, receiver or owner, even a disputed one.
+- A documented transfer that could be in a period and place of concern is pointed out in the report, and isn't escalated, unless it's a loss. No loss, open or resolved, is pointed out in that way. The recommendation's line says how many transfers are.
+- A sale or gift is presumed forced if any account, however weak, names a persecuted party as its giver, and the event's own days could be in one of their concerns, in any country. It's one escalated finding, with those days and just those concerns.
+- A loss is a seizure or a presumed forced sale, and its victim is the giver that any of its accounts names. If its accounts differ on which it was, it's reported as both.
+- A seizure that itself cites a restitution order or a settlement agreement is documented, and joins up as a sale does. It's escalated until it's resolved.
+- A loss is resolved by an account that names it in `resolves`, if that's a restitution that cites a restitution order or a settlement that cites a settlement agreement, is with the victim or their heir, isn't surely earlier than the loss, couldn't be in a period under which the victim was persecuted, and neither event is disputed.
+- That account has to give `resolves`, its receiver and its source itself, though its days are its event's. An heir's own heir doesn't count. A conflict between owners disputes no account, so it doesn't keep a loss open.
+- An open loss lists each account that names it, with every reason why it falls short. A resolved loss lists just those that resolve it. Naming a transfer that isn't a loss changes nothing.
+- A settlement moves nothing, and never makes, begins or ends a gap. It's listed under ownership, as late as its dates allow.
+- Accounts of one event conflict if they give different `resolves`, but not if one leaves it out.
 - A restitution isn't escalated by itself. If the loss isn't entered, that's a gap like any other, and a restitution from a documented owner leaves none, even if its receiver appears nowhere earlier.
 - The table in README.md says what evidence is adequate. The policy says only whether secondary sources can stand in for a primary one.
 - The making and the offer are taken as given. The artist is the first owner, and an unknown artist or country of making leaves a gap from the start.
@@ -37,6 +47,7 @@
 - A widened gap still lists the accounts at its ends in the one order that the report shows.
 - Accounts also conflict if a party owns or disposes of the work after it has gone to someone else, or if the work is put in another country during a stay.
 - In a conflict between owners, an event has just the days that its documented accounts all allow, and each of them is listed. Those are its days too if it pulls on a vague account, or if its accounts only contradict a stay together.
+- An account that contradicts a stay by itself gives the conflict all its own days, even if another dates that event more closely.
 - Each event happened once. If one of owners, holders and countries joins up only when a vaguely dated account is early, and another only when it's late, that's a conflict, even if the history has other gaps. The vague account is disputed, and the conflict lists it, the accounts that pull it each way and any that link them.
 - Such a conflict's dates take in those of the accounts that pull, and each day that the other accounts leave for the vague one.
 - Where accounts contradict each other whatever their dates, the most closely dated count as pulling. A stay keeps the work in its country on the days that it surely covers.
@@ -46,12 +57,13 @@
 - If accounts of an event agree, the documented one that names most of its parties stands for it. The event has the custodian and the country that any documented one gives, and just the days that they all allow. Two that each name one party still leave a gap. Each documented account of a stay counts for its own days.
 - Anyone who borrowed, stored, was consigned, seized or returned the work, or is named as `via` on a transfer or the offer, has to meet the same standard as a dealer to count as its owner.
 - If the offer's `via` isn't its seller, documented accounts have to leave the work with them. Otherwise there's a gap in custody up to the offer, which names the agent and suggests a consignment note.
+- The gap in which the offer's agent got the work is never tolerated, even if it ends before `documented_since`.
 - A documented transfer shows by itself that its `via` acted for the giver, so it needs no consignment. One that's entered still needs evidence.
 - A loan has to end in a return, a handover onward or a transfer `via` the borrower or to them. If it goes on under a new owner, enter it again.
 - Where a documented account of who owned the work ends a gap in ownership, that owner is taken to have had the work by then, as a buyer is. That doesn't apply if the accounts leave it with a custodian at that point, or if its return to someone else could be later than that account's last day. Hearsay can leave it with one, but can't take it back, and someone who's only seen holding it counts as one.
 - Where a gap in ownership begins at a documented account of who owned the work, that owner is taken to have had it until then, as a seller is. That doesn't apply if any account, however weak or vague, could have it with someone else on one of that account's days.
 - For that, a loan, a consignment or a sighting counts by its event's dates alone, and only a documented account brings the work back. A later return to that owner, with no documented handover before it, could end a loan of any length. A documented transfer, apart from a restitution, stays in order with those that it joins.
 - An inventory may end a gap in custody if an earlier owner's loan was surely returned by the inventory's last possible day.
-- Gaps with the same action are ranked as seizure, ownership, conflict, border, custody, and then longest and earliest first.
+- Gaps with the same action are ranked as seizure, forced sale, ownership, conflict, border, custody, and then longest and earliest first.
 - The event names "making" and "offer" are reserved.
 - The text report replaces control characters and direction marks. The JSON has each citation exactly.
