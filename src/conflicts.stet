@@ -367,7 +367,7 @@ fn conflict(problem: Str, take records: List<Record>) -> Gap {
   Gap { kind: :conflict, span: extent_of(records), problem, records, documents }
 }
 
-fn extent_of(records: [Record]) -> Span {
+pub fn extent_of(records: [Record]) -> Span {
   claim every record in records { has_days_of(result, record) }
 
   var span = records[0].extent()

@@ -31,6 +31,7 @@ pub table SourceKind   | words: Str {
   will                 | "will"
   probate_record       | "probate record"
   restitution_order    | "restitution order"
+  settlement_agreement | "settlement agreement"
   collection_inventory | "collection inventory"
   loan_agreement       | "loan agreement"
   consignment_note     | "consignment note"
@@ -61,6 +62,7 @@ pub type Weight = primary | secondary | no_weight
 
 // How much a kind of source counts toward a kind of event. The first row that matches decides.
 pub table weight(event: EventKind, source: SourceKind) -> Weight {
+  :seizure                      | :restitution_order or :settlement_agreement => :primary
   :made or :offered or :seizure | _                                        => :no_weight
   _                             | :testimony                               => :no_weight
   _                             | :catalogue_raisonne or :publication or :letter or :official_record => :secondary
@@ -86,6 +88,11 @@ pub table weight(event: EventKind, source: SourceKind) -> Weight {
 pub spec fn is_title_document(source: SourceKind) -> Bool {
   source is :bill_of_sale | :auction_record | :deed_of_gift | :will | :probate_record
     | :restitution_order
+}
+
+// The sources that record a loss being put right.
+pub spec fn is_record_of_redress(source: SourceKind) -> Bool {
+  source is :restitution_order | :settlement_agreement
 }
 
 // The sources that show only who had the work, or where it was.
@@ -122,7 +129,11 @@ pub fn is_adequate(
     any source in sources { not shows_only_possession(source.kind) }
   }
 
-  claim if result and event.subject == :ownership and is_of_custodian {
+  claim if event == :seizure {
+    result == any source in sources { is_record_of_redress(source.kind) }
+  }
+
+  claim if result and event.subject == :ownership and event != :seizure and is_of_custodian {
     event is :sale | :gift | :inheritance | :restitution
       and any source in sources { is_title_document(source.kind) }
   }

@@ -42,25 +42,30 @@ test "a dealer or a borrower owns a work only by a record of its transfer" {
   expect not is_adequate(:owned, cited([:collection_inventory, :probate_record]), 1, true)
 }
 
-test "no document makes a seizure a good transfer" {
-  expect not is_adequate(:seizure, cited(SourceKind.all), 1, false)
+test "only a restitution order or a settlement agreement proves a seizure" {
+  proofs: List<SourceKind> = [:restitution_order, :settlement_agreement]
+  is_of_custodian = each(false, true)
+  others = SourceKind.all.filter(kind => not proofs.has(kind))
+  expect not is_adequate(:seizure, cited(others), 1, is_of_custodian)
+  expect proofs.all(kind => is_adequate(:seizure, cited([kind]), none, is_of_custodian))
 }
 
 // This is written out from README.md. The claims take `weight` on trust.
 table documents_for(event: EventKind) -> Str {
-  :sale                         => "bill_of_sale auction_record"
-  :gift                         => "deed_of_gift"
-  :inheritance                  => "will probate_record"
-  :restitution                  => "restitution_order"
-  :owned                        => "collection_inventory probate_record"
-  :loan                         => "loan_agreement custody_register"
-  :consignment                  => "consignment_note stock_book auction_record"
-  :deposit                      => "custody_register receipt"
-  :returned                     => "custody_register receipt stock_book"
-  :held                         => "custody_register stock_book collection_inventory exhibition_catalogue label photograph"
-  :crossing                     => "export_licence customs_record"
-  :stay                         => "custody_register"
-  :seizure or :made or :offered => ""
+  :sale             => "bill_of_sale auction_record"
+  :gift             => "deed_of_gift"
+  :inheritance      => "will probate_record"
+  :restitution      => "restitution_order"
+  :owned            => "collection_inventory probate_record"
+  :loan             => "loan_agreement custody_register"
+  :consignment      => "consignment_note stock_book auction_record"
+  :deposit          => "custody_register receipt"
+  :returned         => "custody_register receipt stock_book"
+  :held             => "custody_register stock_book collection_inventory exhibition_catalogue label photograph"
+  :crossing         => "export_licence customs_record"
+  :stay             => "custody_register"
+  :seizure          => "restitution_order settlement_agreement"
+  :made or :offered => ""
 }
 
 test "every kind of source counts for every kind of event as the museum was told" {
@@ -69,7 +74,7 @@ test "every kind of source counts for every kind of event as the museum was told
       is_primary = documents_for(event).words().has(source.name)
       is_secondary = match source {
         :catalogue_raisonne | :publication | :letter | :official_record =>
-          not documents_for(event).is_empty()
+          event is not :made | :offered | :seizure
         :shipping_record => event is :crossing | :loan | :consignment | :deposit | :returned
         :exhibition_catalogue | :label => event == :loan
         else => false

@@ -176,25 +176,6 @@ pub fn before_agent(history: History, holders: [Step], found: [Gap]) -> Gap? {
     else panic("the work got to the agent in a break")
 }
 
-pub fn seizures(history: History) -> List<Gap> {
-  claim every record in history.records {
-    if record.account.kind == :seizure {
-      any gap in result { gap.kind == :seizure }
-    }
-  }
-
-  history.records.filter(record => record.account.kind == :seizure).map(record => Gap {
-    kind: :seizure,
-    span: record.span,
-    problem: "The work is said to have been {record.summary}. A seizure passes no title.",
-    records: [record],
-    documents: [
-      "A restitution order, or a settlement with {history.name_of(record.account.from)} or their heirs",
-      "Entries for the work in registers of looted and stolen art",
-    ],
-  })
-}
-
 pub table kind_of(subject: Subject) -> GapKind {
   :ownership   => :ownership
   :custody     => :custody
@@ -251,13 +232,7 @@ fn wanted_documents(history: History, subject: Subject, stretch: [Step]) -> Docu
     }
 
     if is_unproved_move {
-      kind: EventKind = if record.account.kind == :seizure {
-        :restitution
-      } else {
-        record.account.kind
-      }
-
-      documents.push_unique("For \"{record.account.event}\": {sources_for([kind])}")
+      documents.push_unique("For \"{record.account.event}\": {sources_for([record.account.kind])}")
     }
   }
 

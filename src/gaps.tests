@@ -1,4 +1,5 @@
 import ./dossier { Account, Dossier }
+import ./losses
 import ./samples {
   citing, crossing, held, museum_policy, owned, painting, passed, sale, stay, years,
 }
@@ -7,7 +8,8 @@ import ./tracks
 fn gaps_in(dossier: Dossier) -> List<Gap> {
   history = History.new(dossier, museum_policy())
   trails = tracks.follow(history)
-  seizures(history) + Subject.all.flat_map(subject => in_trail(history, subject, trails))
+  losses.find(history).flat_map(loss => loss.gaps(history))
+    + Subject.all.flat_map(subject => in_trail(history, subject, trails))
 }
 
 // The artist sold the work to ann in 1910.
@@ -110,7 +112,7 @@ test "each change of country needs a documented crossing" {
 
 test "a seizure is reported even after a restitution" {
   expect outline("ann", [
-    passed(:seizure, "ann", "bo", "1941"),
+    citing(passed(:seizure, "ann", "bo", "1941"), []),
     passed(:restitution, "bo", "ann", "1947"),
   ]) == ["seizure 1941-1941", "ownership 1910-1947"]
 }

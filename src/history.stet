@@ -104,9 +104,13 @@ spec fn is_cut_from(span: Span, written: Span, first: Int, last: Int) -> Bool {
 }
 
 // Ownership needs a source that shows more than possession. A custodian's needs the record of a
-// transfer.
+// transfer, and a seizure needs the record of its being put right.
 spec fn is_more_than_possession(account: Account, sources: [Source], dossier: Dossier) -> Bool {
   if account.kind.subject != :ownership { return true }
+  if account.kind == :seizure {
+    return any source in sources { evidence.is_record_of_redress(source.kind) }
+  }
+
   if (account.to else account.party) is some(owner) and is_custodian(owner, dossier) {
     return account.kind != :owned
       and any source in sources { evidence.is_title_document(source.kind) }
@@ -311,6 +315,18 @@ pub fn History.as_agreed(self, at: Size) -> Record {
   }
 
   agreed
+}
+
+pub fn History.accounts_of(self, event: Str) -> List<Record> {
+  @records.filter(record => record.account.event == event)
+}
+
+// Returns the days that an event's documented accounts all allow. If it has none to rely on, it
+// could have been on any day from the first of its accounts to the last.
+pub fn History.days_of(self, event: Str) -> Span {
+  lead =
+    @records.find_where(record => record.standing == :documented and record.account.event == event)
+  if lead is some(at) { @as_agreed(at).span } else { conflicts.extent_of(@accounts_of(event)) }
 }
 
 spec fn is_filled_in(agreed: Record, at: Size, history: History) -> Bool {

@@ -149,7 +149,7 @@ pub spec fn questions_a_seller_without_title(report: Report, dossier: Dossier) -
 }
 
 pub spec fn gives_title(record: Record, party: Text?) -> Bool {
-  record.account.kind is :sale | :gift | :inheritance | :restitution
+  record.account.kind is :sale | :gift | :inheritance | :restitution | :seizure
     and record.account.to == party
     and record.standing == :documented
 }

@@ -9,6 +9,7 @@ import ./gaps { Gap, GapKind }
 import ./history {
   History, Record, disputing_keeps_the_rules, has_possible_dates, is_soundly_judged,
 }
+import ./losses { Loss }
 import ./policy { Policy, Whereabouts, could_be_there }
 import ./promises { gaps_in, has_just, records_in }
 import ./timeline { Timeline }
@@ -24,8 +25,8 @@ pub data Finding {
   gap: Gap,
 }
 
-// A documented transfer that could have been in a period and place of concern. It isn't a gap, but
-// its papers may not show whether it was forced.
+// A documented transfer that could have been in a period and place of concern. It isn't a gap or a
+// loss, but its papers may not show whether it was forced.
 pub data Caution { concerns: List<Text>, record: Record }
 
 pub data Report {
@@ -110,19 +111,21 @@ fn report_on(title: Str, timeline: Timeline, policy: Policy) -> Report {
   }
 
   before_agent = gaps.before_agent(history, trails.holders, timeline.gaps)
-  findings = rank(all_gaps(timeline), policy, known, before_agent)
+  lost = losses.find(history)
+  lost_in = Set.of(lost.map(loss => loss.event))
+  findings = rank(all_gaps(timeline, lost), policy, known, before_agent)
   Report {
     title,
     recommendation: recommend(findings),
     findings,
-    cautions: trails.owners.filter_map(step => caution(history, step.record, policy)),
+    cautions: trails.owners.filter_map(step => caution(history, step.record, lost_in, policy)),
     ownership: chain(history, :ownership, trails.owners),
     custody: chain(history, :custody, trails.holders),
     whereabouts: chain(history, :whereabouts, trails.countries),
   }
 }
 
-fn all_gaps(timeline: Timeline) -> List<Gap> {
+fn all_gaps(timeline: Timeline, lost: [Loss]) -> List<Gap> {
   spec records = timeline.history.records
 
   claim every gap in timeline.gaps { result.has(gap) }
@@ -143,7 +146,7 @@ fn all_gaps(timeline: Timeline) -> List<Gap> {
   history = timeline.history
   [
     conflicts.between_accounts(history.records),
-    gaps.seizures(history),
+    lost.flat_map(loss => loss.gaps(history)),
     timeline.gaps,
     conflicts.between_owners(history, timeline.trails.owners),
     conflicts.with_stays(history),
@@ -240,9 +243,11 @@ fn recommend(findings: [Finding]) -> Action {
   if findings.any(finding => finding.action == :research) { :research } else { :proceed }
 }
 
-fn caution(history: History, at: Size, policy: Policy) -> Caution? {
+// `lost_in` has the events that are reported as losses instead.
+fn caution(history: History, at: Size, lost_in: Set<Text>, policy: Policy) -> Caution? {
   record = history.as_agreed(at)
   if record.standing != :documented or form_of(record.account.kind) != :transfer { return none }
+  if lost_in.has(record.account.event) { return none }
   concerns = policy.concerns.filter(concern => {
     concern.period.span(policy.circa_years).overlaps(record.span)
       and (record.account.country.map(country => concern.covers(country)) else true)

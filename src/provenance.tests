@@ -84,7 +84,7 @@ test "a seizure is escalated at any date" {
   policy = Policy { ..museum_policy(), documented_since: date("1970") }
   report = report_of(
     "ann",
-    [passed(:seizure, "ann", "bo", "1914"), passed(:restitution, "bo", "ann", "1919")],
+    [citing(passed(:seizure, "ann", "bo", "1914"), []), passed(:restitution, "bo", "ann", "1919")],
     policy,
   )
   expect ranking(report) == ["escalate seizure 1914-1914", "proceed ownership 1910-1919"]

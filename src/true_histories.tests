@@ -38,6 +38,7 @@ data Turn {
   route: Route,
   transfer: Transfer = :sale,  // What stands in for a sale.
   second: Second? = none,
+  has_order: Bool = false,  // A seizure cites the order for its restitution.
 }
 
 // A handover or a crossing that the dossier doesn't document.
@@ -169,12 +170,16 @@ fn tell(turns: [Turn], seed: u64, goes_round: Bool) -> Story {
       }
       :seizure => {
         told = [
-          passed(:seizure, owner, "looter {at}", when),
+          citing(
+            passed(:seizure, owner, "looter {at}", when),
+            if turn.has_order { [:restitution_order] } else { [:official_record] },
+          ),
           passed(:restitution, "looter {at}", owner, when),
         ]
 
-        // It passes no title, however good its papers are.
-        if turn.paperwork != :lost { holes.push(Hole { kind: :ownership, year }) }
+        // It only joins up if it cites the order itself, and even then it's a finding.
+        is_joined = turn.paperwork == :complete and turn.has_order
+        if turn.paperwork != :lost and not is_joined { holes.push(Hole { kind: :ownership, year }) }
         if turn.paperwork is not :lost | :start_lost { holes.push(Hole { kind: :seizure, year }) }
       }
       :stay => told = [stay(country, when, written(end, turn.dating))]
@@ -315,6 +320,7 @@ fn draw_turn(edit rng: random.Rng) -> Turn {
     route: one_of(edit rng, routes),
     transfer: one_of(edit rng, transfers),
     second: if rng.below(3) == 0 { second } else { none },
+    has_order: rng.below(2) == 0,
   }
 }
 

@@ -59,9 +59,10 @@ test "an unreturned loan isn't held in place by another gap, or by hearsay" {
 }
 
 test "an owner who's first known from losing the work could have lent it before that" {
+  seized = passed(:seizure, "bo", "cy", "1951")
   report = report_of("bo", [
     passed(:loan, "bo", "museum", "after 1929"),
-    passed(each(EventKind.seizure, EventKind.sale), "bo", "cy", "1951"),
+    each(seized, citing(seized, []), sale("bo", "cy", "1951")),
     sale("cy", "bo", "1951"),
   ])
   expect outline(report).has("escalate custody 1929-01-01 to 2026-11-02")
