@@ -22,7 +22,12 @@ pub data Offer { seller: Name, via: Name? = none, date: Date, country: Name }
 // An auction house is a dealer.
 pub type Role = artist | collector | dealer | institution | state
 
-pub data Party { id: Name, name: Name, role: Role }
+pub data Party {
+  id: Name,
+  name: Name,
+  role: Role,
+  persecuted: List<Name> = [],  // The names of the policy's concerns under which they were.
+}
 
 // What one or more sources say about an event. Sources that differ go in separate accounts that
 // name the same event. A party or a country that's none is unknown.
@@ -106,6 +111,7 @@ pub spec fn is_well_formed(dossier: Dossier, policy: Policy) -> Bool {
     and has_no_repeats(dossier.parties.map(party => party.id))
     and has_no_repeats(dossier.sources.map(source => source.id))
     and (every source in dossier.sources { not source.citation.is_blank() })
+    and (every party in dossier.parties { is_well_described(party, policy) })
     and is_party(dossier.artwork.artist, dossier)
     and is_party(dossier.offer.seller, dossier)
     and is_party(dossier.offer.via, dossier)
@@ -128,6 +134,12 @@ spec fn is_party(id: Text?, dossier: Dossier) -> Bool {
 
 spec fn is_country(name: Text?, policy: Policy) -> Bool {
   name is none or any country in policy.countries { name == country }
+}
+
+spec fn is_well_described(party: Party, policy: Policy) -> Bool {
+  every name in party.persecuted {
+    any concern in policy.concerns { concern.name == name }
+  }
 }
 
 spec fn uses_declared_names(account: Account, dossier: Dossier, policy: Policy) -> Bool {
@@ -204,6 +216,15 @@ pub fn Dossier.check(self, policy: Policy) fails Invalid {
   sources = Declared.unique(@sources.map(source => source.id), "sources")
   if @sources.find_where(source => source.citation.is_blank()) is some(at) {
     fail Invalid { field: "sources[{at}].citation", problem: "can't be blank" }
+  }
+
+  concerns = Declared {
+    names: Set.of(policy.concerns.map(concern => Text(concern.name))),
+    list: "the policy's concerns",
+  }
+
+  for at, party in @parties {
+    for name in party.persecuted { concerns.check("parties[{at}].persecuted", name) }
   }
 
   parties.check("artwork.artist", @artwork.artist)

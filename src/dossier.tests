@@ -55,3 +55,11 @@ test "a field that doesn't fit its account is refused, and not ignored" {
   expect refusal_of(Account { event: "end", kind: :offered })
     == "accounts[0].kind: enter this under artwork or offer"
 }
+
+test "a party can only be persecuted under one of the policy's concerns" {
+  var dossier = painting("ann", [])
+  dossier.parties[1].persecuted = ["War"]
+  expect refusal(dossier) == "accepted"
+  dossier.parties[1].persecuted.push("Wra")
+  expect refusal(dossier) == `parties[1].persecuted: "Wra" isn't in the policy's concerns`
+}

@@ -10,6 +10,7 @@ import ./widening
 // Among gaps that call for the same action, these are ranked in this order.
 pub table GapKind | title: Str {
   seizure         | "Seizure"
+  forced_sale     | "Presumed forced sale"
   ownership       | "Gap in ownership"
   conflict        | "Conflicting accounts"
   border          | "Undocumented border crossing"

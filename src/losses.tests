@@ -1,11 +1,28 @@
 import ./dossier { Account }
-import ./evidence { SourceKind }
+import ./evidence { EventKind, SourceKind }
+import ./policy { Name }
 import ./provenance { Report }
-import ./samples { citing, german_review, outline, passed, sale }
+import ./samples { citing, crossing, german_review, outline, owned, passed, sale, stay }
+import ./wording
 
 // The artist sold the work to ann in 1912.
-fn report_of(seller: Str, accounts: List<Account>) -> Report {
-  german_review("1905", seller, [sale("artist", "ann", "1912")] + accounts)
+fn report_of(
+  seller: Str,
+  accounts: List<Account>,
+  persecuted: List<Name> = ["ann"],
+  offered_in: Name = "Germany",
+) -> Report {
+  german_review(
+    "1905",
+    seller,
+    [sale("artist", "ann", "1912")] + accounts,
+    offered_in,
+    persecuted: persecuted,
+  )
+}
+
+fn sold(when: Str, kind: EventKind = :sale) -> Account {
+  Account { ..passed(kind, "ann", "bo", when), event: "loss", country: "Germany" }
 }
 
 fn seized(from: Str, when: Str, source: SourceKind = :restitution_order) -> Account {
@@ -43,4 +60,81 @@ test "each account of an undocumented seizure is a finding" {
     "escalate seizure 1939-01-01 to 1939-12-31",
     "escalate ownership 1912-01-01 to 2026-11-02",
   ]
+}
+
+test "a persecuted party's sale or gift is presumed forced if it could share a day with their concern" {
+  kind = each(EventKind.sale, EventKind.gift)
+  (when, days) = each(
+    ("1938-11-20", "1938-11-20"),
+    ("c. 1930", "1925-01-01 to 1935-12-31"),
+    ("1920..1933-01-30", "1920-01-01 to 1933-01-30"),
+    ("1945-05-08", "1945-05-08"),
+  )
+  report = report_of("bo", [sold(when, kind)])
+  expect outline(report) == ["escalate forced_sale {days}"]
+  expect report.recommendation == :escalate and report.cautions.is_empty()
+  expect wording.text(report).contains("ESCALATE. A sale or gift is presumed forced")
+
+  finding = report.findings[0]
+  expect finding.concerns == ["Nazi Germany"]
+  expect accounts_in(finding.gap.records) == [sold(when, kind)]
+  expect finding.gap.documents == ["A restitution order, or a settlement with ann or their heirs"]
+}
+
+test "a sale before or after that isn't" {
+  report = report_of("bo", [sold(each("1932", "1933-01-29", "1945-05-09"))])
+  expect report.recommendation == :proceed and report.findings.is_empty()
+}
+
+test "an inheritance, or a sale by someone who wasn't persecuted, is only listed for duress" {
+  (kind, persecuted) =
+    each((EventKind.inheritance, "ann"), (EventKind.restitution, "ann"), (EventKind.sale, "bo"))
+  report = report_of("bo", [sold("1938-11-20", kind)], [persecuted])
+  expect report.recommendation == :proceed and report.findings.is_empty()
+  expect report.cautions.map(each => each.record.account) == [sold("1938-11-20", kind)]
+}
+
+fn in_switzerland() -> List<Account> {
+  [crossing("Germany", "Switzerland", "1930"), stay("Switzerland", "1931", "1946")]
+}
+
+test "a refugee's sale abroad is presumed forced" {
+  accounts = in_switzerland() + [Account { ..sold("1941"), country: "Switzerland" }]
+  report = report_of("bo", accounts, offered_in: "Switzerland")
+  expect outline(report) == ["escalate forced_sale 1941-01-01 to 1941-12-31"]
+  expect report.findings[0].concerns == ["Nazi Germany"]
+  expect report_of("bo", accounts, [], "Switzerland").recommendation == :proceed
+}
+
+test "any account that names a persecuted giver counts, however weak" {
+  rumour = citing(sold("1938"), [:testimony])
+  expect outline(report_of("bo", [rumour])) == [
+    "escalate forced_sale 1938-01-01 to 1938-12-31",
+    "escalate ownership 1912-01-01 to 2026-11-02",
+  ]
+
+  other = Account { ..sold("1938"), from: each(none, "cy") }
+  report = report_of("bo", [other, rumour])
+  expect outline(report)[0] == "escalate forced_sale 1938-01-01 to 1938-12-31"
+  expect accounts_in(report.findings[0].gap.records) == [other, rumour]
+}
+
+fn forced_days(accounts: List<Account>) -> List<Text> {
+  found = report_of("bo", accounts).findings.filter(each => each.gap.kind == :forced_sale)
+  found.map(each => "{each.gap.span}")
+}
+
+test "a sale has its event's own days, which only its documented accounts narrow" {
+  vague = sold("c. 1930")
+  expect forced_days([vague, owned("bo", "1931")]) == ["1925-01-01 to 1935-12-31"]
+  expect forced_days([vague, citing(sold("1932"), [:letter])]) == ["1925-01-01 to 1935-12-31"]
+  expect forced_days([vague, sold("1934..1950")]) == ["1934-01-01 to 1935-12-31"]
+  expect forced_days([vague, sold("1932")]) == []
+  expect forced_days([citing(vague, [:letter]), sold("1932")]) == []
+  expect forced_days([sold("1930"), sold("1950")]) == ["1930-01-01 to 1950-12-31"]
+}
+
+test "a forced sale is ranked just after seizures" {
+  report = report_of("di", [sold("1935"), passed(:seizure, "bo", "ed", "1939-03-01")])
+  expect report.findings.map(each => each.gap.kind) == [:seizure, :forced_sale, :ownership]
 }

@@ -3,13 +3,14 @@ part proofs/provenance
 
 import json { Json }
 import ./conflicts
-import ./dossier { Dossier, Invalid, fits_its_kind, form_of, is_well_formed }
+import ./dossier { Dossier, Invalid, Party, fits_its_kind, form_of, is_well_formed }
 import ./evidence { Subject }
 import ./gaps { Gap, GapKind }
 import ./history {
   History, Record, disputing_keeps_the_rules, has_possible_dates, is_soundly_judged,
 }
 import ./losses { Loss }
+import ./persecution { could_be_under }
 import ./policy { Policy, Whereabouts, could_be_there }
 import ./promises { gaps_in, has_just, records_in }
 import ./timeline { Timeline }
@@ -70,7 +71,7 @@ pub fn review(dossier: Dossier, policy: Policy) -> Report fails Invalid {
   entered = History.new(dossier, policy)
   timeline = Timeline.new(entered, policy)
   proof disputing_keeps_the_rules(timeline.history.records, entered.records, dossier, policy)
-  report = report_on(dossier.artwork.title, timeline, policy)
+  report = report_on(dossier, timeline, policy)
   proof concerns_are_escalated(report, timeline.history.records, policy)
   proof rivals_are_reported(report, timeline.history.records, dossier, policy)
   proof breaks_are_reported(report, timeline, dossier, policy)
@@ -80,7 +81,7 @@ pub fn review(dossier: Dossier, policy: Policy) -> Report fails Invalid {
   report
 }
 
-fn report_on(title: Str, timeline: Timeline, policy: Policy) -> Report {
+fn report_on(dossier: Dossier, timeline: Timeline, policy: Policy) -> Report {
   spec records = timeline.history.records
 
   // A gap that could overlap a period and place of concern is escalated, and so is the whole work.
@@ -111,11 +112,12 @@ fn report_on(title: Str, timeline: Timeline, policy: Policy) -> Report {
   }
 
   before_agent = gaps.before_agent(history, trails.holders, timeline.gaps)
-  lost = losses.find(history)
+  lost = losses.find(history, dossier.parties, policy)
   lost_in = Set.of(lost.map(loss => loss.event))
-  findings = rank(all_gaps(timeline, lost), policy, known, before_agent)
+  persecuted = dossier.parties.filter(party => not party.persecuted.is_empty())
+  findings = rank(all_gaps(timeline, lost), policy, known, persecuted, before_agent)
   Report {
-    title,
+    title: dossier.artwork.title,
     recommendation: recommend(findings),
     findings,
     cautions: trails.owners.filter_map(step => caution(history, step.record, lost_in, policy)),
@@ -179,7 +181,8 @@ spec fn outranks(a: Finding, b: Finding) -> Bool {
 
 spec fn gravity(kind: GapKind) -> Int {
   match kind {
-    :seizure => 5
+    :seizure => 6
+    :forced_sale => 5
     :ownership => 4
     :conflict => 3
     :border => 2
@@ -188,23 +191,33 @@ spec fn gravity(kind: GapKind) -> Int {
 }
 
 // `before_agent` is the gap in which the offer's agent got the work, which is never tolerated.
-fn judge(gap: Gap, policy: Policy, whereabouts: Whereabouts, before_agent: Gap?) -> Finding {
+fn judge(
+  gap: Gap,
+  policy: Policy,
+  whereabouts: Whereabouts,
+  persecuted: [Party],
+  before_agent: Gap?,
+) -> Finding {
   claim result.gap == gap
   claim (result.action == :escalate)
-    == (gap.kind == :seizure
+    == (gap.kind is :seizure | :forced_sale
       or is_of_concern(gap, policy, whereabouts)
       or (gap.kind == :border and is_of_concern(gap, policy, whereabouts.at_rest())))
   claim if result.action == :proceed {
     not policy.requires_documents(gap.span) and before_agent != gap
   }
 
-  // An undocumented crossing could have been on the day that a stay began or ended.
+  exposed = persecution.exposed_in(gap, persecuted)
   concerns = policy.concerns.filter(concern => {
+    if exposed.any(party => could_be_under(party, concern, gap.span, policy)) { return true }
+    if gap.kind == :forced_sale { return false }
+
+    // An undocumented crossing could have been on the day that a stay began or ended.
     policy.could_overlap(concern, gap.span, whereabouts)
       or (gap.kind == :border and policy.could_overlap(concern, gap.span, whereabouts.at_rest()))
   })
 
-  action: Action = if not concerns.is_empty() or gap.kind == :seizure {
+  action: Action = if not concerns.is_empty() or gap.kind is :seizure | :forced_sale {
     :escalate
   } else if policy.requires_documents(gap.span) or before_agent == gap {
     :research
@@ -220,6 +233,7 @@ fn rank(
   found: [Gap],
   policy: Policy,
   whereabouts: Whereabouts,
+  persecuted: [Party],
   before_agent: Gap?,
 ) -> List<Finding> {
   claim every gap in found {
@@ -227,12 +241,12 @@ fn rank(
   }
 
   claim every finding in result {
-    finding == judge(finding.gap, policy, whereabouts, before_agent)
+    finding == judge(finding.gap, policy, whereabouts, persecuted, before_agent)
   }
 
   claim is_most_serious_first(result)
 
-  found.map(gap => judge(gap, policy, whereabouts, before_agent)).sorted_by(finding => {
+  found.map(gap => judge(gap, policy, whereabouts, persecuted, before_agent)).sorted_by(finding => {
     gap = finding.gap
     (-Int(finding.action), Int(gap.kind), -gap.span.days(), gap.span.first)
   })

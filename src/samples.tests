@@ -91,8 +91,13 @@ pub fn german_review(
   accounts: List<Account>,
   offered_in: Name = "Germany",
   via: Name? = none,
+  persecuted: List<Name> = [],  // They're persecuted under Nazi Germany.
 ) -> Report {
   var dossier = painting(seller, accounts)
+  for edit party in dossier.parties {
+    if persecuted.has(party.id) { party.persecuted = ["Nazi Germany"] }
+  }
+
   dossier.artwork.made = date(made)
   dossier.artwork.country = "Germany"
   dossier.offer.date = Date { year: 2026, month: 11, day: 2 }

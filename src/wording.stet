@@ -3,10 +3,11 @@ import printf
 import ./history { Record, Standing }
 import ./provenance { Action, Finding, Report }
 
-table advice(action: Action) -> Str {
-  :proceed  => "PROCEED. The history meets the policy."
-  :research => "RESEARCH. There are gaps, but none could overlap a period and place of concern."
-  :escalate => "ESCALATE. A gap could overlap a period and place of concern, or the work was seized."
+table advice(action: Action, has_forced_sale: Bool) -> Str {
+  :proceed  | _     => "PROCEED. The history meets the policy."
+  :research | _     => "RESEARCH. There are gaps, but none could overlap a period and place of concern."
+  :escalate | true  => "ESCALATE. A sale or gift is presumed forced, and isn't resolved."
+  :escalate | false => "ESCALATE. A gap could overlap a period and place of concern, or the work was seized."
 }
 
 table urgency(action: Action) -> Str {
@@ -24,9 +25,10 @@ table remark(standing: Standing) -> Str {
 }
 
 pub fn text(report: Report) -> Text {
+  has_forced_sale = report.findings.any(finding => finding.gap.kind == :forced_sale)
   var lines: List<Text> = [
     "Provenance review: {report.title}",
-    "Recommendation: {advice(report.recommendation)}",
+    "Recommendation: {advice(report.recommendation, has_forced_sale)}",
   ]
   if not report.findings.is_empty() { lines += ["", "GAPS, MOST SERIOUS FIRST"] }
   for at, finding in report.findings { lines += [""] + finding_lines(at + 1, finding) }
