@@ -3,7 +3,7 @@
 import ./dates { Span }
 import ./dossier { Party }
 import ./gaps { Gap }
-import ./history { Record }
+import ./history { History, Record }
 import ./policy { Concern, Policy }
 
 pub fn could_be_under(party: Party, concern: Concern, span: Span, policy: Policy) -> Bool {
@@ -20,8 +20,26 @@ pub fn is_sale_or_gift_by(record: Record, party: Party) -> Bool {
 }
 
 // Returns those of the `persecuted` whose concerns count for a gap wherever the work was.
-pub fn exposed_in(gap: Gap, persecuted: [Party]) -> List<Party> {
-  persecuted.filter(party => {
-    gap.kind == :forced_sale and gap.records.any(record => is_sale_or_gift_by(record, party))
+pub fn exposed_in(gap: Gap, persecuted: [Party], history: History) -> List<Party> {
+  persecuted.filter(party => match gap.kind {
+    :forced_sale => gap.records.any(record => is_sale_or_gift_by(record, party))
+    :ownership => begins_with(party, gap, history) or is_said_to_own_it(party, gap)
+    else => false
   })
+}
+
+// The account that stands for the first event may leave its receiver to another.
+fn begins_with(party: Party, gap: Gap, history: History) -> Bool {
+  start = gap.records[0].account
+  if (start.to else start.party) is some(owner) { return owner == party.id }
+  history.accounts_of(start.event).any(record => record.account.to == party.id)
+}
+
+// Goes by the accounts between the gap's ends. To say that they parted with the work is to say that
+// they owned it.
+fn is_said_to_own_it(party: Party, gap: Gap) -> Bool {
+  any at in 1..gap.records.size - 1 {
+    account = gap.records[at].account
+    account.party == party.id or account.to == party.id or account.from == party.id
+  }
 }

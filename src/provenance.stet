@@ -10,7 +10,7 @@ import ./history {
   History, Record, disputing_keeps_the_rules, has_possible_dates, is_soundly_judged,
 }
 import ./losses { Loss }
-import ./persecution { could_be_under }
+import ./persecution { could_be_under, exposed_in }
 import ./policy { Policy, Whereabouts, could_be_there }
 import ./promises { gaps_in, has_just, records_in }
 import ./timeline { Timeline }
@@ -115,7 +115,7 @@ fn report_on(dossier: Dossier, timeline: Timeline, policy: Policy) -> Report {
   lost = losses.find(history, dossier.parties, policy)
   lost_in = Set.of(lost.map(loss => loss.event))
   persecuted = dossier.parties.filter(party => not party.persecuted.is_empty())
-  findings = rank(all_gaps(timeline, lost), policy, known, persecuted, before_agent)
+  findings = rank(all_gaps(timeline, lost), history, policy, known, persecuted, before_agent)
   Report {
     title: dossier.artwork.title,
     recommendation: recommend(findings),
@@ -190,24 +190,25 @@ spec fn gravity(kind: GapKind) -> Int {
   }
 }
 
+// No stay rules out the concerns of the `exposed` parties.
 // `before_agent` is the gap in which the offer's agent got the work, which is never tolerated.
 fn judge(
   gap: Gap,
   policy: Policy,
   whereabouts: Whereabouts,
-  persecuted: [Party],
+  exposed: [Party],
   before_agent: Gap?,
 ) -> Finding {
   claim result.gap == gap
   claim (result.action == :escalate)
     == (gap.kind is :seizure | :forced_sale
+      or (any party in exposed { persecution.could_be_during(party, gap.span, policy) })
       or is_of_concern(gap, policy, whereabouts)
       or (gap.kind == :border and is_of_concern(gap, policy, whereabouts.at_rest())))
   claim if result.action == :proceed {
     not policy.requires_documents(gap.span) and before_agent != gap
   }
 
-  exposed = persecution.exposed_in(gap, persecuted)
   concerns = policy.concerns.filter(concern => {
     if exposed.any(party => could_be_under(party, concern, gap.span, policy)) { return true }
     if gap.kind == :forced_sale { return false }
@@ -231,6 +232,7 @@ fn judge(
 // Ranks by action, then by kind of gap, and then puts the longest and the earliest first.
 fn rank(
   found: [Gap],
+  history: History,
   policy: Policy,
   whereabouts: Whereabouts,
   persecuted: [Party],
@@ -241,12 +243,22 @@ fn rank(
   }
 
   claim every finding in result {
-    finding == judge(finding.gap, policy, whereabouts, persecuted, before_agent)
+    finding == judge(
+      finding.gap,
+      policy,
+      whereabouts,
+      exposed_in(finding.gap, persecuted, history),
+      before_agent,
+    )
   }
 
   claim is_most_serious_first(result)
 
-  found.map(gap => judge(gap, policy, whereabouts, persecuted, before_agent)).sorted_by(finding => {
+  findings = found.map(gap => {
+    judge(gap, policy, whereabouts, exposed_in(gap, persecuted, history), before_agent)
+  })
+
+  findings.sorted_by(finding => {
     gap = finding.gap
     (-Int(finding.action), Int(gap.kind), -gap.span.days(), gap.span.first)
   })
