@@ -9,7 +9,7 @@ import ./evidence { EventKind, SourceKind }
 import ./history { History, Record }
 import ./policy { Concern, Name, Policy }
 import ./provenance { Report }
-import ./samples { citing, crossing, date, held, one_of, painting, passed, stay }
+import ./samples { citing, crossing, date, held, one_of, painting, passed, settlement, stay }
 import ./timeline { Timeline }
 import ./trail { Step }
 import ./wording
@@ -36,6 +36,7 @@ fn draw_account(edit rng: random.Rng, kind: EventKind) -> Account {
     :presence => Account { ..held(who[0], "unknown"), kind }
     :crossing => crossing(places[0], places[1], "unknown")
     :stay => stay(places[0], "unknown", "unknown")
+    :settlement => settlement(who[0], "parting", "unknown")
     else => passed(kind, who[0], who[1], "unknown")
   }
 
@@ -50,7 +51,7 @@ fn draw_account(edit rng: random.Rng, kind: EventKind) -> Account {
     0 => account.from = none
     1 => account.to = none
     2..=4 if form_of(kind) == :transfer => account.via = who[2]
-    5..=7 => account.country = places[0]
+    5..=7 if kind != :settlement => account.country = places[0]
     8 if kind == :crossing => account.country = none
     else => {}
   }
@@ -73,6 +74,25 @@ fn retell(edit rng: random.Rng, first: Account) -> Account {
   }
 }
 
+// Has each settlement, and most restitutions, name a sale, a gift or a seizure. Accounts of one
+// event mostly name the same.
+fn aim(edit rng: random.Rng, edit accounts: List<Account>) {
+  if accounts.any(account => account.kind == :settlement) {
+    kind = one_of(edit rng, [EventKind.sale, :gift, :seizure])
+    accounts.push(Account { ..draw_account(edit rng, kind), event: "parting" })
+  }
+
+  partings = accounts.filter(account => account.kind is :sale | :gift | :seizure)
+  if partings.is_empty() { return }
+  var named = one_of(edit rng, partings).event
+  for edit account in accounts {
+    if rng.below(3) == 0 { named = one_of(edit rng, partings).event }
+    if account.kind == :settlement or (account.kind == :restitution and rng.below(4) > 0) {
+      account.resolves = named
+    }
+  }
+}
+
 // Each dossier has just a few kinds of account, so that they bear on each other.
 fn draw_case(edit rng: random.Rng) -> Case {
   entered = EventKind.all.filter(kind => form_of(kind) != :end_of_history)
@@ -86,6 +106,7 @@ fn draw_case(edit rng: random.Rng) -> Case {
     while rng.below(5) == 0 { accounts.push(retell(edit rng, account)) }
   }
 
+  aim(edit rng, edit accounts)
   rng.shuffle(edit accounts)
   var dossier = painting(one_of(edit rng, parties), accounts)
   dossier.artwork.made = dates.exactly(march(made))
@@ -228,6 +249,7 @@ fn are_at_odds(a: Account, b: Account) -> Bool {
     (a.party, b.party),
     (a.country, b.country),
     (a.destination, b.destination),
+    (a.resolves, b.resolves),
   ]
   times = [(a.date, b.date), (a.until else a.date, b.until else b.date)]
 

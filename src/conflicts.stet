@@ -12,6 +12,7 @@ table Point | words: Str {
   parties   | "who took part"
   date      | "when it was"
   country   | "where it was"
+  resolves  | "what it resolves"
 }
 
 // A fact that one account leaves out doesn't differ from the other's.
@@ -28,6 +29,7 @@ fn differ_on(point: Point, a: Record, b: Record) -> Bool {
     :date => not a.span.overlaps(b.span)
       or (a.until is some(one) and b.until is some(other) and not one.overlaps(other))
     :country => differ(x.country, y.country) or differ(x.destination, y.destination)
+    :resolves => differ(x.resolves, y.resolves)
   }
 }
 
@@ -35,8 +37,8 @@ fn differ(a: Str?, b: Str?) -> Bool { a is some(one) and b is some(other) and on
 
 fn are_same(a: Str?, b: Str?) -> Bool { a is not none and a == b }
 
-// Two accounts of one event give it different kinds, parties or countries, or dates with no day in
-// common.
+// Two accounts of one event give it different kinds, parties, countries or losses to resolve, or
+// dates with no day in common.
 pub spec fn tell_it_differently(a: Record, b: Record) -> Bool {
   a.account.event == b.account.event
     and (differ_on_a_fact(a.account, b.account)
@@ -57,6 +59,7 @@ pub spec fn differ_on_a_fact(x: Account, y: Account) -> Bool {
     or (x.party is not none and y.party is not none and x.party != y.party)
     or (x.country is not none and y.country is not none and x.country != y.country)
     or (x.destination is not none and y.destination is not none and x.destination != y.destination)
+    or (x.resolves is not none and y.resolves is not none and x.resolves != y.resolves)
 }
 
 fn disagree(a: Record, b: Record) -> Bool {
@@ -66,7 +69,8 @@ fn disagree(a: Record, b: Record) -> Bool {
     and (differ_on(:kind, a, b)
       or differ_on(:parties, a, b)
       or differ_on(:date, a, b)
-      or differ_on(:country, a, b))
+      or differ_on(:country, a, b)
+      or differ_on(:resolves, a, b))
 }
 
 fn disputed_events(records: [Record]) -> Set<Text> {

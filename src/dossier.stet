@@ -37,11 +37,12 @@ pub data Account {
   from: Name? = none,
   to: Name? = none,
   via: Name? = none,    // The custodian who had the work when its ownership passed.
-  party: Name? = none,  // Who owned or held the work.
+  party: Name? = none,  // Who owned or held the work, or gave up their claim to it.
   date: Approximate = dates.unknown(),
   until: Approximate? = none,  // The end of a stay.
   country: Name? = none,       // Where the work was. For a crossing, that's where it left.
   destination: Name? = none,
+  resolves: Name? = none,  // The event that a restitution or a settlement is meant to put right.
   sources: List<Name> = [],
 }
 
@@ -65,7 +66,7 @@ pub Invalid is Shown {
 }
 
 // Which of an account's fields a kind of event uses.
-pub type Form = transfer | handover | presence | crossing | stay | end_of_history
+pub type Form = transfer | handover | presence | crossing | stay | settlement | end_of_history
 
 pub table form_of(kind: EventKind) -> Form {
   :sale or :gift or :inheritance or :restitution or :seizure => :transfer
@@ -73,20 +74,24 @@ pub table form_of(kind: EventKind) -> Form {
   :owned or :held   => :presence
   :crossing         => :crossing
   :stay             => :stay
+  :settlement       => :settlement
   :made or :offered => :end_of_history
 }
 
-type Field = from | to | via | party | until | country | destination
+type Field = from | to | via | party | until | country | destination | resolves
 type Need = required | allowed | refused
 
-table need(form: Form, field: Field) -> Need {
-  :transfer or :handover | :from or :to       => :allowed
-  :transfer              | :via               => :allowed
-  :presence              | :party             => :required
-  :crossing              | :destination       => :required
-  :stay                  | :until or :country => :required
-  _                      | :country           => :allowed
-  _                      | _                  => :refused
+table need(form: Form, kind: EventKind, field: Field) -> Need {
+  :transfer or :handover | _            | :from or :to        => :allowed
+  :transfer              | _            | :via                => :allowed
+  :transfer              | :restitution | :resolves           => :allowed
+  :presence              | _            | :party              => :required
+  :crossing              | _            | :destination        => :required
+  :stay                  | _            | :until or :country  => :required
+  :settlement            | _            | :party or :resolves => :required
+  :settlement            | _            | :country            => :refused
+  _                      | _            | :country            => :allowed
+  _                      | _            | _                   => :refused
 }
 
 fn Account.has(self, field: Field) -> Bool {
@@ -98,6 +103,7 @@ fn Account.has(self, field: Field) -> Bool {
     :until => @until is not none
     :country => @country is not none
     :destination => @destination is not none
+    :resolves => @resolves is not none
   }
 }
 
@@ -136,6 +142,12 @@ spec fn is_country(name: Text?, policy: Policy) -> Bool {
   name is none or any country in policy.countries { name == country }
 }
 
+spec fn could_be_a_loss(event: Text?, dossier: Dossier) -> Bool {
+  event is none or any account in dossier.accounts {
+    event == account.event and account.kind is :sale | :gift | :seizure
+  }
+}
+
 spec fn is_well_described(party: Party, policy: Policy) -> Bool {
   every name in party.persecuted {
     any concern in policy.concerns { concern.name == name }
@@ -149,6 +161,7 @@ spec fn uses_declared_names(account: Account, dossier: Dossier, policy: Policy) 
     and is_party(account.party, dossier)
     and is_country(account.country, policy)
     and is_country(account.destination, policy)
+    and could_be_a_loss(account.resolves, dossier)
     and every id in account.sources {
       any source in dossier.sources { source.id == id }
     }
@@ -163,10 +176,13 @@ pub spec fn fits_its_kind(account: Account) -> Bool {
     and account.event != offer_event
     and (is_transfer or is_handover or (account.from is none and account.to is none))
     and (is_transfer or account.via is none)
-    and (account.party is not none) == (kind is :owned | :held)
+    and (account.party is not none) == (kind is :owned | :held | :settlement)
     and (account.destination is not none) == (kind == :crossing)
     and (account.until is not none) == (kind == :stay)
     and (account.country is not none or kind != :stay)
+    and (account.country is none or kind != :settlement)
+    and (account.resolves is none or kind is :restitution | :settlement)
+    and (account.resolves is not none or kind != :settlement)
     and (account.to is none or account.to != account.from)
     and (account.destination is none or account.destination != account.country)
 }
@@ -232,6 +248,13 @@ pub fn Dossier.check(self, policy: Policy) fails Invalid {
   parties.check("offer.seller", @offer.seller)
   parties.check("offer.via", @offer.via)
   countries.check("offer.country", @offer.country)
+
+  partings = @accounts.filter(account => account.kind is :sale | :gift | :seizure)
+  events = Declared {
+    names: Set.of(partings.map(account => Text(account.event))),
+    list: "the sales, gifts and seizures",
+  }
+
   for at, account in @accounts {
     invariant every done in @accounts[..at] {
       fits_its_kind(done) and uses_declared_names(done, self, policy)
@@ -245,6 +268,7 @@ pub fn Dossier.check(self, policy: Policy) fails Invalid {
     parties.check("{path}.party", account.party)
     countries.check("{path}.country", account.country)
     countries.check("{path}.destination", account.destination)
+    events.check("{path}.resolves", account.resolves)
     for id in account.sources { sources.check("{path}.sources", id) }
   }
 }
@@ -262,7 +286,7 @@ fn Account.check_form(self, path: Str) {
   }
 
   for field in Field.all {
-    problem = match need(form, field) {
+    problem = match need(form, @kind, field) {
       :required if not @has(field) => "is required"
       :refused if @has(field) => "isn't used"
       else => continue

@@ -1,5 +1,5 @@
 import ./policy { Concern }
-import ./samples { crossing, date, held, museum_policy, painting, sale, stay }
+import ./samples { crossing, date, held, museum_policy, painting, passed, sale, settlement, stay }
 
 fn refusal(dossier: Dossier, policy: Policy = museum_policy()) -> Text {
   dossier.check(policy) catch e { return "{e}" }
@@ -62,4 +62,43 @@ test "a party can only be persecuted under one of the policy's concerns" {
   expect refusal(dossier) == "accepted"
   dossier.parties[1].persecuted.push("Wra")
   expect refusal(dossier) == `parties[1].persecuted: "Wra" isn't in the policy's concerns`
+}
+
+// The first account is the event "first", and is of that kind.
+fn refusal_after(kind: EventKind, account: Account) -> Text {
+  refusal(painting("ann", [
+    Account { ..passed(kind, "ann", "bo", "1938"), event: "first" },
+    account,
+  ]))
+}
+
+test "a restitution or a settlement can only resolve a sale, a gift or a seizure" {
+  account = each(settlement("ann", "first", "2004"), Account {
+    ..passed(:restitution, "bo", "ann", "1949"),
+    resolves: "first",
+  })
+
+  expect refusal_after(each(:sale, :gift, :seizure), account) == "accepted"
+  expect refusal_after(each(:loan, :inheritance, :restitution), account)
+    == `accounts[1].resolves: "first" isn't in the sales, gifts and seizures`
+  expect refusal_after(:sale, Account { ..account, resolves: "frist" })
+    == `accounts[1].resolves: "frist" isn't in the sales, gifts and seizures`
+}
+
+test "a settlement has a party and resolves something, and takes no country" {
+  settled = settlement("ann", "first", "2004")
+  expect refusal_after(:sale, Account { ..settled, resolves: none })
+    == "accounts[1].resolves: is required when kind is settlement"
+  expect refusal_after(:sale, Account { ..settled, party: none })
+    == "accounts[1].party: is required when kind is settlement"
+  expect refusal_after(:sale, Account { ..settled, country: "France" })
+    == "accounts[1].country: isn't used when kind is settlement"
+  expect refusal_after(:sale, Account { ..settled, to: "bo" })
+    == "accounts[1].to: isn't used when kind is settlement"
+}
+
+test "no other kind of account resolves anything" {
+  kind = each(EventKind.sale, EventKind.seizure, EventKind.returned)
+  expect refusal_after(:sale, Account { ..passed(kind, "bo", "ann", "1949"), resolves: "first" })
+    == "accounts[1].resolves: isn't used when kind is {kind.name}"
 }

@@ -13,6 +13,7 @@ pub table EventKind | subject: Subject {
   inheritance       | :ownership
   restitution       | :ownership
   seizure           | :ownership
+  settlement        | :ownership
   owned             | :ownership
   offered           | :ownership
   loan              | :custody
@@ -62,26 +63,27 @@ pub type Weight = primary | secondary | no_weight
 
 // How much a kind of source counts toward a kind of event. The first row that matches decides.
 pub table weight(event: EventKind, source: SourceKind) -> Weight {
-  :seizure                      | :restitution_order or :settlement_agreement => :primary
-  :made or :offered or :seizure | _                                        => :no_weight
-  _                             | :testimony                               => :no_weight
-  _                             | :catalogue_raisonne or :publication or :letter or :official_record => :secondary
-  :sale                         | :bill_of_sale or :auction_record         => :primary
-  :gift                         | :deed_of_gift                            => :primary
-  :inheritance                  | :will or :probate_record                 => :primary
-  :restitution                  | :restitution_order                       => :primary
-  :owned                        | :collection_inventory or :probate_record => :primary
-  :loan                         | :loan_agreement or :custody_register     => :primary
-  :consignment                  | :consignment_note or :stock_book or :auction_record => :primary
-  :deposit                      | :custody_register or :receipt            => :primary
-  :returned                     | :custody_register or :receipt or :stock_book => :primary
-  :held                         | :custody_register or :stock_book or :collection_inventory => :primary
-  :held                         | :exhibition_catalogue or :label or :photograph => :primary
-  :crossing                     | :export_licence or :customs_record       => :primary
-  :stay                         | :custody_register                        => :primary
-  :loan                         | :exhibition_catalogue or :label          => :secondary
+  :seizure     | :restitution_order or :settlement_agreement => :primary
+  :settlement  | :settlement_agreement                    => :primary
+  :made or :offered or :seizure or :settlement | _        => :no_weight
+  _            | :testimony                               => :no_weight
+  _            | :catalogue_raisonne or :publication or :letter or :official_record => :secondary
+  :sale        | :bill_of_sale or :auction_record         => :primary
+  :gift        | :deed_of_gift                            => :primary
+  :inheritance | :will or :probate_record                 => :primary
+  :restitution | :restitution_order                       => :primary
+  :owned       | :collection_inventory or :probate_record => :primary
+  :loan        | :loan_agreement or :custody_register     => :primary
+  :consignment | :consignment_note or :stock_book or :auction_record => :primary
+  :deposit     | :custody_register or :receipt            => :primary
+  :returned    | :custody_register or :receipt or :stock_book => :primary
+  :held        | :custody_register or :stock_book or :collection_inventory => :primary
+  :held        | :exhibition_catalogue or :label or :photograph => :primary
+  :crossing    | :export_licence or :customs_record       => :primary
+  :stay        | :custody_register                        => :primary
+  :loan        | :exhibition_catalogue or :label          => :secondary
   :loan or :consignment or :deposit or :returned or :crossing | :shipping_record => :secondary
-  _                             | _                                        => :no_weight
+  _            | _                                        => :no_weight
 }
 
 // The sources that record ownership passing from one party to another.
@@ -133,7 +135,14 @@ pub fn is_adequate(
     result == any source in sources { is_record_of_redress(source.kind) }
   }
 
-  claim if result and event.subject == :ownership and event != :seizure and is_of_custodian {
+  claim if event == :settlement {
+    result == any source in sources { source.kind == :settlement_agreement }
+  }
+
+  claim if result
+      and event.subject == :ownership
+      and event is not :seizure | :settlement
+      and is_of_custodian {
     event is :sale | :gift | :inheritance | :restitution
       and any source in sources { is_title_document(source.kind) }
   }

@@ -56,6 +56,7 @@ table documents_for(event: EventKind) -> Str {
   :gift             => "deed_of_gift"
   :inheritance      => "will probate_record"
   :restitution      => "restitution_order"
+  :settlement       => "settlement_agreement"
   :owned            => "collection_inventory probate_record"
   :loan             => "loan_agreement custody_register"
   :consignment      => "consignment_note stock_book auction_record"
@@ -74,7 +75,7 @@ test "every kind of source counts for every kind of event as the museum was told
       is_primary = documents_for(event).words().has(source.name)
       is_secondary = match source {
         :catalogue_raisonne | :publication | :letter | :official_record =>
-          event is not :made | :offered | :seizure
+          event is not :made | :offered | :seizure | :settlement
         :shipping_record => event is :crossing | :loan | :consignment | :deposit | :returned
         :exhibition_catalogue | :label => event == :loan
         else => false

@@ -104,10 +104,10 @@ spec fn is_cut_from(span: Span, written: Span, first: Int, last: Int) -> Bool {
 }
 
 // Ownership needs a source that shows more than possession. A custodian's needs the record of a
-// transfer, and a seizure needs the record of its being put right.
+// transfer, and a seizure or a settlement needs the record of a loss being put right.
 spec fn is_more_than_possession(account: Account, sources: [Source], dossier: Dossier) -> Bool {
   if account.kind.subject != :ownership { return true }
-  if account.kind == :seizure {
+  if account.kind is :seizure | :settlement {
     return any source in sources { evidence.is_record_of_redress(source.kind) }
   }
 
@@ -583,6 +583,7 @@ fn summarize(account: Account, names: Map<Text, Text>) -> Text {
     :inheritance => "inherited from {from} by {to}"
     :restitution => "restituted by {from} to {to}"
     :seizure => "seized from {from} by {to}"
+    :settlement => "settled with {party}"
     :loan => "lent by {from} to {to}"
     :consignment => "consigned by {from} to {to}"
     :deposit => "deposited by {from} with {to}"
@@ -594,5 +595,6 @@ fn summarize(account: Account, names: Map<Text, Text>) -> Text {
 
   if account.via is some(via) { summary += ", through {name_of(via, names)}" }
   if account.country is not none { summary += ", in {country}" }
+  if account.resolves is some(event) { summary += ", to resolve \"{event}\"" }
   summary
 }

@@ -133,7 +133,7 @@ pub spec fn is_behind(
 // no transfer, handover or crossing that was entered gets by without evidence.
 pub spec fn lists_every_unproved_move(report: Report, dossier: Dossier, policy: Policy) -> Bool {
   every account in dossier.accounts {
-    account.kind is :owned | :held | :stay
+    account.kind is :owned | :held | :stay | :settlement
       or have_evidence_of(records_in(report), account.event, policy)
       or any gap in gaps_in(report) {
         gaps.is_about(gap, account.kind.subject) and include(gap.records, account, dossier)

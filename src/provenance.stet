@@ -291,12 +291,27 @@ fn chain(history: History, subject: Subject, steps: [Step]) -> List<Record> {
   }
 
   history.records.filter(record => record.account.kind.subject == subject).sorted_by(record => {
+    if record.account.kind == :settlement { return place_of_settlement(record, history, steps) }
+
     position = steps.find_where(step => history.records[step.record] == record)
       else steps.find_where(
         step => history.records[step.record].account.event == record.account.event
       )
       else panic("a record is in its trail, or supports one that is")
 
-    (position, record.standing == :supporting)
+    (position, Int.max_value(), record.standing == :supporting)
   })
+}
+
+// A settlement isn't in the trail. It goes just before the first step that's surely later, or else
+// the offer.
+fn place_of_settlement(record: Record, history: History, steps: [Step]) -> (Int, Int, Bool) {
+  days = if record.standing is :documented | :supporting {
+    history.days_of(record.account.event)
+  } else {
+    record.span
+  }
+
+  next = steps[1..].find_where(step => days.is_before(step.span)) else (steps.size - 2)
+  (next + 1, days.last, record.standing == :supporting)
 }

@@ -63,6 +63,10 @@ pub fn held(party: Name, when: Str) -> Account {
   Account { ..documented(:held, "held {party} {when}", when), party }
 }
 
+pub fn settlement(party: Name, resolves: Name, when: Str) -> Account {
+  Account { ..documented(:settlement, "settlement {party} {when}", when), party, resolves }
+}
+
 pub fn crossing(country: Name, destination: Name, when: Str) -> Account {
   Account { ..documented(:crossing, "crossing {destination} {when}", when), country, destination }
 }

@@ -56,7 +56,7 @@ spec fn has_step_for(record: Int, steps: [Step]) -> Bool {
 
 spec fn bears_on(record: Record, subject: Subject) -> Bool {
   kind = record.account.kind
-  record.standing != :supporting and match subject {
+  record.standing != :supporting and kind != :settlement and match subject {
     :ownership =>
       kind is not :loan | :consignment | :deposit | :returned | :held | :crossing | :stay
     :custody => kind is not :owned | :crossing | :stay
@@ -278,13 +278,13 @@ fn could_be_returned_after(history: History, earlier: [Step], owned: Step) -> Bo
 pub spec fn is_about_ownership(step: Step, history: History) -> Bool {
   history.records.get(step.record) is some(record)
     and record.account.kind is not :loan | :consignment | :deposit | :returned | :held | :crossing
-      | :stay
+      | :stay | :settlement
     and step.is_proved == (record.standing is :documented | :given)
 }
 
 fn ownership_steps(at: Size, record: Record) -> List<Step> {
   account = record.account
-  if account.kind.subject != :ownership { return [] }
+  if account.kind.subject != :ownership or account.kind == :settlement { return [] }
   [step_for(at, record, [account.from else account.party], account.to else account.party)]
 }
 
@@ -295,7 +295,7 @@ fn custody_steps(at: Size, record: Record) -> List<Step> {
   account = record.account
   to = account.to else account.party
   match account.kind {
-    :owned | :crossing | :stay => []
+    :owned | :settlement | :crossing | :stay => []
     :loan | :consignment | :deposit | :returned => [step_for(at, record, [account.from], to)]
     :made | :held => [step_for(at, record, [to], to)]
     :offered => [step_for(at, record, [account.via else to], to)]

@@ -58,7 +58,7 @@ proof fn unproved_moves_are_listed(
   claim promises.lists_every_unproved_move(report, dossier, policy)
 
   prove every at, account in dossier.accounts {
-    if account.kind is not :owned | :held | :stay
+    if account.kind is not :owned | :held | :stay | :settlement
         and records[at + 1].standing is :unproved | :disputed {
       any gap in gaps_in(report) {
         gaps.is_about(gap, account.kind.subject) and gap.records.has(records[at + 1])
@@ -82,7 +82,7 @@ proof fn unproved_move_is_in_a_gap(found: [Gap], steps: [Step], traced: History,
   spec account = records[at].account
   spec subject = account.kind.subject
 
-  require fits_its_kind(account) and account.kind is not :owned | :held | :stay
+  require fits_its_kind(account) and account.kind is not :owned | :held | :stay | :settlement
   require records[at].standing is :unproved | :disputed
   require trace_records(steps, subject, traced)
     and gaps.cover_every_break(found, subject, steps, records)
