@@ -27,6 +27,7 @@ pub data Party {
   name: Name,
   role: Role,
   persecuted: List<Name> = [],  // The names of the policy's concerns under which they were.
+  heir: Name? = none,           // Another party, who stands for all their heirs.
 }
 
 // What one or more sources say about an event. Sources that differ go in separate accounts that
@@ -117,7 +118,7 @@ pub spec fn is_well_formed(dossier: Dossier, policy: Policy) -> Bool {
     and has_no_repeats(dossier.parties.map(party => party.id))
     and has_no_repeats(dossier.sources.map(source => source.id))
     and (every source in dossier.sources { not source.citation.is_blank() })
-    and (every party in dossier.parties { is_well_described(party, policy) })
+    and (every party in dossier.parties { is_well_described(party, dossier, policy) })
     and is_party(dossier.artwork.artist, dossier)
     and is_party(dossier.offer.seller, dossier)
     and is_party(dossier.offer.via, dossier)
@@ -148,8 +149,8 @@ spec fn could_be_a_loss(event: Text?, dossier: Dossier) -> Bool {
   }
 }
 
-spec fn is_well_described(party: Party, policy: Policy) -> Bool {
-  every name in party.persecuted {
+spec fn is_well_described(party: Party, dossier: Dossier, policy: Policy) -> Bool {
+  is_party(party.heir, dossier) and party.heir != party.id and every name in party.persecuted {
     any concern in policy.concerns { concern.name == name }
   }
 }
@@ -241,6 +242,10 @@ pub fn Dossier.check(self, policy: Policy) fails Invalid {
 
   for at, party in @parties {
     for name in party.persecuted { concerns.check("parties[{at}].persecuted", name) }
+    parties.check("parties[{at}].heir", party.heir)
+    if party.heir == party.id {
+      fail Invalid { field: "parties[{at}].heir", problem: "is the same as id" }
+    }
   }
 
   parties.check("artwork.artist", @artwork.artist)

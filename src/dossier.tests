@@ -102,3 +102,13 @@ test "no other kind of account resolves anything" {
   expect refusal_after(:sale, Account { ..passed(kind, "bo", "ann", "1949"), resolves: "first" })
     == "accounts[1].resolves: isn't used when kind is {kind.name}"
 }
+
+test "an heir is another of the parties" {
+  var dossier = painting("ann", [])
+  dossier.parties[0].heir = "museum"
+  expect refusal(dossier) == "accepted"
+  dossier.parties[0].heir = "ann"
+  expect refusal(dossier) == "parties[0].heir: is the same as id"
+  dossier.parties[0].heir = "anne"
+  expect refusal(dossier) == `parties[0].heir: "anne" isn't in parties`
+}

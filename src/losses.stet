@@ -1,11 +1,13 @@
 // Finds the events in which an owner lost the work against their will: seizures, and sales or gifts
-// that are presumed forced.
+// that are presumed forced. Each is either resolved or a gap.
+import json { Json }
 import ./dates { Span }
 import ./dossier { Party }
 import ./gaps { Gap, GapKind }
 import ./history { History, Record }
 import ./persecution { could_be_during, is_sale_or_gift_by }
 import ./policy { Policy }
+import ./redress
 
 pub data Loss {
   kind: GapKind,  // A seizure or a forced sale.
@@ -14,6 +16,15 @@ pub data Loss {
   victims: List<Party>,   // There's one at most, unless the accounts conflict.
   records: List<Record>,  // The event's accounts.
 }
+
+pub data ResolvedLoss {
+  kind: GapKind,
+  span: Span,
+  records: List<Record>,  // The event's accounts.
+  resolved_by: List<Record>,
+}
+
+pub ResolvedLoss is Json
 
 pub fn find(history: History, parties: [Party], policy: Policy) -> List<Loss> {
   persecuted = parties.filter(party => not party.persecuted.is_empty())
@@ -44,8 +55,33 @@ fn forced_sale(event: Text, history: History, persecuted: [Party], policy: Polic
   if victims.is_empty() { none } else { Loss { kind: :forced_sale, event, span, victims, records } }
 }
 
+// Returns the restitutions and settlements that name the loss.
+fn Loss.attempts(self, history: History) -> List<Record> {
+  history.records.filter(record => record.account.resolves == @event)
+}
+
+pub fn Loss.resolved(self, history: History, policy: Policy) -> ResolvedLoss? {
+  resolved_by =
+    @attempts(history).filter(attempt => redress.resolves(attempt, self, history, policy))
+  if resolved_by.is_empty() { return none }
+  ResolvedLoss { kind: @kind, span: @span, records: @records, resolved_by }
+}
+
+// A resolved loss has no gaps. An open one's list each attempt, and say why it falls short.
+pub fn Loss.gaps(self, history: History, policy: Policy) -> List<Gap> {
+  if @resolved(history, policy) is not none { return [] }
+  attempts = @attempts(history)
+  reasons = Set.of(attempts.map(attempt => redress.why_not(attempt, self, history, policy)))
+  explanation = reasons.map(reason => " {reason}").join("")
+  @bare_gaps(history).map(gap => Gap {
+    ..gap,
+    problem: "{gap.problem}{explanation}",
+    records: gap.records + attempts.filter(attempt => not gap.records.has(attempt)),
+  })
+}
+
 // A documented account stands for a seizure. Without one, each account of it is a gap.
-pub fn Loss.gaps(self, history: History) -> List<Gap> {
+fn Loss.bare_gaps(self, history: History) -> List<Gap> {
   if @kind == :forced_sale { return [forced_sale_gap(self)] }
   if @records.first_where(record => record.standing == :documented) is some(lead) {
     return [Gap { ..seizure_gap(lead, history), span: @span, records: @records }]

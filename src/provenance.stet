@@ -9,7 +9,7 @@ import ./gaps { Gap, GapKind }
 import ./history {
   History, Record, disputing_keeps_the_rules, has_possible_dates, is_soundly_judged,
 }
-import ./losses { Loss }
+import ./losses { Loss, ResolvedLoss }
 import ./persecution { could_be_under, exposed_in }
 import ./policy { Policy, Whereabouts, could_be_there }
 import ./promises { gaps_in, has_just, records_in }
@@ -33,7 +33,8 @@ pub data Caution { concerns: List<Text>, record: Record }
 pub data Report {
   title: Text,
   recommendation: Action,
-  findings: List<Finding>,  // The most serious is first.
+  findings: List<Finding>,            // The most serious is first.
+  resolved: List<ResolvedLoss> = [],  // The earliest is first.
   cautions: List<Caution>,
 
   // Every account is in one of these three, each of which is in historical order.
@@ -115,11 +116,15 @@ fn report_on(dossier: Dossier, timeline: Timeline, policy: Policy) -> Report {
   lost = losses.find(history, dossier.parties, policy)
   lost_in = Set.of(lost.map(loss => loss.event))
   persecuted = dossier.parties.filter(party => not party.persecuted.is_empty())
-  findings = rank(all_gaps(timeline, lost), history, policy, known, persecuted, before_agent)
+  findings =
+    rank(all_gaps(timeline, lost, policy), history, policy, known, persecuted, before_agent)
   Report {
     title: dossier.artwork.title,
     recommendation: recommend(findings),
     findings,
+    resolved: lost
+      .filter_map(loss => loss.resolved(history, policy))
+      .sorted_by(loss => (loss.span.first, loss.span.last)),
     cautions: trails.owners.filter_map(step => caution(history, step.record, lost_in, policy)),
     ownership: chain(history, :ownership, trails.owners),
     custody: chain(history, :custody, trails.holders),
@@ -127,7 +132,7 @@ fn report_on(dossier: Dossier, timeline: Timeline, policy: Policy) -> Report {
   }
 }
 
-fn all_gaps(timeline: Timeline, lost: [Loss]) -> List<Gap> {
+fn all_gaps(timeline: Timeline, lost: [Loss], policy: Policy) -> List<Gap> {
   spec records = timeline.history.records
 
   claim every gap in timeline.gaps { result.has(gap) }
@@ -148,7 +153,7 @@ fn all_gaps(timeline: Timeline, lost: [Loss]) -> List<Gap> {
   history = timeline.history
   [
     conflicts.between_accounts(history.records),
-    lost.flat_map(loss => loss.gaps(history)),
+    lost.flat_map(loss => loss.gaps(history, policy)),
     timeline.gaps,
     conflicts.between_owners(history, timeline.trails.owners),
     conflicts.with_stays(history),

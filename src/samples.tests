@@ -95,11 +95,12 @@ pub fn german_review(
   accounts: List<Account>,
   offered_in: Name = "Germany",
   via: Name? = none,
-  persecuted: List<Name> = [],  // They're persecuted under Nazi Germany.
+  persecuted: List<Name> = [],  // They're persecuted under Nazi Germany. di is ann's heir.
 ) -> Report {
   var dossier = painting(seller, accounts)
   for edit party in dossier.parties {
     if persecuted.has(party.id) { party.persecuted = ["Nazi Germany"] }
+    if party.id == "ann" { party.heir = "di" }
   }
 
   dossier.artwork.made = date(made)

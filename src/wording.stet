@@ -1,6 +1,7 @@
 // Writes a report for people to read.
 import printf
 import ./history { Record, Standing }
+import ./losses { ResolvedLoss }
 import ./provenance { Action, Finding, Report }
 
 table advice(action: Action, has_forced_sale: Bool) -> Str {
@@ -33,6 +34,9 @@ pub fn text(report: Report) -> Text {
   if not report.findings.is_empty() { lines += ["", "GAPS, MOST SERIOUS FIRST"] }
   for at, finding in report.findings { lines += [""] + finding_lines(at + 1, finding) }
 
+  if not report.resolved.is_empty() { lines += ["", "RESOLVED LOSSES"] }
+  for at, loss in report.resolved { lines += [""] + resolved_lines(at + 1, loss) }
+
   if not report.cautions.is_empty() { lines += ["", "DOCUMENTED TRANSFERS TO CHECK FOR DURESS"] }
   for caution in report.cautions {
     lines.push("- {headline(caution.record)} ({caution.concerns.join("; ")})")
@@ -54,6 +58,12 @@ fn finding_lines(rank: Int, finding: Finding) -> List<Text> {
   body += ["Documents that might close it:"] + gap.documents.map(document => "- {document}")
   ["{rank}. {gap.kind.title}, {gap.span} ({urgency(finding.action)})"]
     + body.map(line => "   {line}")
+}
+
+fn resolved_lines(number: Int, loss: ResolvedLoss) -> List<Text> {
+  var body: List<Text> = ["Accounts:"] + loss.records.flat_map(record_lines)
+  body += ["Resolved by:"] + loss.resolved_by.flat_map(record_lines)
+  ["{number}. {loss.kind.title}, {loss.span}"] + body.map(line => "   {line}")
 }
 
 fn section(title: Text, records: [Record]) -> List<Text> {
