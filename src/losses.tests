@@ -138,3 +138,20 @@ test "a forced sale is ranked just after seizures" {
   report = report_of("di", [sold("1935"), passed(:seizure, "bo", "ed", "1939-03-01")])
   expect report.findings.map(each => each.gap.kind) == [:seizure, :forced_sale, :ownership]
 }
+
+test "the recommendation's line says how many transfers there are to check for duress" {
+  (accounts, seller, line): (List<Account>, Str, Str) = each(
+    ([sold("1932")], "bo", "PROCEED. The history meets the policy."),
+    (
+      [sold("1938-11-20", :inheritance)],
+      "bo",
+      "PROCEED. The history meets the policy. There is 1 transfer to check for duress.",
+    ),
+    (
+      [sold("1935"), sale("bo", "cy", "1938"), sale("cy", "di", "1940")],
+      "di",
+      "ESCALATE. A sale or gift is presumed forced, and isn't resolved. There are 2 transfers to check for duress.",
+    ),
+  )
+  expect wording.text(report_of(seller, accounts)).lines()[1] == "Recommendation: {line}"
+}

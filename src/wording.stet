@@ -11,6 +11,12 @@ table advice(action: Action, has_forced_sale: Bool) -> Str {
   :escalate | false => "ESCALATE. A gap could overlap a period and place of concern, or the work was seized."
 }
 
+table duress_note(transfers: Int) -> Text {
+  0    => ""
+  1    => " There is 1 transfer to check for duress."
+  else => " There are {transfers} transfers to check for duress."
+}
+
 table urgency(action: Action) -> Str {
   :proceed  => "tolerated by the policy"
   :research => "research"
@@ -29,7 +35,7 @@ pub fn text(report: Report) -> Text {
   has_forced_sale = report.findings.any(finding => finding.gap.kind == :forced_sale)
   var lines: List<Text> = [
     "Provenance review: {report.title}",
-    "Recommendation: {advice(report.recommendation, has_forced_sale)}",
+    "Recommendation: {advice(report.recommendation, has_forced_sale)}{duress_note(report.cautions.size)}",
   ]
   if not report.findings.is_empty() { lines += ["", "GAPS, MOST SERIOUS FIRST"] }
   for at, finding in report.findings { lines += [""] + finding_lines(at + 1, finding) }
