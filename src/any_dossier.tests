@@ -6,6 +6,7 @@ import time { Date }
 import ./dates { Approximate }
 import ./dossier { Account, Dossier, form_of }
 import ./evidence { EventKind, SourceKind }
+import ./gaps { Gap, GapKind }
 import ./history { History, Record }
 import ./policy { Concern, Name, Policy }
 import ./provenance { Report }
@@ -94,8 +95,7 @@ fn aim(edit rng: random.Rng, edit accounts: List<Account>) {
 }
 
 // Each dossier has just a few kinds of account, so that they bear on each other.
-fn draw_case(edit rng: random.Rng) -> Case {
-  entered = EventKind.all.filter(kind => form_of(kind) != :end_of_history)
+fn draw_case(edit rng: random.Rng, entered: [EventKind]) -> Case {
   var kinds = List.filled_by(3, _ => one_of(edit rng, entered))
   kinds.push(one_of(edit rng, [EventKind.stay, :sale]))
   var accounts = List<Account>()
@@ -122,12 +122,27 @@ fn draw_case(edit rng: random.Rng) -> Case {
     documented_since: if rng.below(2) == 0 { date("1940-03-10") } else { none },
   }
 
+  for edit party in dossier.parties {
+    if rng.below(2) == 0 { continue }
+    party.persecuted = policy.concerns.map(concern => concern.name).filter(_ => rng.below(2) == 0)
+    heir = one_of(edit rng, parties)
+    if heir != party.id { party.heir = heir }
+  }
+
   Case { dossier, policy, report: provenance.review(dossier, policy) }
 }
 
 fn draw_cases(seed: u64) -> List<Case> {
   var rng = random.new(seed)
-  List.filled_by(20, _ => draw_case(edit rng))
+  entered = EventKind.all.filter(kind => form_of(kind) != :end_of_history)
+  List.filled_by(20, _ => draw_case(edit rng, entered))
+}
+
+// Half of these are mostly losses, and attempts to put them right.
+fn draw_cases_with_losses(seed: u64) -> List<Case> {
+  var rng = random.new(seed)
+  entered: List<EventKind> = [:sale, :gift, :seizure, :restitution, :settlement]
+  draw_cases(seed) + List.filled_by(20, _ => draw_case(edit rng, entered))
 }
 
 fn Case.records(self) -> List<Record> { @report.ownership + @report.custody + @report.whereabouts }
@@ -224,7 +239,20 @@ fn Case.could_travel_on(self, day: Int) -> Bool {
   })
 }
 
-test "a gap names a concern unless stays, and no other account, have the work elsewhere" (
+// Returns the parties with whom a gap in ownership begins, or who are said in it to be owners.
+fn Case.owners_in(self, gap: Gap) -> List<Name> {
+  first = gap.records[0].account
+  told = @records().map(record => record.account).filter(account => account.event == first.event)
+  said = gap.records[1..gap.records.size - 1].map(record => record.account)
+  (told + said).filter_map(account => account.to else account.party)
+    + said.filter_map(account => account.from)
+}
+
+fn Case.was_persecuted(self, id: Name, concern: Concern) -> Bool {
+  @dossier.parties.any(party => party.id == id and party.persecuted.has(concern.name))
+}
+
+test "a gap names a concern unless stays have the work elsewhere, and no owner was persecuted" (
   seed: u64,
 ) {
   for drawn in draw_cases(seed) {
@@ -233,7 +261,14 @@ test "a gap names a concern unless stays, and no other account, have the work el
       open = days_of(concern.period).filter(day => drawn.could_be_in(places, day))
       unsettled = days_of(concern.period).filter(day => drawn.could_travel_on(day))
       for finding in drawn.report.findings {
-        days = if finding.gap.kind == :border { open + unsettled } else { copy open }
+        days = match finding.gap.kind {
+          :forced_sale => continue  // The model of losses has these.
+          :border => open + unsettled
+          :ownership if drawn.owners_in(finding.gap).any(id => drawn.was_persecuted(id, concern)) =>
+            days_of(concern.period)
+          else => copy open
+        }
+
         could_overlap = days.any(day => finding.gap.span.has(march(day).day_number()))
         expect finding.concerns.has(concern.name) == could_overlap
       }
@@ -329,7 +364,7 @@ test "each part of the report is in an order that its dates allow" (seed: u64) {
 test "no undocumented move is put wholly before the work was made" (seed: u64) {
   for drawn in draw_cases(seed) {
     for finding in drawn.report.findings {
-      if finding.gap.kind is :conflict | :seizure { continue }
+      if finding.gap.kind is :conflict | :seizure | :forced_sale { continue }
       expect march(made).day_number() <= finding.gap.span.last
     }
   }
@@ -388,6 +423,11 @@ test "the text has each finding in turn, with its citations and documents, and e
       wanted += finding.concerns + gap.records.flat_map(words_of) + gap.documents
     }
 
+    for loss in report.resolved {
+      wanted += ["{loss.kind.title}, {loss.span}"]
+      wanted += (loss.records + loss.resolved_by).flat_map(words_of)
+    }
+
     wanted += report.cautions.flat_map(caution => [caution.record.summary] + caution.concerns)
     wanted += drawn.records().flat_map(words_of)
     text = wording.text(report)
@@ -403,4 +443,142 @@ fn words_of(record: Record) -> List<Text> {
   standing = if record.standing == :unproved { "not proved" } else { record.standing.name }
   heading: List<Text> = [record.summary, record.account.event, standing]
   heading + record.sources.map(source => source.citation)
+}
+
+// A model of losses, from the ticket's words. It takes on trust which accounts are documented.
+fn Case.told(self, event: Name) -> List<Account> {
+  @dossier.accounts.filter(account => account.event == event)
+}
+
+fn Case.is_disputed(self, event: Name) -> Bool {
+  @records().any(record => record.account.event == event and record.standing == :disputed)
+}
+
+fn Case.own_days(self, event: Name) -> List<Int> {
+  told = @told(event)
+  days = List.filled_by(offered, at => at + 1)
+  history = History.new(@dossier, @policy)
+  documented = List
+    .filled_by(history.records.size, at => at)
+    .filter(at => history.records[at].standing == :documented or history.corroborating.has(at))
+    .map(at => history.records[at].account)
+    .filter(account => account.event == event)
+  if not documented.is_empty() and not @is_disputed(event) {
+    return days.filter(day => documented.all(account => could_be_on(account, day)))
+  }
+
+  days.filter(day => {
+    told.any(account => earliest(account.date) <= day)
+      and told.any(account => day <= latest(account.until else account.date))
+  })
+}
+
+fn Case.concerns_of(self, victims: [Name], event: Name) -> List<Text> {
+  days = @own_days(event)
+  found = @policy.concerns.filter(concern => {
+    victims.any(id => @was_persecuted(id, concern))
+      and days_of(concern.period).any(day => days.has(day))
+  })
+
+  found.map(concern => concern.name)
+}
+
+fn Case.puts_right(self, attempt: Account, event: Name) -> Bool {
+  victim = @told(event).filter_map(account => account.from).first() else return false
+  heirs = @dossier.parties.filter(party => party.id == victim).filter_map(party => party.heir)
+  paper = if attempt.kind == :restitution { "restitution_order" } else { "settlement_agreement" }
+  attempt.sources.has(paper)
+    and (heirs + [victim]).any(id => attempt.to == id or attempt.party == id)
+    and @own_days(attempt.event).any(day => @own_days(event)[0] <= day)
+    and @concerns_of([victim], attempt.event).is_empty()
+    and not @is_disputed(attempt.event)
+    and not @is_disputed(event)
+}
+
+fn accounts_in(records: [Record]) -> List<Account> { records.map(record => record.account) }
+
+fn expect_loss(drawn: Case, kind: GapKind, event: Name, is_loss: Bool, concerns: List<Text>) {
+  report = drawn.report
+  open = report.findings.filter(
+    each => each.gap.kind == kind and each.gap.records[0].account.event == event
+  )
+  resolved =
+    report.resolved.filter(each => each.kind == kind and each.records[0].account.event == event)
+  if not is_loss {
+    expect open.is_empty() and resolved.is_empty()
+    return
+  }
+
+  expect not report.cautions.any(each => each.record.account.event == event)
+  days = drawn.own_days(event)
+  span = date("{march(days[0])}..{march(days[days.size - 1])}").span(0)
+  attempts = drawn.dossier.accounts.filter(account => account.resolves == event)
+  good = attempts.filter(attempt => drawn.puts_right(attempt, event))
+  if not good.is_empty() {
+    expect open.is_empty()
+    expect resolved.map(
+      each => (each.span, accounts_in(each.records), accounts_in(each.resolved_by))
+    ) == [(span, drawn.told(event), good)]
+    return
+  }
+
+  expect resolved.is_empty() and not open.is_empty() and report.recommendation == :escalate
+  for finding in open {
+    expect finding.action == :escalate
+    for attempt in attempts {
+      expect accounts_in(finding.gap.records).has(attempt)
+      expect finding.gap.problem.contains("\"{attempt.event}\" ({attempt.date}) falls short: ")
+    }
+  }
+
+  if kind == :forced_sale {
+    expect open.map(each => (each.gap.span, each.concerns)) == [(span, concerns)]
+    expect accounts_in(open[0].gap.records).first_items(drawn.told(event).size) == drawn.told(event)
+  }
+}
+
+test "each loss is escalated or resolved as a model says, and nothing else is a loss" (seed: u64) {
+  for drawn in draw_cases_with_losses(seed) {
+    for event, told in drawn.dossier.accounts.group_by(account => account.event) {
+      givers =
+        told.filter(account => account.kind is :sale | :gift).filter_map(account => account.from)
+      concerns = drawn.concerns_of(givers, event)
+      expect_loss(drawn, :forced_sale, event, not concerns.is_empty(), concerns)
+      expect_loss(drawn, :seizure, event, told.any(account => account.kind == :seizure), [])
+    }
+
+    expect drawn.report.resolved.map(loss => loss.span.first).is_sorted()
+  }
+}
+
+// Leaves out the findings of the losses in `cleared`.
+fn rulings(report: Report, cleared: [Text]) -> List<Text> {
+  others = report.findings.filter(each => {
+    each.gap.kind is not :seizure | :forced_sale
+      or not cleared.has(each.gap.records[0].account.event)
+  })
+
+  others.map(each => "{each.action.name} {each.gap.kind.name} {each.gap.span} {each.concerns}")
+}
+
+test "resolving a loss clears that loss alone" (seed: u64) {
+  for drawn in draw_cases_with_losses(seed) {
+    for loss in drawn.report.resolved {
+      // Take away its settlements, and stop its restitutions from naming it.
+      resolving = loss.resolved_by.map(record => record.account.event)
+      var dossier = copy drawn.dossier
+      dossier.accounts.retain(
+        account => account.kind != :settlement or not resolving.has(account.event)
+      )
+      for edit account in dossier.accounts {
+        if resolving.has(account.event) { account.resolves = none }
+      }
+
+      open = provenance.review(dossier, drawn.policy)
+      expect open.recommendation == :escalate
+        and open.resolved.size == drawn.report.resolved.size - 1
+      expect rulings(open, [loss.records[0].account.event]) == rulings(drawn.report, [])
+      expect open.cautions.size == drawn.report.cautions.size
+    }
+  }
 }
