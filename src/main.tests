@@ -5,6 +5,7 @@ import ./provenance { Report }
 const policy_file: [u8] = embed "../examples/policy.json"
 const dossier_file: [u8] = embed "../examples/harbour.json"
 const report_file: [u8] = embed "../examples/harbour.txt"
+const settled_file: Str = embed "../examples/settled.json"
 
 fn with_tool(scene: fn()) {
   files = [("policy", policy_file), ("harbour", dossier_file)]
@@ -65,4 +66,37 @@ test "a damaged dossier is reviewed or refused, without a panic" (position: u16,
   if new_byte is some(byte) { input[at] = byte } else { input.truncate(at) }
   damaged = json.decode_strict<Dossier>(input) catch _ { return }
   _ = wording.text(provenance.review(damaged, json.decode<Policy>(policy_file)) catch _ { return })
+}
+
+test "a resolved loss is in the JSON, with its citations" with scenarios {
+  with_tool(() => {
+    write_file("settled", settled_file)
+    report = json.parse(run_command("--json policy settled").stdout)
+    loss = report.at("resolved").item(0)
+    expect report.at("recommendation").text() == "proceed"
+      and loss.at("kind").text() == "forced_sale"
+    expect ["records", "resolved_by"].map(
+      part => loss.at(part).item(0).at("sources").item(0).at("citation").text()
+    ) == ["Brandt papers, invoice of 20 November 1938", "Agreement of 1 March 2004, Berlin"]
+  })
+}
+
+test "a mistake about a loss is refused, and its field is named" with scenarios {
+  (before, after, field) = each(
+    ("Nazi Germany", "Nazi Germny", "parties[1].persecuted"),
+    (`"heir": "heirs"`, `"heir": "adler"`, "parties[1].heir"),
+    (`"heir": "heirs"`, `"heir": "nobody"`, "parties[1].heir"),
+    (`"resolves": "Brandt purchase",`, "", "accounts[2].resolves"),
+    (`"party": "heirs",`, "", "accounts[2].party"),
+    (`"party": "heirs"`, `"party": "heirs", "country": "Germany"`, "accounts[2].country"),
+    (`"resolves": "Brandt purchase"`, `"resolves": "nothing"`, "accounts[2].resolves"),
+    (`"sale", "from": "adler"`, `"loan", "from": "adler"`, "accounts[2].resolves"),
+    (`"to": "brandt"`, `"to": "brandt", "resolves": "first sale"`, "accounts[1].resolves"),
+  )
+  with_tool(() => {
+    write_file("edited", settled_file.replace(before, after))
+    refused = run_command("policy edited")
+    expect refused.exit_code == 1 and refused.stdout == ""
+    expect refused.stderr.starts_with("provenance: {field}: ")
+  })
 }

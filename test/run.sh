@@ -8,23 +8,27 @@ END
 
 # Writes a dossier of 2,000 undated sales in reverse order, leaving out the one numbered $1. If $2 is
 # "lent", each buyer borrows the work first. If it's "clash", the last buyer has an inventory of 1931,
-# and the artist lends the work in 1938.
+# and the artist lends the work in 1938. If it's "settled", every owner was persecuted, and each sale but
+# number 1400 has a settlement.
 dossier() {
   awk -v missing="$1" -v route="${2:-}" 'BEGIN {
     n = 2000
     print "{\"artwork\": {\"title\": \"T\", \"artist\": \"p0\", \"made\": \"1500\", \"country\": \"France\"},"
     printf "\"offer\": {\"seller\": \"p%d\", \"date\": \"2020-01-01\", \"country\": \"France\"},\n", n
     print "\"sources\": [{\"id\": \"s\", \"kind\": \"bill_of_sale\", \"citation\": \"Ledger\"},"
+    print "{\"id\": \"a\", \"kind\": \"settlement_agreement\", \"citation\": \"Terms\"},"
     print "{\"id\": \"i\", \"kind\": \"collection_inventory\", \"citation\": \"List\"},"
     print "{\"id\": \"r\", \"kind\": \"custody_register\", \"citation\": \"Register\"}], \"parties\": ["
     for (i = 0; i <= n; i++)
-      printf "%s{\"id\": \"p%d\", \"name\": \"Owner %d\", \"role\": \"collector\"}\n", i ? "," : "", i, i
+      printf "%s{\"id\": \"p%d\", \"name\": \"Owner %d\", \"role\": \"collector\"%s}\n", i ? "," : "", i, i, route == "settled" ? ", \"persecuted\": [\"War\"]" : ""
     print ",{\"id\": \"m\", \"name\": \"Museum\", \"role\": \"institution\"}"
     print "], \"accounts\": ["
     for (i = n; i >= 1; i--) if (i != missing)
       printf "%s{\"event\": \"e%d\", \"kind\": \"sale\", \"from\": \"p%d\", \"to\": \"p%d\", \"sources\": [\"s\"]}\n", i < n ? "," : "", i, i - 1, i
     if (route == "lent") for (i = 1; i <= n; i++)
       printf ",{\"event\": \"l%d\", \"kind\": \"loan\", \"from\": \"p%d\", \"to\": \"p%d\", \"sources\": [\"r\"]}\n", i, i - 1, i
+    if (route == "settled") for (i = 1; i <= n; i++) if (i != 1400)
+      printf ",{\"event\": \"d%d\", \"kind\": \"settlement\", \"party\": \"p%d\", \"resolves\": \"e%d\", \"date\": \"2004\", \"sources\": [\"a\"]}\n", i, i - 1, i
     if (route == "clash") {
       printf ",{\"event\": \"listed\", \"kind\": \"owned\", \"party\": \"p%d\", \"date\": \"1931\", \"sources\": [\"i\"]}\n", n
       print ",{\"event\": \"out\", \"kind\": \"loan\", \"from\": \"p0\", \"to\": \"m\", \"date\": \"1938\", \"sources\": [\"r\"]}"
@@ -59,3 +63,9 @@ dossier 0 clash > clash.json
 "$PROGRAM" policy.json clash.json > out
 expect_line 'Conflicting accounts, 1500-01-01 to 2020-01-01 (escalate)'
 expect_line 'would have to be both early and late.'
+
+dossier 0 settled > settled.json
+"$PROGRAM" policy.json settled.json > out
+expect_line '1. Presumed forced sale, 1500-01-01 to 2020-01-01 (escalate)'
+expect_line 'Owner 1399 could have parted with the work in "e1400"'
+expect_line '1999. Presumed forced sale, 1500-01-01 to 2020-01-01'
