@@ -4,7 +4,7 @@ import ./dates { Span }
 import ./dossier { Party }
 import ./gaps { Gap }
 import ./history { History, Record }
-import ./policy { Concern, Policy }
+import ./policy { Concern, Name, Policy }
 
 pub fn could_be_under(party: Party, concern: Concern, span: Span, policy: Policy) -> Bool {
   party.persecuted.has(concern.name) and concern.period.span(policy.circa_years).overlaps(span)
@@ -21,18 +21,20 @@ pub fn is_sale_or_gift_by(record: Record, party: Party) -> Bool {
 
 // Returns those of the `persecuted` whose concerns count for a gap wherever the work was.
 pub fn exposed_in(gap: Gap, persecuted: [Party], history: History) -> List<Party> {
-  persecuted.filter(party => match gap.kind {
-    :forced_sale => gap.records.any(record => is_sale_or_gift_by(record, party))
-    :ownership => begins_with(party, gap, history) or is_said_to_own_it(party, gap)
-    else => false
-  })
+  if gap.kind == :forced_sale {
+    return persecuted.filter(party => gap.records.any(record => is_sale_or_gift_by(record, party)))
+  }
+
+  if gap.kind != :ownership { return [] }
+  first = first_owners(gap, history)
+  persecuted.filter(party => first.has(party.id) or is_said_to_own_it(party, gap))
 }
 
-// The account that stands for the first event may leave its receiver to another.
-fn begins_with(party: Party, gap: Gap, history: History) -> Bool {
+// The account that stands for a gap's first event may leave its receiver to another.
+fn first_owners(gap: Gap, history: History) -> List<Name> {
   start = gap.records[0].account
-  if (start.to else start.party) is some(owner) { return owner == party.id }
-  history.accounts_of(start.event).any(record => record.account.to == party.id)
+  if (start.to else start.party) is some(owner) { return [owner] }
+  history.accounts_of(start.event).filter_map(record => record.account.to)
 }
 
 // Goes by the accounts between the gap's ends. To say that they parted with the work is to say that
