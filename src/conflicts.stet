@@ -373,6 +373,8 @@ fn conflict(problem: Str, take records: List<Record>) -> Gap {
 
 pub fn extent_of(records: [Record]) -> Span {
   claim every record in records { has_days_of(result, record) }
+  claim any record in records { record.span.first == result.first }
+  claim any record in records { (record.until else record.span).last == result.last }
 
   var span = records[0].extent()
   for record in records { span = span.joined(record.extent()) }

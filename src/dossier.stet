@@ -118,7 +118,8 @@ pub spec fn is_well_formed(dossier: Dossier, policy: Policy) -> Bool {
     and has_no_repeats(dossier.parties.map(party => party.id))
     and has_no_repeats(dossier.sources.map(source => source.id))
     and (every source in dossier.sources { not source.citation.is_blank() })
-    and (every party in dossier.parties { is_well_described(party, dossier, policy) })
+    and are_well_described(dossier, policy)
+    and only_name_possible_losses(dossier.accounts)
     and is_party(dossier.artwork.artist, dossier)
     and is_party(dossier.offer.seller, dossier)
     and is_party(dossier.offer.via, dossier)
@@ -143,15 +144,19 @@ spec fn is_country(name: Text?, policy: Policy) -> Bool {
   name is none or any country in policy.countries { name == country }
 }
 
-spec fn could_be_a_loss(event: Text?, dossier: Dossier) -> Bool {
-  event is none or any account in dossier.accounts {
-    event == account.event and account.kind is :sale | :gift | :seizure
+spec fn are_well_described(dossier: Dossier, policy: Policy) -> Bool {
+  every party in dossier.parties {
+    is_party(party.heir, dossier) and party.heir != party.id and every name in party.persecuted {
+      any concern in policy.concerns { concern.name == name }
+    }
   }
 }
 
-spec fn is_well_described(party: Party, dossier: Dossier, policy: Policy) -> Bool {
-  is_party(party.heir, dossier) and party.heir != party.id and every name in party.persecuted {
-    any concern in policy.concerns { concern.name == name }
+spec fn only_name_possible_losses(accounts: [Account]) -> Bool {
+  every account in accounts {
+    account.resolves is none or any other in accounts {
+      account.resolves == other.event and other.kind is :sale | :gift | :seizure
+    }
   }
 }
 
@@ -162,7 +167,6 @@ spec fn uses_declared_names(account: Account, dossier: Dossier, policy: Policy) 
     and is_party(account.party, dossier)
     and is_country(account.country, policy)
     and is_country(account.destination, policy)
-    and could_be_a_loss(account.resolves, dossier)
     and every id in account.sources {
       any source in dossier.sources { source.id == id }
     }
@@ -229,36 +233,25 @@ pub fn Dossier.check(self, policy: Policy) fails Invalid {
     }
   }
 
+  prove every concern in policy.concerns {
+    if concern.countries is some(named) {
+      every country in named { is_country(country, policy) }
+    }
+  }
+
   parties = Declared.unique(@parties.map(party => party.id), "parties")
   sources = Declared.unique(@sources.map(source => source.id), "sources")
   if @sources.find_where(source => source.citation.is_blank()) is some(at) {
     fail Invalid { field: "sources[{at}].citation", problem: "can't be blank" }
   }
 
-  concerns = Declared {
-    names: Set.of(policy.concerns.map(concern => Text(concern.name))),
-    list: "the policy's concerns",
-  }
-
-  for at, party in @parties {
-    for name in party.persecuted { concerns.check("parties[{at}].persecuted", name) }
-    parties.check("parties[{at}].heir", party.heir)
-    if party.heir == party.id {
-      fail Invalid { field: "parties[{at}].heir", problem: "is the same as id" }
-    }
-  }
-
+  @check_parties(policy)
   parties.check("artwork.artist", @artwork.artist)
   countries.check("artwork.country", @artwork.country)
   parties.check("offer.seller", @offer.seller)
   parties.check("offer.via", @offer.via)
   countries.check("offer.country", @offer.country)
-
-  partings = @accounts.filter(account => account.kind is :sale | :gift | :seizure)
-  events = Declared {
-    names: Set.of(partings.map(account => Text(account.event))),
-    list: "the sales, gifts and seizures",
-  }
+  prove is_country(@artwork.country, policy) and is_country(@offer.country, policy)
 
   for at, account in @accounts {
     invariant every done in @accounts[..at] {
@@ -273,9 +266,40 @@ pub fn Dossier.check(self, policy: Policy) fails Invalid {
     parties.check("{path}.party", account.party)
     countries.check("{path}.country", account.country)
     countries.check("{path}.destination", account.destination)
-    events.check("{path}.resolves", account.resolves)
     for id in account.sources { sources.check("{path}.sources", id) }
   }
+
+  @check_resolves()
+}
+
+fn Dossier.check_parties(self, policy: Policy) {
+  claim succeeds == are_well_described(self, policy)
+
+  ids = Declared { names: Set.of(@parties.map(party => Text(party.id))), list: "parties" }
+  concerns = Declared {
+    names: Set.of(policy.concerns.map(concern => Text(concern.name))),
+    list: "the policy's concerns",
+  }
+
+  for at, party in @parties {
+    for name in party.persecuted { concerns.check("parties[{at}].persecuted", name) }
+    ids.check("parties[{at}].heir", party.heir)
+    if party.heir == party.id {
+      fail Invalid { field: "parties[{at}].heir", problem: "is the same as id" }
+    }
+  }
+}
+
+fn Dossier.check_resolves(self) {
+  claim succeeds == only_name_possible_losses(@accounts)
+
+  partings = @accounts.filter(account => account.kind is :sale | :gift | :seizure)
+  events = Declared {
+    names: Set.of(partings.map(account => Text(account.event))),
+    list: "the sales, gifts and seizures",
+  }
+
+  for at, account in @accounts { events.check("accounts[{at}].resolves", account.resolves) }
 }
 
 fn Account.check_form(self, path: Str) {

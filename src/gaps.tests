@@ -8,8 +8,7 @@ import ./tracks
 fn gaps_in(dossier: Dossier) -> List<Gap> {
   history = History.new(dossier, museum_policy())
   trails = tracks.follow(history)
-  losses.find(history, dossier.parties, museum_policy())
-      .flat_map(loss => loss.gaps(history, museum_policy()))
+  losses.review(history, dossier.parties, museum_policy()).open
     + Subject.all.flat_map(subject => in_trail(history, subject, trails))
 }
 

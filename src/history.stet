@@ -193,7 +193,8 @@ spec fn is_the_offer(record: Record, dossier: Dossier) -> Bool {
 }
 
 spec fn moves_nothing(record: Record) -> Bool {
-  record.account is Account { from: none, to: none, destination: none, .. } and record.until is none
+  record.account is Account { from: none, to: none, destination: none, resolves: none, .. }
+    and record.until is none
 }
 
 pub spec fn comes_from(record: Record, dossier: Dossier, policy: Policy) -> Bool {
@@ -321,9 +322,51 @@ pub fn History.accounts_of(self, event: Str) -> List<Record> {
   @records.filter(record => record.account.event == event)
 }
 
+// Some account of the event allows that day. If one is documented, so does each with enough
+// sources.
+pub spec fn could_be_on(event: Str, day: Int, records: [Record], policy: Policy) -> Bool {
+  (any record in records {
+    record.account.event == event
+      and record.span.first <= day <= (record.until else record.span).last
+  })
+    and ((every record in records {
+      record.account.event != event or record.standing != :documented
+    })
+      or every record in records {
+        record.account.event != event
+          or not has_enough_sources(record, policy)
+          or record.span.has(day)
+      })
+}
+
+pub spec fn rests_on_evidence(history: History, policy: Policy) -> Bool {
+  stand_on_evidence(history.records, policy) and is_corroborated_by_evidence(history, policy)
+}
+
+// `span` begins and ends with accounts of the event, and has each day that it could be on.
+pub spec fn are_days_of(span: Span, event: Str, history: History) -> Bool {
+  records = history.records
+  (any record in records {
+    record.account.event == event and record.span.first <= span.first
+  })
+    and (any record in records {
+      record.account.event == event
+        and (span.last <= record.span.last or span.last <= (record.until else record.span).last)
+    })
+    and every policy: Policy {
+      every day: Int {
+        if rests_on_evidence(history, policy) and could_be_on(event, day, records, policy) {
+          span.has(day)
+        }
+      }
+    }
+}
+
 // Returns the days that an event's documented accounts all allow. If it has none to rely on, it
 // could have been on any day from the first of its accounts to the last.
 pub fn History.days_of(self, event: Str) -> Span {
+  claim are_days_of(result, event, self)
+
   lead =
     @records.find_where(record => record.standing == :documented and record.account.event == event)
   if lead is some(at) { @as_agreed(at).span } else { conflicts.extent_of(@accounts_of(event)) }

@@ -5,6 +5,7 @@ import ./dossier { Party }
 import ./gaps { Gap }
 import ./history { History, Record }
 import ./policy { Concern, Name, Policy }
+import ./promises
 
 pub fn could_be_under(party: Party, concern: Concern, span: Span, policy: Policy) -> Bool {
   party.persecuted.has(concern.name) and concern.period.span(policy.circa_years).overlaps(span)
@@ -12,6 +13,17 @@ pub fn could_be_under(party: Party, concern: Concern, span: Span, policy: Policy
 
 // Says whether the party was persecuted on any day of `span`.
 pub fn could_be_during(party: Party, span: Span, policy: Policy) -> Bool {
+  claim result == any day: Int {
+    span.has(day) and promises.was_persecuted_on(day, party, policy)
+  }
+
+  prove every concern in policy.concerns {
+    first = max(span.first, concern.period.span(policy.circa_years).first)
+    if could_be_under(party, concern, span, policy) {
+      span.has(first) and promises.was_persecuted_on(first, party, policy)
+    }
+  }
+
   policy.concerns.any(concern => could_be_under(party, concern, span, policy))
 }
 
@@ -19,13 +31,21 @@ pub fn is_sale_or_gift_by(record: Record, party: Party) -> Bool {
   record.account.kind is :sale | :gift and record.account.from == party.id
 }
 
-// Returns those of the `persecuted` whose concerns count for a gap wherever the work was.
-pub fn exposed_in(gap: Gap, persecuted: [Party], history: History) -> List<Party> {
+// Returns the parties whose concerns count for a gap wherever the work was.
+pub fn exposed_in(gap: Gap, parties: [Party], history: History) -> List<Party> {
+  claim every party in result { parties.has(party) and gap.kind is :forced_sale | :ownership }
+  claim every party in parties {
+    if gap.kind == :ownership and promises.is_owner_in(gap, party) {
+      result.has(party) or party.persecuted.is_empty()
+    }
+  }
+
+  if gap.kind is not :forced_sale | :ownership { return [] }
+  persecuted = parties.filter(party => not party.persecuted.is_empty())
   if gap.kind == :forced_sale {
     return persecuted.filter(party => gap.records.any(record => is_sale_or_gift_by(record, party)))
   }
 
-  if gap.kind != :ownership { return [] }
   first = first_owners(gap, history)
   persecuted.filter(party => first.has(party.id) or is_said_to_own_it(party, gap))
 }

@@ -9,7 +9,7 @@ import ./gaps { Gap, GapKind }
 import ./history {
   History, Record, disputing_keeps_the_rules, has_possible_dates, is_soundly_judged,
 }
-import ./losses { Loss, ResolvedLoss }
+import ./losses { Losses, ResolvedLoss }
 import ./persecution { could_be_under, exposed_in }
 import ./policy { Policy, Whereabouts, could_be_there }
 import ./promises { gaps_in, has_just, records_in }
@@ -60,7 +60,14 @@ pub fn review(dossier: Dossier, policy: Policy) -> Report fails Invalid {
   claim if succeeds { promises.questions_a_seller_without_title(result, dossier) }
   claim if succeeds { promises.questions_an_agent_without_papers(result, dossier) }
   claim if succeeds { promises.escalates_every_concern(result, policy) }
-  claim if succeeds { promises.escalates_every_seizure(result, dossier) }
+  claim if succeeds {
+    every finding in result.findings {
+      promises.is_escalated_for_the_persecuted(finding, dossier.parties, policy)
+    }
+  }
+
+  claim if succeeds { promises.escalates_every_open_loss(result, dossier, policy) }
+  claim if succeeds { promises.escalates_every_unanswered_seizure(result, dossier) }
   claim if succeeds { promises.reports_rival_accounts(result, dossier, policy) }
   claim if succeeds { promises.relies_on_nothing_contested(result) }
   claim if succeeds and result.recommendation == :proceed {
@@ -72,8 +79,10 @@ pub fn review(dossier: Dossier, policy: Policy) -> Report fails Invalid {
   entered = History.new(dossier, policy)
   timeline = Timeline.new(entered, policy)
   proof disputing_keeps_the_rules(timeline.history.records, entered.records, dossier, policy)
-  report = report_on(dossier, timeline, policy)
+  lost = losses.review(timeline.history, dossier.parties, policy)
+  report = report_on(dossier, timeline, lost, policy)
   proof concerns_are_escalated(report, timeline.history.records, policy)
+  proof open_losses_are_escalated(report, lost.open, timeline.history.records, dossier, policy)
   proof rivals_are_reported(report, timeline.history.records, dossier, policy)
   proof breaks_are_reported(report, timeline, dossier, policy)
   proof unproved_moves_are_listed(report, timeline, dossier, policy)
@@ -82,7 +91,7 @@ pub fn review(dossier: Dossier, policy: Policy) -> Report fails Invalid {
   report
 }
 
-fn report_on(dossier: Dossier, timeline: Timeline, policy: Policy) -> Report {
+fn report_on(dossier: Dossier, timeline: Timeline, lost: Losses, policy: Policy) -> Report {
   spec records = timeline.history.records
 
   // A gap that could overlap a period and place of concern is escalated, and so is the whole work.
@@ -91,8 +100,9 @@ fn report_on(dossier: Dossier, timeline: Timeline, policy: Policy) -> Report {
       and (finding.action != :escalate or result.recommendation == :escalate)
   }
 
-  claim every record in records {
-    if record.account.kind == :seizure { result.recommendation == :escalate }
+  claim every finding in result.findings {
+    promises.is_escalated_for_the_persecuted(finding, dossier.parties, policy)
+      and (finding.gap.kind is not :seizure | :forced_sale or finding.action == :escalate)
   }
 
   claim if result.recommendation == :proceed { promises.has_only_early_gaps(result, policy) }
@@ -104,6 +114,7 @@ fn report_on(dossier: Dossier, timeline: Timeline, policy: Policy) -> Report {
   claim promises.has_every_conflict(result, records)
   claim has_just(result, records)
   claim every gap in timeline.gaps { gaps_in(result).has(gap) }
+  claim every gap in lost.open { gaps_in(result).has(gap) }
 
   history = timeline.history
   trails = timeline.trails
@@ -113,35 +124,25 @@ fn report_on(dossier: Dossier, timeline: Timeline, policy: Policy) -> Report {
   }
 
   before_agent = gaps.before_agent(history, trails.holders, timeline.gaps)
-  lost = losses.find(history, dossier.parties, policy)
-  lost_in = Set.of(lost.map(loss => loss.event))
-  persecuted = dossier.parties.filter(party => not party.persecuted.is_empty())
   findings =
-    rank(all_gaps(timeline, lost, policy), history, policy, known, persecuted, before_agent)
+    rank(all_gaps(timeline, lost.open), history, dossier.parties, policy, known, before_agent)
   Report {
     title: dossier.artwork.title,
     recommendation: recommend(findings),
     findings,
-    resolved: lost
-      .filter_map(loss => loss.resolved(history, policy))
-      .sorted_by(loss => (loss.span.first, loss.span.last)),
-    cautions: trails.owners.filter_map(step => caution(history, step.record, lost_in, policy)),
+    resolved: lost.resolved,
+    cautions: trails.owners.filter_map(step => caution(history, step.record, lost.events, policy)),
     ownership: chain(history, :ownership, trails.owners),
     custody: chain(history, :custody, trails.holders),
     whereabouts: chain(history, :whereabouts, trails.countries),
   }
 }
 
-fn all_gaps(timeline: Timeline, lost: [Loss], policy: Policy) -> List<Gap> {
+fn all_gaps(timeline: Timeline, open_losses: List<Gap>) -> List<Gap> {
   spec records = timeline.history.records
 
   claim every gap in timeline.gaps { result.has(gap) }
-  claim every record in records {
-    if record.account.kind == :seizure {
-      any gap in result { gap.kind == :seizure }
-    }
-  }
-
+  claim every gap in open_losses { result.has(gap) }
   claim every a in records {
     every b in records {
       if conflicts.tell_it_differently(a, b) or conflicts.contradicts_stay(b, a) {
@@ -153,7 +154,7 @@ fn all_gaps(timeline: Timeline, lost: [Loss], policy: Policy) -> List<Gap> {
   history = timeline.history
   [
     conflicts.between_accounts(history.records),
-    lost.flat_map(loss => loss.gaps(history, policy)),
+    open_losses,
     timeline.gaps,
     conflicts.between_owners(history, timeline.trails.owners),
     conflicts.with_stays(history),
@@ -195,25 +196,32 @@ spec fn gravity(kind: GapKind) -> Int {
   }
 }
 
-// No stay rules out the concerns of the `exposed` parties.
 // `before_agent` is the gap in which the offer's agent got the work, which is never tolerated.
 fn judge(
   gap: Gap,
+  history: History,
+  parties: [Party],
   policy: Policy,
   whereabouts: Whereabouts,
-  exposed: [Party],
   before_agent: Gap?,
 ) -> Finding {
+  spec is_grave = gap.kind is :seizure | :forced_sale
+    or is_of_concern(gap, policy, whereabouts)
+    or (gap.kind == :border and is_of_concern(gap, policy, whereabouts.at_rest()))
+
   claim result.gap == gap
-  claim (result.action == :escalate)
-    == (gap.kind is :seizure | :forced_sale
-      or (any party in exposed { persecution.could_be_during(party, gap.span, policy) })
-      or is_of_concern(gap, policy, whereabouts)
-      or (gap.kind == :border and is_of_concern(gap, policy, whereabouts.at_rest())))
+  claim if is_grave { result.action == :escalate }
+  claim promises.is_escalated_for_the_persecuted(result, parties, policy)
+  claim if result.action == :escalate and not is_grave {
+    gap.kind == :ownership
+      and any party in parties { persecution.could_be_during(party, gap.span, policy) }
+  }
+
   claim if result.action == :proceed {
     not policy.requires_documents(gap.span) and before_agent != gap
   }
 
+  exposed = exposed_in(gap, parties, history)
   concerns = policy.concerns.filter(concern => {
     if exposed.any(party => could_be_under(party, concern, gap.span, policy)) { return true }
     if gap.kind == :forced_sale { return false }
@@ -238,9 +246,9 @@ fn judge(
 fn rank(
   found: [Gap],
   history: History,
+  parties: [Party],
   policy: Policy,
   whereabouts: Whereabouts,
-  persecuted: [Party],
   before_agent: Gap?,
 ) -> List<Finding> {
   claim every gap in found {
@@ -248,21 +256,12 @@ fn rank(
   }
 
   claim every finding in result {
-    finding == judge(
-      finding.gap,
-      policy,
-      whereabouts,
-      exposed_in(finding.gap, persecuted, history),
-      before_agent,
-    )
+    finding == judge(finding.gap, history, parties, policy, whereabouts, before_agent)
   }
 
   claim is_most_serious_first(result)
 
-  findings = found.map(gap => {
-    judge(gap, policy, whereabouts, exposed_in(gap, persecuted, history), before_agent)
-  })
-
+  findings = found.map(gap => judge(gap, history, parties, policy, whereabouts, before_agent))
   findings.sorted_by(finding => {
     gap = finding.gap
     (-Int(finding.action), Int(gap.kind), -gap.span.days(), gap.span.first)

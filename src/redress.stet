@@ -1,10 +1,11 @@
 // Whether a restitution or a settlement resolves the loss that it names.
 import ./dossier { Account, Party }
 import ./evidence { SourceKind }
-import ./history { History, Record }
-import ./losses { Loss }
+import ./history { History, Record, rests_on_evidence }
+import ./losses { Loss, is_drawn_from }
 import ./persecution { could_be_during }
 import ./policy { Policy }
+import ./promises
 
 table Shortfall | words: Str {
   no_order      | "it doesn't cite a restitution order"
@@ -19,6 +20,15 @@ table Shortfall | words: Str {
 
 // `attempt` is an account that names the loss.
 pub fn resolves(attempt: Record, loss: Loss, history: History, policy: Policy) -> Bool {
+  claim every parties: List<Party> {
+    if result
+        and attempt.account.resolves == loss.event
+        and is_drawn_from(loss, history, parties)
+        and rests_on_evidence(history, policy) {
+      promises.puts_right(attempt, loss.event, history.records, parties, policy)
+    }
+  }
+
   Shortfall.all.all(shortfall => not falls_short(shortfall, attempt, loss, history, policy))
 }
 

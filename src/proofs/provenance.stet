@@ -12,6 +12,61 @@ proof fn concerns_are_escalated(report: Report, records: [Record], policy: Polic
   }
 }
 
+proof fn open_losses_are_escalated(
+  report: Report,
+  open: [Gap],
+  records: [Record],
+  dossier: Dossier,
+  policy: Policy,
+) {
+  require history.are_as_entered(records, dossier, policy) and has_just(report, records)
+  require every gap in open { gaps_in(report).has(gap) }
+  require promises.list_every_open_loss(open, records, dossier.parties, policy)
+  require every finding in report.findings {
+    finding.gap.kind is not :seizure | :forced_sale
+      or (finding.action == :escalate and report.recommendation == :escalate)
+  }
+
+  claim promises.escalates_every_open_loss(report, dossier, policy)
+  claim promises.escalates_every_unanswered_seizure(report, dossier)
+
+  prove every at, account in dossier.accounts {
+    if account.kind == :seizure and report.recommendation != :escalate {
+      promises.is_resolved(account.event, records, dossier.parties, policy)
+    }
+  } by {
+    prove records[at + 1].account == account
+  }
+
+  prove every record in records {
+    record.account.resolves is none or dossier.accounts.has(record.account)
+  }
+
+  spec shown = records_in(report)
+  prove every event: Text {
+    every day: Int {
+      history.could_be_on(event, day, shown, policy)
+        == history.could_be_on(event, day, records, policy)
+    }
+  }
+
+  prove every record in records {
+    if promises.is_presumed_forced(record, shown, dossier.parties, policy) {
+      promises.is_presumed_forced(record, records, dossier.parties, policy)
+    }
+  }
+
+  prove every record in records {
+    every attempt in records {
+      if promises.puts_right(attempt, record.account.event, records, dossier.parties, policy) {
+        promises.puts_right(attempt, record.account.event, shown, dossier.parties, policy)
+      }
+    }
+  }
+
+  prove promises.list_every_open_loss(gaps_in(report), records, dossier.parties, policy)
+}
+
 proof fn rivals_are_reported(report: Report, records: [Record], dossier: Dossier, policy: Policy) {
   require history.are_as_entered(records, dossier, policy)
   require promises.has_every_conflict(report, records)
