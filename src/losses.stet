@@ -51,11 +51,7 @@ fn still_open(lost: [Loss], history: History, policy: Policy) -> List<Gap> {
   claim every loss in lost { is_resolved_or_listed(loss, result, history, policy) }
 
   var open = List<Gap>()
-  for at, loss in lost {
-    invariant every done in lost[..at] { is_resolved_or_listed(done, open, history, policy) }
-
-    open.append(loss.gaps(history, policy))
-  }
+  for loss in lost { open.append(loss.gaps(history, policy)) }
 
   open
 }

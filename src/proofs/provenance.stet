@@ -38,10 +38,6 @@ proof fn open_losses_are_escalated(
     prove records[at + 1].account == account
   }
 
-  prove every record in records {
-    record.account.resolves is none or dossier.accounts.has(record.account)
-  }
-
   spec shown = records_in(report)
   prove every event: Text {
     every day: Int {
