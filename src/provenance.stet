@@ -81,6 +81,9 @@ pub fn review(dossier: Dossier, policy: Policy) -> Report fails Invalid {
   proof disputing_keeps_the_rules(timeline.history.records, entered.records, dossier, policy)
   lost = losses.review(timeline.history, dossier.parties, policy)
   report = report_on(dossier, timeline, lost, policy)
+
+  // This would be proved without its lemma, but only by a long search.
+  proof accounts_are_reported(report, timeline.history.records, dossier, policy)
   proof concerns_are_escalated(report, timeline.history.records, policy)
   proof open_losses_are_escalated(report, lost.open, timeline.history.records, dossier, policy)
   proof rivals_are_reported(report, timeline.history.records, dossier, policy)

@@ -1,6 +1,17 @@
 // The lemmas that carry the claims about a review's parts to the dossier and the report.
 part of provenance
 
+proof fn accounts_are_reported(
+  report: Report,
+  records: [Record],
+  dossier: Dossier,
+  policy: Policy,
+) {
+  require history.are_as_entered(records, dossier, policy) and has_just(report, records)
+  require every record in records { history.comes_from(record, dossier, policy) }
+  claim promises.has_just_what_was_entered(report, dossier, policy)
+}
+
 proof fn concerns_are_escalated(report: Report, records: [Record], policy: Policy) {
   require has_just(report, records)
   require every finding in report.findings {
