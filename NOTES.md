@@ -15,7 +15,7 @@
 8. A gap in ownership never comes back as a longer gap in custody just because the owner who ends it later lends or consigns the work.
 9. An account of who owned the work never ends a loan, a consignment or a deposit.
 10. If no one order of the documented accounts, within their dates, joins up for owners, holders and countries at once, the report has a finding.
-11. A complete history in which no owner, borrower or destination comes up twice has no findings but its open losses and any conflicts about their settlements.
+11. A complete history in which no owner, borrower or destination comes up twice has no findings but its open losses.
 12. We're never told to proceed on an offer through an agent, unless documented accounts show how the agent got the work.
 13. While a seizure or a presumed forced sale is unresolved, the work is escalated.
 14. Resolving a loss clears that loss alone. It never removes, narrows or lowers any other finding.
@@ -43,6 +43,7 @@
 - Where the dates allow it, a loan, consignment or deposit, and any handover onward, comes before the transfer that ends it, whatever the order of entry. So does that custodian's return to the seller.
 - If the dates let an account that doesn't join up fall at several points in the history, the gaps of that kind cover its missing step at each. Where it's hard to tell whether another account had to come first, the gap is the wider one. Widening never adds a gap.
 - A vaguely dated sale stays in order with the accounts that it joins. A restitution doesn't, as its receiver had the work before: if the loss isn't entered, their inventories and loans may be earlier than it, and the gaps allow for that.
+- Nor does a documented seizure that a gap follows. As with an unreturned loan, the gap allows for each time that its victim had the work within its dates.
 - A break in custody that has only accounts of ownership in it and at its ends isn't a gap of its own, unless it ends at an offer through an agent. Those accounts are judged by whether the owners join up.
 - A widened gap still lists the accounts at its ends in the one order that the report shows.
 - Accounts also conflict if a party owns or disposes of the work after it has gone to someone else, or if the work is put in another country during a stay.

@@ -155,3 +155,11 @@ test "the recommendation's line says how many transfers there are to check for d
   )
   expect wording.text(report_of(seller, accounts)).lines()[1] == "Recommendation: {line}"
 }
+
+// A generated history showed this. The work may never have come back from ed.
+test "a vaguely dated seizure could be after a restitution that ends some other loss" {
+  report =
+    report_of("ann", [passed(:restitution, "cy", "ann", "1920"), seized("ann", "before 1940")])
+  expect outline(report)
+    == ["escalate seizure 1905-01-01 to 1940-12-31", "escalate ownership 1912-01-01 to 2026-11-02"]
+}

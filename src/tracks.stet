@@ -334,6 +334,7 @@ fn step_for(at: Size, record: Record, from: [Text?], to: Text?) -> Step {
     is_proved: record.standing.is_relied_on,
     effect: effect_of(record.account),
     restores: record.account.kind == :restitution,
+    seizes: record.account.kind == :seizure and record.standing.is_relied_on,
   }
 }
 

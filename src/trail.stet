@@ -11,6 +11,7 @@ pub data Step {
   is_proved: Bool,
   effect: Effect = :other,
   restores: Bool = false,  // It's a restitution, so the work had been at `to` before.
+  seizes: Bool = false,  // It's a documented seizure, which a missing restitution may have undone.
 }
 
 pub type Effect =

@@ -575,3 +575,17 @@ test "or in those like it, wherever a stay is and however it's dated" (seed: u64
   turns.insert(rng.below(turns.size + 1), complete(:stay, one_of(edit rng, Dating.all)))
   expect expect_every_hole_found(tell(turns, seed, false)).findings.is_empty()
 }
+
+test "seizures and restitutions that have lost their other halves fall inside gaps" (seed: u64) {
+  var rng = random.new(seed)
+  for _ in 0..10 {
+    var turns = List.filled_by(2 + rng.below(4), _ => draw_turn(edit rng))
+    for edit turn in turns {
+      if rng.below(3) == 0 { continue }
+      turn.happening = :seizure
+      turn.paperwork = one_of(edit rng, [Paperwork.complete, :start_lost, :end_lost])
+    }
+
+    _ = expect_every_hole_found(tell(turns, seed, false))
+  }
+}
