@@ -79,6 +79,9 @@ pub fn citing(account: Account, kinds: [SourceKind]) -> Account {
   Account { ..account, sources: kinds.map(kind => kind.name) }
 }
 
+// One catalogue isn't enough for the sample policies, so this makes the account hearsay.
+pub fn catalogued(account: Account) -> Account { citing(account, [:catalogue_raisonne]) }
+
 // Makes each account a separate event, however alike they are.
 pub fn numbered(accounts: [Account]) -> List<Account> {
   List.filled_by(accounts.size, at => Account { ..accounts[at], event: "event {at}" })
