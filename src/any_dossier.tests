@@ -582,3 +582,25 @@ test "resolving a loss clears that loss alone" (seed: u64) {
     }
   }
 }
+
+fn has_gap_on(day: Int, kind: GapKind, report: Report) -> Bool {
+  report.findings.any(each => each.gap.kind == kind and each.gap.span.has(day))
+}
+
+test "hearsay never closes a gap, or takes a day from one" (seed: u64) {
+  for drawn in draw_cases(seed) {
+    records = History.new(drawn.dossier, drawn.policy).records
+    others = records.filter(record => record.standing != :unproved)
+    dossier = Dossier { ..drawn.dossier, accounts: accounts_in(others[1..others.size - 1]) }
+
+    // Hearsay may be what a settlement names, or change the standing of another account.
+    alone = History.new(dossier, drawn.policy) catch _ { continue }
+    if alone.records != others or others.size == records.size { continue }
+
+    for finding in provenance.review(dossier, drawn.policy).findings {
+      gap = finding.gap
+      if gap.kind is not :ownership | :custody | :border { continue }
+      for day in gap.span.first..=gap.span.last { expect has_gap_on(day, gap.kind, drawn.report) }
+    }
+  }
+}
