@@ -27,9 +27,31 @@ pub fn Span.overlap(self, other: Span) -> Span? {
 
 pub fn Span.overlaps(self, other: Span) -> Bool { @first <= other.last and other.first <= @last }
 
+pub fn Span.includes(self, other: Span) -> Bool { @first <= other.first and other.last <= @last }
+
 // Returns the shortest span that includes both.
 pub fn Span.joined(self, other: Span) -> Span {
   Span { first: min(@first, other.first), last: max(@last, other.last) }
+}
+
+// Says whether each day of `span` is in one of `spans`.
+pub fn cover(spans: [Span], span: Span) -> Bool {
+  claim if result {
+    every day in span.first..span.last + 1 {
+      any each in spans { each.has(day) }
+    }
+  }
+
+  var day = Int(span.first)
+  for next in spans.sorted_by(each => each.first) {
+    invariant every earlier in span.first..day {
+      any each in spans { each.has(earlier) }
+    }
+
+    if next.has(day) { day = next.last + 1 }
+  }
+
+  day > span.last
 }
 
 pub Span is Shown {

@@ -436,6 +436,22 @@ pub fn History.dispute(edit self, events: Set<Text>) {
   }
 }
 
+// Returns the history as if no hearsay had been entered, apart from any that's disputed.
+pub fn History.without_hearsay(self) -> History {
+  var records = List<Record>(), corroborating = Set<Size>()
+  for at, record in @records {
+    if @corroborating.has(at) {
+      corroborating.add(records.size)
+    } else if record.standing is :unproved | :supporting {
+      continue
+    }
+
+    records.push(record)
+  }
+
+  History { records, names: @names, custodians: @custodians, corroborating }
+}
+
 fn standing_of(
   account: Account,
   sources: [Source],

@@ -7,6 +7,7 @@ import ./evidence { Subject }
 import ./gaps { Gap, cover_every_break }
 import ./history { History, have_both_ends, only_loses_standing }
 import ./one_order { Opening }
+import ./open_days
 import ./policy { Policy }
 import ./precedence { Link }
 import ./tracks { Trails, is_about_ownership, trace_records }
@@ -36,7 +37,8 @@ pub fn Timeline.new(entered: History, policy: Policy) -> Timeline {
 
   var history = copy entered, found = List<Clash>()
   loop {
-    match compare(history, tracks.follow(history), found, policy) {
+    without_hearsay = compare_without_hearsay(history, found, policy)
+    match compare(history, tracks.follow(history), found, without_hearsay, policy) {
       :clash(more) => {
         history.dispute(Set.of(more.flat_map(clash => clash.vague)))
         found += more
@@ -51,24 +53,46 @@ pub fn Timeline.new(entered: History, policy: Policy) -> Timeline {
 
 type Comparison = clash(List<Clash>) | settled(Trails, List<Gap>)
 
+// Hearsay can sway the order in which the documented accounts are read, so they're compared without
+// it first. Returns none if there's no hearsay.
+fn compare_without_hearsay(history: History, known: [Clash], policy: Policy) -> Comparison? {
+  documented = history.without_hearsay()
+  if documented.records.size == history.records.size { return none }
+  compare(documented, tracks.follow(documented), known, none, policy)
+}
+
 // Links show most clashes at once, even inside a gap. It takes a search to rule out the rest.
-fn compare(history: History, trails: Trails, known: [Clash], policy: Policy) -> Comparison {
+fn compare(
+  history: History,
+  trails: Trails,
+  known: [Clash],
+  without_hearsay: Comparison?,
+  policy: Policy,
+) -> Comparison {
   claim if result is :settled(shown, _) {
     every subject: Subject { is_permutation(shown.of(subject), trails.of(subject)) }
   }
 
   claim if result is :settled(shown, _) { shown == trails or is_rearrangement(shown, trails) }
   claim if result is :settled(shown, found) { cover_every_trail(found, shown, history) }
+  claim if result is :settled(_, found) and without_hearsay is some(:settled(_, left_open)) {
+    open_days.are_kept(left_open, found)
+  }
 
   documented = events.in_trails(history, trails, at => history.records[at].standing == :documented)
   var links = precedence.links(documented, trails)
   plain = clashes.find(documented, links)
   if not plain.is_empty() { return :clash(plain) }
 
+  if without_hearsay is some(:clash(own)) { return :clash(own) }
+  left_open = if without_hearsay is some(:settled(_, own)) { own } else { List<Gap>() }
+
   var reported = gaps_in(history, trails)
   if not reported.is_empty() and rearranged(history, trails) is some(joined) {
-    return :settled(joined, gaps_in(history, joined))
+    return :settled(joined, open_days.keep(gaps_in(history, joined), left_open))
   }
+
+  reported = open_days.keep(reported, left_open)
 
   // What holds up the search may be only half of a clash, so it's tried again with those links too.
   openings = openings_in(reported, known, documented, policy)

@@ -91,12 +91,5 @@ fn covers(breaks: [Break], span: Span) -> Bool {
     every day in span.first..span.last + 1 { have_day(breaks, day) }
   }
 
-  var day = Int(span.first)
-  for each in breaks.sorted_by(one => one.span.first) {
-    invariant every earlier in span.first..day { have_day(breaks, earlier) }
-
-    if each.span.has(day) { day = each.span.last + 1 }
-  }
-
-  day > span.last
+  dates.cover(breaks.map(each => each.span), span)
 }
