@@ -147,3 +147,22 @@ test "one account's seller can't be the other's buyer" {
   expect conflicts_in(report)
     .any(gap => gap.records.map(record => record.account) == [sold, bought])
 }
+
+test "a conflict between owners cites all the hearsay that makes it" {
+  (first, second) = each(
+    (owned("bo", "1960"), owned("cy", "1980")),
+    (sale("ann", "bo", "1960"), sale("ann", "bo", "1960")),
+    (owned("artist", "1960"), owned("artist", "1980")),
+  )
+  report = report_of("ann", [citing(first, [:letter]), citing(second, [:publication])])
+  expect conflicts_in(report)
+    .any(gap => citations(gap).last_items(2) == ["The letter", "The publication"])
+}
+
+test "so does one that's between two documented sales only because of hearsay" {
+  rumour = citing(owned("ann", "1902"), [:letter])
+  accounts: List<Account> = [rumour, sale("bo", "cy", "1910"), sale("ann", "di", "1920")]
+  [gap] = conflicts_in(provenance.review(painting("di", accounts), museum_policy()))
+    else panic("one conflict")
+  expect gap.records.map(record => record.account) == accounts
+}
