@@ -1,7 +1,9 @@
+import random
 import ./dossier { Account }
 import ./provenance { Report }
 import ./samples {
-  citing, crossing, date, german_review, museum_policy, outline, owned, painting, sale, stay, years,
+  catalogued, citing, crossing, date, german_review, museum_policy, numbered, one_of, outline,
+  owned, painting, sale, stay, years,
 }
 
 // The artist sold the work to ann in 1910.
@@ -165,4 +167,20 @@ test "so does one that's between two documented sales only because of hearsay" {
   [gap] = conflicts_in(provenance.review(painting("di", accounts), museum_policy()))
     else panic("one conflict")
   expect gap.records.map(record => record.account) == accounts
+}
+
+// The papers leave no gap, and nothing is said to bring the work back to their owners.
+test "each rumour of a rival owner is cited in a conflict, however it's dated" (seed: u64) {
+  var rng = random.new(seed)
+  rumours = numbered(List.filled_by(1 + rng.below(4), _ => {
+    var rivals: List<Text> = ["cy", "di", "ed"]
+    rng.shuffle(edit rivals)
+    when = "{one_of(edit rng, ["", "c. ", "before ", "after "])}{1905 + rng.below(110)}"
+    giver = one_of<Text>(edit rng, ["ann", "bo", rivals[1]])
+    catalogued(one_of(edit rng, [owned(rivals[0], when), sale(giver, rivals[0], when)]))
+  }))
+
+  cited = conflicts_in(report_of("bo", [sale("ann", "bo", "1950")] + rumours))
+    .flat_map(gap => gap.records)
+  for rumour in rumours { expect cited.any(record => record.account == rumour) }
 }
