@@ -4,6 +4,7 @@ import ./dates { Span }
 import ./dossier { Account }
 import ./evidence { Subject }
 import ./gaps { Gap }
+import ./hearsay
 import ./history { History, Record }
 import ./trail { Step }
 
@@ -274,30 +275,86 @@ pub fn with_the_making(history: History) -> List<Gap> {
   })
 }
 
-// Finds parties who own or dispose of the work after it has gone to someone else, with no account
-// of its coming back. `owners` is the trail of ownership.
-pub fn between_owners(history: History, owners: [Step]) -> List<Gap> {
-  var found = List<Gap>(), owner: Text? = none, lost_at = Map<Text, Size>()
-  for step in owners {
+// A party owns or disposes of the work in the step at `later`, though it had gone to someone else
+// by the one at `earlier`, with no account of its coming back. `listed` has both, and any hearsay
+// that says as much as either.
+pub data Contradiction { earlier: Size, later: Size, listed: List<Size> }
+
+// `owners` is the trail of ownership.
+pub fn contradictions(history: History, owners: [Step]) -> List<Contradiction> {
+  var found = List<Contradiction>(), owner: Str? = none, lost_at = Map<Str, Size>()
+  for later, step in owners {
     record = history.records[step.record]
     if record.standing == :disputed { continue }
-    if step.from.first() is some(party) and lost_at.get(party) is some(at) {
-      earlier = history.records[at]
-      if earlier.account.event != record.account.event {
-        problem = "{history.name_of(party)} is the owner in \"{record.account.event}\", but had ceased to be by \"{earlier.account.event}\"."
-        span = history.as_agreed(at).span.joined(step.span)
-        listed = corroborated(history, at) + corroborated(history, step.record)
-        found.push(Gap { ..conflict(problem, listed), span })
+    if step.from.first() is some(party) and lost_at.get(party) is some(earlier) {
+      if history.records[owners[earlier].record].account.event != record.account.event {
+        found.push(Contradiction {
+          earlier,
+          later,
+          listed: with_hearsay(earlier, later, owners, history),
+        })
       }
     }
 
-    if owner is some(party) { lost_at[party] = step.record }
-    if step.from.first() is some(party) { lost_at[party] = step.record }
-    if step.to is some(party) { _ = lost_at.swap_remove(party) }
-    owner = step.to
+    if owner is some(party) { lost_at[party] = later }
+    if step.from.first() is some(party) { lost_at[party] = later }
+    owner = none
+    if step.to is some(party) {
+      _ = lost_at.swap_remove(party)
+      owner = party
+    }
   }
 
   found
+}
+
+// Hearsay may be all that gives the party the work in the first place, or all that takes it away.
+// It may also retell either event, or go on treating the party as the owner.
+fn with_hearsay(earlier: Size, later: Size, owners: [Step], history: History) -> List<Size> {
+  party = owners[later].from.first()
+  var first = earlier, last = later
+  while hearsay.is_retold(owners, first, history) { first -= 1 }
+
+  var got = first
+  while owners[got - 1].to == party and hearsay.is_of_an_owner(owners[got - 1], history) {
+    got -= 1
+  }
+
+  if owners[got - 1].to != party and not owners[earlier].starts_from(party) { first = got }
+
+  while not owners[last].is_proved and hearsay.is_of_an_owner(owners[last + 1], history) {
+    if not owners[last + 1].starts_from(party)
+        and not hearsay.is_retold(owners, last + 1, history) {
+      break
+    }
+
+    last += 1
+  }
+
+  is_surely_gone = owners[earlier..later].any(step => step.is_proved)
+  var listed = List<Size>()
+  for at in first..=last {
+    is_bystander = is_surely_gone and earlier < at < later
+    if at == earlier
+        or at == later
+        or (hearsay.is_of_an_owner(owners[at], history) and not is_bystander) {
+      listed.push(at)
+    }
+  }
+
+  listed
+}
+
+pub fn between_owners(history: History, owners: [Step]) -> List<Gap> {
+  contradictions(history, owners).map(each => {
+    (earlier, later) = (owners[each.earlier], owners[each.later])
+    (ceased, event) =
+      (history.records[earlier.record].account.event, history.records[later.record].account.event)
+    party = history.name_of(later.from.first())
+    problem = "{party} is the owner in \"{event}\", but had ceased to be by \"{ceased}\"."
+    listed = each.listed.flat_map(at => corroborated(history, owners[at].record))
+    Gap { ..conflict(problem, listed), span: earlier.span.joined(later.span) }
+  })
 }
 
 // Returns a record and those that corroborate it, any of which may give its event's date.
