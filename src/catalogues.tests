@@ -1,0 +1,73 @@
+// Reviews of documented histories, with what a catalogue adds about owners and exhibitions.
+import ./dossier { Account }
+import ./provenance { Report }
+import ./samples { catalogued, german_review, lent, outline, owned, passed, sale }
+
+// The work was made in 1905. The artist sold it to ed in 1912, and ed to ann in 1950.
+fn report_of(seller: Str, accounts: List<Account>) -> Report {
+  german_review(
+    "1905",
+    seller,
+    [sale("artist", "ed", "1912"), sale("ed", "ann", "1950")] + accounts,
+  )
+}
+
+// Then cy sold it to bo in 1970, which leaves a gap from ann to cy.
+fn with_a_gap(accounts: List<Account>) -> Report {
+  report_of("bo", [sale("cy", "bo", "1970")] + accounts)
+}
+
+// Returns the accounts between the ends of the last gap.
+fn listed(report: Report) -> List<Account> {
+  records = report.findings[report.findings.size - 1].gap.records
+  records[1..records.size - 1].map(record => record.account)
+}
+
+const ann_to_cy = "research ownership 1950-01-01 to 1970-12-31"
+
+test "a former owner who fits a gap is listed in it, and widens it as far as their dates reach" {
+  (when, gap): (Str, Text) = each(
+    ("c. 1968", "research ownership 1950-01-01 to 2026-11-02"),
+    ("unknown", "escalate ownership 1905-01-01 to 2026-11-02"),
+    ("1960s", ann_to_cy),
+  )
+  former = catalogued(each(owned("di", when), passed(:gift, "museum", "di", when)))
+  report = with_a_gap([former])
+  expect outline(report) == [gap]
+  expect listed(report) == [former]
+}
+
+test "one who's too late for the gap, or has no gap to fall in, is a conflict" {
+  expect outline(with_a_gap([catalogued(owned("di", "1975"))])) == [
+    "research ownership 1970-01-01 to 2026-11-02",
+    ann_to_cy,
+    "research conflict 1975-01-01 to 2026-11-02",
+  ]
+  expect outline(report_of("ann", [catalogued(owned("di", "1960s"))]))
+    == ["research ownership 1950-01-01 to 2026-11-02", "research conflict 1960-01-01 to 2026-11-02"]
+}
+
+test "accounts in a gap conflict only if their dates allow no order in which they agree" {
+  former: List<Account> = [catalogued(owned("di", "c. 1958")), catalogued(owned("cy", "1962"))]
+  report = with_a_gap(each(former, former.reversed()))
+  expect outline(report) == [ann_to_cy]
+  expect listed(report) == former
+
+  expect outline(with_a_gap([catalogued(owned("di", "1963")), former[1]]))
+    == [ann_to_cy, "research conflict 1963-01-01 to 1970-12-31"]
+}
+
+test "one former owner goes to an earlier gap to make room for another" {
+  report = german_review("1905", "bo", [
+    sale("ed", "ann", "1950"),
+    sale("cy", "bo", "1970"),
+    catalogued(owned("ann", "1964..1974")),
+    catalogued(owned("di", "before 1955")),
+  ])
+  expect report.findings.map(each => each.gap.kind) == [:ownership, :ownership]
+}
+
+test "a sale that fits a gap adds no gap in custody before the next owner's loan" {
+  accounts = [catalogued(sale("dealer", "di", "c. 1968"))] + lent("bo", "museum", "1980", "1981")
+  expect outline(with_a_gap(accounts)) == ["research ownership 1950-01-01 to 2026-11-02"]
+}
