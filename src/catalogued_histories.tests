@@ -1,0 +1,97 @@
+// Invents a line of owners, and tells some of it by dated papers and some by a catalogue's vague
+// hearsay. All of it is true, so the hearsay should add little to what the papers leave open.
+import random
+import time { Date }
+import ./dossier { Account, Party }
+import ./evidence { EventKind }
+import ./gaps { Gap, GapKind }
+import ./provenance { Report }
+import ./samples { catalogued, museum_policy, one_of, owned, painting, passed }
+
+const made = 1900
+
+type Telling = papers | catalogue | lost
+
+// The owners are numbered in turn. This one gets the work in that year, or else just owns it then.
+data Fact { owner: Int, is_transfer: Bool, year: Int, telling: Telling, account: Account }
+
+fn name_of(owner: Int) -> Text {
+  if owner == 0 { "artist" } else { "owner {owner}" }
+}
+
+fn vaguely(edit rng: random.Rng, year: Int) -> Text {
+  match rng.below(6) {
+    0 => "{year}"
+    1 => "c. {year - 4 + rng.below(9)}"
+    2 => "{year - rng.below(20)}..{year + rng.below(20)}"
+    3 => "before {year + rng.below(10)}"
+    4 => "after {year - rng.below(10)}"
+    else => "unknown"
+  }
+}
+
+fn draw_facts(edit rng: random.Rng) -> List<Fact> {
+  var facts = List<Fact>(), owner = 0, year = made
+  for at in 0..2 + rng.below(7) {
+    year += 2 + rng.below(10)
+    telling = one_of(edit rng, [Telling.papers, :papers, :catalogue, :catalogue, :lost])
+    when = if telling == :papers { "{year}" } else { vaguely(edit rng, year) }
+    is_transfer = rng.below(3) > 0
+    var account = owned(name_of(owner), when)
+    if is_transfer {
+      owner += 1
+      kind = one_of(edit rng, [EventKind.sale, :gift, :inheritance])
+      account = passed(kind, name_of(owner - 1), name_of(owner), when)
+    }
+
+    account.event = "event {at}"
+    if telling == :catalogue { account = catalogued(account) }
+    facts.push(Fact { owner, is_transfer, year, telling, account })
+  }
+
+  facts
+}
+
+fn accounts_of(facts: [Fact], telling: Telling) -> List<Account> {
+  facts.filter(fact => fact.telling == telling).map(fact => fact.account)
+}
+
+// Reviews the papers and this hearsay, entered in any order.
+fn review(edit rng: random.Rng, facts: [Fact], hearsay: [Account]) -> Report {
+  last = facts[facts.size - 1].owner
+  var dossier = painting(name_of(last), accounts_of(facts, :papers) + hearsay)
+  rng.shuffle(edit dossier.accounts)
+  for owner in 1..=last {
+    dossier.parties.push(Party { id: name_of(owner), name: name_of(owner), role: :collector })
+  }
+
+  provenance.review(dossier, museum_policy())
+}
+
+fn gaps_of(kind: GapKind, report: Report) -> List<Gap> {
+  report.findings.map(finding => finding.gap).filter(gap => gap.kind == kind)
+}
+
+fn ends_of(gap: Gap) -> Text {
+  "{gap.kind.name}: {gap.records[0].account.event} to {gap.records[gap.records.size - 1].account.event}"
+}
+
+fn midsummer(year: Int) -> Int {
+  (Date.of(year, 6, 24) else panic("that's a date")).day_number()
+}
+
+test "true hearsay of owners adds no gap or conflict, however vaguely it's dated" (seed: u64) {
+  var rng = random.new(seed)
+  for _ in 0..10 {
+    facts = draw_facts(edit rng)
+    report = review(edit rng, facts, accounts_of(facts, :catalogue))
+    expect report.findings.map(each => ends_of(each.gap)).sorted()
+      == review(edit rng, facts, []).findings.map(each => ends_of(each.gap)).sorted()
+
+    gaps = gaps_of(:ownership, report)
+    for fact in facts.filter(each => each.is_transfer and each.telling == :catalogue) {
+      expect gaps.any(gap => gap.records.any(record => record.account == fact.account))
+      expect gaps.any(gap => gap.span.has(midsummer(fact.year)))
+    }
+  }
+}
