@@ -5,6 +5,7 @@ import ./dossier { Account, form_of }
 import ./evidence { Subject }
 import ./history { History, Record, have_both_ends, is_agreed_on, speaks_for }
 import ./inventories
+import ./placing
 import ./trail { Effect, Step, is_reordering, keeps_to_dates }
 
 // Each trail's steps are in order from the making to the offer.
@@ -24,19 +25,10 @@ pub fn Trails.sorted_by(self, turn: pure fn(Step) -> Int) -> Trails {
   claim every subject: Subject { is_permutation(result.of(subject), @of(subject)) }
 
   Trails {
-    owners: sorted_between_ends(@owners, turn),
-    holders: sorted_between_ends(@holders, turn),
-    countries: sorted_between_ends(@countries, turn),
+    owners: trail.sorted_between_ends(@owners, turn),
+    holders: trail.sorted_between_ends(@holders, turn),
+    countries: trail.sorted_between_ends(@countries, turn),
   }
-}
-
-fn sorted_between_ends(steps: [Step], turn: pure fn(Step) -> Int) -> List<Step> {
-  require steps.size >= 2
-  claim is_reordering(result, steps)
-  claim is_permutation(result, steps)
-
-  end = steps.size - 1
-  [steps[0]] + steps[1..end].sorted_by(turn) + [steps[end]]
 }
 
 // The steps go from the making to the offer. Each record that bears on the subject has one, and
@@ -117,9 +109,17 @@ pub fn follow(history: History) -> Trails {
     every subject: Subject { trace_records(result.of(subject), subject, history) }
   }
 
-  owners = trail.arrange(steps_of(history, :ownership))
+  owners = follow_owners(history)
   holders = follow_holders(history, owners)
   Trails { owners, holders, countries: trail.arrange(steps_of(history, :whereabouts)) }
+}
+
+fn follow_owners(history: History) -> List<Step> {
+  claim every step in result { is_about_ownership(step, history) }
+  claim keeps_to_dates(result)
+  claim if have_both_ends(history.records) { trace_records(result, :ownership, history) }
+
+  placing.among_owners(trail.arrange(steps_of(history, :ownership)), history)
 }
 
 fn steps_of(history: History, subject: Subject) -> List<Step> {
@@ -189,10 +189,13 @@ fn follow_holders(history: History, owners: [Step]) -> List<Step> {
   loop {
     invariant if is_sound { trace_records(steps, :custody, history) }
 
-    holders = trail.arrange(steps)
+    holders = placing.among_holders(trail.arrange(steps), owners, history)
+    prove if is_sound { trace_records(holders, :custody, history) }
     premature = owned_while_entrusted(history, holders)
     if premature.is_empty() {
-      return backdated(inventories.added_to(holders, owners, history), gap_starts)
+      whole = inventories.added_to(holders, owners, history)
+      prove if is_sound { trace_records(whole, :custody, history) }
+      return backdated(whole, gap_starts)
     }
 
     steps.retain(step => not premature.has(step.record))

@@ -81,6 +81,15 @@ pub spec fn is_reordering(trail: [Step], steps: [Step]) -> Bool {
     and every step in trail { steps.has(step) }
 }
 
+pub fn sorted_between_ends(steps: [Step], turn: pure fn(Step) -> Int) -> List<Step> {
+  require steps.size >= 2
+  claim is_reordering(result, steps)
+  claim is_permutation(result, steps)
+
+  end = steps.size - 1
+  [steps[0]] + steps[1..end].sorted_by(turn) + [steps[end]]
+}
+
 // Orders all the steps but the first and the last, which stay where they are. No step is put before
 // one that's certainly earlier, and within that limit each follows on from the last if it can.
 pub fn arrange(steps: [Step]) -> List<Step> {
