@@ -1,5 +1,6 @@
 // Reviews of documented histories, with what a catalogue adds about owners and exhibitions.
 import ./dossier { Account }
+import ./evidence { EventKind }
 import ./provenance { Report }
 import ./samples { catalogued, german_review, lent, outline, owned, passed, sale }
 
@@ -70,4 +71,9 @@ test "one former owner goes to an earlier gap to make room for another" {
 test "a sale that fits a gap adds no gap in custody before the next owner's loan" {
   accounts = [catalogued(sale("dealer", "di", "c. 1968"))] + lent("bo", "museum", "1980", "1981")
   expect outline(with_a_gap(accounts)) == ["research ownership 1950-01-01 to 2026-11-02"]
+}
+
+test "nor does a sale to the custodian who has the work already" {
+  entrusted = passed(each(EventKind.loan, EventKind.consignment), "ann", "cy", "1960")
+  expect outline(with_a_gap([entrusted, catalogued(sale("ann", "cy", "unknown"))])) == [ann_to_cy]
 }

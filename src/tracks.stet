@@ -3,6 +3,7 @@ import time { DayNumber }
 import ./dates { Span }
 import ./dossier { Account, form_of }
 import ./evidence { Subject }
+import ./hearsay
 import ./history { History, Record, have_both_ends, is_agreed_on, speaks_for }
 import ./inventories
 import ./placing
@@ -122,6 +123,17 @@ fn follow_owners(history: History) -> List<Step> {
   placing.among_owners(trail.arrange(steps_of(history, :ownership)), history)
 }
 
+// A step says what its record does, even with fewer stops to start from.
+proof fn still_traced(steps: [Step], before: [Step], subject: Subject, history: History) {
+  require steps.size == before.size
+  require every at, step in steps {
+    step == Step { ..before[at], from: step.from }
+      and every stop in step.from { before[at].from.has(stop) }
+  }
+
+  claim if trace_records(before, subject, history) { trace_records(steps, subject, history) }
+}
+
 fn steps_of(history: History, subject: Subject) -> List<Step> {
   claim if subject == :ownership {
     every step in result { is_about_ownership(step, history) }
@@ -193,13 +205,42 @@ fn follow_holders(history: History, owners: [Step]) -> List<Step> {
     prove if is_sound { trace_records(holders, :custody, history) }
     premature = owned_while_entrusted(history, holders)
     if premature.is_empty() {
-      whole = inventories.added_to(holders, owners, history)
+      tied = with_hearsay_tied(holders, history)
+      whole = inventories.added_to(tied, owners, history)
       prove if is_sound { trace_records(whole, :custody, history) }
       return backdated(whole, gap_starts)
     }
 
     steps.retain(step => not premature.has(step.record))
   }
+}
+
+fn with_hearsay_tied(holders: [Step], history: History) -> List<Step> {
+  claim if keeps_to_dates(holders) { keeps_to_dates(result) }
+  claim if trace_records(holders, :custody, history) { trace_records(result, :custody, history) }
+
+  tied = without_needless_handovers(holders, history)
+  proof still_traced(tied, holders, :custody, history)
+  tied
+}
+
+// Hearsay that a custodian became the owner moves nothing, if they have the work already.
+fn without_needless_handovers(holders: [Step], history: History) -> List<Step> {
+  claim result.size == holders.size
+  claim every at, step in holders {
+    result[at] == Step { ..step, from: result[at].from }
+      and every stop in result[at].from { step.from.has(stop) }
+  }
+
+  List.filled_by(holders.size, at => {
+    step = holders[at]
+    is_kept = at > 0
+      and hearsay.is_of_an_owner(step, history)
+      and holders[at - 1].to == step.to
+      and step.to is some(party)
+      and history.custodians.has(party)
+    Step { ..step, from: step.from.filter(stop => not is_kept or step.to == stop) }
+  })
 }
 
 // Unlike a buyer, such an owner may have had the work since their gap began. So their account
