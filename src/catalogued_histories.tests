@@ -6,7 +6,7 @@ import ./dossier { Account, Party }
 import ./evidence { EventKind }
 import ./gaps { Gap, GapKind }
 import ./provenance { Report }
-import ./samples { catalogued, museum_policy, one_of, owned, painting, passed }
+import ./samples { catalogued, date, museum_policy, one_of, owned, painting, passed }
 
 const made = 1900
 
@@ -92,6 +92,29 @@ test "true hearsay of owners adds no gap or conflict, however vaguely it's dated
     for fact in facts.filter(each => each.is_transfer and each.telling == :catalogue) {
       expect gaps.any(gap => gap.records.any(record => record.account == fact.account))
       expect gaps.any(gap => gap.span.has(midsummer(fact.year)))
+    }
+  }
+}
+
+test "a gap is as the papers leave it, unless it names hearsay whose true date restores that" (
+  seed: u64,
+) {
+  var rng = random.new(seed)
+  for _ in 0..10 {
+    facts = draw_facts(edit rng)
+    left = Map.of(gaps_of(:ownership, review(edit rng, facts, [])), gap => (ends_of(gap), gap.span))
+    gaps = gaps_of(:ownership, review(edit rng, facts, accounts_of(facts, :catalogue)))
+    for gap in gaps {
+      expect gap.problem.contains("a closer date") == (gap.span != left[ends_of(gap)])
+    }
+
+    dated = facts.filter(fact => fact.telling == :catalogue).map(fact => {
+      is_named = gaps.any(gap => gap.problem.contains("\"{fact.account.event}\""))
+      if is_named { Account { ..fact.account, date: date("{fact.year}") } } else { fact.account }
+    })
+
+    for gap in gaps_of(:ownership, review(edit rng, facts, dated)) {
+      expect gap.span == left[ends_of(gap)]
     }
   }
 }

@@ -77,3 +77,13 @@ test "nor does a sale to the custodian who has the work already" {
   entrusted = passed(each(EventKind.loan, EventKind.consignment), "ann", "cy", "1960")
   expect outline(with_a_gap([entrusted, catalogued(sale("ann", "cy", "unknown"))])) == [ann_to_cy]
 }
+
+test "a gap names the hearsay that stretches it, and no other" {
+  plain = "No adequate evidence shows how ownership passed from ann to cy."
+  inside = catalogued(owned("museum", "1960s"))
+  expect with_a_gap([inside]).findings[0].gap.problem == plain
+
+  when = each("c. 1968", "unknown", "1970", "1950s")
+  expect with_a_gap([inside, catalogued(owned("di", when))]).findings[0].gap.problem
+    == "{plain} Hearsay of \"owned di {when}\" stretches the gap, and a closer date would narrow it."
+}

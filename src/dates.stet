@@ -34,6 +34,29 @@ pub fn Span.joined(self, other: Span) -> Span {
   Span { first: min(@first, other.first), last: max(@last, other.last) }
 }
 
+// Returns the shortest span that includes them all.
+pub fn extent(spans: [Span]) -> Span {
+  require not spans.is_empty()
+
+  var whole = spans[0]
+  for span in spans { whole = whole.joined(span) }
+  whole
+}
+
+// Returns the same days in as few spans as possible.
+pub fn union(spans: [Span]) -> List<Span> {
+  var merged = List<Span>()
+  for span in spans.sorted_by(each => each.first) {
+    if merged.last() is some(last) and span.first <= last.last + 1 {
+      merged[merged.size - 1] = last.joined(span)
+    } else {
+      merged.push(span)
+    }
+  }
+
+  merged
+}
+
 // Says whether each day of `span` is in one of `spans`.
 pub fn cover(spans: [Span], span: Span) -> Bool {
   claim if result {

@@ -136,6 +136,7 @@ fn gap_for(history: History, subject: Subject, steps: [Step], each: Break) -> Ga
   var records = stretch.map(step => history.records[step.record])
   records.dedup()  // A stay has two steps.
   var problem = describe(history, subject, stretch)
+  if subject == :ownership { problem += stretching(history, steps, each) }
   if each.has_too_many_orders { problem += " {too_many_orders}" }
   Gap {
     kind: kind_of(subject),
@@ -199,6 +200,17 @@ fn describe(history: History, subject: Subject, stretch: [Step]) -> Text {
     :custody => "No adequate evidence shows how the work was handed over {route}."
     :whereabouts => "No adequate evidence shows how the work moved {route}."
   }
+}
+
+// Returns a sentence for each event whose hearsay stretches a break beyond its ends.
+fn stretching(history: History, steps: [Step], each: Break) -> Text {
+  culprits = each.loose.filter(at => steps[at].leeway.reach.any(span => {
+    span.overlap(each.span) is some(days) and not each.between.includes(days)
+  }))
+
+  Set.of(culprits.map(at => Text(history.records[steps[at].record].account.event)))
+    .map(event => " Hearsay of \"{event}\" stretches the gap, and a closer date would narrow it.")
+    .join("")
 }
 
 // Returns a sentence for each custodian whom a stretch treats as an owner without proof.

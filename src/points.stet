@@ -77,17 +77,36 @@ pub fn Points.for_loose_ends(self, at: Int) -> Span {
 pub fn Points.for_strays(self, at: Int) -> Span {
   var span = @days[at]
   if @missing.last_where(other => other < at) is some(start) {
-    run = @run_of(start, at)
-    for point in @places_for(run) {
-      if not @joins_end(run, point) { span = span.joined(@days_after(run, point)) }
-    }
+    span = span.joined(@after_stray(@run_of(start, at)))
   }
 
   if @missing.first_where(other => other > at) is some(end) {
-    run = @run_of(at, end)
-    for point in @places_for(run) {
-      if not @joins_start(run, point) { span = span.joined(@days_before(run, point)) }
-    }
+    span = span.joined(@before_stray(@run_of(at, end)))
+  }
+
+  span
+}
+
+// Returns the same for both ends of the steps in `start..end`.
+pub fn Points.for_stray(self, start: Int, end: Int) -> Span {
+  if not @missing.has(start) or not @missing.has(end) { return @days[start] }
+  run = @run_of(start, end)
+  @before_stray(run).joined(@after_stray(run))
+}
+
+fn Points.before_stray(self, run: Run) -> Span {
+  var span = @days[run.start]
+  for point in @places_for(run) {
+    if not @joins_start(run, point) { span = span.joined(@days_before(run, point)) }
+  }
+
+  span
+}
+
+fn Points.after_stray(self, run: Run) -> Span {
+  var span = @days[run.end]
+  for point in @places_for(run) {
+    if not @joins_end(run, point) { span = span.joined(@days_after(run, point)) }
   }
 
   span

@@ -7,6 +7,7 @@ import ./hearsay
 import ./history { History, Record, have_both_ends, is_agreed_on, speaks_for }
 import ./inventories
 import ./placing
+import ./ties
 import ./trail { Effect, Step, is_reordering, keeps_to_dates }
 
 // Each trail's steps are in order from the making to the offer.
@@ -120,14 +121,18 @@ fn follow_owners(history: History) -> List<Step> {
   claim keeps_to_dates(result)
   claim if have_both_ends(history.records) { trace_records(result, :ownership, history) }
 
-  placing.among_owners(trail.arrange(steps_of(history, :ownership)), history)
+  placed = placing.among_owners(trail.arrange(steps_of(history, :ownership)), history)
+  prove if have_both_ends(history.records) { trace_records(placed, :ownership, history) }
+  owners = trail.with_leeways(placed, ties.leeways(placed, history))
+  proof still_traced(owners, placed, :ownership, history)
+  owners
 }
 
-// A step says what its record does, even with fewer stops to start from.
+// A step says what its record does whatever its leeway, and with fewer stops to start from.
 proof fn still_traced(steps: [Step], before: [Step], subject: Subject, history: History) {
   require steps.size == before.size
   require every at, step in steps {
-    step == Step { ..before[at], from: step.from }
+    step == Step { ..before[at], from: step.from, leeway: step.leeway }
       and every stop in step.from { before[at].from.has(stop) }
   }
 

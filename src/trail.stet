@@ -12,6 +12,20 @@ pub data Step {
   effect: Effect = :other,
   restores: Bool = false,  // It's a restitution, so the work had been at `to` before.
   seizes: Bool = false,  // It's a documented seizure, which a missing restitution may have undone.
+  leeway: Leeway = Leeway {},
+}
+
+// When hearsay could have been, going by the other accounts.
+pub data Leeway {
+  reach: List<Span> = [],  // The days that the gaps have to take in for it.
+}
+
+// Gives each step the leeway of its record, if that has one.
+pub fn with_leeways(steps: [Step], leeways: Map<Size, Leeway>) -> List<Step> {
+  claim result.size == steps.size
+  claim every at, step in steps { result[at] == Step { ..step, leeway: result[at].leeway } }
+
+  steps.map(step => Step { ..step, leeway: leeways.get(step.record) else step.leeway })
 }
 
 pub type Effect =
@@ -45,6 +59,8 @@ pub data Break {
   after: Size,
   before: Size,
   span: Span,
+  between: Span,  // The days that its ends leave for it, before any widening.
+  loose: List<Size>,  // The positions of its steps that could belong somewhere else.
   has_too_many_orders: Bool = false,  // They couldn't all be tried, so it spans the whole trail.
 }
 
@@ -286,7 +302,8 @@ pub fn breaks(trail: [Step]) -> List<Break> {
     stretch = trail[after..at + 1]
     if not is_unbroken(stretch) {
       between = Span { first: spans[after].first, last: spans[at].last }
-      found.push(Break { after, before: at, span: widened(between, stretch, has_loop) })
+      loose = loose_steps(trail, after, at, has_loop)
+      found.push(Break { after, before: at, span: widened(between, loose, trail), between, loose })
     }
 
     after = at
@@ -374,23 +391,30 @@ spec fn lose_no_possible_day(spans: [Span], trail: [Step]) -> Bool {
   }
 }
 
-// An unproved step's date never narrows a break, but it can widen one. Unless the steps lead all
-// the way from one end to the other, on a trail that has just one place for them, nothing ties them
-// to this stretch. The break then takes in all the days on which they could have happened.
-fn widened(between: Span, stretch: [Step], has_loop: Bool) -> Span {
-  claim result.first <= between.first and between.last <= result.last
+// Unless the steps of a break lead all the way from one end to the other, on a trail that has just
+// one place for them, they could belong somewhere else.
+fn loose_steps(trail: [Step], after: Size, before: Size, has_loop: Bool) -> List<Size> {
+  is_linked = every at in after + 1..before + 1 { trail[at].starts_from(trail[at - 1].to) }
+  if is_linked and not has_loop { return [] }
 
-  start = stretch[0]
-  end = stretch[stretch.size - 1]
-  is_linked = every at in 1..stretch.size { stretch[at].starts_from(stretch[at - 1].to) }
-  if is_linked and not has_loop { return between }
-
-  var span = between
-  for step in stretch[1..stretch.size - 1] {
-    repeats_an_end = step.stays_at(start.to) or (not step.moves() and end.starts_from(step.to))
-    if not repeats_an_end { span = span.joined(step.span) }
+  var loose = List<Size>()
+  for at in after + 1..before {
+    step = trail[at]
+    repeats_an_end =
+      step.stays_at(trail[after].to) or (not step.moves() and trail[before].starts_from(step.to))
+    if not repeats_an_end { loose.push(at) }
   }
 
+  loose
+}
+
+// An unproved step's date never narrows a break, but it can widen one. The break takes in all the
+// days of a loose step.
+fn widened(between: Span, loose: [Size], trail: [Step]) -> Span {
+  claim result.first <= between.first and between.last <= result.last
+
+  var span = between
+  for at in loose { span = span.joined(trail[at].span) }
   span
 }
 

@@ -12,7 +12,7 @@ pub fn widen(breaks: [Break], unreported: [Break], steps: [Step]) -> List<Break>
 
   if breaks.is_empty() { return [] }
 
-  var widened = copy breaks
+  var widened = stretched_by_hearsay(breaks, steps)
   doubt = doubtful_days(breaks, unreported, steps)
   for span in doubt.spans { cover(edit widened, span) }
 
@@ -30,6 +30,21 @@ spec fn are_widened(wide: [Break], breaks: [Break]) -> Bool {
       and wide[at].span.first <= each.span.first
       and each.span.last <= wide[at].span.last
   }
+}
+
+// Stretches each break over the reach of the hearsay in it, unless the breaks have those days.
+fn stretched_by_hearsay(breaks: [Break], steps: [Step]) -> List<Break> {
+  claim are_widened(result, breaks)
+
+  open = dates.union(breaks.map(each => each.span))
+  breaks.map(each => {
+    reach = each.loose.flat_map(at => steps[at].leeway.reach)
+    wanted = reach.filter(span => not open.any(days => days.includes(span)))
+    Break {
+      ..each,
+      span: if wanted.is_empty() { each.span } else { each.span.joined(dates.extent(wanted)) },
+    }
+  })
 }
 
 // Spans in which a missing step could have been. If there were too many orders to try, then it
