@@ -2,7 +2,7 @@
 import ./dossier { Account }
 import ./evidence { EventKind }
 import ./provenance { Report }
-import ./samples { catalogued, german_review, lent, outline, owned, passed, sale }
+import ./samples { catalogued, citing, german_review, lent, outline, owned, passed, sale }
 
 // The work was made in 1905. The artist sold it to ed in 1912, and ed to ann in 1950.
 fn report_of(seller: Str, accounts: List<Account>) -> Report {
@@ -86,4 +86,78 @@ test "a gap names the hearsay that stretches it, and no other" {
   when = each("c. 1968", "unknown", "1970", "1950s")
   expect with_a_gap([inside, catalogued(owned("di", when))]).findings[0].gap.problem
     == "{plain} Hearsay of \"owned di {when}\" stretches the gap, and a closer date would narrow it."
+}
+
+// The work was made in 1650, and ed sold it to ann in 1890.
+fn old_master(accounts: List<Account>) -> Report {
+  german_review("1650", "ann", [sale("ed", "ann", "1890")] + accounts)
+}
+
+fn undated(kind: EventKind, from: Str, to: Str) -> Account {
+  catalogued(passed(kind, from, to, "unknown"))
+}
+
+const artist_to_ed = "proceed ownership 1650-01-01 to 1890-12-31"
+
+test "an undated purchase is over by the buyer's own sale" {
+  bought = undated(each(EventKind.sale, EventKind.gift, EventKind.inheritance), "di", "ed")
+  told: List<Account> = match each(0..5) {
+    0 => [bought]
+    1 => [Account { ..bought, from: none }]
+    2 => [undated(:sale, "cy", "di"), bought]
+    3 => [catalogued(owned("di", "unknown")), bought]
+    else => [bought, citing(bought, [:letter])]
+  }
+
+  report = old_master(told.reversed())
+  expect report.recommendation == :proceed
+  expect outline(report) == [artist_to_ed]
+  expect listed(report).size == told.size and told.all(account => listed(report).has(account))
+}
+
+test "an undated sale comes after the seller's own purchase" {
+  expect outline(with_a_gap([undated(:sale, "ann", "di")])) == [ann_to_cy]
+}
+
+test "and after their inventory, however often it's told" {
+  told = List.filled(each(1, 2), undated(:sale, "ann", "di"))
+  papers = [sale("artist", "ann", "1912"), owned("ann", "1950"), sale("cy", "bo", "1970")]
+  expect outline(german_review("1905", "bo", papers + told + lent("cy", "museum", "1965", "1965")))
+    == [ann_to_cy, "research custody 1950-01-01 to 1965-12-31"]
+}
+
+test "if the seller had the work twice, the gap allows for each time" {
+  report = german_review("1905", "bo", [
+    sale("artist", "ann", "1912"),
+    sale("ann", "ed", "1940"),
+    sale("ed", "ann", "1950"),
+    sale("cy", "bo", "1970"),
+    undated(:sale, "ann", "di"),
+  ])
+  expect outline(report) == ["escalate ownership 1912-01-01 to 1970-12-31"]
+  expect report.findings[0].gap.problem.contains(`"sale ann di unknown" stretches`)
+}
+
+test "a sale that fits an early gap could still have been after the seller bought the work" {
+  expect outline(old_master([catalogued(sale("ann", "di", "1880..1895"))]))
+    == ["escalate ownership 1650-01-01 to 2026-11-02"]
+}
+
+test "a purchase that's dated after the buyer's own sale is a conflict" {
+  expect outline(old_master([catalogued(sale("di", "ed", "1938"))])) == [
+    "escalate ownership 1890-01-01 to 2026-11-02",
+    "escalate conflict 1938-01-01 to 2026-11-02",
+    artist_to_ed,
+  ]
+}
+
+test "a forced sale keeps its own days" {
+  accounts: List<Account> = [sale("ed", "ann", "1890"), undated(:sale, "di", "ed")]
+  expect outline(german_review("1650", "ann", accounts, persecuted: ["di"]))
+    == ["escalate forced_sale 1650-01-01 to 2026-11-02", artist_to_ed]
+}
+
+test "nothing holds hearsay of a seizure or a restitution in place" {
+  told = undated(each(EventKind.seizure, EventKind.restitution), "di", "ed")
+  expect outline(old_master([told])).has("escalate ownership 1650-01-01 to 2026-11-02")
 }
