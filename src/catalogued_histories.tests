@@ -6,7 +6,7 @@ import ./dossier { Account, Party }
 import ./evidence { EventKind }
 import ./gaps { Gap, GapKind }
 import ./provenance { Report }
-import ./samples { catalogued, date, museum_policy, one_of, owned, painting, passed }
+import ./samples { catalogued, date, museum_policy, one_of, outline, owned, painting, passed }
 
 const made = 1900
 
@@ -116,5 +116,27 @@ test "a gap is as the papers leave it, unless it names hearsay whose true date r
     for gap in gaps_of(:ownership, review(edit rng, facts, dated)) {
       expect gap.span == left[ends_of(gap)]
     }
+  }
+}
+
+// Says whether hearsay leads from a fact to papers, the making or the offer, with no transfer lost.
+fn joins_papers(at: Int, facts: [Fact]) -> Bool {
+  [facts[..at].reversed(), copy facts[at + 1..]].any(onward => {
+    onward.first_where(
+      fact => fact.telling == :papers or (fact.telling == :lost and fact.is_transfer)
+    )?.telling != :lost
+  })
+}
+
+test "true hearsay that joins the papers at either end changes no finding's dates" (seed: u64) {
+  var rng = random.new(seed)
+  for _ in 0..10 {
+    facts = draw_facts(edit rng)
+    var joined = List<Account>()
+    for at, fact in facts {
+      if fact.telling == :catalogue and joins_papers(at, facts) { joined.push(fact.account) }
+    }
+
+    expect outline(review(edit rng, facts, joined)) == outline(review(edit rng, facts, []))
   }
 }
