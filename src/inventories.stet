@@ -70,6 +70,17 @@ fn point_for(at: Size, owners: [Step], spans: [Span], holders: [Step], history: 
   }
 
   for steps in [owners, holders] {
+    // Hearsay that's held to the inventory's gap or to a later time comes after it.
+    for step in steps {
+      within = step.leeway.within else continue
+      if timings[step.record] != :around { continue }
+      timings[step.record] = if owned.span.first <= within.first {
+        :later
+      } else {
+        timing(within, owned)
+      }
+    }
+
     if steps.any(step => timings[step.record] == :around and not step.stays_at(owned.to)) {
       return none
     }

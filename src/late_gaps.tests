@@ -44,7 +44,7 @@ fn each_sequel() -> (Text, List<Account>) {
 
 test "whatever the next owner does, no finding starts before the inventory that begins their gap" {
   bought = sale("artist", "cy", "1912")
-  earlier: List<Account> = match each(0..11) {
+  earlier: List<Account> = match each(0..12) {
     0 => [bought]
     1 => [sale("artist", "ed", "unknown"), sale("ed", "cy", "before 1960")]
     2 => [passed(:consignment, "artist", "dealer", "1912"), auction("artist", "cy", "1912")]
@@ -55,6 +55,7 @@ test "whatever the next owner does, no finding starts before the inventory that 
     7 => [rumoured(sale("artist", "cy", "1660")), owned("cy", "1890")]
     8 => [sale("artist", "cy", "1660"), passed(:returned, "museum", "cy", "before 1890")]
     9 => [bought, rumoured(owned("cy", "1950-01-01"))]
+    10 => [rumoured(sale("artist", "cy", "1880..1950")), owned("cy", "1890")]
     else => [sale("ed", "cy", "1890")]
   }
 
@@ -107,9 +108,10 @@ test "if the work could be with someone else, the inventory changes no gap in cu
 }
 
 test "nor does it if the work could still have been with an earlier owner" {
-  earlier: List<Account> = match each(0..3) {
+  earlier: List<Account> = match each(0..4) {
     0 => [passed(:restitution, "artist", "cy", each("unknown", "1940..1950")), owned("cy", "1947")]
-    1 => [rumoured(sale("artist", "cy", "1940..1950")), owned("cy", "1947")]
+    1 => [rumoured(passed(:restitution, "artist", "cy", "1940..1950")), owned("cy", "1947")]
+    2 => [rumoured(sale("ed", "di", "1940..1950")), owned("cy", "1947")]
     else => [sale("artist", "ed", "unknown"), sale("di", "cy", "1912")]
   }
 

@@ -54,6 +54,9 @@ pub fn Points.for_loose_ends(self, at: Int) -> Span {
     }
   }
 
+  // Hearsay that's held in place can't have begun anywhere else.
+  if @steps[at].is_held_in_place() { return span }
+
   has_no_way_in = not @steps.any(step => step.moves() and @steps[at].starts_from(step.to))
   run = empty_run(at)
   for last in at..@piece_end(at) {
@@ -112,8 +115,10 @@ fn Points.after_stray(self, run: Run) -> Span {
   span
 }
 
-// A stray run belongs where one of its ends would join. Failing that, it could be anywhere.
+// A stray run belongs where one of its ends would join. Failing that, it could be anywhere. But it
+// isn't stray if the hearsay at one end is held in place.
 fn Points.places_for(self, run: Run) -> List<Int> {
+  if @steps[run.start].is_held_in_place() or @steps[run.end - 1].is_held_in_place() { return [] }
   open = @open_to(run)
   joining = open.filter(point => @joins_start(run, point) or @joins_end(run, point))
   if joining.is_empty() { open } else { joining }

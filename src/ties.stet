@@ -1,7 +1,10 @@
-// Finds when hearsay of an owner could have been, going by the other accounts.
-import ./hearsay
+// Hearsay of a sale, a gift or an inheritance stays in order with a documented account that it
+// joins at either end, directly or through other hearsay. This finds when that leaves it.
+import ./dates { Span }
+import ./hearsay { Run }
 import ./history { History }
 import ./points { Points }
+import ./tenures { Tenure }
 import ./trail { Leeway, Step }
 
 // Returns the leeway of each record that's hearsay of an owner.
@@ -10,13 +13,71 @@ pub fn leeways(owners: [Step], history: History) -> Map<Size, Leeway> {
   if not owners.any(step => hearsay.is_of_an_owner(step, history)) { return found }
 
   points = Points.new(owners)
+  owned = tenures.by_party(owners, history)
   for run in hearsay.runs(owners, history, step => hearsay.is_hearsay(step, history)) {
+    (times, is_documented) = other_times(run, points, owned)
+    is_joined = joins_a_documented_account(run, owners)
+    is_tied = is_joined or (is_documented and is_in_a_documented_gap(run, owners))
     astray = points.for_stray(run.start, run.end)
     for step in owners[run.start..run.end] {
       if not hearsay.is_of_an_owner(step, history) { continue }
-      found[step.record] = Leeway { reach: [astray.joined(step.span)] }
+      if not is_tied {
+        found[step.record] = Leeway { reach: [astray.joined(step.span)] }
+        continue
+      }
+
+      // If it joins nothing where it's shown, the steps that it lacks could be at those times too.
+      allowed = times.filter(days => days.overlaps(step.span))
+      reach = if is_joined { allowed.filter_map(days => days.overlap(step.span)) } else { allowed }
+      within = dates.extent(allowed + [points.days[run.start]])
+      found[step.record] = Leeway { within, reach: dates.union(reach) }
     }
   }
 
   found
+}
+
+// Every account is in order with the making and the offer, so joining them only counts in a gap
+// that the documented accounts leave.
+fn joins_a_documented_account(run: Run, owners: [Step]) -> Bool {
+  (last, next) = (owners[run.start - 1], owners[run.end])
+  joins_last = last.is_proved and owners[run.start].starts_from(last.to)
+  joins_next = next.is_proved and next.starts_from(owners[run.end - 1].to)
+  if is_in_a_documented_gap(run, owners) { return joins_last or joins_next }
+  (joins_last and run.start > 1) or (joins_next and run.end < owners.size - 1)
+}
+
+fn is_in_a_documented_gap(run: Run, owners: [Step]) -> Bool {
+  last = owners[..run.start].last_where(step => step.is_proved) else panic("the making is given")
+  next = owners[run.end..].first_where(step => step.is_proved) else panic("the offer is given")
+  not next.starts_from(last.to)
+}
+
+// Returns the days of each point at which one of a run's transfers could have been, as its giver or
+// receiver had the work then too. Also says whether any such time is documented.
+fn other_times(run: Run, points: Points, owned: Map<Text?, List<Tenure>>) -> (List<Span>, Bool) {
+  var times = Set<Span>(), is_documented = false
+  for at in run.start..run.end {
+    step = points.steps[at]
+    if not step.moves() { continue }
+    for party in [step.from.first(), step.to] {
+      all = owned.get(party) else continue
+      own = all.first_where(each => if party == step.to {
+        each.first == at + 1
+      } else {
+        each.last == at
+      }) else continue
+
+      for other in all {
+        if other == own { continue }
+        for days in points.days[other.first..other.last + 1] {
+          if not days.overlaps(step.span) { continue }
+          times.add(days)
+          if other.is_documented { is_documented = true }
+        }
+      }
+    }
+  }
+
+  (times.keys(), is_documented)
 }

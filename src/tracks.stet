@@ -8,7 +8,7 @@ import ./history { History, Record, have_both_ends, is_agreed_on, speaks_for }
 import ./inventories
 import ./placing
 import ./ties
-import ./trail { Effect, Step, is_reordering, keeps_to_dates }
+import ./trail { Effect, Leeway, Step, is_reordering, keeps_to_dates }
 
 // Each trail's steps are in order from the making to the offer.
 pub data Trails { owners: List<Step>, holders: List<Step>, countries: List<Step> }
@@ -210,7 +210,7 @@ fn follow_holders(history: History, owners: [Step]) -> List<Step> {
     prove if is_sound { trace_records(holders, :custody, history) }
     premature = owned_while_entrusted(history, holders)
     if premature.is_empty() {
-      tied = with_hearsay_tied(holders, history)
+      tied = with_hearsay_tied(holders, owners, history)
       whole = inventories.added_to(tied, owners, history)
       prove if is_sound { trace_records(whole, :custody, history) }
       return backdated(whole, gap_starts)
@@ -220,13 +220,24 @@ fn follow_holders(history: History, owners: [Step]) -> List<Step> {
   }
 }
 
-fn with_hearsay_tied(holders: [Step], history: History) -> List<Step> {
+fn with_hearsay_tied(holders: [Step], owners: [Step], history: History) -> List<Step> {
   claim if keeps_to_dates(holders) { keeps_to_dates(result) }
   claim if trace_records(holders, :custody, history) { trace_records(result, :custody, history) }
 
-  tied = without_needless_handovers(holders, history)
+  leeways = holders_leeways(owners)
+  tied = trail.with_leeways(without_needless_handovers(holders, history), leeways)
   proof still_traced(tied, holders, :custody, history)
   tied
+}
+
+// A transfer that's held in place among the owners is held here too, and their gaps have its reach.
+fn holders_leeways(owners: [Step]) -> Map<Size, Leeway> {
+  var found = Map<Size, Leeway>()
+  for step in owners {
+    if step.is_held_in_place() { found[step.record] = Leeway { within: step.leeway.within } }
+  }
+
+  found
 }
 
 // Hearsay that a custodian became the owner moves nothing, if they have the work already.
@@ -258,7 +269,7 @@ fn backdated(take holders: List<Step>, gap_starts: Map<Size, DayNumber>) -> List
 
   var earliest = dates.last_day
   for edit step in reverse holders {
-    earliest = min(earliest, step.span.first)
+    earliest = min(earliest, max(step.span.first, (step.leeway.within else step.span).first))
     if gap_starts.get(step.record) is some(start) {
       step.span.first = min(step.span.first, max(earliest, start))
     }

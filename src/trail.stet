@@ -17,6 +17,7 @@ pub data Step {
 
 // When hearsay could have been, going by the other accounts.
 pub data Leeway {
+  within: Span? = none,    // If they hold it in place, it wasn't outside these days.
   reach: List<Span> = [],  // The days that the gaps have to take in for it.
 }
 
@@ -43,6 +44,8 @@ pub fn Step.stays_at(self, stop: Text?) -> Bool {
 pub fn Step.starts_from(self, stop: Text?) -> Bool { stop is some(here) and @from.has(here) }
 
 pub fn Step.moves(self) -> Bool { not @stays_at(@to) }
+
+pub fn Step.is_held_in_place(self) -> Bool { @leeway.within is not none }
 
 // Returns all the days on which any of the steps could have happened.
 pub fn extent(steps: [Step]) -> Span {
@@ -323,12 +326,12 @@ fn is_anchor(trail: [Step], at: Size) -> Bool {
 
 // Says whether a step that stays at a stop could as well belong to a later visit to that stop. If
 // so, it doesn't show how long this visit lasted. A transfer begins a visit, even if it doesn't say
-// where from.
+// where from. Hearsay that's held in place has its reach instead.
 fn fits_later(step: Step, onward: [Step]) -> Bool {
   if step.moves() or step.is_transfer() { return false }
   var has_left = false
   for other in onward {
-    if has_left and other.starts_from(step.to) { return true }
+    if has_left and other.starts_from(step.to) and not other.is_held_in_place() { return true }
     if step.span.is_before(other.span) { return false }
     if not other.stays_at(step.to) { has_left = true }
   }
@@ -409,12 +412,15 @@ fn loose_steps(trail: [Step], after: Size, before: Size, has_loop: Bool) -> List
 }
 
 // An unproved step's date never narrows a break, but it can widen one. The break takes in all the
-// days of a loose step.
+// days of a loose step, unless other accounts hold that in place.
 fn widened(between: Span, loose: [Size], trail: [Step]) -> Span {
   claim result.first <= between.first and between.last <= result.last
 
   var span = between
-  for at in loose { span = span.joined(trail[at].span) }
+  for at in loose {
+    if not trail[at].is_held_in_place() { span = span.joined(trail[at].span) }
+  }
+
   span
 }
 

@@ -68,7 +68,10 @@ fn doubtful_days(breaks: [Break], unreported: [Break], steps: [Step]) -> Doubt {
     if missing.is_empty() { continue }
     spans += missing.map(at => points.for_loose_ends(at))
     life = trail.extent(points.steps)
-    days = orders.days_of_missing_steps(points.steps, points.missing.size)
+
+    // Hearsay that's held in place has its reach instead.
+    free = Points.new(points.steps.filter(step => not step.is_held_in_place()))
+    days = orders.days_of_missing_steps(free.steps, free.missing.size)
     if days is none { untried = life }
     spans += (days else [life]).filter(span => not covers(all, span))
   }
