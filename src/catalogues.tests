@@ -2,7 +2,7 @@
 import ./dossier { Account }
 import ./evidence { EventKind }
 import ./provenance { Report }
-import ./samples { catalogued, citing, german_review, lent, outline, owned, passed, sale }
+import ./samples { catalogued, citing, german_review, held, lent, outline, owned, passed, sale }
 
 // The work was made in 1905. The artist sold it to ed in 1912, and ed to ann in 1950.
 fn report_of(seller: Str, accounts: List<Account>) -> Report {
@@ -160,4 +160,63 @@ test "a forced sale keeps its own days" {
 test "nothing holds hearsay of a seizure or a restitution in place" {
   told = undated(each(EventKind.seizure, EventKind.restitution), "di", "ed")
   expect outline(old_master([told])).has("escalate ownership 1650-01-01 to 2026-11-02")
+}
+
+// Returns hearsay that the lender entrusted the work to the museum, and perhaps of what came of it.
+fn each_undated_loan(lender: Str) -> List<Account> {
+  kind = each(EventKind.loan, EventKind.consignment, EventKind.deposit)
+  (out, back) = (undated(kind, lender, "museum"), undated(:returned, "museum", lender))
+  match each(0..5) {
+    0 => [out, back]
+    1 => [out]
+    2 => [out, out, back]
+    3 => [out, catalogued(held("museum", "unknown")), back]
+    else => [out, undated(:loan, "museum", "dealer"), undated(:returned, "dealer", lender)]
+  }
+}
+
+test "a lender had nothing to lend before they bought the work" {
+  earlier = each(List<Account>(), lent("ed", "di", "1935", "1936"))
+  expect outline(report_of("ann", earlier + each_undated_loan("ann")))
+    == ["research custody 1950-01-01 to 2026-11-02"]
+}
+
+test "or after they sold it" {
+  expect outline(old_master(each_undated_loan("ed")))
+    == [artist_to_ed, "proceed custody 1650-01-01 to 1890-12-31"]
+}
+
+test "a lender who had the work twice could have lent it either time" {
+  papers = [sale("artist", "ann", "1912"), sale("ann", "ed", "1940"), sale("ed", "ann", "1950")]
+  expect outline(german_review("1905", "ann", papers + each_undated_loan("ann")))
+    == ["escalate custody 1912-01-01 to 2026-11-02"]
+}
+
+test "a lender who got the work in a gap could have had it from that gap's start" {
+  accounts = [sale("artist", "ed", "1912"), owned("ann", "1950")] + each_undated_loan("ann")
+  expect outline(german_review("1905", "ann", accounts))
+    == ["escalate ownership 1912-01-01 to 1950-12-31", "escalate custody 1912-01-01 to 2026-11-02"]
+  expect outline(german_review("1905", "ann", accounts + [owned("ed", "1948")]))
+    == ["research ownership 1948-01-01 to 1950-12-31", "research custody 1948-01-01 to 2026-11-02"]
+}
+
+test "so could one who's only known from selling it, or from hearsay" {
+  accounts = [catalogued(owned("di", "1960s"))] + each_undated_loan(each("cy", "di"))
+  expect outline(with_a_gap(accounts)) == [ann_to_cy, "research custody 1950-01-01 to 1970-12-31"]
+}
+
+test "a loan by a stranger could have been at any time" {
+  expect outline(report_of("ann", each_undated_loan("di")))
+    == ["escalate custody 1905-01-01 to 2026-11-02"]
+}
+
+test "hearsay of a return follows its documented loan, or any other between the same two" {
+  accounts: List<Account> = [
+    passed(:loan, "ann", "museum", "1960"),
+    undated(:returned, "museum", "ann"),
+  ]
+  expect outline(report_of("ann", accounts + lent("ed", "museum", "1935", "1936")))
+    == ["research custody 1960-01-01 to 2026-11-02"]
+  expect outline(report_of("ann", accounts + lent("ann", "museum", "1955", "1956")))
+    == ["research custody 1955-01-01 to 2026-11-02"]
 }
