@@ -2,6 +2,7 @@
 // hearsay. All of it is true, so the hearsay should add little to what the papers leave open.
 import random
 import time { Date }
+import ./dates { Span }
 import ./dossier { Account, Party }
 import ./evidence { EventKind }
 import ./gaps { Gap, GapKind }
@@ -9,6 +10,7 @@ import ./provenance { Report }
 import ./samples { catalogued, date, museum_policy, one_of, outline, owned, painting, passed }
 
 const made = 1900
+const offered = 2020
 
 type Telling = papers | catalogue | lost
 
@@ -138,5 +140,44 @@ test "true hearsay that joins the papers at either end changes no finding's date
     }
 
     expect outline(review(edit rng, facts, joined)) == outline(review(edit rng, facts, []))
+  }
+}
+
+// Returns the years from the last paper before an owner surely had the work, to the first after.
+fn years_of(owner: Int, facts: [Fact]) -> Span {
+  papers = facts.filter(fact => fact.telling == :papers)
+  got = papers.last_where(fact => fact.owner < owner or (fact.owner == owner and fact.is_transfer))
+  gone = papers.first_where(fact => fact.owner > owner)
+  date("{got?.year else made}..{gone?.year else offered}").span(0)
+}
+
+test "hearsay of loans leaves gaps in custody then, and only while the lender could own the work" (
+  seed: u64,
+) {
+  var rng = random.new(seed)
+  for _ in 0..10 {
+    facts = draw_facts(edit rng)
+    fact = one_of(edit rng, facts)
+    if not facts.any(each => each.owner == fact.owner and each.telling == :papers) { continue }
+
+    year = fact.year + 1
+    var loans = List<Account>()
+    for borrower in ["museum", "dealer", "ann"].first_items(1 + rng.below(3)) {
+      kind = one_of(edit rng, [EventKind.loan, :consignment, :deposit])
+      loans.push(passed(kind, name_of(fact.owner), borrower, vaguely(edit rng, year)))
+      if rng.below(2) == 0 {
+        loans.push(passed(:returned, borrower, name_of(fact.owner), vaguely(edit rng, year)))
+      }
+    }
+
+    gaps = gaps_of(:custody, review(edit rng, facts, loans.map(catalogued)))
+    expect gaps.any(gap => gap.span.has(midsummer(year)))
+
+    // An inventory never ends a loan, so only a documented transfer has to end the gap.
+    owned_from = years_of(fact.owner, facts).first
+    sold_by = years_of(fact.owner, facts.filter(each => each.is_transfer)).last
+    for gap in gaps {
+      expect owned_from <= gap.span.first and gap.span.last <= sold_by
+    }
   }
 }
