@@ -4,6 +4,7 @@ import ./conflicts
 import ./dates
 import ./hearsay { Run }
 import ./history { History }
+import ./tenures { Tenure }
 import ./trail { Step, is_reordering, keeps_to_dates }
 
 // The search keeps the best order so far when it has handled about this many steps.
@@ -39,15 +40,20 @@ pub fn among_owners(owners: [Step], history: History) -> List<Step> {
   in_order_of(owners, search(owners, history, steps => contradicted(steps, known, history)))
 }
 
-// Moves hearsay of a transfer to where the owners have it.
+// Moves hearsay of a transfer to where the owners have it, and of a loan to where its lender could
+// have had the work.
 pub fn among_holders(holders: [Step], owners: [Step], history: History) -> List<Step> {
   require holders.size >= 2
   claim is_reordering(result, holders)
   claim if keeps_to_dates(holders) { keeps_to_dates(result) }
 
-  if not holders.any(step => hearsay.is_of_an_owner(step, history)) { return holders }
+  if not holders.any(step => hearsay.is_hearsay(step, history)) { return holders }
   positions = Map.of_pairs(List.filled_by(owners.size, at => (owners[at].record, Int(at))))
-  order = search(holders, history, steps => out_of_turn(steps, positions, history))
+  owned = tenures.by_party(owners, history)
+  order = search(holders, history, steps => {
+    out_of_turn(steps, positions, owned, history) + parted_returns(steps, history)
+  })
+
   in_order_of(holders, order)
 }
 
@@ -72,21 +78,63 @@ fn contradicted(owners: [Step], known: Set<Size>, history: History) -> List<Faul
   })
 }
 
-// Returns the hearsay that's on the wrong side of a documented account of ownership. `positions`
-// says where each record is in the owners' trail.
-fn out_of_turn(holders: [Step], positions: Map<Size, Int>, history: History) -> List<Fault> {
-  var found = List<Fault>(), start = 0
+// Returns the hearsay that's on the wrong side of a documented account of ownership, for its
+// parties or for another account of its event. `positions` says where each record is in the owners'
+// trail.
+fn out_of_turn(
+  holders: [Step],
+  positions: Map<Size, Int>,
+  owned: Map<Text?, List<Tenure>>,
+  history: History,
+) -> List<Fault> {
+  var found = List<Fault>(), start = 0, first_told = Map<Str, Int>()
   for end in 1..holders.size {
     if not holders[end].is_proved { continue }
     before = positions.get(holders[end].record) else continue
     after = positions[holders[start].record]
+    var borrowers = Set<Text?>()
     for step in holders[start + 1..end] {
       var fits = true
       if hearsay.is_of_an_owner(step, history) { fits = after < positions[step.record] < before }
+      if step.effect == :entrusts and hearsay.is_hearsay(step, history) {
+        lender = step.from.first()
+        if owned.get(lender) is some(times) and not borrowers.has(lender) {
+          fits = times.any(each => after < each.last and each.first <= before)
+        }
+
+        event = history.records[step.record].account.event
+        if first_told.get_or_insert(event, end) != end { fits = false }
+      }
+
       if not fits { found.push(Fault { records: [step.record] }) }
+      if step.effect == :entrusts { borrowers.add(step.to) }
     }
 
     start = end
+  }
+
+  found
+}
+
+// Returns the hearsay of a return that doesn't follow on, with the hearsay of the loan that it
+// ends.
+fn parted_returns(holders: [Step], history: History) -> List<Fault> {
+  var loans = Map<(Text?, Text?), Size>()
+  for step in holders {
+    if step.effect == :entrusts and hearsay.is_hearsay(step, history) {
+      loans[(step.from.first(), step.to)] = step.record
+    }
+  }
+
+  var found = List<Fault>()
+  for at, step in holders {
+    if not hearsay.is_of_a_holder(step, history) or hearsay.follows_on(holders, at, history) {
+      continue
+    }
+
+    if step.effect != :entrusts and loans.get((step.to, step.from.first())) is some(loan) {
+      found.push(Fault { records: [loan, step.record] })
+    }
   }
 
   found

@@ -6,6 +6,7 @@ import ./evidence { Subject }
 import ./hearsay
 import ./history { History, Record, have_both_ends, is_agreed_on, speaks_for }
 import ./inventories
+import ./lenders
 import ./placing
 import ./ties
 import ./trail { Effect, Leeway, Step, is_reordering, keeps_to_dates }
@@ -224,15 +225,15 @@ fn with_hearsay_tied(holders: [Step], owners: [Step], history: History) -> List<
   claim if keeps_to_dates(holders) { keeps_to_dates(result) }
   claim if trace_records(holders, :custody, history) { trace_records(result, :custody, history) }
 
-  leeways = holders_leeways(owners)
+  leeways = holders_leeways(holders, owners, history)
   tied = trail.with_leeways(without_needless_handovers(holders, history), leeways)
   proof still_traced(tied, holders, :custody, history)
   tied
 }
 
 // A transfer that's held in place among the owners is held here too, and their gaps have its reach.
-fn holders_leeways(owners: [Step]) -> Map<Size, Leeway> {
-  var found = Map<Size, Leeway>()
+fn holders_leeways(holders: [Step], owners: [Step], history: History) -> Map<Size, Leeway> {
+  var found = lenders.leeways(holders, owners, history)
   for step in owners {
     if step.is_held_in_place() { found[step.record] = Leeway { within: step.leeway.within } }
   }
