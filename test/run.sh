@@ -9,7 +9,7 @@ END
 # Writes a dossier of 2,000 undated sales in reverse order, leaving out the one numbered $1. If $2 is
 # "lent", each buyer borrows the work first. If it's "clash", the last buyer has an inventory of 1931,
 # and the artist lends the work in 1938. If it's "settled", every owner was persecuted, and each sale but
-# number 1400 has a settlement.
+# number 1400 has a settlement. If it's "hearsay", only the last sale is documented, and that was in 1890.
 dossier() {
   awk -v missing="$1" -v route="${2:-}" 'BEGIN {
     n = 2000
@@ -24,7 +24,8 @@ dossier() {
     print ",{\"id\": \"m\", \"name\": \"Museum\", \"role\": \"institution\"}"
     print "], \"accounts\": ["
     for (i = n; i >= 1; i--) if (i != missing)
-      printf "%s{\"event\": \"e%d\", \"kind\": \"sale\", \"from\": \"p%d\", \"to\": \"p%d\", \"sources\": [\"s\"]}\n", i < n ? "," : "", i, i - 1, i
+      printf "%s{\"event\": \"e%d\", \"kind\": \"sale\", \"from\": \"p%d\", \"to\": \"p%d\", \"date\": \"%s\", \"sources\": [%s]}\n", i < n ? "," : "", i, i - 1, i,
+        route == "hearsay" && i == n ? "1890" : "unknown", route == "hearsay" && i < n ? "" : "\"s\""
     if (route == "lent") for (i = 1; i <= n; i++)
       printf ",{\"event\": \"l%d\", \"kind\": \"loan\", \"from\": \"p%d\", \"to\": \"p%d\", \"sources\": [\"r\"]}\n", i, i - 1, i
     if (route == "settled") for (i = 1; i <= n; i++) if (i != 1400)
@@ -69,3 +70,8 @@ dossier 0 settled > settled.json
 expect_line '1. Presumed forced sale, 1500-01-01 to 2020-01-01 (escalate)'
 expect_line 'Owner 1399 could have parted with the work in "e1400"'
 expect_line '1999. Presumed forced sale, 1500-01-01 to 2020-01-01'
+
+dossier 0 hearsay > hearsay.json
+"$PROGRAM" policy.json hearsay.json > out
+expect_line 'Recommendation: RESEARCH'
+expect_line '1. Gap in ownership, 1500-01-01 to 1890-12-31 (research)'
