@@ -88,6 +88,7 @@ pub fn in_trail(history: History, subject: Subject, trails: Trails) -> List<Gap>
   prove every each in reported { takes_in_its_steps(each, steps) }
   prove every at in 0..widened.size { takes_in_its_steps(widened[at], steps) }
 
+  // This isn't needed, but it's why the claim holds: each break is a repeat, or is reported.
   prove every at in 1..steps.size {
     is_carried(steps, at)
       or (subject == :custody and is_between_owners(steps, at, history.records))

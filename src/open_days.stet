@@ -8,9 +8,8 @@ pub fn keep(found: [Gap], left_open: [Gap]) -> List<Gap> {
   claim are_kept(left_open, result)
 
   var kept = copy found
-  for done, gap in left_open {
+  for gap in left_open {
     invariant every each in found { include(kept, each) }
-    invariant are_kept(left_open[..done], kept)
 
     if gap.kind != :conflict { reopen(edit kept, gap) }
   }

@@ -172,11 +172,6 @@ proof fn seller_is_traced(report: Report, timeline: Timeline, dossier: Dossier, 
     prove if first == 0 { dossier.artwork.artist == dossier.offer.seller }
     if first > 0 and trail.is_carried(owners, first) {
       at = owners[first].record
-      prove owners[first - 1].to != dossier.offer.seller
-      prove at < records.size
-      prove records[at].account.from != records[at].account.to
-      prove 0 < at < records.size - 1
-      prove records[at].account == dossier.accounts[at - 1]
       prove promises.gives_title(records[at], dossier.offer.seller)
     }
   }
