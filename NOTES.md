@@ -1,8 +1,9 @@
 # Notes
 
 ## Open questions about the spec
-- What are "the event's own days" if it has several accounts? For now they're the days that its documented accounts all allow, so hearsay of "c. 1930" doesn't make a sale with an invoice of 1932 forced. If it's disputed or has no documented account, they run from the earliest day of any account to the latest, so a sale that's dated both 1930 and 1950 is presumed forced.
-- Should an undocumented seizure with several accounts be one finding, as a forced sale is? For now each of its accounts is still a finding. A documented seizure is one.
+- Which comes first, falling in a gap or staying in order? Hearsay may say that the present owner sold the work, undated, in a history with a gap before they bought it. For now it falls in that gap and is no conflict, and the gap widens over the time that they're documented to have had it.
+- Do the making and the offer count as documented accounts that hearsay joins? For now they do only in a gap that the documented accounts leave. So a rival, undated account of how the seller got the work still gives a gap with all its days.
+- Should a vaguely dated documented loan or sale stop an inventory from starting a gap in custody, now that the same account as hearsay doesn't? For now it does, so there, papers can give a wider gap than hearsay.
 
 ## Rules that must always hold
 1. Possession by a dealer or a borrower never proves ownership.
@@ -19,6 +20,8 @@
 12. We're never told to proceed on an offer through an agent, unless documented accounts show how the agent got the work.
 13. While a seizure or a presumed forced sale is unresolved, the work is escalated.
 14. Resolving a loss clears that loss alone. It never removes, narrows or lowers any other finding.
+15. Hearsay, which is any unproved account, never closes a gap, or takes from it a day that the documented accounts leave open.
+16. Hearsay that contradicts other accounts wherever its dates let it fall is a conflict, with each citation.
 
 ## Other rules that a user would notice
 - A gap reaches every country. Only documented stays in other countries, for every day of the overlap, rule a concern out, and not if any account, however weak or vague, could put the work in its countries then.
@@ -26,6 +29,8 @@
 - No stay rules a persecuted party's concerns out for a gap in ownership that begins with them as owner, or lists hearsay that they were. Any account of the gap's first event can name them as its receiver, and any account between the gap's ends as giver, receiver or owner, even a disputed one.
 - A documented transfer that could be in a period and place of concern is pointed out in the report, and isn't escalated, unless it's a loss. No loss, open or resolved, is pointed out in that way. The recommendation's line says how many transfers are.
 - A sale or gift is presumed forced if any account, however weak, names a persecuted party as its giver, and the event's own days could be in one of their concerns, in any country. It's one escalated finding, with those days and just those concerns.
+- An event's own days are those that its documented accounts all allow. If it's disputed or has no documented account, they run from the earliest day of any account to the latest. A loss keeps them, even if it's hearsay that other accounts hold in place.
+- Each account of an undocumented seizure is a finding. A documented seizure is one.
 - A loss is a seizure or a presumed forced sale, and its victim is the giver that any of its accounts names. If its accounts differ on which it was, it's reported as both.
 - A seizure that itself cites a restitution order or a settlement agreement is documented, and joins up as a sale does. It's escalated until it's resolved.
 - A loss is resolved by an account that names it in `resolves`, if that's a restitution that cites a restitution order or a settlement that cites a settlement agreement, is with the victim or their heir, isn't surely earlier than the loss, couldn't be in a period under which the victim was persecuted, and neither event is disputed.
@@ -37,6 +42,13 @@
 - The table in README.md says what evidence is adequate. The policy says only whether secondary sources can stand in for a primary one.
 - The making and the offer are taken as given. The artist is the first owner, and an unknown artist or country of making leaves a gap from the start.
 - A gap runs from the documented account before it to the one after. An unproved account's date can widen it, but never narrows it.
+- Hearsay that fits several gaps is listed in one, where it leaves the fewest steps missing. Hearsay of an owner that fits their documented time needn't be in any.
+- Disputed accounts, and hearsay of a crossing or a stay, aren't held in place. Nor is the country that hearsay gives, so an undated sale abroad can still give a border gap with all its days.
+- Hearsay that a custodian bought, was given or inherited the work while they had it adds no gap in custody. Hearsay of a transfer to anyone else during a documented loan does.
+- A gap names the hearsay of an owner, a sale, a gift or an inheritance that stretches it, but not that of a seizure or a restitution.
+- Hearsay of a loan or its return could be during a documented loan between the same two parties, but not during any other. Someone who's first known from a restitution could have had the work at any time before it.
+- A conflict between owners has the own days of the two events that its text names. It also cites the hearsay that retells either, that alone gives the party the work or takes it from them, or that goes on treating them as the owner.
+- Hearsay never lifts a dispute over the dates of documented accounts.
 - "before 1938" and "after 1938" both include 1938. "1900s" is refused, as it may be a decade or a century.
 - An account dated after the offer is refused. One dated before the making is a conflict and is disputed, so it neither ends a gap nor rules a place out.
 - Where the dates allow several orders, the review shows one that joins up if it readily can, and entry order breaks ties. If every move is documented, nothing is disputed and no inventory ends a gap, it searches for one.
@@ -63,7 +75,7 @@
 - A loan has to end in a return, a handover onward or a transfer `via` the borrower or to them. If it goes on under a new owner, enter it again.
 - Where a documented account of who owned the work ends a gap in ownership, that owner is taken to have had the work by then, as a buyer is. That doesn't apply if the accounts leave it with a custodian at that point, or if its return to someone else could be later than that account's last day. Hearsay can leave it with one, but can't take it back, and someone who's only seen holding it counts as one.
 - Where a gap in ownership begins at a documented account of who owned the work, that owner is taken to have had it until then, as a seller is. That doesn't apply if any account, however weak or vague, could have it with someone else on one of that account's days.
-- For that, a loan, a consignment or a sighting counts by its event's dates alone, and only a documented account brings the work back. A later return to that owner, with no documented handover before it, could end a loan of any length. A documented transfer, apart from a restitution, stays in order with those that it joins.
+- For that, a loan, a consignment or a sighting counts by its event's dates alone, and only a documented account brings the work back. A later return to that owner, with no documented handover before it, could end a loan of any length. A documented transfer, apart from a restitution, stays in order with those that it joins. Hearsay that's held in place counts by the times that it's held to, and one in the gap that the inventory begins is after it.
 - An inventory may end a gap in custody if an earlier owner's loan was surely returned by the inventory's last possible day.
 - Gaps with the same action are ranked as seizure, forced sale, ownership, conflict, border, custody, and then longest and earliest first.
 - The event names "making" and "offer" are reserved.
