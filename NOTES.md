@@ -1,9 +1,7 @@
 # Notes
 
 ## Open questions about the spec
-- Which comes first, falling in a gap or staying in order? Hearsay may say that the present owner sold the work, undated, in a history with a gap before they bought it. For now it falls in that gap and is no conflict, and the gap widens over the time that they're documented to have had it.
-- Do the making and the offer count as documented accounts that hearsay joins? For now they do only in a gap that the documented accounts leave. So a rival, undated account of how the seller got the work still gives a gap with all its days.
-- Should a vaguely dated documented loan or sale stop an inventory from starting a gap in custody, now that the same account as hearsay doesn't? For now it does, so there, papers can give a wider gap than hearsay.
+None.
 
 ## Rules that must always hold
 1. Possession by a dealer or a borrower never proves ownership.
@@ -43,6 +41,8 @@
 - The making and the offer are taken as given. The artist is the first owner, and an unknown artist or country of making leaves a gap from the start.
 - A gap runs from the documented account before it to the one after. An unproved account's date can widen it, but never narrows it.
 - Hearsay that fits several gaps is listed in one, where it leaves the fewest steps missing. Hearsay of an owner that fits their documented time needn't be in any.
+- Undated hearsay that the present owner sold the work may fall in a gap from before they bought it. It's then no conflict, and the gap widens over the time that they're documented to have had it.
+- Joining the making or the offer holds hearsay in place only inside a gap that the documented accounts leave. So a rival, undated account of how the seller got the work gives a gap with all its days.
 - Disputed accounts, and hearsay of a crossing or a stay, aren't held in place. Nor is the country that hearsay gives, so an undated sale abroad can still give a border gap with all its days.
 - Hearsay that a custodian bought, was given or inherited the work while they had it adds no gap in custody. Hearsay of a transfer to anyone else during a documented loan does.
 - A gap names the hearsay of an owner, a sale, a gift or an inheritance that stretches it, but not that of a seizure or a restitution.
@@ -76,6 +76,7 @@
 - Where a documented account of who owned the work ends a gap in ownership, that owner is taken to have had the work by then, as a buyer is. That doesn't apply if the accounts leave it with a custodian at that point, or if its return to someone else could be later than that account's last day. Hearsay can leave it with one, but can't take it back, and someone who's only seen holding it counts as one.
 - Where a gap in ownership begins at a documented account of who owned the work, that owner is taken to have had it until then, as a seller is. That doesn't apply if any account, however weak or vague, could have it with someone else on one of that account's days.
 - For that, a loan, a consignment or a sighting counts by its event's dates alone, and only a documented account brings the work back. A later return to that owner, with no documented handover before it, could end a loan of any length. A documented transfer, apart from a restitution, stays in order with those that it joins. Hearsay that's held in place counts by the times that it's held to, and one in the gap that the inventory begins is after it.
+- A vaguely dated documented loan or sale stops an inventory from starting a gap in custody, even where the same account as hearsay wouldn't. So there, papers can give a wider gap than hearsay.
 - An inventory may end a gap in custody if an earlier owner's loan was surely returned by the inventory's last possible day.
 - Gaps with the same action are ranked as seizure, forced sale, ownership, conflict, border, custody, and then longest and earliest first.
 - The event names "making" and "offer" are reserved.
