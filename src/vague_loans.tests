@@ -1,0 +1,98 @@
+// Hearsay of a loan whose dates let it begin at more than one point in the documented history.
+import random
+import ./dossier { Account }
+import ./evidence { EventKind }
+import ./samples { catalogued, german_review, held, lent, outline, owned, passed, sale }
+
+// The work was made in 1905. Its findings mustn't depend on the order of entry.
+fn findings(seller: Str, take accounts: List<Account>) -> List<Text> {
+  found = outline(german_review("1905", seller, accounts))
+  var rng = random.new(1)
+  for _ in 0..12 {
+    rng.shuffle(edit accounts)
+    expect outline(german_review("1905", seller, accounts)) == found
+  }
+
+  found
+}
+
+fn exhibited(lender: Str, from: Str, until: Str = "unknown") -> List<Account> {
+  lent(lender, "museum", from, until).map(catalogued)
+}
+
+// ann bought the work in 1912, and lent it to cy from 1924 to 1925.
+fn early_papers() -> List<Account> {
+  [sale("artist", "ann", "1912")] + lent("ann", "cy", "1924", "1925")
+}
+
+fn sold_in(year: Str, accounts: List<Account>) -> List<Text> {
+  findings("bo", early_papers() + accounts + [sale("ann", "bo", year)])
+}
+
+const until_the_sale: List<Text> = ["escalate custody 1912-01-01 to 1965-12-31"]
+
+test "a loan that could have begun after a documented one runs on until the next paper" {
+  kind = each(EventKind.loan, EventKind.deposit, EventKind.consignment)
+  told = [
+    passed(kind, "ann", "museum", each("1920s", "before 1930", "c. 1925")),
+    passed(:returned, "museum", "ann", "unknown"),
+  ]
+  expect sold_in("1965", told.map(catalogued)) == until_the_sale
+}
+
+test "hearsay of its return doesn't end it, however that's dated" {
+  back = each("before 1950", "after 1921", "1920s", "1922")
+  expect sold_in("1965", exhibited("ann", "1920s", back)) == until_the_sale
+}
+
+test "nor does other hearsay, or the lender's inventory" {
+  more: List<Account> = match each(0..3) {
+    0 => [catalogued(held("museum", "before 1938"))]
+    1 => lent("ann", "di", "1921", "1921").map(catalogued)
+    else => [owned("ann", "1931")]
+  }
+
+  expect sold_in("1965", exhibited("ann", "1920s") + more) == until_the_sale
+}
+
+test "nor does the next owner's inventory" {
+  accounts = [sale("artist", "ann", "1912"), owned("ed", "1931"), sale("ed", "bo", "1965")]
+  expect findings("bo", accounts + exhibited("ann", "1928", "1929"))
+    == until_the_sale + ["research ownership 1912-01-01 to 1931-12-31"]
+}
+
+test "a documented loan, sighting or sale does end it" {
+  told = exhibited("ann", "1920s")
+  expect sold_in("1965", told + lent("ann", "di", "1937", "1941"))
+    == ["escalate custody 1912-01-01 to 1937-12-31"]
+
+  until_1931: List<Text> = ["research custody 1912-01-01 to 1931-12-31"]
+  expect sold_in("1965", told + lent("ann", "di", "1931", "1932")) == until_1931
+  expect sold_in("1965", told + [held("ann", "1931")]) == until_1931
+  expect sold_in("1931", told) == until_1931
+}
+
+test "a loan that had to begin before the documented one is over by then" {
+  expect sold_in("1965", exhibited("ann", each("1921", "1910s")))
+    == ["research custody 1912-01-01 to 1924-12-31"]
+
+  papers = [sale("artist", "ann", "1912")] + lent("ann", "cy", "1928", "1972")
+  expect findings("ann", papers + exhibited("ann", "1920s"))
+    == ["research custody 1912-01-01 to 1928-12-31"]
+}
+
+test "a loan that runs on still stays within its lender's time" {
+  papers = [sale("artist", "ed", "1912"), sale("ed", "ann", "1950"), sale("ann", "bo", "1990")]
+  accounts = papers + lent("ann", "cy", "1964", "1965") + exhibited("ann", each("1960s", "unknown"))
+  expect findings("bo", accounts) == ["research custody 1950-01-01 to 1990-12-31"]
+}
+
+test "a stranger's loan runs on from any point that its dates allow" {
+  expect sold_in("1965", exhibited("ed", "1920s", "1922")) == until_the_sale
+}
+
+test "a loan that could be the second half of a documented one runs on until that one's return" {
+  papers = [sale("artist", "ann", "1912")] + lent("ann", "museum", "1924", "1972")
+  expect findings("ann", papers + exhibited("ann", "before 1929", "1915"))
+    == ["escalate custody 1912-01-01 to 1972-12-31"]
+}
