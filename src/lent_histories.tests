@@ -1,0 +1,117 @@
+// Invents a complete, documented history of sales and loans, and adds hearsay of more loans. A slow
+// model says when the work could have been out on each of those.
+import random
+import ./dates { Span }
+import ./dossier { Account }
+import ./evidence { EventKind }
+import ./provenance { Report }
+import ./samples { catalogued, date, held, museum_policy, numbered, one_of, painting, passed }
+
+const made = 1900
+const offered = 2020
+const owners: List<Text> = ["ann", "bo", "cy"]
+const borrowers: List<Text> = ["museum", "dealer", "di"]
+
+data Period { first: Int, last: Int }
+
+// The work goes from one party to another in some year of a period, or is seen with one.
+data Move { kind: EventKind, from: Text, to: Text, period: Period }
+
+// A time between two papers, and who had the work then.
+data Holding { holder: Text, period: Period }
+
+fn around(edit rng: random.Rng, year: Int, reaches: [Int]) -> Period {
+  reach = one_of(edit rng, reaches) + 1
+  Period { first: max(made, year - rng.below(reach)), last: min(offered, year + rng.below(reach)) }
+}
+
+// Returns the moves in their true order.
+fn draw_papers(edit rng: random.Rng) -> List<Move> {
+  var moves = List<Move>(), owner: Text = "artist", holder: Text = "artist", year = made + 10
+  size = 3 + rng.below(5)
+  while moves.size < size or holder != owner {
+    year += rng.below(12)
+    (kind, to): (EventKind, Text) = match rng.below(5) {
+      0 => (:held, holder)
+      _ if holder != owner => (:returned, owner)
+      1 | 2 => (:loan, one_of(edit rng, borrowers))
+      else => (:sale, one_of(edit rng, owners.filter(party => party != owner)))
+    }
+
+    moves.push(Move { kind, from: holder, to, period: Period { first: year, last: year } })
+    holder = to
+    if kind == :sale { owner = to }
+  }
+
+  moves
+}
+
+// Returns loans by those who had the work, and returns whose dates needn't fit them.
+fn draw_hearsay(edit rng: random.Rng, possible: [Holding]) -> List<Move> {
+  var moves = List<Move>()
+  for _ in 0..1 + rng.below(2) {
+    Holding { holder, period } = one_of(edit rng, possible)
+    year = period.first + rng.below(period.last + 1 - period.first)
+    kind = one_of(edit rng, [EventKind.loan, :consignment, :deposit])
+    to = one_of(edit rng, borrowers.filter(party => party != holder) + ["ed"])
+    moves.push(Move { kind, from: holder, to, period: around(edit rng, year, [0, 5, 20, 200]) })
+    if rng.below(3) > 0 {
+      back = around(edit rng, min(offered, year + rng.below(10)), [0, 5, 200])
+      moves.push(Move { kind: :returned, from: to, to: holder, period: back })
+    }
+  }
+
+  moves
+}
+
+fn holdings(papers: [Move]) -> List<Holding> {
+  List.filled_by(papers.size + 1, at => Holding {
+    holder: papers.get(at - 1)?.to else "artist",
+    period: Period {
+      first: papers.get(at - 1)?.period.first else made,
+      last: papers.get(at)?.period.last else offered,
+    },
+  })
+}
+
+// Returns the years in which the work could have been out on one of the loans.
+fn years_out(hearsay: [Move], possible: [Holding]) -> Set<Int> {
+  var years = Set<Int>()
+  for loan in hearsay.filter(move => move.kind != :returned) {
+    for each in possible {
+      if each.holder != loan.from or loan.period.last < each.period.first { continue }
+      for year in max(loan.period.first, each.period.first)..=each.period.last { years.add(year) }
+    }
+  }
+
+  years
+}
+
+fn account_of(move: Move) -> Account {
+  when = "{move.period.first}..{move.period.last}"
+  if move.kind == :held { held(move.to, when) } else { passed(move.kind, move.from, move.to, when) }
+}
+
+fn review(edit rng: random.Rng, papers: [Move], hearsay: List<Account>) -> Report {
+  var accounts = numbered(papers.map(account_of) + hearsay.map(catalogued))
+  rng.shuffle(edit accounts)
+  provenance.review(painting(papers[papers.size - 1].to, accounts), museum_policy())
+}
+
+fn march_of(year: Int) -> Span { date("{year}-03").span(0) }
+
+fn expect_gaps_in(years: Set<Int>, report: Report) {
+  gaps = report.findings.filter(each => each.gap.kind == :custody).map(each => each.gap.span)
+  expect years.keys().filter(year => not dates.cover(gaps, march_of(year))) == []
+  if years.any(year => 1933 <= year <= 1945) { expect report.recommendation == :escalate }
+}
+
+test "whenever the work could have been out on an unproved loan, there's a gap" (seed: u64) {
+  var rng = random.new(seed)
+  for _ in 0..5 {
+    papers = draw_papers(edit rng)
+    possible = holdings(papers)
+    hearsay = draw_hearsay(edit rng, possible)
+    expect_gaps_in(years_out(hearsay, possible), review(edit rng, papers, hearsay.map(account_of)))
+  }
+}
