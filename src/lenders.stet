@@ -1,12 +1,21 @@
 // A lender has to have had the work, also where a loan, a consignment or a deposit is hearsay. This
-// finds when that leaves it, and the hearsay that follows on from it.
+// finds when that leaves it and the hearsay that follows on from it, and how long the work could
+// then have been away.
+import time { DayNumber }
 import ./dates { Span }
 import ./hearsay
 import ./history { History }
 import ./points { Points }
+import ./spells { Spell }
 import ./tenures { Tenure }
 import ./trail { Break, Leeway, Step }
 import ./widening
+
+// A loan could have begun on any of these days, and lasted until that one.
+data Chance { days: Span, until: DayNumber }
+
+// A party could have owned the work on these days, and no longer did after that record.
+data Ownership { days: Span, ended_by: Size }
 
 // Returns the leeway of each such record.
 pub fn leeways(holders: [Step], owners: [Step], history: History) -> Map<Size, Leeway> {
@@ -17,7 +26,7 @@ pub fn leeways(holders: [Step], owners: [Step], history: History) -> Map<Size, L
 
   owned = times_owned(owners, history)
   told = Points.new(holders)
-  proved = Points.new(holders.filter(step => step.is_proved))
+  documented = spells.as_shown(holders.filter(step => step.is_proved), history)
 
   handovers = hearsay.runs(holders, history, step => {
     not step.is_transfer() and (step.is_proved or hearsay.is_hearsay(step, history))
@@ -28,12 +37,18 @@ pub fn leeways(holders: [Step], owners: [Step], history: History) -> Map<Size, L
     var lenders = Set<Text>(), within: Span? = none
     for at in run.start..run.end {
       step = holders[at]
-      var times = List<Span>()
+      var chances = List<Chance>()
       if step.is_proved {
         within = none
       } else if step.effect == :entrusts {
-        times = times_to_lend(step, owned, proved)
-        if not times.is_empty() { within = dates.extent(times).joined(within else times[0]) }
+        chances = chances_to_lend(step, owned, documented)
+        times = dates.union(chances.map(each => each.days)).filter(days => days.overlaps(step.span))
+        if not times.is_empty() {
+          within = dates.extent(times).joined(within else times[0])
+        } else if within is none {
+          // Nothing gives its lender the work, so it could have begun at any point.
+          found[step.record] = Leeway { reach: days_away(step, documented.map(chance_in)) }
+        }
       } else if step.moves() {
         is_back = lenders.any(lender => step.to is none or step.to == lender)
         within = if is_back { within else told.days[at] } else { none }
@@ -44,7 +59,7 @@ pub fn leeways(holders: [Step], owners: [Step], history: History) -> Map<Size, L
       }
 
       if within is none { continue }
-      reach = (times + like_loans(step, proved)).filter_map(days => days.overlap(step.span))
+      reach = days_away(step, chances + like_loans(step, documented))
       found[step.record] = Leeway { within, reach }
     }
   }
@@ -52,57 +67,75 @@ pub fn leeways(holders: [Step], owners: [Step], history: History) -> Map<Size, L
   found
 }
 
-// Returns the times that a loan's dates allow, when the documented accounts leave the work with
-// its lender, or could while they owned it.
-fn times_to_lend(loan: Step, owners: Map<Text?, List<Span>>, proved: Points) -> List<Span> {
+// Returns the days that the work could have been away, from each chance that a step's dates allow.
+fn days_away(step: Step, chances: [Chance]) -> List<Span> {
+  dates.union(chances.filter_map(each => {
+    begun = try each.days.overlap(step.span)
+    Span { ..begun, last: max(begun.last, each.until) }
+  }))
+}
+
+fn chance_in(spell: Spell) -> Chance { Chance { days: spell.days, until: spell.until } }
+
+// Returns when the documented accounts leave the work with a loan's lender, or could while they
+// owned it.
+fn chances_to_lend(
+  loan: Step,
+  owners: Map<Text?, List<Ownership>>,
+  documented: [Spell],
+) -> List<Chance> {
   lender = loan.from.first() else return []
   owned = owners.get(lender) else []
-  steps = proved.steps
-  var times = List<Span>(), bought = 0
-  for at in 1..steps.size {
-    (here, days) = (steps[at - 1].to, proved.days[at])
-    if steps[at - 1].is_transfer() { bought = at - 1 }
-    is_gap = not steps[at].starts_from(here)
-    if here == lender {
-      times.push(days)
-    } else if is_gap and owned.is_empty() and steps[at].starts_from(lender) {
-      times.push(days)
-    } else if is_gap or here == steps[bought].to {
-      times += owned.filter_map(span => span.overlap(days))
-    }
+  var chances = owned.flat_map(each => chances_as_owner(each, documented))
+  for spell in documented {
+    gets_it_in_a_gap = owned.is_empty() and spell.is_gap() and spell.next.starts_from(lender)
+    if spell.holder == lender or gets_it_in_a_gap { chances.push(chance_in(spell)) }
   }
 
-  dates.union(times).filter(days => days.overlaps(loan.span))
+  chances
+}
+
+// A later owner's spell may share days with theirs, but their loan can't run on through it.
+fn chances_as_owner(owned: Ownership, documented: [Spell]) -> List<Chance> {
+  var over_by = dates.first_day
+  for spell in documented {
+    if spell.next.record == owned.ended_by { over_by = max(over_by, spell.days.last) }
+  }
+
+  documented.filter_map(spell => {
+    days = try spell.days.overlap(owned.days)
+    if not spell.is_with_owner and not spell.is_gap() { return none }
+    Chance { days, until: min(spell.until, over_by) }
+  })
 }
 
 // What looks like one documented loan could be two, with this loan or return between them. Returns
-// the days of those that are between the same parties.
-fn like_loans(step: Step, proved: Points) -> List<Span> {
-  var times = List<Span>(), is_alike = false
-  for at in 2..proved.steps.size {
-    last = proved.steps[at - 1]
-    if last.moves() {
-      is_alike = last.effect == :entrusts
-        and ((step.from == last.from and step.to == last.to)
-          or (step.starts_from(last.to) and last.starts_from(step.to)))
+// the spells of those that are between the same parties.
+fn like_loans(step: Step, documented: [Spell]) -> List<Chance> {
+  var chances = List<Chance>(), is_alike = false
+  for spell in documented {
+    if is_alike { chances.push(chance_in(spell)) }
+    next = spell.next
+    if next.moves() {
+      is_alike = next.effect == :entrusts
+        and ((step.from == next.from and step.to == next.to)
+          or (step.starts_from(next.to) and next.starts_from(step.to)))
     }
-
-    if is_alike { times.push(proved.days[at]) }
   }
 
-  times
+  chances
 }
 
 // A party who got the work in a gap could have had it from that gap's start, and one who parted
 // with it in a gap, until its end. Only a time before a restitution can begin or end in neither a
 // gap nor a documented transfer.
-fn times_owned(owners: [Step], history: History) -> Map<Text?, List<Span>> {
+fn times_owned(owners: [Step], history: History) -> Map<Text?, List<Ownership>> {
   gaps = widening.widen(trail.breaks(owners), [], owners)
   points = Points.new(owners)
   spans = trail.narrowed_spans(owners)
-  var found = Map<Text?, List<Span>>()
+  var found = Map<Text?, List<Ownership>>()
   for party, all in tenures.by_party(owners, history) {
-    found[party] = dates.union(all.flat_map(each => {
+    found[party] = all.flat_map(each => {
       (got, parted) = (owners[each.first - 1], owners[each.last])
       start = if got.is_proved and got.to == party {
         spans[each.first - 1]
@@ -119,11 +152,18 @@ fn times_owned(owners: [Step], history: History) -> Map<Text?, List<Span>> {
       var times: List<Span> = [Span { first: start.first, last: end.last }]
       if got.to == party { times += got.leeway.reach }
       if parted.starts_from(party) { times += parted.leeway.reach }
-      times
-    }))
+      times.map(days => Ownership { days, ended_by: ending(days, owners[each.last..]) })
+    })
   }
 
   found
+}
+
+// Returns the record of the first proved transfer that could be after these days, or of the offer.
+fn ending(days: Span, onward: [Step]) -> Size {
+  transfer =
+    onward.find_where(step => step.is_proved and step.is_transfer() and days.last <= step.span.last)
+  onward[transfer else (onward.size - 1)].record
 }
 
 fn gap_at(point: Int, gaps: [Break]) -> Span? {
