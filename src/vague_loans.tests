@@ -2,7 +2,7 @@
 import random
 import ./dossier { Account }
 import ./evidence { EventKind }
-import ./samples { catalogued, german_review, held, lent, outline, owned, passed, sale }
+import ./samples { auction, catalogued, german_review, held, lent, outline, owned, passed, sale }
 
 // The work was made in 1905. Its findings mustn't depend on the order of entry.
 fn findings(seller: Str, take accounts: List<Account>) -> List<Text> {
@@ -95,4 +95,28 @@ test "a loan that could be the second half of a documented one runs on until tha
   papers = [sale("artist", "ann", "1912")] + lent("ann", "museum", "1924", "1972")
   expect findings("ann", papers + exhibited("ann", "before 1929", "1915"))
     == ["escalate custody 1912-01-01 to 1972-12-31"]
+}
+
+// ann had the work twice. Either time could have begun with the sale of 1950.
+fn bought_twice() -> List<Account> {
+  [
+    sale("artist", "ed", "1912"),
+    sale("ed", "ann", "unknown"),
+    auction("ann", "ed", "unknown"),
+    sale("ed", "ann", "1950"),
+  ]
+}
+
+fn consigned(when: Str) -> Account { catalogued(passed(:consignment, "ann", "dealer", when)) }
+
+test "a lender could have had the work at a time that the report doesn't show" {
+  expect findings("ann", bought_twice() + [consigned("1935..1955")])
+    == ["escalate custody 1935-01-01 to 2026-11-02"]
+  expect findings("ann", bought_twice() + [consigned("1952")])
+    == ["research custody 1950-01-01 to 2026-11-02"]
+}
+
+test "so could a borrower whose documented loan is undated" {
+  papers = [held("ann", "1930")] + lent("ann", "di", "unknown", "unknown")
+  expect sold_in("1965", papers + exhibited("di", "unknown")) == until_the_sale
 }
