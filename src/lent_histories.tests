@@ -1,5 +1,5 @@
 // Invents a complete, documented history of sales and loans, and adds hearsay of more loans. A slow
-// model says when the work could have been out on each of those.
+// model tries every order of the papers, to say when the work could have been out on each of those.
 import random
 import ./dates { Span }
 import ./dossier { Account }
@@ -30,7 +30,7 @@ fn draw_papers(edit rng: random.Rng) -> List<Move> {
   var moves = List<Move>(), owner: Text = "artist", holder: Text = "artist", year = made + 10
   size = 3 + rng.below(5)
   while moves.size < size or holder != owner {
-    year += rng.below(12)
+    year = min(offered, year + rng.below(12))
     (kind, to): (EventKind, Text) = match rng.below(5) {
       0 => (:held, holder)
       _ if holder != owner => (:returned, owner)
@@ -38,7 +38,7 @@ fn draw_papers(edit rng: random.Rng) -> List<Move> {
       else => (:sale, one_of(edit rng, owners.filter(party => party != owner)))
     }
 
-    moves.push(Move { kind, from: holder, to, period: Period { first: year, last: year } })
+    moves.push(Move { kind, from: holder, to, period: around(edit rng, year, [0, 0, 5, 20, 200]) })
     holder = to
     if kind == :sale { owner = to }
   }
@@ -65,13 +65,24 @@ fn draw_hearsay(edit rng: random.Rng, possible: [Holding]) -> List<Move> {
 }
 
 fn holdings(papers: [Move]) -> List<Holding> {
-  List.filled_by(papers.size + 1, at => Holding {
-    holder: papers.get(at - 1)?.to else "artist",
-    period: Period {
-      first: papers.get(at - 1)?.period.first else made,
-      last: papers.get(at)?.period.last else offered,
-    },
-  })
+  holdings_from("artist", made, papers, papers[papers.size - 1].to).keys()
+}
+
+// Returns those of each order in which the papers that are left bring the work to the seller.
+fn holdings_from(holder: Text, since: Int, papers: [Move], seller: Text) -> Set<Holding> {
+  deadline = papers.map(move => move.period.last).min() else offered
+  var found = Set<Holding>()
+  for at, move in papers {
+    if move.from != holder or move.period.first > deadline { continue }
+    left = papers[..at] + papers[at + 1..]
+    found.add_all(holdings_from(move.to, max(since, move.period.first), left, seller))
+  }
+
+  if not found.is_empty() or (papers.is_empty() and holder == seller) {
+    found.add(Holding { holder, period: Period { first: since, last: deadline } })
+  }
+
+  found
 }
 
 // Returns the years in which the work could have been out on one of the loans.
