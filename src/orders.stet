@@ -10,6 +10,7 @@ const effort_limit = 2_000_000
 
 type Search {
   steps: List<Step>,           // Those between the making and the offer, by their first days.
+  positions: List<Size>,       // Where each of them is in the trail.
   proved_by: List<DayNumber>,  // The earliest last day among the proved steps from each one on.
   passed_once: Set<Text>,      // The stops with just one way in and one way out.
 }
@@ -22,61 +23,93 @@ data Progress {
   later: Int,        // The steps from this one on have to wait for one of those.
 }
 
-// For each progress, the days of the first missing step, the second and so on, in the orders that
-// get there with the fewest.
-type Frontier = Map<Progress, List<Span>>
+// A point in some orders. It has the work at `here`, with that many steps missing so far.
+pub data Stage { here: Text?, days: Span, missed: Size, ways: List<Way> = [] }
+
+// Taking the trail's step at this position leads to that stage, which is later in their list.
+pub data Way { step: Size, stage: Size }
 
 // Returns the days of each missing step, in all the orders that have the fewest. `most` is how many
 // the arranged trail has. Returns none if there are too many orders to try.
 pub fn days_of_missing_steps(steps: [Step], most: Size) -> List<Span>? {
   require steps.size >= 2
 
+  var found = List<Span>()
+  for stage in try stages(steps, most) {
+    if stage.ways.all(way => steps[way.step].starts_from(stage.here)) { continue }
+    if stage.missed == found.size { found.push(stage.days) }
+    found[stage.missed] = found[stage.missed].joined(stage.days)
+  }
+
+  found
+}
+
+// Returns the stages of the orders that miss the fewest steps, from just after the making to just
+// after the offer. A stage that only other orders reach has no ways on.
+fn stages(steps: [Step], most: Size) -> List<Stage>? {
+  require steps.size >= 2
+
   life = trail.extent(steps)
   search = Search.new(steps, life)
-  var frontier = Frontier(), effort = 0
-  frontier[
-    search.refilled(Progress { here: steps[0].to, since: life.first, ready: [], later: 0 })
-  ] = []
+  start = search.refilled(Progress { here: steps[0].to, since: life.first, ready: [], later: 0 })
+  var found: List<Stage> = [search.stage_at(start, 0)]
+  var frontier = Map<Progress, Size>(), effort = 0
+  frontier[start] = 0
   for _ in search.steps {
-    var next = Frontier()
-    for progress, missing in frontier {
-      days = search.days_at(progress)
+    var next = Map<Progress, Size>()
+    for progress, from in frontier {
       for at in search.choices(progress) {
-        joins = search.steps[at].starts_from(progress.here)
-        if not joins and missing.size == most { continue }
+        missed = found[from].missed_after(search.steps[at])
+        if missed > most { continue }
 
         // Following a single order costs nothing, however long it is.
-        if not next.is_empty() { effort += progress.ready.size + missing.size }
+        if not next.is_empty() { effort += progress.ready.size + found[from].missed }
         if effort > effort_limit { return none }
-        var so_far = copy missing
-        if not joins { so_far.push(days) }
-        edit kept = next.get_or_insert(search.after(progress, at), copy so_far)
-        kept = merged(kept, so_far)
+        onward = search.after(progress, at)
+        stage = next.get(onward) else found.size
+        if stage == found.size {
+          found.push(search.stage_at(onward, missed))
+          next[onward] = stage
+        }
+
+        found[stage].missed = min(found[stage].missed, missed)
+        found[from].ways.push(Way { step: search.positions[at], stage })
       }
     }
 
     frontier = next
   }
 
-  var fewest: List<Span>? = none
-  for progress, missing in frontier {
-    joins = steps[steps.size - 1].starts_from(progress.here)
-    all = if joins { missing } else { missing + [search.days_at(progress)] }
-    fewest = merged(fewest else all, all)
-  }
-
-  some(fewest else panic("the arranged trail is one of the orders"))
+  with_fewest_missing(found, frontier.values(), steps)
 }
 
-// Returns the shorter list of missing steps, or if they're as long, one that takes in both.
-fn merged(a: [Span], b: [Span]) -> List<Span> {
-  if a.size < b.size { return a }
-  if b.size < a.size { return b }
-  List.filled_by(a.size, at => a[at].joined(b[at]))
+fn Stage.missed_after(self, step: Step) -> Size {
+  if step.starts_from(@here) { @missed } else { @missed + 1 }
+}
+
+// Leads the `last` stages on to the offer, and keeps just the ways that miss the fewest steps.
+fn with_fewest_missing(take found: List<Stage>, last: [Size], steps: [Step]) -> List<Stage> {
+  offer = steps[steps.size - 1]
+  fewest = last.map(at => found[at].missed_after(offer)).min()
+    else panic("the arranged trail is one of the orders")
+
+  to_offer = Way { step: steps.size - 1, stage: found.size }
+  for at in last { found[at].ways.push(to_offer) }
+  found.push(Stage { here: offer.to, days: offer.span, missed: fewest })
+  for at in reverse 0..to_offer.stage {
+    found[at].ways = found[at].ways.filter(way => {
+      next = found[way.stage]
+      next.missed == found[at].missed_after(steps[way.step])
+        and (way == to_offer or not next.ways.is_empty())
+    })
+  }
+
+  found
 }
 
 fn Search.new(all: [Step], life: Span) -> Search {
-  steps = all[1..all.size - 1].sorted_by(step => step.span.first)
+  positions = List.filled_by(all.size - 2, at => Size(at + 1)).sorted_by(at => all[at].span.first)
+  steps = positions.map(at => all[at])
   var proved_by = List.filled(steps.size + 1, life.last)
   for at, step in reverse steps {
     proved_by[at] = if step.is_proved {
@@ -93,7 +126,7 @@ fn Search.new(all: [Step], life: Span) -> Search {
   }
 
   once = ways_in.keys().filter(stop => ways_in.get(stop) == 1 and ways_out.get(stop) == 1)
-  Search { steps, proved_by, passed_once: Set.of(once) }
+  Search { steps, positions, proved_by, passed_once: Set.of(once) }
 }
 
 fn Search.after(self, progress: Progress, taken: Int) -> Progress {
@@ -119,14 +152,14 @@ fn Search.refilled(self, take progress: Progress) -> Progress {
   progress
 }
 
-// Returns when a step that's missing at this point could have been.
-fn Search.days_at(self, progress: Progress) -> Span {
+// Its days are when a step that's missing at this point could have been.
+fn Search.stage_at(self, progress: Progress, missed: Size) -> Stage {
   var last = @proved_by[progress.later]
   for at in progress.ready {
     if @steps[at].is_proved { last = min(last, @steps[at].span.last) }
   }
 
-  Span { first: progress.since, last }
+  Stage { here: progress.here, days: Span { first: progress.since, last }, missed }
 }
 
 // Returns the steps that are worth trying next. Some can be taken at once if they don't move the
