@@ -14,8 +14,12 @@ import ./widening
 // A loan could have begun on any of these days, and lasted until that one.
 data Chance { days: Span, until: DayNumber }
 
-// A party could have owned the work on these days, and no longer did after that record.
-data Ownership { days: Span, ended_by: Size }
+// A time when a party could have owned the work.
+data Ownership {
+  days: Span,
+  ended_by: Size,           // The record of a transfer, or the offer, that it was over by.
+  is_traced: Bool = false,  // A documented transfer begins or ends it, so it has spells of its own.
+}
 
 // Returns the leeway of each such record.
 pub fn leeways(holders: [Step], owners: [Step], history: History) -> Map<Size, Leeway> {
@@ -26,7 +30,10 @@ pub fn leeways(holders: [Step], owners: [Step], history: History) -> Map<Size, L
 
   owned = times_owned(owners, history)
   told = Points.new(holders)
-  documented = spells.as_shown(holders.filter(step => step.is_proved), history)
+  proved = Points.new(holders.filter(step => step.is_proved))
+  loans = holders.filter(step => step.effect == :entrusts and hearsay.is_hearsay(step, history))
+  others = spells.in_every_order(proved, Set.of(loans.flat_map(loan => loan.from)), history)
+  documented = others else spells.as_shown(proved, history)
 
   handovers = hearsay.runs(holders, history, step => {
     not step.is_transfer() and (step.is_proved or hearsay.is_hearsay(step, history))
@@ -42,12 +49,21 @@ pub fn leeways(holders: [Step], owners: [Step], history: History) -> Map<Size, L
         within = none
       } else if step.effect == :entrusts {
         chances = chances_to_lend(step, owned, documented)
-        times = dates.union(chances.map(each => each.days)).filter(days => days.overlaps(step.span))
-        if not times.is_empty() {
+        is_placed = chances.any(each => each.days.overlaps(step.span))
+
+        // If nothing gives its lender the work, it could have begun at any point.
+        if not is_placed and within is none { chances = documented.map(chance_in) }
+        if others is none {
+          chances.push(Chance {
+            days: step.span,
+            until: spells.surely_over_by(step.span, proved.steps, history),
+          })
+        }
+
+        if is_placed {
+          times =
+            dates.union(chances.map(each => each.days)).filter(days => days.overlaps(step.span))
           within = dates.extent(times).joined(within else times[0])
-        } else if within is none {
-          // Nothing gives its lender the work, so it could have begun at any point.
-          found[step.record] = Leeway { reach: days_away(step, documented.map(chance_in)) }
         }
       } else if step.moves() {
         is_back = lenders.any(lender => step.to is none or step.to == lender)
@@ -58,7 +74,7 @@ pub fn leeways(holders: [Step], owners: [Step], history: History) -> Map<Size, L
         lenders.extend(step.from)
       }
 
-      if within is none { continue }
+      if within is none and chances.is_empty() { continue }
       reach = days_away(step, chances + like_loans(step, documented))
       found[step.record] = Leeway { within, reach }
     }
@@ -95,7 +111,7 @@ fn chances_to_lend(
   chances
 }
 
-// A later owner's spell may share days with theirs, but their loan can't run on through it.
+// Another owner's spell may share days with theirs, but their loan can't run on through it.
 fn chances_as_owner(owned: Ownership, documented: [Spell]) -> List<Chance> {
   var over_by = dates.first_day
   for spell in documented {
@@ -105,7 +121,8 @@ fn chances_as_owner(owned: Ownership, documented: [Spell]) -> List<Chance> {
   documented.filter_map(spell => {
     days = try spell.days.overlap(owned.days)
     if not spell.is_with_owner and not spell.is_gap() { return none }
-    Chance { days, until: min(spell.until, over_by) }
+    runs_on = spell.is_gap() or not owned.is_traced
+    Chance { days, until: if runs_on { min(spell.until, over_by) } else { days.first } }
   })
 }
 
@@ -137,22 +154,29 @@ fn times_owned(owners: [Step], history: History) -> Map<Text?, List<Ownership>> 
   for party, all in tenures.by_party(owners, history) {
     found[party] = all.flat_map(each => {
       (got, parted) = (owners[each.first - 1], owners[each.last])
-      start = if got.is_proved and got.to == party {
+      is_start_proved = got.is_proved and got.to == party
+      is_end_proved = parted.is_proved and parted.starts_from(party)
+      start = if is_start_proved {
         spans[each.first - 1]
       } else {
         gap_at(each.first, gaps) else points.days[each.first]
       }
 
-      end = if parted.is_proved and parted.starts_from(party) {
+      end = if is_end_proved {
         spans[each.last]
       } else {
         gap_at(each.last, gaps) else points.days[each.last]
       }
 
-      var times: List<Span> = [Span { first: start.first, last: end.last }]
-      if got.to == party { times += got.leeway.reach }
-      if parted.starts_from(party) { times += parted.leeway.reach }
-      times.map(days => Ownership { days, ended_by: ending(days, owners[each.last..]) })
+      var reach = List<Span>()
+      if got.to == party { reach += got.leeway.reach }
+      if parted.starts_from(party) { reach += parted.leeway.reach }
+
+      (shown, onward) = (Span { first: start.first, last: end.last }, owners[each.last..])
+      is_traced =
+        (is_start_proved and got.is_transfer()) or (is_end_proved and parted.is_transfer())
+      reach.map(days => Ownership { days, ended_by: ending(days, onward) })
+        + [Ownership { days: shown, ended_by: ending(shown, onward), is_traced }]
     })
   }
 

@@ -12,7 +12,7 @@ type Search {
   steps: List<Step>,           // Those between the making and the offer, by their first days.
   positions: List<Size>,       // Where each of them is in the trail.
   proved_by: List<DayNumber>,  // The earliest last day among the proved steps from each one on.
-  passed_once: Set<Text>,      // The stops with just one way in and one way out.
+  passed_once: Set<Text>,      // The unwatched stops with just one way in and one way out.
 }
 
 // How far an order has got. Orders with the same progress can go on in the same ways.
@@ -35,7 +35,7 @@ pub fn days_of_missing_steps(steps: [Step], most: Size) -> List<Span>? {
   require steps.size >= 2
 
   var found = List<Span>()
-  for stage in try stages(steps, most) {
+  for stage in try stages(steps, most, Set()) {
     if stage.ways.all(way => steps[way.step].starts_from(stage.here)) { continue }
     if stage.missed == found.size { found.push(stage.days) }
     found[stage.missed] = found[stage.missed].joined(stage.days)
@@ -45,12 +45,13 @@ pub fn days_of_missing_steps(steps: [Step], most: Size) -> List<Span>? {
 }
 
 // Returns the stages of the orders that miss the fewest steps, from just after the making to just
-// after the offer. A stage that only other orders reach has no ways on.
-fn stages(steps: [Step], most: Size) -> List<Stage>? {
+// after the offer. A stage that only other orders reach has no ways on. A lone visit is tried at
+// just one time, unless its stop is `watched`. Returns none if there are too many orders to try.
+pub fn stages(steps: [Step], most: Size, watched: Set<Text>) -> List<Stage>? {
   require steps.size >= 2
 
   life = trail.extent(steps)
-  search = Search.new(steps, life)
+  search = Search.new(steps, life, watched)
   start = search.refilled(Progress { here: steps[0].to, since: life.first, ready: [], later: 0 })
   var found: List<Stage> = [search.stage_at(start, 0)]
   var frontier = Map<Progress, Size>(), effort = 0
@@ -107,7 +108,7 @@ fn with_fewest_missing(take found: List<Stage>, last: [Size], steps: [Step]) -> 
   found
 }
 
-fn Search.new(all: [Step], life: Span) -> Search {
+fn Search.new(all: [Step], life: Span, watched: Set<Text>) -> Search {
   positions = List.filled_by(all.size - 2, at => Size(at + 1)).sorted_by(at => all[at].span.first)
   steps = positions.map(at => all[at])
   var proved_by = List.filled(steps.size + 1, life.last)
@@ -126,7 +127,7 @@ fn Search.new(all: [Step], life: Span) -> Search {
   }
 
   once = ways_in.keys().filter(stop => ways_in.get(stop) == 1 and ways_out.get(stop) == 1)
-  Search { steps, positions, proved_by, passed_once: Set.of(once) }
+  Search { steps, positions, proved_by, passed_once: Set.of(once).difference(watched) }
 }
 
 fn Search.after(self, progress: Progress, taken: Int) -> Progress {

@@ -2,12 +2,14 @@
 import time { DayNumber }
 import ./dates { Span }
 import ./history { History }
+import ./orders { Stage, Way }
 import ./points { Points }
 import ./trail { Step }
 
 pub data Spell {
   holder: Text?,  // The account before it leaves the work with them.
   is_with_owner: Bool,
+  loan: Step?,  // The loan, consignment or deposit that brought it to them, if one did.
   next: Step,
   days: Span,
   until: DayNumber,  // A loan that began in it could have lasted until this day.
@@ -15,27 +17,86 @@ pub data Spell {
 
 pub fn Spell.is_gap(self) -> Bool { not @next.starts_from(@holder) }
 
-// `proved` has the proved steps of the holders' trail.
-pub fn as_shown(proved: [Step], history: History) -> List<Spell> {
-  points = Points.new(proved)
-  var found = List<Spell>(), owner = proved[0].to
-  for at in 1..proved.size {
-    (holder, days) = (proved[at - 1].to, points.days[at])
-    if proved[at - 1].is_transfer() { owner = holder }
-    found.push(Spell {
-      holder,
-      is_with_owner: holder == owner,
-      next: proved[at],
-      days,
-      until: days.last,
-    })
+// Returns those of the order that the report shows. `proved` has the holders' proved steps.
+pub fn as_shown(proved: Points, history: History) -> List<Spell> {
+  steps = proved.steps
+  stages = List.filled_by(steps.size - 1, at => Stage {
+    here: steps[at].to,
+    days: proved.days[at + 1],
+    missed: proved.missing.count(point => point <= at),
+    ways: [Way { step: at + 1, stage: at + 1 }],
+  })
+
+  along(stages, steps, history)
+}
+
+// Returns those of every order that misses the fewest steps, with each time that these parties
+// could have had the work. Returns none if there are too many orders to try.
+pub fn in_every_order(proved: Points, parties: Set<Text>, history: History) -> List<Spell>? {
+  steps = with_handovers_to_buyers(proved.steps, history)
+  along(try orders.stages(steps, proved.missing.size, parties), steps, history)
+}
+
+// A buyer can only have the work already if they're a custodian, or the trail shows them with it.
+// Otherwise an owner could seem to buy it back before they'd sold it.
+fn with_handovers_to_buyers(steps: [Step], history: History) -> List<Step> {
+  List.filled_by(steps.size, at => {
+    step = steps[at]
+    if at == 0 or not step.moves() or steps[at - 1].to == step.to { return step }
+    Step { ..step, from: step.from.filter(stop => step.to != stop or history.custodians.has(stop)) }
+  })
+}
+
+// Whose the work is at a stage, and the position of the step that entrusted it to its holder.
+data Terms { owner: Text?, loan: Size? }
+
+fn Terms.after(self, at: Size, steps: [Step]) -> Terms {
+  step = steps[at]
+  Terms {
+    owner: if step.is_transfer() { step.to } else { @owner },
+    loan: if not step.moves() { @loan } else if step.effect == :entrusts { at } else { none },
+  }
+}
+
+fn along(stages: [Stage], steps: [Step], history: History) -> List<Spell> {
+  until = last_days_of_loans(stages, steps, history)
+  var found = Set<Spell>(), arrivals = Map<Int, List<Terms>>()
+  arrivals[0] = [Terms { owner: steps[0].to, loan: none }]
+  for at, stage in stages {
+    for terms in arrivals.swap_remove(at) else [] {
+      for way in stage.ways {
+        arrivals.get_or_insert(way.stage, []).push_unique(terms.after(way.step, steps))
+        found.add(Spell {
+          holder: stage.here,
+          is_with_owner: stage.here == terms.owner,
+          loan: terms.loan.map(position => steps[position]),
+          next: steps[way.step],
+          days: stage.days,
+          until: until[at],
+        })
+      }
+    }
   }
 
-  for at in reverse 0..found.size - 1 {
-    if not ends_a_loan(found[at].next, history) { found[at].until = found[at + 1].until }
+  found.keys()
+}
+
+// Returns how long a loan that began at each stage could have lasted.
+fn last_days_of_loans(stages: [Stage], steps: [Step], history: History) -> List<DayNumber> {
+  var until = stages.map(stage => stage.days.last)
+  for at, stage in reverse stages {
+    for way in stage.ways {
+      if not ends_a_loan(steps[way.step], history) { until[at] = max(until[at], until[way.stage]) }
+    }
   }
 
-  found
+  until
+}
+
+// Returns how long a loan that began on one of these days could have lasted, by the dates alone.
+pub fn surely_over_by(begun: Span, proved: [Step], history: History) -> DayNumber {
+  later = proved.filter(step => begun.is_before(step.span) and ends_a_loan(step, history))
+  later.map(step => step.span.last).min() else trail.extent(proved).last
 }
 
 // An account of who owned the work doesn't show who held it.

@@ -2,7 +2,9 @@
 import random
 import ./dossier { Account }
 import ./evidence { EventKind }
-import ./samples { auction, catalogued, german_review, held, lent, outline, owned, passed, sale }
+import ./samples {
+  auction, catalogued, german_review, held, lent, numbered, outline, owned, passed, sale,
+}
 
 // The work was made in 1905. Its findings mustn't depend on the order of entry.
 fn findings(seller: Str, take accounts: List<Account>) -> List<Text> {
@@ -119,4 +121,33 @@ test "a lender could have had the work at a time that the report doesn't show" {
 test "so could a borrower whose documented loan is undated" {
   papers = [held("ann", "1930")] + lent("ann", "di", "unknown", "unknown")
   expect sold_in("1965", papers + exhibited("di", "unknown")) == until_the_sale
+}
+
+test "a loan doesn't run on through the time of a buyer whose purchase is vaguely dated" {
+  papers = [
+    sale("artist", "ann", "1912"),
+    passed(:consignment, "ann", "dealer", "1920"),
+    auction("ann", "bo", "1920..1950"),
+  ]
+  expect findings("bo", papers + exhibited("ann", "1915..1925"))
+    == ["research custody 1912-01-01 to 1925-12-31"]
+}
+
+test "or through an order in which its lender buys the work back before selling it" {
+  papers = [
+    sale("artist", "ed", "1912"),
+    sale("ed", "ann", "1923"),
+    sale("ann", "ed", "1920s"),
+    sale("ed", "ann", "1950"),
+  ]
+  expect findings("ann", papers + exhibited("ann", "1924"))
+    == ["research custody 1923-01-01 to 1929-12-31"]
+}
+
+test "with too many orders to try, the gap has the loan's own days and runs on to a later paper" {
+  shuttled = List.filled(20, lent("bo", "di", "after 1970", "after 1970")).flat_map(pair => pair)
+  papers = [sale("artist", "ed", "1912"), sale("ed", "ann", "1950"), sale("ann", "bo", "1965")]
+  accounts = numbered(papers + shuttled + exhibited("ann", "1940..1955"))
+  expect outline(german_review("1905", "bo", accounts))
+    == ["escalate custody 1940-01-01 to 1965-12-31"]
 }
