@@ -151,3 +151,34 @@ test "with too many orders to try, the gap has the loan's own days and runs on t
   expect outline(german_review("1905", "bo", accounts))
     == ["escalate custody 1940-01-01 to 1965-12-31"]
 }
+
+test "a consignment that joins up with the papers could still have begun earlier" {
+  papers = [
+    sale("artist", "ann", "1912"),
+    held("ann", "1946"),
+    held("dealer", "1949"),
+    auction("ann", "bo", "1950"),
+  ]
+  expect findings("bo", papers + [consigned("after 1935")])
+    == ["escalate custody 1935-01-01 to 1950-12-31"]
+}
+
+test "a lender could have had the work back by hearsay" {
+  papers = [
+    sale("artist", "ann", "1912"),
+    held("museum", "1930"),
+    passed(:returned, "museum", "ann", "1950"),
+  ]
+  told = exhibited("ann", "1926") + [catalogued(passed(:loan, "ann", "museum", "1925..1955"))]
+  expect findings("ann", papers + told)
+    == ["escalate custody 1925-01-01 to 2026-11-02", "research custody 1912-01-01 to 1930-12-31"]
+}
+
+test "hearsay of a loan runs on even if its accounts conflict" {
+  told = ["museum", "di"].flat_map(borrower => [
+    Account { ..passed(:loan, "ann", borrower, "1920s"), event: "out" },
+    Account { ..passed(:returned, borrower, "ann", "1920s"), event: "back" },
+  ])
+  expect sold_in("1965", told.map(catalogued))
+    == until_the_sale + List.filled(2, Text("research conflict 1920-01-01 to 1929-12-31"))
+}
