@@ -65,7 +65,7 @@ fn draw_hearsay(edit rng: random.Rng, possible: [Holding]) -> List<Move> {
 }
 
 fn holdings(papers: [Move]) -> List<Holding> {
-  holdings_from("artist", made, papers, papers[papers.size - 1].to).keys()
+  holdings_from("artist", made, papers, seller_after(papers)).keys()
 }
 
 // Returns those of each order in which the papers that are left bring the work to the seller.
@@ -103,11 +103,24 @@ fn account_of(move: Move) -> Account {
   if move.kind == :held { held(move.to, when) } else { passed(move.kind, move.from, move.to, when) }
 }
 
-fn review(edit rng: random.Rng, papers: [Move], hearsay: List<Account>) -> Report {
-  var accounts = numbered(papers.map(account_of) + hearsay.map(catalogued))
+fn review(edit rng: random.Rng, seller: Str, take accounts: List<Account>) -> Report {
   rng.shuffle(edit accounts)
-  provenance.review(painting(papers[papers.size - 1].to, accounts), museum_policy())
+  provenance.review(painting(seller, accounts), museum_policy())
 }
+
+fn accounts_of(papers: [Move], hearsay: [Move]) -> List<Account> {
+  numbered(papers.map(account_of) + hearsay.map(move => catalogued(account_of(move))))
+}
+
+fn rival_of(account: Account) -> Account {
+  match account.kind {
+    :returned => Account { ..account, from: if account.to == "ann" { "bo" } else { "ann" } }
+    :loan => Account { ..account, kind: :deposit }
+    else => Account { ..account, kind: :loan }
+  }
+}
+
+fn seller_after(moves: [Move]) -> Text { moves[moves.size - 1].to }
 
 fn march_of(year: Int) -> Span { date("{year}-03").span(0) }
 
@@ -123,6 +136,34 @@ test "whenever the work could have been out on an unproved loan, there's a gap" 
     papers = draw_papers(edit rng)
     possible = holdings(papers)
     hearsay = draw_hearsay(edit rng, possible)
-    expect_gaps_in(years_out(hearsay, possible), review(edit rng, papers, hearsay.map(account_of)))
+    var accounts = accounts_of(papers, hearsay)
+
+    // A second catalogue may dispute it all.
+    if rng.below(4) == 0 { accounts += accounts[papers.size..].map(rival_of) }
+
+    expect_gaps_in(years_out(hearsay, possible), review(edit rng, seller_after(papers), accounts))
+  }
+}
+
+test "so there is if papers and hearsay each tell part of the true loans" (seed: u64) {
+  var rng = random.new(seed)
+  for _ in 0..5 {
+    moves = draw_papers(edit rng)
+    var papers = List<Move>(), hearsay = List<Move>(), years = Set<Int>()
+    for at, move in moves {
+      if move.kind is not :loan | :returned or rng.below(2) == 0 {
+        papers.push(move)
+        continue
+      }
+
+      hearsay.push(move)
+      if move.kind == :returned { continue }
+      for year in made..=offered {
+        has_begun = moves[..at + 1].all(each => each.period.first <= year)
+        if has_begun and moves[at + 1..].all(each => year <= each.period.last) { years.add(year) }
+      }
+    }
+
+    expect_gaps_in(years, review(edit rng, seller_after(moves), accounts_of(papers, hearsay)))
   }
 }
