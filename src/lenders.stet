@@ -21,20 +21,25 @@ data Ownership {
   is_traced: Bool = false,  // A documented transfer begins or ends it, so it has spells of its own.
 }
 
+// What the other accounts say about when a loan could have begun.
+type Lending {
+  owned: Map<Text?, List<Ownership>>,
+  documented: List<Spell>,
+  told: List<Spell>,  // Those that end in hearsay of a loan, in orders that have the hearsay too.
+  untried: List<Step>?,  // The proved steps, if they have too many orders to try.
+}
+
 // Returns the leeway of each such record.
 pub fn leeways(holders: [Step], owners: [Step], history: History) -> Map<Size, Leeway> {
   var found = Map<Size, Leeway>()
-  if not holders.any(step => hearsay.is_of_a_holder(step, history) and step.moves()) {
+  loans = holders.filter(step => hearsay.is_of_a_loan(step, history))
+  if loans.is_empty()
+      and not holders.any(step => hearsay.is_of_a_holder(step, history) and step.moves()) {
     return found
   }
 
-  owned = times_owned(owners, history)
   told = Points.new(holders)
-  proved = Points.new(holders.filter(step => step.is_proved))
-  loans = holders.filter(step => step.effect == :entrusts and hearsay.is_hearsay(step, history))
-  others = spells.in_every_order(proved, Set.of(loans.flat_map(loan => loan.from)), history)
-  documented = others else spells.as_shown(proved, history)
-
+  lending = Lending.new(loans, told, owners, history)
   handovers = hearsay.runs(holders, history, step => {
     not step.is_transfer() and (step.is_proved or hearsay.is_hearsay(step, history))
   })
@@ -48,19 +53,9 @@ pub fn leeways(holders: [Step], owners: [Step], history: History) -> Map<Size, L
       if step.is_proved {
         within = none
       } else if step.effect == :entrusts {
-        chances = chances_to_lend(step, owned, documented)
-        is_placed = chances.any(each => each.days.overlaps(step.span))
-
-        // If nothing gives its lender the work, it could have begun at any point.
-        if not is_placed and within is none { chances = documented.map(chance_in) }
-        if others is none {
-          chances.push(Chance {
-            days: step.span,
-            until: spells.surely_over_by(step.span, proved.steps, history),
-          })
-        }
-
-        if is_placed {
+        own = lending.chances_to_lend(step)
+        chances = own + lending.other_chances(step, history)
+        if own.any(each => each.days.overlaps(step.span)) {
           times =
             dates.union(chances.map(each => each.days)).filter(days => days.overlaps(step.span))
           within = dates.extent(times).joined(within else times[0])
@@ -74,13 +69,34 @@ pub fn leeways(holders: [Step], owners: [Step], history: History) -> Map<Size, L
         lenders.extend(step.from)
       }
 
-      if within is none and chances.is_empty() { continue }
-      reach = days_away(step, chances + like_loans(step, documented))
-      found[step.record] = Leeway { within, reach }
+      if within is none { continue }
+      found[step.record] = Leeway {
+        within,
+        reach: days_away(step, chances + lending.like_loans(step)),
+      }
     }
   }
 
+  for loan in loans.filter(each => not found.has(each.record)) {
+    found[loan.record] = Leeway { reach: days_away(loan, lending.loose_chances(loan, history)) }
+  }
+
   found
+}
+
+fn Lending.new(loans: [Step], told: Points, owners: [Step], history: History) -> Lending {
+  lenders = Set.of(loans.flat_map(loan => loan.from))
+  proved = Points.new(told.steps.filter(step => step.is_proved))
+  documented = spells.in_every_order(proved, lenders, history)
+  with_hearsay = spells.in_every_order(told, lenders, history) else []
+  Lending {
+    owned: times_owned(owners, history),
+    told: with_hearsay.filter(
+      spell => hearsay.is_of_a_loan(spell.next, history) and spell.is_linked and not spell.is_gap()
+    ),
+    untried: if documented is none { proved.steps } else { none },
+    documented: documented else spells.as_shown(proved, history),
+  }
 }
 
 // Returns the days that the work could have been away, from each chance that a step's dates allow.
@@ -95,20 +111,37 @@ fn chance_in(spell: Spell) -> Chance { Chance { days: spell.days, until: spell.u
 
 // Returns when the documented accounts leave the work with a loan's lender, or could while they
 // owned it.
-fn chances_to_lend(
-  loan: Step,
-  owners: Map<Text?, List<Ownership>>,
-  documented: [Spell],
-) -> List<Chance> {
+fn Lending.chances_to_lend(self, loan: Step) -> List<Chance> {
   lender = loan.from.first() else return []
-  owned = owners.get(lender) else []
-  var chances = owned.flat_map(each => chances_as_owner(each, documented))
-  for spell in documented {
+  owned = @owned.get(lender) else []
+  var chances = owned.flat_map(each => chances_as_owner(each, @documented))
+  for spell in @documented {
     gets_it_in_a_gap = owned.is_empty() and spell.is_gap() and spell.next.starts_from(lender)
     if spell.holder == lender or gets_it_in_a_gap { chances.push(chance_in(spell)) }
   }
 
   chances
+}
+
+// Returns when hearsay could leave the work with a loan's lender, or an order that wasn't tried.
+fn Lending.other_chances(self, loan: Step, history: History) -> List<Chance> {
+  var chances = @told.filter(spell => spell.next.record == loan.record).map(chance_in)
+  if @untried is some(proved) {
+    chances.push(Chance {
+      days: loan.span,
+      until: spells.surely_over_by(loan.span, proved, history),
+    })
+  }
+
+  chances
+}
+
+// Returns all the chances of a loan that isn't held in place. If its lender isn't known to have had
+// the work within its dates, it could have begun at any point.
+fn Lending.loose_chances(self, loan: Step, history: History) -> List<Chance> {
+  var chances = @chances_to_lend(loan)
+  if not chances.any(each => each.days.overlaps(loan.span)) { chances = @documented.map(chance_in) }
+  chances + @other_chances(loan, history) + @like_loans(loan)
 }
 
 // Another owner's spell may share days with theirs, but their loan can't run on through it.
@@ -128,19 +161,13 @@ fn chances_as_owner(owned: Ownership, documented: [Spell]) -> List<Chance> {
 
 // What looks like one documented loan could be two, with this loan or return between them. Returns
 // the spells of those that are between the same parties.
-fn like_loans(step: Step, documented: [Spell]) -> List<Chance> {
-  var chances = List<Chance>(), is_alike = false
-  for spell in documented {
-    if is_alike { chances.push(chance_in(spell)) }
-    next = spell.next
-    if next.moves() {
-      is_alike = next.effect == :entrusts
-        and ((step.from == next.from and step.to == next.to)
-          or (step.starts_from(next.to) and next.starts_from(step.to)))
-    }
-  }
-
-  chances
+fn Lending.like_loans(self, step: Step) -> List<Chance> {
+  @documented.filter_map(spell => {
+    loan = try spell.loan
+    is_alike = (step.from == loan.from and step.to == loan.to)
+      or (step.starts_from(loan.to) and loan.starts_from(step.to))
+    if is_alike { chance_in(spell) } else { none }
+  })
 }
 
 // A party who got the work in a gap could have had it from that gap's start, and one who parted

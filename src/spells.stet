@@ -9,7 +9,8 @@ import ./trail { Step }
 pub data Spell {
   holder: Text?,  // The account before it leaves the work with them.
   is_with_owner: Bool,
-  loan: Step?,  // The loan, consignment or deposit that brought it to them, if one did.
+  is_linked: Bool,  // No step is missing since the last proved one.
+  loan: Step?,      // The loan, consignment or deposit that brought it to them, if one did.
   next: Step,
   days: Span,
   until: DayNumber,  // A loan that began in it could have lasted until this day.
@@ -47,28 +48,31 @@ fn with_handovers_to_buyers(steps: [Step], history: History) -> List<Step> {
   })
 }
 
-// Whose the work is at a stage, and the position of the step that entrusted it to its holder.
-data Terms { owner: Text?, loan: Size? }
+// How an order got to a stage: whose the work is, the position of the step that entrusted it to its
+// holder, and whether the steps since the last proved one join up.
+data Terms { owner: Text?, loan: Size?, is_linked: Bool }
 
-fn Terms.after(self, at: Size, steps: [Step]) -> Terms {
+fn Terms.after(self, at: Size, here: Text?, steps: [Step]) -> Terms {
   step = steps[at]
   Terms {
     owner: if step.is_transfer() { step.to } else { @owner },
     loan: if not step.moves() { @loan } else if step.effect == :entrusts { at } else { none },
+    is_linked: step.is_proved or (@is_linked and step.starts_from(here)),
   }
 }
 
 fn along(stages: [Stage], steps: [Step], history: History) -> List<Spell> {
   until = last_days_of_loans(stages, steps, history)
   var found = Set<Spell>(), arrivals = Map<Int, List<Terms>>()
-  arrivals[0] = [Terms { owner: steps[0].to, loan: none }]
+  arrivals[0] = [Terms { owner: steps[0].to, loan: none, is_linked: true }]
   for at, stage in stages {
     for terms in arrivals.swap_remove(at) else [] {
       for way in stage.ways {
-        arrivals.get_or_insert(way.stage, []).push_unique(terms.after(way.step, steps))
+        arrivals.get_or_insert(way.stage, []).push_unique(terms.after(way.step, stage.here, steps))
         found.add(Spell {
           holder: stage.here,
           is_with_owner: stage.here == terms.owner,
+          is_linked: terms.is_linked,
           loan: terms.loan.map(position => steps[position]),
           next: steps[way.step],
           days: stage.days,

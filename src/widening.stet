@@ -38,7 +38,9 @@ fn stretched_by_hearsay(breaks: [Break], steps: [Step]) -> List<Break> {
 
   open = dates.union(breaks.map(each => each.span))
   breaks.map(each => {
-    reach = each.loose.flat_map(at => steps[at].leeway.reach)
+    // A loan could have begun at another point even if it joins up here.
+    loans = steps[each.after + 1..each.before].filter(step => step.effect == :entrusts)
+    reach = (each.loose.map(at => steps[at]) + loans).flat_map(step => step.leeway.reach)
     wanted = reach.filter(span => not open.any(days => days.includes(span)))
     Break {
       ..each,
