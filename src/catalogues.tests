@@ -138,6 +138,30 @@ test "if the seller had the work twice, the gap allows for each time" {
   expect report.findings[0].gap.problem.contains(`"sale ann di unknown" stretches`)
 }
 
+fn sold_and_bought_back(when: Str) -> List<Account> {
+  [sale("ann", "di", when), sale("di", "ann", when)].map(catalogued)
+}
+
+test "a sale and a purchase back leave a gap until the next paper, whichever time they were in" {
+  papers = [
+    sale("artist", "ann", "1912"),
+    sale("ann", "ed", "1924"),
+    sale("ed", "ann", "1925"),
+    sale("ann", "bo", "1965"),
+  ]
+  report = german_review("1905", "bo", papers + sold_and_bought_back("1920s"))
+  expect outline(report) == ["escalate ownership 1912-01-01 to 1965-12-31"]
+  expect report.findings[0].gap.problem.contains(`"sale ann di 1920s" stretches`)
+  expect outline(german_review("1905", "bo", papers + sold_and_bought_back("1921")))
+    == ["research ownership 1912-01-01 to 1924-12-31"]
+}
+
+test "and that time needn't be one that the report shows" {
+  papers = [sale("ed", "ann", "unknown"), sale("ann", "ed", "unknown")]
+  expect outline(report_of("ann", papers + sold_and_bought_back("1935..1955")))
+    == ["escalate ownership 1935-01-01 to 2026-11-02"]
+}
+
 test "a sale that fits an early gap could still have been after the seller bought the work" {
   expect outline(old_master([catalogued(sale("ann", "di", "1880..1895"))]))
     == ["escalate ownership 1650-01-01 to 2026-11-02"]
