@@ -4,6 +4,7 @@ import random
 import ./dates { Span }
 import ./dossier { Account }
 import ./evidence { EventKind }
+import ./gaps { GapKind }
 import ./provenance { Report }
 import ./samples { catalogued, date, held, museum_policy, numbered, one_of, painting, passed }
 
@@ -124,9 +125,9 @@ fn seller_after(moves: [Move]) -> Text { moves[moves.size - 1].to }
 
 fn march_of(year: Int) -> Span { date("{year}-03").span(0) }
 
-fn expect_gaps_in(years: Set<Int>, report: Report) {
-  gaps = report.findings.filter(each => each.gap.kind == :custody).map(each => each.gap.span)
-  expect years.keys().filter(year => not dates.cover(gaps, march_of(year))) == []
+fn expect_gaps(kind: GapKind, years: Set<Int>, report: Report) {
+  open = report.findings.filter(each => each.gap.kind == kind).map(each => each.gap.span)
+  expect years.keys().filter(year => not dates.cover(open, march_of(year))) == []
   if years.any(year => 1933 <= year <= 1945) { expect report.recommendation == :escalate }
 }
 
@@ -141,7 +142,11 @@ test "whenever the work could have been out on an unproved loan, there's a gap" 
     // A second catalogue may dispute it all.
     if rng.below(4) == 0 { accounts += accounts[papers.size..].map(rival_of) }
 
-    expect_gaps_in(years_out(hearsay, possible), review(edit rng, seller_after(papers), accounts))
+    expect_gaps(
+      :custody,
+      years_out(hearsay, possible),
+      review(edit rng, seller_after(papers), accounts),
+    )
   }
 }
 
@@ -164,6 +169,26 @@ test "so there is if papers and hearsay each tell part of the true loans" (seed:
       }
     }
 
-    expect_gaps_in(years, review(edit rng, seller_after(moves), accounts_of(papers, hearsay)))
+    expect_gaps(
+      :custody,
+      years,
+      review(edit rng, seller_after(moves), accounts_of(papers, hearsay)),
+    )
+  }
+}
+
+test "and whenever an owner could have sold it and bought it back by hearsay" (seed: u64) {
+  var rng = random.new(seed)
+  for _ in 0..5 {
+    sales = draw_papers(edit rng).filter(move => move.kind == :sale)
+    if sales.is_empty() { continue }
+    possible = holdings(sales)
+    out = Move { ..draw_hearsay(edit rng, possible)[0], kind: :sale, to: "ed" }
+    accounts = accounts_of(sales, [out, Move { ..out, from: out.to, to: out.from }])
+    expect_gaps(
+      :ownership,
+      years_out([out], possible),
+      review(edit rng, seller_after(sales), accounts),
+    )
   }
 }
