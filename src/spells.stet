@@ -1,4 +1,4 @@
-// The spells between one documented account of who held the work and the next.
+// The spells between one step of a trail and the next, in the orders that its dates allow.
 import time { DayNumber }
 import ./dates { Span }
 import ./history { History }
@@ -33,9 +33,9 @@ pub fn as_shown(proved: Points, history: History) -> List<Spell> {
 
 // Returns those of every order that misses the fewest steps, with each time that these parties
 // could have had the work. Returns none if there are too many orders to try.
-pub fn in_every_order(proved: Points, parties: Set<Text>, history: History) -> List<Spell>? {
-  steps = with_handovers_to_buyers(proved.steps, history)
-  along(try orders.stages(steps, proved.missing.size, parties), steps, history)
+pub fn in_every_order(shown: Points, parties: Set<Text>, history: History) -> List<Spell>? {
+  steps = with_handovers_to_buyers(shown.steps, history)
+  along(try orders.stages(steps, shown.missing.size, parties), steps, history)
 }
 
 // A buyer can only have the work already if they're a custodian, or the trail shows them with it.

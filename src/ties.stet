@@ -4,6 +4,7 @@ import ./dates { Span }
 import ./hearsay { Run }
 import ./history { History }
 import ./points { Points }
+import ./spells
 import ./tenures { Tenure }
 import ./trail { Leeway, Step }
 
@@ -34,7 +35,41 @@ pub fn leeways(owners: [Step], history: History) -> Map<Size, Leeway> {
     }
   }
 
+  for record, away in round_trips(owners, history) {
+    edit leeway = found[record]
+    leeway.within = leeway.within.map(days => dates.extent(away + [days]))
+    leeway.reach += away
+  }
+
   found
+}
+
+// Hearsay that an owner parted with the work and had it back would join up whenever they had it, in
+// any order of the documented accounts. Returns the days that it could have been away, by the
+// record of the parting.
+fn round_trips(owners: [Step], history: History) -> Map<Size, List<Span>> {
+  var partings = List<Step>()
+  for run in hearsay.runs(owners, history, step => hearsay.is_of_an_owner(step, history)) {
+    var later_owners = Set<Text?>()
+    for step in reverse owners[run.start..run.end] {
+      if step.moves() and step.from.any(giver => later_owners.has(giver)) { partings.push(step) }
+      later_owners.add(step.to)
+    }
+  }
+
+  if partings.is_empty() { return Map() }
+  proved = Points.new(owners.filter(step => step.is_proved))
+  documented = spells.in_every_order(proved, Set.of(partings.flat_map(step => step.from)), history)
+  Map.of(partings, step => {
+    times: List<Span> = if documented is some(all) {
+      all.filter(spell => step.starts_from(spell.holder)).map(spell => spell.days)
+    } else {
+      [Span { ..step.span, last: spells.surely_over_by(step.span, proved.steps, history) }]
+    }
+
+    away = times.filter_map(days => Span { ..days, first: (try days.overlap(step.span)).first })
+    (step.record, dates.union(away))
+  })
 }
 
 // Every account is in order with the making and the offer, so joining them only counts in a gap
