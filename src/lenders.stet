@@ -24,6 +24,7 @@ data Ownership {
 // What the other accounts say about when a loan could have begun.
 type Lending {
   owned: Map<Text?, List<Ownership>>,
+  could_own: Map<Text?, List<Span>>?,  // In any order, or none if there are too many to try.
   documented: List<Spell>,
   told: List<Spell>,  // Those that end in hearsay of a loan, in orders that have the hearsay too.
   untried: List<Step>?,  // The proved steps, if they have too many orders to try.
@@ -89,14 +90,25 @@ fn Lending.new(loans: [Step], told: Points, owners: [Step], history: History) ->
   proved = Points.new(told.steps.filter(step => step.is_proved))
   documented = spells.in_every_order(proved, lenders, history)
   with_hearsay = spells.in_every_order(told, lenders, history) else []
+  shown = spells.as_shown(proved, history)
+  owned = times_owned(owners, history)
+  titles =
+    spells.in_every_order(Points.new(owners.filter(step => step.is_proved)), lenders, history)
   Lending {
-    owned: times_owned(owners, history),
+    could_own: if titles is some(all) { days_by_party(all + shown, owned) } else { none },
+    owned,
     told: with_hearsay.filter(
       spell => hearsay.is_of_a_loan(spell.next, history) and spell.is_linked and not spell.is_gap()
     ),
     untried: if documented is none { proved.steps } else { none },
-    documented: documented else spells.as_shown(proved, history),
+    documented: documented else shown,
   }
+}
+
+fn days_by_party(all: [Spell], owned: Map<Text?, List<Ownership>>) -> Map<Text?, List<Span>> {
+  var days = Map.of_pairs(owned.map((party, times) => (party, times.map(each => each.days))))
+  for spell in all { days.get_or_insert(spell.holder, []).push(spell.days) }
+  Map.of_pairs(days.map((party, spans) => (party, dates.union(spans))))
 }
 
 // Returns the days that the work could have been away, from each chance that a step's dates allow.
@@ -109,6 +121,15 @@ fn days_away(step: Step, chances: [Chance]) -> List<Span> {
 
 fn chance_in(spell: Spell) -> Chance { Chance { days: spell.days, until: spell.until } }
 
+// The holders' trail leaves out most inventories, so it has orders that they rule out. An owner's
+// spell counts just for the days that they could have owned the work, or the report shows that.
+fn Lending.holders_chances(self, spell: Spell) -> List<Chance> {
+  if not spell.is_with_owner { return [chance_in(spell)] }
+  could_own = @could_own else return [chance_in(spell)]
+  times = could_own.get(spell.holder) else []
+  times.filter_map(days => Chance { days: try days.overlap(spell.days), until: spell.until })
+}
+
 // Returns when the documented accounts leave the work with a loan's lender, or could while they
 // owned it.
 fn Lending.chances_to_lend(self, loan: Step) -> List<Chance> {
@@ -116,8 +137,11 @@ fn Lending.chances_to_lend(self, loan: Step) -> List<Chance> {
   owned = @owned.get(lender) else []
   var chances = owned.flat_map(each => chances_as_owner(each, @documented))
   for spell in @documented {
-    gets_it_in_a_gap = owned.is_empty() and spell.is_gap() and spell.next.starts_from(lender)
-    if spell.holder == lender or gets_it_in_a_gap { chances.push(chance_in(spell)) }
+    if spell.holder == lender {
+      chances += @holders_chances(spell)
+    } else if owned.is_empty() and spell.is_gap() and spell.next.starts_from(lender) {
+      chances.push(chance_in(spell))
+    }
   }
 
   chances
@@ -125,7 +149,9 @@ fn Lending.chances_to_lend(self, loan: Step) -> List<Chance> {
 
 // Returns when hearsay could leave the work with a loan's lender, or an order that wasn't tried.
 fn Lending.other_chances(self, loan: Step, history: History) -> List<Chance> {
-  var chances = @told.filter(spell => spell.next.record == loan.record).map(chance_in)
+  var chances = @told
+    .filter(spell => spell.next.record == loan.record)
+    .flat_map(spell => @holders_chances(spell))
   if @untried is some(proved) {
     chances.push(Chance {
       days: loan.span,

@@ -150,7 +150,31 @@ test "whenever the work could have been out on an unproved loan, there's a gap" 
   }
 }
 
-test "so there is if papers and hearsay each tell part of the true loans" (seed: u64) {
+test "an owner's loan leaves no gap before their first purchase, or after their last sale" (
+  seed: u64,
+) {
+  var rng = random.new(seed)
+  for _ in 0..5 {
+    // With vague papers, the review may show them in a poor order and err toward a wider gap.
+    var papers = draw_papers(edit rng), year = made
+    for edit move in papers {
+      year += 1 + rng.below(8)
+      move.period = Period { first: year, last: year }
+    }
+
+    loan = Move { ..draw_hearsay(edit rng, holdings(papers))[0], to: "ed" }
+    sales = papers.filter(move => move.kind == :sale)
+    first =
+      sales.filter(move => move.to == loan.from).map(move => move.period.first).min() else continue
+    sold = sales.filter(move => move.from == loan.from).map(move => move.period.last).max()
+    last = if seller_after(papers) == loan.from { offered } else { sold else panic("they sold it") }
+    for finding in review(edit rng, seller_after(papers), accounts_of(papers, [loan])).findings {
+      expect date("{first}..{last}").span(0).includes(finding.gap.span)
+    }
+  }
+}
+
+test "each true loan is in a gap, if papers and hearsay each tell part of them" (seed: u64) {
   var rng = random.new(seed)
   for _ in 0..5 {
     moves = draw_papers(edit rng)
@@ -177,7 +201,7 @@ test "so there is if papers and hearsay each tell part of the true loans" (seed:
   }
 }
 
-test "and whenever an owner could have sold it and bought it back by hearsay" (seed: u64) {
+test "there's a gap whenever an owner could have sold and bought back by hearsay" (seed: u64) {
   var rng = random.new(seed)
   for _ in 0..5 {
     sales = draw_papers(edit rng).filter(move => move.kind == :sale)

@@ -118,7 +118,13 @@ test "a lender could have had the work at a time that the report doesn't show" {
     == ["research custody 1950-01-01 to 2026-11-02"]
 }
 
-test "so could a borrower whose documented loan is undated" {
+test "unless the inventories rule that order out" {
+  listed: List<Account> = each([owned("ed", "1970")], [owned("ann", "1920"), owned("ed", "1925")])
+  expect findings("ann", bought_twice() + listed + [consigned("1935..1955")])
+    == ["research custody 1950-01-01 to 2026-11-02"]
+}
+
+test "a borrower whose documented loan is undated could have lent it on at any such time" {
   papers = [held("ann", "1930")] + lent("ann", "di", "unknown", "unknown")
   expect sold_in("1965", papers + exhibited("di", "unknown")) == until_the_sale
 }
