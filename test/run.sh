@@ -10,6 +10,8 @@ END
 # "lent", each buyer borrows the work first. If it's "clash", the last buyer has an inventory of 1931,
 # and the artist lends the work in 1938. If it's "settled", every owner was persecuted, and each sale but
 # number 1400 has a settlement. If it's "hearsay", only the last sale is documented, and that was in 1890.
+# If it's "exhibited", the last sale was in 1890 too, and its buyer lends the work in 1924. Hearsay says that they
+# lent it 1,000 more times by that year.
 dossier() {
   awk -v missing="$1" -v route="${2:-}" 'BEGIN {
     n = 2000
@@ -25,9 +27,15 @@ dossier() {
     print "], \"accounts\": ["
     for (i = n; i >= 1; i--) if (i != missing)
       printf "%s{\"event\": \"e%d\", \"kind\": \"sale\", \"from\": \"p%d\", \"to\": \"p%d\", \"date\": \"%s\", \"sources\": [%s]}\n", i < n ? "," : "", i, i - 1, i,
-        route == "hearsay" && i == n ? "1890" : "unknown", route == "hearsay" && i < n ? "" : "\"s\""
+        (route == "hearsay" || route == "exhibited") && i == n ? "1890" : "unknown", route == "hearsay" && i < n ? "" : "\"s\""
     if (route == "lent") for (i = 1; i <= n; i++)
       printf ",{\"event\": \"l%d\", \"kind\": \"loan\", \"from\": \"p%d\", \"to\": \"p%d\", \"sources\": [\"r\"]}\n", i, i - 1, i
+    if (route == "exhibited") for (i = 0; i <= n / 2; i++) {
+      to = i ? "p" i : "m"
+      told = i ? "\"date\": \"before 1924\"" : "\"date\": \"1924\", \"sources\": [\"r\"]"
+      printf ",{\"event\": \"l%d\", \"kind\": \"loan\", \"from\": \"p%d\", \"to\": \"%s\", %s}\n", i, n, to, told
+      printf ",{\"event\": \"r%d\", \"kind\": \"returned\", \"from\": \"%s\", \"to\": \"p%d\", %s}\n", i, to, n, told
+    }
     if (route == "settled") for (i = 1; i <= n; i++) if (i != 1400)
       printf ",{\"event\": \"d%d\", \"kind\": \"settlement\", \"party\": \"p%d\", \"resolves\": \"e%d\", \"date\": \"2004\", \"sources\": [\"a\"]}\n", i, i - 1, i
     if (route == "clash") {
@@ -75,3 +83,8 @@ dossier 0 hearsay > hearsay.json
 "$PROGRAM" policy.json hearsay.json > out
 expect_line 'Recommendation: RESEARCH'
 expect_line '1. Gap in ownership, 1500-01-01 to 1890-12-31 (research)'
+
+dossier 0 exhibited > exhibited.json
+"$PROGRAM" policy.json exhibited.json > out
+expect_line 'Recommendation: ESCALATE'
+expect_line '1. Undocumented change of custody, 1890-01-01 to 2020-01-01 (escalate)'
