@@ -1,7 +1,8 @@
 # Notes
 
 ## Open questions about the spec
-None.
+- Should a documented return pin down the hearsay loan that it seems to end? A catalogue may date a loan to the "1920s", and a receipt its return to 1922. For now the loan could also have begun after 1922, so its gap runs on to the next paper.
+- Should a loan run on like hearsay if its accounts have good sources but dispute each other? For now it doesn't, as dossiers with no hearsay keep their answers. If its return is disputed too, a loan of the "1920s" can then have a gap that ends in 1929, which falls short of rules 2 and 17.
 
 ## Rules that must always hold
 1. Possession by a dealer or a borrower never proves ownership.
@@ -20,6 +21,7 @@ None.
 14. Resolving a loss clears that loss alone. It never removes, narrows or lowers any other finding.
 15. Hearsay, which is any unproved account, never closes a gap, or takes from it a day that the documented accounts leave open.
 16. Hearsay that contradicts other accounts wherever its dates let it fall is a conflict, with each citation.
+17. Every day on which the work could have been out on an unproved loan, consignment or deposit is in a gap.
 
 ## Other rules that a user would notice
 - A gap reaches every country. Only documented stays in other countries, for every day of the overlap, rule a concern out, and not if any account, however weak or vague, could put the work in its countries then.
@@ -43,10 +45,10 @@ None.
 - Hearsay that fits several gaps is listed in one, where it leaves the fewest steps missing. Hearsay of an owner that fits their documented time needn't be in any.
 - Undated hearsay that the present owner sold the work may fall in a gap from before they bought it. It's then no conflict, and the gap widens over the time that they're documented to have had it.
 - Joining the making or the offer holds hearsay in place only inside a gap that the documented accounts leave. So a rival, undated account of how the seller got the work gives a gap with all its days.
-- Disputed accounts, and hearsay of a crossing or a stay, aren't held in place. Nor is the country that hearsay gives, so an undated sale abroad can still give a border gap with all its days.
+- Disputed accounts, and hearsay of a crossing or a stay, aren't held in place, though disputed hearsay of a loan runs on as any other does. Nor is the country that hearsay gives, so an undated sale abroad can still give a border gap with all its days.
 - Hearsay that a custodian bought, was given or inherited the work while they had it adds no gap in custody. Hearsay of a transfer to anyone else during a documented loan does.
 - A gap names the hearsay of an owner, a sale, a gift or an inheritance that stretches it, but not that of a seizure or a restitution.
-- Hearsay of a loan or its return could be during a documented loan between the same two parties, but not during any other. Someone who's first known from a restitution could have had the work at any time before it.
+- Hearsay of a loan or its return could be during a documented loan between the same two parties, and its gap then runs on to the next paper. It can't be during any other, unless hearsay has brought the work back to its lender. Someone who's first known from a restitution could have had the work at any time before it.
 - A conflict between owners has the own days of the two events that its text names. It also cites the hearsay that retells either, that alone gives the party the work or takes it from them, or that goes on treating them as the owner.
 - Hearsay never lifts a dispute over the dates of documented accounts.
 - "before 1938" and "after 1938" both include 1938. "1900s" is refused, as it may be a decade or a century.
