@@ -1,8 +1,7 @@
 # Notes
 
 ## Open questions about the spec
-- Should a documented return pin down the hearsay loan that it seems to end? A catalogue may date a loan to the "1920s", and a receipt its return to 1922. For now the loan could also have begun after 1922, so its gap runs on to the next paper.
-- Should a loan run on like hearsay if its accounts have good sources but dispute each other? For now it doesn't, as dossiers with no hearsay keep their answers. If its return is disputed too, a loan of the "1920s" can then have a gap that ends in 1929, which falls short of rules 2 and 17.
+None.
 
 ## Rules that must always hold
 1. Possession by a dealer or a borrower never proves ownership.
