@@ -1,7 +1,7 @@
 # Notes
 
 ## Open questions about the spec
-None.
+- Should a conflict cite current editions too? The ticket on editions says that the report does, but rule 3 and SPEC.md keep each conflicting source's original citation. If two editions differ on a sale, citing the later one for both would credit it with what it denies. For now rule 3 wins: an account that a conflict lists keeps the editions that were entered, wherever the report shows it.
 
 ## Rules that must always hold
 1. Possession by a dealer or a borrower never proves ownership.
@@ -21,6 +21,8 @@ None.
 15. Hearsay, which is any unproved account, never closes a gap, or takes from it a day that the documented accounts leave open.
 16. Hearsay that contradicts other accounts wherever its dates let it fall is a conflict, with each citation.
 17. Every day on which the work could have been out on an unproved loan, consignment or deposit is in a gap.
+18. Editions of one source never count as more than one source.
+19. Marking a source as replaced never makes an unproved account documented.
 
 ## Other rules that a user would notice
 - A gap reaches every country. Only documented stays in other countries, for every day of the overlap, rule a concern out, and not if any account, however weak or vague, could put the work in its countries then.
@@ -68,6 +70,8 @@ None.
 - If there's no one order and the review can't tell which accounts clash, or there are too many orders to try, the conflict lists every documented account and runs from the making to the offer.
 - Accounts that differ about one event are all disputed, however good their sources, so the event is a gap too. They differ if one has a party giving the work and another has that party getting it. An interrupted stay is disputed as well.
 - Each account stands on its own sources, and sources with the same citation, apart from capitals and spaces at its ends, count once.
+- Sources count as one if any chain of editions and shared citations links them, even through sources that the account doesn't cite. So a second entry of an old edition counts as one with the current edition. Both are still cited.
+- If editions replace each other in a circle, the refusal names the first source that's in a circle, and not one that only leads to it.
 - If accounts of an event agree, the documented one that names most of its parties stands for it. The event has the custodian and the country that any documented one gives, and just the days that they all allow. Two that each name one party still leave a gap. Each documented account of a stay counts for its own days.
 - Anyone who borrowed, stored, was consigned, seized or returned the work, or is named as `via` on a transfer or the offer, has to meet the same standard as a dealer to count as its owner.
 - If the offer's `via` isn't its seller, documented accounts have to leave the work with them. Otherwise there's a gap in custody up to the offer, which names the agent and suggests a consignment note.
