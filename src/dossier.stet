@@ -2,6 +2,7 @@
 import json { Json }
 import time { Date }
 import ./dates { Approximate }
+import ./editions { Editions }
 import ./evidence { EventKind, Source }
 import ./policy { Name, Policy }
 
@@ -108,7 +109,8 @@ fn Account.has(self, field: Field) -> Bool {
   }
 }
 
-// Every name is declared once, every source has a citation, and each account fits its kind.
+// Every name is declared once, every source has a citation and a current edition, and each account
+// fits its kind.
 pub spec fn is_well_formed(dossier: Dossier, policy: Policy) -> Bool {
   (every concern in policy.concerns {
     if concern.countries is some(named) {
@@ -118,6 +120,7 @@ pub spec fn is_well_formed(dossier: Dossier, policy: Policy) -> Bool {
     and has_no_repeats(dossier.parties.map(party => party.id))
     and has_no_repeats(dossier.sources.map(source => source.id))
     and (every source in dossier.sources { not source.citation.is_blank() })
+    and editions.are_soundly_replaced(dossier.sources)
     and are_well_described(dossier, policy)
     and only_name_possible_losses(dossier.accounts)
     and is_party(dossier.artwork.artist, dossier)
@@ -245,6 +248,7 @@ pub fn Dossier.check(self, policy: Policy) fails Invalid {
     fail Invalid { field: "sources[{at}].citation", problem: "can't be blank" }
   }
 
+  _ = Editions.new(@sources)
   @check_parties(policy)
   parties.check("artwork.artist", @artwork.artist)
   countries.check("artwork.country", @artwork.country)

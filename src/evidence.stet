@@ -55,7 +55,12 @@ pub table SourceKind   | words: Str {
 pub EventKind is Json
 pub SourceKind is Json
 
-pub data Source { id: Text, kind: SourceKind, citation: Text }
+pub data Source {
+  id: Text,
+  kind: SourceKind,
+  citation: Text,
+  replaced_by: Text? = none,  // The id of its later edition.
+}
 
 pub Source is Json
 

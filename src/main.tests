@@ -100,3 +100,14 @@ test "a mistake about a loss is refused, and its field is named" with scenarios 
     expect refused.stderr.starts_with("provenance: {field}: ")
   })
 }
+
+test "a mistake in replaced_by is refused, with its field and the id" with scenarios {
+  id = each("nothing", "agreement", "bill-1912")
+  with_tool(() => {
+    before = `"id": "bill-1912",`
+    write_file("edited", settled_file.replace(before, "{before} \"replaced_by\": \"{id}\","))
+    refused = run_command("policy edited")
+    expect refused.exit_code == 1 and refused.stdout == ""
+    expect refused.stderr.starts_with("provenance: sources[0].replaced_by: \"{id}\" ")
+  })
+}

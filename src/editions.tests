@@ -1,0 +1,79 @@
+import json
+import time { Date }
+import ./dossier { Account, Dossier }
+import ./evidence { SourceKind }
+import ./policy { Name, Policy }
+import ./provenance { Report }
+import ./samples { date, painting, sale }
+
+const example_policy: Str = embed "../examples/policy.json"
+
+fn catalogue(id: Text, citation: Text) -> Source {
+  Source { id, kind: :catalogue_raisonne, citation }
+}
+
+// Ann sells the work to Bo in 1938, citing `cited`. Each pair is a source and its replacement.
+fn oster(cited: List<Name>, replaced: [(Str, Str)] = [("first", "second")]) -> Dossier {
+  var dossier = painting("bo", [
+    Account { ..sale("artist", "ann", "1912"), sources: ["bill"] },
+    Account { ..sale("ann", "bo", "1938"), sources: cited },
+  ])
+  dossier.artwork.made = date("1905")
+  dossier.artwork.country = "Germany"
+  dossier.offer.date = Date { year: 2026, month: 11, day: 2 }
+  dossier.offer.country = "Germany"
+  dossier.sources = [
+    Source { id: "bill", kind: :bill_of_sale, citation: "Bill of 1912" },
+    catalogue("first", "Oster (1994), no. 61"),
+    Source { id: "letter", kind: :letter, citation: "Letter of 1939" },
+    catalogue("second", "Oster (2010), no. 74"),
+    catalogue("third", "Oster (2021), no. 80"),
+  ]
+  for edit source in dossier.sources {
+    for (id, later) in replaced {
+      if source.id == id { source.replaced_by = later }
+    }
+  }
+
+  dossier
+}
+
+fn reviewed(dossier: Dossier) -> Report {
+  provenance.review(dossier, json.decode_strict<Policy>(example_policy))
+}
+
+fn refusal_of(replaced: [(Str, Str)]) -> Text {
+  _ = reviewed(oster(["letter"], replaced)) catch e { return "{e}" }
+  "accepted"
+}
+
+test "an edition may be replaced in turn, and several may be replaced by one" {
+  expect refusal_of([("first", "second"), ("second", "third")]) == "accepted"
+  expect refusal_of([("third", "second"), ("second", "first")]) == "accepted"
+  expect refusal_of([("first", "third"), ("second", "third")]) == "accepted"
+}
+
+test "a replacement is a declared source of the same kind, even if no account cites it" {
+  expect refusal_of([("first", "fourth")]) == `sources[1].replaced_by: "fourth" isn't in sources`
+  expect refusal_of([("first", "")]) == `sources[1].replaced_by: "" isn't in sources`
+  expect refusal_of([("first", "letter")])
+    == `sources[1].replaced_by: "letter" is of kind letter, and not catalogue_raisonne`
+}
+
+test "a circle of editions is refused, and its first source is named" {
+  expect refusal_of([("first", "first")]) == `sources[1].replaced_by: "first" leads back to "first"`
+  expect refusal_of([("first", "second"), ("second", "third"), ("third", "second")])
+    == `sources[3].replaced_by: "third" leads back to "second"`
+}
+
+test "a line of editions may take in every source, and so may a circle" {
+  size = each(1..20)
+  var sources = List.filled_by(size, at => Source {
+    ..catalogue("{at}", "Edition {at}"),
+    replaced_by: "{(at + 1) % size}",
+  })
+
+  expect Editions.new(sources) fails Invalid { field: "sources[0].replaced_by", .. }
+  sources[size - 1].replaced_by = none
+  expect Editions.new(sources) succeeds
+}
