@@ -1,4 +1,6 @@
-// Follows each source to its current edition.
+// Follows each source to its current edition, and tells which sources count as one.
+import graph
+import unicode
 import ./dossier { Invalid }
 import ./evidence { Source }
 
@@ -30,6 +32,7 @@ pub spec fn are_soundly_replaced(sources: [Source]) -> Bool {
 
 pub type Editions {
   current: Map<Text, Text>,  // The id of each replaced source's current edition.
+  groups: Map<Text, Size>,   // Sources that count as one have the same number.
 }
 
 pub fn Editions.new(sources: [Source]) -> Editions fails Invalid {
@@ -44,7 +47,27 @@ pub fn Editions.new(sources: [Source]) -> Editions fails Invalid {
     }
   }
 
-  Editions { current }
+  Editions { current, groups: groups_of(sources, current) }
+}
+
+// Returns how many sources these count as.
+pub fn Editions.count_distinct(self, cited: [Source]) -> Size {
+  Set.of(cited.map(source => @groups[source.id])).size
+}
+
+// Joins sources that have the same current edition or the same citation. It takes all the declared
+// sources, since the one that links two others may not be cited with them.
+fn groups_of(sources: [Source], current: Map<Text, Text>) -> Map<Text, Size> {
+  var joined = graph.UnionFind.new()
+  var by_edition = Map<Text, Size>(), by_citation = Map<Text, Size>()
+  for at, source in sources {
+    _ = joined.union(at, by_edition.get_or_insert(step(current, source.id), at))
+    _ = joined.union(at, by_citation.get_or_insert(unicode.name_key(source.citation), at))
+  }
+
+  var groups = Map<Text, Size>()
+  for at, source in sources { groups[source.id] = joined.find(at) }
+  groups
 }
 
 // Returns the id of each replaced source's next edition.

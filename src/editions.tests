@@ -4,7 +4,7 @@ import ./dossier { Account, Dossier }
 import ./evidence { SourceKind }
 import ./policy { Name, Policy }
 import ./provenance { Report }
-import ./samples { date, painting, sale }
+import ./samples { date, outline, painting, sale }
 
 const example_policy: Str = embed "../examples/policy.json"
 
@@ -76,4 +76,42 @@ test "a line of editions may take in every source, and so may a circle" {
   expect Editions.new(sources) fails Invalid { field: "sources[0].replaced_by", .. }
   sources[size - 1].replaced_by = none
   expect Editions.new(sources) succeeds
+}
+
+fn expect_unproved(report: Report) {
+  expect report.ownership[2].standing == :unproved and report.recommendation == :escalate
+  expect outline(report) == ["escalate ownership 1912-01-01 to 2026-11-02"]
+}
+
+fn expect_documented(report: Report) {
+  expect report.ownership[2].standing == :documented and report.recommendation == :proceed
+  expect report.cautions.size == 1
+}
+
+test "editions of one catalogue don't prove a sale" {
+  expect_unproved(reviewed(oster(["first"])))
+  expect_unproved(reviewed(oster(["first", "second"])))
+  expect_unproved(reviewed(oster(["first", "third"], [("first", "second"), ("second", "third")])))
+  expect_unproved(reviewed(oster(["first", "second"], [("first", "third"), ("second", "third")])))
+}
+
+test "an edition and an unrelated source do" {
+  expect_documented(reviewed(oster(["first", "second"], [])))
+  expect_documented(reviewed(oster(["first", each("letter", "third")])))
+}
+
+test "a second entry of any edition counts as one with every edition" {
+  var dossier = oster([each("first", "second"), "again"])
+  dossier.sources.push(catalogue("again", each("Oster (1994), no. 61", "OSTER (2010), no. 74 ")))
+  expect_unproved(reviewed(dossier))
+}
+
+test "two entries of an edition stay one source if different editions replace them" {
+  var dossier = oster([each("first", "second"), each("again", "third")])
+  dossier.sources.push(Source {
+    ..catalogue("again", "Oster (1994), no. 61"),
+    replaced_by: "third",
+  })
+
+  expect_unproved(reviewed(dossier))
 }

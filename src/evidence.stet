@@ -1,6 +1,6 @@
 // What can happen to an artwork, and which documents are evidence of it.
 import json { Json }
-import unicode
+import ./editions { Editions }
 
 // What an account is about.
 pub type Subject = ownership | custody | whereabouts
@@ -130,6 +130,7 @@ pub fn is_adequate(
   sources: [Source],
   secondary_needed: SourceCount?,
   is_of_custodian: Bool,
+  editions: Editions,
 ) -> Bool {
   claim if result { are_enough(sources, event, secondary_needed) }
   claim if result and event.subject == :ownership {
@@ -161,10 +162,7 @@ pub fn is_adequate(
 
   needed = secondary_needed else return false
   secondary = sources.filter(source => weight(event, source.kind) == :secondary)
-
-  // A source that's entered twice is still one source.
-  citations = Set.of(secondary.map(source => unicode.name_key(source.citation)))
-  not secondary.is_empty() and citations.size >= needed
+  not secondary.is_empty() and editions.count_distinct(secondary) >= needed
 }
 
 // Returns the kinds of document that would prove an event by themselves.

@@ -2,52 +2,62 @@ fn cited(kinds: [SourceKind]) -> List<Source> {
   kinds.map(kind => Source { id: kind.name, kind, citation: "The {kind.words}" })
 }
 
+// These are all the sources in their dossier.
+fn proves(
+  event: EventKind,
+  sources: [Source],
+  needed: SourceCount?,
+  is_of_custodian: Bool,
+) -> Bool {
+  is_adequate(event, sources, needed, is_of_custodian, Editions.new(sources))
+}
+
 test "one primary source proves the event that it records, and no other" {
-  expect is_adequate(:sale, cited([:bill_of_sale]), none, false)
-  expect is_adequate(:loan, cited([:loan_agreement]), none, true)
-  expect is_adequate(:crossing, cited([:testimony, :export_licence]), none, false)
-  expect not is_adequate(:gift, cited([:bill_of_sale]), 1, false)
-  expect not is_adequate(:crossing, cited([:bill_of_sale]), 1, false)
+  expect proves(:sale, cited([:bill_of_sale]), none, false)
+  expect proves(:loan, cited([:loan_agreement]), none, true)
+  expect proves(:crossing, cited([:testimony, :export_licence]), none, false)
+  expect not proves(:gift, cited([:bill_of_sale]), 1, false)
+  expect not proves(:crossing, cited([:bill_of_sale]), 1, false)
 }
 
 test "no source, or testimony alone, proves nothing" {
   event = each(EventKind.all)
-  expect not is_adequate(event, [], 1, false)
-  expect not is_adequate(event, cited([:testimony]), 1, false)
+  expect not proves(event, [], 1, false)
+  expect not proves(event, cited([:testimony]), 1, false)
 }
 
 test "secondary sources count only if the policy allows, and each counts once" {
   two = cited([:letter, :catalogue_raisonne])
-  expect is_adequate(:sale, two, 2, false)
-  expect not is_adequate(:sale, two, 3, false)
-  expect not is_adequate(:sale, two, none, false)
-  expect not is_adequate(:sale, cited([:letter, :letter]), 2, false)
+  expect proves(:sale, two, 2, false)
+  expect not proves(:sale, two, 3, false)
+  expect not proves(:sale, two, none, false)
+  expect not proves(:sale, cited([:letter, :letter]), 2, false)
 }
 
 test "a citation that's typed again with other capitals or a stray space is the same source" {
   first = Source { id: "a", kind: :publication, citation: "Müller 1990" }
   again = Source { ..first, id: "b", citation: each("Müller 1990 ", "MÜLLER 1990") }
-  expect not is_adequate(:sale, [first, again], 2, false)
+  expect not proves(:sale, [first, again], 2, false)
 }
 
 test "records of possession don't prove ownership, however many there are" {
   sources = cited([:stock_book, :label, :exhibition_catalogue, :photograph, :receipt])
-  expect not is_adequate(each(:sale, :gift, :inheritance, :owned), sources, 1, each(false, true))
+  expect not proves(each(:sale, :gift, :inheritance, :owned), sources, 1, each(false, true))
 }
 
 test "a dealer or a borrower owns a work only by a record of its transfer" {
-  expect is_adequate(:sale, cited([:bill_of_sale]), none, true)
-  expect not is_adequate(:sale, cited([:letter, :catalogue_raisonne]), 2, true)
-  expect is_adequate(:owned, cited([:collection_inventory]), none, false)
-  expect not is_adequate(:owned, cited([:collection_inventory, :probate_record]), 1, true)
+  expect proves(:sale, cited([:bill_of_sale]), none, true)
+  expect not proves(:sale, cited([:letter, :catalogue_raisonne]), 2, true)
+  expect proves(:owned, cited([:collection_inventory]), none, false)
+  expect not proves(:owned, cited([:collection_inventory, :probate_record]), 1, true)
 }
 
 test "only a restitution order or a settlement agreement proves a seizure" {
   proofs: List<SourceKind> = [:restitution_order, :settlement_agreement]
   is_of_custodian = each(false, true)
   others = SourceKind.all.filter(kind => not proofs.has(kind))
-  expect not is_adequate(:seizure, cited(others), 1, is_of_custodian)
-  expect proofs.all(kind => is_adequate(:seizure, cited([kind]), none, is_of_custodian))
+  expect not proves(:seizure, cited(others), 1, is_of_custodian)
+  expect proofs.all(kind => proves(:seizure, cited([kind]), none, is_of_custodian))
 }
 
 // This is written out from README.md. The claims take `weight` on trust.
@@ -81,8 +91,8 @@ test "every kind of source counts for every kind of event as the museum was told
         else => false
       }
 
-      expect is_adequate(event, cited([source]), none, false) == is_primary
-      expect is_adequate(event, cited([source]), 1, false) == (is_primary or is_secondary)
+      expect proves(event, cited([source]), none, false) == is_primary
+      expect proves(event, cited([source]), 1, false) == (is_primary or is_secondary)
     }
   }
 }

@@ -5,6 +5,7 @@ import time { Date }
 import ./conflicts
 import ./dates { Approximate, Span, Years }
 import ./dossier { Account, Dossier, Invalid, is_well_formed, making_event, offer_event }
+import ./editions { Editions }
 import ./evidence { Source }
 import ./policy { Concern, Policy, Presence, Whereabouts, could_be_there }
 
@@ -240,6 +241,7 @@ pub fn History.new(dossier: Dossier, policy: Policy) -> History fails Invalid {
 
   life = Span { first: made.first, last: offered }
   custodians = custodians_in(dossier)
+  editions = Editions.new(dossier.sources)
   var records = List<Record>()
   for at, account in dossier.accounts {
     invariant records.size == at
@@ -258,7 +260,7 @@ pub fn History.new(dossier: Dossier, policy: Policy) -> History fails Invalid {
 
     (span, until) = account_dates(account, life, policy.circa_years, "accounts[{at}]")
     sources = dossier.sources.filter(source => account.sources.any(id => id == source.id))
-    standing = standing_of(account, sources, custodians, policy)
+    standing = standing_of(account, sources, editions, custodians, policy)
     records.push(Record {
       account,
       summary: summarize(account, names),
@@ -461,12 +463,13 @@ pub fn History.without_hearsay(self) -> History {
 fn standing_of(
   account: Account,
   sources: [Source],
+  editions: Editions,
   custodians: Set<Text>,
   policy: Policy,
 ) -> Standing {
   is_of_custodian = (account.to else account.party) is some(party) and custodians.has(party)
   is_adequate =
-    evidence.is_adequate(account.kind, sources, policy.secondary_sources, is_of_custodian)
+    evidence.is_adequate(account.kind, sources, policy.secondary_sources, is_of_custodian, editions)
   if is_adequate { :documented } else { :unproved }
 }
 
