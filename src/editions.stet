@@ -3,6 +3,7 @@ import graph
 import unicode
 import ./dossier { Invalid }
 import ./evidence { Source }
+import ./policy { Name }
 
 // Returns the id that's reached by following `replaced_by` that many times, or as far as it goes.
 spec fn edition_after(steps: Int, id: Text, sources: [Source]) -> Text {
@@ -48,6 +49,17 @@ pub fn Editions.new(sources: [Source]) -> Editions fails Invalid {
   }
 
   Editions { current, groups: groups_of(sources, current) }
+}
+
+// Returns the sources that have these ids, in the dossier's order.
+pub fn as_entered(ids: [Name], sources: [Source]) -> List<Source> {
+  sources.filter(source => ids.any(id => id == source.id))
+}
+
+// Returns their current editions instead, each once.
+pub fn Editions.as_current(self, ids: [Name], sources: [Source]) -> List<Source> {
+  current = ids.map(id => step(@current, id))
+  sources.filter(source => current.has(source.id))
 }
 
 // Returns how many sources these count as.

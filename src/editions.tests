@@ -2,9 +2,11 @@ import json
 import time { Date }
 import ./dossier { Account, Dossier }
 import ./evidence { SourceKind }
-import ./policy { Name, Policy }
+import ./history { Record }
+import ./policy { Policy }
 import ./provenance { Report }
 import ./samples { date, outline, painting, sale }
+import ./wording
 
 const example_policy: Str = embed "../examples/policy.json"
 
@@ -114,4 +116,52 @@ test "two entries of an edition stay one source if different editions replace th
   })
 
   expect_unproved(reviewed(dossier))
+}
+
+fn citations_of(record: Record) -> List<Text> { record.sources.map(source => source.citation) }
+
+test "a gap and the list of owners cite the current edition, once" {
+  report = reviewed(oster(["first"]))
+  sold = report.ownership[2]
+  expect citations_of(sold) == ["Oster (2010), no. 74"] and sold.account.sources == ["first"]
+  expect report.findings[0].gap.records[1] == sold
+
+  text = wording.text(report)
+  expect text.count("Oster (2010), no. 74") == 2 and not text.contains("Oster (1994)")
+  expect wording.text(reviewed(oster(["first", "second"]))) == text
+}
+
+test "the current edition is the last in its line" {
+  in_line = reviewed(oster(["first", "third"], [("first", "second"), ("second", "third")]))
+  merged = reviewed(oster(["first", "second"], [("first", "third"), ("second", "third")]))
+  expect citations_of(in_line.ownership[2]) == ["Oster (2021), no. 80"]
+  expect wording.text(merged) == wording.text(in_line)
+}
+
+test "a current edition is cited in its own place in the dossier's order" {
+  expect citations_of(reviewed(oster(["first", "letter"])).ownership[2])
+    == ["Letter of 1939", "Oster (2010), no. 74"]
+}
+
+test "a primary source that's replaced still proves its event" {
+  citation = "Bill of 1912, corrected copy"
+  var dossier = oster(["first", "letter"], [("first", "second"), ("bill", "copy")])
+  dossier.sources.push(Source { id: "copy", kind: :bill_of_sale, citation })
+  report = reviewed(dossier)
+  expect_documented(report)
+  expect report.ownership[1].standing == :documented
+  expect citations_of(report.ownership[1]) == [citation]
+}
+
+test "editions that differ on a sale each keep their citation, in just the accounts that conflict" {
+  var dossier = oster(["first"])
+  dossier.accounts[0].sources.push("first")
+  dossier.accounts.push(Account { ..dossier.accounts[1], to: "cy", sources: ["second"] })
+  report = reviewed(dossier)
+  conflict =
+    report.findings.first_where(each => each.gap.kind == :conflict) else panic("they differ")
+  expect conflict.gap.records.map(citations_of)
+    == [["Oster (1994), no. 61"], ["Oster (2010), no. 74"]]
+  expect conflict.gap.records.all(record => report.ownership.has(record))
+  expect citations_of(report.ownership[1]) == ["Bill of 1912", "Oster (2010), no. 74"]
 }

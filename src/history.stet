@@ -20,9 +20,9 @@ pub table Standing | is_relied_on: Bool {
 pub data Record {
   account: Account,
   summary: Text,
-  span: Span,    // When it could have happened, or a stay could have begun.
-  until: Span?,  // When a stay could have ended.
-  sources: List<Source>,
+  span: Span,             // When it could have happened, or a stay could have begun.
+  until: Span?,           // When a stay could have ended.
+  sources: List<Source>,  // Current editions, unless a report lists the account in a conflict.
   standing: Standing,
 }
 
@@ -259,7 +259,7 @@ pub fn History.new(dossier: Dossier, policy: Policy) -> History fails Invalid {
     invariant every record in records { is_soundly_judged(record, dossier) }
 
     (span, until) = account_dates(account, life, policy.circa_years, "accounts[{at}]")
-    sources = dossier.sources.filter(source => account.sources.any(id => id == source.id))
+    sources = editions.as_current(account.sources, dossier.sources)
     standing = standing_of(account, sources, editions, custodians, policy)
     records.push(Record {
       account,

@@ -111,3 +111,14 @@ test "a mistake in replaced_by is refused, with its field and the id" with scena
     expect refused.stderr.starts_with("provenance: sources[0].replaced_by: \"{id}\" ")
   })
 }
+
+test "the JSON cites the current edition, and has the account's ids as entered" with scenarios {
+  with_tool(() => {
+    before = `"id": "bill-1912",`
+    write_file("edited", settled_file.replace(before, "{before} \"replaced_by\": \"bill-1938\","))
+    report = json.parse(run_command("--json policy edited").stdout)
+    sold = report.at("ownership").item(1)
+    expect sold.at("sources").items().map(source => source.at("id").text()) == ["bill-1938"]
+    expect sold.at("account").at("sources").items().map(id => id.text()) == ["bill-1912"]
+  })
+}

@@ -2,6 +2,7 @@
 part proofs/provenance
 
 import json { Json }
+import ./citations
 import ./conflicts
 import ./dossier { Dossier, Invalid, Party, fits_its_kind, form_of, is_well_formed }
 import ./evidence { Subject }
@@ -91,7 +92,7 @@ pub fn review(dossier: Dossier, policy: Policy) -> Report fails Invalid {
   proof unproved_moves_are_listed(report, timeline, dossier, policy)
   proof seller_is_traced(report, timeline, dossier, policy)
   proof agent_is_traced(report, timeline, dossier, policy)
-  report
+  citations.keep_originals_in_conflicts(report, dossier.sources)
 }
 
 fn report_on(dossier: Dossier, timeline: Timeline, lost: Losses, policy: Policy) -> Report {
