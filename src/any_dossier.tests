@@ -5,7 +5,7 @@ import random
 import time { Date }
 import ./dates { Approximate }
 import ./dossier { Account, Dossier, form_of }
-import ./evidence { EventKind, SourceKind }
+import ./evidence { EventKind, Source, SourceKind }
 import ./gaps { Gap, GapKind }
 import ./history { History, Record }
 import ./policy { Concern, Name, Policy }
@@ -601,6 +601,33 @@ test "hearsay never closes a gap, or takes a day from one" (seed: u64) {
       gap = finding.gap
       if gap.kind is not :ownership | :custody | :border { continue }
       for day in gap.span.first..=gap.span.last { expect has_gap_on(day, gap.kind, drawn.report) }
+    }
+  }
+}
+
+// Returns each record as often as the report shows it.
+fn shown_in(report: Report) -> List<Record> {
+  report.findings.flat_map(each => each.gap.records)
+    + report.resolved.flat_map(loss => loss.records + loss.resolved_by)
+    + report.cautions.map(caution => caution.record)
+    + report.ownership
+    + report.custody
+    + report.whereabouts
+}
+
+test "a new edition of each source changes only citations, and none in a conflict" (seed: u64) {
+  for drawn in draw_cases_with_losses(seed) {
+    sources = drawn.dossier.sources.flat_map(source => [
+      Source { ..source, id: "new {source.id}", citation: "{source.citation}, revised" },
+      Source { ..source, replaced_by: "new {source.id}" },
+    ])
+    report = provenance.review(Dossier { ..drawn.dossier, sources }, drawn.policy)
+    expect wording.text(report).replace(", revised", "") == wording.text(drawn.report)
+    for record in shown_in(report) {
+      account = record.account
+      conflicts = record.standing == :disputed or drawn.has_conflict_between(account, account)
+      expect record.sources.map(source => source.id)
+        == account.sources.map(id => if conflicts { "{id}" } else { "new {id}" })
     }
   }
 }
