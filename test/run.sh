@@ -88,3 +88,26 @@ dossier 0 exhibited > exhibited.json
 "$PROGRAM" policy.json exhibited.json > out
 expect_line 'Recommendation: ESCALATE'
 expect_line '1. Undocumented change of custody, 1890-01-01 to 2020-01-01 (escalate)'
+
+# Writes a dossier whose one sale cites the first of 50,000 editions. $1 ends the last edition's entry.
+editions() {
+  awk -v ending="$1" 'BEGIN {
+    n = 50000
+    print "{\"artwork\": {\"title\": \"T\", \"made\": \"1900\"},"
+    print "\"offer\": {\"seller\": \"p\", \"date\": \"2020-01-01\", \"country\": \"France\"},"
+    print "\"parties\": [{\"id\": \"p\", \"name\": \"Owner\", \"role\": \"collector\"}],"
+    print "\"accounts\": [{\"event\": \"e\", \"kind\": \"sale\", \"to\": \"p\", \"sources\": [\"s1\"]}], \"sources\": ["
+    for (i = 1; i <= n; i++)
+      printf "{\"id\": \"s%d\", \"kind\": \"publication\", \"citation\": \"Edition %d\"%s\n", i, i,
+        i < n ? ", \"replaced_by\": \"s" (i + 1) "\"}," : ending "}]}"
+  }'
+}
+
+editions '' > editions.json
+"$PROGRAM" policy.json editions.json > out
+expect_line 'Edition 50000 (publication)'
+
+editions ', "replaced_by": "s25000"' > circle.json
+"$PROGRAM" policy.json circle.json 2> out || echo "exit code $?." >> out
+expect_line 'sources[24999].replaced_by: "s25001" leads back to "s25000"'
+expect_line 'exit code 1.'
