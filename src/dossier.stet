@@ -2,7 +2,7 @@
 import json { Json }
 import time { Date }
 import ./dates { Approximate }
-import ./editions { Editions }
+import ./editions
 import ./evidence { EventKind, Source }
 import ./policy { Name, Policy }
 
@@ -248,7 +248,7 @@ pub fn Dossier.check(self, policy: Policy) fails Invalid {
     fail Invalid { field: "sources[{at}].citation", problem: "can't be blank" }
   }
 
-  _ = Editions.new(@sources)
+  _ = editions.current_ids(@sources)
   @check_parties(policy)
   parties.check("artwork.artist", @artwork.artist)
   countries.check("artwork.country", @artwork.country)

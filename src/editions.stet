@@ -37,17 +37,7 @@ pub type Editions {
 }
 
 pub fn Editions.new(sources: [Source]) -> Editions fails Invalid {
-  later = replacements_in(sources)
-  current = follow(later, sources.size)
-
-  // After that many steps, only a line that goes in a circle is still at a replaced source.
-  circling = Set.of(current.values().filter(id => later.has(id)))
-  for at, source in sources {
-    if circling.has(source.id) {
-      fail refusal(at, "\"{later[source.id]}\" leads back to \"{source.id}\"")
-    }
-  }
-
+  current = current_ids(sources)
   Editions { current, groups: groups_of(sources, current) }
 }
 
@@ -80,6 +70,22 @@ fn groups_of(sources: [Source], current: Map<Text, Text>) -> Map<Text, Size> {
   var groups = Map<Text, Size>()
   for at, source in sources { groups[source.id] = joined.find(at) }
   groups
+}
+
+// Returns the id of each replaced source's current edition.
+pub fn current_ids(sources: [Source]) -> Map<Text, Text> fails Invalid {
+  later = replacements_in(sources)
+  current = follow(later, sources.size)
+
+  // After that many steps, only a line that goes in a circle is still at a replaced source.
+  circling = Set.of(current.values().filter(id => later.has(id)))
+  for at, source in sources {
+    if circling.has(source.id) {
+      fail refusal(at, "\"{later[source.id]}\" leads back to \"{source.id}\"")
+    }
+  }
+
+  current
 }
 
 // Returns the id of each replaced source's next edition.
