@@ -1,4 +1,6 @@
 // Follows each source to its current edition, and tells which sources count as one.
+part proofs/editions
+
 import graph
 import unicode
 import ./dossier { Invalid }
@@ -25,9 +27,22 @@ spec fn current_edition(id: Text, sources: [Source]) -> Text {
 // Each `replaced_by` names a source of the same kind, and each line of editions has an end.
 pub spec fn are_soundly_replaced(sources: [Source]) -> Bool {
   every source in sources {
-    source.replaced_by is none
-      or ((any later in sources { source.replaced_by == later.id and later.kind == source.kind })
-        and replacement_of(current_edition(source.id, sources), sources) is none)
+    is_replaced_in_kind(source, sources)
+      and replacement_of(current_edition(source.id, sources), sources) is none
+  }
+}
+
+spec fn is_replaced_in_kind(source: Source, sources: [Source]) -> Bool {
+  source.replaced_by is none
+    or any later in sources { source.replaced_by == later.id and later.kind == source.kind }
+}
+
+pub spec fn have_own_ids(sources: [Source]) -> Bool { sources.all_distinct(source => source.id) }
+
+// One step by `leads_to` goes as far as that many by `replaced_by`.
+spec fn skips(leads_to: Map<Text, Text>, steps: Int, sources: [Source]) -> Bool {
+  every id: Text {
+    (leads_to.get(id) else id) == edition_after(steps, id, sources)
   }
 }
 
@@ -74,15 +89,45 @@ fn groups_of(sources: [Source], current: Map<Text, Text>) -> Map<Text, Size> {
 
 // Returns the id of each replaced source's current edition.
 pub fn current_ids(sources: [Source]) -> Map<Text, Text> fails Invalid {
+  claim if have_own_ids(sources) { succeeds == are_soundly_replaced(sources) }
+  claim if succeeds and have_own_ids(sources) { skips(result, sources.size, sources) }
+
   later = replacements_in(sources)
   current = follow(later, sources.size)
+  prove if have_own_ids(sources) { skips(later, 1, sources) }
+  prove if have_own_ids(sources) { skips(current, sources.size, sources) }
 
   // After that many steps, only a line that goes in a circle is still at a replaced source.
   circling = Set.of(current.values().filter(id => later.has(id)))
+  prove if have_own_ids(sources) and are_soundly_replaced(sources) {
+    every _, reached in current { not later.has(reached) }
+  } by {
+    prove every id, _ in current {
+      any source in sources { source.id == id }
+    }
+
+    prove every id, reached in current { reached == current_edition(id, sources) }
+  }
+
   for at, source in sources {
     if circling.has(source.id) {
       fail refusal(at, "\"{later[source.id]}\" leads back to \"{source.id}\"")
     }
+  }
+
+  prove every source in sources { not circling.has(source.id) }
+  prove if have_own_ids(sources) {
+    every id: Text { not circling.has(id) }
+  }
+
+  prove if have_own_ids(sources) {
+    every id: Text {
+      if current.get(id) is some(reached) { not later.has(reached) }
+    }
+  }
+
+  prove if have_own_ids(sources) {
+    every source in sources { not later.has(current.get(source.id) else source.id) }
   }
 
   current
@@ -90,6 +135,14 @@ pub fn current_ids(sources: [Source]) -> Map<Text, Text> fails Invalid {
 
 // Returns the id of each replaced source's next edition.
 fn replacements_in(sources: [Source]) -> Map<Text, Text> {
+  claim if have_own_ids(sources) {
+    succeeds == every source in sources { is_replaced_in_kind(source, sources) }
+  }
+
+  claim if succeeds and have_own_ids(sources) {
+    every id: Text { result.get(id) == replacement_of(id, sources) }
+  }
+
   kinds = Map.of(sources, source => (source.id, source.kind))
   var later = Map<Text, Text>()
   for at, source in sources {
@@ -112,6 +165,12 @@ fn refusal(at: Size, problem: Text) -> Invalid {
 // Returns where each replaced source has led after that many steps. Halving them keeps a long line
 // of editions quick.
 fn follow(later: Map<Text, Text>, steps: Size) -> Map<Text, Text> {
+  claim every sources: List<Source> {
+    if skips(later, 1, sources) { skips(result, steps, sources) }
+  }
+
+  claim every id: Text { result.has(id) == (steps > 0 and later.has(id)) }
+
   if steps == 0 { return Map() }
   half = follow(later, steps / 2)
   Map.of(later.keys(), id => {
