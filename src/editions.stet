@@ -4,7 +4,7 @@ part proofs/editions
 import graph
 import unicode
 import ./dossier { Invalid }
-import ./evidence { Source }
+import ./evidence { EventKind, Source, weight }
 import ./policy { Name }
 
 // Returns the id that's reached by following `replaced_by` that many times, or as far as it goes.
@@ -22,6 +22,16 @@ spec fn replacement_of(id: Text, sources: [Source]) -> Text? {
 // A line of editions that isn't a circle has fewer steps than there are sources.
 spec fn current_edition(id: Text, sources: [Source]) -> Text {
   edition_after(sources.size, id, sources)
+}
+
+// The sources that have these ids, each once and in the dossier's order.
+pub spec fn entered_editions(ids: [Name], sources: [Source]) -> [Source] {
+  sources.filter(source => any id in ids { id == source.id })
+}
+
+// The same for their current editions.
+pub spec fn current_editions(ids: [Name], sources: [Source]) -> [Source] {
+  sources.filter(source => any id in ids { current_edition(id, sources) == source.id })
 }
 
 // Each `replaced_by` names a source of the same kind, and each line of editions has an end.
@@ -51,19 +61,37 @@ pub type Editions {
   groups: Map<Text, Size>,   // Sources that count as one have the same number.
 }
 
+pub spec fn Editions.are_of(self, sources: [Source]) -> Bool {
+  skips(@current, sources.size, sources)
+}
+
 pub fn Editions.new(sources: [Source]) -> Editions fails Invalid {
+  claim if have_own_ids(sources) and are_soundly_replaced(sources) {
+    succeeds and result.are_of(sources)
+  }
+
   current = current_ids(sources)
   Editions { current, groups: groups_of(sources, current) }
 }
 
 // Returns the sources that have these ids, in the dossier's order.
 pub fn as_entered(ids: [Name], sources: [Source]) -> List<Source> {
+  claim result == entered_editions(ids, sources)
+
   sources.filter(source => ids.any(id => id == source.id))
 }
 
 // Returns their current editions instead, each once.
 pub fn Editions.as_current(self, ids: [Name], sources: [Source]) -> List<Source> {
+  claim if @are_of(sources) { result == current_editions(ids, sources) }
+
   current = ids.map(id => step(@current, id))
+  prove if @are_of(sources) {
+    every source in sources {
+      current.has(source.id) == any id in ids { current_edition(id, sources) == source.id }
+    }
+  }
+
   sources.filter(source => current.has(source.id))
 }
 

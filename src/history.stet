@@ -5,7 +5,7 @@ import time { Date }
 import ./conflicts
 import ./dates { Approximate, Span, Years }
 import ./dossier { Account, Dossier, Invalid, is_well_formed, making_event, offer_event }
-import ./editions { Editions }
+import ./editions { Editions, current_editions, entered_editions }
 import ./evidence { Source }
 import ./policy { Concern, Policy, Presence, Whereabouts, could_be_there }
 
@@ -60,17 +60,19 @@ pub fn Record.countries(self) -> List<Text> {
   countries
 }
 
-// A record has its account as it was entered, with all the sources that it cites and no others.
+// A record has its account as it was entered, with all the sources that it cites and no others,
+// either in their current editions or in those entered.
 pub spec fn is_faithful(record: Record, account: Account, dossier: Dossier) -> Bool {
   record.account == account
-    and (every source in record.sources { dossier.sources.has(source) and cites(account, source) })
-    and every source in dossier.sources {
-      if cites(account, source) { record.sources.has(source) }
-    }
+    and (cites_current_editions(record, dossier) or cites_as_entered(record, dossier))
 }
 
-spec fn cites(account: Account, source: Source) -> Bool {
-  any id in account.sources { id == source.id }
+pub spec fn cites_current_editions(record: Record, dossier: Dossier) -> Bool {
+  record.sources == current_editions(record.account.sources, dossier.sources)
+}
+
+pub spec fn cites_as_entered(record: Record, dossier: Dossier) -> Bool {
+  record.sources == entered_editions(record.account.sources, dossier.sources)
 }
 
 // Nothing is certainly after the offer, and no stay certainly ends before it begins.
@@ -125,7 +127,7 @@ pub spec fn is_soundly_judged(record: Record, dossier: Dossier) -> Bool {
   record.standing != :documented or is_more_than_possession(record.account, record.sources, dossier)
 }
 
-spec fn has_enough_sources(record: Record, policy: Policy) -> Bool {
+pub spec fn has_enough_sources(record: Record, policy: Policy) -> Bool {
   evidence.are_enough(record.sources, record.account.kind, policy.secondary_sources)
 }
 
@@ -224,6 +226,10 @@ pub fn History.new(dossier: Dossier, policy: Policy) -> History fails Invalid {
     every record in result.records { is_soundly_judged(record, dossier) }
   }
 
+  claim if succeeds {
+    every record in result.records { cites_current_editions(record, dossier) }
+  }
+
   claim if succeeds { stand_on_evidence(result.records, policy) }
   claim if succeeds { is_corroborated_by_evidence(result, policy) }
   claim if succeeds { contested_are_disputed(result.records) }
@@ -256,6 +262,7 @@ pub fn History.new(dossier: Dossier, policy: Policy) -> History fails Invalid {
 
     invariant every record in records { is_dated_as_entered(record, dossier, policy) }
     invariant every done in 0..at { is_faithful(records[done], dossier.accounts[done], dossier) }
+    invariant every record in records { cites_current_editions(record, dossier) }
     invariant every record in records { is_soundly_judged(record, dossier) }
 
     (span, until) = account_dates(account, life, policy.circa_years, "accounts[{at}]")

@@ -1,6 +1,8 @@
 // What a report promises of the dossier and the policy that it came from. `review` claims each.
+import ./citations
 import ./conflicts { contradicts_stay, sets_side_by_side }
 import ./dossier { Account, Dossier, Party }
+import ./editions
 import ./evidence { SourceKind, Subject }
 import ./gaps { Gap, GapKind, cover_every_break }
 import ./history {
@@ -31,6 +33,38 @@ spec fn include(records: [Record], account: Account, dossier: Dossier) -> Bool {
 pub spec fn has_just_what_was_entered(report: Report, dossier: Dossier, policy: Policy) -> Bool {
   (every account in dossier.accounts { include(records_in(report), account, dossier) })
     and every record in records_in(report) { comes_from(record, dossier, policy) }
+}
+
+// Conflicting sources keep their original citations, and every other account has current editions.
+pub spec fn cites_the_right_editions(report: Report, dossier: Dossier) -> Bool {
+  (every record in records_in(report) {
+    if is_in_a_conflict(record.account, report) {
+      history.cites_as_entered(record, dossier)
+    } else {
+      history.cites_current_editions(record, dossier)
+    }
+  })
+    and every gap in gaps_in(report) {
+      gap.kind != :conflict
+        or every record in gap.records { history.cites_as_entered(record, dossier) }
+    }
+}
+
+// One author's word doesn't prove an account by being cited in several editions, even in a
+// conflict.
+pub spec fn counts_editions_once(report: Report, dossier: Dossier, policy: Policy) -> Bool {
+  every record in records_in(report) {
+    current = editions.current_editions(record.account.sources, dossier.sources)
+    record.standing != :documented
+      or evidence.are_enough(current, record.account.kind, policy.secondary_sources)
+  }
+}
+
+pub spec fn is_in_a_conflict(account: Account, report: Report) -> Bool {
+  any finding in report.findings {
+    finding.gap.kind == :conflict
+      and any record in finding.gap.records { record.account == account }
+  }
 }
 
 pub spec fn escalates_every_concern(report: Report, policy: Policy) -> Bool {
@@ -238,7 +272,10 @@ pub spec fn has_every_conflict(report: Report, records: [Record]) -> Bool {
 // For each of owners, holders and countries, the accounts have an order within their dates that's
 // documented from the making to the offer, except where the report has a gap.
 pub spec fn has_a_gap_for_every_break(report: Report, dossier: Dossier, policy: Policy) -> Bool {
-  any timeline: Timeline { is_behind(timeline, report, dossier, policy) }
+  any draft: Report {
+    citations.is_restored(report, draft, dossier)
+      and any timeline: Timeline { is_behind(timeline, draft, dossier, policy) }
+  }
 }
 
 pub spec fn is_behind(

@@ -1,10 +1,11 @@
 // The library's entry point: reviews an artwork's history against a museum's policy.
-part proofs/provenance
+part proofs/provenance, proofs/restored
 
 import json { Json }
 import ./citations
 import ./conflicts
 import ./dossier { Dossier, Invalid, Party, fits_its_kind, form_of, is_well_formed }
+import ./editions
 import ./evidence { Subject }
 import ./gaps { Gap, GapKind }
 import ./history {
@@ -49,6 +50,8 @@ pub Report is Json
 pub fn review(dossier: Dossier, policy: Policy) -> Report fails Invalid {
   claim succeeds == (is_well_formed(dossier, policy) and has_possible_dates(dossier, policy))
   claim if succeeds { promises.has_just_what_was_entered(result, dossier, policy) }
+  claim if succeeds { promises.cites_the_right_editions(result, dossier) }
+  claim if succeeds { promises.counts_editions_once(result, dossier, policy) }
 
   // Possession never proves ownership.
   claim if succeeds {
@@ -92,7 +95,16 @@ pub fn review(dossier: Dossier, policy: Policy) -> Report fails Invalid {
   proof unproved_moves_are_listed(report, timeline, dossier, policy)
   proof seller_is_traced(report, timeline, dossier, policy)
   proof agent_is_traced(report, timeline, dossier, policy)
-  citations.keep_originals_in_conflicts(report, dossier.sources)
+
+  spec draft = report
+  cited = citations.keep_originals_in_conflicts(report, dossier)
+  proof restoring_keeps_the_accounts(cited, draft, dossier, policy)
+  proof restoring_keeps_the_evidence(cited, draft, dossier, policy)
+  proof restoring_keeps_the_gaps(cited, draft, dossier, policy)
+  proof restoring_keeps_the_verdict(cited, draft, dossier, policy)
+  proof restoring_keeps_the_losses(cited, draft, dossier, policy)
+  proof restoring_keeps_the_conflicts(cited, draft, dossier, policy)
+  cited
 }
 
 fn report_on(dossier: Dossier, timeline: Timeline, lost: Losses, policy: Policy) -> Report {

@@ -102,7 +102,6 @@ proof fn breaks_are_reported(report: Report, timeline: Timeline, dossier: Dossie
   }
 
   claim promises.is_behind(timeline, report, dossier, policy)
-  claim promises.has_a_gap_for_every_break(report, dossier, policy)
 }
 
 proof fn unproved_moves_are_listed(
