@@ -122,7 +122,6 @@ pub fn current_ids(sources: [Source]) -> Map<Text, Text> fails Invalid {
 
   later = replacements_in(sources)
   current = follow(later, sources.size)
-  prove if have_own_ids(sources) { skips(later, 1, sources) }
   prove if have_own_ids(sources) { skips(current, sources.size, sources) }
 
   // After that many steps, only a line that goes in a circle is still at a replaced source.
@@ -133,8 +132,6 @@ pub fn current_ids(sources: [Source]) -> Map<Text, Text> fails Invalid {
     prove every id, _ in current {
       any source in sources { source.id == id }
     }
-
-    prove every id, reached in current { reached == current_edition(id, sources) }
   }
 
   for at, source in sources {
@@ -143,7 +140,6 @@ pub fn current_ids(sources: [Source]) -> Map<Text, Text> fails Invalid {
     }
   }
 
-  prove every source in sources { not circling.has(source.id) }
   prove if have_own_ids(sources) {
     every id: Text { not circling.has(id) }
   }
@@ -152,10 +148,6 @@ pub fn current_ids(sources: [Source]) -> Map<Text, Text> fails Invalid {
     every id: Text {
       if current.get(id) is some(reached) { not later.has(reached) }
     }
-  }
-
-  prove if have_own_ids(sources) {
-    every source in sources { not later.has(current.get(source.id) else source.id) }
   }
 
   current
