@@ -271,6 +271,9 @@ pub fn Dossier.check(self, policy: Policy) fails Invalid {
     countries.check("{path}.country", account.country)
     countries.check("{path}.destination", account.destination)
     for id in account.sources { sources.check("{path}.sources", id) }
+
+    // This would be proved without the step, but only by a long search.
+    prove uses_declared_names(account, self, policy)
   }
 
   @check_resolves()
