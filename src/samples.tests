@@ -118,6 +118,22 @@ pub fn outline(report: Report) -> List<Text> {
   report.findings.map(each => "{each.action.name} {each.gap.kind.name} {each.gap.span}")
 }
 
+// Returns the outline for a work that was made in 1905. It mustn't depend on the order of entry.
+pub fn findings(
+  seller: Name,
+  take accounts: List<Account>,
+  offered_in: Name = "Germany",
+) -> List<Text> {
+  found = outline(german_review("1905", seller, accounts, offered_in))
+  var rng = random.new(1)
+  for _ in 0..12 {
+    rng.shuffle(edit accounts)
+    expect outline(german_review("1905", seller, accounts, offered_in)) == found
+  }
+
+  found
+}
+
 pub fn lent(owner: Name, borrower: Name, from: Str, until: Str) -> List<Account> {
   [passed(:loan, owner, borrower, from), passed(:returned, borrower, owner, until)]
 }

@@ -1,21 +1,8 @@
 // Hearsay of a loan whose dates let it begin at more than one point in the documented history.
-import random
 import ./dossier { Account }
 import ./evidence { EventKind }
 import ./samples {
-  auction, catalogued, german_review, held, lent, numbered, outline, owned, passed, sale,
-}
-
-// The work was made in 1905. Its findings mustn't depend on the order of entry.
-fn findings(seller: Str, take accounts: List<Account>) -> List<Text> {
-  found = outline(german_review("1905", seller, accounts))
-  var rng = random.new(1)
-  for _ in 0..12 {
-    rng.shuffle(edit accounts)
-    expect outline(german_review("1905", seller, accounts)) == found
-  }
-
-  found
+  auction, catalogued, findings, german_review, held, lent, numbered, outline, owned, passed, sale,
 }
 
 fn exhibited(lender: Str, from: Str, until: Str = "unknown") -> List<Account> {
