@@ -109,13 +109,18 @@ test "gaps cover the missing steps of every order that has the fewest" (seed: u6
   }
 }
 
-// Says whether a move starts where neither the making nor another move could have left the work.
+// Says whether a move starts where neither the making nor another move could have left the work. If
+// it was surely seen there first, the missing step is the one before that sighting.
 fn starts_from_nowhere(move: Move, moves: [Move]) -> Bool {
-  move.from != move.to
-    and move.from != 0
-    and not moves.any(
-      other => move.from == other.to and other.from != other.to and other.first <= move.last
-    )
+  move.from != move.to and move.from != 0 and not moves.any(other => {
+    is_earlier = if other.from == other.to {
+      other.last < move.first
+    } else {
+      other.first <= move.last
+    }
+
+    is_earlier and move.from == other.to
+  })
 }
 
 test "a move from nowhere could be as early as its dates allow, however many steps that misses" (

@@ -76,7 +76,51 @@ pub fn Points.for_loose_ends(self, at: Int) -> Span {
   span
 }
 
-// Returns the same for the steps on either side of the point, if they join up at neither end.
+// Returns the same if the work next moves by a handover or a crossing, from a stop that nothing
+// brings it to. That could be as early as its dates allow, however many more steps it would miss.
+pub fn Points.for_unexplained_start(self, at: Int) -> Span {
+  moves = @steps[at..@piece_end(at)].filter(step => step.moves() or step.is_transfer())
+  var starts = moves.first_items(1).filter(step => not step.is_transfer())
+
+  // If a loan is shown after its own return, that doesn't say how the lender got the work.
+  if moves is [back, out, ..] and back.effect == :other and out.effect == :entrusts {
+    if back.starts_from(out.to) { starts.push(out) }
+  }
+
+  var span = @days[at]
+  for step in starts {
+    if not lead_to(step, @steps[..at]) and first_day_adrift(step, @steps[..at]) is some(day) {
+      span.first = min(span.first, day)
+    }
+  }
+
+  span
+}
+
+// Says whether one of the `earlier` steps brings the work to where `step` starts, on a visit that
+// isn't surely over by then.
+fn lead_to(step: Step, earlier: [Step]) -> Bool {
+  for at, other in reverse earlier {
+    if not step.starts_from(other.to) {
+      if other.span.is_before(step.span) { return false }
+    } else if at == 0 or other.moves() or other.is_transfer() {
+      return true
+    }
+  }
+
+  false
+}
+
+// Returns the first day on which a step could be missing just before `step`, in any order.
+fn first_day_adrift(step: Step, earlier: [Step]) -> DayNumber? {
+  surely_before = earlier.filter(other => other.span.is_before(step.span))
+  since = surely_before.map(other => other.span.first).max() else dates.first_day
+  elsewhere = earlier.filter(other => since <= other.span.last and not step.starts_from(other.to))
+  elsewhere.map(other => max(since, other.span.first)).min()
+}
+
+// Returns when the step that's missing at a point could have been, if the steps on either side of
+// it join up at neither end.
 pub fn Points.for_strays(self, at: Int) -> Span {
   var span = @days[at]
   if @missing.last_where(other => other < at) is some(start) {

@@ -59,9 +59,8 @@ fn doubtful_days(breaks: [Break], unreported: [Break], steps: [Step]) -> Doubt {
   var readings: List<Points> = [told]
 
   // An unproved step's date can't hold the others in place, so they're tried without it too.
-  if steps.any(step => not step.is_proved) {
-    readings.push(Points.new(steps.filter(step => step.is_proved)))
-  }
+  proved = Points.new(steps.filter(step => step.is_proved))
+  if proved.steps.size < steps.size { readings.push(proved) }
 
   all = breaks + unreported
   var untried: Span? = none
@@ -78,6 +77,7 @@ fn doubtful_days(breaks: [Break], unreported: [Break], steps: [Step]) -> Doubt {
     spans += (days else [life]).filter(span => not covers(all, span))
   }
 
+  spans += missing_in(breaks, proved).map(at => proved.for_unexplained_start(at))
   Doubt { spans, untried }
 }
 
