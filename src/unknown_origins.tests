@@ -1,0 +1,53 @@
+// A crossing from an unknown country, in a history that has the work in Switzerland from 1930 to
+// 1950.
+import ./dossier { Account }
+import ./provenance { Report }
+import ./samples { citing, crossing, findings, german_review, outline, sale, stay }
+
+fn stayed() -> Account { stay("Switzerland", "1930", "1950") }
+
+fn with_the_stay(accounts: List<Account>) -> List<Account> {
+  [sale("artist", "ann", "1912"), crossing("Germany", "Switzerland", "1930"), stayed()] + accounts
+}
+
+fn report_of(accounts: List<Account>) -> Report {
+  report = german_review("1905", "ann", with_the_stay(accounts), "Switzerland")
+  expect outline(report) == findings("ann", with_the_stay(accounts), "Switzerland")
+  report
+}
+
+fn arrival(when: Str) -> Account {
+  entered = Account { ..crossing("France", "Switzerland", when), event: "arrival", country: none }
+  citing(entered, [:shipping_record])
+}
+
+const every_concern: List<Text> = ["Nazi Germany", "Annexed Austria", "Occupied France"]
+
+test "an arrival during a stay is a conflict, and the stay rules nothing out" {
+  arrived = each(arrival("1941"), citing(arrival("1941"), [:letter]))
+  report = report_of([arrived])
+  expect report.recommendation == :escalate
+  [conflict] = report.findings.filter(each => each.gap.kind == :conflict) else panic("one conflict")
+  expect "{conflict.gap.span}" == "1941-01-01 to 1941-12-31" and conflict.concerns == every_concern
+  expect conflict.gap.records.map(record => record.account) == [stayed(), arrived]
+  expect conflict.gap.records[0].standing == :disputed
+}
+
+test "one that only could be during it is no conflict, but could be from any country of concern" {
+  report = report_of([arrival("1925..1941")])
+  expect report.findings.all(each => each.gap.kind == :border)
+  expect report.findings[0].action == :escalate and report.findings[0].concerns == every_concern
+}
+
+test "one in the stay's first year, or after it, leaves the war ruled out" {
+  report = report_of([arrival(each("1930", "1955"))])
+  expect report.recommendation == :research
+    and report.findings.all(each => each.gap.kind == :border)
+}
+
+test "only a documented account of the crossing can say where it was from" {
+  named = Account { ..crossing("Austria", "Switzerland", "1925..1941"), event: "arrival" }
+  (other, concerns): (Account, List<Text>) =
+    each((named, ["Annexed Austria"]), (citing(named, [:letter]), every_concern))
+  expect report_of([arrival("1925..1941"), other]).findings[0].concerns == concerns
+}
