@@ -53,7 +53,7 @@ fn draw_account(edit rng: random.Rng, kind: EventKind) -> Account {
     1 => account.to = none
     2..=4 if form_of(kind) == :transfer => account.via = who[2]
     5..=7 if kind != :settlement => account.country = places[0]
-    8 if kind == :crossing => account.country = none
+    8..=11 if kind == :crossing => account.country = none
     else => {}
   }
 
@@ -165,8 +165,11 @@ fn earliest(when: Approximate) -> Int { days_of(when).min() else panic("it's in 
 
 fn latest(when: Approximate) -> Int { days_of(when).max() else panic("it's in the month") }
 
+// A crossing that names no origin could be from any country.
 fn puts_in(account: Account, country: Name) -> Bool {
-  account.country == country or account.destination == country
+  account.country == country
+    or account.destination == country
+    or (account.kind == :crossing and account.country is none)
 }
 
 fn could_be_on(account: Account, day: Int) -> Bool {
@@ -227,8 +230,18 @@ fn Case.could_be_in(self, places: [Name], day: Int) -> Bool {
   is_elsewhere =
     records.any(each => each.standing == :documented and surely_covers(each.account, day))
   not is_elsewhere or records.any(each => {
-    places.any(country => puts_in(each.account, country)) and could_be_on(each.account, day)
+    account = @with_origin(each.account)
+    places.any(country => puts_in(account, country)) and could_be_on(account, day)
   })
+}
+
+fn Case.with_origin(self, account: Account) -> Account {
+  if account.kind != :crossing or account.country is not none { return account }
+  told = @records().filter(each => each.account.event == account.event)
+  Account {
+    ..account,
+    country: told.first_where(each => each.standing == :documented)?.account.country,
+  }
 }
 
 fn Case.could_travel_on(self, day: Int) -> Bool {

@@ -89,13 +89,14 @@ fn disputed_events(records: [Record]) -> Set<Text> {
   events
 }
 
-// `other` names another country, and however their dates are read, that's after the day on which
-// the stay begins and before the day on which it ends.
+// `other` names another country or crosses a border, and however their dates are read, that's after
+// the day on which the stay begins and before the day on which it ends.
 pub spec fn contradicts_stay(other: Record, stay: Record) -> Bool {
   until = stay.until else return false
   (begun_by, ended_from) = (stay.span.last, until.first)
   (country, destination) = (other.account.country, other.account.destination)
-  is_elsewhere = (country is not none and country != stay.account.country)
+  is_elsewhere = other.account.kind == :crossing
+    or (country is not none and country != stay.account.country)
     or (destination is not none and destination != stay.account.country)
   if begun_by > ended_from or not is_elsewhere { return false }
 

@@ -485,7 +485,9 @@ fn standing_of(
 pub spec fn rule_out(records: [Record], concern: Concern, day: Int) -> Bool {
   (any record in records {
     surely_covers(record, day) and record.standing == :documented
-  }) and every record in records { not could_put_there(record, concern, day) }
+  }) and every record in records {
+    not could_put_there(record, concern, day) and not could_come_from_there(record, records, concern, day)
+  }
 }
 
 spec fn surely_covers(record: Record, day: Int) -> Bool {
@@ -497,6 +499,20 @@ spec fn could_put_there(record: Record, concern: Concern, day: Int) -> Bool {
   record.span.first <= day <= (record.until else record.span).last
     and ((account.country is some(country) and is_among(country, concern))
       or (account.destination is some(destination) and is_among(destination, concern)))
+}
+
+// A crossing that names no origin could be from anywhere that its documented accounts allow.
+spec fn could_come_from_there(record: Record, records: [Record], concern: Concern, day: Int) -> Bool {
+  record.account.kind == :crossing
+    and record.account.country is none
+    and record.span.has(day)
+    and every other in records {
+      if other.standing == :documented
+          and other.account.event == record.account.event
+          and other.account.country is some(origin) {
+        is_among(origin, concern)
+      }
+    }
 }
 
 spec fn is_among(country: Text, concern: Concern) -> Bool {
