@@ -26,6 +26,7 @@
 
 ## Other rules that a user would notice
 - A gap reaches every country. Only documented stays in other countries, for every day of the overlap, rule a concern out, and not if any account, however weak or vague, could put the work in its countries then.
+- A crossing with no origin could be from any other country, and counts against a stay as a named one does. If a documented account of the same event names the origin, it's from there.
 - A stay's first and last days rule a place out for every gap but an undocumented crossing, which could have been on one of them.
 - No stay rules a persecuted party's concerns out for a gap in ownership that begins with them as owner, or lists hearsay that they were. Any account of the gap's first event can name them as its receiver, and any account between the gap's ends as giver, receiver or owner, even a disputed one.
 - A documented transfer that could be in a period and place of concern is pointed out in the report, and isn't escalated, unless it's a loss. No loss, open or resolved, is pointed out in that way. The recommendation's line says how many transfers are.

@@ -123,7 +123,10 @@ fn interrupts(stay: Record, other: Record) -> Bool {
   claim result == contradicts_stay(other, stay)
 
   throughout = stay.throughout() else return false
-  if other.countries().all(country => stay.account.country == country) { return false }
+
+  // A crossing has the work in two countries, even if it names just one.
+  is_here = other.countries().all(country => stay.account.country == country)
+  if is_here and other.account.kind != :crossing { return false }
   if other.throughout() is some(days) {
     return days.first < throughout.last and throughout.first < days.last
   }

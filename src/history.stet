@@ -485,9 +485,11 @@ fn standing_of(
 pub spec fn rule_out(records: [Record], concern: Concern, day: Int) -> Bool {
   (any record in records {
     surely_covers(record, day) and record.standing == :documented
-  }) and every record in records {
-    not could_put_there(record, concern, day) and not could_come_from_there(record, records, concern, day)
-  }
+  })
+    and every record in records {
+      not could_put_there(record, concern, day)
+        and not could_come_from_there(record, records, concern, day)
+    }
 }
 
 spec fn surely_covers(record: Record, day: Int) -> Bool {
@@ -502,7 +504,12 @@ spec fn could_put_there(record: Record, concern: Concern, day: Int) -> Bool {
 }
 
 // A crossing that names no origin could be from anywhere that its documented accounts allow.
-spec fn could_come_from_there(record: Record, records: [Record], concern: Concern, day: Int) -> Bool {
+spec fn could_come_from_there(
+  record: Record,
+  records: [Record],
+  concern: Concern,
+  day: Int,
+) -> Bool {
   record.account.kind == :crossing
     and record.account.country is none
     and record.span.has(day)
@@ -541,15 +548,43 @@ pub fn History.whereabouts(self) -> Whereabouts {
   var whereabouts = Whereabouts { stays: [], sightings: [] }
   for at, record in @records {
     invariant every done in @records[..at] { is_sighted(done, whereabouts.sightings) }
+    invariant every done in @records[..at] { has_its_origin(done, @records, whereabouts) }
 
     countries = record.countries()
     whereabouts.sightings += countries.map(country => Presence { country, span: record.extent() })
     if record.standing == :documented and record.throughout() is some(span) {
       whereabouts.stays += countries.map(country => Presence { country, span })
     }
+
+    if record.account.kind != :crossing or record.account.country is not none { continue }
+    if @documented_country(record.account.event) is some(country) {
+      whereabouts.sightings.push(Presence { country, span: record.span })
+    } else {
+      whereabouts.from_anywhere.push(record.span)
+    }
   }
 
   whereabouts
+}
+
+fn History.documented_country(self, event: Str) -> Text? {
+  lead = try @records.first_where(record => {
+    record.standing == :documented and record.account.event == event
+  })
+
+  lead.account.country
+}
+
+spec fn has_its_origin(record: Record, records: [Record], whereabouts: Whereabouts) -> Bool {
+  record.account.kind != :crossing
+    or record.account.country is not none
+    or whereabouts.from_anywhere.has(record.span)
+    or any lead in records {
+      lead.standing == :documented
+        and lead.account.event == record.account.event
+        and lead.account.country is some(country)
+        and whereabouts.sightings.has(Presence { country, span: record.span })
+    }
 }
 
 spec fn is_sighted(record: Record, sightings: [Presence]) -> Bool {

@@ -34,8 +34,9 @@ pub data Presence { country: Text, span: Span }
 
 // What's known of where the work was.
 pub data Whereabouts {
-  stays: List<Presence>,      // It's proved to have been there on every day of the span.
+  stays: List<Presence>,  // It's proved to have been there on every day of the span.
   sightings: List<Presence>,  // Some account, however weak, puts it there on some day of the span.
+  from_anywhere: List<Span> = [],  // On some day of each, it came from an unknown country.
 }
 
 // Returns just the stays, without their first and last days, on which the work may have travelled.
@@ -58,6 +59,7 @@ pub fn Whereabouts.at_rest(self) -> Whereabouts {
 // Says whether the work could have been in one of a concern's countries on that day.
 pub spec fn could_be_there(whereabouts: Whereabouts, concern: Concern, day: Int) -> Bool {
   (any seen in whereabouts.sightings { concern.covers(seen.country) and seen.span.has(day) })
+    or (any days in whereabouts.from_anywhere { days.has(day) })
     or (every stay in whereabouts.stays { concern.covers(stay.country) or not stay.span.has(day) })
 }
 
@@ -74,6 +76,13 @@ pub fn Policy.could_overlap(self, concern: Concern, span: Span, whereabouts: Whe
   for seen in whereabouts.sightings {
     if concern.covers(seen.country) and seen.span.overlaps(shared) {
       prove could_be_there(whereabouts, concern, max(seen.span.first, shared.first))
+      return true
+    }
+  }
+
+  for days in whereabouts.from_anywhere {
+    if days.overlaps(shared) {
+      prove could_be_there(whereabouts, concern, max(days.first, shared.first))
       return true
     }
   }
