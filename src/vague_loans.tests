@@ -175,3 +175,42 @@ test "hearsay of a loan runs on even if its accounts conflict" {
   expect sold_in("1965", told.map(catalogued))
     == until_the_sale + List.filled(2, Text("research conflict 1920-01-01 to 1929-12-31"))
 }
+
+// Two agreements differ on the borrower, and so do two registers of the return.
+fn disputed_loan(when: Str) -> List<Account> {
+  ["museum", "di"].flat_map(borrower => [
+    Account { ..passed(:loan, "ann", borrower, when), event: "out" },
+    Account { ..passed(:returned, borrower, "ann", when), event: "back" },
+  ])
+}
+
+test "so does a disputed loan with good sources, until the next paper" {
+  conflicts = List.filled(2, Text("research conflict 1920-01-01 to 1929-12-31"))
+  expect sold_in("1965", disputed_loan("1920s")) == until_the_sale + conflicts
+  expect sold_in("1965", disputed_loan("1920s") + [held("ann", "1931")])
+    == conflicts + ["research custody 1912-01-01 to 1931-12-31"]
+}
+
+test "a disputed loan that had to begin before the documented one is over by then" {
+  expect sold_in("1965", disputed_loan("1921"))
+    == List.filled(2, Text("research conflict 1921-01-01 to 1921-12-31"))
+      + ["research custody 1912-01-01 to 1924-12-31"]
+}
+
+test "a disputed return ends nothing" {
+  out = [EventKind.loan, :consignment].map(kind => Account {
+    ..passed(kind, "ann", "museum", "1920s"),
+    event: "out",
+  })
+
+  back = ["1921", "1922"].map(when => Account {
+    ..passed(:returned, "museum", "ann", when),
+    event: "back",
+  })
+
+  expect findings("ann", [sale("artist", "ann", "1912"), held("ann", "1925")] + out + back) == [
+    "escalate custody 1912-01-01 to 2026-11-02",
+    "research conflict 1920-01-01 to 1929-12-31",
+    "research conflict 1921-01-01 to 1922-12-31",
+  ]
+}
