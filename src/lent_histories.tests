@@ -150,6 +150,37 @@ test "whenever the work could have been out on an unproved loan, there's a gap" 
   }
 }
 
+// Returns another telling of a loan or a return, with another borrower or another date.
+fn told_otherwise(edit rng: random.Rng, move: Move) -> Move {
+  year = made + rng.below(offered - made)
+  if rng.below(2) == 0 and not (move.period.first <= year <= move.period.last) {
+    return Move { ..move, period: Period { first: year, last: year } }
+  }
+
+  other = one_of(edit rng, borrowers.filter(party => party != move.from and party != move.to))
+  if move.kind == :returned { Move { ..move, from: other } } else { Move { ..move, to: other } }
+}
+
+test "so there is on a disputed loan, however good its sources and its return's are" (seed: u64) {
+  var rng = random.new(seed)
+  for _ in 0..5 {
+    papers = draw_papers(edit rng)
+    possible = holdings(papers)
+    told = draw_hearsay(edit rng, possible)
+    var rivals = List<Move>(), accounts = accounts_of(papers + told, [])
+    for at, move in told {
+      rivals.push(told_otherwise(edit rng, move))
+      accounts.push(Account { ..account_of(rivals[at]), event: accounts[papers.size + at].event })
+    }
+
+    expect_gaps(
+      :custody,
+      years_out(told + rivals, possible),
+      review(edit rng, seller_after(papers), accounts),
+    )
+  }
+}
+
 test "an owner's loan leaves no gap before their first purchase, or after their last sale" (
   seed: u64,
 ) {
