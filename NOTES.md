@@ -20,7 +20,7 @@
 14. Resolving a loss clears that loss alone. It never removes, narrows or lowers any other finding.
 15. Hearsay, which is any unproved account, never closes a gap, or takes from it a day that the documented accounts leave open.
 16. Hearsay that contradicts other accounts wherever its dates let it fall is a conflict, with each citation.
-17. Every day on which the work could have been out on an unproved loan, consignment or deposit is in a gap.
+17. Every day on which the work could have been out on an unproved or disputed loan, consignment or deposit is in a gap.
 18. Editions of one source never count as more than one source.
 19. Marking a source as replaced never makes an unproved account documented.
 
@@ -47,7 +47,8 @@
 - Hearsay that fits several gaps is listed in one, where it leaves the fewest steps missing. Hearsay of an owner that fits their documented time needn't be in any.
 - Undated hearsay that the present owner sold the work may fall in a gap from before they bought it. It's then no conflict, and the gap widens over the time that they're documented to have had it.
 - Joining the making or the offer holds hearsay in place only inside a gap that the documented accounts leave. So a rival, undated account of how the seller got the work gives a gap with all its days.
-- Disputed accounts, and hearsay of a crossing or a stay, aren't held in place, though disputed hearsay of a loan runs on as any other does. Nor is the country that hearsay gives, so an undated sale abroad can still give a border gap with all its days.
+- Disputed accounts, and hearsay of a crossing or a stay, aren't held in place. Nor is the country that hearsay gives, so an undated sale abroad can still give a border gap with all its days.
+- A disputed loan, consignment or deposit runs on as hearsay does, however good its sources are and whatever disputes it. A disputed return ends nothing.
 - Hearsay that a custodian bought, was given or inherited the work while they had it adds no gap in custody. Hearsay of a transfer to anyone else during a documented loan does.
 - A gap names the hearsay of an owner, a sale, a gift or an inheritance that stretches it, but not that of a seizure or a restitution.
 - Hearsay of a loan or its return could be during a documented loan between the same two parties, and its gap then runs on to the next paper. It can't be during any other, unless hearsay has brought the work back to its lender. Someone who's first known from a restitution could have had the work at any time before it.

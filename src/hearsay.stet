@@ -19,12 +19,6 @@ pub fn is_of_a_holder(step: Step, history: History) -> Bool {
   is_hearsay(step, history) and history.records[step.record].account.kind.subject == :custody
 }
 
-// That's a loan, a consignment or a deposit. Here it counts even if it's disputed.
-pub fn is_of_a_loan(step: Step, history: History) -> Bool {
-  step.effect == :entrusts
-    and (is_hearsay(step, history) or history.disputed_hearsay.has(step.record))
-}
-
 // Says whether the step at `at` is another account of the event before it.
 pub fn is_retold(steps: [Step], at: Int, history: History) -> Bool {
   records = history.records

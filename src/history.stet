@@ -34,7 +34,6 @@ pub data History {
   names: Map<Text, Text>,
   custodians: Set<Text>,
   corroborating: Set<Size>,  // The positions of the supporting records that have adequate sources.
-  disputed_hearsay: Set<Size>,  // And of the disputed ones that don't.
 }
 
 // Returns all the days that the record could be about.
@@ -282,18 +281,14 @@ pub fn History.new(dossier: Dossier, policy: Policy) -> History fails Invalid {
   offer = given(offer_account(dossier), Span { first: offered, last: offered }, names)
   judged = [making] + records + [offer]
   settled = conflicts.settle(judged)
-  var corroborating = Set<Size>(), disputed_hearsay = Set<Size>()
+  var corroborating = Set<Size>()
   for at, record in settled {
-    if record.standing == :disputed and judged[at].standing == :unproved {
-      disputed_hearsay.add(at)
-    }
-
     if record.standing == :supporting and judged[at].standing == :documented {
       corroborating.add(at)
     }
   }
 
-  History { records: settled, names, custodians, corroborating, disputed_hearsay }
+  History { records: settled, names, custodians, corroborating }
 }
 
 pub spec fn is_corroborated_by_evidence(history: History, policy: Policy) -> Bool {
@@ -452,9 +447,8 @@ pub fn History.dispute(edit self, events: Set<Text>) {
 
 // Returns the history as if no hearsay had been entered, apart from any that's disputed.
 pub fn History.without_hearsay(self) -> History {
-  var records = List<Record>(), corroborating = Set<Size>(), disputed_hearsay = Set<Size>()
+  var records = List<Record>(), corroborating = Set<Size>()
   for at, record in @records {
-    if @disputed_hearsay.has(at) { disputed_hearsay.add(records.size) }
     if @corroborating.has(at) {
       corroborating.add(records.size)
     } else if record.standing is :unproved | :supporting {
@@ -464,7 +458,7 @@ pub fn History.without_hearsay(self) -> History {
     records.push(record)
   }
 
-  History { records, names: @names, custodians: @custodians, corroborating, disputed_hearsay }
+  History { records, names: @names, custodians: @custodians, corroborating }
 }
 
 fn standing_of(

@@ -1,6 +1,6 @@
-// A lender has to have had the work, also where a loan, a consignment or a deposit is hearsay. This
-// finds when that leaves it and the hearsay that follows on from it, and how long the work could
-// then have been away.
+// A lender has to have had the work, also where a loan, a consignment or a deposit is hearsay or
+// disputed. This finds when that leaves it and the hearsay that follows on from it, and how long
+// the work could then have been away.
 import time { DayNumber }
 import ./dates { Span }
 import ./hearsay
@@ -26,14 +26,14 @@ type Lending {
   owned: Map<Text?, List<Ownership>>,
   could_own: Map<Text?, List<Span>>?,  // In any order, or none if there are too many to try.
   documented: List<Spell>,
-  told: List<Spell>,  // Those that end in hearsay of a loan, in orders that have the hearsay too.
+  told: List<Spell>,     // Those that end in an unproved loan, in orders that have the hearsay too.
   untried: List<Step>?,  // The proved steps, if they have too many orders to try.
 }
 
 // Returns the leeway of each such record.
 pub fn leeways(holders: [Step], owners: [Step], history: History) -> Map<Size, Leeway> {
   var found = Map<Size, Leeway>()
-  loans = holders.filter(step => hearsay.is_of_a_loan(step, history))
+  loans = holders.filter(step => step.is_unproved_loan())
   if loans.is_empty()
       and not holders.any(step => hearsay.is_of_a_holder(step, history) and step.moves()) {
     return found
@@ -98,7 +98,7 @@ fn Lending.new(loans: [Step], told: Points, owners: [Step], history: History) ->
     could_own: if titles is some(all) { days_by_party(all + shown, owned) } else { none },
     owned,
     told: with_hearsay.filter(
-      spell => hearsay.is_of_a_loan(spell.next, history) and spell.is_linked and not spell.is_gap()
+      spell => spell.next.is_unproved_loan() and spell.is_linked and not spell.is_gap()
     ),
     untried: if documented is none { proved.steps } else { none },
     documented: documented else shown,
