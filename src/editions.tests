@@ -5,7 +5,7 @@ import ./evidence { SourceKind }
 import ./history { Record }
 import ./policy { Policy }
 import ./provenance { Report }
-import ./samples { date, outline, painting, sale }
+import ./samples { date, outline, owned, painting, sale, stay }
 import ./wording
 
 const example_policy: Str = embed "../examples/policy.json"
@@ -164,4 +164,51 @@ test "editions that differ on a sale each keep their citation, in just the accou
     == [["Oster (1994), no. 61"], ["Oster (2010), no. 74"]]
   expect conflict.gap.records.all(record => report.ownership.has(record))
   expect citations_of(report.ownership[1]) == ["Bill of 1912", "Oster (2010), no. 74"]
+}
+
+// A bill and the first edition each tell of a sale in 1950.
+fn sold_by_two_accounts() -> Dossier {
+  var dossier = oster(["bill"])
+  dossier.accounts[1].date = date("1950")
+  dossier.accounts.push(Account { ..dossier.accounts[1], sources: ["first"] })
+  dossier
+}
+
+test "an old edition that supports a sale is in the conflict with the edition that denies it" {
+  var dossier = sold_by_two_accounts()
+  dossier.accounts.push(Account { ..owned("ann", "1955"), sources: ["second"] })
+  if each(false, true) { dossier.accounts.reverse() }
+  report = reviewed(dossier)
+  expect report.recommendation == :research
+  conflict =
+    report.findings.last_where(each => each.gap.kind == :conflict) else panic("they differ")
+  expect "{conflict.gap.span}" == "1950-01-01 to 1955-12-31"
+  expect conflict.gap.records.map(citations_of)
+    == [["Bill of 1912"], ["Oster (1994), no. 61"], ["Oster (2010), no. 74"]]
+  expect report.ownership[2..5] == conflict.gap.records[..]
+}
+
+test "with no conflict, the supporting account cites the current edition" {
+  report = reviewed(sold_by_two_accounts())
+  expect report.recommendation == :proceed
+  expect citations_of(report.ownership[3]) == ["Oster (2010), no. 74"]
+}
+
+test "a conflict with a stay lists a vaguer account of either side, and keeps its dates" {
+  stayed = Account { ..stay("Germany", "1950", "1970"), sources: ["register"] }
+  abroad = Account { ..sale("ann", "bo", "1960"), country: "France", sources: ["bill"] }
+  var dossier = oster([])
+  dossier.sources.push(Source { id: "register", kind: :custody_register, citation: "Register" })
+  told: List<Account> = [
+    stayed,
+    Account { ..stayed, until: date("unknown"), sources: ["first"] },
+    abroad,
+    Account { ..abroad, date: date("unknown"), country: none, sources: ["first"] },
+  ]
+  dossier.accounts = [dossier.accounts[0]] + told
+  conflict = reviewed(dossier).findings.first_where(each => each.gap.kind == :conflict)
+    else panic("the sale is during the stay")
+  expect "{conflict.gap.span}" == "1960-01-01 to 1960-12-31"
+  expect conflict.gap.records.map(record => record.account) == told
+  expect conflict.gap.records.flat_map(citations_of).count(cited => cited.contains("1994")) == 2
 }
