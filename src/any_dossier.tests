@@ -321,6 +321,18 @@ test "the accounts of an event are said to differ just if two of them do" (seed:
   }
 }
 
+test "a conflict lists all the accounts of an event or none, unless they differ" (seed: u64) {
+  for drawn in draw_cases(seed) {
+    for finding in drawn.report.findings.filter(each => each.gap.kind == :conflict) {
+      for event, listed in accounts_in(finding.gap.records).group_by(account => account.event) {
+        told = accounts_in(drawn.records()).filter(account => account.event == event)
+        if told.any(a => told.any(b => are_at_odds(a, b))) { continue }
+        expect told.all(account => listed.has(account))
+      }
+    }
+  }
+}
+
 // Returns two accounts that say between them just what `whole` does.
 fn shared_out(edit rng: random.Rng, whole: Account) -> List<Account> {
   var halves = List.filled(2, whole)

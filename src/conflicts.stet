@@ -218,6 +218,21 @@ fn vagueness(record: Record) -> (Int, Int, Int) {
   )
 }
 
+// If it's a conflict, it lists all the accounts of an event or none, unless they differ.
+pub spec fn has_whole_events(gap: Gap, records: [Record]) -> Bool {
+  gap.kind != :conflict or every listed in gap.records {
+    is_told_differently(listed.account.event, records) or every other in records {
+      other.account.event != listed.account.event or gap.records.has(other)
+    }
+  }
+}
+
+pub spec fn is_told_differently(event: Text, records: [Record]) -> Bool {
+  any a in records {
+    a.account.event == event and any b in records { tell_it_differently(a, b) }
+  }
+}
+
 // The gap is a conflict that lists both, and has all the days of `b`, which contradicts `a`.
 pub spec fn sets_side_by_side(gap: Gap, a: Record, b: Record) -> Bool {
   gap.kind == :conflict and gap.records.has(a) and gap.records.has(b) and has_days_of(gap.span, b)

@@ -50,6 +50,11 @@ pub spec fn cites_the_right_editions(report: Report, dossier: Dossier) -> Bool {
     }
 }
 
+// No account that backs one side of a conflict is left out of it.
+pub spec fn lists_whole_events(report: Report) -> Bool {
+  every finding in report.findings { conflicts.has_whole_events(finding.gap, records_in(report)) }
+}
+
 // One author's word doesn't prove an account by being cited in several editions, even in a
 // conflict.
 pub spec fn counts_editions_once(report: Report, dossier: Dossier, policy: Policy) -> Bool {

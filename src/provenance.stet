@@ -51,6 +51,7 @@ pub fn review(dossier: Dossier, policy: Policy) -> Report fails Invalid {
   claim succeeds == (is_well_formed(dossier, policy) and has_possible_dates(dossier, policy))
   claim if succeeds { promises.has_just_what_was_entered(result, dossier, policy) }
   claim if succeeds { promises.cites_the_right_editions(result, dossier) }
+  claim if succeeds { promises.lists_whole_events(result) }
   claim if succeeds { promises.counts_editions_once(result, dossier, policy) }
 
   // Possession never proves ownership.
@@ -159,6 +160,7 @@ fn all_gaps(timeline: Timeline, open_losses: List<Gap>) -> List<Gap> {
 
   claim every gap in timeline.gaps { result.has(gap) }
   claim every gap in open_losses { result.has(gap) }
+  claim every gap in result { conflicts.has_whole_events(gap, records) }
   claim every a in records {
     every b in records {
       if conflicts.tell_it_differently(a, b) or conflicts.contradicts_stay(b, a) {
