@@ -1,7 +1,7 @@
 # Notes
 
 ## Open questions about the spec
-- Should a conflict cite current editions too? The ticket on editions says that the report does, but rule 3 and SPEC.md keep each conflicting source's original citation. If two editions differ on a sale, citing the later one for both would credit it with what it denies. For now rule 3 wins: an account that a conflict lists keeps the editions that were entered, wherever the report shows it.
+None.
 
 ## Rules that must always hold
 1. Possession by a dealer or a borrower never proves ownership.
@@ -52,7 +52,8 @@
 - Hearsay that a custodian bought, was given or inherited the work while they had it adds no gap in custody. Hearsay of a transfer to anyone else during a documented loan does.
 - A gap names the hearsay of an owner, a sale, a gift or an inheritance that stretches it, but not that of a seizure or a restitution.
 - Hearsay of a loan or its return could be during a documented loan between the same two parties, and its gap then runs on to the next paper. It can't be during any other, unless hearsay has brought the work back to its lender. Someone who's first known from a restitution could have had the work at any time before it.
-- A conflict between owners has the own days of the two events that its text names. It also cites the hearsay that retells either, that alone gives the party the work or takes it from them, or that goes on treating them as the owner.
+- A conflict between owners has the own days of the two events that its text names. It also cites the hearsay that alone gives the party the work or takes it from them, or that goes on treating them as the owner.
+- A conflict that lists an account also lists the other accounts of its event, documented or not, just after it. Its dates don't change. If an event's accounts differ, none supports another, and they have a conflict of their own.
 - Hearsay never lifts a dispute over the dates of documented accounts.
 - "before 1938" and "after 1938" both include 1938. "1900s" is refused, as it may be a decade or a century.
 - An account dated after the offer is refused. One dated before the making is a conflict and is disputed, so it neither ends a gap nor rules a place out.
@@ -66,7 +67,7 @@
 - A break in custody that has only accounts of ownership in it and at its ends isn't a gap of its own, unless it ends at an offer through an agent. Those accounts are judged by whether the owners join up.
 - A widened gap still lists the accounts at its ends in the one order that the report shows.
 - Accounts also conflict if a party owns or disposes of the work after it has gone to someone else, or if the work is put in another country during a stay.
-- In a conflict between owners, an event has just the days that its documented accounts all allow, and each of them is listed. Those are its days too if it pulls on a vague account, or if its accounts only contradict a stay together.
+- In a conflict between owners, an event has just the days that its documented accounts all allow. Those are its days too if it pulls on a vague account, or if its accounts only contradict a stay together.
 - An account that contradicts a stay by itself gives the conflict all its own days, even if another dates that event more closely.
 - Each event happened once. If one of owners, holders and countries joins up only when a vaguely dated account is early, and another only when it's late, that's a conflict, even if the history has other gaps. The vague account is disputed, and the conflict lists it, the accounts that pull it each way and any that link them.
 - Such a conflict's dates take in those of the accounts that pull, and each day that the other accounts leave for the vague one.

@@ -217,9 +217,13 @@ test "a stay that any account contradicts is disputed, and the conflict lists th
     for finding in drawn.report.findings {
       if not finding.gap.problem.starts_with("The work is put in another country") { continue }
       listed = finding.gap.records.map(record => record.account)
-      for _, told in listed[1..].group_by(account => Text(account.event)) {
-        expect told.all(other => contradicts(other, listed[0]))
-          or contradict_only_together(told, listed[0])
+      for event, told in listed[1..].group_by(account => account.event) {
+        if drawn.is_told_differently(event) {
+          expect told.all(other => contradicts(other, listed[0]))
+        } else if event != listed[0].event {
+          expect told.any(other => contradicts(other, listed[0]))
+            or contradict_only_together(told, listed[0])
+        }
       }
     }
   }
@@ -309,6 +313,11 @@ fn are_at_odds(a: Account, b: Account) -> Bool {
     or times.any(((x, y)) => latest(x) < earliest(y) or latest(y) < earliest(x))
 }
 
+fn Case.is_told_differently(self, event: Name) -> Bool {
+  told = @told(event)
+  told.any(a => told.any(b => are_at_odds(a, b)))
+}
+
 test "the accounts of an event are said to differ just if two of them do" (seed: u64) {
   for drawn in draw_cases(seed) {
     for event, told in drawn.records().group_by(record => Text(record.account.event)) {
@@ -325,9 +334,8 @@ test "a conflict lists all the accounts of an event or none, unless they differ"
   for drawn in draw_cases(seed) {
     for finding in drawn.report.findings.filter(each => each.gap.kind == :conflict) {
       for event, listed in accounts_in(finding.gap.records).group_by(account => account.event) {
-        told = accounts_in(drawn.records()).filter(account => account.event == event)
-        if told.any(a => told.any(b => are_at_odds(a, b))) { continue }
-        expect told.all(account => listed.has(account))
+        if drawn.is_told_differently(event) { continue }
+        expect drawn.told(event).all(account => listed.has(account))
       }
     }
   }

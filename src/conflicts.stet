@@ -64,7 +64,7 @@ pub spec fn differ_on_a_fact(x: Account, y: Account) -> Bool {
 }
 
 fn disagree(a: Record, b: Record) -> Bool {
-  claim if tell_it_differently(a, b) { result }
+  claim result == tell_it_differently(a, b)
 
   a.account.event == b.account.event
     and (differ_on(:kind, a, b)
@@ -80,6 +80,8 @@ fn disputed_events(records: [Record]) -> Set<Text> {
       if tell_it_differently(a, b) { result.has(a.account.event) }
     }
   }
+
+  claim every event in result { is_told_differently(event, records) }
 
   var events = Set<Text>()
   for record in records {
@@ -242,6 +244,64 @@ spec fn has_days_of(span: Span, record: Record) -> Bool {
   span.first <= record.span.first and (record.until else record.span).last <= span.last
 }
 
+// Returns the gaps, with each conflict listing the accounts that support those in it. Accounts that
+// differ support nothing, and have a conflict of their own.
+pub fn with_supporting_accounts(found: [Gap], records: [Record]) -> List<Gap> {
+  claim every gap in found { is_kept(gap, result) }
+  claim every gap in result { has_whole_events(gap, records) }
+
+  disputed = disputed_events(records)
+  agreeing = records.filter(record => not disputed.has(record.account.event))
+  found.map(gap => {
+    if gap.kind != :conflict { return gap }
+    Gap { ..gap, records: with_rest_of_events(gap.records, agreeing) }
+  })
+}
+
+// The gap is among those found. If it's a conflict, it may list more accounts there.
+pub spec fn is_kept(gap: Gap, found: [Gap]) -> Bool {
+  if gap.kind != :conflict { return found.has(gap) }
+  any each in found {
+    each == Gap { ..gap, records: each.records }
+      and every record in gap.records { each.records.has(record) }
+  }
+}
+
+// Follows the first listed account of each event with those of `records` that aren't listed.
+fn with_rest_of_events(listed: [Record], records: [Record]) -> List<Record> {
+  claim every record in listed { result.has(record) }
+  claim every record in result {
+    every other in records {
+      other.account.event != record.account.event or result.has(other)
+    }
+  }
+
+  known = Set.of(listed)
+  events = Set.of(listed.map(record => Text(record.account.event)))
+  var unlisted = records.filter(other => events.has(other.account.event) and not known.has(other))
+  var all = List<Record>()
+  for at, record in listed {
+    invariant every done in listed[..at] { all.has(done) }
+    invariant every each in all { events.has(each.account.event) }
+    invariant every other in unlisted {
+      listed[at..].any(each => each.account.event == other.account.event)
+    }
+
+    invariant every other in records {
+      not events.has(other.account.event)
+        or listed.has(other)
+        or unlisted.has(other)
+        or all.has(other)
+    }
+
+    all.push(record)
+    all += unlisted.filter(other => other.account.event == record.account.event)
+    unlisted.retain(other => other.account.event != record.account.event)
+  }
+
+  all
+}
+
 pub fn between_accounts(records: [Record]) -> List<Gap> {
   claim every a in records {
     every b in records {
@@ -371,18 +431,9 @@ pub fn between_owners(history: History, owners: [Step]) -> List<Gap> {
       (history.records[earlier.record].account.event, history.records[later.record].account.event)
     party = history.name_of(later.from.first())
     problem = "{party} is the owner in \"{event}\", but had ceased to be by \"{ceased}\"."
-    listed = each.listed.flat_map(at => corroborated(history, owners[at].record))
+    listed = each.listed.map(at => history.records[owners[at].record])
     Gap { ..conflict(problem, listed), span: earlier.span.joined(later.span) }
   })
-}
-
-// Returns a record and those that corroborate it, any of which may give its event's date.
-fn corroborated(history: History, at: Size) -> List<Record> {
-  record = history.records[at]
-  others = history.corroborating.filter(
-    other => history.records[other].account.event == record.account.event
-  )
-  [record] + others.map(other => history.records[other])
 }
 
 // Returns the chosen records that stand for their events, each with just the days that its

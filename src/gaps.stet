@@ -160,7 +160,7 @@ pub spec fn has_papers_for_agent(holders: [Step], records: [Record]) -> Bool {
 // Returns the gap in which the offer's agent got the work, unless a documented account shows how.
 pub fn before_agent(history: History, holders: [Step], found: [Gap]) -> Gap? {
   claim if result is some(gap) {
-    found.has(gap)
+    found.has(gap) and gap.kind == :custody
   } else {
     has_papers_for_agent(holders, history.records)
   }

@@ -92,6 +92,7 @@ pub fn review(dossier: Dossier, policy: Policy) -> Report fails Invalid {
   proof concerns_are_escalated(report, timeline.history.records, policy)
   proof open_losses_are_escalated(report, lost.open, timeline.history.records, dossier, policy)
   proof rivals_are_reported(report, timeline.history.records, dossier, policy)
+  proof events_are_whole(report, timeline.history.records)
   proof breaks_are_reported(report, timeline, dossier, policy)
   proof unproved_moves_are_listed(report, timeline, dossier, policy)
   proof seller_is_traced(report, timeline, dossier, policy)
@@ -105,6 +106,7 @@ pub fn review(dossier: Dossier, policy: Policy) -> Report fails Invalid {
   proof restoring_keeps_the_verdict(cited, draft, dossier, policy)
   proof restoring_keeps_the_losses(cited, draft, dossier, policy)
   proof restoring_keeps_the_conflicts(cited, draft, dossier, policy)
+  proof restoring_keeps_the_events_whole(cited, draft, dossier, policy)
   cited
 }
 
@@ -129,9 +131,10 @@ fn report_on(dossier: Dossier, timeline: Timeline, lost: Losses, policy: Policy)
 
   claim is_most_serious_first(result.findings)
   claim promises.has_every_conflict(result, records)
+  claim every finding in result.findings { conflicts.has_whole_events(finding.gap, records) }
   claim has_just(result, records)
-  claim every gap in timeline.gaps { gaps_in(result).has(gap) }
-  claim every gap in lost.open { gaps_in(result).has(gap) }
+  claim every gap in timeline.gaps { conflicts.is_kept(gap, gaps_in(result)) }
+  claim every gap in lost.open { conflicts.is_kept(gap, gaps_in(result)) }
 
   history = timeline.history
   trails = timeline.trails
@@ -141,8 +144,9 @@ fn report_on(dossier: Dossier, timeline: Timeline, lost: Losses, policy: Policy)
   }
 
   before_agent = gaps.before_agent(history, trails.holders, timeline.gaps)
-  findings =
-    rank(all_gaps(timeline, lost.open), history, dossier.parties, policy, known, before_agent)
+  found = all_gaps(timeline, lost.open)
+  findings = rank(found, history, dossier.parties, policy, known, before_agent)
+  prove every gap in found { findings.map(finding => finding.gap).has(gap) }
   Report {
     title: dossier.artwork.title,
     recommendation: recommend(findings),
@@ -158,8 +162,8 @@ fn report_on(dossier: Dossier, timeline: Timeline, lost: Losses, policy: Policy)
 fn all_gaps(timeline: Timeline, open_losses: List<Gap>) -> List<Gap> {
   spec records = timeline.history.records
 
-  claim every gap in timeline.gaps { result.has(gap) }
-  claim every gap in open_losses { result.has(gap) }
+  claim every gap in timeline.gaps { conflicts.is_kept(gap, result) }
+  claim every gap in open_losses { conflicts.is_kept(gap, result) }
   claim every gap in result { conflicts.has_whole_events(gap, records) }
   claim every a in records {
     every b in records {
@@ -170,14 +174,16 @@ fn all_gaps(timeline: Timeline, open_losses: List<Gap>) -> List<Gap> {
   }
 
   history = timeline.history
-  [
+  found = [
     conflicts.between_accounts(history.records),
     open_losses,
     timeline.gaps,
     conflicts.between_owners(history, timeline.trails.owners),
     conflicts.with_stays(history),
     conflicts.with_the_making(history),
-  ].flat_map(found => found)
+  ].flat_map(each => each)
+
+  conflicts.with_supporting_accounts(found, history.records)
 }
 
 spec fn is_of_concern(gap: Gap, policy: Policy, whereabouts: Whereabouts) -> Bool {
@@ -273,6 +279,7 @@ fn rank(
     any finding in result { finding.gap == gap }
   }
 
+  claim every finding in result { found.has(finding.gap) }
   claim every finding in result {
     finding == judge(finding.gap, history, parties, policy, whereabouts, before_agent)
   }

@@ -31,7 +31,7 @@ proof fn open_losses_are_escalated(
   policy: Policy,
 ) {
   require history.are_as_entered(records, dossier, policy) and has_just(report, records)
-  require every gap in open { gaps_in(report).has(gap) }
+  require every gap in open { conflicts.is_kept(gap, gaps_in(report)) }
   require promises.list_every_open_loss(open, records, dossier.parties, policy)
   require every finding in report.findings {
     finding.gap.kind is not :seizure | :forced_sale
@@ -88,12 +88,18 @@ proof fn rivals_are_reported(report: Report, records: [Record], dossier: Dossier
   }
 }
 
+proof fn events_are_whole(report: Report, records: [Record]) {
+  require has_just(report, records)
+  require every finding in report.findings { conflicts.has_whole_events(finding.gap, records) }
+  claim promises.lists_whole_events(report)
+}
+
 proof fn breaks_are_reported(report: Report, timeline: Timeline, dossier: Dossier, policy: Policy) {
   spec records = timeline.history.records
 
   require history.are_as_entered(records, dossier, policy) and has_just(report, records)
   require history.is_corroborated_by_evidence(timeline.history, policy)
-  require every gap in timeline.gaps { gaps_in(report).has(gap) }
+  require every gap in timeline.gaps { conflicts.is_kept(gap, gaps_in(report)) }
   require every subject: Subject {
     steps = timeline.trails.of(subject)
     trace_records(steps, subject, timeline.history)
@@ -102,6 +108,8 @@ proof fn breaks_are_reported(report: Report, timeline: Timeline, dossier: Dossie
   }
 
   claim promises.is_behind(timeline, report, dossier, policy)
+
+  prove every gap in timeline.gaps { gap.kind == :conflict or gaps_in(report).has(gap) }
 }
 
 proof fn unproved_moves_are_listed(

@@ -165,3 +165,16 @@ proof fn restoring_keeps_the_conflicts(
     }
   }
 }
+
+proof fn restoring_keeps_the_events_whole(
+  report: Report,
+  draft: Report,
+  dossier: Dossier,
+  policy: Policy,
+) {
+  require is_made_from(report, draft, dossier)
+  require promises.lists_whole_events(draft)
+  claim promises.lists_whole_events(report)
+
+  records_match(report, draft, dossier, policy)
+}
