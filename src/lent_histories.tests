@@ -47,6 +47,17 @@ fn draw_papers(edit rng: random.Rng) -> List<Move> {
   moves
 }
 
+// With vague papers, the review may show them in a poor order and err toward a wider gap.
+fn draw_dated_papers(edit rng: random.Rng) -> List<Move> {
+  var papers = draw_papers(edit rng), year = made
+  for edit move in papers {
+    year += 1 + rng.below(8)
+    move.period = Period { first: year, last: year }
+  }
+
+  papers
+}
+
 // Returns loans by those who had the work, and returns whose dates needn't fit them.
 fn draw_hearsay(edit rng: random.Rng, possible: [Holding]) -> List<Move> {
   var moves = List<Move>()
@@ -186,13 +197,7 @@ test "an owner's loan leaves no gap before their first purchase, or after their 
 ) {
   var rng = random.new(seed)
   for _ in 0..5 {
-    // With vague papers, the review may show them in a poor order and err toward a wider gap.
-    var papers = draw_papers(edit rng), year = made
-    for edit move in papers {
-      year += 1 + rng.below(8)
-      move.period = Period { first: year, last: year }
-    }
-
+    papers = draw_dated_papers(edit rng)
     loan = Move { ..draw_hearsay(edit rng, holdings(papers))[0], to: "ed" }
     sales = papers.filter(move => move.kind == :sale)
     first =
@@ -228,6 +233,71 @@ test "each true loan is in a gap, if papers and hearsay each tell part of them" 
       :custody,
       years,
       review(edit rng, seller_after(moves), accounts_of(papers, hearsay)),
+    )
+  }
+}
+
+// A history in which vague hearsay has replaced the papers of some loans, but not of their returns.
+data Receipted { papers: List<Move>, hearsay: List<Move>, receipts: List<Move> }
+
+fn with_receipts_only(edit rng: random.Rng, moves: [Move]) -> Receipted {
+  var told = Receipted { papers: [], hearsay: [], receipts: [] }
+  for at, move in moves {
+    if move.kind != :loan or rng.below(4) == 0 {
+      told.papers.push(move)
+      continue
+    }
+
+    told.hearsay.push(Move { ..move, period: around(edit rng, move.period.first, [0, 5, 20, 200]) })
+    told.receipts.push(
+      moves[at..].first_where(each => each.kind == :returned) else panic("it ends")
+    )
+  }
+
+  told
+}
+
+test "if each unproved loan has a receipt, no gap runs past the last of those" (seed: u64) {
+  var rng = random.new(seed)
+  for _ in 0..5 {
+    moves = draw_dated_papers(edit rng)
+    told = with_receipts_only(edit rng, moves)
+    last = told.receipts.last() else continue
+    report = review(edit rng, seller_after(moves), accounts_of(told.papers, told.hearsay))
+    for finding in report.findings {
+      expect date("before {last.period.last}").span(0).includes(finding.gap.span)
+    }
+  }
+}
+
+// Says whether each receipt could end a different one of the loans.
+fn could_each_end_one(receipts: [Move], loans: [Move]) -> Bool {
+  back = receipts.first() else return true
+  List.filled_by(loans.size, at => at).any(at => {
+    (loans[at].from, loans[at].to) == (back.to, back.from)
+      and loans[at].period.first <= back.period.last
+      and could_each_end_one(receipts[1..], loans[..at] + loans[at + 1..])
+  })
+}
+
+test "with one loan too many for the receipts, any that could be left over runs on" (seed: u64) {
+  var rng = random.new(seed)
+  for _ in 0..5 {
+    moves = draw_dated_papers(edit rng)
+    told = with_receipts_only(edit rng, moves)
+    if told.hearsay.is_empty() { continue }
+    again = one_of(edit rng, told.hearsay)
+    loans =
+      told.hearsay + [Move { ..again, period: around(edit rng, again.period.last, [0, 5, 20]) }]
+    var left_over = List<Move>()
+    for at, loan in loans {
+      if could_each_end_one(told.receipts, loans[..at] + loans[at + 1..]) { left_over.push(loan) }
+    }
+
+    expect_gaps(
+      :custody,
+      years_out(left_over, holdings(moves)),
+      review(edit rng, seller_after(moves), accounts_of(told.papers, loans)),
     )
   }
 }
