@@ -20,7 +20,7 @@ None.
 14. Resolving a loss clears that loss alone. It never removes, narrows or lowers any other finding.
 15. Hearsay, which is any unproved account, never closes a gap, or takes from it a day that the documented accounts leave open.
 16. Hearsay that contradicts other accounts wherever its dates let it fall is a conflict, with each citation.
-17. Every day on which the work could have been out on an unproved or disputed loan, consignment or deposit is in a gap.
+17. Every day on which the work could have been out on an unproved or disputed loan, consignment or deposit is in a gap, unless it's after a documented return that has to end it.
 18. Editions of one source never count as more than one source.
 19. Marking a source as replaced never makes an unproved account documented.
 
@@ -52,6 +52,10 @@ None.
 - Hearsay that a custodian bought, was given or inherited the work while they had it adds no gap in custody. Hearsay of a transfer to anyone else during a documented loan does.
 - A gap names the hearsay of an owner, a sale, a gift or an inheritance that stretches it, but not that of a seizure or a restitution.
 - Hearsay of a loan or its return could be during a documented loan between the same two parties, and its gap then runs on to the next paper. It can't be during any other, unless hearsay has brought the work back to its lender. Someone who's first known from a restitution could have had the work at any time before it.
+- A documented return with no documented handover of its own ends an unproved or disputed loan, consignment or deposit between the same two named parties, if the dates let that come first. Its gap ends by the return's last day, and starts where it otherwise would.
+- Each return ends one loan, and the accounts of one event are one loan. A loan is over at the first return by which there have been as many as the loans that could have begun. Any that could be left over runs on, and so does a disputed account that names another borrower or a later date.
+- Documented handovers take their returns and transfers first, each the earliest that it could. One that's left over could be a return's own if it's to that borrower or to an unknown party, unless a transfer, or the lender having the work, surely comes between.
+- Hearsay that follows on from a loan that a return ends, such as a sighting with the borrower or a catalogue's date for the return, stays before that return if its dates allow.
 - A conflict between owners has the own days of the two events that its text names. It also cites the hearsay that alone gives the party the work or takes it from them, or that goes on treating them as the owner.
 - A conflict that lists an account also lists the other accounts of its event, documented or not, just after it. Its dates don't change. If an event's accounts differ, none supports another, and they have a conflict of their own.
 - Hearsay never lifts a dispute over the dates of documented accounts.

@@ -51,7 +51,9 @@ pub fn among_holders(holders: [Step], owners: [Step], history: History) -> List<
   positions = Map.of_pairs(List.filled_by(owners.size, at => (owners[at].record, Int(at))))
   owned = tenures.by_party(owners, history)
   order = search(holders, history, steps => {
-    out_of_turn(steps, positions, owned, history) + parted_returns(steps, history)
+    out_of_turn(steps, positions, owned, history)
+      + parted_returns(steps, history)
+      + after_receipts(steps)
   })
 
   in_order_of(holders, order)
@@ -134,6 +136,19 @@ fn parted_returns(holders: [Step], history: History) -> List<Fault> {
 
     if step.effect != :entrusts and loans.get((step.to, step.from.first())) is some(loan) {
       found.push(Fault { records: [loan, step.record] })
+    }
+  }
+
+  found
+}
+
+// Returns the loans that are after the returns that end them.
+fn after_receipts(holders: [Step]) -> List<Fault> {
+  var awaited = Map<Size, List<Size>>(), found = List<Fault>()
+  for step in reverse holders {
+    if step.receipt is some(receipt) { awaited.get_or_insert(receipt.record, []).push(step.record) }
+    if awaited.get(step.record) is some(loans) {
+      found.push(Fault { records: loans + [step.record] })
     }
   }
 

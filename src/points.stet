@@ -40,11 +40,12 @@ pub fn Points.new(steps: [Step]) -> Points {
 // Returns when the step that's missing at a point could have been, if it ended a loan or a trip
 // just before that point, or began one just after. A transfer isn't expected to be undone, so the
 // steps that it joins hold it in place. But a restitution undoes a seizure, as a return does a
-// loan.
+// loan. A loan that has a receipt isn't a loose end.
 pub fn Points.for_loose_ends(self, at: Int) -> Span {
   var span = @days[at], run = empty_run(at)
   for start in reverse @piece_start(at)..at {
     if @steps[start].is_transfer() and not @steps[start].seizes { break }
+    if @steps[start].receipt is not none { break }
     run = @grown(run, start)
     if not @steps[start].moves() { continue }
 

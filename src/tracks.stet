@@ -8,6 +8,7 @@ import ./history { History, Record, have_both_ends, is_agreed_on, speaks_for }
 import ./inventories
 import ./lenders
 import ./placing
+import ./receipts
 import ./ties
 import ./trail { Effect, Leeway, Step, is_reordering, keeps_to_dates }
 
@@ -129,11 +130,12 @@ fn follow_owners(history: History) -> List<Step> {
   owners
 }
 
-// A step says what its record does whatever its leeway, and with fewer stops to start from.
+// A step says what its record does whatever its leeway and its receipt, and with fewer stops to
+// start from.
 proof fn still_traced(steps: [Step], before: [Step], subject: Subject, history: History) {
   require steps.size == before.size
   require every at, step in steps {
-    step == Step { ..before[at], from: step.from, leeway: step.leeway }
+    step == Step { ..before[at], from: step.from, leeway: step.leeway, receipt: step.receipt }
       and every stop in step.from { before[at].from.has(stop) }
   }
 
@@ -192,7 +194,9 @@ fn follow_holders(history: History, owners: [Step]) -> List<Step> {
   claim keeps_to_dates(result)
   claim if is_sound { trace_records(result, :custody, history) }
 
-  var steps = steps_of(history, :custody), gap_starts = Map<Size, DayNumber>()
+  entered = steps_of(history, :custody)
+  var steps = receipts.added_to(entered, history), gap_starts = Map<Size, DayNumber>()
+  proof still_traced(steps, entered, :custody, history)
   for gap in trail.breaks(owners) {
     invariant every at, _ in gap_starts { says_who_owned(at, history.records) }
     invariant if is_sound { trace_records(steps, :custody, history) }

@@ -1,5 +1,6 @@
 // Puts steps in order, and finds where they fail to join up. The same code follows a work from
 // owner to owner, from holder to holder and from country to country. Each of those is a "stop".
+import time { DayNumber }
 import ./dates { Span }
 import ./handovers
 
@@ -13,7 +14,11 @@ pub data Step {
   restores: Bool = false,  // It's a restitution, so the work had been at `to` before.
   seizes: Bool = false,  // It's a documented seizure, which a missing restitution may have undone.
   leeway: Leeway = Leeway {},
+  receipt: Receipt? = none,  // It's an unproved loan, and a documented return ends it.
 }
+
+// The record of that return, and its last possible day.
+pub data Receipt { record: Size, day: DayNumber }
 
 // When hearsay could have been, going by the other accounts.
 pub data Leeway {
@@ -157,6 +162,23 @@ fn choose_next(remaining: [Step], here: Text?, owner: Text?) -> Size {
 
     deadline = min(deadline, step.span.last)
   }
+
+  // A return waits for the loan that it ends, and so for whatever that has to wait for.
+  next = choose_by(deadline, remaining, here, owner)
+  due = remaining.find_min_by(step => step.span.last) else panic("there's a step left")
+  for at in [next, due] {
+    loan = remaining.find_where(step => step.receipt?.record == remaining[at].record) else return at
+    if remaining[loan].span.first <= deadline { return loan }
+  }
+
+  panic("a loan could have begun by the last day of its return")
+}
+
+// Returns a step that could be as early as `deadline`, which is the earliest of their last days.
+fn choose_by(deadline: Int, remaining: [Step], here: Text?, owner: Text?) -> Size {
+  proved require any step in remaining { step.span.last == deadline }
+  proved require every step in remaining { deadline <= step.span.last }
+  claim result < remaining.size and remaining[result].span.first <= deadline
 
   best = best_fit(remaining, here, owner, step => step.span.first <= deadline)
   next = handovers.due_before(best, remaining, here, deadline) else best

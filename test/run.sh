@@ -89,6 +89,23 @@ dossier 0 exhibited > exhibited.json
 expect_line 'Recommendation: ESCALATE'
 expect_line '1. Undocumented change of custody, 1890-01-01 to 2020-01-01 (escalate)'
 
+# The artist is said to have lent the work to one museum 1,000 times, and has a receipt for each return.
+awk 'BEGIN {
+  print "{\"artwork\": {\"title\": \"T\", \"artist\": \"p\", \"made\": \"1800\", \"country\": \"France\"},"
+  print "\"offer\": {\"seller\": \"p\", \"date\": \"2020-01-01\", \"country\": \"France\"},"
+  print "\"parties\": [{\"id\": \"p\", \"name\": \"Artist\", \"role\": \"artist\"},"
+  print "{\"id\": \"m\", \"name\": \"Museum\", \"role\": \"institution\"}],"
+  print "\"sources\": [{\"id\": \"r\", \"kind\": \"receipt\", \"citation\": \"Receipts\"}], \"accounts\": ["
+  for (i = 0; i < 1000; i++) {
+    printf "%s{\"event\": \"l%d\", \"kind\": \"loan\", \"from\": \"p\", \"to\": \"m\"}\n", i ? "," : "", i
+    printf ",{\"event\": \"r%d\", \"kind\": \"returned\", \"from\": \"m\", \"to\": \"p\", \"date\": \"%d-%02d\", \"sources\": [\"r\"]}\n", i, 1830 + i / 10, 1 + i % 10
+  }
+  print "]}"
+}' > receipts.json
+"$PROGRAM" policy.json receipts.json > out
+expect_line 'Recommendation: RESEARCH'
+expect_line 'to 1929-10-31 (research)'
+
 # Writes a dossier whose one sale cites the first of 50,000 editions. $1 ends the last edition's entry.
 editions() {
   awk -v ending="$1" 'BEGIN {
