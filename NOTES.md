@@ -1,9 +1,10 @@
 # Notes
 
 ## Open questions about the spec
-None.
+- Does a visit that's surely over bring the work to a party "beforehand"? If X sold the work in 1920 and deposited it in the "1940s", nothing shows how X had it again, perhaps in 1941. For now rule 2 wins, and the deposit could be as early as its dates allow, as a stranger's could.
 
 ## Rules that must always hold
+The owner has accepted the exceptions under Known limits in README.md.
 1. Possession by a dealer or a borrower never proves ownership.
 2. A gap that could overlap a period and place of concern is always escalated, in whichever order the vaguely dated accounts really happened, and even after a settlement.
 3. Conflicting sources both stay in the report, each with its original citation.
