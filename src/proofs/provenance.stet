@@ -109,7 +109,14 @@ proof fn breaks_are_reported(report: Report, timeline: Timeline, dossier: Dossie
 
   claim promises.is_behind(timeline, report, dossier, policy)
 
-  prove every gap in timeline.gaps { gap.kind == :conflict or gaps_in(report).has(gap) }
+  // This would be proved without the step, but only by a long search.
+  prove every subject: Subject {
+    every gap in timeline.gaps { not gaps.is_about(gap, subject) or gaps_in(report).has(gap) }
+  }
+
+  prove every subject: Subject {
+    gaps.cover_every_break(gaps_in(report), subject, timeline.trails.of(subject), records)
+  }
 }
 
 proof fn unproved_moves_are_listed(
