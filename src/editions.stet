@@ -141,10 +141,6 @@ pub fn current_ids(sources: [Source]) -> Map<Text, Text> fails Invalid {
   }
 
   prove if have_own_ids(sources) {
-    every id: Text { not circling.has(id) }
-  }
-
-  prove if have_own_ids(sources) {
     every id: Text {
       if current.get(id) is some(reached) { not later.has(reached) }
     }

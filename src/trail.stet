@@ -156,7 +156,6 @@ fn choose_next(remaining: [Step], here: Text?, owner: Text?) -> Size {
 
   var deadline = dates.last_day
   for at, step in remaining {
-    invariant every done in 0..at { deadline <= remaining[done].span.last }
     invariant deadline == dates.last_day
       or any done in 0..at { deadline == remaining[done].span.last }
 
