@@ -1,8 +1,5 @@
 # Notes
 
-## Open questions about the spec
-- Does a visit that's surely over bring the work to a party "beforehand"? If X sold the work in 1920 and deposited it in the "1940s", nothing shows how X had it again, perhaps in 1941. For now rule 2 wins, and the deposit could be as early as its dates allow, as a stranger's could.
-
 ## Rules that must always hold
 The owner has accepted the exceptions under Known limits in README.md.
 1. Possession by a dealer or a borrower never proves ownership.
@@ -66,7 +63,7 @@ The owner has accepted the exceptions under Known limits in README.md.
 - Where the dates allow it, a loan, consignment or deposit, and any handover onward, comes before the transfer that ends it, whatever the order of entry. So does that custodian's return to the seller.
 - If the dates let an account that doesn't join up fall at several points in the history, the gaps of that kind cover its missing step at each. Where it's hard to tell whether another account had to come first, the gap is the wider one. Widening never adds a gap.
 - A documented handover or crossing from an unknown party or country, or from one that nothing documented brings the work to beforehand, could be as early as its dates allow. The gaps cover its missing step back to that point, however many steps a later one saves.
-- A sighting doesn't bring the work there, and nor does a loan's own return, or a visit that other documented accounts surely end before the handover. The making, a transfer and an inventory that ends a gap in ownership do.
+- A sighting doesn't bring the work there, and nor does a loan's own return, or a visit that other documented accounts surely end before the handover. So if a seller of 1920 deposits the work in the "1940s", that could be as early as a stranger's deposit. The making, a transfer and an inventory that ends a gap in ownership do.
 - A vaguely dated sale stays in order with the accounts that it joins. A restitution doesn't, as its receiver had the work before: if the loss isn't entered, their inventories and loans may be earlier than it, and the gaps allow for that.
 - Nor does a documented seizure that a gap follows. As with an unreturned loan, the gap allows for each time that its victim had the work within its dates.
 - A break in custody that has only accounts of ownership in it and at its ends isn't a gap of its own, unless it ends at an offer through an agent. Those accounts are judged by whether the owners join up.
