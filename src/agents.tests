@@ -2,7 +2,8 @@
 import ./dossier { Account }
 import ./evidence { SourceKind }
 import ./provenance { Report }
-import ./samples { auction, citing, german_review, held, outline, passed, sale }
+import ./reviews { german_review, outline }
+import ./samples { auction, citing, held, passed, sale }
 
 test "a documented sale needs no consignment, but one that's entered needs evidence" {
   sales = [sale("artist", "ann", "1912"), citing(auction("ann", "bo", "1990"), [:auction_record])]

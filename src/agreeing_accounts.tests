@@ -1,8 +1,7 @@
 // Reviews in which each of two documented accounts of an event gives some of its facts.
 import ./dossier { Account }
-import ./samples {
-  auction, citing, crossing, date, german_review, lent, outline, owned, passed, sale, stay,
-}
+import ./reviews { german_review, outline }
+import ./samples { auction, citing, crossing, date, lent, owned, passed, sale, stay }
 
 test "an undated account doesn't hide the date that another gives the sale" {
   dated = sale("ann", "bo", "1938")

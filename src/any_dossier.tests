@@ -10,6 +10,7 @@ import ./gaps { Gap, GapKind }
 import ./history { History, Record }
 import ./policy { Concern, Name, Policy }
 import ./provenance { Report }
+import ./reviews { accounts_in, all_records }
 import ./samples { citing, crossing, date, held, one_of, painting, passed, settlement, stay }
 import ./timeline { Timeline }
 import ./trail { Step }
@@ -145,7 +146,7 @@ fn draw_cases_with_losses(seed: u64) -> List<Case> {
   draw_cases(seed) + List.filled_by(20, _ => draw_case(edit rng, entered))
 }
 
-fn Case.records(self) -> List<Record> { @report.ownership + @report.custody + @report.whereabouts }
+fn Case.records(self) -> List<Record> { all_records(@report) }
 
 fn Case.has_conflict_between(self, a: Account, b: Account) -> Bool {
   @report.findings.any(each => {
@@ -527,8 +528,6 @@ fn Case.puts_right(self, attempt: Account, event: Name) -> Bool {
     and not @is_disputed(attempt.event)
     and not @is_disputed(event)
 }
-
-fn accounts_in(records: [Record]) -> List<Account> { records.map(record => record.account) }
 
 fn expect_loss(drawn: Case, kind: GapKind, event: Name, is_loss: Bool, concerns: List<Text>) {
   report = drawn.report

@@ -1,13 +1,13 @@
 // Invents a line of owners, and tells some of it by dated papers and some by a catalogue's vague
 // hearsay. All of it is true, so the hearsay should add little to what the papers leave open.
 import random
-import time { Date }
 import ./dates { Span }
 import ./dossier { Account, Party }
 import ./evidence { EventKind }
 import ./gaps { Gap, GapKind }
 import ./provenance { Report }
-import ./samples { catalogued, date, museum_policy, one_of, outline, owned, painting, passed }
+import ./reviews { gaps_of, outline }
+import ./samples { catalogued, date, midsummer, museum_policy, one_of, owned, painting, passed }
 
 const made = 1900
 const offered = 2020
@@ -70,16 +70,8 @@ fn review(edit rng: random.Rng, facts: [Fact], hearsay: [Account]) -> Report {
   provenance.review(dossier, museum_policy())
 }
 
-fn gaps_of(kind: GapKind, report: Report) -> List<Gap> {
-  report.findings.map(finding => finding.gap).filter(gap => gap.kind == kind)
-}
-
 fn ends_of(gap: Gap) -> Text {
   "{gap.kind.name}: {gap.records[0].account.event} to {gap.records[gap.records.size - 1].account.event}"
-}
-
-fn midsummer(year: Int) -> Int {
-  (Date.of(year, 6, 24) else panic("that's a date")).day_number()
 }
 
 test "true hearsay of owners adds no gap or conflict, however vaguely it's dated" (seed: u64) {

@@ -2,10 +2,11 @@
 import ./dossier { Account }
 import ./evidence { EventKind }
 import ./provenance { Report }
-import ./samples { catalogued, citing, german_review, held, lent, outline, owned, passed, sale }
+import ./reviews { german_review, old_master_review, outline }
+import ./samples { catalogued, citing, held, lent, owned, passed, sale }
 
 // The work was made in 1905. The artist sold it to ed in 1912, and ed to ann in 1950.
-fn report_of(seller: Str, accounts: List<Account>) -> Report {
+fn review_from_1950(seller: Str, accounts: List<Account>) -> Report {
   german_review(
     "1905",
     seller,
@@ -15,7 +16,7 @@ fn report_of(seller: Str, accounts: List<Account>) -> Report {
 
 // Then cy sold it to bo in 1970, which leaves a gap from ann to cy.
 fn with_a_gap(accounts: List<Account>) -> Report {
-  report_of("bo", [sale("cy", "bo", "1970")] + accounts)
+  review_from_1950("bo", [sale("cy", "bo", "1970")] + accounts)
 }
 
 // Returns the accounts between the ends of the last gap.
@@ -44,7 +45,7 @@ test "one who's too late for the gap, or has no gap to fall in, is a conflict" {
     ann_to_cy,
     "research conflict 1975-01-01 to 2026-11-02",
   ]
-  expect outline(report_of("ann", [catalogued(owned("di", "1960s"))]))
+  expect outline(review_from_1950("ann", [catalogued(owned("di", "1960s"))]))
     == ["research ownership 1950-01-01 to 2026-11-02", "research conflict 1960-01-01 to 2026-11-02"]
 }
 
@@ -90,7 +91,7 @@ test "a gap names the hearsay that stretches it, and no other" {
 
 // The work was made in 1650, and ed sold it to ann in 1890.
 fn old_master(accounts: List<Account>) -> Report {
-  german_review("1650", "ann", [sale("ed", "ann", "1890")] + accounts)
+  old_master_review("ann", [sale("ed", "ann", "1890")] + accounts)
 }
 
 fn undated(kind: EventKind, from: Str, to: Str) -> Account {
@@ -158,7 +159,7 @@ test "a sale and a purchase back leave a gap until the next paper, whichever tim
 
 test "and that time needn't be one that the report shows" {
   papers = [sale("ed", "ann", "unknown"), sale("ann", "ed", "unknown")]
-  expect outline(report_of("ann", papers + sold_and_bought_back("1935..1955")))
+  expect outline(review_from_1950("ann", papers + sold_and_bought_back("1935..1955")))
     == ["escalate ownership 1935-01-01 to 2026-11-02"]
 }
 
@@ -201,7 +202,7 @@ fn each_undated_loan(lender: Str) -> List<Account> {
 
 test "a lender had nothing to lend before they bought the work" {
   earlier = each(List<Account>(), lent("ed", "di", "1935", "1936"))
-  expect outline(report_of("ann", earlier + each_undated_loan("ann")))
+  expect outline(review_from_1950("ann", earlier + each_undated_loan("ann")))
     == ["research custody 1950-01-01 to 2026-11-02"]
 }
 
@@ -230,7 +231,7 @@ test "so could one who's only known from selling it, or from hearsay" {
 }
 
 test "a loan by a stranger could have been at any time" {
-  expect outline(report_of("ann", each_undated_loan("di")))
+  expect outline(review_from_1950("ann", each_undated_loan("di")))
     == ["escalate custody 1905-01-01 to 2026-11-02"]
 }
 
@@ -239,8 +240,8 @@ test "hearsay of a return follows its documented loan, or any other between the 
     passed(:loan, "ann", "museum", "1960"),
     undated(:returned, "museum", "ann"),
   ]
-  expect outline(report_of("ann", accounts + lent("ed", "museum", "1935", "1936")))
+  expect outline(review_from_1950("ann", accounts + lent("ed", "museum", "1935", "1936")))
     == ["research custody 1960-01-01 to 2026-11-02"]
-  expect outline(report_of("ann", accounts + lent("ann", "museum", "1955", "1956")))
+  expect outline(review_from_1950("ann", accounts + lent("ann", "museum", "1955", "1956")))
     == ["research custody 1955-01-01 to 2026-11-02"]
 }

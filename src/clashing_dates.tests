@@ -2,21 +2,12 @@
 import ./dossier { Account }
 import ./gaps { Gap }
 import ./provenance { Report }
+import ./reviews { all_records, conflicts_in, german_review, outline, review_from_1912 }
 import ./samples {
-  auction, citing, crossing, german_review, held, lent, numbered, outline, owned, passed, sale,
-  stay, years,
-}
-
-// The work was made in 1905, and sold to ann in 1912.
-fn report_of(seller: Str, accounts: List<Account>, country: Str = "Germany") -> Report {
-  german_review("1905", seller, [sale("artist", "ann", "1912")] + accounts, country)
+  auction, citing, crossing, held, lent, numbered, owned, passed, sale, stay, years,
 }
 
 fn placed(account: Account, country: Str) -> Account { Account { ..account, country } }
-
-fn conflicts_in(report: Report) -> List<Gap> {
-  report.findings.map(each => each.gap).filter(gap => gap.kind == :conflict)
-}
 
 // Expects one conflict, which lists just these accounts, and disputes just the vague ones.
 fn expect_clash(report: Report, vague: [Account], pulling: [Account]) -> Gap {
@@ -29,8 +20,7 @@ fn expect_clash(report: Report, vague: [Account], pulling: [Account]) -> Gap {
     if pulling.has(account) { expect gap.span.joined(record.span) == gap.span }
   }
 
-  all = report.ownership + report.custody + report.whereabouts
-  expect all.count(record => record.standing == :disputed) == vague.size
+  expect all_records(report).count(record => record.standing == :disputed) == vague.size
   gap
 }
 
@@ -54,7 +44,7 @@ test "a sale can't be both before the buyer's inventory and after the seller's l
 test "a clash can run through two sales" {
   sales = [sale("ann", "bo", "unknown"), sale("bo", "cy", "unknown")]
   pulling = [owned("cy", "1931")] + lent("ann", "museum", "1938", "1938")
-  report = report_of("cy", sales + pulling)
+  report = review_from_1912("cy", sales + pulling)
   expect report.recommendation == :escalate
   _ = expect_clash(report, sales, pulling)
 }
@@ -62,7 +52,7 @@ test "a clash can run through two sales" {
 test "a sale can't be both before the work left the country and after the seller's inventory" {
   sold = placed(sale("ann", "bo", "1930s"), "Germany")
   pulling = [crossing("Germany", "France", "1932"), owned("ann", "1938")]
-  report = report_of("bo", [sold] + pulling, "France")
+  report = review_from_1912("bo", [sold] + pulling, "France")
   expect report.recommendation == :escalate
   _ = expect_clash(report, [sold], pulling)
 }
@@ -76,7 +66,7 @@ test "a clash after the war is escalated only if the disputed sale's gap reaches
   _ = expect_clash(report, [sold], pulling)
   expect report.findings.all(each => "{each.gap.span}" >= "1950")
 
-  expect outline(report_of("bo", [sold] + pulling))[0]
+  expect outline(review_from_1912("bo", [sold] + pulling))[0]
     == "escalate ownership 1912-01-01 to 1961-12-31"
 }
 
@@ -84,7 +74,7 @@ test "a vague sale that fits between a loan and an inventory is no conflict" {
   (loan, inventory) = each(("1931", "1938"), ("1935", "1935"))
   accounts =
     [sale("ann", "bo", "1930s"), owned("bo", inventory)] + lent("ann", "museum", loan, loan)
-  report = report_of("bo", accounts)
+  report = review_from_1912("bo", accounts)
   expect report.findings.is_empty() and report.recommendation == :proceed
 }
 
@@ -99,13 +89,13 @@ test "a clash is found whatever other gaps the history has" {
     ("bo", citing(passed(:loan, "ann", "di", "unknown"), [:testimony])),
     ("bo", crossing("Germany", "France", "unknown")),
   )
-  _ = expect_clash(report_of(seller, [sold, other] + pulling), [sold], pulling)
+  _ = expect_clash(review_from_1912(seller, [sold, other] + pulling), [sold], pulling)
 }
 
 test "a loan pulls even if one of its ends is lost" {
   sold = sale("ann", "bo", "1930s")
   pulling = [owned("bo", "1931"), lent("ann", "museum", "1938", "1938")[each(0, 1)]]
-  _ = expect_clash(report_of("bo", [sold] + pulling), [sold], pulling)
+  _ = expect_clash(review_from_1912("bo", [sold] + pulling), [sold], pulling)
 }
 
 test "accounts can clash with no dates to pull them" {
@@ -114,7 +104,7 @@ test "accounts can clash with no dates to pull them" {
     placed(owned("ann", "unknown"), "France"),
   ]
   left = crossing("Germany", "France", each("1935-06-01", "unknown"))
-  gap = expect_clash(report_of("bo", vague + [left], "France"), vague, [left])
+  gap = expect_clash(review_from_1912("bo", vague + [left], "France"), vague, [left])
   expect gap.problem
     == `For the owners and countries to join up, "owned ann unknown" and "sale ann bo unknown" would have to be both early and late.`
 }
@@ -122,19 +112,19 @@ test "accounts can clash with no dates to pull them" {
 test "a conflict takes in the days that are left for its vague account" {
   seen = placed(owned("ann", "1940..1960"), "France")
   pulling = [sale("ann", "bo", "1947"), crossing("Germany", "France", "1950")]
-  report = report_of("bo", [seen] + pulling, "France")
+  report = review_from_1912("bo", [seen] + pulling, "France")
   _ = expect_clash(report, [seen], pulling)
   expect outline(report) == ["escalate conflict 1940-01-01 to 1960-12-31"]
 
   early = [sale("ann", "bo", "unknown"), owned("bo", "1921"), sale("bo", "cy", "1930")]
-  expect outline(report_of("cy", early + lent("ann", "museum", "1928", "1928")))
+  expect outline(review_from_1912("cy", early + lent("ann", "museum", "1928", "1928")))
     .has("research conflict 1912-01-01 to 1930-12-31")
 }
 
 test "each clash is a conflict of its own" {
   first = [sale("ann", "bo", "1920s"), owned("bo", "1921")] + lent("ann", "museum", "1928", "1928")
   second = [sale("bo", "cy", "1960s"), owned("cy", "1961")] + lent("bo", "di", "1968", "1968")
-  expect conflicts_in(report_of("cy", first + second)).map(gap => years(gap.span)).sorted()
+  expect conflicts_in(review_from_1912("cy", first + second)).map(gap => years(gap.span)).sorted()
     == ["1920-1929", "1960-1969"]
 }
 
@@ -142,16 +132,16 @@ test "a second account of a sale can place it, if it's documented" {
   sold = Account { ..sale("ann", "bo", "1930s"), via: "dealer" }
   second = Account { ..sold, via: none, country: "Germany" }
   others = [crossing("Germany", "France", "1932"), owned("ann", "1938")]
-  [gap] =
-    conflicts_in(report_of("bo", [sold, second] + others, "France")) else panic("one conflict")
+  [gap] = conflicts_in(review_from_1912("bo", [sold, second] + others, "France"))
+    else panic("one conflict")
   expect gap.records.size == 4
-  expect report_of("bo", [sold, citing(second, [:testimony])] + others, "France").findings
+  expect review_from_1912("bo", [sold, citing(second, [:testimony])] + others, "France").findings
     .is_empty()
 }
 
 test "a trail that contradicts itself has a gap, and no vague account is blamed" {
   accounts = [sale("ann", "bo", "1950"), sale("bo", "cy", "unknown"), owned("cy", "1940")]
-  report = report_of("cy", accounts)
+  report = review_from_1912("cy", accounts)
   expect report.recommendation == :escalate
   expect report.ownership.all(record => record.standing != :disputed)
 }
@@ -165,7 +155,7 @@ test "two deposits can't both be ended by one sale and one buy-back" {
   ]
   var entered = List<Account>()
   while not accounts.is_empty() { entered.push(accounts.remove(each(0..accounts.size))) }
-  expect report_of("ann", numbered(entered)).recommendation == :escalate
+  expect review_from_1912("ann", numbered(entered)).recommendation == :escalate
 }
 
 test "a sale at home can't be during a trip abroad" {
@@ -182,7 +172,7 @@ test "a clash can run through a gap" {
   sold = sale("ann", "bo", "1930s")
   pulling = [owned("cy", "1931")] + lent("ann", "museum", "1938", "1938")
   onward = each(List<Account>(), [citing(sale("bo", "cy", "unknown"), [:testimony])])
-  _ = expect_clash(report_of("cy", [sold] + onward + pulling), [sold], pulling)
+  _ = expect_clash(review_from_1912("cy", [sold] + onward + pulling), [sold], pulling)
 }
 
 test "a history with too many orders to find one that joins up is a conflict that says so" {
@@ -197,7 +187,7 @@ test "a history with too many orders to find one that joins up is a conflict tha
     accounts += lent("bo", museum, "1990", "1990")
   }
 
-  report = report_of("bo", numbered(accounts))
+  report = review_from_1912("bo", numbered(accounts))
   expect outline(report) == ["escalate conflict 1905-01-01 to 2026-11-02"]
   expect report.findings[0].gap.problem.contains("too many orders")
   expect report.findings[0].gap.problem.ends_with("Closer dates would narrow it.")
@@ -210,8 +200,9 @@ test "a loan at home can't be between two accounts of one trip abroad" {
     placed(passed(:returned, "museum", "bo", "unknown"), "France"),
   ]
   trip = [crossing("Germany", "France", "1950"), crossing("France", "Germany", "1960")]
-  [gap] = conflicts_in(report_of("bo", vague + trip + [placed(owned("bo", "1955"), "France")]))
-    else panic("one conflict")
+  [gap] = conflicts_in(
+    review_from_1912("bo", vague + trip + [placed(owned("bo", "1955"), "France")])
+  ) else panic("one conflict")
   expect gap.records.any(record => record.account == vague[1] and record.standing == :disputed)
 }
 
@@ -219,12 +210,12 @@ test "what a disputed sale leaves missing in its conflict isn't a second conflic
   sold = sale("ann", "bo", "unknown")
   pulling = [passed(:consignment, "bo", "dealer", "1926"), owned("ann", "1927")]
   later = [owned("bo", "1923..1934"), auction("bo", "cy", "1932")]
-  _ = expect_clash(report_of("cy", [sold] + pulling + later), [sold], pulling)
+  _ = expect_clash(review_from_1912("cy", [sold] + pulling + later), [sold], pulling)
 }
 
 test "a sighting at home can't be between a loan abroad and the sale that ends it" {
   seen = placed(held("bo", "unknown"), "Germany")
-  report = report_of("cy", [
+  report = review_from_1912("cy", [
     crossing("Germany", "France", "1950"),
     placed(sale("ann", "bo", "1951"), "France"),
     seen,
@@ -266,7 +257,7 @@ test "nor does it excuse a loan that no one order ends" {
 }
 
 test "a gap of one day leaves room for its missing step" {
-  report = report_of("bo", [owned("ann", "1920-06-01"), owned("bo", "before 1920-06-01")])
+  report = review_from_1912("bo", [owned("ann", "1920-06-01"), owned("bo", "before 1920-06-01")])
   expect outline(report) == ["research ownership 1920-06-01"]
 }
 
@@ -283,9 +274,9 @@ test "a sale abroad can't be during a stay" {
     crossing("France", "Germany", "unknown"),
   ]
   known = trip + [stay("Germany", "1930", "1950"), owned("ann", "1935")]
-  expect report_of("bo", known + [owned("bo", each("1950", "1960"))]).findings.is_empty()
+  expect review_from_1912("bo", known + [owned("bo", each("1950", "1960"))]).findings.is_empty()
 
-  report = report_of("bo", known + [owned("bo", "1945")])
+  report = review_from_1912("bo", known + [owned("bo", "1945")])
   [gap] = conflicts_in(report) else panic("one conflict")
   expect gap.records.any(record => record.account == sold and record.standing == :disputed)
   expect gap.records.any(record => record.account.kind == :stay) and years(gap.span) == "1930-2026"
@@ -293,7 +284,7 @@ test "a sale abroad can't be during a stay" {
 }
 
 test "a trip can come before a stay that a vague sighting could fall in" {
-  report = report_of("ann", [
+  report = review_from_1912("ann", [
     stay("Germany", "1920..1930", "1950"),
     placed(held("ann", "1931..1940"), "Germany"),
     crossing("Germany", "France", "unknown"),

@@ -1,18 +1,10 @@
 import random
 import ./dossier { Account }
 import ./provenance { Report }
+import ./reviews { conflicts_in, french_review, german_review, outline }
 import ./samples {
-  catalogued, citing, crossing, date, german_review, museum_policy, numbered, one_of, outline,
-  owned, painting, sale, stay, years,
-}
-
-// The artist sold the work to ann in 1910.
-fn report_of(seller: Str, accounts: List<Account>) -> Report {
-  provenance.review(painting(seller, [sale("artist", "ann", "1910")] + accounts), museum_policy())
-}
-
-fn conflicts_in(report: Report) -> List<Gap> {
-  report.findings.map(finding => finding.gap).filter(gap => gap.kind == :conflict)
+  catalogued, citing, crossing, date, museum_policy, numbered, one_of, owned, painting, sale, stay,
+  years,
 }
 
 fn citations(gap: Gap) -> List<Text> {
@@ -27,7 +19,7 @@ test "both accounts of a disputed event are reported, each with its citation" {
     (Account { ..first, date: date("1962") }, "when it was"),
     (Account { ..first, date: date("1962"), country: "Canada" }, "when it was and where it was"),
   )
-  report = report_of("bo", [owned("ann", "1950"), first, citing(second, [:testimony])])
+  report = french_review("bo", [owned("ann", "1950"), first, citing(second, [:testimony])])
   [gap] = conflicts_in(report) else panic("one conflict")
   expect gap.problem == "Accounts of \"sale ann bo 1960\" differ on {point}."
   expect citations(gap) == ["The bill of sale", "The testimony"]
@@ -37,7 +29,7 @@ test "both accounts of a disputed event are reported, each with its citation" {
 
 test "a conflict is escalated if either account's date could be of concern" {
   first = sale("ann", "bo", "1960")
-  report = report_of("bo", [first, Account { ..first, date: date("1945") }])
+  report = french_review("bo", [first, Account { ..first, date: date("1945") }])
   expect report.findings.any(
     finding => finding.gap.kind == :conflict and finding.action == :escalate
   )
@@ -46,7 +38,7 @@ test "a conflict is escalated if either account's date could be of concern" {
 test "an account that agrees supports the documented one, and stays in the report" {
   first = sale("ann", "bo", "1960")
   vaguer = Account { ..first, from: none, date: date("c. 1962") }
-  report = report_of("bo", [each(vaguer, citing(vaguer, [:letter])), first])
+  report = french_review("bo", [each(vaguer, citing(vaguer, [:letter])), first])
   expect report.recommendation == :proceed
   expect report.ownership.map(record => record.standing)
     == [:given, :documented, :documented, :supporting, :given]
@@ -55,12 +47,12 @@ test "an account that agrees supports the documented one, and stays in the repor
 
 test "weak accounts that agree don't conflict, and don't add up to proof" {
   first = citing(sale("ann", "bo", "1960"), [:letter])
-  report = report_of("bo", [first, citing(first, [:publication])])
+  report = french_review("bo", [first, citing(first, [:publication])])
   expect report.findings.map(finding => finding.gap.kind) == [:ownership]
 }
 
 test "an owner who parts with the work twice is a conflict" {
-  report = report_of("cy", [
+  report = french_review("cy", [
     sale("ann", "bo", "1950"),
     citing(sale("ann", "cy", "1960"), [:auction_record]),
   ])
@@ -71,9 +63,9 @@ test "an owner who parts with the work twice is a conflict" {
 }
 
 test "a rival owner is a conflict, and buying the work back isn't" {
-  expect conflicts_in(report_of("ann", [owned("bo", "1950")])).map(gap => years(gap.span))
+  expect conflicts_in(french_review("ann", [owned("bo", "1950")])).map(gap => years(gap.span))
     == ["1950-2020"]
-  expect report_of("ann", [sale("ann", "bo", "1950"), sale("bo", "ann", "1960")]).findings
+  expect french_review("ann", [sale("ann", "bo", "1950"), sale("bo", "ann", "1960")]).findings
     .is_empty()
 }
 
@@ -92,7 +84,7 @@ test "a rival's claim is a conflict, however weak its sources are" {
 
 test "so is a rumour that an earlier owner still had the work" {
   rumour = citing(owned("ann", "1960"), [:testimony])
-  expect conflicts_in(report_of("bo", [sale("ann", "bo", "1950"), rumour]))
+  expect conflicts_in(french_review("bo", [sale("ann", "bo", "1950"), rumour]))
     .any(gap => gap.records.map(record => record.account) == [sale("ann", "bo", "1950"), rumour])
 }
 
@@ -103,10 +95,10 @@ test "a stay that another account interrupts is disputed, and rules nothing out"
     crossing("Canada", "France", "1960-01-01"),
     sale("bo", "cy", "1947"),
   ]
-  expect report_of("cy", abroad).recommendation == :research
+  expect french_review("cy", abroad).recommendation == :research
 
   other = each(Account { ..owned("cy", "1955"), country: "France" }, stay("France", "1955", "1970"))
-  report = report_of("cy", abroad + [other])
+  report = french_review("cy", abroad + [other])
   expect conflicts_in(report)
     .any(gap => gap.records.map(record => record.account) == [abroad[1], other])
   expect report.findings[0].gap.kind == :ownership and report.findings[0].action == :escalate
@@ -121,7 +113,7 @@ test "an account from before the work was made is a conflict" {
 }
 
 test "so is a stay that ended before then, however vague its start is" {
-  report = report_of("ann", [stay("France", each("1880", "1880..1910", "unknown"), "1890")])
+  report = french_review("ann", [stay("France", each("1880", "1880..1910", "unknown"), "1890")])
   [gap] = conflicts_in(report) else panic("one conflict")
   expect gap.problem.ends_with("is dated before the work was made.")
 }
@@ -156,7 +148,7 @@ test "a conflict between owners cites all the hearsay that makes it" {
     (sale("ann", "bo", "1960"), sale("ann", "bo", "1960")),
     (owned("artist", "1960"), owned("artist", "1980")),
   )
-  report = report_of("ann", [citing(first, [:letter]), citing(second, [:publication])])
+  report = french_review("ann", [citing(first, [:letter]), citing(second, [:publication])])
   expect conflicts_in(report)
     .any(gap => citations(gap).last_items(2) == ["The letter", "The publication"])
 }
@@ -180,7 +172,7 @@ test "each rumour of a rival owner is cited in a conflict, however it's dated" (
     catalogued(one_of(edit rng, [owned(rivals[0], when), sale(giver, rivals[0], when)]))
   }))
 
-  cited = conflicts_in(report_of("bo", [sale("ann", "bo", "1950")] + rumours))
+  cited = conflicts_in(french_review("bo", [sale("ann", "bo", "1950")] + rumours))
     .flat_map(gap => gap.records)
   for rumour in rumours { expect cited.any(record => record.account == rumour) }
 }

@@ -1,14 +1,11 @@
-import json
-import time { Date }
 import ./dossier { Account, Dossier }
 import ./evidence { SourceKind }
 import ./history { Record }
 import ./policy { Policy }
 import ./provenance { Report }
-import ./samples { date, outline, owned, painting, sale, stay }
+import ./reviews { outline }
+import ./samples { date, example_policy, german_painting, owned, sale, stay }
 import ./wording
-
-const example_policy: Str = embed "../examples/policy.json"
 
 fn catalogue(id: Text, citation: Text) -> Source {
   Source { id, kind: :catalogue_raisonne, citation }
@@ -16,14 +13,10 @@ fn catalogue(id: Text, citation: Text) -> Source {
 
 // Ann sells the work to Bo in 1938, citing `cited`. Each pair is a source and its replacement.
 fn oster(cited: List<Name>, replaced: [(Str, Str)] = [("first", "second")]) -> Dossier {
-  var dossier = painting("bo", [
+  var dossier = german_painting("1905", "bo", [
     Account { ..sale("artist", "ann", "1912"), sources: ["bill"] },
     Account { ..sale("ann", "bo", "1938"), sources: cited },
   ])
-  dossier.artwork.made = date("1905")
-  dossier.artwork.country = "Germany"
-  dossier.offer.date = Date { year: 2026, month: 11, day: 2 }
-  dossier.offer.country = "Germany"
   dossier.sources = [
     Source { id: "bill", kind: :bill_of_sale, citation: "Bill of 1912" },
     catalogue("first", "Oster (1994), no. 61"),
@@ -40,9 +33,7 @@ fn oster(cited: List<Name>, replaced: [(Str, Str)] = [("first", "second")]) -> D
   dossier
 }
 
-fn reviewed(dossier: Dossier) -> Report {
-  provenance.review(dossier, json.decode_strict<Policy>(example_policy))
-}
+fn reviewed(dossier: Dossier) -> Report { provenance.review(dossier, example_policy()) }
 
 fn refusal_of(replaced: [(Str, Str)]) -> Text {
   _ = reviewed(oster(["letter"], replaced)) catch e { return "{e}" }

@@ -2,9 +2,9 @@
 // a slow model that tries every order of their accounts.
 import random
 import time { Date }
+import ./dossier { Account }
 import ./gaps { GapKind }
 import ./provenance
-import ./dossier { Account }
 import ./samples { crossing, held, museum_policy, numbered, painting, passed }
 
 const countries: List<Text> = ["France", "Germany", "Canada", "Spain", "Peru"]

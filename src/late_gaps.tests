@@ -2,10 +2,11 @@
 import ./dossier { Account }
 import ./evidence { EventKind }
 import ./provenance { Report }
-import ./samples { auction, citing, german_review, held, lent, outline, owned, passed, sale }
+import ./reviews { german_review, outline }
+import ./samples { auction, citing, held, lent, owned, passed, sale }
 
 // cy bought it in 1912, and has an inventory of 1950.
-fn report_of(seller: Str, accounts: List<Account>) -> Report {
+fn review_after_inventory(seller: Str, accounts: List<Account>) -> Report {
   german_review("1905", seller, [sale("artist", "cy", "1912"), owned("cy", "1950")] + accounts)
 }
 
@@ -14,16 +15,17 @@ fn auctioned(consigned: Str = "1990") -> List<Account> {
 }
 
 test "an auction or a loan doesn't pull a postwar gap back into the war" {
-  expect outline(report_of("bo", auctioned()))
+  expect outline(review_after_inventory("bo", auctioned()))
     == ["research ownership 1950-01-01 to 1990-06-12", "research custody 1950-01-01 to 1990-06-12"]
-  expect outline(report_of("ann", lent("ann", "museum", "1990", "1990")))
+  expect outline(review_after_inventory("ann", lent("ann", "museum", "1990", "1990")))
     == ["research ownership 1950-01-01 to 2026-11-02", "research custody 1950-01-01 to 1990-12-31"]
 }
 
 test "an inventory doesn't end its owner's loan, or date a vague consignment" {
-  expect outline(report_of("bo", auctioned() + [passed(:loan, "cy", "museum", "1930")]))[0]
-    == "escalate custody 1930-01-01 to 1990-06-12"
-  expect outline(report_of("bo", auctioned("1935..1990")))[0]
+  expect outline(
+    review_after_inventory("bo", auctioned() + [passed(:loan, "cy", "museum", "1930")])
+  )[0] == "escalate custody 1930-01-01 to 1990-06-12"
+  expect outline(review_after_inventory("bo", auctioned("1935..1990")))[0]
     == "escalate custody 1912-01-01 to 1990-06-12"
 }
 
@@ -104,7 +106,7 @@ test "if the work could be with someone else, the inventory changes no gap in cu
 
   (seller, later) = each_sequel()
   without = german_review("1905", seller, [sale("artist", "cy", "1912")] + elsewhere + later)
-  expect custody_gaps(report_of(seller, elsewhere + later)) == custody_gaps(without)
+  expect custody_gaps(review_after_inventory(seller, elsewhere + later)) == custody_gaps(without)
 }
 
 test "nor does it if the work could still have been with an earlier owner" {

@@ -1,25 +1,8 @@
 import ./dossier { Account }
 import ./evidence { EventKind, SourceKind }
-import ./policy { Name }
-import ./provenance { Report }
-import ./samples { citing, crossing, german_review, outline, owned, passed, sale, stay }
+import ./reviews { accounts_in, outline, review_from_1912, victim_review }
+import ./samples { citing, crossing, owned, passed, sale, stay }
 import ./wording
-
-// The artist sold the work to ann in 1912.
-fn report_of(
-  seller: Str,
-  accounts: List<Account>,
-  persecuted: List<Name> = ["ann"],
-  offered_in: Name = "Germany",
-) -> Report {
-  german_review(
-    "1905",
-    seller,
-    [sale("artist", "ann", "1912")] + accounts,
-    offered_in,
-    persecuted: persecuted,
-  )
-}
 
 fn sold(when: Str, kind: EventKind = :sale) -> Account {
   Account { ..passed(kind, "ann", "bo", when), event: "loss", country: "Germany" }
@@ -29,17 +12,15 @@ fn seized(from: Str, when: Str, source: SourceKind = :restitution_order) -> Acco
   Account { ..citing(passed(:seizure, from, "ed", when), [source]), event: "loss" }
 }
 
-fn accounts_in(records: [Record]) -> List<Account> { records.map(record => record.account) }
-
 test "a documented seizure joins up, and is escalated but not listed for duress" {
   source = each(SourceKind.restitution_order, SourceKind.settlement_agreement)
-  report = report_of("bo", [seized("ann", "1939", source), sale("ed", "bo", "1960")])
+  report = victim_review("bo", [seized("ann", "1939", source), sale("ed", "bo", "1960")])
   expect outline(report) == ["escalate seizure 1939-01-01 to 1939-12-31"]
   expect report.cautions.is_empty()
 }
 
 test "any other seizure is a gap too, which says what would prove it" {
-  report = report_of("bo", [seized("ann", "1939", :official_record), sale("ed", "bo", "1960")])
+  report = victim_review("bo", [seized("ann", "1939", :official_record), sale("ed", "bo", "1960")])
   expect outline(report)
     == ["escalate seizure 1939-01-01 to 1939-12-31", "escalate ownership 1912-01-01 to 1960-12-31"]
   expect report.findings[1].gap.documents
@@ -48,13 +29,13 @@ test "any other seizure is a gap too, which says what would prove it" {
 
 test "a documented seizure is one finding, with the days that its documented accounts allow" {
   told = [seized("ann", "1930s"), seized("ann", "1938..1941"), seized("ann", "1939", :letter)]
-  report = report_of("ed", told)
+  report = victim_review("ed", told)
   expect outline(report) == ["escalate seizure 1938-01-01 to 1939-12-31"]
   expect accounts_in(report.findings[0].gap.records) == told
 }
 
 test "each account of an undocumented seizure is a finding" {
-  report = report_of("ed", [seized("ann", "1930s", :letter), seized("ann", "1939", :testimony)])
+  report = victim_review("ed", [seized("ann", "1930s", :letter), seized("ann", "1939", :testimony)])
   expect outline(report) == [
     "escalate seizure 1930-01-01 to 1939-12-31",
     "escalate seizure 1939-01-01 to 1939-12-31",
@@ -70,7 +51,7 @@ test "a persecuted party's sale or gift is presumed forced if it could share a d
     ("1920..1933-01-30", "1920-01-01 to 1933-01-30"),
     ("1945-05-08", "1945-05-08"),
   )
-  report = report_of("bo", [sold(when, kind)])
+  report = victim_review("bo", [sold(when, kind)])
   expect outline(report) == ["escalate forced_sale {days}"]
   expect report.recommendation == :escalate and report.cautions.is_empty()
   expect wording.text(report).contains("ESCALATE. A sale or gift is presumed forced")
@@ -82,14 +63,14 @@ test "a persecuted party's sale or gift is presumed forced if it could share a d
 }
 
 test "a sale before or after that isn't" {
-  report = report_of("bo", [sold(each("1932", "1933-01-29", "1945-05-09"))])
+  report = victim_review("bo", [sold(each("1932", "1933-01-29", "1945-05-09"))])
   expect report.recommendation == :proceed and report.findings.is_empty()
 }
 
 test "an inheritance, or a sale by someone who wasn't persecuted, is only listed for duress" {
   (kind, persecuted) =
     each((EventKind.inheritance, "ann"), (EventKind.restitution, "ann"), (EventKind.sale, "bo"))
-  report = report_of("bo", [sold("1938-11-20", kind)], [persecuted])
+  report = review_from_1912("bo", [sold("1938-11-20", kind)], persecuted: [persecuted])
   expect report.recommendation == :proceed and report.findings.is_empty()
   expect report.cautions.map(each => each.record.account) == [sold("1938-11-20", kind)]
 }
@@ -100,27 +81,27 @@ fn in_switzerland() -> List<Account> {
 
 test "a refugee's sale abroad is presumed forced" {
   accounts = in_switzerland() + [Account { ..sold("1941"), country: "Switzerland" }]
-  report = report_of("bo", accounts, offered_in: "Switzerland")
+  report = victim_review("bo", accounts, offered_in: "Switzerland")
   expect outline(report) == ["escalate forced_sale 1941-01-01 to 1941-12-31"]
   expect report.findings[0].concerns == ["Nazi Germany"]
-  expect report_of("bo", accounts, [], "Switzerland").recommendation == :proceed
+  expect review_from_1912("bo", accounts, "Switzerland").recommendation == :proceed
 }
 
 test "any account that names a persecuted giver counts, however weak" {
   rumour = citing(sold("1938"), [:testimony])
-  expect outline(report_of("bo", [rumour])) == [
+  expect outline(victim_review("bo", [rumour])) == [
     "escalate forced_sale 1938-01-01 to 1938-12-31",
     "escalate ownership 1912-01-01 to 2026-11-02",
   ]
 
   other = Account { ..sold("1938"), from: each(none, "cy") }
-  report = report_of("bo", [other, rumour])
+  report = victim_review("bo", [other, rumour])
   expect outline(report)[0] == "escalate forced_sale 1938-01-01 to 1938-12-31"
   expect accounts_in(report.findings[0].gap.records) == [other, rumour]
 }
 
 fn forced_days(accounts: List<Account>) -> List<Text> {
-  found = report_of("bo", accounts).findings.filter(each => each.gap.kind == :forced_sale)
+  found = victim_review("bo", accounts).findings.filter(each => each.gap.kind == :forced_sale)
   found.map(each => "{each.gap.span}")
 }
 
@@ -135,7 +116,7 @@ test "a sale has its event's own days, which only its documented accounts narrow
 }
 
 test "a forced sale is ranked just after seizures" {
-  report = report_of("di", [sold("1935"), passed(:seizure, "bo", "ed", "1939-03-01")])
+  report = victim_review("di", [sold("1935"), passed(:seizure, "bo", "ed", "1939-03-01")])
   expect report.findings.map(each => each.gap.kind) == [:seizure, :forced_sale, :ownership]
 }
 
@@ -153,13 +134,13 @@ test "the recommendation's line says how many transfers there are to check for d
       "ESCALATE. A sale or gift is presumed forced, and isn't resolved. There are 2 transfers to check for duress.",
     ),
   )
-  expect wording.text(report_of(seller, accounts)).lines()[1] == "Recommendation: {line}"
+  expect wording.text(victim_review(seller, accounts)).lines()[1] == "Recommendation: {line}"
 }
 
 // A generated history showed this. The work may never have come back from ed.
 test "a vaguely dated seizure could be after a restitution that ends some other loss" {
   report =
-    report_of("ann", [passed(:restitution, "cy", "ann", "1920"), seized("ann", "before 1940")])
+    victim_review("ann", [passed(:restitution, "cy", "ann", "1920"), seized("ann", "before 1940")])
   expect outline(report)
     == ["escalate seizure 1905-01-01 to 1940-12-31", "escalate ownership 1912-01-01 to 2026-11-02"]
 }

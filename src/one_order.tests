@@ -5,6 +5,7 @@ import time { Date }
 import ./dossier { Account, Dossier, Party }
 import ./policy { Policy }
 import ./provenance { Report }
+import ./reviews { all_records }
 import ./samples { crossing, date, held, numbered, owned, painting, passed, sale }
 
 data State { owner: Text, holder: Text, country: Text }
@@ -142,9 +143,7 @@ fn expect_agreement_with_model(seed: u64) {
     muddle(edit rng, edit story)
     report = review(edit rng, story, round % 3 == 0)
     if has_an_order(story) {
-      expect (report.ownership + report.custody + report.whereabouts).all(
-        record => record.standing != :disputed
-      )
+      expect all_records(report).all(record => record.standing != :disputed)
     } else {
       expect report.recommendation != :proceed
     }

@@ -1,4 +1,4 @@
-fn date(text: Str) -> Approximate { Approximate.read(text) else panic("that's a date") }
+import ./samples { date }
 
 fn presence(country: Str, period: Str) -> Presence {
   Presence { country, span: date(period).span(0) }

@@ -1,13 +1,8 @@
 import ./dossier { Account }
 import ./evidence { EventKind }
+import ./reviews { french_review, german_review }
 import ./samples {
-  citing, crossing, date, german_review, held, museum_policy, owned, painting, passed, sale, stay,
-  years,
-}
-
-// The artist sold the work to ann in 1910.
-fn report_of(seller: Str, accounts: List<Account>, policy: Policy = museum_policy()) -> Report {
-  review(painting(seller, [sale("artist", "ann", "1910")] + accounts), policy)
+  citing, crossing, date, held, museum_policy, owned, painting, passed, sale, stay, years,
 }
 
 fn ranking(report: Report) -> List<Text> {
@@ -15,7 +10,7 @@ fn ranking(report: Report) -> List<Text> {
 }
 
 test "a documented history proceeds, and is put in order" {
-  report = report_of("cy", [
+  report = french_review("cy", [
     sale("bo", "cy", "c. 1955"),
     passed(:returned, "museum", "ann", "1920"),
     passed(:loan, "ann", "museum", "1920"),
@@ -38,16 +33,16 @@ test "a dossier with no accounts is one long gap" {
 
 test "a gap is escalated if it could overlap a concern, and otherwise researched" {
   later = sale("bo", "cy", "1960")
-  expect report_of("cy", [later]).findings.map(finding => finding.concerns) == [["War"]]
-  expect report_of("cy", [owned("ann", "1945-12-31"), later]).recommendation == :escalate
-  expect report_of("cy", [owned("ann", "c. 1950"), later]).recommendation == :escalate
-  expect report_of("cy", [owned("ann", "1946-01-01"), later]).recommendation == :research
+  expect french_review("cy", [later]).findings.map(finding => finding.concerns) == [["War"]]
+  expect french_review("cy", [owned("ann", "1945-12-31"), later]).recommendation == :escalate
+  expect french_review("cy", [owned("ann", "c. 1950"), later]).recommendation == :escalate
+  expect french_review("cy", [owned("ann", "1946-01-01"), later]).recommendation == :research
 }
 
 test "possession doesn't move a gap out of a period of concern" {
   sighting =
     each(held("ann", "1950"), held("dealer", "1950"), citing(owned("ann", "1950"), [:label]))
-  expect ranking(report_of("cy", [sighting, sale("bo", "cy", "1960")]))[0]
+  expect ranking(french_review("cy", [sighting, sale("bo", "cy", "1960")]))[0]
     == "escalate ownership 1910-1960"
 }
 
@@ -58,10 +53,10 @@ test "a gap abroad is escalated until a documented stay covers the period" {
     crossing("Canada", "France", "1960"),
   ]
   throughout = stay("Canada", "1925", "1948")
-  expect ranking(report_of("cy", abroad)) == ["escalate ownership 1910-1950"]
-  expect ranking(report_of("cy", abroad + [throughout])) == ["research ownership 1910-1950"]
-  expect report_of("cy", abroad + [citing(throughout, [:letter])]).recommendation == :escalate
-  expect report_of("cy", abroad + [stay("Canada", "1925", "1945")]).recommendation == :escalate
+  expect ranking(french_review("cy", abroad)) == ["escalate ownership 1910-1950"]
+  expect ranking(french_review("cy", abroad + [throughout])) == ["research ownership 1910-1950"]
+  expect french_review("cy", abroad + [citing(throughout, [:letter])]).recommendation == :escalate
+  expect french_review("cy", abroad + [stay("Canada", "1925", "1945")]).recommendation == :escalate
 }
 
 test "an undocumented crossing could be on the first or last day of a stay" {
@@ -70,19 +65,19 @@ test "an undocumented crossing could be on the first or last day of a stay" {
     ("1930", "1945-12-31", Action.escalate),
     ("1932-12-31", "1946-01-01", Action.research),
   )
-  expect report_of("ann", [stay("Canada", from, until)]).recommendation == action
+  expect french_review("ann", [stay("Canada", from, until)]).recommendation == action
 }
 
 test "a gap before the policy's date is only noted, unless it could overlap a concern" {
   policy = Policy { ..museum_policy(), documented_since: date("1970") }
-  early = report_of("cy", [sale("bo", "cy", "1920")], policy)
+  early = french_review("cy", [sale("bo", "cy", "1920")], policy)
   expect early.recommendation == :proceed and ranking(early) == ["proceed ownership 1910-1920"]
-  expect report_of("cy", [sale("bo", "cy", "1960")], policy).recommendation == :escalate
+  expect french_review("cy", [sale("bo", "cy", "1960")], policy).recommendation == :escalate
 }
 
 test "a seizure is escalated at any date" {
   policy = Policy { ..museum_policy(), documented_since: date("1970") }
-  report = report_of(
+  report = french_review(
     "ann",
     [citing(passed(:seizure, "ann", "bo", "1914"), []), passed(:restitution, "bo", "ann", "1919")],
     policy,
@@ -91,7 +86,7 @@ test "a seizure is escalated at any date" {
 }
 
 test "gaps are ranked by action, kind and length" {
-  report = report_of("di", [
+  report = french_review("di", [
     owned("bo", "1912"),
     crossing("France", "Canada", "1930"),
     Account { ..owned("bo", "1950"), country: "France" },
@@ -104,7 +99,7 @@ test "gaps are ranked by action, kind and length" {
 }
 
 test "of two gaps that are as long, the earlier is first" {
-  report = report_of("cy", [
+  report = french_review("cy", [
     owned("ann", "1950-03-01"),
     owned("bo", "1950-09-01"),
     owned("bo", "1970-03-01"),
@@ -114,11 +109,11 @@ test "of two gaps that are as long, the earlier is first" {
 }
 
 test "a documented sale in a period and place of concern is pointed out" {
-  report = report_of("bo", [sale("ann", "bo", "1938")])
+  report = french_review("bo", [sale("ann", "bo", "1938")])
   expect report.recommendation == :proceed
   expect report.cautions.map(each => (each.record.summary, each.concerns))
     == [("sold by ann to bo", ["War"])]
-  expect report_of("bo", [Account { ..sale("ann", "bo", "1938"), country: "Canada" }]).cautions
+  expect french_review("bo", [Account { ..sale("ann", "bo", "1938"), country: "Canada" }]).cautions
     .is_empty()
 }
 
@@ -139,12 +134,13 @@ test "so is any documented transfer that could be, on even one of its days" {
 }
 
 test "an inventory, or a sale that's a gap already, isn't pointed out as a documented transfer" {
-  report = report_of("bo", [owned("ann", "1936"), citing(sale("ann", "bo", "1938"), [:testimony])])
+  report =
+    french_review("bo", [owned("ann", "1936"), citing(sale("ann", "bo", "1938"), [:testimony])])
   expect report.cautions.is_empty()
 }
 
 test "a restitution isn't escalated by itself" {
-  expect report_of("bo", [passed(:restitution, "ann", "bo", "1950")]).findings.is_empty()
+  expect french_review("bo", [passed(:restitution, "ann", "bo", "1950")]).findings.is_empty()
 }
 
 test "a stay's first and last days rule a place out for a gap in ownership" {
@@ -153,5 +149,5 @@ test "a stay's first and last days rule a place out for a gap in ownership" {
     stay("Canada", "1933-01-01", "1945-12-31"),
     crossing("Canada", "France", "1960"),
   ]
-  expect ranking(report_of("bo", abroad)) == ["research ownership 1910-2020"]
+  expect ranking(french_review("bo", abroad)) == ["research ownership 1910-2020"]
 }

@@ -1,10 +1,11 @@
 // A catalogue tells of a loan, and a receipt of its return. ann had the work from 1912 to 1965.
 import ./dossier { Account }
 import ./evidence { EventKind }
-import ./samples { auction, catalogued, citing, date, findings, held, lent, numbered, passed, sale }
+import ./reviews { outline_in_any_order }
+import ./samples { auction, catalogued, citing, date, held, lent, numbered, passed, sale }
 
 fn until_the_sale(accounts: List<Account>) -> List<Text> {
-  findings("bo", [sale("artist", "ann", "1912"), sale("ann", "bo", "1965")] + accounts)
+  outline_in_any_order("bo", [sale("artist", "ann", "1912"), sale("ann", "bo", "1965")] + accounts)
 }
 
 fn loan(when: Str) -> Account { catalogued(passed(:loan, "ann", "museum", when)) }
@@ -88,7 +89,7 @@ test "a handover that has its own end, or was surely over, isn't the return's" {
 }
 
 test "nor is an earlier owner's consignment to the same house" {
-  expect findings("ann", [
+  expect outline_in_any_order("ann", [
     passed(:consignment, "artist", "dealer", "1912"),
     auction("artist", "ann", "1912"),
     catalogued(passed(:consignment, "ann", "dealer", "1922")),

@@ -1,13 +1,9 @@
 // ann is persecuted under Nazi Germany, and her heir is di. ed seizes things.
 import ./policy { Name }
 import ./provenance { Report }
-import ./samples { citing, german_review, outline, owned, passed, sale, settlement }
+import ./reviews { accounts_in, outline, review_from_1912, victim_review }
+import ./samples { citing, owned, passed, sale, settlement }
 import ./wording
-
-// The artist sold the work to ann in 1912.
-fn report_of(seller: Str, accounts: List<Account>, persecuted: List<Name> = ["ann"]) -> Report {
-  german_review("1905", seller, [sale("artist", "ann", "1912")] + accounts, persecuted: persecuted)
-}
 
 fn sold() -> Account {
   Account { ..sale("ann", "bo", "1938-11-20"), event: "sale", country: "Germany" }
@@ -25,22 +21,20 @@ fn restituted(to: Name) -> Account {
   Account { ..passed(:restitution, "ed", to, "1949"), event: "return", resolves: "seizure" }
 }
 
-fn accounts_in(records: [Record]) -> List<Account> { records.map(record => record.account) }
-
 fn resolved_in(report: Report) -> List<(List<Account>, List<Account>)> {
   report.resolved.map(loss => (accounts_in(loss.records), accounts_in(loss.resolved_by)))
 }
 
 test "a settlement with the victim or their heir resolves a forced sale" {
   deal = settled(each("di", "ann"), each("2004-03-01", "1945-05-09"))
-  report = report_of("bo", [sold(), deal])
+  report = victim_review("bo", [sold(), deal])
   expect report.recommendation == :proceed
   expect report.findings.is_empty() and report.cautions.is_empty()
   expect resolved_in(report) == [([sold()], [deal])]
 }
 
 test "the text has a resolved loss's accounts and citations" {
-  expect wording.text(report_of("bo", [sold(), settled()])).starts_with("""
+  expect wording.text(victim_review("bo", [sold(), settled()])).starts_with("""
     Provenance review: Harbour
     Recommendation: PROCEED. The history meets the policy.
 
@@ -73,7 +67,7 @@ test "a settlement that falls short is listed with the forced sale, which says w
       "it isn't with the victim or their heir, and it's earlier than the loss",
     ),
   )
-  report = report_of("bo", [sold(), deal])
+  report = victim_review("bo", [sold(), deal])
   expect report.recommendation == :escalate and report.resolved.is_empty()
   expect outline(report) == ["escalate forced_sale 1938-11-20"]
   expect accounts_in(report.findings[0].gap.records) == [sold(), deal]
@@ -84,19 +78,20 @@ test "a settlement that falls short is listed with the forced sale, which says w
 
 test "one good account resolves a loss, whatever others fall short" {
   other = Account { ..settled("bo"), event: "first try" }
-  report = report_of("bo", [sold(), other, citing(settled(), [:letter]), settled()])
+  report = victim_review("bo", [sold(), other, citing(settled(), [:letter]), settled()])
   expect report.findings.is_empty() and resolved_in(report) == [([sold()], [settled()])]
 }
 
 test "a settlement has the days that its documented accounts allow" {
   vague = settled("di", "unknown")
-  expect report_of("bo", [sold(), vague, settled()]).recommendation == :proceed
-  expect report_of("bo", [sold(), vague, citing(settled(), [:letter])]).recommendation == :escalate
+  expect victim_review("bo", [sold(), vague, settled()]).recommendation == :proceed
+  expect victim_review("bo", [sold(), vague, citing(settled(), [:letter])]).recommendation
+    == :escalate
 }
 
 test "a disputed settlement resolves nothing" {
   letter = citing(settled("di", "2006"), [:letter])
-  report = report_of("bo", [sold(), settled(), letter])
+  report = victim_review("bo", [sold(), settled(), letter])
   expect report.recommendation == :escalate and report.resolved.is_empty()
   expect outline(report)
     == ["escalate forced_sale 1938-11-20", "research conflict 2004-03-01 to 2006-12-31"]
@@ -109,13 +104,13 @@ test "a disputed settlement resolves nothing" {
 }
 
 test "nor is a disputed loss resolved" {
-  report = report_of("bo", [sold(), Account { ..sold(), to: "cy" }, settled()])
+  report = victim_review("bo", [sold(), Account { ..sold(), to: "cy" }, settled()])
   expect report.resolved.is_empty()
   expect report.findings[0].gap.problem.ends_with("falls short: the loss is disputed.")
 }
 
 test "a seizure that was restituted to the heir is resolved" {
-  report = report_of("bo", [seized("ann"), restituted("di"), sale("di", "bo", "1960")])
+  report = victim_review("bo", [seized("ann"), restituted("di"), sale("di", "bo", "1960")])
   expect report.recommendation == :proceed
   expect report.findings.is_empty() and report.cautions.is_empty()
   expect resolved_in(report) == [([seized("ann")], [restituted("di")])]
@@ -123,13 +118,13 @@ test "a seizure that was restituted to the heir is resolved" {
 
 test "but only if the restitution names it" {
   unnamed = Account { ..restituted("di"), resolves: none }
-  report = report_of("bo", [seized("ann"), unnamed, sale("di", "bo", "1960")])
+  report = victim_review("bo", [seized("ann"), unnamed, sale("di", "bo", "1960")])
   expect outline(report) == ["escalate seizure 1939-01-01 to 1939-12-31"]
 }
 
 test "and cites the order, though secondary sources document it" {
   said = citing(restituted("di"), [:letter, :publication, :settlement_agreement])
-  report = report_of("di", [seized("ann"), said])
+  report = victim_review("di", [seized("ann"), said])
   expect outline(report) == ["escalate seizure 1939-01-01 to 1939-12-31"]
   expect accounts_in(report.findings[0].gap.records) == [seized("ann"), said]
   expect report.findings[0].gap.problem.ends_with("it doesn't cite a restitution order.")
@@ -137,13 +132,13 @@ test "and cites the order, though secondary sources document it" {
 
 test "resolving an undocumented seizure leaves its gap" {
   recorded = citing(seized("ann"), [:official_record])
-  report = report_of("bo", [recorded, restituted("di"), sale("di", "bo", "1960")])
+  report = victim_review("bo", [recorded, restituted("di"), sale("di", "bo", "1960")])
   expect report.recommendation == :escalate and report.resolved.size == 1
   expect outline(report) == ["escalate ownership 1912-01-01 to 1949-12-31"]
 }
 
 test "a gap after a seizure is escalated even after a settlement" {
-  report = report_of("bo", [
+  report = victim_review("bo", [
     citing(seized("ann"), [:settlement_agreement]),
     owned("bo", "1955"),
     settlement("di", "seizure", "2004"),
@@ -154,28 +149,31 @@ test "a gap after a seizure is escalated even after a settlement" {
 }
 
 test "a loss with no known victim stays open" {
-  report = report_of("ann", [Account { ..seized("ann"), from: none }, restituted("ann")])
+  report = victim_review("ann", [Account { ..seized("ann"), from: none }, restituted("ann")])
   expect report.resolved.is_empty()
   expect report.findings[0].gap.problem.ends_with("falls short: the victim isn't known.")
 }
 
 test "a victim who wasn't persecuted can settle at any time but before the loss" {
   (when, is_resolved) = each(("unknown", true), ("1939-01-01", true), ("1938-12-31", false))
-  report = report_of("ed", [seized("ann"), settlement("ann", "seizure", when)], [])
+  report = review_from_1912("ed", [seized("ann"), settlement("ann", "seizure", when)])
   expect report.findings.is_empty() == is_resolved
 }
 
 fn sold_to_cy() -> Account { Account { ..sale("ann", "cy", "1935"), event: "sale" } }
 
 test "resolving one loss leaves another open" {
-  report = report_of("cy", [sold_to_cy(), seized("cy"), restituted("cy")], ["ann", "cy"])
+  report = review_from_1912("cy", [sold_to_cy(), seized("cy"), restituted("cy")], persecuted: [
+    "ann", "cy",
+  ])
   expect outline(report) == ["escalate forced_sale 1935-01-01 to 1935-12-31"]
   expect resolved_in(report) == [([seized("cy")], [restituted("cy")])]
 }
 
 test "a restitution to one victim doesn't resolve another's loss" {
   misdirected = Account { ..restituted("cy"), resolves: "sale" }
-  report = report_of("cy", [sold_to_cy(), seized("cy"), misdirected], ["ann", "cy"])
+  report =
+    review_from_1912("cy", [sold_to_cy(), seized("cy"), misdirected], persecuted: ["ann", "cy"])
   expect report.resolved.is_empty()
   expect outline(report) == [
     "escalate seizure 1939-01-01 to 1939-12-31",
@@ -184,13 +182,17 @@ test "a restitution to one victim doesn't resolve another's loss" {
 }
 
 test "resolved losses are listed earliest first" {
-  report = report_of("cy", [seized("cy"), restituted("cy"), sold_to_cy(), settled()], ["ann", "cy"])
+  report = review_from_1912(
+    "cy",
+    [seized("cy"), restituted("cy"), sold_to_cy(), settled()],
+    persecuted: ["ann", "cy"],
+  )
   expect report.findings.is_empty()
   expect report.resolved.map(loss => loss.kind) == [:forced_sale, :seizure]
 }
 
 test "naming a transfer that isn't a loss changes nothing" {
-  report = report_of("bo", [sold(), settled()], [])
+  report = review_from_1912("bo", [sold(), settled()])
   expect report.findings.is_empty() and report.resolved.is_empty()
   expect report.cautions.map(each => each.record.account) == [sold()]
 }

@@ -6,9 +6,10 @@ import ./dates { Approximate, Span }
 import ./dossier { Account, Artwork, Dossier, Offer, Party }
 import ./evidence { EventKind, Source, SourceKind }
 import ./policy { Concern, Name, Policy }
-import ./provenance { Report }
 
-const example_policy: Str = embed "../examples/policy.json"
+const example_policy_file: Str = embed "../examples/policy.json"
+
+pub fn example_policy() -> Policy { json.decode_strict<Policy>(example_policy_file) }
 
 pub fn date(text: Str) -> Approximate { Approximate.read(text) else panic("that's a date") }
 
@@ -41,6 +42,17 @@ pub fn painting(seller: Name, accounts: List<Account>) -> Dossier {
     }),
     accounts,
   }
+}
+
+// The same work, but made in Germany, where it's offered on 2026-11-02. It suits the example
+// policy.
+pub fn german_painting(made: Str, seller: Name, accounts: List<Account>) -> Dossier {
+  var dossier = painting(seller, accounts)
+  dossier.artwork.made = date(made)
+  dossier.artwork.country = "Germany"
+  dossier.offer.date = Date { year: 2026, month: 11, day: 2 }
+  dossier.offer.country = "Germany"
+  dossier
 }
 
 // This and the functions below make an account with a primary source, if its kind can have one.
@@ -87,51 +99,13 @@ pub fn numbered(accounts: [Account]) -> List<Account> {
   List.filled_by(accounts.size, at => Account { ..accounts[at], event: "event {at}" })
 }
 
+// Everything in an invented history happens on this day of its year.
+pub fn midsummer(year: Int) -> Int {
+  (Date.of(year, 6, 24) else panic("that's a date")).day_number()
+}
+
 pub fn years(span: Span) -> Text {
   "{Date.from_day_number(span.first).year}-{Date.from_day_number(span.last).year}"
-}
-
-// Reviews a work that was made in Germany and is offered on 2026-11-02, under the example policy.
-pub fn german_review(
-  made: Str,
-  seller: Name,
-  accounts: List<Account>,
-  offered_in: Name = "Germany",
-  via: Name? = none,
-  persecuted: List<Name> = [],  // They're persecuted under Nazi Germany. di is ann's heir.
-) -> Report {
-  var dossier = painting(seller, accounts)
-  for edit party in dossier.parties {
-    if persecuted.has(party.id) { party.persecuted = ["Nazi Germany"] }
-    if party.id == "ann" { party.heir = "di" }
-  }
-
-  dossier.artwork.made = date(made)
-  dossier.artwork.country = "Germany"
-  dossier.offer.date = Date { year: 2026, month: 11, day: 2 }
-  dossier.offer.country = offered_in
-  dossier.offer.via = via
-  provenance.review(dossier, json.decode_strict<Policy>(example_policy))
-}
-
-pub fn outline(report: Report) -> List<Text> {
-  report.findings.map(each => "{each.action.name} {each.gap.kind.name} {each.gap.span}")
-}
-
-// Returns the outline for a work that was made in 1905. It mustn't depend on the order of entry.
-pub fn findings(
-  seller: Name,
-  take accounts: List<Account>,
-  offered_in: Name = "Germany",
-) -> List<Text> {
-  found = outline(german_review("1905", seller, accounts, offered_in))
-  var rng = random.new(1)
-  for _ in 0..12 {
-    rng.shuffle(edit accounts)
-    expect outline(german_review("1905", seller, accounts, offered_in)) == found
-  }
-
-  found
 }
 
 pub fn lent(owner: Name, borrower: Name, from: Str, until: Str) -> List<Account> {

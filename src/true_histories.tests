@@ -7,7 +7,8 @@ import ./evidence { EventKind }
 import ./gaps { Gap, GapKind }
 import ./policy { Concern, Policy }
 import ./provenance { Report }
-import ./samples { citing, crossing, date, held, one_of, owned, painting, passed, stay }
+import ./reviews { accounts_in, all_records }
+import ./samples { citing, crossing, date, held, midsummer, one_of, owned, painting, passed, stay }
 
 type Happening = sale | loan | crossing | trip | inventory | sighting | seizure | stay
 type Transfer = EventKind where it is :sale | :gift | :inheritance | :restitution
@@ -53,11 +54,6 @@ data Story {
 }
 
 const stay_years = 17
-
-// Everything in a story happens on this day of its year.
-fn midsummer(year: Int) -> Int {
-  (Date.of(year, 6, 24) else panic("a story is short")).day_number()
-}
 
 fn written(year: Int, dating: Dating) -> Text {
   match dating {
@@ -254,7 +250,7 @@ fn expect_every_hole_found(story: Story) -> Report {
     })
   }
 
-  listed = (report.ownership + report.custody + report.whereabouts).map(record => record.account)
+  listed = accounts_in(all_records(report))
   expect listed.size == story.dossier.accounts.size + 2
   expect story.dossier.accounts.all(account => listed.has(account))
   report

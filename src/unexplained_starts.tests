@@ -1,10 +1,11 @@
 // A documented handover or crossing that starts where nothing is shown to have brought the work.
 import ./dossier { Account }
-import ./samples { crossing, findings, held, lent, passed, sale }
+import ./reviews { outline_in_any_order }
+import ./samples { crossing, held, lent, passed, sale }
 
 // The artist sold the work to ann in 1912.
 fn after_the_sale(accounts: List<Account>, seller: Str = "ann") -> List<Text> {
-  findings(seller, [sale("artist", "ann", "1912")] + accounts)
+  outline_in_any_order(seller, [sale("artist", "ann", "1912")] + accounts)
 }
 
 // The museum returns the work to ann in 1952, and she lends it to di at about that time.
@@ -42,7 +43,7 @@ test "a postwar sale doesn't move a loan by an unknown party out of the war" {
 }
 
 fn lent_around_a_sale_by(lender: Str) -> List<Text> {
-  findings("ann", [
+  outline_in_any_order("ann", [
     sale("artist", "ed", "1912"),
     sale("ed", "ann", "1950"),
     passed(:loan, lender, "museum", "1935..1955"),

@@ -2,7 +2,8 @@
 // 1950.
 import ./dossier { Account }
 import ./provenance { Report }
-import ./samples { citing, crossing, findings, german_review, outline, sale, stay }
+import ./reviews { german_review, outline, outline_in_any_order }
+import ./samples { citing, crossing, sale, stay }
 
 fn stayed() -> Account { stay("Switzerland", "1930", "1950") }
 
@@ -10,9 +11,9 @@ fn with_the_stay(accounts: List<Account>) -> List<Account> {
   [sale("artist", "ann", "1912"), crossing("Germany", "Switzerland", "1930"), stayed()] + accounts
 }
 
-fn report_of(accounts: List<Account>) -> Report {
+fn review_with_the_stay(accounts: List<Account>) -> Report {
   report = german_review("1905", "ann", with_the_stay(accounts), "Switzerland")
-  expect outline(report) == findings("ann", with_the_stay(accounts), "Switzerland")
+  expect outline(report) == outline_in_any_order("ann", with_the_stay(accounts), "Switzerland")
   report
 }
 
@@ -25,7 +26,7 @@ const every_concern: List<Text> = ["Nazi Germany", "Annexed Austria", "Occupied 
 
 test "an arrival during a stay is a conflict, and the stay rules nothing out" {
   arrived = each(arrival("1941"), citing(arrival("1941"), [:letter]))
-  report = report_of([arrived])
+  report = review_with_the_stay([arrived])
   expect report.recommendation == :escalate
   [conflict] = report.findings.filter(each => each.gap.kind == :conflict) else panic("one conflict")
   expect "{conflict.gap.span}" == "1941-01-01 to 1941-12-31" and conflict.concerns == every_concern
@@ -34,13 +35,13 @@ test "an arrival during a stay is a conflict, and the stay rules nothing out" {
 }
 
 test "one that only could be during it is no conflict, but could be from any country of concern" {
-  report = report_of([arrival("1925..1941")])
+  report = review_with_the_stay([arrival("1925..1941")])
   expect report.findings.all(each => each.gap.kind == :border)
   expect report.findings[0].action == :escalate and report.findings[0].concerns == every_concern
 }
 
 test "one in the stay's first year, or after it, leaves the war ruled out" {
-  report = report_of([arrival(each("1930", "1955"))])
+  report = review_with_the_stay([arrival(each("1930", "1955"))])
   expect report.recommendation == :research
     and report.findings.all(each => each.gap.kind == :border)
 }
@@ -49,5 +50,5 @@ test "only a documented account of the crossing can say where it was from" {
   named = Account { ..crossing("Austria", "Switzerland", "1925..1941"), event: "arrival" }
   (other, concerns): (Account, List<Text>) =
     each((named, ["Annexed Austria"]), (citing(named, [:letter]), every_concern))
-  expect report_of([arrival("1925..1941"), other]).findings[0].concerns == concerns
+  expect review_with_the_stay([arrival("1925..1941"), other]).findings[0].concerns == concerns
 }

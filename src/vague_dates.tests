@@ -1,28 +1,21 @@
 // Reviews of histories whose dates leave the order of events open, under the example policy.
 import ./dossier { Account }
 import ./evidence { EventKind }
-import ./provenance { Report }
-import ./samples {
-  auction, citing, crossing, german_review, held, lent, numbered, outline, owned, passed, sale,
-}
-
-// The work was made in 1905, and sold to ann in 1912.
-fn report_of(seller: Str, accounts: List<Account>) -> Report {
-  german_review("1905", seller, [sale("artist", "ann", "1912")] + accounts)
-}
+import ./reviews { german_review, outline, review_from_1912 }
+import ./samples { auction, citing, crossing, held, lent, numbered, owned, passed, sale }
 
 test "a later loan doesn't move an unreturned one out of the war" {
   unreturned = passed(:loan, "ann", "museum", "1940s")
-  expect report_of("ann", [unreturned]).recommendation == :escalate
+  expect review_from_1912("ann", [unreturned]).recommendation == :escalate
 
-  report = report_of("ann", [unreturned] + lent("ann", "di", "1947", "1948"))
+  report = review_from_1912("ann", [unreturned] + lent("ann", "di", "1947", "1948"))
   expect report.recommendation == :escalate
   expect outline(report) == ["escalate custody 1940-01-01 to 2026-11-02"]
   expect report.findings[0].concerns.has("Nazi Germany")
 }
 
 test "a later trip doesn't move a crossing with no way back out of the war" {
-  report = report_of("ann", [
+  report = review_from_1912("ann", [
     crossing("Germany", "France", "1935..1955"),
     crossing("Germany", "Switzerland", "1950"),
     crossing("Switzerland", "Germany", "1951"),
@@ -33,21 +26,22 @@ test "a later trip doesn't move a crossing with no way back out of the war" {
 
 test "a return with no loan could have come before another loan" {
   unlent = passed(:returned, "museum", "ann", "1935..1955")
-  report = report_of("ann", [unlent] + lent("ann", each("di", "museum"), "1947", "1948"))
+  report = review_from_1912("ann", [unlent] + lent("ann", each("di", "museum"), "1947", "1948"))
   expect report.recommendation == :escalate
   expect outline(report) == ["escalate custody 1912-01-01 to 1955-12-31"]
 }
 
 test "a buyer had nothing to lend before the sale" {
-  report = report_of("bo", [sale("ann", "bo", "1950"), passed(:loan, "bo", "museum", "1940..1960")])
+  report =
+    review_from_1912("bo", [sale("ann", "bo", "1950"), passed(:loan, "bo", "museum", "1940..1960")])
   expect report.recommendation == :research
   expect outline(report) == ["research custody 1950-01-01 to 2026-11-02"]
 }
 
 test "an owner had nothing to lend while the work was out on another loan" {
   accounts = [passed(:loan, "ann", "museum", "1950s")] + lent("ann", "di", "1930", "1950")
-  expect outline(report_of("ann", accounts)) == ["research custody 1950-01-01 to 2026-11-02"]
-  expect report_of("ann", accounts + [passed(:loan, "ann", "cy", "1955")]).recommendation
+  expect outline(review_from_1912("ann", accounts)) == ["research custody 1950-01-01 to 2026-11-02"]
+  expect review_from_1912("ann", accounts + [passed(:loan, "ann", "cy", "1955")]).recommendation
     == :research
 }
 
@@ -55,12 +49,13 @@ test "an unreturned loan isn't held in place by another gap, or by hearsay" {
   other =
     each(held("dealer", "1960"), citing(passed(:returned, "museum", "ann", "1949"), [:testimony]))
   accounts = [passed(:loan, "ann", "museum", "1940s"), other] + lent("ann", "di", "1947", "1948")
-  expect outline(report_of("ann", accounts))[0].starts_with("escalate custody 1940-01-01 to ")
+  expect outline(review_from_1912("ann", accounts))[0]
+    .starts_with("escalate custody 1940-01-01 to ")
 }
 
 test "an owner who's first known from losing the work could have lent it before that" {
   seized = passed(:seizure, "bo", "cy", "1951")
-  report = report_of("bo", [
+  report = review_from_1912("bo", [
     passed(:loan, "bo", "museum", "after 1929"),
     each(seized, citing(seized, []), sale("bo", "cy", "1951")),
     sale("cy", "bo", "1951"),
@@ -71,25 +66,25 @@ test "an owner who's first known from losing the work could have lent it before 
 test "a holder or an owner who joins up with nobody could be on either side of a sale" {
   (stray, kind) =
     each((held("dealer", "1940..1960"), "custody"), (owned("cy", "1940..1960"), "ownership"))
-  expect outline(report_of("bo", [sale("ann", "bo", "1950"), stray]))
+  expect outline(review_from_1912("bo", [sale("ann", "bo", "1950"), stray]))
     .has("escalate {kind} 1912-01-01 to 1960-12-31")
 }
 
 test "so could a rumoured owner, on either side of an inventory" {
   (seller, inventory, when) =
     each(("cy", owned("ann", "1950"), "1940..1960"), ("bo", owned("bo", "1915..1925"), "1920"))
-  report = report_of(seller, [inventory, citing(owned("di", when), [:testimony])])
+  report = review_from_1912(seller, [inventory, citing(owned("di", when), [:testimony])])
   expect outline(report) == ["escalate ownership 1912-01-01 to 2026-11-02"]
 }
 
 test "hearsay that joins up at just one end widens its gap to all its days" {
   rumour = citing(passed(:gift, "cy", "bo", "1940..1965"), [:testimony])
-  expect outline(report_of("bo", [sale("ann", "bo", "1960"), rumour]))
+  expect outline(review_from_1912("bo", [sale("ann", "bo", "1960"), rumour]))
     == ["escalate ownership 1940-01-01 to 2026-11-02"]
 }
 
 test "two crossings on one day could have been in either order" {
-  report = report_of("ann", [
+  report = review_from_1912("ann", [
     crossing("Switzerland", "Germany", "1950-06-01"),
     crossing("Germany", "France", "1950-06-01"),
   ])
@@ -98,21 +93,21 @@ test "two crossings on one day could have been in either order" {
 
 test "a return with no loan could have come during another loan" {
   unlent = passed(:returned, "museum", "ann", "1935..1955")
-  expect outline(report_of("ann", [unlent] + lent("ann", "di", "1930", "1948")))
+  expect outline(review_from_1912("ann", [unlent] + lent("ann", "di", "1930", "1948")))
     == ["escalate custody 1930-01-01 to 1955-12-31"]
 }
 
 test "vague accounts that join up don't widen a later gap" {
   when = each("1940s", "unknown")
   accounts = [passed(:loan, "ann", "museum", "1947")] + lent("ann", "di", when, when)
-  expect outline(report_of("ann", accounts)) == ["research custody 1947-01-01 to 2026-11-02"]
+  expect outline(review_from_1912("ann", accounts)) == ["research custody 1947-01-01 to 2026-11-02"]
 
   sales = [owned("ann", "1947"), sale("ann", "bo", when), sale("cy", "di", "1960")]
-  expect outline(report_of("di", sales)) == ["research ownership 1947-01-01 to 1960-12-31"]
+  expect outline(review_from_1912("di", sales)) == ["research ownership 1947-01-01 to 1960-12-31"]
 }
 
 test "either of two crossings could be the one with no way back" {
-  report = report_of("ann", [
+  report = review_from_1912("ann", [
     crossing("Germany", "France", "1935..1947"),
     crossing("France", "Germany", "1948"),
     crossing("Germany", "France", "1946..1950"),
@@ -127,7 +122,7 @@ test "many undated trips and sightings that join up don't widen a later gap" {
   }
 
   accounts.grow_by(40, Account { ..held("ann", "unknown"), country: "Germany" })
-  expect outline(report_of("ann", numbered(accounts)))
+  expect outline(review_from_1912("ann", numbered(accounts)))
     == ["research border 1990-01-01 to 2026-11-02"]
 }
 
@@ -137,8 +132,8 @@ test "a history with too many orders to try gets the widest gap, unless it joins
     trips += [crossing("Germany", "France", "1950s"), crossing("France", "Germany", "1950s")]
   }
 
-  expect report_of("ann", numbered(trips)).findings.is_empty()
-  expect outline(report_of("ann", numbered(trips[1..])))
+  expect review_from_1912("ann", numbered(trips)).findings.is_empty()
+  expect outline(review_from_1912("ann", numbered(trips[1..])))
     == ["escalate border 1905-01-01 to 2026-11-02"]
 }
 
@@ -146,7 +141,7 @@ test "a history with too many orders to try gets the widest gap, unless it joins
 fn expect_no_gaps(seller: Str, take accounts: List<Account>) {
   var entered = List<Account>()
   while not accounts.is_empty() { entered.push(accounts.remove(each(0..accounts.size))) }
-  report = report_of(seller, numbered(entered))
+  report = review_from_1912(seller, numbered(entered))
   expect outline(report) == []
   expect report.recommendation == :proceed
 }
@@ -175,7 +170,7 @@ test "a handover onward comes before the auction too" {
 }
 
 test "a consignment that's dated after its auction leaves two gaps" {
-  report = report_of("bo", [
+  report = review_from_1912("bo", [
     passed(:consignment, "ann", "dealer", "1928-06-13"),
     auction("ann", "bo", "1928-06-12"),
   ])
@@ -210,11 +205,12 @@ test "a loan back to the giver stays after the gift" {
 
 test "a gap on the way to an auction ends with it" {
   sold = auction("ann", "bo", "1928-06-12")
-  expect outline(report_of("bo", [sold, passed(:consignment, "di", "dealer", "1928")]))
+  expect outline(review_from_1912("bo", [sold, passed(:consignment, "di", "dealer", "1928")]))
     == ["research custody 1912-01-01 to 1928-06-12"]
 
   astray = [passed(:consignment, "ann", "dealer", "1928"), passed(:deposit, "dealer", "di", "1928")]
-  expect outline(report_of("bo", [sold] + astray)) == ["research custody 1928-01-01 to 1928-06-12"]
+  expect outline(review_from_1912("bo", [sold] + astray))
+    == ["research custody 1928-01-01 to 1928-06-12"]
 }
 
 test "a vague auction waits for a consignment that follows a loan" {

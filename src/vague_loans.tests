@@ -1,9 +1,8 @@
 // Hearsay of a loan whose dates let it begin at more than one point in the documented history.
 import ./dossier { Account }
 import ./evidence { EventKind }
-import ./samples {
-  auction, catalogued, findings, german_review, held, lent, numbered, outline, owned, passed, sale,
-}
+import ./reviews { german_review, outline, outline_in_any_order }
+import ./samples { auction, catalogued, held, lent, numbered, owned, passed, sale }
 
 fn exhibited(lender: Str, from: Str, until: Str = "unknown") -> List<Account> {
   lent(lender, "museum", from, until).map(catalogued)
@@ -15,7 +14,7 @@ fn early_papers() -> List<Account> {
 }
 
 fn sold_in(year: Str, accounts: List<Account>) -> List<Text> {
-  findings("bo", early_papers() + accounts + [sale("ann", "bo", year)])
+  outline_in_any_order("bo", early_papers() + accounts + [sale("ann", "bo", year)])
 }
 
 const until_the_sale: List<Text> = ["escalate custody 1912-01-01 to 1965-12-31"]
@@ -46,7 +45,7 @@ test "nor does other hearsay, or the lender's inventory" {
 
 test "nor does the next owner's inventory" {
   accounts = [sale("artist", "ann", "1912"), owned("ed", "1931"), sale("ed", "bo", "1965")]
-  expect findings("bo", accounts + exhibited("ann", "1928", "1929"))
+  expect outline_in_any_order("bo", accounts + exhibited("ann", "1928", "1929"))
     == until_the_sale + ["research ownership 1912-01-01 to 1931-12-31"]
 }
 
@@ -66,14 +65,14 @@ test "a loan that had to begin before the documented one is over by then" {
     == ["research custody 1912-01-01 to 1924-12-31"]
 
   papers = [sale("artist", "ann", "1912")] + lent("ann", "cy", "1928", "1972")
-  expect findings("ann", papers + exhibited("ann", "1920s"))
+  expect outline_in_any_order("ann", papers + exhibited("ann", "1920s"))
     == ["research custody 1912-01-01 to 1928-12-31"]
 }
 
 test "a loan that runs on still stays within its lender's time" {
   papers = [sale("artist", "ed", "1912"), sale("ed", "ann", "1950"), sale("ann", "bo", "1990")]
   accounts = papers + lent("ann", "cy", "1964", "1965") + exhibited("ann", each("1960s", "unknown"))
-  expect findings("bo", accounts) == ["research custody 1950-01-01 to 1990-12-31"]
+  expect outline_in_any_order("bo", accounts) == ["research custody 1950-01-01 to 1990-12-31"]
 }
 
 test "a stranger's loan runs on from any point that its dates allow" {
@@ -82,7 +81,7 @@ test "a stranger's loan runs on from any point that its dates allow" {
 
 test "a loan that could be the second half of a documented one runs on until that one's return" {
   papers = [sale("artist", "ann", "1912")] + lent("ann", "museum", "1924", "1972")
-  expect findings("ann", papers + exhibited("ann", "before 1929", "1915"))
+  expect outline_in_any_order("ann", papers + exhibited("ann", "before 1929", "1915"))
     == ["escalate custody 1912-01-01 to 1972-12-31"]
 }
 
@@ -99,15 +98,15 @@ fn bought_twice() -> List<Account> {
 fn consigned(when: Str) -> Account { catalogued(passed(:consignment, "ann", "dealer", when)) }
 
 test "a lender could have had the work at a time that the report doesn't show" {
-  expect findings("ann", bought_twice() + [consigned("1935..1955")])
+  expect outline_in_any_order("ann", bought_twice() + [consigned("1935..1955")])
     == ["escalate custody 1935-01-01 to 2026-11-02"]
-  expect findings("ann", bought_twice() + [consigned("1952")])
+  expect outline_in_any_order("ann", bought_twice() + [consigned("1952")])
     == ["research custody 1950-01-01 to 2026-11-02"]
 }
 
 test "unless the inventories rule that order out" {
   listed: List<Account> = each([owned("ed", "1970")], [owned("ann", "1920"), owned("ed", "1925")])
-  expect findings("ann", bought_twice() + listed + [consigned("1935..1955")])
+  expect outline_in_any_order("ann", bought_twice() + listed + [consigned("1935..1955")])
     == ["research custody 1950-01-01 to 2026-11-02"]
 }
 
@@ -122,7 +121,7 @@ test "a loan doesn't run on through the time of a buyer whose purchase is vaguel
     passed(:consignment, "ann", "dealer", "1920"),
     auction("ann", "bo", "1920..1950"),
   ]
-  expect findings("bo", papers + exhibited("ann", "1915..1925"))
+  expect outline_in_any_order("bo", papers + exhibited("ann", "1915..1925"))
     == ["research custody 1912-01-01 to 1925-12-31"]
 }
 
@@ -133,7 +132,7 @@ test "or through an order in which its lender buys the work back before selling 
     sale("ann", "ed", "1920s"),
     sale("ed", "ann", "1950"),
   ]
-  expect findings("ann", papers + exhibited("ann", "1924"))
+  expect outline_in_any_order("ann", papers + exhibited("ann", "1924"))
     == ["research custody 1923-01-01 to 1929-12-31"]
 }
 
@@ -152,7 +151,7 @@ test "a consignment that joins up with the papers could still have begun earlier
     held("dealer", "1949"),
     auction("ann", "bo", "1950"),
   ]
-  expect findings("bo", papers + [consigned("after 1935")])
+  expect outline_in_any_order("bo", papers + [consigned("after 1935")])
     == ["escalate custody 1935-01-01 to 1950-12-31"]
 }
 
@@ -163,7 +162,7 @@ test "a lender could have had the work back by hearsay" {
     passed(:returned, "museum", "ann", "1950"),
   ]
   told = exhibited("ann", "1926") + [catalogued(passed(:loan, "ann", "museum", "1925..1955"))]
-  expect findings("ann", papers + told)
+  expect outline_in_any_order("ann", papers + told)
     == ["escalate custody 1925-01-01 to 2026-11-02", "research custody 1912-01-01 to 1930-12-31"]
 }
 
@@ -208,9 +207,13 @@ test "a disputed return ends nothing" {
     event: "back",
   })
 
-  expect findings("ann", [sale("artist", "ann", "1912"), held("ann", "1925")] + out + back) == [
-    "escalate custody 1912-01-01 to 2026-11-02",
-    "research conflict 1920-01-01 to 1929-12-31",
-    "research conflict 1921-01-01 to 1922-12-31",
-  ]
+  expect outline_in_any_order(
+    "ann",
+    [sale("artist", "ann", "1912"), held("ann", "1925")] + out + back,
+  )
+    == [
+      "escalate custody 1912-01-01 to 2026-11-02",
+      "research conflict 1920-01-01 to 1929-12-31",
+      "research conflict 1921-01-01 to 1922-12-31",
+    ]
 }
