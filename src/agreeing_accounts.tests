@@ -77,7 +77,7 @@ test "an undated account of a gift doesn't widen a conflict between owners" {
   }
 }
 
-test "nor does one widen a clash that its event pulls on" {
+test "an undated second account doesn't widen a clash that its event pulls on" {
   listed = owned("bo", "1961")
   undated = Account { ..listed, date: date("unknown") }
   bought: List<Account> = [sale("artist", "cy", "1912"), sale("cy", "ann", "1950")]
@@ -87,7 +87,7 @@ test "nor does one widen a clash that its event pulls on" {
     == outline(german_review("1905", "bo", bought + clash))
 }
 
-test "nor a conflict with a stay" {
+test "an undated second account doesn't widen a conflict with a stay" {
   dated = owned("artist", "1960")
   placed = Account { ..dated, date: date("unknown"), country: "France" }
   expect outline(german_review("1905", "artist", [stay("Germany", "1950", "1970"), dated, placed]))

@@ -479,7 +479,7 @@ fn words_of(record: Record) -> List<Text> {
   heading + record.sources.map(source => source.citation)
 }
 
-// A model of losses, from the ticket's words. It takes on trust which accounts are documented.
+// A model of the rules under Losses in README.md. It takes on trust which accounts are documented.
 fn Case.told(self, event: Name) -> List<Account> {
   @dossier.accounts.filter(account => account.event == event)
 }

@@ -1,5 +1,5 @@
 // Draws sources that replace each other and share citations, and checks the report against a slow
-// model of the ticket's words.
+// model of the rules under Editions in README.md.
 import random
 import ./dossier { Account, Dossier, Invalid }
 import ./evidence { Source, SourceKind }

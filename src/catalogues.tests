@@ -39,7 +39,7 @@ test "a former owner who fits a gap is listed in it, and widens it as far as the
   expect listed(report) == [former]
 }
 
-test "one who's too late for the gap, or has no gap to fall in, is a conflict" {
+test "a former owner who's too late for the gap, or has no gap to fall in, is a conflict" {
   expect outline(with_a_gap([catalogued(owned("di", "1975"))])) == [
     "research ownership 1970-01-01 to 2026-11-02",
     ann_to_cy,
@@ -74,7 +74,7 @@ test "a sale that fits a gap adds no gap in custody before the next owner's loan
   expect outline(with_a_gap(accounts)) == ["research ownership 1950-01-01 to 2026-11-02"]
 }
 
-test "nor does a sale to the custodian who has the work already" {
+test "hearsay of a sale to the custodian who has the work already adds no gap in custody" {
   entrusted = passed(each(EventKind.loan, EventKind.consignment), "ann", "cy", "1960")
   expect outline(with_a_gap([entrusted, catalogued(sale("ann", "cy", "unknown"))])) == [ann_to_cy]
 }
@@ -120,7 +120,7 @@ test "an undated sale comes after the seller's own purchase" {
   expect outline(with_a_gap([undated(:sale, "ann", "di")])) == [ann_to_cy]
 }
 
-test "and after their inventory, however often it's told" {
+test "an undated sale comes after the seller's inventory, however often it's told" {
   told = List.filled(each(1, 2), undated(:sale, "ann", "di"))
   papers = [sale("artist", "ann", "1912"), owned("ann", "1950"), sale("cy", "bo", "1970")]
   expect outline(german_review("1905", "bo", papers + told + lent("cy", "museum", "1965", "1965")))
@@ -157,7 +157,7 @@ test "a sale and a purchase back leave a gap until the next paper, whichever tim
     == ["research ownership 1912-01-01 to 1924-12-31"]
 }
 
-test "and that time needn't be one that the report shows" {
+test "a sale and a purchase back could be at a time that the report doesn't show" {
   papers = [sale("ed", "ann", "unknown"), sale("ann", "ed", "unknown")]
   expect outline(review_from_1950("ann", papers + sold_and_bought_back("1935..1955")))
     == ["escalate ownership 1935-01-01 to 2026-11-02"]
@@ -206,7 +206,7 @@ test "a lender had nothing to lend before they bought the work" {
     == ["research custody 1950-01-01 to 2026-11-02"]
 }
 
-test "or after they sold it" {
+test "a lender had nothing to lend after they sold the work" {
   expect outline(old_master(each_undated_loan("ed")))
     == [artist_to_ed, "proceed custody 1650-01-01 to 1890-12-31"]
 }
@@ -225,7 +225,7 @@ test "a lender who got the work in a gap could have had it from that gap's start
     == ["research ownership 1948-01-01 to 1950-12-31", "research custody 1948-01-01 to 2026-11-02"]
 }
 
-test "so could one who's only known from selling it, or from hearsay" {
+test "a lender who's only known from a sale or from hearsay could have had the work all through a gap" {
   accounts = [catalogued(owned("di", "1960s"))] + each_undated_loan(each("cy", "di"))
   expect outline(with_a_gap(accounts)) == [ann_to_cy, "research custody 1950-01-01 to 1970-12-31"]
 }

@@ -245,7 +245,7 @@ test "an early gap in ownership doesn't excuse a clash between loans" {
 }
 
 // The holders join up only if the gift ends the loan, which is before its giver bought the work.
-test "nor does it excuse a loan that no one order ends" {
+test "an early gap in ownership doesn't excuse a loan that no one order ends" {
   report = german_review("1650", "bo", [
     passed(:loan, "artist", "bo", "1700"),
     Account { ..sale("cy", "ann", "1710"), from: none },

@@ -82,7 +82,7 @@ test "a rival's claim is a conflict, however weak its sources are" {
   expect gap.records[0].account == rival and citations(gap) == cited
 }
 
-test "so is a rumour that an earlier owner still had the work" {
+test "a rumour that an earlier owner still had the work is a conflict" {
   rumour = citing(owned("ann", "1960"), [:testimony])
   expect conflicts_in(french_review("bo", [sale("ann", "bo", "1950"), rumour]))
     .any(gap => gap.records.map(record => record.account) == [sale("ann", "bo", "1950"), rumour])
@@ -112,7 +112,7 @@ test "an account from before the work was made is a conflict" {
     == [`"sale artist ann 1890" is dated before the work was made.`]
 }
 
-test "so is a stay that ended before then, however vague its start is" {
+test "a stay that ended before the making is a conflict, however vague its start is" {
   report = french_review("ann", [stay("France", each("1880", "1880..1910", "unknown"), "1890")])
   [gap] = conflicts_in(report) else panic("one conflict")
   expect gap.problem.ends_with("is dated before the work was made.")
@@ -153,7 +153,7 @@ test "a conflict between owners cites all the hearsay that makes it" {
     .any(gap => citations(gap).last_items(2) == ["The letter", "The publication"])
 }
 
-test "so does one that's between two documented sales only because of hearsay" {
+test "a conflict between two documented sales cites the hearsay that alone makes it" {
   rumour = citing(owned("ann", "1902"), [:letter])
   accounts: List<Account> = [rumour, sale("bo", "cy", "1910"), sale("ann", "di", "1920")]
   [gap] = conflicts_in(provenance.review(painting("di", accounts), museum_policy()))

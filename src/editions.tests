@@ -88,7 +88,7 @@ test "editions of one catalogue don't prove a sale" {
   expect_unproved(reviewed(oster(["first", "second"], [("first", "third"), ("second", "third")])))
 }
 
-test "an edition and an unrelated source do" {
+test "an edition and an unrelated source prove a sale" {
   expect_documented(reviewed(oster(["first", "second"], [])))
   expect_documented(reviewed(oster(["first", each("letter", "third")])))
 }

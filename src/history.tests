@@ -56,7 +56,7 @@ test "an inventory doesn't prove that a dealer, a borrower or a looter was the o
   expect standings([owned("bo", "1930"), handover])[0] == :unproved
 }
 
-test "nor does the literature prove that of the agent who's offering the work" {
+test "the literature doesn't prove that the agent who's offering the work was its owner" {
   said = citing(sale("artist", "bo", "1938"), [:letter, :publication])
   var dossier = painting("ann", [said, sale("bo", "ann", "1960")])
   expect provenance.review(dossier, museum_policy()).recommendation == :proceed

@@ -68,7 +68,7 @@ test "whatever the next owner does, no finding starts before the inventory that 
   expect report.findings.all(each => each.action == :proceed or "{each.gap.span}" >= "1950")
 }
 
-test "an offer through an agent doesn't pull that gap back either" {
+test "an offer through an agent doesn't pull a gap back before the inventory that begins it" {
   accounts: List<Account> = [sale("artist", "cy", "1912"), owned("cy", "1950")]
   expect outline(german_review("1905", "ann", accounts, via: "dealer"))
     == ["research ownership 1950-01-01 to 2026-11-02", "research custody 1950-01-01 to 2026-11-02"]
@@ -109,7 +109,7 @@ test "if the work could be with someone else, the inventory changes no gap in cu
   expect custody_gaps(review_after_inventory(seller, elsewhere + later)) == custody_gaps(without)
 }
 
-test "nor does it if the work could still have been with an earlier owner" {
+test "an inventory changes no gap in custody if the work could still have been with an earlier owner" {
   earlier: List<Account> = match each(0..4) {
     0 => [passed(:restitution, "artist", "cy", each("unknown", "1940..1950")), owned("cy", "1947")]
     1 => [rumoured(passed(:restitution, "artist", "cy", "1940..1950")), owned("cy", "1947")]
@@ -121,7 +121,7 @@ test "nor does it if the work could still have been with an earlier owner" {
     == custody_gaps(german_review("1905", "bo", earlier + auctioned()))
 }
 
-test "nor if it's unproved, or someone else is said to own the work then" {
+test "an inventory that's unproved, or has a rival owner, doesn't shorten a gap in custody" {
   bought = sale("artist", "cy", "1912")
   others: List<Account> = match each(0..2) {
     0 => [rumoured(owned("cy", "1950"))]

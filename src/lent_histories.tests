@@ -172,7 +172,9 @@ fn told_otherwise(edit rng: random.Rng, move: Move) -> Move {
   if move.kind == :returned { Move { ..move, from: other } } else { Move { ..move, to: other } }
 }
 
-test "so there is on a disputed loan, however good its sources and its return's are" (seed: u64) {
+test "whenever the work could have been out on a disputed loan, there's a gap, whatever its sources" (
+  seed: u64,
+) {
   var rng = random.new(seed)
   for _ in 0..5 {
     papers = draw_papers(edit rng)

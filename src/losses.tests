@@ -19,7 +19,7 @@ test "a documented seizure joins up, and is escalated but not listed for duress"
   expect report.cautions.is_empty()
 }
 
-test "any other seizure is a gap too, which says what would prove it" {
+test "an undocumented seizure is also a gap in ownership, which says what would prove it" {
   report = victim_review("bo", [seized("ann", "1939", :official_record), sale("ed", "bo", "1960")])
   expect outline(report)
     == ["escalate seizure 1939-01-01 to 1939-12-31", "escalate ownership 1912-01-01 to 1960-12-31"]
@@ -62,7 +62,7 @@ test "a persecuted party's sale or gift is presumed forced if it could share a d
   expect finding.gap.documents == ["A restitution order, or a settlement with ann or their heirs"]
 }
 
-test "a sale before or after that isn't" {
+test "a persecuted party's sale before or after their concern isn't presumed forced" {
   report = victim_review("bo", [sold(each("1932", "1933-01-29", "1945-05-09"))])
   expect report.recommendation == :proceed and report.findings.is_empty()
 }

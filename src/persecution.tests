@@ -20,7 +20,7 @@ test "no stay rules out the concerns of the owner who begins a gap" {
     == ["research ownership 1912-01-01 to 2026-11-02"]
 }
 
-test "that owner may be the artist, or be known from an inventory or a second account" {
+test "a persecuted owner who begins a gap may be the artist, or known from an inventory or a second account" {
   (accounts, owner): (List<Account>, Name) = each(
     ([], "artist"),
     ([bought(), owned("ann", "1925")], "ann"),
@@ -30,7 +30,7 @@ test "that owner may be the artist, or be known from an inventory or a second ac
   expect review_with_swiss_stay("bo", accounts, []).recommendation == :research
 }
 
-test "nor of anyone who's said in the gap to have owned the work" {
+test "no stay rules out the concerns of anyone who's said in a gap to have owned the work" {
   rumour = each(owned("cy", "1925"), sale("ann", "cy", "1925"), sale("cy", "bo", "1960"))
   report = review_with_swiss_stay("bo", [bought(), citing(rumour, [:testimony])], ["cy"])
   expect outline(report) == ["escalate ownership 1912-01-01 to 2026-11-02"]

@@ -117,7 +117,7 @@ test "a documented sale in a period and place of concern is pointed out" {
     .is_empty()
 }
 
-test "so is any documented transfer that could be, on even one of its days" {
+test "a documented transfer of any kind is pointed out if even one of its days is of concern" {
   kind = each(EventKind.gift, EventKind.sale, EventKind.inheritance, EventKind.restitution)
   (when, is_listed) = each(
     ("1930..1950", true),

@@ -43,11 +43,11 @@ test "each loan is over by the first receipt that has to end it" {
     == ended + ["research custody 1946-01-01 to 1950-09-01"]
 }
 
-test "it doesn't end a later loan" {
+test "a receipt doesn't end a later loan" {
   expect_to_run_on([loan(each("1923", "1922-09-02")), receipt()])
 }
 
-test "nor does a return that's from someone else or from nobody, or isn't documented" {
+test "a return that's from someone else or from nobody, or isn't documented, doesn't end a loan" {
   expect_to_run_on([
     loan("1922"),
     each(
@@ -58,15 +58,15 @@ test "nor does a return that's from someone else or from nobody, or isn't docume
   ])
 }
 
-test "nor does a disputed one" {
+test "a disputed receipt doesn't end a loan" {
   expect_to_run_on([loan("1922"), receipt(), Account { ..receipt(), date: date("1922-10-01") }])
 }
 
-test "either of two loans could be left over" {
+test "with one receipt for two loans, either could be left over" {
   expect_to_run_on(numbered([loan("1920s"), loan(each("1920s", "1921")), receipt()]))
 }
 
-test "a return ends its own documented handover instead" {
+test "a return ends its own documented handover, and not a catalogue's loan" {
   out = passed(:loan, "ann", "museum", "1921")
   papers: List<Account> = match each(0..4) {
     0 => [out]
@@ -88,7 +88,7 @@ test "a handover that has its own end, or was surely over, isn't the return's" {
     == until_the_sale([receipt()] + earlier)
 }
 
-test "nor is an earlier owner's consignment to the same house" {
+test "a receipt doesn't belong to an earlier owner's consignment to the same house" {
   expect outline_in_any_order("ann", [
     passed(:consignment, "artist", "dealer", "1912"),
     auction("artist", "ann", "1912"),
@@ -102,14 +102,14 @@ test "several accounts of one event are one loan" {
   expect until_the_sale([loan("1920s"), again, receipt()]) == ended
 }
 
-test "what's told of the loan stays with it" {
+test "a sighting or hearsay that follows on from a loan stays before its receipt" {
   told =
     each(held("museum", "1922-05"), catalogued(held("museum", "1922")), catalogued(receipt("1922")))
 
   expect until_the_sale([loan("1922"), told, receipt()]).all(gap => gap.starts_with("research "))
 }
 
-test "a disputed loan is ended too, but only as far as its accounts fit the return" {
+test "a receipt ends a disputed loan, but only as far as its accounts fit the return" {
   agreed = passed(:loan, "ann", "museum", "1922")
   expect until_the_sale([agreed, Account { ..agreed, kind: :deposit }, receipt()])
     == ["research conflict 1922-01-01 to 1922-12-31"] + ended

@@ -103,7 +103,7 @@ test "a disputed settlement resolves nothing" {
     == ["The settlement agreement", "The letter"]
 }
 
-test "nor is a disputed loss resolved" {
+test "a disputed loss isn't resolved" {
   report = victim_review("bo", [sold(), Account { ..sold(), to: "cy" }, settled()])
   expect report.resolved.is_empty()
   expect report.findings[0].gap.problem.ends_with("falls short: the loss is disputed.")
@@ -116,13 +116,13 @@ test "a seizure that was restituted to the heir is resolved" {
   expect resolved_in(report) == [([seized("ann")], [restituted("di")])]
 }
 
-test "but only if the restitution names it" {
+test "a restitution doesn't resolve a seizure that it doesn't name" {
   unnamed = Account { ..restituted("di"), resolves: none }
   report = victim_review("bo", [seized("ann"), unnamed, sale("di", "bo", "1960")])
   expect outline(report) == ["escalate seizure 1939-01-01 to 1939-12-31"]
 }
 
-test "and cites the order, though secondary sources document it" {
+test "a restitution that cites no order resolves nothing, though secondary sources document it" {
   said = citing(restituted("di"), [:letter, :publication, :settlement_agreement])
   report = victim_review("di", [seized("ann"), said])
   expect outline(report) == ["escalate seizure 1939-01-01 to 1939-12-31"]

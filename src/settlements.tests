@@ -19,14 +19,14 @@ test "a settlement makes no gap, whoever it's with and however weak it is" {
   expect report.findings.is_empty() and report.cautions.is_empty()
 }
 
-test "nor does it begin or end one" {
+test "a settlement neither begins nor ends a gap" {
   settled = settlement(each("ann", "bo"), "first", each("1920", "1950"))
   report = review_after_first_sale("bo", [settled])
   expect report.findings == review_after_first_sale("bo", []).findings
   expect outline(report) == ["escalate ownership 1912-01-01 to 2026-11-02"]
 }
 
-test "it's listed under ownership, as late as its dates allow" {
+test "a settlement is listed under ownership, as late as its dates allow" {
   early = settlement("ann", "first", "1950")
   report = review_after_first_sale("bo", [
     settlement("cy", "first", "unknown"),

@@ -321,7 +321,9 @@ fn draw_turn(edit rng: random.Rng) -> Turn {
 }
 
 // In a long history, one wide gap can cover for another that's too narrow.
-test "the same holds of many short histories" (seed: u64) {
+test "in many short histories, what's undocumented falls inside a gap, and a complete one has none" (
+  seed: u64,
+) {
   var rng = random.new(seed)
   for _ in 0..10 {
     turns = List.filled_by(1 + rng.below(6), _ => draw_turn(edit rng))
@@ -424,7 +426,7 @@ test "an offer through an agent has a gap up to it, unless its own consignment i
   }
 }
 
-// This was drawn by a test above.
+// A generated test drew this history.
 test "many undated trips don't use up the search for one order" {
   turns = [
     complete(:trip, :undated),
@@ -488,7 +490,8 @@ test "many undated trips don't use up the search for one order" {
   expect expect_every_hole_found(tell(turns, 0, false)).findings.is_empty()
 }
 
-// So was this. Each letter is a sale on approval, an inventory, a crossing or a trip.
+// A generated test drew this history. Each letter is a sale on approval, an inventory, a crossing
+// or a trip.
 test "a buyer on approval doesn't hand the work on before the sale" {
   var turns: List<Turn> = [complete(:sale, :year)]
   for letter in "siciscsstscstccstsscscstccssssccscssssssscttsctsctstcssttcscscccctts".bytes {
@@ -499,7 +502,8 @@ test "a buyer on approval doesn't hand the work on before the sale" {
   expect expect_every_hole_found(tell(turns, 0, false)).findings.is_empty()
 }
 
-// So was this. A trip is tried too soon, and that only shows after all the sales.
+// A generated test drew this history. A trip is tried too soon, and that only shows after all the
+// sales.
 test "many handovers between one dealer and one house don't use up the search for one order" {
   resold = Route.dealer_then_auction(:before, :before)
   dated = Route.dealer_then_auction(:range, :before)
@@ -536,7 +540,7 @@ test "many handovers between one dealer and one house don't use up the search fo
   expect expect_every_hole_found(tell(turns, 0, false)).findings.is_empty()
 }
 
-// So was this.
+// A generated test drew this history.
 fn resales_with_stays() -> List<Turn> {
   second = Second { retelling: :sketchy, dating: :range, is_hearsay: false, is_of_last_event: true }
   [
@@ -562,11 +566,11 @@ fn resales_with_stays() -> List<Turn> {
   ]
 }
 
-test "nor do they in a history that has stays" {
+test "many resales through one dealer and one house have no findings in a history with stays" {
   expect expect_every_hole_found(tell(resales_with_stays(), 0, false)).findings.is_empty()
 }
 
-test "or in those like it, wherever a stay is and however it's dated" (seed: u64) {
+test "many resales have no findings, wherever another stay is and however it's dated" (seed: u64) {
   var rng = random.new(seed), turns = resales_with_stays()
   turns.insert(rng.below(turns.size + 1), complete(:stay, one_of(edit rng, Dating.all)))
   expect expect_every_hole_found(tell(turns, seed, false)).findings.is_empty()

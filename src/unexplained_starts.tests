@@ -22,7 +22,7 @@ test "a postwar loan doesn't move a stranger's deposit out of the war" {
   expect after_the_sale([deposit] + postwar()) == since_the_sale
 }
 
-test "the deposit is no earlier than its dates and the papers before it allow" {
+test "a stranger's deposit is no earlier than its dates and the papers before it allow" {
   expect after_the_sale([deposited("1948..1949"), held("ann", "1947")] + postwar())
     == ["research custody 1947-01-01 to 2026-11-02"]
 }
@@ -56,17 +56,17 @@ test "a stranger could have lent the work before a sale, and its buyer couldn't"
   expect lent_around_a_sale_by("ann") == []
 }
 
-test "seeing the work with the stranger doesn't show when they got it" {
+test "seeing the work with a stranger who deposits it doesn't show when they got it" {
   expect after_the_sale([deposited("1940s"), held("cy", "1948")] + postwar()) == since_the_sale
 }
 
-test "nor does the return of their own deposit" {
+test "the return of a stranger's own deposit doesn't show when they got the work" {
   accounts = [deposited("1940s"), passed(:returned, "museum", "cy", "1947"), held("ann", "1946")]
   expect after_the_sale(accounts)
     == ["escalate custody 1912-01-01 to 1947-12-31", "research custody 1947-01-01 to 2026-11-02"]
 }
 
-test "nor a visit that was surely over by then" {
+test "a visit that was surely over doesn't show when a depositor got the work" {
   expect after_the_sale(lent("ann", "cy", "1920", "1921") + [deposited("1940s")] + postwar())
     == ["escalate custody 1921-01-01 to 2026-11-02"]
 }

@@ -34,13 +34,13 @@ test "an arrival during a stay is a conflict, and the stay rules nothing out" {
   expect conflict.gap.records[0].standing == :disputed
 }
 
-test "one that only could be during it is no conflict, but could be from any country of concern" {
+test "an arrival that only could be during a stay is no conflict, but could be from any country of concern" {
   report = review_with_the_stay([arrival("1925..1941")])
   expect report.findings.all(each => each.gap.kind == :border)
   expect report.findings[0].action == :escalate and report.findings[0].concerns == every_concern
 }
 
-test "one in the stay's first year, or after it, leaves the war ruled out" {
+test "an arrival in a stay's first year, or after the stay, leaves the war ruled out" {
   report = review_with_the_stay([arrival(each("1930", "1955"))])
   expect report.recommendation == :research
     and report.findings.all(each => each.gap.kind == :border)

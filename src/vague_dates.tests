@@ -70,7 +70,7 @@ test "a holder or an owner who joins up with nobody could be on either side of a
     .has("escalate {kind} 1912-01-01 to 1960-12-31")
 }
 
-test "so could a rumoured owner, on either side of an inventory" {
+test "a rumoured owner could be on either side of an inventory" {
   (seller, inventory, when) =
     each(("cy", owned("ann", "1950"), "1940..1960"), ("bo", owned("bo", "1915..1925"), "1920"))
   report = review_from_1912(seller, [inventory, citing(owned("di", when), [:testimony])])
@@ -161,7 +161,7 @@ test "a loan or a deposit comes before a gift to its holder" {
   ])
 }
 
-test "a handover onward comes before the auction too" {
+test "a handover onward comes before the auction that ends it" {
   expect_no_gaps("bo", [
     passed(:consignment, "ann", "di", "1928"),
     passed(:consignment, "di", "dealer", "1928"),

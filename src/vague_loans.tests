@@ -28,12 +28,12 @@ test "a loan that could have begun after a documented one runs on until the next
   expect sold_in("1965", told.map(catalogued)) == until_the_sale
 }
 
-test "hearsay of its return doesn't end it, however that's dated" {
+test "hearsay of a return doesn't end a catalogue's loan, however it's dated" {
   back = each("before 1950", "after 1921", "1920s", "1922")
   expect sold_in("1965", exhibited("ann", "1920s", back)) == until_the_sale
 }
 
-test "nor does other hearsay, or the lender's inventory" {
+test "other hearsay, or the lender's inventory, doesn't end a catalogue's loan" {
   more: List<Account> = match each(0..3) {
     0 => [catalogued(held("museum", "before 1938"))]
     1 => lent("ann", "di", "1921", "1921").map(catalogued)
@@ -43,13 +43,13 @@ test "nor does other hearsay, or the lender's inventory" {
   expect sold_in("1965", exhibited("ann", "1920s") + more) == until_the_sale
 }
 
-test "nor does the next owner's inventory" {
+test "the next owner's inventory doesn't end a catalogue's loan" {
   accounts = [sale("artist", "ann", "1912"), owned("ed", "1931"), sale("ed", "bo", "1965")]
   expect outline_in_any_order("bo", accounts + exhibited("ann", "1928", "1929"))
     == until_the_sale + ["research ownership 1912-01-01 to 1931-12-31"]
 }
 
-test "a documented loan, sighting or sale does end it" {
+test "a documented loan, sighting or sale ends a catalogue's loan" {
   told = exhibited("ann", "1920s")
   expect sold_in("1965", told + lent("ann", "di", "1937", "1941"))
     == ["escalate custody 1912-01-01 to 1937-12-31"]
@@ -104,7 +104,7 @@ test "a lender could have had the work at a time that the report doesn't show" {
     == ["research custody 1950-01-01 to 2026-11-02"]
 }
 
-test "unless the inventories rule that order out" {
+test "a lender couldn't have had the work in an order that the inventories rule out" {
   listed: List<Account> = each([owned("ed", "1970")], [owned("ann", "1920"), owned("ed", "1925")])
   expect outline_in_any_order("ann", bought_twice() + listed + [consigned("1935..1955")])
     == ["research custody 1950-01-01 to 2026-11-02"]
@@ -125,7 +125,7 @@ test "a loan doesn't run on through the time of a buyer whose purchase is vaguel
     == ["research custody 1912-01-01 to 1925-12-31"]
 }
 
-test "or through an order in which its lender buys the work back before selling it" {
+test "a loan doesn't run on through an order in which its lender buys the work back before selling it" {
   papers = [
     sale("artist", "ed", "1912"),
     sale("ed", "ann", "1923"),
@@ -183,7 +183,7 @@ fn disputed_loan(when: Str) -> List<Account> {
   ])
 }
 
-test "so does a disputed loan with good sources, until the next paper" {
+test "a disputed loan with good sources runs on until the next paper" {
   conflicts = List.filled(2, Text("research conflict 1920-01-01 to 1929-12-31"))
   expect sold_in("1965", disputed_loan("1920s")) == until_the_sale + conflicts
   expect sold_in("1965", disputed_loan("1920s") + [held("ann", "1931")])
