@@ -8,7 +8,9 @@ import ./gaps { Gap, GapKind }
 import ./policy { Concern, Policy }
 import ./provenance { Report }
 import ./reviews { accounts_in, all_records }
-import ./samples { citing, crossing, date, held, midsummer, one_of, owned, painting, passed, stay }
+import ./samples {
+  citing, crossing, date, held, lent, midsummer, one_of, owned, painting, passed, stay,
+}
 
 type Happening = sale | loan | crossing | trip | inventory | sighting | seizure | stay
 type Transfer = EventKind where it is :sale | :gift | :inheritance | :restitution
@@ -121,12 +123,24 @@ table gap_left_by(kind: EventKind) -> GapKind? {
   else      => none
 }
 
+// What really happened in a turn. `accounts` would tell of it in full.
+data Episode { turn: Turn, year: Int, accounts: List<Account> }
+
+// What really happened to a work, and where it ended up.
+data Truth {
+  episodes: List<Episode>,
+  places: List<(Int, Text)>,
+  last_owner: Text,
+  last_country: Text,
+  last_year: Int,
+}
+
 // Each sale is to a new owner and each crossing to a new country, unless `goes_round`. Then there
 // are three of each, which take turns.
-fn tell(turns: [Turn], seed: u64, goes_round: Bool) -> Story {
-  var accounts = List<Account>(), holes = List<Hole>(), year = 1915, sales = 0, crossings = 0
-  var rivals = List<(Account, Account)>(), places = List<(Int, Text)>(), free_from = year
+fn invent(turns: [Turn], goes_round: Bool) -> Truth {
   stops = if goes_round { 3 } else { turns.size + 1 }
+  var episodes = List<Episode>(), places = List<(Int, Text)>()
+  var sales = 0, crossings = 0, free_from = 1915
   for at, turn in turns {
     owner = "owner {sales % stops}"
     country = "country {crossings % stops}"
@@ -134,81 +148,117 @@ fn tell(turns: [Turn], seed: u64, goes_round: Bool) -> Story {
     end = if turn.happening == :stay { year + stay_years } else { year }
     for each in free_from..=end { places.push((each, country)) }
     free_from = end
+    if turn.happening == :sale { sales += 1 }
+    if turn.happening == :crossing { crossings += 1 }
+    if turn.happening == :trip { places.push((year, "abroad {at}")) }
 
     when = written(year, turn.dating)
-    var told = List<Account>(), hole: GapKind? = none
-    match turn.happening {
-      :sale => {
-        sales += 1
-        sold = passed(turn.transfer, owner, "owner {sales % stops}", when)
-        has_papers = turn.paperwork is :complete | :hearsay
-        told = if has_papers { with_handovers(sold, turn.route, year) } else { [sold] }
-        hole = :ownership
-      }
-      :crossing => {
-        crossings += 1
-        told = [crossing(country, "country {crossings % stops}", when)]
-        hole = :border
-      }
-      :loan => {
-        told = [
-          passed(:loan, owner, "borrower {at}", when),
-          passed(:returned, "borrower {at}", owner, when),
-        ]
-
-        // A loan or a trip that left no trace at all can't be found.
-        if turn.paperwork != :lost { hole = :custody }
-      }
-      :trip => {
-        places.push((year, "abroad {at}"))
-        told = [crossing(country, "abroad {at}", when), crossing("abroad {at}", country, when)]
-        if turn.paperwork != :lost { hole = :border }
-      }
-      :seizure => {
-        told = [
-          citing(
-            passed(:seizure, owner, "looter {at}", when),
-            if turn.has_order { [:restitution_order] } else { [:official_record] },
-          ),
-          passed(:restitution, "looter {at}", owner, when),
-        ]
-
-        // It only joins up if it cites the order itself, and even then it's a finding.
-        is_joined = turn.paperwork == :complete and turn.has_order
-        if turn.paperwork != :lost and not is_joined { holes.push(Hole { kind: :ownership, year }) }
-        if turn.paperwork is not :lost | :start_lost { holes.push(Hole { kind: :seizure, year }) }
-      }
-      :stay => told = [stay(country, when, written(end, turn.dating))]
-      :inventory => told = [Account { ..owned(owner, when), country }]
-      :sighting => told = [Account { ..held(owner, when), country }]
+    accounts: List<Account> = match turn.happening {
+      :sale => with_handovers(
+        passed(turn.transfer, owner, "owner {sales % stops}", when),
+        turn.route,
+        year,
+      )
+      :crossing => [crossing(country, "country {crossings % stops}", when)]
+      :loan => lent(owner, "borrower {at}", when, when)
+      :trip => [crossing(country, "abroad {at}", when), crossing("abroad {at}", country, when)]
+      :seizure => [
+        passed(:seizure, owner, "looter {at}", when),
+        passed(:restitution, "looter {at}", owner, when),
+      ]
+      :stay => [stay(country, when, written(end, turn.dating))]
+      :inventory => [Account { ..owned(owner, when), country }]
+      :sighting => [Account { ..held(owner, when), country }]
     }
 
-    if turn.paperwork != :complete and hole is some(kind) { holes.push(Hole { kind, year }) }
-    if turn.paperwork == :lost { continue }
-    if turn.paperwork == :start_lost { told.remove(0) }
-    if turn.paperwork == :end_lost { told.remove(told.size - 1) }
-    for account in told {
-      named = Account { ..account, event: "{account.kind.name} {accounts.size}" }
-      accounts.push(if turn.paperwork == :hearsay { citing(named, [:testimony]) } else { named })
-    }
-
-    if told.is_empty() { continue }
-    var second = turn.second else continue
-    if turn.paperwork == :hearsay { second.is_hearsay = true }
-    first = accounts[accounts.size - if second.is_of_last_event { 1 } else { told.size }]
-    other = retold(first, second, year) else continue
-    accounts.push(other)
-    if second.agrees() { continue }
-    rivals.push((first, other))
-    if gap_left_by(first.kind) is some(kind) { holes.push(Hole { kind, year }) }
+    episodes.push(Episode { turn, year, accounts })
   }
 
-  var rng = random.new(seed), dossier = painting("owner {sales % stops}", accounts)
+  Truth {
+    episodes,
+    places,
+    last_owner: "owner {sales % stops}",
+    last_country: "country {crossings % stops}",
+    last_year: free_from,
+  }
+}
+
+// Returns the accounts that its paperwork leaves, with the sources that they then cite.
+fn Episode.surviving(self) -> List<Account> {
+  var told = copy @accounts
+  if @turn.happening == :seizure {
+    told[0] =
+      citing(told[0], if @turn.has_order { [:restitution_order] } else { [:official_record] })
+  }
+
+  match @turn.paperwork {
+    :complete => told
+    :hearsay => told.map(account => citing(account, [:testimony]))
+    :start_lost if @turn.happening != :sale => told[1..]
+    :end_lost if @turn.happening != :sale => told[..told.size - 1]
+    else => []
+  }
+}
+
+// Returns the kinds of gap that a turn's paperwork leaves.
+fn Turn.gaps_left(self) -> List<GapKind> {
+  is_complete = @paperwork == :complete
+
+  // A loan, a trip or a seizure that left no trace at all can't be found.
+  has_trace = @paperwork != :lost
+  match @happening {
+    :sale if not is_complete => [:ownership]
+    :crossing if not is_complete => [:border]
+    :loan if has_trace and not is_complete => [:custody]
+    :trip if has_trace and not is_complete => [:border]
+
+    // A seizure only joins up if it cites the order itself, and even then it's a finding.
+    :seizure if is_complete and @has_order => [:seizure]
+    :seizure if @paperwork == :start_lost => [:ownership]
+    :seizure if has_trace => [:ownership, :seizure]
+    else => []
+  }
+}
+
+// What's written down of a history, and what that fails to show.
+data Papers {
+  accounts: List<Account> = [],
+  holes: List<Hole> = [],
+  rivals: List<(Account, Account)> = [],
+}
+
+fn Papers.write_down(edit self, episode: Episode) {
+  Episode { turn, year, .. } = episode
+  @holes += turn.gaps_left().map(kind => Hole { kind, year })
+  told = episode.surviving()
+  for account in told {
+    @accounts.push(Account { ..account, event: "{account.kind.name} {@accounts.size}" })
+  }
+
+  if told.is_empty() { return }
+  var second = turn.second else return
+  if turn.paperwork == :hearsay { second.is_hearsay = true }
+  first = @accounts[@accounts.size - if second.is_of_last_event { 1 } else { told.size }]
+  other = retold(first, second, year) else return
+  @accounts.push(other)
+  if second.agrees() { return }
+
+  @rivals.push((first, other))
+  if gap_left_by(first.kind) is some(kind) { @holes.push(Hole { kind, year }) }
+}
+
+// Invents a history, and enters what's written down of it in an order that the seed picks.
+fn tell(turns: [Turn], seed: u64, goes_round: Bool) -> Story {
+  truth = invent(turns, goes_round)
+  var papers = Papers {}
+  for episode in truth.episodes { papers.write_down(episode) }
+
+  var rng = random.new(seed), dossier = painting(truth.last_owner, papers.accounts)
   rng.shuffle(edit dossier.accounts)
   dossier.artwork.artist = "owner 0"
   dossier.artwork.country = "country 0"
-  dossier.offer.country = "country {crossings % stops}"
-  dossier.offer.date = Date.of(free_from + 20, 1, 1) else panic("a story is short")
+  dossier.offer.country = truth.last_country
+  dossier.offer.date = Date.of(truth.last_year + 20, 1, 1) else panic("a story is short")
 
   var policy = Policy {
     countries: ["nowhere"],
@@ -224,7 +274,7 @@ fn tell(turns: [Turn], seed: u64, goes_round: Bool) -> Story {
     }
   }
 
-  Story { dossier, policy, holes, rivals, places }
+  Story { dossier, policy, holes: papers.holes, rivals: papers.rivals, places: truth.places }
 }
 
 fn cites(gap: Gap, account: Account) -> Bool {
