@@ -1,6 +1,9 @@
 import ./dossier { Account }
 import ./evidence { EventKind, SourceKind }
-import ./reviews { accounts_in, outline, review_from_1912, victim_review }
+import ./provenance { Action }
+import ./reviews {
+  accounts_in, german_review, orders_of_entry, outline, review_from_1912, victim_review,
+}
 import ./samples { citing, crossing, owned, passed, sale, stay }
 import ./wording
 
@@ -143,4 +146,15 @@ test "a vaguely dated seizure could be after a restitution that ends some other 
     victim_review("ann", [passed(:restitution, "cy", "ann", "1920"), seized("ann", "before 1940")])
   expect outline(report)
     == ["escalate seizure 1905-01-01 to 1940-12-31", "escalate ownership 1912-01-01 to 2026-11-02"]
+}
+
+test "a sale in a range is presumed forced only by the end that its \"c.\" is written on" {
+  (when, action, expected): (Str, Action, List<Text>) = each(
+    ("c. 1930..1932", :proceed, []),
+    ("c. 1930..c. 1932", :escalate, ["escalate forced_sale 1925-01-01 to 1937-12-31"]),
+  )
+  for order in orders_of_entry([sale("artist", "ann", "1912"), sale("ann", "bo", when)]) {
+    report = german_review("1905", "bo", order, persecuted: ["ann"])
+    expect report.recommendation == action and outline(report) == expected
+  }
 }

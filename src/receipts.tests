@@ -117,3 +117,23 @@ test "a receipt ends a disputed loan, but only as far as its accounts fit the re
   rival = each(Account { ..agreed, to: "di" }, Account { ..agreed, date: date("1923") })
   expect_to_run_on([agreed, rival, receipt()])
 }
+
+test "a receipt that's dated just by its year ends a loan of that year, or an undated one" {
+  expect until_the_sale([loan("1922-10"), receipt("1922")])
+    == ["research custody 1912-01-01 to 1922-12-31"]
+  expect until_the_sale([loan("unknown"), receipt("1950")])
+    == ["escalate custody 1912-01-01 to 1950-12-31"]
+}
+
+// README.md has this as a known limit.
+test "a receipt doesn't shorten a gap that the papers alone leave open, until they're dated closely" {
+  bought = sale("artist", "ann", "1912")
+  papers = [bought, receipt("c. 1927"), sale("ann", "bo", "1920s")]
+  expect outline_in_any_order("bo", papers + [loan("1924")])
+    == ["escalate custody 1912-01-01 to 2026-11-02"]
+  expect outline_in_any_order("bo", papers)
+    == ["escalate custody 1922-01-01 to 2026-11-02", "research custody 1912-01-01 to 1932-12-31"]
+
+  dated = [bought, loan("1924"), receipt("1927"), sale("ann", "bo", "1929")]
+  expect outline_in_any_order("bo", dated) == ["research custody 1912-01-01 to 1927-12-31"]
+}

@@ -1,7 +1,9 @@
 // ann is persecuted under Nazi Germany, and her heir is di. ed seizes things.
 import ./policy { Name }
 import ./provenance { Report }
-import ./reviews { accounts_in, outline, review_from_1912, victim_review }
+import ./reviews {
+  accounts_in, german_review, orders_of_entry, outline, review_from_1912, victim_review,
+}
 import ./samples { citing, owned, passed, sale, settlement }
 import ./wording
 
@@ -195,4 +197,20 @@ test "naming a transfer that isn't a loss changes nothing" {
   report = review_from_1912("bo", [sold(), settled()])
   expect report.findings.is_empty() and report.resolved.is_empty()
   expect report.cautions.map(each => each.record.account) == [sold()]
+}
+
+test "a vague forced sale is listed before a seizure that falls within its dates" {
+  accounts = [
+    sale("artist", "ann", "1912"),
+    Account { ..sale("ann", "bo", "1935..1950"), event: "sale" },
+    Account { ..passed(:seizure, "bo", "ed", "1940"), event: "seizure" },
+    Account { ..passed(:restitution, "ed", "bo", "1946"), resolves: "seizure" },
+    settled("ann", "2004"),
+  ]
+  for order in orders_of_entry(accounts) {
+    report = german_review("1905", "bo", order, persecuted: ["ann"])
+    expect report.recommendation == :proceed and report.findings.is_empty()
+    expect report.resolved.map(loss => "{loss.kind.name} {loss.span}")
+      == ["forced_sale 1935-01-01 to 1950-12-31", "seizure 1940-01-01 to 1940-12-31"]
+  }
 }

@@ -76,3 +76,9 @@ test "an undated return stays after the deposit that brought the work" {
   expect after_the_sale(accounts)
     == ["research custody 1948-01-01 to 2026-11-02", "research custody 1947-01-01 to 1948-12-31"]
 }
+
+test "a seller of 1920 who deposits the work in the 1940s could have had it back at any time since" {
+  papers = [sale("artist", "cy", "1912"), sale("cy", "ann", "1920"), deposited("1940s")]
+  expect outline_in_any_order("ann", papers + postwar())
+    == ["escalate custody 1920-01-01 to 2026-11-02"]
+}

@@ -1,9 +1,10 @@
-// A crossing from an unknown country, in a history that has the work in Switzerland from 1930 to
-// 1950.
+// A work that comes from an unknown country. Most of these histories have it in Switzerland from
+// 1930 to 1950.
 import ./dossier { Account }
+import ./policy { Name }
 import ./provenance { Report }
 import ./reviews { german_review, outline, outline_in_any_order }
-import ./samples { citing, crossing, sale, stay }
+import ./samples { citing, crossing, example_policy, german_painting, sale, stay }
 
 fn stayed() -> Account { stay("Switzerland", "1930", "1950") }
 
@@ -51,4 +52,16 @@ test "only a documented account of the crossing can say where it was from" {
   (other, concerns): (Account, List<Text>) =
     each((named, ["Annexed Austria"]), (citing(named, [:letter]), every_concern))
   expect review_with_the_stay([arrival("1925..1941"), other]).findings[0].concerns == concerns
+}
+
+test "an unknown country of making leaves a border gap until an account names a country" {
+  (country, expected): (Name?, Text) = each(
+    (none, "escalate border 1905-01-01 to 2026-11-02"),
+    ("Germany", "research border 1905-01-01 to 1912-12-31"),
+  )
+  var dossier =
+    german_painting("1905", "ann", [Account { ..sale("artist", "ann", "1912"), country }])
+  dossier.artwork.country = none
+  report = provenance.review(dossier, example_policy())
+  expect outline(report) == [expected] and expected.starts_with(report.recommendation.name)
 }

@@ -1,5 +1,5 @@
 #!/bin/sh
-# Runs the built program, $PROGRAM, on histories far longer than any real one.
+# Runs the built program, $PROGRAM, on histories far longer than any real one, and with a full disk.
 set -eu
 
 cat > policy.json <<'END'
@@ -128,3 +128,11 @@ editions ', "replaced_by": "s25000"' > circle.json
 "$PROGRAM" policy.json circle.json 2> out || echo "exit code $?." >> out
 expect_line 'sources[24999].replaced_by: "s25001" leads back to "s25000"'
 expect_line 'exit code 1.'
+
+# Not every system has a device that's always full.
+if [ -c /dev/full ]; then
+  examples=$(dirname "$0")/../examples
+  "$PROGRAM" "$examples/policy.json" "$examples/harbour.json" > /dev/full 2> out || echo "exit code $?." >> out
+  expect_line 'the report is incomplete'
+  expect_line 'exit code 3.'
+fi
