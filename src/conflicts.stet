@@ -8,18 +8,18 @@ import ./hearsay
 import ./history { History, Record }
 import ./trail { Step }
 
-table Point | words: Str {
-  kind      | "what happened"
-  parties   | "who took part"
-  date      | "when it was"
-  country   | "where it was"
-  resolves  | "what it resolves"
+table Detail | words: Str {
+  kind       | "what happened"
+  parties    | "who took part"
+  date       | "when it was"
+  country    | "where it was"
+  resolves   | "what it resolves"
 }
 
 // A fact that one account leaves out doesn't differ from the other's.
-fn differ_on(point: Point, a: Record, b: Record) -> Bool {
+fn differ_on(detail: Detail, a: Record, b: Record) -> Bool {
   (x, y) = (a.account, b.account)
-  match point {
+  match detail {
     :kind => x.kind != y.kind
     :parties => differ(x.from, y.from)
       or differ(x.to, y.to)
@@ -313,9 +313,10 @@ pub fn between_accounts(records: [Record]) -> List<Gap> {
 
   disputed_events(records).keys().map(event => {
     accounts = records.filter(record => record.account.event == event)
-    points = Point.all.filter(point => accounts.any(a => accounts.any(b => differ_on(point, a, b))))
+    details =
+      Detail.all.filter(detail => accounts.any(a => accounts.any(b => differ_on(detail, a, b))))
     conflict(
-      "Accounts of \"{event}\" differ on {points.map(point => point.words).join(" and ")}.",
+      "Accounts of \"{event}\" differ on {details.map(detail => detail.words).join(" and ")}.",
       accounts,
     )
   })

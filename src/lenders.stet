@@ -33,7 +33,7 @@ type Lending {
 // Returns the leeway of each such record.
 pub fn leeways(holders: [Step], owners: [Step], history: History) -> Map<Size, Leeway> {
   var found = Map<Size, Leeway>()
-  loans = holders.filter(step => step.is_unproved_loan())
+  loans = holders.filter(step => step.is_undocumented_loan())
   if loans.is_empty()
       and not holders.any(step => hearsay.is_of_a_holder(step, history) and step.moves()) {
     return found
@@ -114,7 +114,7 @@ fn Lending.new(loans: [Step], told: Points, owners: [Step], history: History) ->
     could_own: if titles is some(all) { days_by_party(all + shown, owned) } else { none },
     owned,
     told: with_hearsay.filter(
-      spell => spell.next.is_unproved_loan() and spell.is_linked and not spell.is_gap()
+      spell => spell.next.is_undocumented_loan() and spell.is_linked and not spell.is_gap()
     ),
     untried: if documented is none { proved.steps } else { none },
     documented: documented else shown,

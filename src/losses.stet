@@ -77,16 +77,16 @@ pub spec fn is_drawn_from(loss: Loss, history: History, parties: [Party]) -> Boo
     }
 }
 
-spec fn include(lost: [Loss], kind: GapKind, record: Record) -> Bool {
+spec fn have_loss_of(lost: [Loss], kind: GapKind, record: Record) -> Bool {
   any loss in lost { loss.kind == kind and loss.event == record.account.event }
 }
 
 spec fn are_all_in(lost: [Loss], history: History, parties: [Party], policy: Policy) -> Bool {
   (every loss in lost { is_drawn_from(loss, history, parties) })
     and every record in history.records {
-      (record.account.kind != :seizure or include(lost, :seizure, record))
+      (record.account.kind != :seizure or have_loss_of(lost, :seizure, record))
         and (not promises.is_presumed_forced(record, history.records, parties, policy)
-          or include(lost, :forced_sale, record))
+          or have_loss_of(lost, :forced_sale, record))
     }
 }
 
@@ -101,7 +101,7 @@ fn find(history: History, parties: [Party], policy: Policy) -> List<Loss> {
   prove every loss in seizures { is_drawn_from(loss, history, parties) }
   prove every loss in forced { is_drawn_from(loss, history, parties) }
   prove every record in history.records {
-    record.account.kind != :seizure or include(seizures, :seizure, record)
+    record.account.kind != :seizure or have_loss_of(seizures, :seizure, record)
   }
 
   prove every record in history.records {
@@ -114,7 +114,7 @@ fn find(history: History, parties: [Party], policy: Policy) -> List<Loss> {
   prove every record in history.records {
     if rests_on_evidence(history, policy)
         and promises.is_presumed_forced(record, history.records, parties, policy) {
-      include(forced, :forced_sale, record)
+      have_loss_of(forced, :forced_sale, record)
     }
   }
 

@@ -24,7 +24,7 @@ pub type Outcome =
 data Place { stop: Text?, is_loose: Bool }
 
 // A point in an order, before the next event is chosen.
-data Point {
+data Fork {
   places: List<Place>,  // There's one for each subject.
   since: Int,           // The earliest that it can be by now.
   deadline: Int,        // The latest, given the events that are left.
@@ -45,7 +45,7 @@ type Search {
   is_taken: List<Bool>,
   steps_taken: [Int; 3] = [0; 3],  // In each subject's trail.
   order: List<Size> = [],
-  path: List<Point> = [],  // The point before each event in the order, and the one after the last.
+  path: List<Fork> = [],  // The fork before each event in the order, and the one after the last.
 }
 
 pub fn search(events: [Event], links: [Link], trails: Trails, openings: [Opening]) -> Outcome {
@@ -105,7 +105,7 @@ fn Search.new(events: [Event], links: [Link], trails: Trails, openings: [Opening
   search
 }
 
-fn Search.here(self) -> read Point { @path[@path.size - 1] }
+fn Search.here(self) -> read Fork { @path[@path.size - 1] }
 
 // Orders with the same progress can go on in the same ways.
 fn Search.progress(self) -> (List<Bool>, List<Place>) { (copy @is_taken, copy @here().places) }
@@ -153,9 +153,9 @@ fn Search.passes_a_stay_start(self, since: Int, until: Int) -> Bool {
   @stay_starts.any(day => since <= day < until)
 }
 
-fn Point.joins(self, part: Part) -> Bool { part.step.starts_from(@places[Int(part.subject)].stop) }
+fn Fork.joins(self, part: Part) -> Bool { part.step.starts_from(@places[Int(part.subject)].stop) }
 
-fn Point.allows(self, part: Part) -> Bool { @places[Int(part.subject)].is_loose or @joins(part) }
+fn Fork.allows(self, part: Part) -> Bool { @places[Int(part.subject)].is_loose or @joins(part) }
 
 // Prefers an event that joins up, then a sighting, and then a round trip that can be got out of the
 // way, since `detour_size` needn't try those again. After them comes the event that's least ahead
@@ -228,7 +228,7 @@ fn Search.arrive(edit self, take places: List<Place>, since: Int) {
   stay = @events.find_where(
     event => event.throughout is some(days) and days.first < deadline < days.last
   )
-  @path.push(Point { places, since, deadline, openings_left, stay })
+  @path.push(Fork { places, since, deadline, openings_left, stay })
 }
 
 fn Search.retreat(edit self) {
@@ -303,7 +303,7 @@ fn Search.obstacles(self, subject: Subject) -> List<Link> {
       return Link { earlier: (try onward).0, later: at, subject }
     }
 
-    last_chance = try @path.find_last_where(point => point.joins(part))
+    last_chance = try @path.find_last_where(fork => fork.joins(part))
     Link { earlier: at, later: @order[last_chance], subject }
   })
 }
@@ -312,7 +312,7 @@ fn Search.obstacles(self, subject: Subject) -> List<Link> {
 fn Search.obstacle_to_offer(self, subject: Subject) -> Link? {
   offer = @offer(subject)
   if @here().allows(offer) { return none }
-  left_at = try @path.find_last_where(point => point.joins(offer))
+  left_at = try @path.find_last_where(fork => fork.joins(offer))
   previous =
     try @order[..left_at].last_where(at => @events[at].parts.any(part => part.subject == subject))
   Link { earlier: @order[left_at], later: previous, subject }

@@ -4,12 +4,12 @@ import ./gaps { Gap, GapKind }
 
 // Returns the gaps that were `found`, with every day of those that the documented accounts leave.
 pub fn keep(found: [Gap], left_open: [Gap]) -> List<Gap> {
-  claim every gap in found { include(result, gap) }
+  claim every gap in found { have_whole_gap(result, gap) }
   claim are_kept(left_open, result)
 
   var kept = copy found
   for gap in left_open {
-    invariant every each in found { include(kept, each) }
+    invariant every each in found { have_whole_gap(kept, each) }
 
     if gap.kind != :conflict { reopen(edit kept, gap) }
   }
@@ -27,7 +27,7 @@ pub spec fn are_kept(left_open: [Gap], found: [Gap]) -> Bool {
 }
 
 // One of them is that gap, with all its days and perhaps more.
-pub spec fn include(all: [Gap], gap: Gap) -> Bool {
+pub spec fn have_whole_gap(all: [Gap], gap: Gap) -> Bool {
   any each in all {
     each.kind == gap.kind and each.records == gap.records and each.span.includes(gap.span)
   }
@@ -39,7 +39,7 @@ spec fn is_open(day: Int, kind: GapKind, all: [Gap]) -> Bool {
 
 // Stretches the gap that shares most days with `gap`, or if none shares any, adds it.
 fn reopen(edit kept: List<Gap>, gap: Gap) {
-  claim every each in old kept { include(kept, each) }
+  claim every each in old kept { have_whole_gap(kept, each) }
   claim every day: Int {
     if gap.span.has(day) { is_open(day, gap.kind, kept) }
   }

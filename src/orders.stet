@@ -24,10 +24,10 @@ data Progress {
 }
 
 // A point in some orders. It has the work at `here`, with that many steps missing so far.
-pub data Stage { here: Text?, days: Span, missed: Size, ways: List<Way> = [] }
+pub data Stage { here: Text?, days: Span, missed: Size, branches: List<Branch> = [] }
 
 // Taking the trail's step at this position leads to that stage, which is later in their list.
-pub data Way { step: Size, stage: Size }
+pub data Branch { step: Size, stage: Size }
 
 // Returns the days of each missing step, in all the orders that have the fewest. `most` is how many
 // the arranged trail has. Returns none if there are too many orders to try.
@@ -36,7 +36,7 @@ pub fn days_of_missing_steps(steps: [Step], most: Size) -> List<Span>? {
 
   var found = List<Span>()
   for stage in try stages(steps, most, Set()) {
-    if stage.ways.all(way => steps[way.step].starts_from(stage.here)) { continue }
+    if stage.branches.all(branch => steps[branch.step].starts_from(stage.here)) { continue }
     if stage.missed == found.size { found.push(stage.days) }
     found[stage.missed] = found[stage.missed].joined(stage.days)
   }
@@ -45,7 +45,7 @@ pub fn days_of_missing_steps(steps: [Step], most: Size) -> List<Span>? {
 }
 
 // Returns the stages of the orders that miss the fewest steps, from just after the making to just
-// after the offer. A stage that only other orders reach has no ways on. A lone visit is tried at
+// after the offer. A stage that only other orders reach has no branches. A lone visit is tried at
 // just one time, unless its stop is `watched`. Returns none if there are too many orders to try.
 pub fn stages(steps: [Step], most: Size, watched: Set<Text>) -> List<Stage>? {
   require steps.size >= 2
@@ -74,7 +74,7 @@ pub fn stages(steps: [Step], most: Size, watched: Set<Text>) -> List<Stage>? {
         }
 
         found[stage].missed = min(found[stage].missed, missed)
-        found[from].ways.push(Way { step: search.positions[at], stage })
+        found[from].branches.push(Branch { step: search.positions[at], stage })
       }
     }
 
@@ -88,20 +88,20 @@ fn Stage.missed_after(self, step: Step) -> Size {
   if step.starts_from(@here) { @missed } else { @missed + 1 }
 }
 
-// Leads the `last` stages on to the offer, and keeps just the ways that miss the fewest steps.
+// Leads the `last` stages on to the offer, and keeps just the branches that miss the fewest steps.
 fn with_fewest_missing(take found: List<Stage>, last: [Size], steps: [Step]) -> List<Stage> {
   offer = steps[steps.size - 1]
   fewest = last.map(at => found[at].missed_after(offer)).min()
     else panic("the arranged trail is one of the orders")
 
-  to_offer = Way { step: steps.size - 1, stage: found.size }
-  for at in last { found[at].ways.push(to_offer) }
+  to_offer = Branch { step: steps.size - 1, stage: found.size }
+  for at in last { found[at].branches.push(to_offer) }
   found.push(Stage { here: offer.to, days: offer.span, missed: fewest })
   for at in reverse 0..to_offer.stage {
-    found[at].ways = found[at].ways.filter(way => {
-      next = found[way.stage]
-      next.missed == found[at].missed_after(steps[way.step])
-        and (way == to_offer or not next.ways.is_empty())
+    found[at].branches = found[at].branches.filter(branch => {
+      next = found[branch.stage]
+      next.missed == found[at].missed_after(steps[branch.step])
+        and (branch == to_offer or not next.branches.is_empty())
     })
   }
 

@@ -172,7 +172,7 @@ fn improved(
   loop {
     faults = faults_in(steps)
     var least = score(steps, faults, history), best: (Run, Int)? = none
-    for run in movable_runs(steps, records_in(faults), history) {
+    for run in movable_runs(steps, misfits_in(faults), history) {
       if best is not none or effort > effort_limit { break }
       effort += steps.size
       for point in places_for(run, steps, history) {
@@ -181,7 +181,7 @@ fn improved(
         moved = move(edit steps, run, point)
         left = faults_in(steps)
         scored = score(steps, left, history)
-        if scored < least and not has_any(steps, moved, records_in(left)) {
+        if scored < least and not has_any(steps, moved, misfits_in(left)) {
           least = scored
           best = (run, point)
         }
@@ -203,7 +203,7 @@ fn after_a_detour(
   faults_in: fn([Step]) -> List<Fault>,
 ) -> List<Step>? {
   faults = faults_in(steps)
-  misfits = records_in(faults)
+  misfits = misfits_in(faults)
   to_beat = score(steps, faults, history)
   for run in movable_runs(steps, misfits, history) {
     if effort > effort_limit or not has_any(steps, run, misfits) { break }
@@ -213,7 +213,7 @@ fn after_a_detour(
       _ = move(edit tried, run, point)
       tried = improved(tried, history, edit effort, faults_in)
       left = faults_in(tried)
-      if score(tried, left, history) < to_beat and not has_any(steps, run, records_in(left)) {
+      if score(tried, left, history) < to_beat and not has_any(steps, run, misfits_in(left)) {
         return tried
       }
     }
@@ -222,7 +222,7 @@ fn after_a_detour(
   none
 }
 
-fn records_in(faults: [Fault]) -> Set<Size> { Set.of(faults.flat_map(fault => fault.records)) }
+fn misfits_in(faults: [Fault]) -> Set<Size> { Set.of(faults.flat_map(fault => fault.records)) }
 
 fn score(steps: [Step], faults: [Fault], history: History) -> Score {
   var breaks = 0, intruders = 0, missing = 0, after = 0
@@ -244,7 +244,7 @@ fn score(steps: [Step], faults: [Fault], history: History) -> Score {
   Score {
     unblamed: faults.count(fault => not fault.has_hearsay),
     faults: faults.size,
-    misfits: records_in(faults).size,
+    misfits: misfits_in(faults).size,
     breaks,
     intruders,
     missing,

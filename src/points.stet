@@ -144,7 +144,7 @@ pub fn Points.for_stray(self, start: Int, end: Int) -> Span {
 
 fn Points.before_stray(self, run: Run) -> Span {
   var span = @days[run.start]
-  for point in @places_for(run) {
+  for point in @homes_for(run) {
     if not @joins_start(run, point) { span = span.joined(@days_before(run, point)) }
   }
 
@@ -153,7 +153,7 @@ fn Points.before_stray(self, run: Run) -> Span {
 
 fn Points.after_stray(self, run: Run) -> Span {
   var span = @days[run.end]
-  for point in @places_for(run) {
+  for point in @homes_for(run) {
     if not @joins_end(run, point) { span = span.joined(@days_after(run, point)) }
   }
 
@@ -162,7 +162,7 @@ fn Points.after_stray(self, run: Run) -> Span {
 
 // A stray run belongs where one of its ends would join. Failing that, it could be anywhere. But it
 // isn't stray if the hearsay at one end is held in place.
-fn Points.places_for(self, run: Run) -> List<Int> {
+fn Points.homes_for(self, run: Run) -> List<Int> {
   if @steps[run.start].is_held_in_place() or @steps[run.end - 1].is_held_in_place() { return [] }
   open = @open_to(run)
   joining = open.filter(point => @joins_start(run, point) or @joins_end(run, point))

@@ -26,12 +26,12 @@ pub spec fn has_just(report: Report, records: [Record]) -> Bool {
 }
 
 // The account is there as it was entered, with exactly the sources that it cites.
-spec fn include(records: [Record], account: Account, dossier: Dossier) -> Bool {
+spec fn list_as_entered(records: [Record], account: Account, dossier: Dossier) -> Bool {
   any record in records { is_faithful(record, account, dossier) }
 }
 
 pub spec fn has_just_what_was_entered(report: Report, dossier: Dossier, policy: Policy) -> Bool {
-  (every account in dossier.accounts { include(records_in(report), account, dossier) })
+  (every account in dossier.accounts { list_as_entered(records_in(report), account, dossier) })
     and every record in records_in(report) { comes_from(record, dossier, policy) }
 }
 
@@ -257,7 +257,9 @@ pub spec fn are_rivals(a: Account, b: Account, policy: Policy) -> Bool {
 }
 
 pub spec fn is_conflict_between(gap: Gap, a: Account, b: Account, dossier: Dossier) -> Bool {
-  gap.kind == :conflict and include(gap.records, a, dossier) and include(gap.records, b, dossier)
+  gap.kind == :conflict
+    and list_as_entered(gap.records, a, dossier)
+    and list_as_entered(gap.records, b, dossier)
 }
 
 pub spec fn relies_on_nothing_contested(report: Report) -> Bool {
@@ -308,7 +310,7 @@ pub spec fn lists_every_unproved_move(report: Report, dossier: Dossier, policy: 
     account.kind is :owned | :held | :stay | :settlement
       or have_evidence_of(records_in(report), account.event, policy)
       or any gap in gaps_in(report) {
-        gaps.is_about(gap, account.kind.subject) and include(gap.records, account, dossier)
+        gaps.is_about(gap, account.kind.subject) and list_as_entered(gap.records, account, dossier)
       }
   }
 }

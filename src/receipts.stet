@@ -17,7 +17,7 @@ pub fn added_to(steps: [Step], history: History) -> List<Step> {
   claim result.size == steps.size
   claim every at, step in steps { result[at] == Step { ..step, receipt: result[at].receipt } }
 
-  loans = by_parties(steps.filter(step => step.is_unproved_loan()), history)
+  loans = by_parties(steps.filter(step => step.is_undocumented_loan()), history)
   borrowers = Set.of(loans.keys().map(parties => parties.borrower))
   spare = spare_returns(steps.filter(step => step.is_proved), borrowers, history)
   var found = Map<Size, Receipt>()

@@ -2,7 +2,7 @@
 import time { DayNumber }
 import ./dates { Span }
 import ./history { History }
-import ./orders { Stage, Way }
+import ./orders { Stage, Branch }
 import ./points { Points }
 import ./trail { Step }
 
@@ -25,7 +25,7 @@ pub fn as_shown(proved: Points, history: History) -> List<Spell> {
     here: steps[at].to,
     days: proved.days[at + 1],
     missed: proved.missing.count(point => point <= at),
-    ways: [Way { step: at + 1, stage: at + 1 }],
+    branches: [Branch { step: at + 1, stage: at + 1 }],
   })
 
   along(stages, steps, history)
@@ -67,14 +67,15 @@ fn along(stages: [Stage], steps: [Step], history: History) -> List<Spell> {
   arrivals[0] = [Terms { owner: steps[0].to, loan: none, is_linked: true }]
   for at, stage in stages {
     for terms in arrivals.swap_remove(at) else [] {
-      for way in stage.ways {
-        arrivals.get_or_insert(way.stage, []).push_unique(terms.after(way.step, stage.here, steps))
+      for branch in stage.branches {
+        arrivals.get_or_insert(branch.stage, [])
+          .push_unique(terms.after(branch.step, stage.here, steps))
         found.add(Spell {
           holder: stage.here,
           is_with_owner: stage.here == terms.owner,
           is_linked: terms.is_linked,
           loan: terms.loan.map(position => steps[position]),
-          next: steps[way.step],
+          next: steps[branch.step],
           days: stage.days,
           until: until[at],
         })
@@ -89,8 +90,10 @@ fn along(stages: [Stage], steps: [Step], history: History) -> List<Spell> {
 fn last_days_of_loans(stages: [Stage], steps: [Step], history: History) -> List<DayNumber> {
   var until = stages.map(stage => stage.days.last)
   for at, stage in reverse stages {
-    for way in stage.ways {
-      if not ends_a_loan(steps[way.step], history) { until[at] = max(until[at], until[way.stage]) }
+    for branch in stage.branches {
+      if not ends_a_loan(steps[branch.step], history) {
+        until[at] = max(until[at], until[branch.stage])
+      }
     }
   }
 

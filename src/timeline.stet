@@ -87,9 +87,9 @@ fn compare(
   if without_hearsay is some(:clash(own)) { return :clash(own) }
   left_open = if without_hearsay is some(:settled(_, own)) { own } else { List<Gap>() }
 
-  var reported = gaps_in(history, trails)
+  var reported = gaps_along(history, trails)
   if not reported.is_empty() and rearranged(history, trails) is some(joined) {
-    return :settled(joined, open_days.keep(gaps_in(history, joined), left_open))
+    return :settled(joined, open_days.keep(gaps_along(history, joined), left_open))
   }
 
   reported = open_days.keep(reported, left_open)
@@ -117,7 +117,7 @@ fn compare(
   :settled(trails, reported)
 }
 
-fn gaps_in(history: History, trails: Trails) -> List<Gap> {
+fn gaps_along(history: History, trails: Trails) -> List<Gap> {
   claim cover_every_trail(result, trails, history)
 
   Subject.all.flat_map(subject => gaps.in_trail(history, subject, trails))

@@ -42,7 +42,7 @@ pub type Effect =
 pub fn Step.is_transfer(self) -> Bool { @effect is :transfers(_) }
 
 // That's a loan, a consignment or a deposit that's hearsay or disputed.
-pub fn Step.is_unproved_loan(self) -> Bool { @effect == :entrusts and not @is_proved }
+pub fn Step.is_undocumented_loan(self) -> Bool { @effect == :entrusts and not @is_proved }
 
 // A step that stays at a stop shows only that the work was there.
 pub fn Step.stays_at(self, stop: Text?) -> Bool {
