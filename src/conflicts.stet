@@ -499,12 +499,11 @@ fn conflict(problem: Str, take records: List<Record>) -> Gap {
   Gap { kind: :conflict, span: extent_of(records), problem, records, documents }
 }
 
+// Returns all the days that any of the records could be about.
 pub fn extent_of(records: [Record]) -> Span {
   claim every record in records { has_days_of(result, record) }
   claim any record in records { record.span.first == result.first }
   claim any record in records { (record.until else record.span).last == result.last }
 
-  var span = records[0].extent()
-  for record in records { span = span.joined(record.extent()) }
-  span
+  dates.extent(records.map(record => record.extent()))
 }

@@ -37,6 +37,9 @@ pub fn Span.joined(self, other: Span) -> Span {
 // Returns the shortest span that includes them all.
 pub fn extent(spans: [Span]) -> Span {
   require not spans.is_empty()
+  claim every span in spans { result.includes(span) }
+  claim any span in spans { span.first == result.first }
+  claim any span in spans { span.last == result.last }
 
   var whole = spans[0]
   for span in spans { whole = whole.joined(span) }

@@ -1,9 +1,7 @@
 // Terms for the hearsay in a trail. That's any unproved account, but not a disputed one.
 import ./history { History }
+import ./runs { Run }
 import ./trail { Step }
-
-// The steps in `start..end`, which follow on from each other.
-pub data Run { start: Int, end: Int }
 
 pub fn is_hearsay(step: Step, history: History) -> Bool {
   history.records[step.record].standing == :unproved
@@ -30,7 +28,7 @@ pub fn follows_on(steps: [Step], at: Int, history: History) -> Bool {
 }
 
 // Returns the longest runs of the steps that count, between the making and the offer.
-pub fn runs(steps: [Step], history: History, counts: fn(Step) -> Bool) -> List<Run> {
+pub fn longest_runs(steps: [Step], history: History, counts: fn(Step) -> Bool) -> List<Run> {
   var found = List<Run>()
   for at in 1..steps.size - 1 {
     if not counts(steps[at]) { continue }

@@ -41,7 +41,7 @@ pub fn leeways(holders: [Step], owners: [Step], history: History) -> Map<Size, L
 
   told = Points.new(holders)
   lending = Lending.new(loans, told, owners, history)
-  handovers = hearsay.runs(holders, history, step => {
+  handovers = hearsay.longest_runs(holders, history, step => {
     not step.is_transfer() and (step.is_proved or hearsay.is_hearsay(step, history))
   })
 

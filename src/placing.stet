@@ -1,9 +1,9 @@
 // Arranging a trail one step at a time can leave vaguely dated hearsay where it doesn't fit. This
 // moves it, a run at a time, for as long as its dates allow a better place.
 import ./conflicts
-import ./dates
-import ./hearsay { Run }
+import ./hearsay
 import ./history { History }
+import ./runs { Run }
 import ./tenures { Tenure }
 import ./trail { Step, is_reordering, keeps_to_dates }
 
@@ -255,7 +255,7 @@ fn score(steps: [Step], faults: [Fault], history: History) -> Score {
 // misfit, and never part from those that they join. Runs with a misfit come first.
 fn movable_runs(steps: [Step], misfits: Set<Size>, history: History) -> List<Run> {
   var found = Set<Run>()
-  chains = hearsay.runs(steps, history, step => {
+  chains = hearsay.longest_runs(steps, history, step => {
     hearsay.is_of_an_owner(step, history) or hearsay.is_of_a_holder(step, history)
   })
 
@@ -270,7 +270,7 @@ fn movable_runs(steps: [Step], misfits: Set<Size>, history: History) -> List<Run
     }
   }
 
-  pieces = hearsay.runs(steps, history, _ => true)
+  pieces = hearsay.longest_runs(steps, history, _ => true)
   urgent = (found.keys() + pieces).filter(run => has_any(steps, run, misfits))
   urgent + found.keys().filter(run => {
     hearsay.is_of_an_owner(steps[run.start], history) and not has_any(steps, run, misfits)
@@ -284,15 +284,10 @@ fn has_any(steps: [Step], run: Run, records: Set<Size>) -> Bool {
 // Returns the other points that a run's dates allow, at which it joins a step or parts none that
 // join. The latest is first.
 fn places_for(run: Run, steps: [Step], history: History) -> List<Int> {
-  var begun_by = dates.last_day, ended_from = dates.first_day
-  for step in steps[run.start..run.end] {
-    begun_by = min(begun_by, step.span.last)
-    ended_from = max(ended_from, step.span.first)
-  }
-
+  dated = run.dated(steps)
   var first = run.start, last = run.end
-  while first > 1 and ended_from <= steps[first - 1].span.last { first -= 1 }
-  while last < steps.size - 1 and steps[last].span.first <= begun_by { last += 1 }
+  while first > 1 and dated.ended_from <= steps[first - 1].span.last { first -= 1 }
+  while last < steps.size - 1 and steps[last].span.first <= dated.begun_by { last += 1 }
 
   List.filled_by(last + 1 - first, offset => last - offset).filter(point => {
     (point < run.start or run.end < point)

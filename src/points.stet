@@ -2,6 +2,7 @@
 // when the missing step would then have been.
 import time { DayNumber }
 import ./dates { Span }
+import ./runs { DatedRun, Run }
 import ./trail { Step }
 
 // The points of an arranged trail. Point `at` is just before `steps[at]`.
@@ -11,14 +12,10 @@ pub type Points {
   pub readonly missing: List<Int>,  // Those at which a step doesn't follow on from the last.
 }
 
-// The steps in `start..end`, which follow on from each other. They can't have begun after
-// `begun_by`, or ended before `ended_from`.
-data Run { start: Int, end: Int, begun_by: DayNumber, ended_from: DayNumber }
-
 pub fn Points.new(steps: [Step]) -> Points {
   require steps.size >= 2
 
-  life = trail.extent(steps)
+  life = trail.days_of(steps)
   var days = List.filled(steps.size, life)
   var missing = List<Int>()
   var first = life.first
@@ -42,11 +39,11 @@ pub fn Points.new(steps: [Step]) -> Points {
 // steps that it joins hold it in place. But a restitution undoes a seizure, as a return does a
 // loan. A loan that has a receipt isn't a loose end.
 pub fn Points.for_loose_ends(self, at: Int) -> Span {
-  var span = @days[at], run = empty_run(at)
+  var span = @days[at], run = runs.empty_at(at)
   for start in reverse @piece_start(at)..at {
     if @steps[start].is_transfer() and not @steps[start].seizes { break }
     if @steps[start].receipt is not none { break }
-    run = @grown(run, start)
+    run = run.grown(start, @steps)
     if not @steps[start].moves() { continue }
 
     // It could have set out on any of the work's visits to its first stop.
@@ -59,10 +56,10 @@ pub fn Points.for_loose_ends(self, at: Int) -> Span {
   if @steps[at].is_held_in_place() { return span }
 
   has_no_way_in = not @steps.any(step => step.moves() and @steps[at].starts_from(step.to))
-  run = empty_run(at)
+  run = runs.empty_at(at)
   for last in at..@piece_end(at) {
     if @steps[last].is_transfer() and not @steps[last].restores { break }
-    run = @grown(run, last)
+    run = run.grown(last, @steps)
     if not @steps[last].moves() { continue }
 
     // It could have come back on any visit to its last stop. If the trail joins up without it and
@@ -125,24 +122,24 @@ fn first_day_adrift(step: Step, earlier: [Step]) -> DayNumber? {
 pub fn Points.for_strays(self, at: Int) -> Span {
   var span = @days[at]
   if @missing.last_where(other => other < at) is some(start) {
-    span = span.joined(@after_stray(@run_of(start, at)))
+    span = span.joined(@after_stray(Run { start, end: at }.dated(@steps)))
   }
 
   if @missing.first_where(other => other > at) is some(end) {
-    span = span.joined(@before_stray(@run_of(at, end)))
+    span = span.joined(@before_stray(Run { start: at, end }.dated(@steps)))
   }
 
   span
 }
 
-// Returns the same for both ends of the steps in `start..end`.
-pub fn Points.for_stray(self, start: Int, end: Int) -> Span {
-  if not @missing.has(start) or not @missing.has(end) { return @days[start] }
-  run = @run_of(start, end)
-  @before_stray(run).joined(@after_stray(run))
+// Returns the same for both ends of a run.
+pub fn Points.for_stray(self, run: Run) -> Span {
+  if not @missing.has(run.start) or not @missing.has(run.end) { return @days[run.start] }
+  dated = run.dated(@steps)
+  @before_stray(dated).joined(@after_stray(dated))
 }
 
-fn Points.before_stray(self, run: Run) -> Span {
+fn Points.before_stray(self, run: DatedRun) -> Span {
   var span = @days[run.start]
   for point in @homes_for(run) {
     if not @joins_start(run, point) { span = span.joined(@days_before(run, point)) }
@@ -151,7 +148,7 @@ fn Points.before_stray(self, run: Run) -> Span {
   span
 }
 
-fn Points.after_stray(self, run: Run) -> Span {
+fn Points.after_stray(self, run: DatedRun) -> Span {
   var span = @days[run.end]
   for point in @homes_for(run) {
     if not @joins_end(run, point) { span = span.joined(@days_after(run, point)) }
@@ -162,7 +159,7 @@ fn Points.after_stray(self, run: Run) -> Span {
 
 // A stray run belongs where one of its ends would join. Failing that, it could be anywhere. But it
 // isn't stray if the hearsay at one end is held in place.
-fn Points.homes_for(self, run: Run) -> List<Int> {
+fn Points.homes_for(self, run: DatedRun) -> List<Int> {
   if @steps[run.start].is_held_in_place() or @steps[run.end - 1].is_held_in_place() { return [] }
   open = @open_to(run)
   joining = open.filter(point => @joins_start(run, point) or @joins_end(run, point))
@@ -170,7 +167,7 @@ fn Points.homes_for(self, run: Run) -> List<Int> {
 }
 
 // Returns the other points at which the dates allow a run.
-fn Points.open_to(self, run: Run) -> List<Int> {
+fn Points.open_to(self, run: DatedRun) -> List<Int> {
   var open = List<Int>()
   for point in 1..@steps.size {
     if run.start <= point <= run.end { continue }
@@ -182,12 +179,12 @@ fn Points.open_to(self, run: Run) -> List<Int> {
   open
 }
 
-fn Points.joins_start(self, run: Run, point: Int) -> Bool {
+fn Points.joins_start(self, run: DatedRun, point: Int) -> Bool {
   @steps[run.start].starts_from(@steps[point - 1].to)
 }
 
 // A visit to a stop can begin with a missing step, and be known only from the step after it.
-fn Points.could_set_out(self, run: Run, point: Int) -> Bool {
+fn Points.could_set_out(self, run: DatedRun, point: Int) -> Bool {
   if @joins_start(run, point) { return true }
   next = @steps[point]
   if next.starts_from(@steps[point - 1].to) { return false }
@@ -196,15 +193,15 @@ fn Points.could_set_out(self, run: Run, point: Int) -> Bool {
   @steps[run.start].starts_from(giver) or (next.restores and @steps[run.start].starts_from(next.to))
 }
 
-fn Points.joins_end(self, run: Run, point: Int) -> Bool {
+fn Points.joins_end(self, run: DatedRun, point: Int) -> Bool {
   @steps[point].starts_from(@steps[run.end - 1].to)
 }
 
-fn Points.days_before(self, run: Run, point: Int) -> Span {
+fn Points.days_before(self, run: DatedRun, point: Int) -> Span {
   Span { first: @days[point].first, last: min(@days[point].last, run.begun_by) }
 }
 
-fn Points.days_after(self, run: Run, point: Int) -> Span {
+fn Points.days_after(self, run: DatedRun, point: Int) -> Span {
   Span { first: max(@days[point].first, run.ended_from), last: @days[point].last }
 }
 
@@ -213,24 +210,4 @@ fn Points.piece_start(self, at: Int) -> Int { @missing.last_where(other => other
 
 fn Points.piece_end(self, at: Int) -> Int {
   @missing.first_where(other => other > at) else (@steps.size - 1)
-}
-
-fn Points.run_of(self, start: Int, end: Int) -> Run {
-  var run = empty_run(start)
-  for at in start..end { run = @grown(run, at) }
-  run
-}
-
-fn empty_run(at: Int) -> Run {
-  Run { start: at, end: at, begun_by: dates.last_day, ended_from: dates.first_day }
-}
-
-// Returns a run with the step at `at`, which is next to it.
-fn Points.grown(self, run: Run, at: Int) -> Run {
-  Run {
-    start: min(run.start, at),
-    end: max(run.end, at + 1),
-    begun_by: min(run.begun_by, @steps[at].span.last),
-    ended_from: max(run.ended_from, @steps[at].span.first),
-  }
 }

@@ -1,9 +1,10 @@
 // Hearsay of a sale, a gift or an inheritance stays in order with a documented account that it
 // joins at either end, directly or through other hearsay. This finds when that leaves it.
 import ./dates { Span }
-import ./hearsay { Run }
+import ./hearsay
 import ./history { History }
 import ./points { Points }
+import ./runs { Run }
 import ./spells
 import ./tenures { Tenure }
 import ./trail { Leeway, Step }
@@ -15,11 +16,11 @@ pub fn leeways(owners: [Step], history: History) -> Map<Size, Leeway> {
 
   points = Points.new(owners)
   owned = tenures.by_party(owners, history)
-  for run in hearsay.runs(owners, history, step => hearsay.is_hearsay(step, history)) {
+  for run in hearsay.longest_runs(owners, history, step => hearsay.is_hearsay(step, history)) {
     (times, is_documented) = other_times(run, points, owned)
     is_joined = joins_a_documented_account(run, owners)
     is_tied = is_joined or (is_documented and is_in_a_documented_gap(run, owners))
-    astray = points.for_stray(run.start, run.end)
+    astray = points.for_stray(run)
     for step in owners[run.start..run.end] {
       if not hearsay.is_of_an_owner(step, history) { continue }
       if not is_tied {
@@ -49,7 +50,7 @@ pub fn leeways(owners: [Step], history: History) -> Map<Size, Leeway> {
 // record of the parting.
 fn round_trips(owners: [Step], history: History) -> Map<Size, List<Span>> {
   var partings = List<Step>()
-  for run in hearsay.runs(owners, history, step => hearsay.is_of_an_owner(step, history)) {
+  for run in hearsay.longest_runs(owners, history, step => hearsay.is_of_an_owner(step, history)) {
     var later_owners = Set<Text?>()
     for step in reverse owners[run.start..run.end] {
       if step.moves() and step.from.any(giver => later_owners.has(giver)) { partings.push(step) }
