@@ -36,7 +36,7 @@ pub fn in_trails(history: History, trails: Trails, counts: fn(Size) -> Bool) -> 
       account = record.account
 
       // An owner who ends a gap had the work by this date, but may have had it long before.
-      if subject == :custody and account.kind == :owned and step.is_transfer() { continue }
+      if step.effect == :ends_gap { continue }
 
       name: Text = account.event
       span = if account.kind == :stay { step.span } else { agreed[name] }

@@ -13,7 +13,9 @@ pub fn due_before(chosen: Size, remaining: [Step], here: Text?, deadline: Int) -
   }
 
   transfer = remaining[chosen]
-  :transfers(seller) = transfer.effect else return none
+  if not transfer.is_transfer() { return none }
+
+  seller = transfer.giver()
   var in_time = List<Size>()
   for at, step in remaining {
     if step.is_transfer() or transfer.span.is_before(step.span) { continue }
@@ -50,7 +52,7 @@ pub fn due_before(chosen: Size, remaining: [Step], here: Text?, deadline: Int) -
 
 // Returns those whose custody a transfer ends, and those through whom the work was entrusted to
 // them.
-fn custodians_of(transfer: Step, seller: Text?, remaining: [Step], handovers: [Size]) -> Set<Text> {
+fn custodians_of(transfer: Step, seller: Str?, remaining: [Step], handovers: [Size]) -> Set<Text> {
   var givers = Map<Text, List<Text>>()
   for at in handovers {
     step = remaining[at]
@@ -70,10 +72,10 @@ fn custodians_of(transfer: Step, seller: Text?, remaining: [Step], handovers: [S
 }
 
 // Returns the stops that may have the work to hand over at some later point in the trail.
-fn later_stops(chosen: Size, seller: Text?, remaining: [Step]) -> Set<Str> {
+fn later_stops(chosen: Size, seller: Str?, remaining: [Step]) -> Set<Str> {
   var stops = Set<Str>()
   for at, step in remaining {
-    if at != chosen and step.effect is :transfers(some(other)) { stops.add(other) }
+    if at != chosen and step.giver() is some(other) { stops.add(other) }
 
     // A seller can only lend the work again by owning it again.
     if step.to == seller and not step.is_transfer() { continue }

@@ -63,9 +63,9 @@ fn point_for(at: Size, owners: [Step], spans: [Span], holders: [Step], history: 
 
   // A vaguely dated sale stays in order with the accounts that it joins. A restitution doesn't.
   for position, step in owners {
-    span = if step.restores { step.span } else { spans[position] }
+    span = if step.restores() { step.span } else { spans[position] }
     leads_to_it =
-      position < at and step.is_proved and not step.restores and span.last <= owned.span.last
+      position < at and step.is_proved and not step.restores() and span.last <= owned.span.last
     timings[step.record] = if leads_to_it { :earlier } else { timing(span, owned) }
   }
 

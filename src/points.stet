@@ -41,7 +41,7 @@ pub fn Points.new(steps: [Step]) -> Points {
 pub fn Points.for_loose_ends(self, at: Int) -> Span {
   var span = @days[at], run = runs.empty_at(at)
   for start in reverse @piece_start(at)..at {
-    if @steps[start].is_transfer() and not @steps[start].seizes { break }
+    if @steps[start].is_transfer() and not @steps[start].seizes() { break }
     if @steps[start].receipt is not none { break }
     run = run.grown(start, @steps)
     if not @steps[start].moves() { continue }
@@ -58,7 +58,7 @@ pub fn Points.for_loose_ends(self, at: Int) -> Span {
   has_no_way_in = not @steps.any(step => step.moves() and @steps[at].starts_from(step.to))
   run = runs.empty_at(at)
   for last in at..@piece_end(at) {
-    if @steps[last].is_transfer() and not @steps[last].restores { break }
+    if @steps[last].is_transfer() and not @steps[last].restores() { break }
     run = run.grown(last, @steps)
     if not @steps[last].moves() { continue }
 
@@ -189,8 +189,9 @@ fn Points.could_set_out(self, run: DatedRun, point: Int) -> Bool {
   next = @steps[point]
   if next.starts_from(@steps[point - 1].to) { return false }
 
-  giver = if next.effect is :transfers(seller) { seller } else { next.from.first() }
-  @steps[run.start].starts_from(giver) or (next.restores and @steps[run.start].starts_from(next.to))
+  giver: Text? = if next.is_transfer() { next.giver() } else { next.from.first() }
+  @steps[run.start].starts_from(giver)
+    or (next.restores() and @steps[run.start].starts_from(next.to))
 }
 
 fn Points.joins_end(self, run: DatedRun, point: Int) -> Bool {

@@ -101,7 +101,7 @@ fn spare_returns(proved: [Step], borrowers: Set<Text>, history: History) -> List
 
 // Returns the party on whose behalf a custodian returns the work, or parts with it in a transfer.
 fn owner_in(end: Step) -> Text? {
-  if end.effect is :transfers(seller) { seller } else { end.to }
+  if end.is_transfer() { end.giver() } else { end.to }
 }
 
 // A handover that `end` ends wasn't before a transfer, or before its owner last had the work.

@@ -17,7 +17,7 @@ pub fn by_party(owners: [Step], history: History) -> Map<Text?, List<Tenure>> {
       continue
     } else {
       // If the loss isn't entered, they could have had the work at any point before a restitution.
-      if last.restores and found.all(each => each.party != last.to) {
+      if last.restores() and found.all(each => each.party != last.to) {
         found.push(Tenure { party: last.to, first: 1, last: at - 1, is_documented: false })
       }
 

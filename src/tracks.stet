@@ -1,7 +1,7 @@
 // Follows a history along three trails: who owned the work, who held it, and where it was.
 import time { DayNumber }
 import ./dates { Span }
-import ./dossier { Account, form_of }
+import ./dossier { Account }
 import ./evidence { Subject }
 import ./hearsay
 import ./history { History, Record, have_both_ends, is_agreed_on, speaks_for }
@@ -204,7 +204,7 @@ fn follow_holders(history: History, owners: [Step]) -> List<Step> {
     end = owners[gap.before]
     if history.records[end.record].account.kind != :owned { continue }
     span = Span { first: end.span.first, last: min(end.span.last, gap.span.last) }
-    steps.insert(steps.size - 1, Step { ..end, span, effect: :transfers(none) })
+    steps.insert(steps.size - 1, Step { ..end, span, effect: :ends_gap })
     gap_starts[end.record] = gap.span.first
   }
 
@@ -376,7 +376,7 @@ fn country_steps(at: Size, record: Record) -> List<Step> {
 
   // A sale or a loan only shows where the work was.
   to = account.destination else account.country
-  whole = Step { ..step_for(at, record, [account.country], to), effect: :other, restores: false }
+  whole = Step { ..step_for(at, record, [account.country], to), effect: :other }
   throughout = record.throughout() else return [whole]
 
   // A stay shows where the work was at each of its ends.
@@ -397,13 +397,17 @@ fn step_for(at: Size, record: Record, from: [Text?], to: Text?) -> Step {
     to,
     span: record.extent(),
     is_proved: record.standing.is_relied_on,
-    effect: effect_of(record.account),
-    restores: record.account.kind == :restitution,
-    seizes: record.account.kind == :seizure and record.standing.is_relied_on,
+    effect: effect_of(record),
   }
 }
 
-fn effect_of(account: Account) -> Effect {
-  if form_of(account.kind) == :transfer { return :transfers(account.from) }
-  if account.kind is :loan | :consignment | :deposit { :entrusts } else { :other }
+fn effect_of(record: Record) -> Effect {
+  giver = record.account.from
+  match record.account.kind {
+    :restitution => :restores(giver)
+    :seizure if record.standing.is_relied_on => :seizes(giver)
+    :sale | :gift | :inheritance | :seizure => :transfers(giver)
+    :loan | :consignment | :deposit => :entrusts
+    :made | :offered | :owned | :held | :returned | :settlement | :crossing | :stay => :other
+  }
 }

@@ -11,8 +11,6 @@ pub data Step {
   span: Span,
   is_proved: Bool,
   effect: Effect = :other,
-  restores: Bool = false,  // It's a restitution, so the work had been at `to` before.
-  seizes: Bool = false,  // It's a documented seizure, which a missing restitution may have undone.
   leeway: Leeway = Leeway {},
   receipt: Receipt? = none,  // It's an unproved loan, and a documented return ends it.
 }
@@ -34,12 +32,30 @@ pub fn with_leeways(steps: [Step], leeways: Map<Size, Leeway>) -> List<Step> {
   steps.map(step => Step { ..step, leeway: leeways.get(step.record) else step.leeway })
 }
 
+// What kind of step it is. In the first three, ownership passes from that party, if they're known.
+// The step's other stops are then custodians.
 pub type Effect =
-  | transfers(Text?)  // Ownership passes from this party. Its other stops are custodians.
-  | entrusts          // A loan, a consignment or a deposit.
+  | transfers(Text?)
+  | seizes(Text?)    // A documented seizure, which a missing restitution may have undone.
+  | restores(Text?)  // A restitution, so the work had been at `to` before.
+  | ends_gap         // Among the holders, an inventory that ends a gap in ownership.
+  | entrusts         // A loan, a consignment or a deposit.
   | other
 
-pub fn Step.is_transfer(self) -> Bool { @effect is :transfers(_) }
+// Says whether it gives the work to a new owner. One whose inventory ends a gap is like a buyer.
+pub fn Step.is_transfer(self) -> Bool { @effect is not :entrusts | :other }
+
+pub fn Step.seizes(self) -> Bool { @effect is :seizes(_) }
+
+pub fn Step.restores(self) -> Bool { @effect is :restores(_) }
+
+// Returns the party from whom ownership passes, if it does and they're known.
+pub fn Step.giver(self) -> Str? {
+  match @effect {
+    :transfers(party) | :seizes(party) | :restores(party) => party
+    :ends_gap | :entrusts | :other => none
+  }
+}
 
 // That's a loan, a consignment or a deposit that's hearsay or disputed.
 pub fn Step.is_undocumented_loan(self) -> Bool { @effect == :entrusts and not @is_proved }
@@ -243,8 +259,9 @@ fn owners_after(owner: Text?, remaining: [Step]) -> Set<Str> {
 // later one.
 fn is_out_of_turn(step: Step, here: Text?, later_owners: Set<Str>) -> Bool {
   match step.effect {
-    :transfers(seller) => seller != here and seller is some(party) and later_owners.has(party)
-    :entrusts => false
+    :transfers(seller) | :seizes(seller) | :restores(seller) =>
+      seller != here and seller is some(party) and later_owners.has(party)
+    :ends_gap | :entrusts => false
     :other => step.to is some(party) and later_owners.has(party)
   }
 }

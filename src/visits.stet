@@ -62,8 +62,8 @@ fn direct_ways(steps: [Step]) -> List<Way> {
   var ways: List<Way> = [Way { position: 0, from: none, to: steps[0].to, is_final: true }]
   for position in 1..steps.size {
     step = steps[position]
-    if step.effect is :transfers(seller) {
-      ways.push(Way { position, from: seller, to: step.to, is_final: true })
+    if step.is_transfer() {
+      ways.push(Way { position, from: step.giver(), to: step.to, is_final: true })
     } else if position == steps.size - 1 {
       ways.push(Way { position, from: step.to, to: none, is_final: true })
     } else if step.moves() {
@@ -83,7 +83,7 @@ fn ways_from_custodians(steps: [Step]) -> (List<Way>, Set<Text>) {
   for position in 1..steps.size {
     step = steps[position]
     if not step.is_transfer() and position < steps.size - 1 { continue }
-    for via in step.from.filter(stop => step.to != stop and step.effect != :transfers(stop)) {
+    for via in step.from.filter(stop => step.to != stop and step.giver() != stop) {
       times_acting.increment(via)
       if steps[position - 1].to == via and step.is_transfer() {
         ways.push(Way { position, from: via, to: step.to, is_final: false })
