@@ -1,41 +1,170 @@
-// Where a gap in ownership begins at a documented account of who owned the work, such as an
-// inventory, that owner is taken to have had it until then, as a seller is. But not if any account,
-// however weak or vague, could have it with someone else at that point.
+// A documented account of who owned the work, such as an inventory, doesn't usually show who held
+// it. It's a step in the holders' trail only if it's at one end of a gap in ownership:
+// - Where it ends a gap, that owner is taken to have had the work by then, as a buyer is. But it
+//   never takes the work from a custodian.
+// - Where it begins a gap, that owner is taken to have had the work until then, as a seller is. But
+//   not if any account, however weak or vague, could have it with someone else at that point.
+//
+// `arranged_with` adds the first kind, as those can sway the order of the other steps. `completed`
+// adds the second once the hearsay has its leeway, as that says where the work could have been.
+import time { DayNumber }
 import ./dates { Span }
-import ./history { History }
+import ./history { History, Record }
+import ./placing
 import ./tracks { trace_records }
-import ./trail { Step, keeps_to_dates }
+import ./trail { Break, Step, keeps_to_dates }
 
-// When an account was, compared with the inventory.
-type Timing = earlier | around | later
+// Arranges the holders' steps, with the inventories that end a gap. Any that turns out to come
+// while a custodian could have the work is left out, and the rest are arranged again.
+pub fn arranged_with(take steps: List<Step>, owners: [Step], history: History) -> List<Step> {
+  spec is_sound =
+    trace_records(owners, :ownership, history) and trace_records(old steps, :custody, history)
 
-// Returns the holders' trail with those inventories in it. Its other steps keep their order.
-pub fn added_to(take holders: List<Step>, owners: [Step], history: History) -> List<Step> {
+  claim keeps_to_dates(result)
+  claim if is_sound { trace_records(result, :custody, history) }
+
+  for gap in trail.breaks(owners) {
+    invariant if is_sound { trace_records(steps, :custody, history) }
+
+    end = owners[gap.before]
+    if not is_inventory(end, history) { continue }
+    span = Span { first: end.span.first, last: min(end.span.last, gap.span.last) }
+    steps.insert(steps.size - 1, Step { ..end, span, effect: :ends_gap })
+  }
+
+  loop {
+    invariant if is_sound { trace_records(steps, :custody, history) }
+
+    holders = placing.among_holders(trail.arrange(steps), owners, history)
+    prove if is_sound { trace_records(holders, :custody, history) }
+    premature = owned_while_entrusted(history, holders)
+    if premature.is_empty() { return holders }
+    steps.retain(step => not premature.has(step.record))
+  }
+}
+
+// Adds the inventories that begin a gap, and backdates those that end one. The other steps keep
+// their order.
+pub fn completed(take holders: List<Step>, owners: [Step], history: History) -> List<Step> {
   spec is_sound =
     trace_records(owners, :ownership, history) and trace_records(old holders, :custody, history)
 
   claim if keeps_to_dates(old holders) { keeps_to_dates(result) }
   claim if is_sound { trace_records(result, :custody, history) }
 
+  gaps = trail.breaks(owners)
   spans = trail.narrowed_spans(owners)
-  for at in dating_gaps(owners, spans) {
+  for at in dating_gaps(gaps, owners, spans) {
     invariant if is_sound { trace_records(holders, :custody, history) }
 
     owned = owners[at]
-    if history.records[owned.record].account.kind != :owned { continue }
+    if not is_inventory(owned, history) { continue }
     if holders.any(step => step.record == owned.record) { continue }
     point = point_for(at, owners, spans, holders, history) else continue
     holders.insert(point, owned)
   }
 
+  backdated(holders, starts_of(gaps, owners, history))
+}
+
+fn is_inventory(step: Step, history: History) -> Bool {
+  history.records[step.record].account.kind == :owned
+}
+
+// Returns the accounts of who owned the work that could come while it's with a custodian.
+fn owned_while_entrusted(history: History, holders: [Step]) -> Set<Size> {
+  claim every at in result { says_who_owned(at, history.records) }
+
+  var found = Set<Size>(), owner: Text? = none
+
+  // The step that left it there, going by all the accounts and by just the proved ones.
+  var said: Int? = none, proved: Int? = none
+  for at, step in holders {
+    kind = history.records[step.record].account.kind
+    is_elsewhere =
+      [said, proved].any(left => left is some(earlier) and holders[earlier].to != step.to)
+    if kind == :owned and (is_elsewhere or could_be_returned_after(history, holders[..at], step)) {
+      found.add(step.record)
+      continue
+    }
+
+    could_own = step.to is some(party) and not history.custodians.has(party)
+    is_given_title = kind.subject == :ownership and (step.is_proved or could_own)
+    if is_given_title or (kind == :returned and could_own) { owner = step.to }
+
+    is_with_owner = kind.subject == :ownership or (owner is not none and step.to == owner)
+    said = if is_with_owner { none } else { at }
+    if step.is_proved { proved = said }
+  }
+
+  found
+}
+
+// Says whether a return to someone else, among the `earlier` steps, could really be after `owned`.
+// It can't be if a transfer follows it, or a proved step that's after the loan and no later than
+// `owned`.
+fn could_be_returned_after(history: History, earlier: [Step], owned: Step) -> Bool {
+  var followed_from = dates.first_day
+  for at, step in reverse earlier {
+    if not step.is_proved { continue }
+    if step.is_transfer() { return false }
+    if step.span.last <= owned.span.last {
+      followed_from = max(followed_from, step.span.first)
+    } else if history.records[step.record].account.kind == :returned and step.to != owned.to {
+      if followed_from <= earlier[at - 1].span.last { return true }
+    }
+  }
+
+  false
+}
+
+// Returns the first day of each gap that ends at an inventory, by that inventory's record.
+fn starts_of(gaps: [Break], owners: [Step], history: History) -> Map<Size, DayNumber> {
+  claim every at, _ in result { says_who_owned(at, history.records) }
+
+  var starts = Map<Size, DayNumber>()
+  for gap in gaps {
+    end = owners[gap.before]
+    if is_inventory(end, history) { starts[end.record] = gap.span.first }
+  }
+
+  starts
+}
+
+// Unlike a buyer, an owner who ends a gap may have had the work since it began. So their account
+// doesn't narrow the date of a step that's put after it.
+fn backdated(take holders: List<Step>, gap_starts: Map<Size, DayNumber>) -> List<Step> {
+  claim result.size == old holders.size
+  claim every at, step in old holders {
+    result[at] == step or (gap_starts.has(step.record) and is_backdated(result[at], step))
+  }
+
+  var earliest = dates.last_day
+  for edit step in reverse holders {
+    earliest = min(earliest, max(step.span.first, (step.leeway.within else step.span).first))
+    if gap_starts.get(step.record) is some(start) {
+      step.span.first = min(step.span.first, max(earliest, start))
+    }
+  }
+
   holders
+}
+
+spec fn says_who_owned(at: Int, records: [Record]) -> Bool {
+  records.get(at) is some(record) and record.account.kind == :owned
+}
+
+spec fn is_backdated(step: Step, was: Step) -> Bool {
+  step == Step { ..was, span: step.span }
+    and step.span.first <= was.span.first
+    and step.span.last == was.span.last
 }
 
 // Returns the positions of the proved steps that move nothing, and give a gap its first day. An
 // owner's last inventory may not, if it's vaguer than another.
-fn dating_gaps(owners: [Step], spans: [Span]) -> List<Size> {
+fn dating_gaps(gaps: [Break], owners: [Step], spans: [Span]) -> List<Size> {
   var found = List<Size>(), start: Size = 0
-  for gap in trail.breaks(owners) {
+  for gap in gaps {
     dating = owners[start..gap.after + 1].find_where(step => {
       step.is_proved
         and step.stays_at(owners[gap.after].to)
@@ -96,6 +225,9 @@ fn point_for(at: Size, owners: [Step], spans: [Span], holders: [Step], history: 
     and not end_an_undated_absence(after, owners[..at + 1], history)
   if is_with_owner { point } else { none }
 }
+
+// When an account was, compared with the inventory.
+type Timing = earlier | around | later
 
 fn timing(span: Span, owned: Step) -> Timing {
   if span.is_before(owned.span) { return :earlier }

@@ -1,5 +1,4 @@
 // Follows a history along three trails: who owned the work, who held it, and where it was.
-import time { DayNumber }
 import ./dates { Span }
 import ./dossier { Account }
 import ./evidence { Subject }
@@ -185,44 +184,17 @@ fn steps_for(at: Size, record: Record, subject: Subject) -> List<Step> {
   }
 }
 
-// Where an account of who owned the work ends a gap in ownership, that owner is taken to have had
-// it by then, as a buyer is, and where one begins a gap, until then. But such an account never
-// takes it from a custodian.
 fn follow_holders(history: History, owners: [Step]) -> List<Step> {
-  spec is_sound = have_both_ends(history.records) and trace_records(owners, :ownership, history)
-
   claim keeps_to_dates(result)
-  claim if is_sound { trace_records(result, :custody, history) }
+  claim if have_both_ends(history.records) and trace_records(owners, :ownership, history) {
+    trace_records(result, :custody, history)
+  }
 
   entered = steps_of(history, :custody)
-  var steps = receipts.added_to(entered, history), gap_starts = Map<Size, DayNumber>()
+  steps = receipts.added_to(entered, history)
   proof still_traced(steps, entered, :custody, history)
-  for gap in trail.breaks(owners) {
-    invariant every at, _ in gap_starts { says_who_owned(at, history.records) }
-    invariant if is_sound { trace_records(steps, :custody, history) }
-
-    end = owners[gap.before]
-    if history.records[end.record].account.kind != :owned { continue }
-    span = Span { first: end.span.first, last: min(end.span.last, gap.span.last) }
-    steps.insert(steps.size - 1, Step { ..end, span, effect: :ends_gap })
-    gap_starts[end.record] = gap.span.first
-  }
-
-  loop {
-    invariant if is_sound { trace_records(steps, :custody, history) }
-
-    holders = placing.among_holders(trail.arrange(steps), owners, history)
-    prove if is_sound { trace_records(holders, :custody, history) }
-    premature = owned_while_entrusted(history, holders)
-    if premature.is_empty() {
-      tied = with_hearsay_tied(holders, owners, history)
-      whole = inventories.added_to(tied, owners, history)
-      prove if is_sound { trace_records(whole, :custody, history) }
-      return backdated(whole, gap_starts)
-    }
-
-    steps.retain(step => not premature.has(step.record))
-  }
+  arranged = inventories.arranged_with(steps, owners, history)
+  inventories.completed(with_hearsay_tied(arranged, owners, history), owners, history)
 }
 
 fn with_hearsay_tied(holders: [Step], owners: [Step], history: History) -> List<Step> {
@@ -262,82 +234,6 @@ fn without_needless_handovers(holders: [Step], history: History) -> List<Step> {
       and history.custodians.has(party)
     Step { ..step, from: step.from.filter(stop => not is_kept or step.to == stop) }
   })
-}
-
-// Unlike a buyer, such an owner may have had the work since their gap began. So their account
-// doesn't narrow the date of a step that's put after it.
-fn backdated(take holders: List<Step>, gap_starts: Map<Size, DayNumber>) -> List<Step> {
-  claim result.size == old holders.size
-  claim every at, step in old holders {
-    result[at] == step or (gap_starts.has(step.record) and is_backdated(result[at], step))
-  }
-
-  var earliest = dates.last_day
-  for edit step in reverse holders {
-    earliest = min(earliest, max(step.span.first, (step.leeway.within else step.span).first))
-    if gap_starts.get(step.record) is some(start) {
-      step.span.first = min(step.span.first, max(earliest, start))
-    }
-  }
-
-  holders
-}
-
-spec fn says_who_owned(at: Int, records: [Record]) -> Bool {
-  records.get(at) is some(record) and record.account.kind == :owned
-}
-
-spec fn is_backdated(step: Step, was: Step) -> Bool {
-  step == Step { ..was, span: step.span }
-    and step.span.first <= was.span.first
-    and step.span.last == was.span.last
-}
-
-// Returns the accounts of who owned the work that could come while it's with a custodian.
-fn owned_while_entrusted(history: History, holders: [Step]) -> Set<Size> {
-  claim every at in result { says_who_owned(at, history.records) }
-
-  var found = Set<Size>(), owner: Text? = none
-
-  // The step that left it there, going by all the accounts and by just the proved ones.
-  var said: Int? = none, proved: Int? = none
-  for at, step in holders {
-    kind = history.records[step.record].account.kind
-    is_elsewhere =
-      [said, proved].any(left => left is some(earlier) and holders[earlier].to != step.to)
-    if kind == :owned and (is_elsewhere or could_be_returned_after(history, holders[..at], step)) {
-      found.add(step.record)
-      continue
-    }
-
-    could_own = step.to is some(party) and not history.custodians.has(party)
-    is_given_title = kind.subject == :ownership and (step.is_proved or could_own)
-    if is_given_title or (kind == :returned and could_own) { owner = step.to }
-
-    is_with_owner = kind.subject == :ownership or (owner is not none and step.to == owner)
-    said = if is_with_owner { none } else { at }
-    if step.is_proved { proved = said }
-  }
-
-  found
-}
-
-// Says whether a return to someone else, among the `earlier` steps, could really be after `owned`.
-// It can't be if a transfer follows it, or a proved step that's after the loan and no later than
-// `owned`.
-fn could_be_returned_after(history: History, earlier: [Step], owned: Step) -> Bool {
-  var followed_from = dates.first_day
-  for at, step in reverse earlier {
-    if not step.is_proved { continue }
-    if step.is_transfer() { return false }
-    if step.span.last <= owned.span.last {
-      followed_from = max(followed_from, step.span.first)
-    } else if history.records[step.record].account.kind == :returned and step.to != owned.to {
-      if followed_from <= earlier[at - 1].span.last { return true }
-    }
-  }
-
-  false
 }
 
 pub spec fn is_about_ownership(step: Step, history: History) -> Bool {
