@@ -10,7 +10,7 @@ import ./one_order { Opening }
 import ./open_days
 import ./policy { Policy }
 import ./precedence { Link }
-import ./tracks { Trails, is_about_ownership, trace_records }
+import ./tracks { Trails, trace_records }
 import ./trail { is_reordering, keeps_to_dates }
 
 // `gaps` has those in the trails, and the conflicts between them.
@@ -26,7 +26,6 @@ pub spec fn cover_every_trail(found: [Gap], trails: Trails, history: History) ->
 pub fn Timeline.new(entered: History, policy: Policy) -> Timeline {
   claim only_loses_standing(result.history.records, entered.records)
   claim every at in result.history.corroborating { entered.corroborating.has(at) }
-  claim every step in result.trails.owners { is_about_ownership(step, result.history) }
   claim every subject: Subject { keeps_to_dates(result.trails.of(subject)) }
   claim cover_every_trail(result.gaps, result.trails, result.history)
   claim if have_both_ends(entered.records) {

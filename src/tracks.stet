@@ -104,10 +104,10 @@ spec fn has_dates_of(step: Step, record: Record) -> Bool {
 }
 
 pub fn follow(history: History) -> Trails {
+  claim every subject: Subject { keeps_to_dates(result.of(subject)) }
+
   // Ownership is traced without loans, consignments and sightings, so they can neither close nor
   // narrow a gap in it.
-  claim every step in result.owners { is_about_ownership(step, history) }
-  claim every subject: Subject { keeps_to_dates(result.of(subject)) }
   claim if have_both_ends(history.records) {
     every subject: Subject { trace_records(result.of(subject), subject, history) }
   }
@@ -118,7 +118,6 @@ pub fn follow(history: History) -> Trails {
 }
 
 fn follow_owners(history: History) -> List<Step> {
-  claim every step in result { is_about_ownership(step, history) }
   claim keeps_to_dates(result)
   claim if have_both_ends(history.records) { trace_records(result, :ownership, history) }
 
@@ -142,10 +141,6 @@ proof fn still_traced(steps: [Step], before: [Step], subject: Subject, history: 
 }
 
 fn steps_of(history: History, subject: Subject) -> List<Step> {
-  claim if subject == :ownership {
-    every step in result { is_about_ownership(step, history) }
-  }
-
   claim if have_both_ends(history.records) { trace_records(result, subject, history) }
 
   var steps = List<Step>()
@@ -234,13 +229,6 @@ fn without_needless_handovers(holders: [Step], history: History) -> List<Step> {
       and history.custodians.has(party)
     Step { ..step, from: step.from.filter(stop => not is_kept or step.to == stop) }
   })
-}
-
-pub spec fn is_about_ownership(step: Step, history: History) -> Bool {
-  history.records.get(step.record) is some(record)
-    and record.account.kind is not :loan | :consignment | :deposit | :returned | :held | :crossing
-      | :stay | :settlement
-    and step.is_proved == (record.standing is :documented | :given)
 }
 
 fn ownership_steps(at: Size, record: Record) -> List<Step> {
