@@ -1,7 +1,88 @@
-// Terms for the hearsay in a trail. That's any unproved account, but not a disputed one.
+// Hearsay is any unproved account, but not a disputed one. It can't close a gap, so all that's left
+// to decide is where it's shown, and which days its gap has to take in. That takes seven stages.
+//
+// `tracks.follow` runs the first five, as it puts the owners and then the holders in order:
+// 1. `placing.among_owners` moves hearsay of an owner to where it fits the other accounts.
+// 2. `ties.leeways` gives it a `Leeway`: the days that those accounts hold it within, if they do,
+//    and the days that its gap has to reach.
+// 3. `receipts.added_to` marks each undocumented loan that a documented return has to end.
+// 4. `placing.among_holders` moves hearsay of a transfer to where the owners have it, and of a loan
+//    to where its lender could have had the work. `inventories.arranged_with` runs this stage.
+// 5. `lenders.leeways` gives each undocumented loan its `Leeway`, with the days that it could have
+//    run on for.
+//
+// `Timeline.new` runs the other two, as it turns the breaks in those trails into gaps:
+// 6. `widening.widen` stretches each break over the reach of the hearsay in it. It tries any that
+//    isn't held in place at the trail's other `Points`, as it does a vaguely dated paper.
+// 7. `open_days.keep` puts back each day that's in a gap when the hearsay is left out altogether.
+//
+// Stages 3 and 5 treat a disputed loan as they do hearsay of one. The other modules in hearsay/
+// change nothing, and only answer questions for the stages.
+import ./hearsay/lenders
+import ./hearsay/placing
+import ./hearsay/ties
 import ./history { History }
 import ./runs { Run }
-import ./trail { Step }
+import ./tracks { still_traced, trace_records }
+import ./trail { Leeway, Step, keeps_to_dates }
+
+// These are stages 1 and 2.
+pub fn fitted_among_owners(arranged: [Step], history: History) -> List<Step> {
+  require arranged.size >= 2
+  claim if keeps_to_dates(arranged) { keeps_to_dates(result) }
+  claim if trace_records(arranged, :ownership, history) {
+    trace_records(result, :ownership, history)
+  }
+
+  placed = placing.among_owners(arranged, history)
+  prove if trace_records(arranged, :ownership, history) {
+    trace_records(placed, :ownership, history)
+  }
+
+  owners = trail.with_leeways(placed, ties.leeways(placed, history))
+  proof still_traced(owners, placed, :ownership, history)
+  owners
+}
+
+// This is stage 5.
+pub fn tied_among_holders(holders: [Step], owners: [Step], history: History) -> List<Step> {
+  claim if keeps_to_dates(holders) { keeps_to_dates(result) }
+  claim if trace_records(holders, :custody, history) { trace_records(result, :custody, history) }
+
+  leeways = holders_leeways(holders, owners, history)
+  tied = trail.with_leeways(without_needless_handovers(holders, history), leeways)
+  proof still_traced(tied, holders, :custody, history)
+  tied
+}
+
+// A transfer that's held in place among the owners is held here too, and their gaps have its reach.
+fn holders_leeways(holders: [Step], owners: [Step], history: History) -> Map<Size, Leeway> {
+  var found = lenders.leeways(holders, owners, history)
+  for step in owners {
+    if step.is_held_in_place() { found[step.record] = Leeway { within: step.leeway.within } }
+  }
+
+  found
+}
+
+// Hearsay that a custodian became the owner moves nothing, if they have the work already.
+fn without_needless_handovers(holders: [Step], history: History) -> List<Step> {
+  claim result.size == holders.size
+  claim every at, step in holders {
+    result[at] == Step { ..step, from: result[at].from }
+      and every stop in result[at].from { step.from.has(stop) }
+  }
+
+  List.filled_by(holders.size, at => {
+    step = holders[at]
+    is_kept = at > 0
+      and is_of_an_owner(step, history)
+      and holders[at - 1].to == step.to
+      and step.to is some(party)
+      and history.custodians.has(party)
+    Step { ..step, from: step.from.filter(stop => not is_kept or step.to == stop) }
+  })
+}
 
 pub fn is_hearsay(step: Step, history: History) -> Bool {
   history.records[step.record].standing == :unproved

@@ -9,8 +9,8 @@
 // adds the second once the hearsay has its leeway, as that says where the work could have been.
 import time { DayNumber }
 import ./dates { Span }
+import ./hearsay/placing
 import ./history { History, Record }
-import ./placing
 import ./tracks { trace_records }
 import ./trail { Break, Step, keeps_to_dates }
 

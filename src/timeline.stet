@@ -5,9 +5,9 @@ import ./dates { Span }
 import ./events { Event }
 import ./evidence { Subject }
 import ./gaps { Gap, cover_every_break }
+import ./hearsay/open_days
 import ./history { History, have_both_ends, only_loses_standing }
 import ./one_order { Opening }
-import ./open_days
 import ./policy { Policy }
 import ./precedence { Link }
 import ./tracks { Trails, trace_records }

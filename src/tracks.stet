@@ -3,13 +3,10 @@ import ./dates { Span }
 import ./dossier { Account }
 import ./evidence { Subject }
 import ./hearsay
+import ./hearsay/receipts
 import ./history { History, Record, have_both_ends, is_agreed_on, speaks_for }
 import ./inventories
-import ./lenders
-import ./placing
-import ./receipts
-import ./ties
-import ./trail { Effect, Leeway, Step, is_reordering, keeps_to_dates }
+import ./trail { Effect, Step, is_reordering, keeps_to_dates }
 
 // Each trail's steps are in order from the making to the offer.
 pub data Trails { owners: List<Step>, holders: List<Step>, countries: List<Step> }
@@ -121,16 +118,12 @@ fn follow_owners(history: History) -> List<Step> {
   claim keeps_to_dates(result)
   claim if have_both_ends(history.records) { trace_records(result, :ownership, history) }
 
-  placed = placing.among_owners(trail.arrange(steps_of(history, :ownership)), history)
-  prove if have_both_ends(history.records) { trace_records(placed, :ownership, history) }
-  owners = trail.with_leeways(placed, ties.leeways(placed, history))
-  proof still_traced(owners, placed, :ownership, history)
-  owners
+  hearsay.fitted_among_owners(trail.arrange(steps_of(history, :ownership)), history)
 }
 
 // A step says what its record does whatever its leeway and its receipt, and with fewer stops to
 // start from.
-proof fn still_traced(steps: [Step], before: [Step], subject: Subject, history: History) {
+pub proof fn still_traced(steps: [Step], before: [Step], subject: Subject, history: History) {
   require steps.size == before.size
   require every at, step in steps {
     step == Step { ..before[at], from: step.from, leeway: step.leeway, receipt: step.receipt }
@@ -189,46 +182,7 @@ fn follow_holders(history: History, owners: [Step]) -> List<Step> {
   steps = receipts.added_to(entered, history)
   proof still_traced(steps, entered, :custody, history)
   arranged = inventories.arranged_with(steps, owners, history)
-  inventories.completed(with_hearsay_tied(arranged, owners, history), owners, history)
-}
-
-fn with_hearsay_tied(holders: [Step], owners: [Step], history: History) -> List<Step> {
-  claim if keeps_to_dates(holders) { keeps_to_dates(result) }
-  claim if trace_records(holders, :custody, history) { trace_records(result, :custody, history) }
-
-  leeways = holders_leeways(holders, owners, history)
-  tied = trail.with_leeways(without_needless_handovers(holders, history), leeways)
-  proof still_traced(tied, holders, :custody, history)
-  tied
-}
-
-// A transfer that's held in place among the owners is held here too, and their gaps have its reach.
-fn holders_leeways(holders: [Step], owners: [Step], history: History) -> Map<Size, Leeway> {
-  var found = lenders.leeways(holders, owners, history)
-  for step in owners {
-    if step.is_held_in_place() { found[step.record] = Leeway { within: step.leeway.within } }
-  }
-
-  found
-}
-
-// Hearsay that a custodian became the owner moves nothing, if they have the work already.
-fn without_needless_handovers(holders: [Step], history: History) -> List<Step> {
-  claim result.size == holders.size
-  claim every at, step in holders {
-    result[at] == Step { ..step, from: result[at].from }
-      and every stop in result[at].from { step.from.has(stop) }
-  }
-
-  List.filled_by(holders.size, at => {
-    step = holders[at]
-    is_kept = at > 0
-      and hearsay.is_of_an_owner(step, history)
-      and holders[at - 1].to == step.to
-      and step.to is some(party)
-      and history.custodians.has(party)
-    Step { ..step, from: step.from.filter(stop => not is_kept or step.to == stop) }
-  })
+  inventories.completed(hearsay.tied_among_holders(arranged, owners, history), owners, history)
 }
 
 fn ownership_steps(at: Size, record: Record) -> List<Step> {

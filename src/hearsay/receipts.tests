@@ -1,8 +1,8 @@
 // A catalogue tells of a loan, and a receipt of its return. ann had the work from 1912 to 1965.
-import ./dossier { Account }
-import ./evidence { EventKind }
-import ./reviews { outline_in_any_order }
-import ./samples { auction, catalogued, citing, date, held, lent, numbered, passed, sale }
+import ../dossier { Account }
+import ../evidence { EventKind }
+import ../reviews { outline_in_any_order }
+import ../samples { auction, catalogued, citing, date, held, lent, numbered, passed, sale }
 
 fn until_the_sale(accounts: List<Account>) -> List<Text> {
   outline_in_any_order("bo", [sale("artist", "ann", "1912"), sale("ann", "bo", "1965")] + accounts)

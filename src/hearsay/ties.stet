@@ -1,13 +1,13 @@
 // Hearsay of a sale, a gift or an inheritance stays in order with a documented account that it
 // joins at either end, directly or through other hearsay. This finds when that leaves it.
-import ./dates { Span }
-import ./hearsay
-import ./history { History }
-import ./points { Points }
-import ./runs { Run }
+import ../dates { Span }
+import ../hearsay
+import ../history { History }
+import ../points { Points }
+import ../runs { Run }
+import ../trail { Leeway, Step }
 import ./spells
 import ./tenures { Tenure }
-import ./trail { Leeway, Step }
 
 // Returns the leeway of each record that's hearsay of an owner.
 pub fn leeways(owners: [Step], history: History) -> Map<Size, Leeway> {

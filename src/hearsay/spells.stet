@@ -1,10 +1,10 @@
 // The spells between one step of a trail and the next, in the orders that its dates allow.
 import time { DayNumber }
-import ./dates { Span }
-import ./history { History }
-import ./orders { Stage, Branch }
-import ./points { Points }
-import ./trail { Step }
+import ../dates { Span }
+import ../history { History }
+import ../orders { Branch, Stage }
+import ../points { Points }
+import ../trail { Step }
 
 pub data Spell {
   holder: Text?,  // The account before it leaves the work with them.

@@ -1,6 +1,6 @@
 // Hearsay never closes a gap, or takes from it a day that the documented accounts leave open.
-import ./dates
-import ./gaps { Gap, GapKind }
+import ../dates
+import ../gaps { Gap, GapKind }
 
 // Returns the gaps that were `found`, with every day of those that the documented accounts leave.
 pub fn keep(found: [Gap], left_open: [Gap]) -> List<Gap> {

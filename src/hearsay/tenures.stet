@@ -1,7 +1,7 @@
 // The times that each party had the work, going by the owners' trail.
-import ./hearsay
-import ./history { History }
-import ./trail { Step }
+import ../hearsay
+import ../history { History }
+import ../trail { Step }
 
 // It covers the trail's points from `first` to `last`. Point `at` is just before the step at `at`.
 pub data Tenure { party: Text?, first: Int, last: Int, is_documented: Bool }

@@ -1,7 +1,7 @@
 // Reviews in which hearsay could sway the order of vaguely dated papers.
-import ./dossier { Account }
-import ./reviews { german_review, outline }
-import ./samples { catalogued, passed, sale }
+import ../dossier { Account }
+import ../reviews { german_review, outline }
+import ../samples { catalogued, passed, sale }
 
 test "hearsay of an early sale doesn't end a later gap" {
   papers: List<Account> = [sale("cy", "di", "before 1942"), sale("ann", "bo", "1924")]

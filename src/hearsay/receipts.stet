@@ -2,10 +2,10 @@
 // deposit between the same two named parties. Each return ends one, so this finds the loans that
 // can't be left over.
 import time { DayNumber }
-import ./dates { Span }
-import ./hearsay
-import ./history { History }
-import ./trail { Receipt, Step }
+import ../dates { Span }
+import ../hearsay
+import ../history { History }
+import ../trail { Receipt, Step }
 
 data Parties { lender: Text, borrower: Text }
 

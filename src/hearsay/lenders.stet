@@ -2,14 +2,14 @@
 // disputed. This finds when that leaves it and the hearsay that follows on from it, and how long
 // the work could then have been away.
 import time { DayNumber }
-import ./dates { Span }
-import ./hearsay
-import ./history { History }
-import ./points { Points }
+import ../dates { Span }
+import ../hearsay
+import ../history { History }
+import ../points { Points }
+import ../trail { Break, Leeway, Step }
+import ../widening
 import ./spells { Spell }
 import ./tenures { Tenure }
-import ./trail { Break, Leeway, Step }
-import ./widening
 
 // A loan could have begun on any of these days, and lasted until that one.
 data Chance { days: Span, until: DayNumber }

@@ -1,11 +1,11 @@
 // Arranging a trail one step at a time can leave vaguely dated hearsay where it doesn't fit. This
 // moves it, a run at a time, for as long as its dates allow a better place.
-import ./conflicts
-import ./hearsay
-import ./history { History }
-import ./runs { Run }
+import ../conflicts
+import ../hearsay
+import ../history { History }
+import ../runs { Run }
+import ../trail { Step, is_reordering, keeps_to_dates }
 import ./tenures { Tenure }
-import ./trail { Step, is_reordering, keeps_to_dates }
 
 // The search keeps the best order so far when it has handled about this many steps.
 const effort_limit = 2_000_000
