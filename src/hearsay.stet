@@ -9,7 +9,7 @@
 // 4. `placing.among_holders` moves hearsay of a transfer to where the owners have it, and of a loan
 //    to where its lender could have had the work. `inventories.arranged_with` runs this stage.
 // 5. `lenders.leeways` gives each undocumented loan its `Leeway`, with the days that it could have
-//    run on for.
+//    run on for. `receipts.cut_short` then ends those days at its return, if it has one.
 //
 // `Timeline.new` runs the other two, as it turns the breaks in those trails into gaps:
 // 6. `widening.widen` stretches each break over the reach of the hearsay in it. It tries any that
@@ -20,6 +20,7 @@
 // change nothing, and only answer questions for the stages.
 import ./hearsay/lenders
 import ./hearsay/placing
+import ./hearsay/receipts
 import ./hearsay/ties
 import ./history { History }
 import ./runs { Run }
@@ -58,6 +59,7 @@ pub fn tied_among_holders(holders: [Step], owners: [Step], history: History) -> 
 // A transfer that's held in place among the owners is held here too, and their gaps have its reach.
 fn holders_leeways(holders: [Step], owners: [Step], history: History) -> Map<Size, Leeway> {
   var found = lenders.leeways(holders, owners, history)
+  receipts.cut_short(edit found, holders)
   for step in owners {
     if step.is_held_in_place() { found[step.record] = Leeway { within: step.leeway.within } }
   }

@@ -2,6 +2,7 @@
 // when the missing step would then have been.
 import time { DayNumber }
 import ./dates { Span }
+import ./hearsay/receipts
 import ./runs { DatedRun, Run }
 import ./trail { Step }
 
@@ -42,7 +43,7 @@ pub fn Points.for_loose_ends(self, at: Int) -> Span {
   var span = @days[at], run = runs.empty_at(at)
   for start in reverse @piece_start(at)..at {
     if @steps[start].is_transfer() and not @steps[start].seizes() { break }
-    if @steps[start].receipt is not none { break }
+    if receipts.is_ended(@steps[start]) { break }
     run = run.grown(start, @steps)
     if not @steps[start].moves() { continue }
 

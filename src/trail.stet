@@ -3,6 +3,7 @@
 import time { DayNumber }
 import ./dates { Span }
 import ./handovers
+import ./hearsay/receipts
 
 pub data Step {
   record: Size,      // Its position in the history's records.
@@ -12,7 +13,7 @@ pub data Step {
   is_proved: Bool,
   effect: Effect = :other,
   leeway: Leeway = Leeway {},
-  receipt: Receipt? = none,  // It's an unproved loan, and a documented return ends it.
+  receipt: Receipt? = none,  // It's an undocumented loan, and a documented return ends it.
 }
 
 // The record of that return, and its last possible day.
@@ -172,15 +173,7 @@ fn choose_next(remaining: [Step], here: Text?, owner: Text?) -> Size {
     deadline = min(deadline, step.span.last)
   }
 
-  // A return waits for the loan that it ends, and so for whatever that has to wait for.
-  next = choose_by(deadline, remaining, here, owner)
-  due = remaining.find_min_by(step => step.span.last) else panic("there's a step left")
-  for at in [next, due] {
-    loan = remaining.find_where(step => step.receipt?.record == remaining[at].record) else return at
-    if remaining[loan].span.first <= deadline { return loan }
-  }
-
-  panic("a loan could have begun by the last day of its return")
+  receipts.next_in_turn(choose_by(deadline, remaining, here, owner), remaining, deadline)
 }
 
 // Returns a step that could be as early as `deadline`, which is the earliest of their last days.

@@ -82,23 +82,7 @@ pub fn leeways(holders: [Step], owners: [Step], history: History) -> Map<Size, L
     found[loan.record] = Leeway { reach: days_away(loan, lending.loose_chances(loan, history)) }
   }
 
-  for loan in loans {
-    if loan.receipt is some(receipt) {
-      found[loan.record] = ended(found[loan.record], loan, receipt.day)
-    }
-  }
-
   found
-}
-
-// A loan that's over by its return's last day is held in place, and has no later days.
-fn ended(leeway: Leeway, loan: Step, last: DayNumber) -> Leeway {
-  by_then = Span { first: dates.first_day, last }
-  reach = if leeway.within is none { leeway.reach + [loan.span] } else { leeway.reach }
-  Leeway {
-    within: leeway.within?.overlap(by_then) else loan.span.overlap(by_then),
-    reach: reach.filter_map(days => days.overlap(by_then)),
-  }
 }
 
 fn Lending.new(loans: [Step], told: Points, owners: [Step], history: History) -> Lending {

@@ -5,6 +5,7 @@ import ../hearsay
 import ../history { History }
 import ../runs { Run }
 import ../trail { Step, is_reordering, keeps_to_dates }
+import ./receipts
 import ./tenures { Tenure }
 
 // The search keeps the best order so far when it has handled about this many steps.
@@ -53,7 +54,7 @@ pub fn among_holders(holders: [Step], owners: [Step], history: History) -> List<
   order = search(holders, history, steps => {
     out_of_turn(steps, positions, owned, history)
       + parted_returns(steps, history)
-      + after_receipts(steps)
+      + receipts.late_loans(steps).map(records => Fault { records })
   })
 
   in_order_of(holders, order)
@@ -136,19 +137,6 @@ fn parted_returns(holders: [Step], history: History) -> List<Fault> {
 
     if step.effect != :entrusts and loans.get((step.to, step.from.first())) is some(loan) {
       found.push(Fault { records: [loan, step.record] })
-    }
-  }
-
-  found
-}
-
-// Returns the loans that are after the returns that end them.
-fn after_receipts(holders: [Step]) -> List<Fault> {
-  var awaited = Map<Size, List<Size>>(), found = List<Fault>()
-  for step in reverse holders {
-    if step.receipt is some(receipt) { awaited.get_or_insert(receipt.record, []).push(step.record) }
-    if awaited.get(step.record) is some(loans) {
-      found.push(Fault { records: loans + [step.record] })
     }
   }
 

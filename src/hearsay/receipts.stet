@@ -1,11 +1,15 @@
-// A documented return with no documented handover of its own ends an unproved loan, consignment or
-// deposit between the same two named parties. Each return ends one, so this finds the loans that
+// A documented return with no documented handover of its own ends an undocumented loan, consignment
+// or deposit between the same two named parties. Each return ends one, so this finds the loans that
 // can't be left over.
+//
+// Only this module reads a step's `receipt`. A loan that has one comes before its return
+// (`next_in_turn` and `late_loans`), is over by then (`cut_short`), and isn't a loose end
+// (`is_ended`).
 import time { DayNumber }
 import ../dates { Span }
 import ../hearsay
 import ../history { History }
-import ../trail { Receipt, Step }
+import ../trail { Leeway, Receipt, Step }
 
 data Parties { lender: Text, borrower: Text }
 
@@ -27,6 +31,47 @@ pub fn added_to(steps: [Step], history: History) -> List<Step> {
   }
 
   steps.map(step => Step { ..step, receipt: found.get(step.record) })
+}
+
+pub fn is_ended(step: Step) -> Bool { step.receipt is not none }
+
+// Returns `next`, unless it's a return that has to wait for the loan that it ends, and so for
+// whatever that has to wait for. `deadline` is the earliest of the steps' last days.
+pub fn next_in_turn(next: Size, remaining: [Step], deadline: Int) -> Size {
+  proved require next < remaining.size and remaining[next].span.first <= deadline
+  proved require any step in remaining { step.span.last == deadline }
+  claim result < remaining.size and remaining[result].span.first <= deadline
+
+  due = remaining.find_min_by(step => step.span.last) else panic("there's a step left")
+  for at in [next, due] {
+    loan = remaining.find_where(step => step.receipt?.record == remaining[at].record) else return at
+    if remaining[loan].span.first <= deadline { return loan }
+  }
+
+  panic("a loan could have begun by the last day of its return")
+}
+
+// For each return that's before loans that it ends, returns their records and then its own.
+pub fn late_loans(holders: [Step]) -> List<List<Size>> {
+  var awaited = Map<Size, List<Size>>(), found = List<List<Size>>()
+  for step in reverse holders {
+    if step.receipt is some(receipt) { awaited.get_or_insert(receipt.record, []).push(step.record) }
+    if awaited.get(step.record) is some(loans) { found.push(loans + [step.record]) }
+  }
+
+  found
+}
+
+// A loan that's over by its return's last day is held in place, and has no later days.
+pub fn cut_short(edit leeways: Map<Size, Leeway>, holders: [Step]) {
+  for loan in holders {
+    receipt = loan.receipt else continue
+    by_then = Span { first: dates.first_day, last: receipt.day }
+    edit leeway = leeways[loan.record]
+    if leeway.within is none { leeway.reach.push(loan.span) }
+    leeway.within = leeway.within?.overlap(by_then) else loan.span.overlap(by_then)
+    leeway.reach = leeway.reach.filter_map(days => days.overlap(by_then))
+  }
 }
 
 // Takes the returns in turn. Once there have been as many as the loans that could have begun, those
