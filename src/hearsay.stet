@@ -16,8 +16,11 @@
 //    isn't held in place at the trail's other `Points`, as it does a vaguely dated paper.
 // 7. `open_days.keep` puts back each day that's in a gap when the hearsay is left out altogether.
 //
-// Stages 3 and 5 treat a disputed loan as they do hearsay of one. The other modules in hearsay/
-// change nothing, and only answer questions for the stages.
+// Stages 3 and 5 treat a disputed loan as they do hearsay of one. Three more modules change
+// nothing, and only answer the stages' questions:
+// - `tenures` says when each party was the owner.
+// - `intervals` says who had the work between one step and the next, in any order that fits.
+// - `lending` puts those two together, to say when a loan could have begun and ended.
 import ./hearsay/lenders
 import ./hearsay/placing
 import ./hearsay/receipts

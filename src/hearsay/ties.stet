@@ -6,7 +6,7 @@ import ../history { History }
 import ../points { Points }
 import ../runs { Run }
 import ../trail { Leeway, Step }
-import ./spells
+import ./intervals
 import ./tenures { Tenure }
 
 // Returns the leeway of each record that's hearsay of an owner.
@@ -60,12 +60,13 @@ fn round_trips(owners: [Step], history: History) -> Map<Size, List<Span>> {
 
   if partings.is_empty() { return Map() }
   proved = Points.new(owners.filter(step => step.is_proved))
-  documented = spells.in_every_order(proved, Set.of(partings.flat_map(step => step.from)), history)
+  documented =
+    intervals.in_every_order(proved, Set.of(partings.flat_map(step => step.from)), history)
   Map.of(partings, step => {
     times: List<Span> = if documented is some(all) {
-      all.filter(spell => step.starts_from(spell.holder)).map(spell => spell.days)
+      all.filter(interval => step.starts_from(interval.holder)).map(interval => interval.days)
     } else {
-      [Span { ..step.span, last: spells.surely_over_by(step.span, proved.steps, history) }]
+      [Span { ..step.span, last: intervals.surely_over_by(step.span, proved.steps, history) }]
     }
 
     away = times.filter_map(days => Span { ..days, first: (try days.overlap(step.span)).first })

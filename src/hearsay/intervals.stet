@@ -1,4 +1,4 @@
-// The spells between one step of a trail and the next, in the orders that its dates allow.
+// The intervals between one step of a trail and the next, in the orders that its dates allow.
 import time { DayNumber }
 import ../dates { Span }
 import ../history { History }
@@ -6,7 +6,8 @@ import ../orders { Branch, Stage }
 import ../points { Points }
 import ../trail { Step }
 
-pub data Spell {
+// The time between two steps that are next to each other in some order.
+pub data Interval {
   holder: Text?,  // The account before it leaves the work with them.
   is_with_owner: Bool,
   is_linked: Bool,  // No step is missing since the last proved one.
@@ -16,10 +17,10 @@ pub data Spell {
   until: DayNumber,  // A loan that began in it could have lasted until this day.
 }
 
-pub fn Spell.is_gap(self) -> Bool { not @next.starts_from(@holder) }
+pub fn Interval.is_gap(self) -> Bool { not @next.starts_from(@holder) }
 
 // Returns those of the order that the report shows. `proved` has the holders' proved steps.
-pub fn as_shown(proved: Points, history: History) -> List<Spell> {
+pub fn as_shown(proved: Points, history: History) -> List<Interval> {
   steps = proved.steps
   stages = List.filled_by(steps.size - 1, at => Stage {
     here: steps[at].to,
@@ -33,7 +34,7 @@ pub fn as_shown(proved: Points, history: History) -> List<Spell> {
 
 // Returns those of every order that misses the fewest steps, with each time that these parties
 // could have had the work. Returns none if there are too many orders to try.
-pub fn in_every_order(shown: Points, parties: Set<Text>, history: History) -> List<Spell>? {
+pub fn in_every_order(shown: Points, parties: Set<Text>, history: History) -> List<Interval>? {
   steps = with_handovers_to_buyers(shown.steps, history)
   along(try orders.stages(steps, shown.missing.size, parties), steps, history)
 }
@@ -61,16 +62,16 @@ fn Terms.after(self, at: Size, here: Text?, steps: [Step]) -> Terms {
   }
 }
 
-fn along(stages: [Stage], steps: [Step], history: History) -> List<Spell> {
+fn along(stages: [Stage], steps: [Step], history: History) -> List<Interval> {
   until = last_days_of_loans(stages, steps, history)
-  var found = Set<Spell>(), arrivals = Map<Int, List<Terms>>()
+  var found = Set<Interval>(), arrivals = Map<Int, List<Terms>>()
   arrivals[0] = [Terms { owner: steps[0].to, loan: none, is_linked: true }]
   for at, stage in stages {
     for terms in arrivals.swap_remove(at) else [] {
       for branch in stage.branches {
         arrivals.get_or_insert(branch.stage, [])
           .push_unique(terms.after(branch.step, stage.here, steps))
-        found.add(Spell {
+        found.add(Interval {
           holder: stage.here,
           is_with_owner: stage.here == terms.owner,
           is_linked: terms.is_linked,
