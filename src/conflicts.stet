@@ -7,6 +7,7 @@ import ./gaps { Gap }
 import ./hearsay
 import ./history { History, Record }
 import ./trail { Step }
+import ./promises
 
 table Detail | words: Str {
   kind       | "what happened"
@@ -38,33 +39,8 @@ fn differ(a: Str?, b: Str?) -> Bool { a is some(one) and b is some(other) and on
 
 fn are_same(a: Str?, b: Str?) -> Bool { a is not none and a == b }
 
-// Two accounts of one event give it different kinds, parties, countries or losses to resolve, or
-// dates with no day in common.
-pub spec fn tell_it_differently(a: Record, b: Record) -> Bool {
-  a.account.event == b.account.event
-    and (differ_on_a_fact(a.account, b.account)
-      or a.span.last < b.span.first
-      or b.span.last < a.span.first
-      or (a.until is some(one)
-        and b.until is some(other)
-        and (one.last < other.first or other.last < one.first)))
-}
-
-pub spec fn differ_on_a_fact(x: Account, y: Account) -> Bool {
-  x.kind != y.kind
-    or (x.from is not none and y.from is not none and x.from != y.from)
-    or (x.to is not none and y.to is not none and x.to != y.to)
-    or (x.from is not none and x.from == y.to)
-    or (x.to is not none and x.to == y.from)
-    or (x.via is not none and y.via is not none and x.via != y.via)
-    or (x.party is not none and y.party is not none and x.party != y.party)
-    or (x.country is not none and y.country is not none and x.country != y.country)
-    or (x.destination is not none and y.destination is not none and x.destination != y.destination)
-    or (x.resolves is not none and y.resolves is not none and x.resolves != y.resolves)
-}
-
 fn disagree(a: Record, b: Record) -> Bool {
-  claim result == tell_it_differently(a, b)
+  claim result == promises.tell_it_differently(a, b)
 
   a.account.event == b.account.event
     and (differ_on(:kind, a, b)
@@ -77,11 +53,11 @@ fn disagree(a: Record, b: Record) -> Bool {
 fn disputed_events(records: [Record]) -> Set<Text> {
   claim every a in records {
     every b in records {
-      if tell_it_differently(a, b) { result.has(a.account.event) }
+      if promises.tell_it_differently(a, b) { result.has(a.account.event) }
     }
   }
 
-  claim every event in result { is_told_differently(event, records) }
+  claim every event in result { promises.is_told_differently(event, records) }
 
   var events = Set<Text>()
   for record in records {
@@ -91,38 +67,10 @@ fn disputed_events(records: [Record]) -> Set<Text> {
   events
 }
 
-// `other` names another country or crosses a border, and however their dates are read, that's after
-// the day on which the stay begins and before the day on which it ends.
-pub spec fn contradicts_stay(other: Record, stay: Record) -> Bool {
-  until = stay.until else return false
-  (begun_by, ended_from) = (stay.span.last, until.first)
-  (country, destination) = (other.account.country, other.account.destination)
-  is_elsewhere = other.account.kind == :crossing
-    or (country is not none and country != stay.account.country)
-    or (destination is not none and destination != stay.account.country)
-  if begun_by > ended_from or not is_elsewhere { return false }
-
-  end = other.until else return begun_by < other.span.first and other.span.last < ended_from
-  if other.span.last <= end.first { return begun_by < end.first and other.span.last < ended_from }
-  begun_by < other.span.first and end.last < ended_from
-}
-
-spec fn contradicts_the_making(record: Record, making: Record) -> Bool {
-  making.account.kind == :made and record.span.last < making.span.first
-}
-
-pub spec fn is_contested(record: Record, records: [Record]) -> Bool {
-  any other in records {
-    tell_it_differently(record, other)
-      or contradicts_stay(other, record)
-      or contradicts_the_making(record, other)
-  }
-}
-
 // Says whether `other` surely puts the work in another country during a stay. The stay's first and
 // last days don't count, as the work may have travelled on them.
 fn interrupts(stay: Record, other: Record) -> Bool {
-  claim result == contradicts_stay(other, stay)
+  claim result == promises.contradicts_stay(other, stay)
 
   throughout = stay.throughout() else return false
 
@@ -146,7 +94,7 @@ fn interrupt_only_together(stay: Record, told: [Record]) -> Bool {
 
 fn interruptions_of(stay: Record, records: [Record]) -> List<Record> {
   claim every other in records {
-    if contradicts_stay(other, stay) { result.has(other) }
+    if promises.contradicts_stay(other, stay) { result.has(other) }
   }
 
   if stay.until is none { return [] }
@@ -165,7 +113,7 @@ pub fn settle(records: [Record]) -> List<Record> {
   }
 
   claim every at, record in records {
-    if is_contested(record, records) { result[at].standing == :disputed }
+    if promises.is_contested(record, records) { result[at].standing == :disputed }
   }
 
   claim every at, record in records {
@@ -220,35 +168,11 @@ fn vagueness(record: Record) -> (Int, Int, Int) {
   )
 }
 
-// If it's a conflict, it lists all the accounts of an event or none, unless they differ.
-pub spec fn has_whole_events(gap: Gap, records: [Record]) -> Bool {
-  gap.kind != :conflict or every listed in gap.records {
-    is_told_differently(listed.account.event, records) or every other in records {
-      other.account.event != listed.account.event or gap.records.has(other)
-    }
-  }
-}
-
-pub spec fn is_told_differently(event: Text, records: [Record]) -> Bool {
-  any a in records {
-    a.account.event == event and any b in records { tell_it_differently(a, b) }
-  }
-}
-
-// The gap is a conflict that lists both, and has all the days of `b`, which contradicts `a`.
-pub spec fn sets_side_by_side(gap: Gap, a: Record, b: Record) -> Bool {
-  gap.kind == :conflict and gap.records.has(a) and gap.records.has(b) and has_days_of(gap.span, b)
-}
-
-spec fn has_days_of(span: Span, record: Record) -> Bool {
-  span.first <= record.span.first and (record.until else record.span).last <= span.last
-}
-
 // Returns the gaps, with each conflict listing the accounts that support those in it. Accounts that
 // differ support nothing, and have a conflict of their own.
 pub fn with_supporting_accounts(found: [Gap], records: [Record]) -> List<Gap> {
   claim every gap in found { is_kept(gap, result) }
-  claim every gap in result { has_whole_events(gap, records) }
+  claim every gap in result { promises.has_whole_events(gap, records) }
 
   disputed = disputed_events(records)
   agreeing = records.filter(record => not disputed.has(record.account.event))
@@ -305,8 +229,8 @@ fn with_rest_of_events(listed: [Record], records: [Record]) -> List<Record> {
 pub fn between_accounts(records: [Record]) -> List<Gap> {
   claim every a in records {
     every b in records {
-      if tell_it_differently(a, b) {
-        any gap in result { sets_side_by_side(gap, a, b) }
+      if promises.tell_it_differently(a, b) {
+        any gap in result { promises.sets_side_by_side(gap, a, b) }
       }
     }
   }
@@ -325,8 +249,8 @@ pub fn between_accounts(records: [Record]) -> List<Gap> {
 pub fn with_stays(history: History) -> List<Gap> {
   claim every stay in history.records {
     every other in history.records {
-      if contradicts_stay(other, stay) {
-        any gap in result { sets_side_by_side(gap, stay, other) }
+      if promises.contradicts_stay(other, stay) {
+        any gap in result { promises.sets_side_by_side(gap, stay, other) }
       }
     }
   }
@@ -338,7 +262,7 @@ pub fn with_stays(history: History) -> List<Gap> {
 
 fn with_stay(stay: Record, history: History) -> Gap {
   claim every other in history.records {
-    if contradicts_stay(other, stay) { sets_side_by_side(result, stay, other) }
+    if promises.contradicts_stay(other, stay) { promises.sets_side_by_side(result, stay, other) }
   }
 
   others = interruptions_of(stay, history.records)
@@ -487,7 +411,7 @@ pub fn without_one_order(history: History, is_certain: Bool) -> Gap {
 
 fn conflict(problem: Str, take records: List<Record>) -> Gap {
   claim result.kind == :conflict and result.records == old records
-  claim every record in result.records { has_days_of(result.span, record) }
+  claim every record in result.records { promises.has_days_of(result.span, record) }
 
   var documents: List<Text> = [
     "The originals of the sources cited, to check each account against them",
@@ -501,7 +425,7 @@ fn conflict(problem: Str, take records: List<Record>) -> Gap {
 
 // Returns all the days that any of the records could be about.
 pub fn extent_of(records: [Record]) -> Span {
-  claim every record in records { has_days_of(result, record) }
+  claim every record in records { promises.has_days_of(result, record) }
   claim any record in records { record.span.first == result.first }
   claim any record in records { (record.until else record.span).last == result.last }
 

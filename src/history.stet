@@ -8,6 +8,7 @@ import ./dossier { Account, Dossier, Invalid, is_well_formed, making_event, offe
 import ./editions { Editions, current_editions, entered_editions }
 import ./evidence { Source }
 import ./policy { Concern, Policy, Presence, Whereabouts, could_be_there }
+import ./promises
 
 pub table Standing | is_relied_on: Bool {
   given            | true  // The making or the offer.
@@ -159,12 +160,6 @@ spec fn is_custodian(id: Str, dossier: Dossier) -> Bool {
     }
 }
 
-pub spec fn contested_are_disputed(records: [Record]) -> Bool {
-  every record in records {
-    record.standing == :disputed or not conflicts.is_contested(record, records)
-  }
-}
-
 // The making is first and the offer last, and neither gives way to another account.
 pub spec fn have_both_ends(records: [Record]) -> Bool {
   [making, .., offer] = records else return false
@@ -231,7 +226,7 @@ pub fn History.new(dossier: Dossier, policy: Policy) -> History fails Invalid {
 
   claim if succeeds { stand_on_evidence(result.records, policy) }
   claim if succeeds { is_corroborated_by_evidence(result, policy) }
-  claim if succeeds { contested_are_disputed(result.records) }
+  claim if succeeds { promises.contested_are_disputed(result.records) }
   claim if succeeds { have_both_ends(result.records) }
 
   dossier.check(policy)
@@ -331,23 +326,6 @@ pub fn History.accounts_of(self, event: Str) -> List<Record> {
   @records.filter(record => record.account.event == event)
 }
 
-// Some account of the event allows that day. If one is documented, so does each with enough
-// sources.
-pub spec fn could_be_on(event: Str, day: Int, records: [Record], policy: Policy) -> Bool {
-  (any record in records {
-    record.account.event == event
-      and record.span.first <= day <= (record.until else record.span).last
-  })
-    and ((every record in records {
-      record.account.event != event or record.standing != :documented
-    })
-      or every record in records {
-        record.account.event != event
-          or not has_enough_sources(record, policy)
-          or record.span.has(day)
-      })
-}
-
 pub spec fn rests_on_evidence(history: History, policy: Policy) -> Bool {
   stand_on_evidence(history.records, policy) and is_corroborated_by_evidence(history, policy)
 }
@@ -364,7 +342,8 @@ pub spec fn are_days_of(span: Span, event: Str, history: History) -> Bool {
     })
     and every policy: Policy {
       every day: Int {
-        if rests_on_evidence(history, policy) and could_be_on(event, day, records, policy) {
+        if rests_on_evidence(history, policy)
+            and promises.could_be_on(event, day, records, policy) {
           span.has(day)
         }
       }
@@ -429,7 +408,7 @@ pub proof fn disputing_keeps_the_rules(
   claim are_as_entered(records, dossier, policy)
   claim every record in records { comes_from(record, dossier, policy) }
   claim if stand_on_evidence(before, policy) { stand_on_evidence(records, policy) }
-  claim if contested_are_disputed(before) { contested_are_disputed(records) }
+  claim if promises.contested_are_disputed(before) { promises.contested_are_disputed(records) }
 }
 
 // Stops relying on the accounts of these events.
@@ -474,53 +453,6 @@ fn standing_of(
   if is_adequate { :documented } else { :unproved }
 }
 
-// A documented stay has the work outside the concern's countries on that day, and no account at all
-// could put it inside them.
-pub spec fn rule_out(records: [Record], concern: Concern, day: Int) -> Bool {
-  (any record in records {
-    surely_covers(record, day) and record.standing == :documented
-  })
-    and every record in records {
-      not could_put_there(record, concern, day)
-        and not could_come_from_there(record, records, concern, day)
-    }
-}
-
-spec fn surely_covers(record: Record, day: Int) -> Bool {
-  record.until is some(until) and record.span.last <= day <= until.first
-}
-
-spec fn could_put_there(record: Record, concern: Concern, day: Int) -> Bool {
-  account = record.account
-  record.span.first <= day <= (record.until else record.span).last
-    and ((account.country is some(country) and is_among(country, concern))
-      or (account.destination is some(destination) and is_among(destination, concern)))
-}
-
-// A crossing that names no origin could be from anywhere that its documented accounts allow.
-spec fn could_come_from_there(
-  record: Record,
-  records: [Record],
-  concern: Concern,
-  day: Int,
-) -> Bool {
-  record.account.kind == :crossing
-    and record.account.country is none
-    and record.span.has(day)
-    and every other in records {
-      if other.standing == :documented
-          and other.account.event == record.account.event
-          and other.account.country is some(origin) {
-        is_among(origin, concern)
-      }
-    }
-}
-
-spec fn is_among(country: Text, concern: Concern) -> Bool {
-  named = concern.countries else return true
-  any each in named { each == country }
-}
-
 pub fn History.whereabouts(self) -> Whereabouts {
   // Only a documented stay can show that the work was elsewhere, and only between its dates.
   claim every stay in result.stays {
@@ -535,7 +467,7 @@ pub fn History.whereabouts(self) -> Whereabouts {
 
   claim every concern: Concern {
     every day: Int {
-      could_be_there(result, concern, day) or rule_out(@records, concern, day)
+      could_be_there(result, concern, day) or promises.rule_out(@records, concern, day)
     }
   }
 

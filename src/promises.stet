@@ -8,15 +8,14 @@ part promises/conflicts
 part promises/verdict
 
 import ./citations
-import ./conflicts { contradicts_stay, sets_side_by_side }
+import ./conflicts
+import ./dates { Span, Years }
 import ./dossier { Account, Dossier, Party }
 import ./editions
 import ./evidence { SourceKind, Subject }
 import ./gaps { Gap, GapKind, cover_every_break }
-import ./history {
-  Record, comes_from, contested_are_disputed, could_be_on, have_evidence_of, is_faithful, rule_out,
-}
-import ./policy { Policy }
+import ./history { Record, comes_from, have_evidence_of, is_faithful }
+import ./policy { Concern, Policy }
 import ./provenance { Finding, Report }
 import ./timeline { Timeline }
 import ./tracks { trace_records }

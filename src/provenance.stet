@@ -79,7 +79,7 @@ pub fn review(dossier: Dossier, policy: Policy) -> Report fails Invalid {
     promises.has_only_early_gaps(result, policy)
   }
 
-  claim if succeeds { is_most_serious_first(result.findings) }
+  claim if succeeds { promises.is_most_serious_first(result.findings) }
 
   entered = History.new(dossier, policy)
   timeline = Timeline.new(entered, policy)
@@ -129,9 +129,9 @@ fn report_on(dossier: Dossier, timeline: Timeline, lost: Losses, policy: Policy)
     gaps.has_papers_for_agent(timeline.trails.holders, records)
   }
 
-  claim is_most_serious_first(result.findings)
+  claim promises.is_most_serious_first(result.findings)
   claim promises.has_every_conflict(result, records)
-  claim every finding in result.findings { conflicts.has_whole_events(finding.gap, records) }
+  claim every finding in result.findings { promises.has_whole_events(finding.gap, records) }
   claim has_just(result, records)
   claim every gap in timeline.gaps { conflicts.is_kept(gap, gaps_in(result)) }
   claim every gap in lost.open { conflicts.is_kept(gap, gaps_in(result)) }
@@ -164,11 +164,11 @@ fn all_gaps(timeline: Timeline, open_losses: List<Gap>) -> List<Gap> {
 
   claim every gap in timeline.gaps { conflicts.is_kept(gap, result) }
   claim every gap in open_losses { conflicts.is_kept(gap, result) }
-  claim every gap in result { conflicts.has_whole_events(gap, records) }
+  claim every gap in result { promises.has_whole_events(gap, records) }
   claim every a in records {
     every b in records {
-      if conflicts.tell_it_differently(a, b) or conflicts.contradicts_stay(b, a) {
-        any gap in result { conflicts.sets_side_by_side(gap, a, b) }
+      if promises.tell_it_differently(a, b) or promises.contradicts_stay(b, a) {
+        any gap in result { promises.sets_side_by_side(gap, a, b) }
       }
     }
   }
@@ -193,30 +193,6 @@ spec fn is_of_concern(gap: Gap, policy: Policy, whereabouts: Whereabouts) -> Boo
         and concern.period.span(policy.circa_years).has(day)
         and could_be_there(whereabouts, concern, day)
     }
-  }
-}
-
-spec fn is_most_serious_first(findings: [Finding]) -> Bool {
-  every at in 1..findings.size { not outranks(findings[at], findings[at - 1]) }
-}
-
-spec fn outranks(a: Finding, b: Finding) -> Bool {
-  if a.action != b.action { return a.action == :escalate or b.action == :proceed }
-  if a.gap.kind != b.gap.kind { return gravity(a.gap.kind) > gravity(b.gap.kind) }
-
-  (x, y) = (a.gap.span, b.gap.span)
-  longer_by = (x.last - x.first) - (y.last - y.first)
-  longer_by > 0 or (longer_by == 0 and x.first < y.first)
-}
-
-spec fn gravity(kind: GapKind) -> Int {
-  match kind {
-    :seizure => 6
-    :forced_sale => 5
-    :ownership => 4
-    :conflict => 3
-    :border => 2
-    :custody => 1
   }
 }
 
@@ -284,7 +260,7 @@ fn rank(
     finding == judge(finding.gap, history, parties, policy, whereabouts, before_agent)
   }
 
-  claim is_most_serious_first(result)
+  claim promises.is_most_serious_first(result)
 
   findings = found.map(gap => judge(gap, history, parties, policy, whereabouts, before_agent))
   findings.sorted_by(finding => {

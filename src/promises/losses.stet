@@ -96,6 +96,23 @@ spec fn could_follow(event: Str, earlier: Str, records: [Record]) -> Bool {
   }
 }
 
+// Some account of the event allows that day. If one is documented, so does each with enough
+// sources.
+pub spec fn could_be_on(event: Str, day: Int, records: [Record], policy: Policy) -> Bool {
+  (any record in records {
+    record.account.event == event
+      and record.span.first <= day <= (record.until else record.span).last
+  })
+    and ((every record in records {
+      record.account.event != event or record.standing != :documented
+    })
+      or every record in records {
+        record.account.event != event
+          or not history.has_enough_sources(record, policy)
+          or record.span.has(day)
+      })
+}
+
 // Whatever the rules for resolving it are, a seizure that no account even names is escalated.
 pub spec fn escalates_every_unanswered_seizure(report: Report, dossier: Dossier) -> Bool {
   report.recommendation == :escalate or every account in dossier.accounts {

@@ -52,8 +52,8 @@ proof fn open_losses_are_escalated(
   spec shown = records_in(report)
   prove every event: Text {
     every day: Int {
-      history.could_be_on(event, day, shown, policy)
-        == history.could_be_on(event, day, records, policy)
+      promises.could_be_on(event, day, shown, policy)
+        == promises.could_be_on(event, day, records, policy)
     }
   }
 
@@ -82,7 +82,7 @@ proof fn rivals_are_reported(report: Report, records: [Record], dossier: Dossier
   prove every i, a in dossier.accounts {
     every j, b in dossier.accounts {
       if promises.are_rivals(a, b, policy) {
-        conflicts.tell_it_differently(records[i + 1], records[j + 1])
+        promises.tell_it_differently(records[i + 1], records[j + 1])
       }
     }
   }
@@ -90,7 +90,7 @@ proof fn rivals_are_reported(report: Report, records: [Record], dossier: Dossier
 
 proof fn events_are_whole(report: Report, records: [Record]) {
   require has_just(report, records)
-  require every finding in report.findings { conflicts.has_whole_events(finding.gap, records) }
+  require every finding in report.findings { promises.has_whole_events(finding.gap, records) }
   claim promises.lists_whole_events(report)
 }
 

@@ -78,14 +78,14 @@ proof fn restoring_keeps_the_verdict(
   }
 
   require draft.recommendation != :proceed or promises.has_only_early_gaps(draft, policy)
-  require is_most_serious_first(draft.findings)
+  require promises.is_most_serious_first(draft.findings)
   claim promises.escalates_every_concern(report, policy)
   claim every finding in report.findings {
     promises.is_escalated_for_the_persecuted(finding, dossier.parties, policy)
   }
 
   claim report.recommendation != :proceed or promises.has_only_early_gaps(report, policy)
-  claim is_most_serious_first(report.findings)
+  claim promises.is_most_serious_first(report.findings)
 
   records_match(report, draft, dossier, policy)
 }
@@ -105,8 +105,8 @@ proof fn restoring_keeps_the_losses(
   spec records = records_in(draft)
   prove every event: Text {
     every day: Int {
-      if history.could_be_on(event, day, shown, policy) {
-        history.could_be_on(event, day, records, policy)
+      if promises.could_be_on(event, day, shown, policy) {
+        promises.could_be_on(event, day, records, policy)
       }
     }
   }
@@ -157,9 +157,9 @@ proof fn restoring_keeps_the_conflicts(
 
   prove every i, a in records {
     every j, b in records {
-      if conflicts.tell_it_differently(a, b) or conflicts.contradicts_stay(b, a) {
+      if promises.tell_it_differently(a, b) or promises.contradicts_stay(b, a) {
         any finding in report.findings {
-          conflicts.sets_side_by_side(finding.gap, shown[i], shown[j])
+          promises.sets_side_by_side(finding.gap, shown[i], shown[j])
         }
       }
     }
