@@ -5,6 +5,7 @@ import ./dates { Approximate }
 import ./editions
 import ./evidence { EventKind, Source }
 import ./policy { Name, Policy }
+import ./promises
 
 pub data Dossier {
   artwork: Artwork,
@@ -109,97 +110,11 @@ fn Account.has(self, field: Field) -> Bool {
   }
 }
 
-// Every name is declared once, every source has a citation and a current edition, and each account
-// fits its kind.
-pub spec fn is_well_formed(dossier: Dossier, policy: Policy) -> Bool {
-  (every concern in policy.concerns {
-    if concern.countries is some(named) {
-      every country in named { is_country(country, policy) }
-    }
-  })
-    and has_no_repeats(dossier.parties.map(party => party.id))
-    and has_no_repeats(dossier.sources.map(source => source.id))
-    and (every source in dossier.sources { not source.citation.is_blank() })
-    and editions.are_soundly_replaced(dossier.sources)
-    and are_well_described(dossier, policy)
-    and only_name_possible_losses(dossier.accounts)
-    and is_party(dossier.artwork.artist, dossier)
-    and is_party(dossier.offer.seller, dossier)
-    and is_party(dossier.offer.via, dossier)
-    and is_country(dossier.artwork.country, policy)
-    and is_country(dossier.offer.country, policy)
-    and every account in dossier.accounts {
-      fits_its_kind(account) and uses_declared_names(account, dossier, policy)
-    }
-}
-
-spec fn has_no_repeats(ids: [Text]) -> Bool {
-  every later in 0..ids.size {
-    every earlier in 0..later { ids[earlier] != ids[later] }
-  }
-}
-
-spec fn is_party(id: Text?, dossier: Dossier) -> Bool {
-  id is none or any party in dossier.parties { id == party.id }
-}
-
-spec fn is_country(name: Text?, policy: Policy) -> Bool {
-  name is none or any country in policy.countries { name == country }
-}
-
-spec fn are_well_described(dossier: Dossier, policy: Policy) -> Bool {
-  every party in dossier.parties {
-    is_party(party.heir, dossier) and party.heir != party.id and every name in party.persecuted {
-      any concern in policy.concerns { concern.name == name }
-    }
-  }
-}
-
-spec fn only_name_possible_losses(accounts: [Account]) -> Bool {
-  every account in accounts {
-    account.resolves is none or any other in accounts {
-      account.resolves == other.event and other.kind is :sale | :gift | :seizure
-    }
-  }
-}
-
-spec fn uses_declared_names(account: Account, dossier: Dossier, policy: Policy) -> Bool {
-  is_party(account.from, dossier)
-    and is_party(account.to, dossier)
-    and is_party(account.via, dossier)
-    and is_party(account.party, dossier)
-    and is_country(account.country, policy)
-    and is_country(account.destination, policy)
-    and every id in account.sources {
-      any source in dossier.sources { source.id == id }
-    }
-}
-
-pub spec fn fits_its_kind(account: Account) -> Bool {
-  kind = account.kind
-  is_transfer = kind is :sale | :gift | :inheritance | :restitution | :seizure
-  is_handover = kind is :loan | :consignment | :deposit | :returned
-  kind is not :made | :offered
-    and account.event != making_event
-    and account.event != offer_event
-    and (is_transfer or is_handover or (account.from is none and account.to is none))
-    and (is_transfer or account.via is none)
-    and (account.party is not none) == (kind is :owned | :held | :settlement)
-    and (account.destination is not none) == (kind == :crossing)
-    and (account.until is not none) == (kind == :stay)
-    and (account.country is not none or kind != :stay)
-    and (account.country is none or kind != :settlement)
-    and (account.resolves is none or kind is :restitution | :settlement)
-    and (account.resolves is not none or kind != :settlement)
-    and (account.to is none or account.to != account.from)
-    and (account.destination is none or account.destination != account.country)
-}
-
 // Names that have been declared, and what to call their list in a message.
 type Declared { names: Set<Text>, list: Text }
 
 fn Declared.unique(ids: [Text], list: Str) -> Declared {
-  claim succeeds == has_no_repeats(ids)
+  claim succeeds == promises.has_no_repeats(ids)
   claim if succeeds {
     every id: Text { result.names.has(id) == ids.has(id) }
   }
@@ -226,7 +141,7 @@ fn Declared.check(self, field: Str, name: Str?) {
 
 // Fails on the first name that wasn't declared, or field that doesn't fit its account.
 pub fn Dossier.check(self, policy: Policy) fails Invalid {
-  claim succeeds == is_well_formed(self, policy)
+  claim succeeds == promises.is_well_formed(self, policy)
 
   countries = Declared { names: Set.of(policy.countries), list: "the policy's countries" }
   for at, concern in policy.concerns {
@@ -238,7 +153,7 @@ pub fn Dossier.check(self, policy: Policy) fails Invalid {
 
   prove every concern in policy.concerns {
     if concern.countries is some(named) {
-      every country in named { is_country(country, policy) }
+      every country in named { promises.is_country(country, policy) }
     }
   }
 
@@ -255,11 +170,12 @@ pub fn Dossier.check(self, policy: Policy) fails Invalid {
   parties.check("offer.seller", @offer.seller)
   parties.check("offer.via", @offer.via)
   countries.check("offer.country", @offer.country)
-  prove is_country(@artwork.country, policy) and is_country(@offer.country, policy)
+  prove promises.is_country(@artwork.country, policy)
+    and promises.is_country(@offer.country, policy)
 
   for at, account in @accounts {
     invariant every done in @accounts[..at] {
-      fits_its_kind(done) and uses_declared_names(done, self, policy)
+      promises.fits_its_kind(done) and promises.uses_declared_names(done, self, policy)
     }
 
     path = "accounts[{at}]"
@@ -273,14 +189,14 @@ pub fn Dossier.check(self, policy: Policy) fails Invalid {
     for id in account.sources { sources.check("{path}.sources", id) }
 
     // This would be proved without the step, but only by a long search.
-    prove uses_declared_names(account, self, policy)
+    prove promises.uses_declared_names(account, self, policy)
   }
 
   @check_resolves()
 }
 
 fn Dossier.check_parties(self, policy: Policy) {
-  claim succeeds == are_well_described(self, policy)
+  claim succeeds == promises.are_well_described(self, policy)
 
   ids = Declared { names: Set.of(@parties.map(party => Text(party.id))), list: "parties" }
   concerns = Declared {
@@ -298,7 +214,7 @@ fn Dossier.check_parties(self, policy: Policy) {
 }
 
 fn Dossier.check_resolves(self) {
-  claim succeeds == only_name_possible_losses(@accounts)
+  claim succeeds == promises.only_name_possible_losses(@accounts)
 
   partings = @accounts.filter(account => account.kind is :sale | :gift | :seizure)
   events = Declared {
@@ -310,7 +226,7 @@ fn Dossier.check_resolves(self) {
 }
 
 fn Account.check_form(self, path: Str) {
-  claim succeeds == fits_its_kind(self)
+  claim succeeds == promises.fits_its_kind(self)
 
   form = form_of(@kind)
   if form == :end_of_history {

@@ -1,58 +1,15 @@
 // Follows each source to its current edition, and tells which sources count as one.
-part proofs/editions
-
 import graph
 import unicode
 import ./dossier { Invalid }
 import ./evidence { EventKind, Source, weight }
 import ./policy { Name }
-
-// Returns the id that's reached by following `replaced_by` that many times, or as far as it goes.
-spec fn edition_after(steps: Int, id: Text, sources: [Source]) -> Text {
-  if steps <= 0 { return id }
-  earlier = edition_after(steps - 1, id, sources)
-  replacement_of(earlier, sources) else earlier
-}
-
-spec fn replacement_of(id: Text, sources: [Source]) -> Text? {
-  at = try sources.find_where(source => source.id == id)
-  sources[at].replaced_by
-}
-
-// A line of editions that isn't a circle has fewer steps than there are sources.
-spec fn current_edition(id: Text, sources: [Source]) -> Text {
-  edition_after(sources.size, id, sources)
-}
-
-// The sources that have these ids, each once and in the dossier's order.
-pub spec fn entered_editions(ids: [Name], sources: [Source]) -> [Source] {
-  sources.filter(source => any id in ids { id == source.id })
-}
-
-// The same for their current editions.
-pub spec fn current_editions(ids: [Name], sources: [Source]) -> [Source] {
-  sources.filter(source => any id in ids { current_edition(id, sources) == source.id })
-}
-
-// Each `replaced_by` names a source of the same kind, and each line of editions has an end.
-pub spec fn are_soundly_replaced(sources: [Source]) -> Bool {
-  every source in sources {
-    is_replaced_in_kind(source, sources)
-      and replacement_of(current_edition(source.id, sources), sources) is none
-  }
-}
-
-spec fn is_replaced_in_kind(source: Source, sources: [Source]) -> Bool {
-  source.replaced_by is none
-    or any later in sources { source.replaced_by == later.id and later.kind == source.kind }
-}
-
-pub spec fn have_own_ids(sources: [Source]) -> Bool { sources.all_distinct(source => source.id) }
+import ./promises
 
 // One step by `leads_to` goes as far as that many by `replaced_by`.
 spec fn skips(leads_to: Map<Text, Text>, steps: Int, sources: [Source]) -> Bool {
   every id: Text {
-    (leads_to.get(id) else id) == edition_after(steps, id, sources)
+    (leads_to.get(id) else id) == promises.edition_after(steps, id, sources)
   }
 }
 
@@ -66,7 +23,7 @@ pub spec fn Editions.are_of(self, sources: [Source]) -> Bool {
 }
 
 pub fn Editions.new(sources: [Source]) -> Editions fails Invalid {
-  claim if have_own_ids(sources) and are_soundly_replaced(sources) {
+  claim if promises.have_own_ids(sources) and promises.are_soundly_replaced(sources) {
     succeeds and result.are_of(sources)
   }
 
@@ -76,19 +33,19 @@ pub fn Editions.new(sources: [Source]) -> Editions fails Invalid {
 
 // Returns the sources that have these ids, in the dossier's order.
 pub fn as_entered(ids: [Name], sources: [Source]) -> List<Source> {
-  claim result == entered_editions(ids, sources)
+  claim result == promises.entered_editions(ids, sources)
 
   sources.filter(source => ids.any(id => id == source.id))
 }
 
 // Returns their current editions instead, each once.
 pub fn Editions.as_current(self, ids: [Name], sources: [Source]) -> List<Source> {
-  claim if @are_of(sources) { result == current_editions(ids, sources) }
+  claim if @are_of(sources) { result == promises.current_editions(ids, sources) }
 
   current = ids.map(id => step(@current, id))
   prove if @are_of(sources) {
     every source in sources {
-      current.has(source.id) == any id in ids { current_edition(id, sources) == source.id }
+      current.has(source.id) == any id in ids { promises.current_edition(id, sources) == source.id }
     }
   }
 
@@ -117,16 +74,16 @@ fn groups_of(sources: [Source], current: Map<Text, Text>) -> Map<Text, Size> {
 
 // Returns the id of each replaced source's current edition.
 pub fn current_ids(sources: [Source]) -> Map<Text, Text> fails Invalid {
-  claim if have_own_ids(sources) { succeeds == are_soundly_replaced(sources) }
-  claim if succeeds and have_own_ids(sources) { skips(result, sources.size, sources) }
+  claim if promises.have_own_ids(sources) { succeeds == promises.are_soundly_replaced(sources) }
+  claim if succeeds and promises.have_own_ids(sources) { skips(result, sources.size, sources) }
 
   later = replacements_in(sources)
   current = follow(later, sources.size)
-  prove if have_own_ids(sources) { skips(current, sources.size, sources) }
+  prove if promises.have_own_ids(sources) { skips(current, sources.size, sources) }
 
   // After that many steps, only a line that goes in a circle is still at a replaced source.
   circling = Set.of(current.values().filter(id => later.has(id)))
-  prove if have_own_ids(sources) and are_soundly_replaced(sources) {
+  prove if promises.have_own_ids(sources) and promises.are_soundly_replaced(sources) {
     every _, reached in current { not later.has(reached) }
   } by {
     prove every id, _ in current {
@@ -140,7 +97,7 @@ pub fn current_ids(sources: [Source]) -> Map<Text, Text> fails Invalid {
     }
   }
 
-  prove if have_own_ids(sources) {
+  prove if promises.have_own_ids(sources) {
     every id: Text {
       if current.get(id) is some(reached) { not later.has(reached) }
     }
@@ -151,12 +108,12 @@ pub fn current_ids(sources: [Source]) -> Map<Text, Text> fails Invalid {
 
 // Returns the id of each replaced source's next edition.
 fn replacements_in(sources: [Source]) -> Map<Text, Text> {
-  claim if have_own_ids(sources) {
-    succeeds == every source in sources { is_replaced_in_kind(source, sources) }
+  claim if promises.have_own_ids(sources) {
+    succeeds == every source in sources { promises.is_replaced_in_kind(source, sources) }
   }
 
-  claim if succeeds and have_own_ids(sources) {
-    every id: Text { result.get(id) == replacement_of(id, sources) }
+  claim if succeeds and promises.have_own_ids(sources) {
+    every id: Text { result.get(id) == promises.replacement_of(id, sources) }
   }
 
   kinds = Map.of(sources, source => (source.id, source.kind))

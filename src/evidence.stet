@@ -1,6 +1,7 @@
 // What can happen to an artwork, and which documents are evidence of it.
 import json { Json }
 import ./editions { Editions }
+import ./promises
 
 // What an account is about.
 pub type Subject = ownership | custody | whereabouts
@@ -91,36 +92,7 @@ pub table weight(event: EventKind, source: SourceKind) -> Weight {
   _            | _                                        => :no_weight
 }
 
-// The sources that record ownership passing from one party to another.
-pub spec fn is_title_document(source: SourceKind) -> Bool {
-  source is :bill_of_sale | :auction_record | :deed_of_gift | :will | :probate_record
-    | :restitution_order
-}
-
-// The sources that record a loss being put right.
-pub spec fn is_record_of_redress(source: SourceKind) -> Bool {
-  source is :restitution_order | :settlement_agreement
-}
-
-// The sources that show only who had the work, or where it was.
-pub spec fn shows_only_possession(source: SourceKind) -> Bool {
-  source is :loan_agreement | :consignment_note | :stock_book | :custody_register | :receipt
-    | :exhibition_catalogue | :label | :photograph | :export_licence | :customs_record
-    | :shipping_record
-}
-
 pub type SourceCount = Int where it >= 1
-
-// There's a primary source for the event, or as many secondary ones as can stand in for one.
-pub spec fn are_enough(
-  sources: [Source],
-  event: EventKind,
-  secondary_needed: SourceCount?,
-) -> Bool {
-  (any source in sources { weight(event, source.kind) == :primary })
-    or (secondary_needed is some(needed)
-      and sources.count(source => weight(event, source.kind) == :secondary) >= needed)
-}
 
 // Says whether `sources` prove an event. `secondary_needed` is how many secondary sources can stand
 // in for a primary one, if any can. `is_of_custodian` says that the event gives the work to a
@@ -132,13 +104,13 @@ pub fn is_adequate(
   is_of_custodian: Bool,
   editions: Editions,
 ) -> Bool {
-  claim if result { are_enough(sources, event, secondary_needed) }
+  claim if result { promises.are_enough(sources, event, secondary_needed) }
   claim if result and event.subject == :ownership {
-    any source in sources { not shows_only_possession(source.kind) }
+    any source in sources { not promises.shows_only_possession(source.kind) }
   }
 
   claim if event == :seizure {
-    result == any source in sources { is_record_of_redress(source.kind) }
+    result == any source in sources { promises.is_record_of_redress(source.kind) }
   }
 
   claim if event == :settlement {
@@ -150,7 +122,7 @@ pub fn is_adequate(
       and event is not :seizure | :settlement
       and is_of_custodian {
     event is :sale | :gift | :inheritance | :restitution
-      and any source in sources { is_title_document(source.kind) }
+      and any source in sources { promises.is_title_document(source.kind) }
   }
 
   has_primary = sources.any(source => weight(event, source.kind) == :primary)

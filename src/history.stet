@@ -4,8 +4,8 @@ import json { Json }
 import time { Date }
 import ./conflicts
 import ./dates { Approximate, Span, Years }
-import ./dossier { Account, Dossier, Invalid, is_well_formed, making_event, offer_event }
-import ./editions { Editions, current_editions, entered_editions }
+import ./dossier { Account, Dossier, Invalid, making_event, offer_event }
+import ./editions { Editions }
 import ./evidence { Source }
 import ./policy { Concern, Policy, Presence, Whereabouts, could_be_there }
 import ./promises
@@ -60,106 +60,6 @@ pub fn Record.countries(self) -> List<Text> {
   countries
 }
 
-// A record has its account as it was entered, with all the sources that it cites and no others,
-// either in their current editions or in those entered.
-pub spec fn is_faithful(record: Record, account: Account, dossier: Dossier) -> Bool {
-  record.account == account
-    and (cites_current_editions(record, dossier) or cites_as_entered(record, dossier))
-}
-
-pub spec fn cites_current_editions(record: Record, dossier: Dossier) -> Bool {
-  record.sources == current_editions(record.account.sources, dossier.sources)
-}
-
-pub spec fn cites_as_entered(record: Record, dossier: Dossier) -> Bool {
-  record.sources == entered_editions(record.account.sources, dossier.sources)
-}
-
-// Nothing is certainly after the offer, and no stay certainly ends before it begins.
-pub spec fn has_possible_dates(dossier: Dossier, policy: Policy) -> Bool {
-  offered = dossier.offer.date.day_number()
-  dossier.artwork.made.span(policy.circa_years).first <= offered
-    and every account in dossier.accounts { could_be_by(offered, account, policy.circa_years) }
-}
-
-spec fn could_be_by(day: Int, account: Account, circa_years: Years) -> Bool {
-  start = account.date.span(circa_years).first
-  end = account.until else return start <= day
-  start <= day and end.span(circa_years).first <= day and start <= end.span(circa_years).last
-}
-
-// A record has all the days that its account's dates could mean, from the making to the offer or
-// the end of its stay, and no day that they couldn't.
-pub spec fn is_dated_as_entered(record: Record, dossier: Dossier, policy: Policy) -> Bool {
-  made = dossier.artwork.made.span(policy.circa_years).first
-  offered = dossier.offer.date.day_number()
-  start = record.account.date.span(policy.circa_years)
-  end = record.account.until
-    else return record.until is none and is_cut_from(record.span, start, made, offered)
-
-  record.until is some(until)
-    and is_cut_from(until, end.span(policy.circa_years), made, offered)
-    and is_cut_from(record.span, start, made, until.last)
-}
-
-spec fn is_cut_from(span: Span, written: Span, first: Int, last: Int) -> Bool {
-  written.first <= span.first <= max(written.first, first)
-    and min(written.last, last) <= span.last <= written.last
-}
-
-// Ownership needs a source that shows more than possession. A custodian's needs the record of a
-// transfer, and a seizure or a settlement needs the record of a loss being put right.
-spec fn is_more_than_possession(account: Account, sources: [Source], dossier: Dossier) -> Bool {
-  if account.kind.subject != :ownership { return true }
-  if account.kind is :seizure | :settlement {
-    return any source in sources { evidence.is_record_of_redress(source.kind) }
-  }
-
-  if (account.to else account.party) is some(owner) and is_custodian(owner, dossier) {
-    return account.kind != :owned
-      and any source in sources { evidence.is_title_document(source.kind) }
-  }
-
-  any source in sources { not evidence.shows_only_possession(source.kind) }
-}
-
-pub spec fn is_soundly_judged(record: Record, dossier: Dossier) -> Bool {
-  record.standing != :documented or is_more_than_possession(record.account, record.sources, dossier)
-}
-
-pub spec fn has_enough_sources(record: Record, policy: Policy) -> Bool {
-  evidence.are_enough(record.sources, record.account.kind, policy.secondary_sources)
-}
-
-pub spec fn have_evidence_of(records: [Record], event: Text, policy: Policy) -> Bool {
-  any record in records {
-    record.account.event == event and has_enough_sources(record, policy)
-  }
-}
-
-// Only the making and the offer are taken as given, and an account only gives way to another of
-// its event that has enough sources.
-pub spec fn stand_on_evidence(records: [Record], policy: Policy) -> Bool {
-  every record in records {
-    match record.standing {
-      :given => record.account.kind is :made | :offered
-      :documented => has_enough_sources(record, policy)
-      :supporting => have_evidence_of(records, record.account.event, policy)
-      :unproved | :disputed => true
-    }
-  }
-}
-
-spec fn is_custodian(id: Str, dossier: Dossier) -> Bool {
-  (any party in dossier.parties { party.id == id and party.role == :dealer })
-    or dossier.offer.via == id
-    or any account in dossier.accounts {
-      (account.kind is :loan | :consignment | :deposit | :seizure and account.to == id)
-        or (account.kind == :returned and account.from == id)
-        or account.via == id
-    }
-}
-
 // The making is first and the offer last, and neither gives way to another account.
 pub spec fn have_both_ends(records: [Record]) -> Bool {
   [making, .., offer] = records else return false
@@ -170,62 +70,20 @@ pub spec fn have_both_ends(records: [Record]) -> Bool {
     and offer.standing != :supporting
 }
 
-spec fn is_the_making(record: Record, dossier: Dossier, policy: Policy) -> Bool {
-  (account, artwork) = (record.account, dossier.artwork)
-  account.kind == :made
-    and (account.party, account.country, account.date)
-      == (artwork.artist, artwork.country, artwork.made)
-    and moves_nothing(record)
-    and is_dated_as_entered(record, dossier, policy)
-}
-
-spec fn is_the_offer(record: Record, dossier: Dossier) -> Bool {
-  (account, offer) = (record.account, dossier.offer)
-  account.kind == :offered
-    and account.party == offer.seller
-    and account.via == offer.via
-    and account.country == offer.country
-    and moves_nothing(record)
-    and record.span.first == offer.date.day_number()
-    and record.span.last == offer.date.day_number()
-}
-
-spec fn moves_nothing(record: Record) -> Bool {
-  record.account is Account { from: none, to: none, destination: none, resolves: none, .. }
-    and record.until is none
-}
-
-pub spec fn comes_from(record: Record, dossier: Dossier, policy: Policy) -> Bool {
-  is_the_making(record, dossier, policy)
-    or is_the_offer(record, dossier)
-    or (dossier.accounts.has(record.account)
-      and is_faithful(record, record.account, dossier)
-      and is_dated_as_entered(record, dossier, policy))
-}
-
-pub spec fn are_as_entered(records: [Record], dossier: Dossier, policy: Policy) -> Bool {
-  records.size == dossier.accounts.size + 2
-    and is_the_making(records[0], dossier, policy)
-    and is_the_offer(records[records.size - 1], dossier)
-    and every at, account in dossier.accounts {
-      is_faithful(records[at + 1], account, dossier)
-        and is_dated_as_entered(records[at + 1], dossier, policy)
-    }
-}
-
 pub fn History.new(dossier: Dossier, policy: Policy) -> History fails Invalid {
-  claim succeeds == (is_well_formed(dossier, policy) and has_possible_dates(dossier, policy))
-  claim if succeeds { are_as_entered(result.records, dossier, policy) }
+  claim succeeds
+    == (promises.is_well_formed(dossier, policy) and promises.has_possible_dates(dossier, policy))
+  claim if succeeds { promises.are_as_entered(result.records, dossier, policy) }
   claim if succeeds {
-    every record in result.records { is_soundly_judged(record, dossier) }
+    every record in result.records { promises.is_soundly_judged(record, dossier) }
   }
 
   claim if succeeds {
-    every record in result.records { cites_current_editions(record, dossier) }
+    every record in result.records { promises.cites_current_editions(record, dossier) }
   }
 
-  claim if succeeds { stand_on_evidence(result.records, policy) }
-  claim if succeeds { is_corroborated_by_evidence(result, policy) }
+  claim if succeeds { promises.stand_on_evidence(result.records, policy) }
+  claim if succeeds { promises.is_corroborated_by_evidence(result, policy) }
   claim if succeeds { promises.contested_are_disputed(result.records) }
   claim if succeeds { have_both_ends(result.records) }
 
@@ -247,17 +105,20 @@ pub fn History.new(dossier: Dossier, policy: Policy) -> History fails Invalid {
     invariant records.size == at
     invariant every record in records {
       record.standing == :unproved
-        or (record.standing == :documented and has_enough_sources(record, policy))
+        or (record.standing == :documented and promises.has_enough_sources(record, policy))
     }
 
     invariant every done in 0..at {
-      could_be_by(offered, dossier.accounts[done], policy.circa_years)
+      promises.could_be_by(offered, dossier.accounts[done], policy.circa_years)
     }
 
-    invariant every record in records { is_dated_as_entered(record, dossier, policy) }
-    invariant every done in 0..at { is_faithful(records[done], dossier.accounts[done], dossier) }
-    invariant every record in records { cites_current_editions(record, dossier) }
-    invariant every record in records { is_soundly_judged(record, dossier) }
+    invariant every record in records { promises.is_dated_as_entered(record, dossier, policy) }
+    invariant every done in 0..at {
+      promises.is_faithful(records[done], dossier.accounts[done], dossier)
+    }
+
+    invariant every record in records { promises.cites_current_editions(record, dossier) }
+    invariant every record in records { promises.is_soundly_judged(record, dossier) }
 
     (span, until) = account_dates(account, life, policy.circa_years, "accounts[{at}]")
     sources = editions.as_current(account.sources, dossier.sources)
@@ -284,12 +145,6 @@ pub fn History.new(dossier: Dossier, policy: Policy) -> History fails Invalid {
   }
 
   History { records: settled, names, custodians, corroborating }
-}
-
-pub spec fn is_corroborated_by_evidence(history: History, policy: Policy) -> Bool {
-  every at, record in history.records {
-    if history.corroborating.has(at) { has_enough_sources(record, policy) }
-  }
 }
 
 // The record at `other` is the one at `at`, or corroborates it.
@@ -327,7 +182,8 @@ pub fn History.accounts_of(self, event: Str) -> List<Record> {
 }
 
 pub spec fn rests_on_evidence(history: History, policy: Policy) -> Bool {
-  stand_on_evidence(history.records, policy) and is_corroborated_by_evidence(history, policy)
+  promises.stand_on_evidence(history.records, policy)
+    and promises.is_corroborated_by_evidence(history, policy)
 }
 
 // `span` begins and ends with accounts of the event, and has each day that it could be on.
@@ -404,10 +260,13 @@ pub proof fn disputing_keeps_the_rules(
   policy: Policy,
 ) {
   require only_loses_standing(records, before)
-  require are_as_entered(before, dossier, policy)
-  claim are_as_entered(records, dossier, policy)
-  claim every record in records { comes_from(record, dossier, policy) }
-  claim if stand_on_evidence(before, policy) { stand_on_evidence(records, policy) }
+  require promises.are_as_entered(before, dossier, policy)
+  claim promises.are_as_entered(records, dossier, policy)
+  claim every record in records { promises.comes_from(record, dossier, policy) }
+  claim if promises.stand_on_evidence(before, policy) {
+    promises.stand_on_evidence(records, policy)
+  }
+
   claim if promises.contested_are_disputed(before) { promises.contested_are_disputed(records) }
 }
 
@@ -529,7 +388,7 @@ spec fn is_sighted_in(country: Text?, record: Record, sightings: [Presence]) -> 
 // Returns the parties who may have had the work without owning it.
 fn custodians_in(dossier: Dossier) -> Set<Text> {
   claim every id: Text {
-    if is_custodian(id, dossier) { result.has(id) }
+    if promises.is_custodian(id, dossier) { result.has(id) }
   }
 
   var custodians = Set<Text>()

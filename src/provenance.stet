@@ -4,13 +4,11 @@ part proofs/provenance, proofs/restored
 import json { Json }
 import ./citations
 import ./conflicts
-import ./dossier { Dossier, Invalid, Party, fits_its_kind, form_of, is_well_formed }
+import ./dossier { Dossier, Invalid, Party, form_of }
 import ./editions
 import ./evidence { Subject }
 import ./gaps { Gap, GapKind }
-import ./history {
-  History, Record, disputing_keeps_the_rules, has_possible_dates, is_soundly_judged,
-}
+import ./history { History, Record, disputing_keeps_the_rules }
 import ./losses { Losses, ResolvedLoss }
 import ./persecution { could_be_under, exposed_in }
 import ./policy { Policy, Whereabouts, could_be_there }
@@ -48,7 +46,8 @@ pub data Report {
 pub Report is Json
 
 pub fn review(dossier: Dossier, policy: Policy) -> Report fails Invalid {
-  claim succeeds == (is_well_formed(dossier, policy) and has_possible_dates(dossier, policy))
+  claim succeeds
+    == (promises.is_well_formed(dossier, policy) and promises.has_possible_dates(dossier, policy))
   claim if succeeds { promises.has_just_what_was_entered(result, dossier, policy) }
   claim if succeeds { promises.cites_the_right_editions(result, dossier) }
   claim if succeeds { promises.lists_whole_events(result) }
@@ -56,10 +55,10 @@ pub fn review(dossier: Dossier, policy: Policy) -> Report fails Invalid {
 
   // Possession never proves ownership.
   claim if succeeds {
-    every record in records_in(result) { is_soundly_judged(record, dossier) }
+    every record in records_in(result) { promises.is_soundly_judged(record, dossier) }
   }
 
-  claim if succeeds { history.stand_on_evidence(records_in(result), policy) }
+  claim if succeeds { promises.stand_on_evidence(records_in(result), policy) }
   claim if succeeds { promises.has_a_gap_for_every_break(result, dossier, policy) }
   claim if succeeds { promises.lists_every_unproved_move(result, dossier, policy) }
   claim if succeeds { promises.questions_a_seller_without_title(result, dossier) }

@@ -108,7 +108,7 @@ pub spec fn could_be_on(event: Str, day: Int, records: [Record], policy: Policy)
     })
       or every record in records {
         record.account.event != event
-          or not history.has_enough_sources(record, policy)
+          or not has_enough_sources(record, policy)
           or record.span.has(day)
       })
 }

@@ -5,7 +5,7 @@ part of promises
 // documented from the making to the offer, except where the report has a gap.
 pub spec fn has_a_gap_for_every_break(report: Report, dossier: Dossier, policy: Policy) -> Bool {
   any draft: Report {
-    citations.is_restored(report, draft, dossier)
+    is_restored(report, draft, dossier)
       and any timeline: Timeline { is_behind(timeline, draft, dossier, policy) }
   }
 }
@@ -17,8 +17,8 @@ pub spec fn is_behind(
   policy: Policy,
 ) -> Bool {
   records = timeline.history.records
-  history.are_as_entered(records, dossier, policy)
-    and history.is_corroborated_by_evidence(timeline.history, policy)
+  are_as_entered(records, dossier, policy)
+    and is_corroborated_by_evidence(timeline.history, policy)
     and has_just(report, records)
     and every subject: Subject {
       steps = timeline.trails.of(subject)

@@ -1,5 +1,7 @@
 // The lemmas about lines of editions.
-part of editions
+part of promises
+
+import ../promises
 
 proof fn steps_add_up(first: Int, more: Int, id: Text, sources: [Source]) {
   about edition_after(more, edition_after(first, id, sources), sources)

@@ -7,8 +7,8 @@ proof fn accounts_are_reported(
   dossier: Dossier,
   policy: Policy,
 ) {
-  require history.are_as_entered(records, dossier, policy) and has_just(report, records)
-  require every record in records { history.comes_from(record, dossier, policy) }
+  require promises.are_as_entered(records, dossier, policy) and has_just(report, records)
+  require every record in records { promises.comes_from(record, dossier, policy) }
   claim promises.has_just_what_was_entered(report, dossier, policy)
 }
 
@@ -30,7 +30,7 @@ proof fn open_losses_are_escalated(
   dossier: Dossier,
   policy: Policy,
 ) {
-  require history.are_as_entered(records, dossier, policy) and has_just(report, records)
+  require promises.are_as_entered(records, dossier, policy) and has_just(report, records)
   require every gap in open { conflicts.is_kept(gap, gaps_in(report)) }
   require promises.list_every_open_loss(open, records, dossier.parties, policy)
   require every finding in report.findings {
@@ -75,7 +75,7 @@ proof fn open_losses_are_escalated(
 }
 
 proof fn rivals_are_reported(report: Report, records: [Record], dossier: Dossier, policy: Policy) {
-  require history.are_as_entered(records, dossier, policy)
+  require promises.are_as_entered(records, dossier, policy)
   require promises.has_every_conflict(report, records)
   claim promises.reports_rival_accounts(report, dossier, policy)
 
@@ -97,8 +97,8 @@ proof fn events_are_whole(report: Report, records: [Record]) {
 proof fn breaks_are_reported(report: Report, timeline: Timeline, dossier: Dossier, policy: Policy) {
   spec records = timeline.history.records
 
-  require history.are_as_entered(records, dossier, policy) and has_just(report, records)
-  require history.is_corroborated_by_evidence(timeline.history, policy)
+  require promises.are_as_entered(records, dossier, policy) and has_just(report, records)
+  require promises.is_corroborated_by_evidence(timeline.history, policy)
   require every gap in timeline.gaps { conflicts.is_kept(gap, gaps_in(report)) }
   require every subject: Subject {
     steps = timeline.trails.of(subject)
@@ -128,8 +128,8 @@ proof fn unproved_moves_are_listed(
   spec records = timeline.history.records
 
   require promises.is_behind(timeline, report, dossier, policy)
-  require every account in dossier.accounts { fits_its_kind(account) }
-  require history.stand_on_evidence(records, policy)
+  require every account in dossier.accounts { promises.fits_its_kind(account) }
+  require promises.stand_on_evidence(records, policy)
 
   claim promises.lists_every_unproved_move(report, dossier, policy)
 
@@ -158,7 +158,8 @@ proof fn unproved_move_is_in_a_gap(found: [Gap], steps: [Step], traced: History,
   spec account = records[at].account
   spec subject = account.kind.subject
 
-  require fits_its_kind(account) and account.kind is not :owned | :held | :stay | :settlement
+  require promises.fits_its_kind(account)
+    and account.kind is not :owned | :held | :stay | :settlement
   require records[at].standing is :unproved | :disputed
   require trace_records(steps, subject, traced)
     and gaps.cover_every_break(found, subject, steps, records)
@@ -175,8 +176,8 @@ proof fn seller_is_traced(report: Report, timeline: Timeline, dossier: Dossier, 
   spec owners = timeline.trails.of(:ownership)
 
   require promises.is_behind(timeline, report, dossier, policy)
-  require every account in dossier.accounts { fits_its_kind(account) }
-  require history.stand_on_evidence(records, policy)
+  require every account in dossier.accounts { promises.fits_its_kind(account) }
+  require promises.stand_on_evidence(records, policy)
 
   claim promises.questions_a_seller_without_title(report, dossier)
 
@@ -195,10 +196,10 @@ proof fn agent_is_traced(report: Report, timeline: Timeline, dossier: Dossier, p
   spec records = timeline.history.records
   spec holders = timeline.trails.holders
 
-  require history.are_as_entered(records, dossier, policy) and has_just(report, records)
+  require promises.are_as_entered(records, dossier, policy) and has_just(report, records)
   require trace_records(holders, :custody, timeline.history)
-  require every account in dossier.accounts { fits_its_kind(account) }
-  require history.stand_on_evidence(records, policy)
+  require every account in dossier.accounts { promises.fits_its_kind(account) }
+  require promises.stand_on_evidence(records, policy)
   require report.recommendation != :proceed or gaps.has_papers_for_agent(holders, records)
 
   claim promises.questions_an_agent_without_papers(report, dossier)

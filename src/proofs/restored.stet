@@ -2,24 +2,24 @@
 part of provenance
 
 spec fn is_made_from(report: Report, draft: Report, dossier: Dossier) -> Bool {
-  editions.have_own_ids(dossier.sources)
-    and editions.are_soundly_replaced(dossier.sources)
-    and citations.is_restored(report, draft, dossier)
-    and every record in records_in(draft) { history.cites_current_editions(record, dossier) }
+  promises.have_own_ids(dossier.sources)
+    and promises.are_soundly_replaced(dossier.sources)
+    and promises.is_restored(report, draft, dossier)
+    and every record in records_in(draft) { promises.cites_current_editions(record, dossier) }
 }
 
 proof fn records_match(report: Report, draft: Report, dossier: Dossier, policy: Policy) {
   require is_made_from(report, draft, dossier)
-  claim citations.are_restored(records_in(report), records_in(draft), draft, dossier)
+  claim promises.are_restored(records_in(report), records_in(draft), draft, dossier)
   claim every record in records_in(draft) {
-    shown = citations.restored(record, draft, dossier)
+    shown = promises.restored(record, draft, dossier)
     (every source in record.sources {
       any other in shown.sources { other.kind == source.kind }
     })
-      and (not history.has_enough_sources(record, policy)
-        or history.has_enough_sources(shown, policy))
+      and (not promises.has_enough_sources(record, policy)
+        or promises.has_enough_sources(shown, policy))
   } by {
-    editions.entered_weigh_as_much(record.account.sources, dossier.sources, record.account.kind)
+    promises.entered_weigh_as_much(record.account.sources, dossier.sources, record.account.kind)
   }
 }
 
@@ -44,11 +44,11 @@ proof fn restoring_keeps_the_evidence(
   policy: Policy,
 ) {
   require is_made_from(report, draft, dossier)
-  require history.stand_on_evidence(records_in(draft), policy)
-  require every record in records_in(draft) { is_soundly_judged(record, dossier) }
+  require promises.stand_on_evidence(records_in(draft), policy)
+  require every record in records_in(draft) { promises.is_soundly_judged(record, dossier) }
   claim promises.counts_editions_once(report, dossier, policy)
-  claim history.stand_on_evidence(records_in(report), policy)
-  claim every record in records_in(report) { is_soundly_judged(record, dossier) }
+  claim promises.stand_on_evidence(records_in(report), policy)
+  claim every record in records_in(report) { promises.is_soundly_judged(record, dossier) }
 
   records_match(report, draft, dossier, policy)
 }
