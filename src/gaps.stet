@@ -4,8 +4,9 @@ import ./dates { Span }
 import ./evidence { EventKind, Subject }
 import ./history { History, Record }
 import ./tracks { Trails }
-import ./trail { Break, Step, is_carried, takes_in, takes_in_its_steps }
+import ./trail { Break, Step, takes_in_its_steps }
 import ./widening
+import ./promises
 
 // Among gaps that call for the same action, these are ranked in this order.
 pub table GapKind | title: Str {
@@ -31,54 +32,9 @@ pub Gap is Json
 
 pub const too_many_orders = "There were too many orders of the accounts to try, so the gap runs from the making to the offer. Closer dates would narrow it."
 
-pub spec fn lists(gap: Gap, step: Step, records: [Record]) -> Bool {
-  records.get(step.record) is some(record) and gap.records.has(record)
-}
-
-pub spec fn is_about(gap: Gap, subject: Subject) -> Bool {
-  (subject, gap.kind) is (:ownership, :ownership) | (:custody, :custody) | (:whereabouts, :border)
-}
-
-// The gap lists the accounts on both sides of a point in a trail, and has all of that point's days.
-pub spec fn reports(gap: Gap, subject: Subject, steps: [Step], at: Int, records: [Record]) -> Bool {
-  1 <= at < steps.size
-    and is_about(gap, subject)
-    and lists(gap, steps[at - 1], records)
-    and lists(gap, steps[at], records)
-    and takes_in(gap.span, steps, at)
-}
-
-// The work is with an owner before this point and after it, so it's for the owners' trail to judge.
-pub spec fn is_between_owners(steps: [Step], at: Int, records: [Record]) -> Bool {
-  1 <= at < steps.size
-    and is_of_ownership(steps[at - 1], records)
-    and is_of_ownership(steps[at], records)
-}
-
-spec fn is_of_ownership(step: Step, records: [Record]) -> Bool {
-  Record { account, .. } = records.get(step.record) else return false
-  account.kind.subject == :ownership
-    and (account.kind != :offered or account.via is none or account.via == account.party)
-}
-
-// There's a gap for each step that doesn't follow on from the last, or moves the work without
-// proof.
-pub spec fn cover_every_break(
-  found: [Gap],
-  subject: Subject,
-  steps: [Step],
-  records: [Record],
-) -> Bool {
-  every at in 1..steps.size {
-    is_carried(steps, at)
-      or (subject == :custody and is_between_owners(steps, at, records))
-      or any gap in found { reports(gap, subject, steps, at, records) }
-  }
-}
-
 // Returns the gaps in a subject's trail.
 pub fn in_trail(history: History, subject: Subject, trails: Trails) -> List<Gap> {
-  claim cover_every_break(result, subject, trails.of(subject), history.records)
+  claim promises.cover_every_break(result, subject, trails.of(subject), history.records)
 
   steps = trails.of(subject)
   all = trail.breaks(steps)
@@ -90,8 +46,8 @@ pub fn in_trail(history: History, subject: Subject, trails: Trails) -> List<Gap>
 
   // This isn't needed, but it's why the claim holds: each break is a repeat, or is reported.
   prove every at in 1..steps.size {
-    is_carried(steps, at)
-      or (subject == :custody and is_between_owners(steps, at, history.records))
+    promises.is_carried(steps, at)
+      or (subject == :custody and promises.is_between_owners(steps, at, history.records))
       or any each in widened { each.after < at <= each.before }
   }
 
@@ -102,7 +58,7 @@ pub fn in_trail(history: History, subject: Subject, trails: Trails) -> List<Gap>
 fn is_repeat(history: History, subject: Subject, steps: [Step], each: Break) -> Bool {
   claim if result {
     subject == :custody and every at in each.after + 1..each.before + 1 {
-      is_between_owners(steps, at, history.records)
+      promises.is_between_owners(steps, at, history.records)
     }
   }
 
@@ -129,7 +85,7 @@ fn led_to_by(each: Break, steps: [Step]) -> List<Size> {
 fn gap_for(history: History, subject: Subject, steps: [Step], each: Break) -> Gap {
   claim if takes_in_its_steps(each, steps) {
     every at in each.after + 1..each.before + 1 {
-      reports(result, subject, steps, at, history.records)
+      promises.reports(result, subject, steps, at, history.records)
     }
   }
 

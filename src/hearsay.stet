@@ -27,20 +27,21 @@ import ./hearsay/receipts
 import ./hearsay/ties
 import ./history { History }
 import ./runs { Run }
-import ./tracks { still_traced, trace_records }
-import ./trail { Leeway, Step, keeps_to_dates }
+import ./tracks { still_traced }
+import ./trail { Leeway, Step }
+import ./promises
 
 // These are stages 1 and 2.
 pub fn fitted_among_owners(arranged: [Step], history: History) -> List<Step> {
   require arranged.size >= 2
-  claim if keeps_to_dates(arranged) { keeps_to_dates(result) }
-  claim if trace_records(arranged, :ownership, history) {
-    trace_records(result, :ownership, history)
+  claim if promises.keeps_to_dates(arranged) { promises.keeps_to_dates(result) }
+  claim if promises.trace_records(arranged, :ownership, history) {
+    promises.trace_records(result, :ownership, history)
   }
 
   placed = placing.among_owners(arranged, history)
-  prove if trace_records(arranged, :ownership, history) {
-    trace_records(placed, :ownership, history)
+  prove if promises.trace_records(arranged, :ownership, history) {
+    promises.trace_records(placed, :ownership, history)
   }
 
   owners = trail.with_leeways(placed, ties.leeways(placed, history))
@@ -50,8 +51,10 @@ pub fn fitted_among_owners(arranged: [Step], history: History) -> List<Step> {
 
 // This is stage 5.
 pub fn tied_among_holders(holders: [Step], owners: [Step], history: History) -> List<Step> {
-  claim if keeps_to_dates(holders) { keeps_to_dates(result) }
-  claim if trace_records(holders, :custody, history) { trace_records(result, :custody, history) }
+  claim if promises.keeps_to_dates(holders) { promises.keeps_to_dates(result) }
+  claim if promises.trace_records(holders, :custody, history) {
+    promises.trace_records(result, :custody, history)
+  }
 
   leeways = holders_leeways(holders, owners, history)
   tied = trail.with_leeways(without_needless_handovers(holders, history), leeways)

@@ -147,16 +147,6 @@ pub fn History.new(dossier: Dossier, policy: Policy) -> History fails Invalid {
   History { records: settled, names, custodians, corroborating }
 }
 
-// The record at `other` is the one at `at`, or corroborates it.
-pub spec fn speaks_for(other: Size, at: Size, history: History) -> Bool {
-  other == at
-    or (history.corroborating.has(other)
-      and history.records.get(at) is some(lead)
-      and lead.standing == :documented
-      and history.records.get(other) is some(record)
-      and record.account.event == lead.account.event)
-}
-
 // Returns a record with the custodian and the country that any corroborating account gives it, and
 // just the days that they all allow.
 pub fn History.as_agreed(self, at: Size) -> Record {
@@ -223,27 +213,12 @@ spec fn is_filled_in(agreed: Record, at: Size, history: History) -> Bool {
   agreed == Record { ..record, span, account: Account { ..record.account, via, country } }
     and (record.account.country is none or country == record.account.country)
     and (any position, other in records {
-      speaks_for(position, at, history) and other.account.via == via
+      promises.speaks_for(position, at, history) and other.account.via == via
     })
     and (any position, other in records {
-      speaks_for(position, at, history) and other.account.country == country
+      promises.speaks_for(position, at, history) and other.account.country == country
     })
-    and is_agreed_on(span, at, history)
-}
-
-// Each end of `span` is given by an account that speaks for the record.
-pub spec fn is_agreed_on(span: Span, at: Size, history: History) -> Bool {
-  records = history.records
-  records.get(at) is some(record)
-    and record.span.first <= span.first
-    and span.last <= record.span.last
-    and (record.until is none or span == record.span)
-    and (any position, other in records {
-      speaks_for(position, at, history) and other.span.first == span.first
-    })
-    and any position, other in records {
-      speaks_for(position, at, history) and other.span.last == span.last
-    }
+    and promises.is_agreed_on(span, at, history)
 }
 
 // The records are as they were, except that some may now be disputed.

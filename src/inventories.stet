@@ -11,20 +11,21 @@ import time { DayNumber }
 import ./dates { Span }
 import ./hearsay/placing
 import ./history { History, Record }
-import ./tracks { trace_records }
-import ./trail { Break, Step, keeps_to_dates }
+import ./tracks
+import ./trail { Break, Step }
+import ./promises
 
 // Arranges the holders' steps, with the inventories that end a gap. Any that turns out to come
 // while a custodian could have the work is left out, and the rest are arranged again.
 pub fn arranged_with(take steps: List<Step>, owners: [Step], history: History) -> List<Step> {
-  spec is_sound =
-    trace_records(owners, :ownership, history) and trace_records(old steps, :custody, history)
+  spec is_sound = promises.trace_records(owners, :ownership, history)
+    and promises.trace_records(old steps, :custody, history)
 
-  claim keeps_to_dates(result)
-  claim if is_sound { trace_records(result, :custody, history) }
+  claim promises.keeps_to_dates(result)
+  claim if is_sound { promises.trace_records(result, :custody, history) }
 
   for gap in trail.breaks(owners) {
-    invariant if is_sound { trace_records(steps, :custody, history) }
+    invariant if is_sound { promises.trace_records(steps, :custody, history) }
 
     end = owners[gap.before]
     if not is_inventory(end, history) { continue }
@@ -33,10 +34,10 @@ pub fn arranged_with(take steps: List<Step>, owners: [Step], history: History) -
   }
 
   loop {
-    invariant if is_sound { trace_records(steps, :custody, history) }
+    invariant if is_sound { promises.trace_records(steps, :custody, history) }
 
     holders = placing.among_holders(trail.arrange(steps), owners, history)
-    prove if is_sound { trace_records(holders, :custody, history) }
+    prove if is_sound { promises.trace_records(holders, :custody, history) }
     premature = owned_while_entrusted(history, holders)
     if premature.is_empty() { return holders }
     steps.retain(step => not premature.has(step.record))
@@ -46,16 +47,16 @@ pub fn arranged_with(take steps: List<Step>, owners: [Step], history: History) -
 // Adds the inventories that begin a gap, and backdates those that end one. The other steps keep
 // their order.
 pub fn completed(take holders: List<Step>, owners: [Step], history: History) -> List<Step> {
-  spec is_sound =
-    trace_records(owners, :ownership, history) and trace_records(old holders, :custody, history)
+  spec is_sound = promises.trace_records(owners, :ownership, history)
+    and promises.trace_records(old holders, :custody, history)
 
-  claim if keeps_to_dates(old holders) { keeps_to_dates(result) }
-  claim if is_sound { trace_records(result, :custody, history) }
+  claim if promises.keeps_to_dates(old holders) { promises.keeps_to_dates(result) }
+  claim if is_sound { promises.trace_records(result, :custody, history) }
 
   gaps = trail.breaks(owners)
   spans = trail.narrowed_spans(owners)
   for at in dating_gaps(gaps, owners, spans) {
-    invariant if is_sound { trace_records(holders, :custody, history) }
+    invariant if is_sound { promises.trace_records(holders, :custody, history) }
 
     owned = owners[at]
     if not is_inventory(owned, history) { continue }

@@ -1,7 +1,11 @@
-// What a report promises of the dossier and the policy that it came from. `review` claims each.
-part promises/input, promises/accounts
+// What a report promises of the dossier and the policy that it came from. `provenance.review`
+// claims each promise, and every spec function that those claims use is in this module. Its parts
+// follow the list under "What's proved" in README.md.
+part promises/input
+part promises/accounts
 part promises/evidence
 part promises/moves
+part promises/trails
 part promises/concerns
 part promises/losses
 part promises/conflicts
@@ -13,14 +17,14 @@ import ./conflicts
 import ./dates { Span, Years }
 import ./dossier { Account, Dossier, Party }
 import ./editions
-import ./evidence { EventKind, Source, SourceKind, Subject, weight }
-import ./gaps { Gap, GapKind, cover_every_break }
+import ./evidence { EventKind, Source, SourceCount, SourceKind, Subject, weight }
+import ./gaps { Gap, GapKind }
 import ./history { History, Record }
 import ./policy { Concern, Name, Policy }
 import ./provenance { Finding, Report }
 import ./timeline { Timeline }
-import ./tracks { trace_records }
-import ./trail { keeps_to_dates }
+import ./tracks
+import ./trail { Step }
 
 pub spec fn records_in(report: Report) -> [Record] {
   report.ownership + report.custody + report.whereabouts

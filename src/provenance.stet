@@ -14,8 +14,8 @@ import ./persecution { could_be_under, exposed_in }
 import ./policy { Policy, Whereabouts, could_be_there }
 import ./promises { gaps_in, has_just, records_in }
 import ./timeline { Timeline }
-import ./tracks { trace_records }
-import ./trail { Step, keeps_to_dates }
+import ./tracks
+import ./trail { Step }
 
 // These are in order of seriousness.
 pub type Action = proceed | research | escalate

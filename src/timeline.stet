@@ -4,21 +4,22 @@ import ./conflicts
 import ./dates { Span }
 import ./events { Event }
 import ./evidence { Subject }
-import ./gaps { Gap, cover_every_break }
+import ./gaps { Gap }
 import ./hearsay/open_days
 import ./history { History, have_both_ends, only_loses_standing }
 import ./one_order { Opening }
 import ./policy { Policy }
 import ./precedence { Link }
-import ./tracks { Trails, trace_records }
-import ./trail { is_reordering, keeps_to_dates }
+import ./tracks { Trails }
+import ./trail { is_reordering }
+import ./promises
 
 // `gaps` has those in the trails, and the conflicts between them.
 pub data Timeline { history: History, trails: Trails, gaps: List<Gap> }
 
 pub spec fn cover_every_trail(found: [Gap], trails: Trails, history: History) -> Bool {
   every subject: Subject {
-    cover_every_break(found, subject, trails.of(subject), history.records)
+    promises.cover_every_break(found, subject, trails.of(subject), history.records)
   }
 }
 
@@ -26,11 +27,11 @@ pub spec fn cover_every_trail(found: [Gap], trails: Trails, history: History) ->
 pub fn Timeline.new(entered: History, policy: Policy) -> Timeline {
   claim only_loses_standing(result.history.records, entered.records)
   claim every at in result.history.corroborating { entered.corroborating.has(at) }
-  claim every subject: Subject { keeps_to_dates(result.trails.of(subject)) }
+  claim every subject: Subject { promises.keeps_to_dates(result.trails.of(subject)) }
   claim cover_every_trail(result.gaps, result.trails, result.history)
   claim if have_both_ends(entered.records) {
     every subject: Subject {
-      trace_records(result.trails.of(subject), subject, result.history)
+      promises.trace_records(result.trails.of(subject), subject, result.history)
     }
   }
 
@@ -124,7 +125,8 @@ fn gaps_along(history: History, trails: Trails) -> List<Gap> {
 
 spec fn is_rearrangement(shown: Trails, trails: Trails) -> Bool {
   every subject: Subject {
-    is_reordering(shown.of(subject), trails.of(subject)) and keeps_to_dates(shown.of(subject))
+    is_reordering(shown.of(subject), trails.of(subject))
+      and promises.keeps_to_dates(shown.of(subject))
   }
 }
 

@@ -4,9 +4,10 @@ import ./dossier { Account }
 import ./evidence { Subject }
 import ./hearsay
 import ./hearsay/receipts
-import ./history { History, Record, have_both_ends, is_agreed_on, speaks_for }
+import ./history { History, Record, have_both_ends }
 import ./inventories
-import ./trail { Effect, Step, is_reordering, keeps_to_dates }
+import ./trail { Effect, Step, is_reordering }
+import ./promises
 
 // Each trail's steps are in order from the making to the offer.
 pub data Trails { owners: List<Step>, holders: List<Step>, countries: List<Step> }
@@ -31,82 +32,13 @@ pub fn Trails.sorted_by(self, turn: pure fn(Step) -> Int) -> Trails {
   }
 }
 
-// The steps go from the making to the offer. Each record that bears on the subject has one, and
-// each says what its record does, with what corroborates it. The owners' trail has no others.
-pub spec fn trace_records(steps: [Step], subject: Subject, history: History) -> Bool {
-  records = history.records
-  steps.size >= 2
-    and steps[0].record == 0
-    and steps[steps.size - 1].record == records.size - 1
-    and (every step in steps { is_true_to_record(step, subject, history) })
-    and every at, record in records { not bears_on(record, subject) or has_step_for(at, steps) }
-}
-
-spec fn has_step_for(record: Int, steps: [Step]) -> Bool {
-  any step in steps { step.record == record }
-}
-
-spec fn bears_on(record: Record, subject: Subject) -> Bool {
-  kind = record.account.kind
-  record.standing != :supporting and kind != :settlement and match subject {
-    :ownership =>
-      kind is not :loan | :consignment | :deposit | :returned | :held | :crossing | :stay
-    :custody => kind is not :owned | :crossing | :stay
-    :whereabouts => kind is :made | :crossing or record.account.country is not none
-  }
-}
-
-spec fn is_true_to_record(step: Step, subject: Subject, history: History) -> Bool {
-  history.records.get(step.record) is some(record)
-    and step.is_proved == (record.standing is :documented | :given)
-    and (subject != :ownership or bears_on(record, subject))
-    and (any position, other in history.records {
-      speaks_for(position, step.record, history)
-        and has_stops_of(step, subject, record.account, other.account)
-    })
-    and (has_dates_of(step, record)
-      or is_agreed_on(step.span, step.record, history)
-      // An owner may have had the work long before the date of their inventory.
-      or (subject == :custody and record.account.kind == :owned))
-}
-
-// The custodian and the country are as `detailed` gives them.
-spec fn has_stops_of(step: Step, subject: Subject, account: Account, detailed: Account) -> Bool {
-  if subject == :whereabouts {
-    return step.to == (account.destination else detailed.country)
-      and every stop in step.from { detailed.country == stop }
-  }
-
-  // An offer through an agent needs the work to be with them.
-  if subject == :custody and account.kind == :offered and detailed.via is not none {
-    return step.to == (account.to else account.party)
-      and every stop in step.from { detailed.via == stop }
-  }
-
-  // A new owner may get the work from an agent, or have it already.
-  has_other_ways =
-    subject == :custody and account.kind is not :loan | :consignment | :deposit | :returned
-  step.to == (account.to else account.party) and every stop in step.from {
-    (account.from else account.party) == stop
-      or (has_other_ways and (detailed.via == stop or step.to == stop))
-  }
-}
-
-// A stay's step is its start, its end or the whole of it.
-spec fn has_dates_of(step: Step, record: Record) -> Bool {
-  until = record.until else return step.span == record.span
-  step.span == record.span
-    or step.span == until
-    or (step.span.first == record.span.first and step.span.last == until.last)
-}
-
 pub fn follow(history: History) -> Trails {
-  claim every subject: Subject { keeps_to_dates(result.of(subject)) }
+  claim every subject: Subject { promises.keeps_to_dates(result.of(subject)) }
 
   // Ownership is traced without loans, consignments and sightings, so they can neither close nor
   // narrow a gap in it.
   claim if have_both_ends(history.records) {
-    every subject: Subject { trace_records(result.of(subject), subject, history) }
+    every subject: Subject { promises.trace_records(result.of(subject), subject, history) }
   }
 
   owners = follow_owners(history)
@@ -115,8 +47,8 @@ pub fn follow(history: History) -> Trails {
 }
 
 fn follow_owners(history: History) -> List<Step> {
-  claim keeps_to_dates(result)
-  claim if have_both_ends(history.records) { trace_records(result, :ownership, history) }
+  claim promises.keeps_to_dates(result)
+  claim if have_both_ends(history.records) { promises.trace_records(result, :ownership, history) }
 
   hearsay.fitted_among_owners(trail.arrange(steps_of(history, :ownership)), history)
 }
@@ -130,17 +62,19 @@ pub proof fn still_traced(steps: [Step], before: [Step], subject: Subject, histo
       and every stop in step.from { before[at].from.has(stop) }
   }
 
-  claim if trace_records(before, subject, history) { trace_records(steps, subject, history) }
+  claim if promises.trace_records(before, subject, history) {
+    promises.trace_records(steps, subject, history)
+  }
 }
 
 fn steps_of(history: History, subject: Subject) -> List<Step> {
-  claim if have_both_ends(history.records) { trace_records(result, subject, history) }
+  claim if have_both_ends(history.records) { promises.trace_records(result, subject, history) }
 
   var steps = List<Step>()
   for at, record in history.records {
-    invariant every step in steps { is_true_to_record(step, subject, history) }
+    invariant every step in steps { promises.is_true_to_record(step, subject, history) }
 
-    invariant if at > 0 and bears_on(history.records[at - 1], subject) {
+    invariant if at > 0 and promises.bears_on(history.records[at - 1], subject) {
       steps.size > 0 and steps[steps.size - 1].record == at - 1
     }
 
@@ -153,13 +87,13 @@ fn steps_of(history: History, subject: Subject) -> List<Step> {
 }
 
 fn steps_for(at: Size, record: Record, subject: Subject) -> List<Step> {
-  claim if bears_on(record, subject) { not result.is_empty() }
+  claim if promises.bears_on(record, subject) { not result.is_empty() }
   claim every step in result {
     step.record == at
       and step.is_proved == (record.standing is :documented | :given)
-      and has_stops_of(step, subject, record.account, record.account)
-      and has_dates_of(step, record)
-      and (subject != :ownership or bears_on(record, subject))
+      and promises.has_stops_of(step, subject, record.account, record.account)
+      and promises.has_dates_of(step, record)
+      and (subject != :ownership or promises.bears_on(record, subject))
   }
 
   // Its event is already a step, though it may be the only account to give the country.
@@ -173,9 +107,9 @@ fn steps_for(at: Size, record: Record, subject: Subject) -> List<Step> {
 }
 
 fn follow_holders(history: History, owners: [Step]) -> List<Step> {
-  claim keeps_to_dates(result)
-  claim if have_both_ends(history.records) and trace_records(owners, :ownership, history) {
-    trace_records(result, :custody, history)
+  claim promises.keeps_to_dates(result)
+  claim if have_both_ends(history.records) and promises.trace_records(owners, :ownership, history) {
+    promises.trace_records(result, :custody, history)
   }
 
   entered = steps_of(history, :custody)

@@ -4,6 +4,7 @@ import time { DayNumber }
 import ./dates { Span }
 import ./handovers
 import ./hearsay/receipts
+import ./promises
 
 pub data Step {
   record: Size,      // Its position in the history's records.
@@ -86,15 +87,8 @@ pub data Break {
   has_too_many_orders: Bool = false,  // They couldn't all be tried, so it spans the whole trail.
 }
 
-// Between the making and the offer, no step comes before one that's certainly earlier.
-pub spec fn keeps_to_dates(trail: [Step]) -> Bool {
-  every later in 1..trail.size - 1 {
-    every earlier in 1..later { trail[earlier].span.first <= trail[later].span.last }
-  }
-}
-
 pub fn is_in_date_order(trail: [Step]) -> Bool {
-  claim result == keeps_to_dates(trail)
+  claim result == promises.keeps_to_dates(trail)
 
   var since = dates.first_day
   for at in 1..trail.size - 1 {
@@ -133,7 +127,7 @@ pub fn sorted_between_ends(steps: [Step], turn: pure fn(Step) -> Int) -> List<St
 pub fn arrange(steps: [Step]) -> List<Step> {
   require steps.size >= 2
   claim is_reordering(result, steps)
-  claim keeps_to_dates(result)
+  claim promises.keeps_to_dates(result)
 
   var trail: List<Step> = [steps[0]], remaining = copy steps[1..steps.size - 1]
   while not remaining.is_empty() {
@@ -268,53 +262,16 @@ fn awaits_another(step: Step, reached: Set<Str>, visited: Set<Str>) -> Bool {
   not step.is_transfer() and reached.has(step.from[0])
 }
 
-// A step starts where the one before it ended, and is proved if it moves the work. The last step
-// is the offer, which needs no proof.
-pub spec fn is_carried(trail: [Step], at: Int) -> Bool {
-  1 <= at < trail.size
-    and trail[at].starts_from(trail[at - 1].to)
-    and (trail[at].is_proved or trail[at].stays_at(trail[at].to) or at == trail.size - 1)
-}
-
-// The making and the offer are taken as given, and any other step's date counts if it's proved.
-spec fn has_a_sure_date(trail: [Step], at: Int) -> Bool {
-  0 <= at < trail.size and (at == 0 or at == trail.size - 1 or trail[at].is_proved)
-}
-
-// The steps before `at` could all have happened by that day.
-spec fn could_be_over(trail: [Step], at: Int, day: Int) -> Bool {
-  every earlier in 0..at {
-    not has_a_sure_date(trail, earlier) or trail[earlier].span.first <= day
-  }
-}
-
-// The steps from `at` on could all have happened on or after that day.
-spec fn could_be_to_come(trail: [Step], at: Int, day: Int) -> Bool {
-  every later in at..trail.size {
-    not has_a_sure_date(trail, later) or day <= trail[later].span.last
-  }
-}
-
-// `span` has each day on which the step at `at`, or one that's missing just before it, could have
-// happened.
-pub spec fn takes_in(span: Span, trail: [Step], at: Int) -> Bool {
-  every day: Int {
-    if could_be_over(trail, at, day) and could_be_to_come(trail, at, day) {
-      span.first <= day <= span.last
-    }
-  }
-}
-
 pub spec fn takes_in_its_steps(each: Break, trail: [Step]) -> Bool {
   each.after < each.before < trail.size
-    and every at in each.after + 1..each.before + 1 { takes_in(each.span, trail, at) }
+    and every at in each.after + 1..each.before + 1 { promises.takes_in(each.span, trail, at) }
 }
 
 // Returns the breaks in an arranged trail.
 pub fn breaks(trail: [Step]) -> List<Break> {
   require trail.size >= 2
   claim every at in 1..trail.size {
-    is_carried(trail, at) or any each in result { each.after < at <= each.before }
+    promises.is_carried(trail, at) or any each in result { each.after < at <= each.before }
   }
 
   claim every each in result { takes_in_its_steps(each, trail) }
@@ -324,9 +281,9 @@ pub fn breaks(trail: [Step]) -> List<Break> {
   var found = List<Break>(), after: Size = 0
   for at in 1..trail.size {
     invariant after < at and (at < trail.size or after == at - 1)
-    invariant has_a_sure_date(trail, after)
+    invariant promises.has_a_sure_date(trail, after)
     invariant every done in 1..after + 1 {
-      is_carried(trail, done) or any each in found { each.after < done <= each.before }
+      promises.is_carried(trail, done) or any each in found { each.after < done <= each.before }
     }
 
     if not is_anchor(trail, at) { continue }
@@ -385,9 +342,11 @@ pub fn narrowed_spans(trail: [Step]) -> List<Span> {
 
   var joined = List<(Size, Size)>(), after: Size = 0
   for at in 1..trail.size {
-    invariant after < at and has_a_sure_date(trail, after)
+    invariant after < at and promises.has_a_sure_date(trail, after)
     invariant every pair in joined {
-      pair.0 < pair.1 and has_a_sure_date(trail, pair.0) and has_a_sure_date(trail, pair.1)
+      pair.0 < pair.1
+        and promises.has_a_sure_date(trail, pair.0)
+        and promises.has_a_sure_date(trail, pair.1)
     }
 
     if not is_anchor(trail, at) { continue }
@@ -411,12 +370,12 @@ pub fn narrowed_spans(trail: [Step]) -> List<Span> {
 
 spec fn lose_no_possible_day(spans: [Span], trail: [Step]) -> Bool {
   spans.size == trail.size and every at in 0..trail.size {
-    if has_a_sure_date(trail, at) {
+    if promises.has_a_sure_date(trail, at) {
       (any earlier in 0..at + 1 {
-        has_a_sure_date(trail, earlier) and spans[at].first <= trail[earlier].span.first
+        promises.has_a_sure_date(trail, earlier) and spans[at].first <= trail[earlier].span.first
       })
         and any later in at..trail.size {
-          has_a_sure_date(trail, later) and trail[later].span.last <= spans[at].last
+          promises.has_a_sure_date(trail, later) and trail[later].span.last <= spans[at].last
         }
     }
   }

@@ -4,9 +4,10 @@ import ../conflicts
 import ../hearsay
 import ../history { History }
 import ../runs { Run }
-import ../trail { Step, is_reordering, keeps_to_dates }
+import ../trail { Step, is_reordering }
 import ./receipts
 import ./tenures { Tenure }
+import ../promises
 
 // The search keeps the best order so far when it has handled about this many steps.
 const effort_limit = 2_000_000
@@ -31,7 +32,7 @@ Score is Ordered
 pub fn among_owners(owners: [Step], history: History) -> List<Step> {
   require owners.size >= 2
   claim is_reordering(result, owners)
-  claim if keeps_to_dates(owners) { keeps_to_dates(result) }
+  claim if promises.keeps_to_dates(owners) { promises.keeps_to_dates(result) }
 
   others = owners.filter(step => not hearsay.is_of_an_owner(step, history))
   if others.size == owners.size { return owners }
@@ -46,7 +47,7 @@ pub fn among_owners(owners: [Step], history: History) -> List<Step> {
 pub fn among_holders(holders: [Step], owners: [Step], history: History) -> List<Step> {
   require holders.size >= 2
   claim is_reordering(result, holders)
-  claim if keeps_to_dates(holders) { keeps_to_dates(result) }
+  claim if promises.keeps_to_dates(holders) { promises.keeps_to_dates(result) }
 
   if not holders.any(step => hearsay.is_hearsay(step, history)) { return holders }
   positions = Map.of_pairs(List.filled_by(owners.size, at => (owners[at].record, Int(at))))
@@ -63,7 +64,7 @@ pub fn among_holders(holders: [Step], owners: [Step], history: History) -> List<
 // The search isn't proved, so its order is checked against the dates.
 fn in_order_of(steps: [Step], order: [Step]) -> List<Step> {
   require steps.size >= 2
-  claim is_reordering(result, steps) and keeps_to_dates(result)
+  claim is_reordering(result, steps) and promises.keeps_to_dates(result)
 
   turns = Map.of_pairs(List.filled_by(order.size, at => (order[at].record, Int(at))))
   sorted = trail.sorted_between_ends(steps, step => turns[step.record])

@@ -44,11 +44,11 @@ pub spec fn is_corroborated_by_evidence(history: History, policy: Policy) -> Boo
 pub spec fn are_enough(
   sources: [Source],
   event: EventKind,
-  secondary_needed: evidence.SourceCount?,
+  secondary_needed: SourceCount?,
 ) -> Bool {
-  (any source in sources { evidence.weight(event, source.kind) == :primary })
+  (any source in sources { weight(event, source.kind) == :primary })
     or (secondary_needed is some(needed)
-      and sources.count(source => evidence.weight(event, source.kind) == :secondary) >= needed)
+      and sources.count(source => weight(event, source.kind) == :secondary) >= needed)
 }
 
 pub spec fn is_soundly_judged(record: Record, dossier: Dossier) -> Bool {

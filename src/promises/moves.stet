@@ -35,7 +35,7 @@ pub spec fn lists_every_unproved_move(report: Report, dossier: Dossier, policy: 
     account.kind is :owned | :held | :stay | :settlement
       or have_evidence_of(records_in(report), account.event, policy)
       or any gap in gaps_in(report) {
-        gaps.is_about(gap, account.kind.subject) and list_as_entered(gap.records, account, dossier)
+        is_about(gap, account.kind.subject) and list_as_entered(gap.records, account, dossier)
       }
   }
 }
@@ -62,4 +62,49 @@ pub spec fn questions_an_agent_without_papers(report: Report, dossier: Dossier) 
     or any record in records_in(report) {
       record.account.to == agent and record.standing == :documented
     }
+}
+
+// There's a gap for each step that doesn't follow on from the last, or moves the work without
+// proof.
+pub spec fn cover_every_break(
+  found: [Gap],
+  subject: Subject,
+  steps: [Step],
+  records: [Record],
+) -> Bool {
+  every at in 1..steps.size {
+    is_carried(steps, at)
+      or (subject == :custody and is_between_owners(steps, at, records))
+      or any gap in found { reports(gap, subject, steps, at, records) }
+  }
+}
+
+// The gap lists the accounts on both sides of a point in a trail, and has all of that point's days.
+pub spec fn reports(gap: Gap, subject: Subject, steps: [Step], at: Int, records: [Record]) -> Bool {
+  1 <= at < steps.size
+    and is_about(gap, subject)
+    and lists(gap, steps[at - 1], records)
+    and lists(gap, steps[at], records)
+    and takes_in(gap.span, steps, at)
+}
+
+pub spec fn lists(gap: Gap, step: Step, records: [Record]) -> Bool {
+  records.get(step.record) is some(record) and gap.records.has(record)
+}
+
+pub spec fn is_about(gap: Gap, subject: Subject) -> Bool {
+  (subject, gap.kind) is (:ownership, :ownership) | (:custody, :custody) | (:whereabouts, :border)
+}
+
+// The work is with an owner before this point and after it, so it's for the owners' trail to judge.
+pub spec fn is_between_owners(steps: [Step], at: Int, records: [Record]) -> Bool {
+  1 <= at < steps.size
+    and is_of_ownership(steps[at - 1], records)
+    and is_of_ownership(steps[at], records)
+}
+
+spec fn is_of_ownership(step: Step, records: [Record]) -> Bool {
+  Record { account, .. } = records.get(step.record) else return false
+  account.kind.subject == :ownership
+    and (account.kind != :offered or account.via is none or account.via == account.party)
 }

@@ -102,20 +102,22 @@ proof fn breaks_are_reported(report: Report, timeline: Timeline, dossier: Dossie
   require every gap in timeline.gaps { conflicts.is_kept(gap, gaps_in(report)) }
   require every subject: Subject {
     steps = timeline.trails.of(subject)
-    trace_records(steps, subject, timeline.history)
-      and keeps_to_dates(steps)
-      and gaps.cover_every_break(timeline.gaps, subject, steps, records)
+    promises.trace_records(steps, subject, timeline.history)
+      and promises.keeps_to_dates(steps)
+      and promises.cover_every_break(timeline.gaps, subject, steps, records)
   }
 
   claim promises.is_behind(timeline, report, dossier, policy)
 
   // This would be proved without the step, but only by a long search.
   prove every subject: Subject {
-    every gap in timeline.gaps { not gaps.is_about(gap, subject) or gaps_in(report).has(gap) }
+    every gap in timeline.gaps {
+      not promises.is_about(gap, subject) or gaps_in(report).has(gap)
+    }
   }
 
   prove every subject: Subject {
-    gaps.cover_every_break(gaps_in(report), subject, timeline.trails.of(subject), records)
+    promises.cover_every_break(gaps_in(report), subject, timeline.trails.of(subject), records)
   }
 }
 
@@ -137,7 +139,7 @@ proof fn unproved_moves_are_listed(
     if account.kind is not :owned | :held | :stay | :settlement
         and records[at + 1].standing is :unproved | :disputed {
       any gap in gaps_in(report) {
-        gaps.is_about(gap, account.kind.subject) and gap.records.has(records[at + 1])
+        promises.is_about(gap, account.kind.subject) and gap.records.has(records[at + 1])
       }
     }
   } by {
@@ -161,13 +163,15 @@ proof fn unproved_move_is_in_a_gap(found: [Gap], steps: [Step], traced: History,
   require promises.fits_its_kind(account)
     and account.kind is not :owned | :held | :stay | :settlement
   require records[at].standing is :unproved | :disputed
-  require trace_records(steps, subject, traced)
-    and gaps.cover_every_break(found, subject, steps, records)
+  require promises.trace_records(steps, subject, traced)
+    and promises.cover_every_break(found, subject, steps, records)
 
-  claim any gap in found { gaps.is_about(gap, subject) and gap.records.has(records[at]) }
+  claim any gap in found {
+    promises.is_about(gap, subject) and gap.records.has(records[at])
+  }
 
   if steps.find_where(step => step.record == at) is some(position) {
-    prove not trail.is_carried(steps, position)
+    prove not promises.is_carried(steps, position)
   }
 }
 
@@ -185,7 +189,7 @@ proof fn seller_is_traced(report: Report, timeline: Timeline, dossier: Dossier, 
   prove owners[owners.size - 1].to == dossier.offer.seller
   if owners.find_where(step => step.to == dossier.offer.seller) is some(first) {
     prove if first == 0 { dossier.artwork.artist == dossier.offer.seller }
-    if first > 0 and trail.is_carried(owners, first) {
+    if first > 0 and promises.is_carried(owners, first) {
       at = owners[first].record
       prove promises.gives_title(records[at], dossier.offer.seller)
     }
@@ -197,7 +201,7 @@ proof fn agent_is_traced(report: Report, timeline: Timeline, dossier: Dossier, p
   spec holders = timeline.trails.holders
 
   require promises.are_as_entered(records, dossier, policy) and has_just(report, records)
-  require trace_records(holders, :custody, timeline.history)
+  require promises.trace_records(holders, :custody, timeline.history)
   require every account in dossier.accounts { promises.fits_its_kind(account) }
   require promises.stand_on_evidence(records, policy)
   require report.recommendation != :proceed or gaps.has_papers_for_agent(holders, records)
