@@ -1,13 +1,12 @@
 // Finds accounts that can't both be right. It never chooses between them.
 import ./clashes { Clash }
-import ./dates { Span }
 import ./dossier { Account }
 import ./evidence { Subject }
 import ./gaps { Gap }
 import ./hearsay
-import ./history { History, Record }
-import ./trail { Step }
+import ./history { History, Record, extent_of }
 import ./promises
+import ./trail { Step }
 
 table Detail | words: Str {
   kind       | "what happened"
@@ -421,13 +420,4 @@ fn conflict(problem: Str, take records: List<Record>) -> Gap {
     .filter(kind => not evidence.primary_sources(kind).is_empty())
   if not kinds.is_empty() { documents.push("An independent {gaps.sources_for(kinds)}") }
   Gap { kind: :conflict, span: extent_of(records), problem, records, documents }
-}
-
-// Returns all the days that any of the records could be about.
-pub fn extent_of(records: [Record]) -> Span {
-  claim every record in records { promises.has_days_of(result, record) }
-  claim any record in records { record.span.first == result.first }
-  claim any record in records { (record.until else record.span).last == result.last }
-
-  dates.extent(records.map(record => record.extent()))
 }

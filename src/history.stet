@@ -7,8 +7,9 @@ import ./dates { Approximate, Span, Years }
 import ./dossier { Account, Dossier, Invalid, making_event, offer_event }
 import ./editions { Editions }
 import ./evidence { Source }
-import ./policy { Concern, Policy, Presence, Whereabouts, could_be_there }
+import ./policy { Policy }
 import ./promises
+import ./summaries { summarize }
 
 pub table Standing | is_relied_on: Bool {
   given            | true  // The making or the offer.
@@ -41,6 +42,15 @@ pub data History {
 pub fn Record.extent(self) -> Span {
   until = @until else return @span
   Span { first: @span.first, last: until.last }
+}
+
+// Returns all the days that any of the records could be about.
+pub fn extent_of(records: [Record]) -> Span {
+  claim every record in records { promises.has_days_of(result, record) }
+  claim any record in records { record.span.first == result.first }
+  claim any record in records { (record.until else record.span).last == result.last }
+
+  dates.extent(records.map(record => record.extent()))
 }
 
 // Returns the days that a stay covers however its dates are read.
@@ -203,7 +213,7 @@ pub fn History.days_of(self, event: Str) -> Span {
 
   lead =
     @records.find_where(record => record.standing == :documented and record.account.event == event)
-  if lead is some(at) { @as_agreed(at).span } else { conflicts.extent_of(@accounts_of(event)) }
+  if lead is some(at) { @as_agreed(at).span } else { extent_of(@accounts_of(event)) }
 }
 
 spec fn is_filled_in(agreed: Record, at: Size, history: History) -> Bool {
@@ -285,79 +295,6 @@ fn standing_of(
   is_adequate =
     evidence.is_adequate(account.kind, sources, policy.secondary_sources, is_of_custodian, editions)
   if is_adequate { :documented } else { :unproved }
-}
-
-pub fn History.whereabouts(self) -> Whereabouts {
-  // Only a documented stay can show that the work was elsewhere, and only between its dates.
-  claim every stay in result.stays {
-    any record in @records {
-      record.standing == :documented
-        and record.until is some(until)
-        and record.span.last <= stay.span.first
-        and stay.span.last <= until.first
-        and record.countries().has(stay.country)
-    }
-  }
-
-  claim every concern: Concern {
-    every day: Int {
-      could_be_there(result, concern, day) or promises.rule_out(@records, concern, day)
-    }
-  }
-
-  var whereabouts = Whereabouts { stays: [], sightings: [] }
-  for at, record in @records {
-    invariant every done in @records[..at] { is_sighted(done, whereabouts.sightings) }
-    invariant every done in @records[..at] { has_its_origin(done, @records, whereabouts) }
-
-    countries = record.countries()
-    whereabouts.sightings += countries.map(country => Presence { country, span: record.extent() })
-    if record.standing == :documented and record.throughout() is some(span) {
-      whereabouts.stays += countries.map(country => Presence { country, span })
-    }
-
-    if record.account.kind != :crossing or record.account.country is not none { continue }
-    if @documented_country(record.account.event) is some(country) {
-      whereabouts.sightings.push(Presence { country, span: record.span })
-    } else {
-      whereabouts.from_anywhere.push(record.span)
-    }
-  }
-
-  whereabouts
-}
-
-fn History.documented_country(self, event: Str) -> Text? {
-  lead = try @records.first_where(record => {
-    record.standing == :documented and record.account.event == event
-  })
-
-  lead.account.country
-}
-
-spec fn has_its_origin(record: Record, records: [Record], whereabouts: Whereabouts) -> Bool {
-  record.account.kind != :crossing
-    or record.account.country is not none
-    or whereabouts.from_anywhere.has(record.span)
-    or any lead in records {
-      lead.standing == :documented
-        and lead.account.event == record.account.event
-        and lead.account.country is some(country)
-        and whereabouts.sightings.has(Presence { country, span: record.span })
-    }
-}
-
-spec fn is_sighted(record: Record, sightings: [Presence]) -> Bool {
-  is_sighted_in(record.account.country, record, sightings)
-    and is_sighted_in(record.account.destination, record, sightings)
-}
-
-spec fn is_sighted_in(country: Text?, record: Record, sightings: [Presence]) -> Bool {
-  country is none or any seen in sightings {
-    country == seen.country
-      and seen.span.first == record.span.first
-      and seen.span.last == (record.until else record.span).last
-  }
 }
 
 // Returns the parties who may have had the work without owning it.
@@ -447,40 +384,4 @@ fn given(account: Account, span: Span, names: Map<Text, Text>) -> Record {
   }
 }
 
-pub fn History.name_of(self, id: Str?) -> Text { name_of(id, @names) }
-
-fn name_of(id: Str?, names: Map<Text, Text>) -> Text {
-  known = id else return "an unknown party"
-  names.get(known) else panic("a checked dossier declares every party")
-}
-
-fn summarize(account: Account, names: Map<Text, Text>) -> Text {
-  from = name_of(account.from, names)
-  to = name_of(account.to, names)
-  party = name_of(account.party, names)
-  country = account.country else "an unknown country"
-  var summary: Text = match account.kind {
-    :made => "made by {party}"
-    :offered => "offered by {party}"
-    :owned => "owned by {party}"
-    :held => "held by {party}"
-    :sale => "sold by {from} to {to}"
-    :gift => "given by {from} to {to}"
-    :inheritance => "inherited from {from} by {to}"
-    :restitution => "restituted by {from} to {to}"
-    :seizure => "seized from {from} by {to}"
-    :settlement => "settled with {party}"
-    :loan => "lent by {from} to {to}"
-    :consignment => "consigned by {from} to {to}"
-    :deposit => "deposited by {from} with {to}"
-    :returned => "returned by {from} to {to}"
-    :crossing =>
-      return "moved from {country} to {account.destination else panic("a crossing has one")}"
-    :stay => return "stayed in {country} until {account.until else panic("a stay has an end")}"
-  }
-
-  if account.via is some(via) { summary += ", through {name_of(via, names)}" }
-  if account.country is not none { summary += ", in {country}" }
-  if account.resolves is some(event) { summary += ", to resolve \"{event}\"" }
-  summary
-}
+pub fn History.name_of(self, id: Str?) -> Text { summaries.name_of(id, @names) }

@@ -64,18 +64,6 @@ test "the literature doesn't prove that the agent who's offering the work was it
   expect provenance.review(dossier, museum_policy()).recommendation == :escalate
 }
 
-test "only a documented stay places the work, and only on the days that it surely covers" {
-  whereabouts = history_of([
-    stay("Canada", "c. 1925", "1950"),
-    citing(stay("Canada", "1951", "1960"), [:testimony]),
-    stay("Canada", "1961", "unknown"),
-    crossing("Canada", "Germany", "1970"),
-  ]).whereabouts()
-  expect whereabouts.stays.map(each => "{each.span}") == ["1930-12-31 to 1950-01-01"]
-  expect whereabouts.sightings.map(each => each.country)
-    == ["France", "Canada", "Canada", "Canada", "Canada", "Germany", "France"]
-}
-
 test "a source with a blank id is never cited" {
   var dossier = painting("ann", [sale("artist", "ann", "1910")])
   dossier.sources.push(Source { id: "", kind: :letter, citation: "A letter" })

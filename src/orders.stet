@@ -50,7 +50,7 @@ pub fn days_of_missing_steps(steps: [Step], most: Size) -> List<Span>? {
 pub fn stages(steps: [Step], most: Size, watched: Set<Text>) -> List<Stage>? {
   require steps.size >= 2
 
-  life = trail.days_of(steps)
+  life = trail.extent(steps)
   search = Search.new(steps, life, watched)
   start = search.refilled(Progress { here: steps[0].to, since: life.first, ready: [], later: 0 })
   var found: List<Stage> = [search.stage_at(start, 0)]

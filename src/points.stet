@@ -16,7 +16,7 @@ pub type Points {
 pub fn Points.new(steps: [Step]) -> Points {
   require steps.size >= 2
 
-  life = trail.days_of(steps)
+  life = trail.extent(steps)
   var days = List.filled(steps.size, life)
   var missing = List<Int>()
   var first = life.first

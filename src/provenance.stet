@@ -15,6 +15,7 @@ import ./policy { Policy, Whereabouts, could_be_there }
 import ./promises { gaps_in, has_just, records_in }
 import ./timeline { Timeline }
 import ./tracks
+import ./whereabouts
 import ./trail { Step }
 
 // These are in order of seriousness.
@@ -137,7 +138,7 @@ fn report_on(dossier: Dossier, timeline: Timeline, lost: Losses, policy: Policy)
 
   history = timeline.history
   trails = timeline.trails
-  known = history.whereabouts()
+  known = whereabouts.from_records(history.records)
   prove every rest in known.at_rest().stays {
     every day in rest.span.first..rest.span.last + 1 { promises.is_inside_a_stay(day, records) }
   }

@@ -74,7 +74,7 @@ pub fn Step.moves(self) -> Bool { not @stays_at(@to) }
 pub fn Step.is_held_in_place(self) -> Bool { @leeway.within is not none }
 
 // Returns all the days on which any of the steps could have happened.
-pub fn days_of(steps: [Step]) -> Span { dates.extent(steps.map(step => step.span)) }
+pub fn extent(steps: [Step]) -> Span { dates.extent(steps.map(step => step.span)) }
 
 // A stretch of a trail that the evidence doesn't carry the work across. `after` and `before` are
 // the positions of the steps at its ends.

@@ -68,7 +68,7 @@ fn doubtful_days(breaks: [Break], unreported: [Break], steps: [Step]) -> Doubt {
     missing = missing_in(breaks, points)
     if missing.is_empty() { continue }
     spans += missing.map(at => points.for_loose_ends(at))
-    life = trail.days_of(points.steps)
+    life = trail.extent(points.steps)
 
     // Hearsay that's held in place has its reach instead.
     free = Points.new(points.steps.filter(step => not step.is_held_in_place()))

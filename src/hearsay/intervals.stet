@@ -104,7 +104,7 @@ fn last_days_of_loans(stages: [Stage], steps: [Step], history: History) -> List<
 // Returns how long a loan that began on one of these days could have lasted, by the dates alone.
 pub fn surely_over_by(begun: Span, proved: [Step], history: History) -> DayNumber {
   later = proved.filter(step => begun.is_before(step.span) and ends_a_loan(step, history))
-  later.map(step => step.span.last).min() else trail.days_of(proved).last
+  later.map(step => step.span.last).min() else trail.extent(proved).last
 }
 
 // An account of who owned the work doesn't show who held it.
