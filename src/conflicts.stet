@@ -102,69 +102,21 @@ fn interruptions_of(stay: Record, records: [Record]) -> List<Record> {
     + events.filter(told => interrupt_only_together(stay, told)).flat_map(told => told)
 }
 
-// Stops relying on records that conflict, and lets one documented record stand for each event on
-// which the accounts agree. A stay moves nothing, so each documented account of one can stand.
-pub fn settle(records: [Record]) -> List<Record> {
+// Says for each record whether the accounts of its event differ, it's a stay that's interrupted, or
+// it's dated before the making.
+pub fn contested(records: [Record]) -> List<Bool> {
   claim result.size == records.size
   claim every at, record in records {
-    result[at] == Record { ..record, standing: result[at].standing }
-      and (result[at].standing == record.standing or not result[at].standing.is_relied_on)
-  }
-
-  claim every at, record in records {
-    if promises.is_contested(record, records) { result[at].standing == :disputed }
-  }
-
-  claim every at, record in records {
-    if result[at].standing == :supporting and record.standing != :supporting {
-      any lead in records {
-        lead.standing == :documented and lead.account.event == record.account.event
-      }
-    }
+    if promises.is_contested(record, records) { result[at] }
   }
 
   disputed = disputed_events(records)
-  weighed = records.map(record => {
-    is_disputed = disputed.has(record.account.event)
+  makings = records.filter(record => record.account.kind == :made)
+  records.map(record => {
+    disputed.has(record.account.event)
       or not interruptions_of(record, records).is_empty()
-      or records.any(other => other.account.kind == :made and record.span.is_before(other.span))
-    if is_disputed { Record { ..record, standing: :disputed } } else { record }
+      or makings.any(making => record.span.is_before(making.span))
   })
-
-  var leads = Map<Text, Int>()
-  for at, record in weighed {
-    invariant every event, position in leads {
-      0 <= position < at
-        and records[position].standing == :documented
-        and records[position].account.event == event
-    }
-
-    if record.standing != :documented { continue }
-    edit lead = leads.get_or_insert(record.account.event, at)
-    if vagueness(record) < vagueness(weighed[lead]) { lead = at }
-  }
-
-  List.filled_by(weighed.size, at => {
-    record = weighed[at]
-    is_supporting =
-      record.standing != :disputed and leads.get(record.account.event) is some(lead) and lead != at
-    stands_too = record.standing == :documented and record.account.kind == :stay
-    if is_supporting and not stands_too {
-      Record { ..record, standing: :supporting }
-    } else {
-      record
-    }
-  })
-}
-
-// The parties count most, as `History.as_agreed` can fill in the rest.
-fn vagueness(record: Record) -> (Int, Int, Int) {
-  account = record.account
-  (
-    [account.from, account.to].count(fact => fact is none),
-    [account.via, account.country].count(fact => fact is none),
-    record.span.days(),
-  )
 }
 
 // Returns the gaps, with each conflict listing the accounts that support those in it. Accounts that

@@ -1,23 +1,14 @@
-// A dossier's accounts with their dates, parties and sources worked out, and how far each can be
-// relied on.
+// A dossier's accounts with their dates, parties and sources worked out.
 import json { Json }
 import time { Date }
-import ./conflicts
 import ./dates { Approximate, Span, Years }
 import ./dossier { Account, Dossier, Invalid, making_event, offer_event }
 import ./editions { Editions }
 import ./evidence { Source }
 import ./policy { Policy }
 import ./promises
+import ./standings { Standing }
 import ./summaries { summarize }
-
-pub table Standing | is_relied_on: Bool {
-  given            | true  // The making or the offer.
-  documented       | true
-  unproved         | false
-  disputed         | false  // Accounts conflict, however good this one's sources are.
-  supporting       | false  // It agrees with a documented account, which stands for their event.
-}
 
 pub data Record {
   account: Account,
@@ -108,7 +99,7 @@ pub fn History.new(dossier: Dossier, policy: Policy) -> History fails Invalid {
   )
 
   life = Span { first: made.first, last: offered }
-  custodians = custodians_in(dossier)
+  custodians = standings.custodians_in(dossier)
   editions = Editions.new(dossier.sources)
   var records = List<Record>()
   for at, account in dossier.accounts {
@@ -132,7 +123,7 @@ pub fn History.new(dossier: Dossier, policy: Policy) -> History fails Invalid {
 
     (span, until) = account_dates(account, life, policy.circa_years, "accounts[{at}]")
     sources = editions.as_current(account.sources, dossier.sources)
-    standing = standing_of(account, sources, editions, custodians, policy)
+    standing = standings.by_sources(account, sources, editions, custodians, policy)
     records.push(Record {
       account,
       summary: summarize(account, names),
@@ -146,7 +137,7 @@ pub fn History.new(dossier: Dossier, policy: Policy) -> History fails Invalid {
   making = given(making_account(dossier), made, names)
   offer = given(offer_account(dossier), Span { first: offered, last: offered }, names)
   judged = [making] + records + [offer]
-  settled = conflicts.settle(judged)
+  settled = standings.settle(judged)
   var corroborating = Set<Size>()
   for at, record in settled {
     if record.standing == :supporting and judged[at].standing == :documented {
@@ -231,43 +222,6 @@ spec fn is_filled_in(agreed: Record, at: Size, history: History) -> Bool {
     and promises.is_agreed_on(span, at, history)
 }
 
-// The records are as they were, except that some may now be disputed.
-pub spec fn only_loses_standing(records: [Record], before: [Record]) -> Bool {
-  records.size == before.size and every at, record in before {
-    records[at] == record or records[at] == Record { ..record, standing: :disputed }
-  }
-}
-
-pub proof fn disputing_keeps_the_rules(
-  records: [Record],
-  before: [Record],
-  dossier: Dossier,
-  policy: Policy,
-) {
-  require only_loses_standing(records, before)
-  require promises.are_as_entered(before, dossier, policy)
-  claim promises.are_as_entered(records, dossier, policy)
-  claim every record in records { promises.comes_from(record, dossier, policy) }
-  claim if promises.stand_on_evidence(before, policy) {
-    promises.stand_on_evidence(records, policy)
-  }
-
-  claim if promises.contested_are_disputed(before) { promises.contested_are_disputed(records) }
-}
-
-// Stops relying on the accounts of these events.
-pub fn History.dispute(edit self, events: Set<Text>) {
-  claim only_loses_standing(@records, old @records)
-  claim every at in @corroborating { (old @corroborating).has(at) }
-
-  @corroborating.retain(at => not events.has(@records[at].account.event))
-  for edit record in @records {
-    if record.standing == :documented and events.has(record.account.event) {
-      record.standing = :disputed
-    }
-  }
-}
-
 // Returns the history as if no hearsay had been entered, apart from any that's disputed.
 pub fn History.without_hearsay(self) -> History {
   var records = List<Record>(), corroborating = Set<Size>()
@@ -282,48 +236,6 @@ pub fn History.without_hearsay(self) -> History {
   }
 
   History { records, names: @names, custodians: @custodians, corroborating }
-}
-
-fn standing_of(
-  account: Account,
-  sources: [Source],
-  editions: Editions,
-  custodians: Set<Text>,
-  policy: Policy,
-) -> Standing {
-  is_of_custodian = (account.to else account.party) is some(party) and custodians.has(party)
-  is_adequate =
-    evidence.is_adequate(account.kind, sources, policy.secondary_sources, is_of_custodian, editions)
-  if is_adequate { :documented } else { :unproved }
-}
-
-// Returns the parties who may have had the work without owning it.
-fn custodians_in(dossier: Dossier) -> Set<Text> {
-  claim every id: Text {
-    if promises.is_custodian(id, dossier) { result.has(id) }
-  }
-
-  var custodians = Set<Text>()
-  for party in dossier.parties {
-    if party.role == :dealer { custodians.add(party.id) }
-  }
-
-  for account in dossier.accounts {
-    if custodian_in(account) is some(party) { custodians.add(party) }
-    if account.via is some(party) { custodians.add(party) }
-  }
-
-  if dossier.offer.via is some(party) { custodians.add(party) }
-
-  custodians
-}
-
-fn custodian_in(account: Account) -> Text? {
-  match account.kind {
-    :loan | :consignment | :deposit | :seizure => account.to
-    :returned => account.from
-    else => none
-  }
 }
 
 fn account_dates(account: Account, life: Span, circa_years: Years, path: Str) -> (Span, Span?) {

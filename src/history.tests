@@ -10,7 +10,7 @@ fn records_of(accounts: List<Account>) -> List<Record> {
   copy history_of(accounts).records[1..accounts.size + 1]
 }
 
-fn standings(accounts: List<Account>) -> List<Standing> {
+fn standings_of(accounts: List<Account>) -> List<Standing> {
   records_of(accounts).map(record => record.standing)
 }
 
@@ -20,7 +20,7 @@ test "a record has its account's words, sources and standing" {
   expect record.summary == "sold by artist to ann, through dealer, in France"
   expect record.sources.map(source => source.citation) == ["The bill of sale", "The letter"]
   expect record.standing == :documented
-  expect standings([citing(account, [:letter, :letter])]) == [:unproved]
+  expect standings_of([citing(account, [:letter, :letter])]) == [:unproved]
 }
 
 test "a vague date is cut to the time between the making and the offer" {
@@ -42,8 +42,8 @@ test "a date after the offer, or a stay that ends before it begins, is refused" 
 }
 
 test "an inventory doesn't prove that a dealer, a borrower or a looter was the owner" {
-  expect standings([owned("bo", "1930")]) == [:documented]
-  expect standings([owned("dealer", "1930")]) == [:unproved]
+  expect standings_of([owned("bo", "1930")]) == [:documented]
+  expect standings_of([owned("dealer", "1930")]) == [:unproved]
   handover = each(
     passed(:loan, "ann", "bo", "1920"),
     passed(:deposit, "ann", "bo", "1920"),
@@ -53,7 +53,7 @@ test "an inventory doesn't prove that a dealer, a borrower or a looter was the o
     Account { ..sale("ann", "cy", "1940"), via: "bo" },
     Account { ..passed(:seizure, "ann", "cy", "1940"), via: "bo" },
   )
-  expect standings([owned("bo", "1930"), handover])[0] == :unproved
+  expect standings_of([owned("bo", "1930"), handover])[0] == :unproved
 }
 
 test "the literature doesn't prove that the agent who's offering the work was its owner" {

@@ -8,11 +8,12 @@ import ./dossier { Dossier, Invalid, Party, form_of }
 import ./editions
 import ./evidence { Subject }
 import ./gaps { Gap, GapKind }
-import ./history { History, Record, disputing_keeps_the_rules }
+import ./history { History, Record }
 import ./losses { Losses, ResolvedLoss }
 import ./persecution { could_be_under, exposed_in }
 import ./policy { Policy, Whereabouts, could_be_there }
 import ./promises { gaps_in, has_just, records_in }
+import ./standings { disputing_keeps_the_rules }
 import ./timeline { Timeline }
 import ./tracks
 import ./whereabouts

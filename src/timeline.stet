@@ -6,13 +6,14 @@ import ./events { Event }
 import ./evidence { Subject }
 import ./gaps { Gap }
 import ./hearsay/open_days
-import ./history { History, have_both_ends, only_loses_standing }
+import ./history { History, have_both_ends }
 import ./one_order { Opening }
 import ./policy { Policy }
 import ./precedence { Link }
+import ./promises
+import ./standings { only_loses_standing }
 import ./tracks { Trails }
 import ./trail { is_reordering }
-import ./promises
 
 // `gaps` has those in the trails, and the conflicts between them.
 pub data Timeline { history: History, trails: Trails, gaps: List<Gap> }
@@ -40,7 +41,7 @@ pub fn Timeline.new(entered: History, policy: Policy) -> Timeline {
     without_hearsay = compare_without_hearsay(history, found, policy)
     match compare(history, tracks.follow(history), found, without_hearsay, policy) {
       :clash(more) => {
-        history.dispute(Set.of(more.flat_map(clash => clash.vague)))
+        standings.dispute(edit history, Set.of(more.flat_map(clash => clash.vague)))
         found += more
       }
       :settled(shown, reported) => {

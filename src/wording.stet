@@ -1,8 +1,9 @@
 // Writes a report for people to read.
 import printf
-import ./history { Record, Standing }
+import ./history { Record }
 import ./losses { ResolvedLoss }
 import ./provenance { Action, Finding, Report }
+import ./standings { Standing }
 
 table advice(action: Action, has_forced_sale: Bool) -> Str {
   :proceed  | _     => "PROCEED. The history meets the policy."
