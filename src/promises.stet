@@ -12,7 +12,6 @@ part promises/conflicts
 part promises/verdict
 part proofs/editions
 
-import ./citations
 import ./conflicts
 import ./dates { Span, Years }
 import ./dossier { Account, Dossier, Party }

@@ -1,8 +1,8 @@
 // The library's entry point: reviews an artwork's history against a museum's policy.
-part proofs/provenance, proofs/restored
+part proofs/provenance, proofs/finished
 
 import json { Json }
-import ./citations
+import ./drafts
 import ./conflicts
 import ./dossier { Dossier, Invalid, Party, form_of }
 import ./editions
@@ -100,15 +100,15 @@ pub fn review(dossier: Dossier, policy: Policy) -> Report fails Invalid {
   proof agent_is_traced(report, timeline, dossier, policy)
 
   spec draft = report
-  cited = citations.keep_originals_in_conflicts(report, dossier)
-  proof restoring_keeps_the_accounts(cited, draft, dossier, policy)
-  proof restoring_keeps_the_evidence(cited, draft, dossier, policy)
-  proof restoring_keeps_the_gaps(cited, draft, dossier, policy)
-  proof restoring_keeps_the_verdict(cited, draft, dossier, policy)
-  proof restoring_keeps_the_losses(cited, draft, dossier, policy)
-  proof restoring_keeps_the_conflicts(cited, draft, dossier, policy)
-  proof restoring_keeps_the_events_whole(cited, draft, dossier, policy)
-  cited
+  finished = drafts.finish(report, dossier)
+  proof finishing_keeps_the_accounts(finished, draft, dossier, policy)
+  proof finishing_keeps_the_evidence(finished, draft, dossier, policy)
+  proof finishing_keeps_the_gaps(finished, draft, dossier, policy)
+  proof finishing_keeps_the_verdict(finished, draft, dossier, policy)
+  proof finishing_keeps_the_losses(finished, draft, dossier, policy)
+  proof finishing_keeps_the_conflicts(finished, draft, dossier, policy)
+  proof finishing_keeps_the_events_whole(finished, draft, dossier, policy)
+  finished
 }
 
 fn report_on(dossier: Dossier, timeline: Timeline, lost: Losses, policy: Policy) -> Report {

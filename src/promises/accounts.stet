@@ -144,18 +144,18 @@ pub spec fn replacement_of(id: Text, sources: [Source]) -> Text? {
 pub spec fn have_own_ids(sources: [Source]) -> Bool { sources.all_distinct(source => source.id) }
 
 // `report` is `draft`, except that each account in a conflict has the editions that were entered.
-pub spec fn is_restored(report: Report, draft: Report, dossier: Dossier) -> Bool {
+pub spec fn is_finished(report: Report, draft: Report, dossier: Dossier) -> Bool {
   report.recommendation == draft.recommendation
     and report.findings.size == draft.findings.size
     and (every at, finding in report.findings {
-      is_restored_finding(finding, draft.findings[at], draft, dossier)
+      is_finished_finding(finding, draft.findings[at], draft, dossier)
     })
-    and are_restored(report.ownership, draft.ownership, draft, dossier)
-    and are_restored(report.custody, draft.custody, draft, dossier)
-    and are_restored(report.whereabouts, draft.whereabouts, draft, dossier)
+    and are_finished(report.ownership, draft.ownership, draft, dossier)
+    and are_finished(report.custody, draft.custody, draft, dossier)
+    and are_finished(report.whereabouts, draft.whereabouts, draft, dossier)
 }
 
-pub spec fn is_restored_finding(
+pub spec fn is_finished_finding(
   finding: Finding,
   before: Finding,
   draft: Report,
@@ -163,19 +163,19 @@ pub spec fn is_restored_finding(
 ) -> Bool {
   (finding.action, finding.gap.kind, finding.gap.span)
       == (before.action, before.gap.kind, before.gap.span)
-    and are_restored(finding.gap.records, before.gap.records, draft, dossier)
+    and are_finished(finding.gap.records, before.gap.records, draft, dossier)
 }
 
-pub spec fn are_restored(
+pub spec fn are_finished(
   records: [Record],
   before: [Record],
   draft: Report,
   dossier: Dossier,
 ) -> Bool {
-  records == before.map(record => restored(record, draft, dossier))
+  records == before.map(record => finished(record, draft, dossier))
 }
 
-pub spec fn restored(record: Record, draft: Report, dossier: Dossier) -> Record {
+pub spec fn finished(record: Record, draft: Report, dossier: Dossier) -> Record {
   if not is_in_a_conflict(record.account, draft) { return record }
   Record { ..record, sources: entered_editions(record.account.sources, dossier.sources) }
 }

@@ -5,7 +5,7 @@ part of promises
 // documented from the making to the offer, except where the report has a gap.
 pub spec fn has_a_gap_for_every_break(report: Report, dossier: Dossier, policy: Policy) -> Bool {
   any draft: Report {
-    is_restored(report, draft, dossier)
+    is_finished(report, draft, dossier)
       and any timeline: Timeline { is_behind(timeline, draft, dossier, policy) }
   }
 }

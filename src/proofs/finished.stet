@@ -1,18 +1,18 @@
-// The lemmas that say that restoring original citations breaks none of a report's promises.
+// The lemmas that say that finishing a draft breaks none of a report's promises.
 part of provenance
 
 spec fn is_made_from(report: Report, draft: Report, dossier: Dossier) -> Bool {
   promises.have_own_ids(dossier.sources)
     and promises.are_soundly_replaced(dossier.sources)
-    and promises.is_restored(report, draft, dossier)
+    and promises.is_finished(report, draft, dossier)
     and every record in records_in(draft) { promises.cites_current_editions(record, dossier) }
 }
 
 proof fn records_match(report: Report, draft: Report, dossier: Dossier, policy: Policy) {
   require is_made_from(report, draft, dossier)
-  claim promises.are_restored(records_in(report), records_in(draft), draft, dossier)
+  claim promises.are_finished(records_in(report), records_in(draft), draft, dossier)
   claim every record in records_in(draft) {
-    shown = promises.restored(record, draft, dossier)
+    shown = promises.finished(record, draft, dossier)
     (every source in record.sources {
       any other in shown.sources { other.kind == source.kind }
     })
@@ -23,7 +23,7 @@ proof fn records_match(report: Report, draft: Report, dossier: Dossier, policy: 
   }
 }
 
-proof fn restoring_keeps_the_accounts(
+proof fn finishing_keeps_the_accounts(
   report: Report,
   draft: Report,
   dossier: Dossier,
@@ -37,7 +37,7 @@ proof fn restoring_keeps_the_accounts(
   records_match(report, draft, dossier, policy)
 }
 
-proof fn restoring_keeps_the_evidence(
+proof fn finishing_keeps_the_evidence(
   report: Report,
   draft: Report,
   dossier: Dossier,
@@ -53,7 +53,7 @@ proof fn restoring_keeps_the_evidence(
   records_match(report, draft, dossier, policy)
 }
 
-proof fn restoring_keeps_the_gaps(report: Report, draft: Report, dossier: Dossier, policy: Policy) {
+proof fn finishing_keeps_the_gaps(report: Report, draft: Report, dossier: Dossier, policy: Policy) {
   require is_made_from(report, draft, dossier)
   require promises.lists_every_unproved_move(draft, dossier, policy)
   require promises.questions_a_seller_without_title(draft, dossier)
@@ -65,7 +65,7 @@ proof fn restoring_keeps_the_gaps(report: Report, draft: Report, dossier: Dossie
   records_match(report, draft, dossier, policy)
 }
 
-proof fn restoring_keeps_the_verdict(
+proof fn finishing_keeps_the_verdict(
   report: Report,
   draft: Report,
   dossier: Dossier,
@@ -90,7 +90,7 @@ proof fn restoring_keeps_the_verdict(
   records_match(report, draft, dossier, policy)
 }
 
-proof fn restoring_keeps_the_losses(
+proof fn finishing_keeps_the_losses(
   report: Report,
   draft: Report,
   dossier: Dossier,
@@ -134,7 +134,7 @@ proof fn restoring_keeps_the_losses(
   }
 }
 
-proof fn restoring_keeps_the_conflicts(
+proof fn finishing_keeps_the_conflicts(
   report: Report,
   draft: Report,
   dossier: Dossier,
@@ -166,7 +166,7 @@ proof fn restoring_keeps_the_conflicts(
   }
 }
 
-proof fn restoring_keeps_the_events_whole(
+proof fn finishing_keeps_the_events_whole(
   report: Report,
   draft: Report,
   dossier: Dossier,

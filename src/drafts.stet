@@ -1,5 +1,4 @@
-// Conflicting sources keep their original citations. A later edition may not say what the earlier
-// one did, and may be the very source that contradicts it.
+// A draft report has the records as the history has them. This gives them the form that's shown.
 import ./dossier { Account, Dossier }
 import ./editions
 import ./evidence { Source }
@@ -7,9 +6,11 @@ import ./history { Record }
 import ./promises { is_in_a_conflict }
 import ./provenance { Finding, Report }
 
-// Gives each account that a conflict lists the editions that were entered, wherever it's shown.
-pub fn keep_originals_in_conflicts(take report: Report, dossier: Dossier) -> Report {
-  claim promises.is_restored(result, old report, dossier)
+// Gives each account that a conflict lists the editions that were entered, wherever it's shown. A
+// later edition may not say what the earlier one did, and may be the very source that contradicts
+// it.
+pub fn finish(take report: Report, dossier: Dossier) -> Report {
+  claim promises.is_finished(result, old report, dossier)
 
   originals = Map.of(
     conflicting_accounts(report).keys(),
@@ -18,27 +19,27 @@ pub fn keep_originals_in_conflicts(take report: Report, dossier: Dossier) -> Rep
 
   spec draft = report
   prove every record: Record {
-    promises.restored(record, draft, dossier)
+    promises.finished(record, draft, dossier)
       == Record { ..record, sources: originals.get(record.account) else record.sources }
   }
 
   for at, edit finding in report.findings {
     invariant every done in 0..at {
-      promises.is_restored_finding(report.findings[done], draft.findings[done], draft, dossier)
+      promises.is_finished_finding(report.findings[done], draft.findings[done], draft, dossier)
     }
 
-    restore_all(edit finding.gap.records, originals)
+    show_all(edit finding.gap.records, originals)
   }
 
   for edit loss in report.resolved {
-    restore_all(edit loss.records, originals)
-    restore_all(edit loss.resolved_by, originals)
+    show_all(edit loss.records, originals)
+    show_all(edit loss.resolved_by, originals)
   }
 
-  for edit caution in report.cautions { restore(edit caution.record, originals) }
-  restore_all(edit report.ownership, originals)
-  restore_all(edit report.custody, originals)
-  restore_all(edit report.whereabouts, originals)
+  for edit caution in report.cautions { show(edit caution.record, originals) }
+  show_all(edit report.ownership, originals)
+  show_all(edit report.custody, originals)
+  show_all(edit report.whereabouts, originals)
   report
 }
 
@@ -54,15 +55,15 @@ fn conflicting_accounts(report: Report) -> Set<Account> {
   accounts
 }
 
-fn restore_all(edit records: List<Record>, originals: Map<Account, List<Source>>) {
+fn show_all(edit records: List<Record>, originals: Map<Account, List<Source>>) {
   claim records == (old records).map(record => Record {
     ..record,
     sources: originals.get(record.account) else record.sources,
   })
 
-  for edit record in records { restore(edit record, originals) }
+  for edit record in records { show(edit record, originals) }
 }
 
-fn restore(edit record: Record, originals: Map<Account, List<Source>>) {
+fn show(edit record: Record, originals: Map<Account, List<Source>>) {
   if originals.get(record.account) is some(sources) { record.sources = sources }
 }
