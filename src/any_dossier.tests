@@ -491,11 +491,9 @@ fn Case.is_disputed(self, event: Name) -> Bool {
 fn Case.own_days(self, event: Name) -> List<Int> {
   told = @told(event)
   days = List.filled_by(offered, at => at + 1)
-  history = History.new(@dossier, @policy)
-  documented = List
-    .filled_by(history.records.size, at => at)
-    .filter(at => history.records[at].standing == :documented or history.corroborating.has(at))
-    .map(at => history.records[at].account)
+  documented = History.new(@dossier, @policy).records
+    .filter(record => record.standing is :documented | :corroborating)
+    .map(record => record.account)
     .filter(account => account.event == event)
   if not documented.is_empty() and not @is_disputed(event) {
     return days.filter(day => documented.all(account => could_be_on(account, day)))
@@ -645,6 +643,12 @@ fn shown_in(report: Report) -> List<Record> {
     + report.ownership
     + report.custody
     + report.whereabouts
+}
+
+test "a report shows an account that corroborates as supporting, wherever it's listed" (seed: u64) {
+  for drawn in draw_cases_with_losses(seed) {
+    expect shown_in(drawn.report).all(record => record.standing != :corroborating)
+  }
 }
 
 test "a new edition of each source changes only citations, and none in a conflict" (seed: u64) {

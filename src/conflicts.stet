@@ -5,6 +5,7 @@ import ./evidence { Subject }
 import ./gaps { Gap }
 import ./hearsay
 import ./history { History, Record, extent_of }
+import ./pooling
 import ./promises
 import ./trail { Step }
 
@@ -218,7 +219,10 @@ fn with_stay(stay: Record, history: History) -> Gap {
 
   others = interruptions_of(stay, history.records)
   alone = others.filter(other => interrupts(stay, other))
-  together = as_agreed(history, record => others.has(record) and not interrupts(stay, record))
+  together = pooling.leads_where(
+    history.records,
+    record => others.has(record) and not interrupts(stay, record),
+  )
   problem = "The work is put in another country during \"{stay.account.event}\"."
   Gap { ..conflict(problem, [stay] + others), span: extent_of(alone + together) }
 }
@@ -312,17 +316,6 @@ pub fn between_owners(history: History, owners: [Step]) -> List<Gap> {
   })
 }
 
-// Returns the chosen records that stand for their events, each with just the days that its
-// documented accounts all allow.
-fn as_agreed(history: History, is_chosen: fn(Record) -> Bool) -> List<Record> {
-  var agreed = List<Record>()
-  for at, record in history.records {
-    if record.standing != :supporting and is_chosen(record) { agreed.push(history.as_agreed(at)) }
-  }
-
-  agreed
-}
-
 table stops_of(subject: Subject) -> Str {
   :ownership   => "owners"
   :custody     => "holders"
@@ -341,7 +334,7 @@ pub fn between_trails(history: History, clash: Clash) -> Gap {
   })
 
   // A stay pulls with just one of its ends, but the conflict has all its days.
-  pulling = as_agreed(history, record => clash.pulling.has(record.account.event))
+  pulling = pooling.leads_where(history.records, record => clash.pulling.has(record.account.event))
   Gap { ..gap, span: clash.span.joined(extent_of(pulling)), documents: dating + gap.documents }
 }
 

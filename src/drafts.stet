@@ -8,7 +8,7 @@ import ./provenance { Finding, Report }
 
 // Gives each account that a conflict lists the editions that were entered, wherever it's shown. A
 // later edition may not say what the earlier one did, and may be the very source that contradicts
-// it.
+// it. A corroborating account is shown as supporting.
 pub fn finish(take report: Report, dossier: Dossier) -> Report {
   claim promises.is_finished(result, old report, dossier)
 
@@ -19,8 +19,7 @@ pub fn finish(take report: Report, dossier: Dossier) -> Report {
 
   spec draft = report
   prove every record: Record {
-    promises.finished(record, draft, dossier)
-      == Record { ..record, sources: originals.get(record.account) else record.sources }
+    promises.finished(record, draft, dossier) == shown(record, originals)
   }
 
   for at, edit finding in report.findings {
@@ -56,14 +55,20 @@ fn conflicting_accounts(report: Report) -> Set<Account> {
 }
 
 fn show_all(edit records: List<Record>, originals: Map<Account, List<Source>>) {
-  claim records == (old records).map(record => Record {
-    ..record,
-    sources: originals.get(record.account) else record.sources,
-  })
+  claim records == (old records).map(record => shown(record, originals))
 
   for edit record in records { show(edit record, originals) }
 }
 
 fn show(edit record: Record, originals: Map<Account, List<Source>>) {
   if originals.get(record.account) is some(sources) { record.sources = sources }
+  if record.standing == :corroborating { record.standing = :supporting }
+}
+
+spec fn shown(record: Record, originals: Map<Account, List<Source>>) -> Record {
+  Record {
+    ..record,
+    sources: originals.get(record.account) else record.sources,
+    standing: if record.standing == :corroborating { :supporting } else { record.standing },
+  }
 }

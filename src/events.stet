@@ -3,6 +3,7 @@
 import ./dates { Span }
 import ./evidence { Subject }
 import ./history { History }
+import ./pooling
 import ./tracks { Trails }
 import ./trail { Step }
 
@@ -21,9 +22,9 @@ pub data Part { subject: Subject, position: Size, step: Step }
 pub fn in_trails(history: History, trails: Trails, counts: fn(Size) -> Bool) -> List<Event> {
   // If several accounts tell of an event, it was within the dates of each.
   var agreed = Map<Text, Span>()
-  for at, record in history.records {
+  for at, record in pooling.all_pooled(history.records) {
     if not counts(at) { continue }
-    days = history.as_agreed(at).span
+    days = record.span
     edit span = agreed.get_or_insert(record.account.event, days)
     span = span.overlap(days) else panic("accounts with no date in common are disputed")
   }

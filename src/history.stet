@@ -22,12 +22,7 @@ pub data Record {
 pub Record is Json
 
 // The records are the making, then the accounts as they were entered, and then the offer.
-pub data History {
-  records: List<Record>,
-  names: Map<Text, Text>,
-  custodians: Set<Text>,
-  corroborating: Set<Size>,  // The positions of the supporting records that have adequate sources.
-}
+pub data History { records: List<Record>, names: Map<Text, Text>, custodians: Set<Text> }
 
 // Returns all the days that the record could be about.
 pub fn Record.extent(self) -> Span {
@@ -67,8 +62,8 @@ pub spec fn have_both_ends(records: [Record]) -> Bool {
   making.account.kind == :made
     and offer.account.kind == :offered
     and offer.account.country is not none
-    and making.standing != :supporting
-    and offer.standing != :supporting
+    and not making.standing.gives_way
+    and not offer.standing.gives_way
 }
 
 pub fn History.new(dossier: Dossier, policy: Policy) -> History fails Invalid {
@@ -84,7 +79,6 @@ pub fn History.new(dossier: Dossier, policy: Policy) -> History fails Invalid {
   }
 
   claim if succeeds { promises.stand_on_evidence(result.records, policy) }
-  claim if succeeds { promises.is_corroborated_by_evidence(result, policy) }
   claim if succeeds { promises.contested_are_disputed(result.records) }
   claim if succeeds { have_both_ends(result.records) }
 
@@ -136,106 +130,17 @@ pub fn History.new(dossier: Dossier, policy: Policy) -> History fails Invalid {
 
   making = given(making_account(dossier), made, names)
   offer = given(offer_account(dossier), Span { first: offered, last: offered }, names)
-  judged = [making] + records + [offer]
-  settled = standings.settle(judged)
-  var corroborating = Set<Size>()
-  for at, record in settled {
-    if record.standing == :supporting and judged[at].standing == :documented {
-      corroborating.add(at)
-    }
-  }
-
-  History { records: settled, names, custodians, corroborating }
-}
-
-// Returns a record with the custodian and the country that any corroborating account gives it, and
-// just the days that they all allow.
-pub fn History.as_agreed(self, at: Size) -> Record {
-  require at < @records.size
-  claim is_filled_in(result, at, self)
-
-  var agreed = copy @records[at]
-  if agreed.standing != :documented or agreed.until is not none { return agreed }
-  for position in @corroborating {
-    other = @records[position]
-    if other.account.event != agreed.account.event { continue }
-    if agreed.account.via is none { agreed.account.via = other.account.via }
-    if agreed.account.country is none { agreed.account.country = other.account.country }
-    agreed.span =
-      agreed.span.overlap(other.span) else panic("accounts with no date in common are disputed")
-  }
-
-  agreed
+  History { records: standings.settle([making] + records + [offer]), names, custodians }
 }
 
 pub fn History.accounts_of(self, event: Str) -> List<Record> {
   @records.filter(record => record.account.event == event)
 }
 
-pub spec fn rests_on_evidence(history: History, policy: Policy) -> Bool {
-  promises.stand_on_evidence(history.records, policy)
-    and promises.is_corroborated_by_evidence(history, policy)
-}
-
-// `span` begins and ends with accounts of the event, and has each day that it could be on.
-pub spec fn are_days_of(span: Span, event: Str, history: History) -> Bool {
-  records = history.records
-  (any record in records {
-    record.account.event == event and record.span.first <= span.first
-  })
-    and (any record in records {
-      record.account.event == event
-        and (span.last <= record.span.last or span.last <= (record.until else record.span).last)
-    })
-    and every policy: Policy {
-      every day: Int {
-        if rests_on_evidence(history, policy)
-            and promises.could_be_on(event, day, records, policy) {
-          span.has(day)
-        }
-      }
-    }
-}
-
-// Returns the days that an event's documented accounts all allow. If it has none to rely on, it
-// could have been on any day from the first of its accounts to the last.
-pub fn History.days_of(self, event: Str) -> Span {
-  claim are_days_of(result, event, self)
-
-  lead =
-    @records.find_where(record => record.standing == :documented and record.account.event == event)
-  if lead is some(at) { @as_agreed(at).span } else { extent_of(@accounts_of(event)) }
-}
-
-spec fn is_filled_in(agreed: Record, at: Size, history: History) -> Bool {
-  records = history.records
-  record = records.get(at) else return false
-  (via, country, span) = (agreed.account.via, agreed.account.country, agreed.span)
-  agreed == Record { ..record, span, account: Account { ..record.account, via, country } }
-    and (record.account.country is none or country == record.account.country)
-    and (any position, other in records {
-      promises.speaks_for(position, at, history) and other.account.via == via
-    })
-    and (any position, other in records {
-      promises.speaks_for(position, at, history) and other.account.country == country
-    })
-    and promises.is_agreed_on(span, at, history)
-}
-
 // Returns the history as if no hearsay had been entered, apart from any that's disputed.
 pub fn History.without_hearsay(self) -> History {
-  var records = List<Record>(), corroborating = Set<Size>()
-  for at, record in @records {
-    if @corroborating.has(at) {
-      corroborating.add(records.size)
-    } else if record.standing is :unproved | :supporting {
-      continue
-    }
-
-    records.push(record)
-  }
-
-  History { records, names: @names, custodians: @custodians, corroborating }
+  records = @records.filter(record => record.standing is not :unproved | :supporting)
+  History { records, names: @names, custodians: @custodians }
 }
 
 fn account_dates(account: Account, life: Span, circa_years: Years, path: Str) -> (Span, Span?) {

@@ -4,9 +4,10 @@ import json { Json }
 import ./dates { Span }
 import ./dossier { Party }
 import ./gaps { Gap, GapKind }
-import ./history { History, Record, are_days_of, rests_on_evidence }
+import ./history { History, Record }
 import ./persecution { could_be_during, is_sale_or_gift_by }
 import ./policy { Policy }
+import ./pooling { are_days_of }
 import ./promises
 import ./redress
 
@@ -34,7 +35,7 @@ pub data Losses {
 }
 
 pub fn review(history: History, parties: [Party], policy: Policy) -> Losses {
-  claim if rests_on_evidence(history, policy) {
+  claim if promises.stand_on_evidence(history.records, policy) {
     promises.list_every_open_loss(result.open, history.records, parties, policy)
   }
 
@@ -58,7 +59,8 @@ fn still_open(lost: [Loss], history: History, policy: Policy) -> List<Gap> {
 
 spec fn is_resolved_or_listed(loss: Loss, found: [Gap], history: History, policy: Policy) -> Bool {
   is_listed_in(found, loss) or every parties: List<Party> {
-    if is_drawn_from(loss, history, parties) and rests_on_evidence(history, policy) {
+    if is_drawn_from(loss, history, parties)
+        and promises.stand_on_evidence(history.records, policy) {
       promises.is_resolved(loss.event, history.records, parties, policy)
     }
   }
@@ -91,7 +93,9 @@ spec fn are_all_in(lost: [Loss], history: History, parties: [Party], policy: Pol
 }
 
 fn find(history: History, parties: [Party], policy: Policy) -> List<Loss> {
-  claim if rests_on_evidence(history, policy) { are_all_in(result, history, parties, policy) }
+  claim if promises.stand_on_evidence(history.records, policy) {
+    are_all_in(result, history, parties, policy)
+  }
 
   persecuted = parties.filter(party => not party.persecuted.is_empty())
   seized = events_where(history, record => record.account.kind == :seizure)
@@ -112,7 +116,7 @@ fn find(history: History, parties: [Party], policy: Policy) -> List<Loss> {
   }
 
   prove every record in history.records {
-    if rests_on_evidence(history, policy)
+    if promises.stand_on_evidence(history.records, policy)
         and promises.is_presumed_forced(record, history.records, parties, policy) {
       have_loss_of(forced, :forced_sale, record)
     }
@@ -136,7 +140,7 @@ fn seizure(event: Text, history: History, parties: [Party]) -> Loss {
 
   records = history.accounts_of(event)
   victims = parties.filter(party => records.any(record => record.account.from == party.id))
-  Loss { kind: :seizure, event, span: history.days_of(event), victims, records }
+  Loss { kind: :seizure, event, span: pooling.days_of(event, history), victims, records }
 }
 
 fn forced_sale(event: Text, history: History, persecuted: [Party], policy: Policy) -> Loss? {
@@ -144,7 +148,7 @@ fn forced_sale(event: Text, history: History, persecuted: [Party], policy: Polic
     loss.kind == :forced_sale and loss.event == event and is_drawn_from(loss, history, persecuted)
   }
 
-  claim if result is none and rests_on_evidence(history, policy) {
+  claim if result is none and promises.stand_on_evidence(history.records, policy) {
     every record in history.records {
       record.account.event != event
         or not promises.is_presumed_forced(record, history.records, persecuted, policy)
@@ -152,7 +156,7 @@ fn forced_sale(event: Text, history: History, persecuted: [Party], policy: Polic
   }
 
   records = history.accounts_of(event)
-  span = history.days_of(event)
+  span = pooling.days_of(event, history)
   victims = persecuted.filter(party => {
     records.any(record => is_sale_or_gift_by(record, party))
       and could_be_during(party, span, policy)

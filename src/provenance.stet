@@ -12,6 +12,7 @@ import ./history { History, Record }
 import ./losses { Losses, ResolvedLoss }
 import ./persecution { could_be_under, exposed_in }
 import ./policy { Policy, Whereabouts, could_be_there }
+import ./pooling
 import ./promises { gaps_in, has_just, records_in }
 import ./standings { disputing_keeps_the_rules }
 import ./timeline { Timeline }
@@ -148,12 +149,15 @@ fn report_on(dossier: Dossier, timeline: Timeline, lost: Losses, policy: Policy)
   found = all_gaps(timeline, lost.open)
   findings = rank(found, history, dossier.parties, policy, known, before_agent)
   prove every gap in found { findings.map(finding => finding.gap).has(gap) }
+  agreed = pooling.all_pooled(history.records)
   Report {
     title: dossier.artwork.title,
     recommendation: recommend(findings),
     findings,
     resolved: lost.resolved,
-    cautions: trails.owners.filter_map(step => caution(history, step.record, lost.events, policy)),
+    cautions: trails.owners.filter_map(step => {
+      caution(history.records[step.record], agreed[step.record], lost.events, policy)
+    }),
     ownership: chain(history, :ownership, trails.owners),
     custody: chain(history, :custody, trails.holders),
     whereabouts: chain(history, :whereabouts, trails.countries),
@@ -275,18 +279,18 @@ fn recommend(findings: [Finding]) -> Action {
   if findings.any(finding => finding.action == :research) { :research } else { :proceed }
 }
 
-// `lost_in` has the events that are reported as losses instead.
-fn caution(history: History, at: Size, lost_in: Set<Text>, policy: Policy) -> Caution? {
-  record = history.as_agreed(at)
+// `agreed` is the record with its pooled facts. `lost_in` has the events that are reported as
+// losses instead.
+fn caution(record: Record, agreed: Record, lost_in: Set<Text>, policy: Policy) -> Caution? {
   if record.standing != :documented or form_of(record.account.kind) != :transfer { return none }
   if lost_in.has(record.account.event) { return none }
   concerns = policy.concerns.filter(concern => {
-    concern.period.span(policy.circa_years).overlaps(record.span)
-      and (record.account.country.map(country => concern.covers(country)) else true)
+    concern.period.span(policy.circa_years).overlaps(agreed.span)
+      and (agreed.account.country.map(country => concern.covers(country)) else true)
   })
 
   if concerns.is_empty() { return none }
-  Caution { concerns: concerns.map(concern => concern.name), record: history.records[at] }
+  Caution { concerns: concerns.map(concern => concern.name), record }
 }
 
 // Returns the records about a subject, in the order of its trail.
@@ -305,19 +309,19 @@ fn chain(history: History, subject: Subject, steps: [Step]) -> List<Record> {
       )
       else panic("a record is in its trail, or supports one that is")
 
-    (position, Int.max_value(), record.standing == :supporting)
+    (position, Int.max_value(), record.standing.gives_way)
   })
 }
 
 // A settlement isn't in the trail. It goes just before the first step that's surely later, or else
 // the offer.
 fn place_of_settlement(record: Record, history: History, steps: [Step]) -> (Int, Int, Bool) {
-  days = if record.standing is :documented | :supporting {
-    history.days_of(record.account.event)
+  days = if record.standing == :documented or record.standing.gives_way {
+    pooling.days_of(record.account.event, history)
   } else {
     record.span
   }
 
   next = steps[1..].find_where(step => days.is_before(step.span)) else (steps.size - 2)
-  (next + 1, days.last, record.standing == :supporting)
+  (next + 1, days.last, record.standing.gives_way)
 }

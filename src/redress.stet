@@ -1,10 +1,11 @@
 // Whether a restitution or a settlement resolves the loss that it names.
 import ./dossier { Account, Party }
 import ./evidence { SourceKind }
-import ./history { History, Record, rests_on_evidence }
+import ./history { History, Record }
 import ./losses { Loss, is_drawn_from }
 import ./persecution { could_be_during }
 import ./policy { Policy }
+import ./pooling
 import ./promises
 
 table Shortfall | words: Str {
@@ -24,7 +25,7 @@ pub fn resolves(attempt: Record, loss: Loss, history: History, policy: Policy) -
     if result
         and attempt.account.resolves == loss.event
         and is_drawn_from(loss, history, parties)
-        and rests_on_evidence(history, policy) {
+        and promises.stand_on_evidence(history.records, policy) {
       promises.puts_right(attempt, loss.event, history.records, parties, policy)
     }
   }
@@ -54,9 +55,9 @@ fn falls_short(
     :no_victim => loss.victims.is_empty()
     :wrong_party =>
       not loss.victims.is_empty() and not loss.victims.any(victim => is_with(victim, account))
-    :too_early => history.days_of(account.event).is_before(loss.span)
+    :too_early => pooling.days_of(account.event, history).is_before(loss.span)
     :under_duress => {
-      days = history.days_of(account.event)
+      days = pooling.days_of(account.event, history)
       loss.victims.any(victim => could_be_during(victim, days, policy))
     }
     :disputed => attempt.standing == :disputed

@@ -1,5 +1,4 @@
-// Decides how far each account can be relied on. Nothing else sets a standing. It takes three
-// stages:
+// Decides how far each account can be relied on. That takes three stages:
 // 1. `by_sources` judges each account on its own sources, as documented or unproved.
 // 2. `settle` disputes the accounts that conflict, and picks one to stand for each other event.
 // 3. `dispute` disputes any event that `Timeline.new` then finds has to be both early and late.
@@ -7,16 +6,20 @@ import ./conflicts
 import ./dossier { Account, Dossier }
 import ./editions { Editions }
 import ./evidence { Source }
-import ./history { History, Record }
+import ./history { Record }
 import ./policy { Policy }
 import ./promises
 
-pub table Standing | is_relied_on: Bool {
-  given            | true  // The making or the offer.
-  documented       | true
-  unproved         | false
-  disputed         | false  // Accounts conflict, however good this one's sources are.
-  supporting       | false  // It agrees with a documented account, which stands for their event.
+// An account that gives way agrees with a documented one, which stands for their event. If it has
+// adequate sources of its own it's corroborating, and `pooling` adds its facts to that one's. A
+// report shows both kinds as supporting.
+pub table Standing | is_relied_on: Bool | gives_way: Bool {
+  given            | true               | false  // The making or the offer.
+  documented       | true               | false
+  unproved         | false              | false
+  disputed         | false              | false  // Accounts conflict, however good this one's sources are.
+  corroborating    | false              | true
+  supporting       | false              | true
 }
 
 pub fn by_sources(
@@ -75,11 +78,15 @@ pub fn settle(records: [Record]) -> List<Record> {
   }
 
   claim every at, record in records {
-    if result[at].standing == :supporting and record.standing != :supporting {
+    if result[at].standing.gives_way and not record.standing.gives_way {
       any lead in records {
         lead.standing == :documented and lead.account.event == record.account.event
       }
     }
+  }
+
+  claim every at, record in records {
+    if result[at].standing == :corroborating { record.standing is :documented | :corroborating }
   }
 
   is_contested = conflicts.contested(records)
@@ -102,18 +109,19 @@ pub fn settle(records: [Record]) -> List<Record> {
 
   List.filled_by(weighed.size, at => {
     record = weighed[at]
-    is_supporting =
-      record.standing != :disputed and leads.get(record.account.event) is some(lead) and lead != at
-    stands_too = record.standing == :documented and record.account.kind == :stay
-    if is_supporting and not stands_too {
-      Record { ..record, standing: :supporting }
-    } else {
-      record
+    has_lead = leads.get(record.account.event) is some(lead) and lead != at
+    match record.standing {
+      :documented if has_lead and record.account.kind != :stay => Record {
+        ..record,
+        standing: :corroborating,
+      }
+      :unproved if has_lead => Record { ..record, standing: :supporting }
+      else => record
     }
   })
 }
 
-// The parties count most, as `History.as_agreed` can fill in the rest.
+// The parties count most, as `pooling` can fill in the rest.
 fn vagueness(record: Record) -> (Int, Int, Int) {
   account = record.account
   (
@@ -124,22 +132,23 @@ fn vagueness(record: Record) -> (Int, Int, Int) {
 }
 
 // Stops relying on the accounts of these events.
-pub fn dispute(edit history: History, events: Set<Text>) {
-  claim only_loses_standing(history.records, old history.records)
-  claim every at in history.corroborating { (old history.corroborating).has(at) }
+pub fn dispute(edit records: List<Record>, events: Set<Text>) {
+  claim only_loses_standing(records, old records)
 
-  history.corroborating.retain(at => not events.has(history.records[at].account.event))
-  for edit record in history.records {
-    if record.standing == :documented and events.has(record.account.event) {
-      record.standing = :disputed
-    }
+  for edit record in records {
+    if not events.has(record.account.event) { continue }
+    if record.standing == :documented { record.standing = :disputed }
+    if record.standing == :corroborating { record.standing = :supporting }
   }
 }
 
-// The records are as they were, except that some may now be disputed.
+// The records are as they were, except that some may now be disputed, or no longer corroborate.
 pub spec fn only_loses_standing(records: [Record], before: [Record]) -> Bool {
   records.size == before.size and every at, record in before {
-    records[at] == record or records[at] == Record { ..record, standing: :disputed }
+    records[at] == record
+      or records[at] == Record { ..record, standing: :disputed }
+      or (record.standing == :corroborating
+        and records[at] == Record { ..record, standing: :supporting })
   }
 }
 

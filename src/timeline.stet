@@ -27,7 +27,6 @@ pub spec fn cover_every_trail(found: [Gap], trails: Trails, history: History) ->
 // Disputes each account that the trails need at different times, and follows them without it.
 pub fn Timeline.new(entered: History, policy: Policy) -> Timeline {
   claim only_loses_standing(result.history.records, entered.records)
-  claim every at in result.history.corroborating { entered.corroborating.has(at) }
   claim every subject: Subject { promises.keeps_to_dates(result.trails.of(subject)) }
   claim cover_every_trail(result.gaps, result.trails, result.history)
   claim if have_both_ends(entered.records) {
@@ -41,7 +40,7 @@ pub fn Timeline.new(entered: History, policy: Policy) -> Timeline {
     without_hearsay = compare_without_hearsay(history, found, policy)
     match compare(history, tracks.follow(history), found, without_hearsay, policy) {
       :clash(more) => {
-        standings.dispute(edit history, Set.of(more.flat_map(clash => clash.vague)))
+        standings.dispute(edit history.records, Set.of(more.flat_map(clash => clash.vague)))
         found += more
       }
       :settled(shown, reported) => {

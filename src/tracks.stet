@@ -6,8 +6,9 @@ import ./hearsay
 import ./hearsay/receipts
 import ./history { History, Record, have_both_ends }
 import ./inventories
-import ./trail { Effect, Step, is_reordering }
+import ./pooling
 import ./promises
+import ./trail { Effect, Step, is_reordering }
 
 // Each trail's steps are in order from the making to the offer.
 pub data Trails { owners: List<Step>, holders: List<Step>, countries: List<Step> }
@@ -70,6 +71,7 @@ pub proof fn still_traced(steps: [Step], before: [Step], subject: Subject, histo
 fn steps_of(history: History, subject: Subject) -> List<Step> {
   claim if have_both_ends(history.records) { promises.trace_records(result, subject, history) }
 
+  agreed = pooling.all_pooled(history.records)
   var steps = List<Step>()
   for at, record in history.records {
     invariant every step in steps { promises.is_true_to_record(step, subject, history) }
@@ -79,8 +81,8 @@ fn steps_of(history: History, subject: Subject) -> List<Step> {
     }
 
     // A corroborating account's facts are in the step of the one that it supports.
-    if record.standing == :supporting and history.corroborating.has(at) { continue }
-    steps.append(steps_for(at, history.as_agreed(at), subject))
+    if record.standing == :corroborating { continue }
+    steps.append(steps_for(at, agreed[at], subject))
   }
 
   steps
@@ -97,7 +99,7 @@ fn steps_for(at: Size, record: Record, subject: Subject) -> List<Step> {
   }
 
   // Its event is already a step, though it may be the only account to give the country.
-  is_repeat = record.standing == :supporting
+  is_repeat = record.standing.gives_way
   if is_repeat and (subject != :whereabouts or record.account.kind == :crossing) { return [] }
   match subject {
     :ownership => ownership_steps(at, record)

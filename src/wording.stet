@@ -25,11 +25,11 @@ table urgency(action: Action) -> Str {
 }
 
 table remark(standing: Standing) -> Str {
-  :given      => "taken as given"
-  :documented => "documented"
-  :unproved   => "not proved"
-  :disputed   => "disputed"
-  :supporting => "supporting account"
+  :given                        => "taken as given"
+  :documented                   => "documented"
+  :unproved                     => "not proved"
+  :disputed                     => "disputed"
+  :corroborating or :supporting => "supporting account"
 }
 
 pub fn text(report: Report) -> Text {

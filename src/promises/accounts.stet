@@ -143,7 +143,8 @@ pub spec fn replacement_of(id: Text, sources: [Source]) -> Text? {
 
 pub spec fn have_own_ids(sources: [Source]) -> Bool { sources.all_distinct(source => source.id) }
 
-// `report` is `draft`, except that each account in a conflict has the editions that were entered.
+// `report` is `draft`, except that each account in a conflict has the editions that were entered,
+// and each that corroborates is shown as supporting.
 pub spec fn is_finished(report: Report, draft: Report, dossier: Dossier) -> Bool {
   report.recommendation == draft.recommendation
     and report.findings.size == draft.findings.size
@@ -176,6 +177,13 @@ pub spec fn are_finished(
 }
 
 pub spec fn finished(record: Record, draft: Report, dossier: Dossier) -> Record {
-  if not is_in_a_conflict(record.account, draft) { return record }
-  Record { ..record, sources: entered_editions(record.account.sources, dossier.sources) }
+  Record {
+    ..record,
+    sources: if is_in_a_conflict(record.account, draft) {
+      entered_editions(record.account.sources, dossier.sources)
+    } else {
+      record.sources
+    },
+    standing: if record.standing == :corroborating { :supporting } else { record.standing },
+  }
 }

@@ -17,7 +17,7 @@ pub spec fn stand_on_evidence(records: [Record], policy: Policy) -> Bool {
   every record in records {
     match record.standing {
       :given => record.account.kind is :made | :offered
-      :documented => has_enough_sources(record, policy)
+      :documented | :corroborating => has_enough_sources(record, policy)
       :supporting => have_evidence_of(records, record.account.event, policy)
       :unproved | :disputed => true
     }
@@ -31,12 +31,6 @@ pub spec fn has_enough_sources(record: Record, policy: Policy) -> Bool {
 pub spec fn have_evidence_of(records: [Record], event: Text, policy: Policy) -> Bool {
   any record in records {
     record.account.event == event and has_enough_sources(record, policy)
-  }
-}
-
-pub spec fn is_corroborated_by_evidence(history: History, policy: Policy) -> Bool {
-  every at, record in history.records {
-    if history.corroborating.has(at) { has_enough_sources(record, policy) }
   }
 }
 

@@ -18,7 +18,7 @@ pub spec fn is_behind(
 ) -> Bool {
   records = timeline.history.records
   are_as_entered(records, dossier, policy)
-    and is_corroborated_by_evidence(timeline.history, policy)
+    and stand_on_evidence(records, policy)
     and has_just(report, records)
     and every subject: Subject {
       steps = timeline.trails.of(subject)

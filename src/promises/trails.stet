@@ -18,7 +18,7 @@ spec fn has_step_for(record: Int, steps: [Step]) -> Bool {
 
 pub spec fn bears_on(record: Record, subject: Subject) -> Bool {
   kind = record.account.kind
-  record.standing != :supporting and kind != :settlement and match subject {
+  record.standing is not :corroborating | :supporting and kind != :settlement and match subject {
     :ownership =>
       kind is not :loan | :consignment | :deposit | :returned | :held | :crossing | :stay
     :custody => kind is not :owned | :crossing | :stay
@@ -30,12 +30,11 @@ pub spec fn is_true_to_record(step: Step, subject: Subject, history: History) ->
   history.records.get(step.record) is some(record)
     and step.is_proved == (record.standing is :documented | :given)
     and (subject != :ownership or bears_on(record, subject))
-    and (any position, other in history.records {
-      speaks_for(position, step.record, history)
-        and has_stops_of(step, subject, record.account, other.account)
+    and (any other in history.records {
+      speaks_for(other, record) and has_stops_of(step, subject, record.account, other.account)
     })
     and (has_dates_of(step, record)
-      or is_agreed_on(step.span, step.record, history)
+      or is_agreed_on(step.span, record, history.records)
       // An owner may have had the work long before the date of their inventory.
       or (subject == :custody and record.account.kind == :owned))
 }
@@ -75,29 +74,23 @@ pub spec fn has_dates_of(step: Step, record: Record) -> Bool {
     or (step.span.first == record.span.first and step.span.last == until.last)
 }
 
-// The record at `other` is the one at `at`, or corroborates it.
-pub spec fn speaks_for(other: Size, at: Size, history: History) -> Bool {
-  other == at
-    or (history.corroborating.has(other)
-      and history.records.get(at) is some(lead)
-      and lead.standing == :documented
-      and history.records.get(other) is some(record)
-      and record.account.event == lead.account.event)
+// `other` is that record, or corroborates it.
+pub spec fn speaks_for(other: Record, record: Record) -> Bool {
+  other == record
+    or (other.standing == :corroborating
+      and record.standing == :documented
+      and other.account.event == record.account.event)
 }
 
-// Each end of `span` is given by an account that speaks for the record.
-pub spec fn is_agreed_on(span: Span, at: Size, history: History) -> Bool {
-  records = history.records
-  records.get(at) is some(record)
-    and record.span.first <= span.first
+// Each end of `span` is given by the record, or by an account that speaks for it.
+pub spec fn is_agreed_on(span: Span, record: Record, records: [Record]) -> Bool {
+  record.span.first <= span.first
     and span.last <= record.span.last
     and (record.until is none or span == record.span)
-    and (any position, other in records {
-      speaks_for(position, at, history) and other.span.first == span.first
-    })
-    and any position, other in records {
-      speaks_for(position, at, history) and other.span.last == span.last
-    }
+    and (span.first == record.span.first
+      or any other in records { speaks_for(other, record) and other.span.first == span.first })
+    and (span.last == record.span.last
+      or any other in records { speaks_for(other, record) and other.span.last == span.last })
 }
 
 // Between the making and the offer, no step comes before one that's certainly earlier.

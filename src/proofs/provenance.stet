@@ -98,7 +98,7 @@ proof fn breaks_are_reported(report: Report, timeline: Timeline, dossier: Dossie
   spec records = timeline.history.records
 
   require promises.are_as_entered(records, dossier, policy) and has_just(report, records)
-  require promises.is_corroborated_by_evidence(timeline.history, policy)
+  require promises.stand_on_evidence(records, policy)
   require every gap in timeline.gaps { conflicts.is_kept(gap, gaps_in(report)) }
   require every subject: Subject {
     steps = timeline.trails.of(subject)
