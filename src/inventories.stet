@@ -10,15 +10,16 @@
 import time { DayNumber }
 import ./dates { Span }
 import ./hearsay/placing
-import ./history { History, Record }
+import ./history { History, Record, have_both_ends }
+import ./promises
 import ./tracks
 import ./trail { Break, Step }
-import ./promises
 
 // Arranges the holders' steps, with the inventories that end a gap. Any that turns out to come
 // while a custodian could have the work is left out, and the rest are arranged again.
 pub fn arranged_with(take steps: List<Step>, owners: [Step], history: History) -> List<Step> {
-  spec is_sound = promises.trace_records(owners, :ownership, history)
+  spec is_sound = have_both_ends(history.records)
+    and promises.trace_records(owners, :ownership, history)
     and promises.trace_records(old steps, :custody, history)
 
   claim promises.keeps_to_dates(result)

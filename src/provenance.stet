@@ -149,6 +149,10 @@ fn report_on(dossier: Dossier, timeline: Timeline, lost: Losses, policy: Policy)
   found = all_gaps(timeline, lost.open)
   findings = rank(found, history, dossier.parties, policy, known, before_agent)
   prove every gap in found { findings.map(finding => finding.gap).has(gap) }
+  prove if before_agent is some(gap) {
+    any finding in findings { finding.gap == gap and finding.action != :proceed }
+  }
+
   agreed = pooling.all_pooled(history.records)
   Report {
     title: dossier.artwork.title,
