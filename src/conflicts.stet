@@ -59,9 +59,11 @@ fn disputed_events(records: [Record]) -> Set<Text> {
 
   claim every event in result { promises.is_told_differently(event, records) }
 
+  by_event = records.group_by(record => Text(record.account.event))
   var events = Set<Text>()
   for record in records {
-    if records.any(other => disagree(record, other)) { events.add(record.account.event) }
+    event = record.account.event
+    if by_event[event].any(other => disagree(record, other)) { events.add(event) }
   }
 
   events
