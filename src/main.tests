@@ -5,6 +5,8 @@ import ./provenance { Report }
 const policy_file: [u8] = embed "../examples/policy.json"
 const dossier_file: [u8] = embed "../examples/harbour.json"
 const report_file: [u8] = embed "../examples/harbour.txt"
+const first_file: Str = embed "../examples/first.json"
+const readme: Str = embed "../README.md"
 const settled_file: Str = embed "../examples/settled.json"
 
 fn with_tool(scene: fn()) {
@@ -20,6 +22,14 @@ fn run_edited(before: Str, after: Str, options: Str = "") -> CommandResult {
 test "the example's report is the one that's kept beside it" with scenarios {
   with_tool(() => {
     expect run_command("policy harbour") == CommandResult { stdout: report_file.utf8_lossy() }
+  })
+}
+
+test "README.md's first review runs as it's shown" with scenarios {
+  expect readme.contains("```json\n{first_file}```")
+  with_tool(() => {
+    write_file("first", first_file)
+    expect readme.contains("```text\n{run_command("policy first").stdout}```")
   })
 }
 
