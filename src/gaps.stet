@@ -3,10 +3,10 @@ import json { Json }
 import ./dates { Span }
 import ./evidence { EventKind, Subject }
 import ./history { History, Record }
+import ./promises
 import ./tracks { Trails }
 import ./trail { Break, Step, takes_in_its_steps }
 import ./widening
-import ./promises
 
 // Among gaps that call for the same action, these are ranked in this order.
 pub table GapKind | title: Str {

@@ -26,10 +26,10 @@ import ./hearsay/placing
 import ./hearsay/receipts
 import ./hearsay/ties
 import ./history { History }
+import ./promises
 import ./runs { Run }
 import ./tracks { still_traced }
 import ./trail { Leeway, Step }
-import ./promises
 
 // These are stages 1 and 2.
 pub fn fitted_among_owners(arranged: [Step], history: History) -> List<Step> {

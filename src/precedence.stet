@@ -1,10 +1,10 @@
 // Which events have to come before which, and what that does to their dates.
 import graph { Graph }
+import ./dates
 import ./events { Event }
 import ./evidence { Subject }
 import ./tracks { Trails }
 import ./visits
-import ./dates
 
 // For this subject's trail to join up, the event at `earlier` has to be before the one at `later`.
 pub data Link { earlier: Size, later: Size, subject: Subject }

@@ -12,17 +12,14 @@ part promises/conflicts
 part promises/verdict
 part proofs/editions
 
-import ./conflicts
 import ./dates { Span, Years }
 import ./dossier { Account, Dossier, Party }
-import ./editions
 import ./evidence { EventKind, Source, SourceCount, SourceKind, Subject, weight }
 import ./gaps { Gap, GapKind }
 import ./history { History, Record }
 import ./policy { Concern, Name, Policy }
 import ./provenance { Finding, Report }
 import ./timeline { Timeline }
-import ./tracks
 import ./trail { Step }
 
 pub spec fn records_in(report: Report) -> [Record] {

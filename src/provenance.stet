@@ -5,7 +5,6 @@ import json { Json }
 import ./drafts
 import ./conflicts
 import ./dossier { Dossier, Invalid, Party, form_of }
-import ./editions
 import ./evidence { Subject }
 import ./gaps { Gap, GapKind }
 import ./history { History, Record }
@@ -16,9 +15,8 @@ import ./pooling
 import ./promises { gaps_in, has_just, records_in }
 import ./standings { disputing_keeps_the_rules }
 import ./timeline { Timeline }
-import ./tracks
-import ./whereabouts
 import ./trail { Step }
+import ./whereabouts
 
 // These are in order of seriousness.
 pub type Action = proceed | research | escalate

@@ -3,11 +3,11 @@
 import ../conflicts
 import ../hearsay
 import ../history { History }
+import ../promises
 import ../runs { Run }
 import ../trail { Step, is_reordering }
 import ./receipts
 import ./tenures { Tenure }
-import ../promises
 
 // The search keeps the best order so far when it has handled about this many steps.
 const effort_limit = 2_000_000
