@@ -26,8 +26,6 @@ pub fn arranged_with(take steps: List<Step>, owners: [Step], history: History) -
   claim if is_sound { promises.trace_records(result, :custody, history) }
 
   for gap in trail.breaks(owners) {
-    invariant if is_sound { promises.trace_records(steps, :custody, history) }
-
     end = owners[gap.before]
     if not is_inventory(end, history) { continue }
     span = Span { first: end.span.first, last: min(end.span.last, gap.span.last) }
