@@ -31,7 +31,7 @@ import ./runs { Run }
 import ./tracks { still_traced }
 import ./trail { Leeway, Step }
 
-// These are stages 1 and 2.
+// Returns the owners' trail with its hearsay in place, and with its leeway. That's stages 1 and 2.
 pub fn fitted_among_owners(arranged: [Step], history: History) -> List<Step> {
   require arranged.size >= 2
   claim if promises.keeps_to_dates(arranged) { promises.keeps_to_dates(result) }
@@ -49,7 +49,7 @@ pub fn fitted_among_owners(arranged: [Step], history: History) -> List<Step> {
   owners
 }
 
-// This is stage 5.
+// Gives the hearsay in the holders' trail its leeway, and moves nothing. That's stage 5.
 pub fn tied_among_holders(holders: [Step], owners: [Step], history: History) -> List<Step> {
   claim if promises.keeps_to_dates(holders) { promises.keeps_to_dates(result) }
   claim if promises.trace_records(holders, :custody, history) {

@@ -17,7 +17,7 @@ pub table Standing | is_relied_on: Bool | gives_way: Bool {
   given            | true               | false  // The making or the offer.
   documented       | true               | false
   unproved         | false              | false
-  disputed         | false              | false  // Accounts conflict, however good this one's sources are.
+  disputed         | false              | false  // However good its own sources are.
   corroborating    | false              | true
   supporting       | false              | true
 }
