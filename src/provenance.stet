@@ -147,6 +147,13 @@ fn report_on(dossier: Dossier, timeline: Timeline, lost: Losses, policy: Policy)
   found = all_gaps(timeline, lost.open)
   findings = rank(found, history, dossier.parties, policy, known, before_agent)
   prove every gap in found { findings.map(finding => finding.gap).has(gap) }
+
+  // The claims on concerns and agents would be proved without these steps, but only by a long
+  // search.
+  prove every finding in findings {
+    promises.is_escalated_if_of_concern(finding, records, policy)
+  }
+
   prove if before_agent is some(gap) {
     any finding in findings { finding.gap == gap and finding.action != :proceed }
   }
